@@ -1,0 +1,150 @@
+// Reads a runbook. It's strict, since a misspelled `unrepeatable` mustn't pass for advice.
+import ./runbook { Capture, Name, Runbook, Step }
+
+pub data Mistake { line_number: Int, problem: Problem }
+
+pub table Problem     | message: Str {
+  no_steps            | "there are no steps: begin each with a `## ` heading"
+  empty_title         | "a step needs a title"
+  repeated_title      | "an earlier step has this title"
+  block_outside_step  | "a step block needs a `## ` heading above it"
+  second_block        | "a step can have only one step block"
+  unclosed_fence      | "this fence is never closed"
+  stray_mark          | "`unrepeatable` only counts inside the step block"
+  unknown_instruction | "expected needs:, run:, capture:, check:, undoes: or unrepeatable"
+  out_of_order        | "write needs:, run:, capture: and check: in that order"
+  no_command          | "expected a command"
+  control_character   | "a command can't contain a control character"
+  bad_capture         | "expected `capture: NAME = command`"
+  repeated_capture    | "this name is already captured"
+  unknown_step        | "no earlier step has this title"
+  nothing_to_repeat   | "`unrepeatable` is about a step's run: lines, and this step has none"
+}
+
+data Fence { marker: Text, line_number: Int, is_step_block: Bool }
+data Parser { book: Runbook = Runbook {}, fence: Fence? = none }
+
+pub fn parse(source: Str) -> Runbook {
+  var parser = Parser {}
+  for index, line in source.trim_prefix("\u{feff}").lines() {
+    line_number = index + 1
+    parser.read_line(line, line_number) catch problem { fail Mistake { line_number, problem } }
+  }
+
+  if parser.fence is some(fence) {
+    fail Mistake { line_number: fence.line_number, problem: :unclosed_fence }
+  }
+
+  if parser.book.steps.is_empty() { fail Mistake { line_number: 1, problem: :no_steps } }
+  parser.book
+}
+
+fn Parser.read_line(edit self, line: Str, line_number: Int) {
+  text = line.trim()
+  marker = fence_marker(text)
+  if @fence is some(fence) {
+    is_closing = marker == text and marker.starts_with(fence.marker)
+    if not fence.is_step_block {
+      @add_prose(line, line_number)
+    } else if is_closing {
+      @close_block(line_number)
+    } else if not text.is_empty() and not text.starts_with("#") {
+      @add_instruction(text)
+    }
+
+    if is_closing { @fence = none }
+  } else if not marker.is_empty() {
+    is_step_block = text.trim_prefix(marker).trim() == "step"
+    if is_step_block { @open_block() } else { @add_prose(line, line_number) }
+    @fence = Fence { marker, line_number, is_step_block }
+  } else if line.starts_with("## ") or line == "##" {
+    @add_step(text.trim_prefix("##").trim(), line_number)
+  } else if text.equals_no_case_ascii("unrepeatable") {
+    fail Problem.stray_mark
+  } else {
+    @add_prose(line, line_number)
+  }
+}
+
+// The backticks or tildes that make this line a fence, or "" if it isn't one.
+fn fence_marker(text: Str) -> Str {
+  size = max(text.skip(0, "`"), text.skip(0, "~"))
+  if size >= 3 and not text[size..].has('`') { text[..size] } else { "" }
+}
+
+fn Parser.add_step(edit self, title: Str, line_number: Int) {
+  if title.is_empty() { fail Problem.empty_title }
+  if @book.steps.any(step => step.title == title) { fail Problem.repeated_title }
+  @book.steps.push(Step { title, end_line: line_number })
+}
+
+fn Parser.add_prose(edit self, line: Str, line_number: Int) {
+  if line.is_blank() { return }
+  edit step = @book.steps.last() else return @book.introduction.push(line)
+  step.advice.push(line)
+  if not step.has_block { step.end_line = line_number }
+}
+
+fn Parser.open_block(edit self) {
+  edit step = @book.steps.last() else fail Problem.block_outside_step
+  if step.has_block { fail Problem.second_block }
+  step.has_block = true
+}
+
+fn Parser.close_block(edit self, line_number: Int) {
+  edit step = @book.steps.last() else panic("a block only opens inside a step")
+  if step.is_unrepeatable and step.commands.is_empty() { fail Problem.nothing_to_repeat }
+  step.end_line = line_number - 1
+}
+
+fn Parser.add_instruction(edit self, text: Str) {
+  var step = @book.steps.pop() else panic("a block only opens inside a step")
+  (keyword, rest) = text.cut(':')
+  argument = (rest else "").trim()
+  match keyword {
+    "unrepeatable" if rest is none => step.is_unrepeatable = true
+    "needs" => {
+      if step.commands.size + step.captures.size + step.checks.size > 0 {
+        fail Problem.out_of_order
+      }
+
+      step.preconditions.push(parse_command(argument))
+    }
+    "run" => {
+      if step.captures.size + step.checks.size > 0 { fail Problem.out_of_order }
+      step.commands.push(parse_command(argument))
+    }
+    "capture" => {
+      if step.checks.size > 0 { fail Problem.out_of_order }
+      capture = parse_capture(argument)
+      if step.captures_name(capture.name) or @book.captures_name(capture.name) {
+        fail Problem.repeated_capture
+      }
+
+      step.captures.push(capture)
+    }
+    "check" => step.checks.push(parse_command(argument))
+    "undoes" => {
+      if not @book.steps.any(earlier => earlier.title == argument) { fail Problem.unknown_step }
+      step.undoes.push(argument)
+    }
+    else => fail Problem.unknown_instruction
+  }
+
+  @book.steps.push(step)
+}
+
+fn parse_capture(text: Str) -> Capture {
+  (left, some(right)) = text.cut('=') else fail Problem.bad_capture
+  name = Name.of(copy left.trim()) else fail Problem.bad_capture
+  Capture { name, command: parse_command(right.trim()) }
+}
+
+fn parse_command(text: Str) -> Text {
+  // As a check, a mere comment would always pass.
+  if text.is_empty() or text.starts_with("#") { fail Problem.no_command }
+
+  // The terminal would take a control character for a key, such as Enter or Ctrl-C.
+  if text.chars.any(c => c != '\t' and c.is_unsafe_to_print()) { fail Problem.control_character }
+  text
+}

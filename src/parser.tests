@@ -1,0 +1,100 @@
+const sample = """
+  # Upgrade
+  Tell support first.
+
+  ## Stop
+  ```step
+  # A comment.
+  needs: test -d /srv
+  run: stop web
+  run: echo a: b
+  capture: PID = cat pid | sed s/a=//
+  check: ! alive
+  unrepeatable
+  ```
+  It takes a minute.
+
+  ## Look around
+  ````sh
+  ## not a heading
+  ```step
+  ````
+
+  ## Start
+  ~~~ step
+  undoes: Stop
+  ~~~
+  """
+
+test "reads advice and every kind of instruction" {
+  book = parse(sample)
+  expect book.introduction == ["# Upgrade", "Tell support first."]
+  expect book.steps == [
+    Step {
+      title: "Stop",
+      advice: ["It takes a minute."],
+      preconditions: ["test -d /srv"],
+      commands: ["stop web", "echo a: b"],
+      captures: [Capture { name: "PID", command: "cat pid | sed s/a=//" }],
+      checks: ["! alive"],
+      is_unrepeatable: true,
+      has_block: true,
+      end_line: 12,
+    },
+    Step {
+      title: "Look around",
+      advice: ["````sh", "## not a heading", "```step", "````"],
+      end_line: 20,
+    },
+    Step { title: "Start", undoes: ["Stop"], has_block: true, end_line: 24 },
+  ]
+}
+
+expect parse("\u{feff}" + sample.replace("\n", "\r\n")) == parse(sample)
+
+fn block(lines: Str) -> Runbook { parse("## A\n```step\n{lines}\n```\n") }
+
+test "a mistake in the layout is reported with its line" {
+  expect parse("just prose") fails Mistake { line_number: 1, problem: :no_steps }
+  expect parse("## ") fails Mistake { line_number: 1, problem: :empty_title }
+  expect parse("## A\n## A") fails Mistake { line_number: 2, problem: :repeated_title }
+  expect parse("```step\n```") fails Mistake { line_number: 1, problem: :block_outside_step }
+  expect parse("## A\n```sh\n## B") fails Mistake { line_number: 2, problem: :unclosed_fence }
+  expect parse("## A\nUnrepeatable") fails Mistake { line_number: 2, problem: :stray_mark }
+  expect block("```\n```step") fails Mistake { line_number: 4, problem: :second_block }
+}
+
+test "a doubtful instruction is refused" {
+  expect block(each("unrepeatible", "unrepeatable: no", "ls")) fails Mistake {
+    problem: :unknown_instruction,
+    ..,
+  }
+
+  expect block("check: a\n" + each("needs: b", "run: b", "capture: B = b")) fails Mistake {
+    problem: :out_of_order,
+    ..,
+  }
+
+  expect block(each("run:", "check", "check: # later")) fails Mistake { problem: :no_command, .. }
+  expect block(each("run: a\rb", "run: a\u{1b}[201~")) fails Mistake {
+    problem: :control_character,
+    ..,
+  }
+
+  expect block("capture: " + each("A", "1A = b", "A;B = c", "= b")) fails Mistake {
+    problem: :bad_capture,
+    ..,
+  }
+
+  expect block("capture: A = a\ncapture: A = b") fails Mistake { problem: :repeated_capture, .. }
+  expect block("undoes: A") fails Mistake { problem: :unknown_step, .. }
+  expect block("unrepeatable") fails Mistake { problem: :nothing_to_repeat, .. }
+}
+
+test "a damaged runbook is read or refused" (position: u16, new_byte: u8?) {
+  var source = copy sample.bytes
+  index = Int(position) % source.size
+  if new_byte is some(byte) { source[index] = byte } else { source.truncate(index) }
+  book = parse(source.utf8_lossy()) catch _ { return }
+  expect not book.steps.is_empty()
+}

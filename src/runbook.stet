@@ -1,0 +1,40 @@
+// A runbook is a Markdown file. Each `##` heading begins a step, whose prose is advice for the
+// person, and whose fenced `step` block has the instructions for the guide.
+
+pub data Runbook { introduction: List<Text> = [], steps: List<Step> = [] }
+
+pub data Step {
+  title: Text,
+  advice: List<Text> = [],
+  preconditions: List<Text> = [],
+  commands: List<Text> = [],
+  captures: List<Capture> = [],
+  checks: List<Text> = [],
+  undoes: List<Text> = [],  // the titles of earlier steps
+  is_unrepeatable: Bool = false,
+  has_block: Bool = false,
+  // How many lines of the file come before its block's closing fence, or else the end of its prose.
+  end_line: Int = 0,
+}
+
+pub data Capture { name: Name, command: Text }
+
+// The name of a shell variable, which is safe to put in a command without quotes.
+pub type Name = Text where is_name(it)
+
+const name_bytes = ascii_set_where(c => c is 'a'..='z' | 'A'..='Z' | '0'..='9' | '_')
+
+pub fn is_name(text: Str) -> Bool {
+  text.size > 0 and not text[0].is_digit() and text.skip(0, name_bytes) == text.size
+}
+
+// How the step at `index` is named to the person, who counts from 1.
+pub fn Runbook.label(self, index: Int) -> Text { "{index + 1}. {@steps[index].title}" }
+
+pub fn Runbook.captures_name(self, name: Str) -> Bool {
+  @steps.any(step => step.captures_name(name))
+}
+
+pub fn Step.captures_name(self, name: Str) -> Bool {
+  @captures.any(capture => capture.name == name)
+}
