@@ -3,16 +3,21 @@ import error
 import io
 import printf
 import system
+import ./journal { Journal }
 import ./parser
 import ./runbook { Runbook }
 
 // Walks through a maintenance procedure in a live shell, and shares the keyboard with you.
-data Options { command: Command }
+data Options {
+  state: cli.File?,  // keep progress in this folder, in place of FILE.run
+  command: Command,
+}
 
 type Command =
-  | status(file: cli.File)  // list the steps
+  | status(file: cli.File)  // show where each step stands
+  | reset(file: cli.File)   // put this run aside, so that the next starts afresh
 
-Options is cli.Cli { command as "COMMAND" }
+Options is cli.Cli { state as "--state FOLDER", command as "COMMAND" }
 
 const exit_trouble: u8 = 2
 
@@ -25,17 +30,30 @@ fn main() -> u8 {
 
 fn carry_out(options: Options) -> u8 {
   match options.command {
-    :status(file) => print_status(file)
-  }
-}
-
-fn print_status(file: cli.File) -> u8 {
-  book = parse(file, io.read_text(file.path()))
-  for index in 0..book.steps.size {
-    Console.print(printf.replace_control_chars(book.label(index)))
+    :status(file) => print_status(file, options.state_folder(file))
+    :reset(file) => reset(options.state_folder(file))
   }
 
   0
+}
+
+fn Options.state_folder(self, file: cli.File) -> Path {
+  if @state is some(folder) { folder.path() } else { "{file.path()}.run" }
+}
+
+fn print_status(file: cli.File, folder: Path) {
+  book = parse(file, io.read_text(file.path()))
+  for line in journal.load(folder).summary(book) {
+    Console.print(printf.replace_control_chars(line))
+  }
+}
+
+fn reset(folder: Path) {
+  if io.exists(folder) and Journal.open(folder).archive() is some(name) {
+    Console.print("The next run starts afresh. This one is kept as {name}.")
+  } else {
+    Console.print("There is no run to put aside.")
+  }
 }
 
 fn parse(file: cli.File, source: Str) -> Runbook {

@@ -1,5 +1,5 @@
 // These run the real main on a simulated machine. The scripts in test/ drive it with a real shell.
-import server/scenarios { CommandResult, run_command, write_file }
+import server/scenarios { CommandResult, read_file, run_command, write_file }
 
 const book = "## Prepare\n## Migrate\n```step\nrun: migrate\ncheck: migrated\nunrepeatable\n```\n"
 
@@ -7,9 +7,40 @@ fn with_tool(scene: fn()) {
   scenarios.run(main, autostart: false, files: [("book.md", book)], scene)
 }
 
-test "status lists the steps" with scenarios {
+const halfway =
+  `{"standings":{"Prepare":{"overridden":"looked fine"}},"started":["Migrate"],"values":{"A":"1"}}`
+
+const fresh_status = "1. Prepare: to do\n2. Migrate (unrepeatable): to do\n"
+
+test "status shows where each step stands" with scenarios {
   with_tool(() => {
-    expect run_command("status book.md") == CommandResult { stdout: "1. Prepare\n2. Migrate\n" }
+    expect run_command("status book.md") == CommandResult { stdout: fresh_status }
+    write_file("book.md.run/progress.json", halfway)
+    expect run_command("status book.md") == CommandResult {
+      stdout: "1. Prepare: done on your word: looked fine\n2. Migrate (unrepeatable): started\nA=1\n",
+    }
+
+    expect run_command("status book.md --state other") == CommandResult { stdout: fresh_status }
+  })
+}
+
+test "reset keeps every earlier run" with scenarios {
+  with_tool(() => {
+    expect run_command("reset book.md").stdout == "There is no run to put aside.\n"
+    for number in 1..=2 {
+      write_file("book.md.run/progress.json", halfway)
+      expect run_command("reset book.md").exit_code == 0
+      expect read_file("book.md.run/earlier-{number}.json") == halfway
+      expect run_command("status book.md").stdout == fresh_status
+    }
+  })
+}
+
+test "damaged progress isn't taken for a fresh run" with scenarios {
+  with_tool(() => {
+    write_file("book.md.run/progress.json", halfway[..each(0, 30)])
+    result = run_command("status book.md")
+    expect result.exit_code == 2 and result.stderr.contains("is damaged")
   })
 }
 

@@ -1,0 +1,138 @@
+// What a run has found and done so far. This is all that survives a crash.
+//
+// Steps are known by their titles, so that the runbook can be corrected in the middle of a run.
+import json { Json }
+import ./runbook { Name, Runbook }
+
+pub type Standing =
+  | pending
+  | passed
+  | overridden(reason: Text)
+  | lapsed  // It passed earlier, and then a recheck failed.
+
+pub fn Standing.is_done(self) -> Bool {
+  claim result == (self is :passed | :overridden(_))
+
+  match self {
+    :passed | :overridden(_) => true
+    :pending | :lapsed => false
+  }
+}
+
+// A way in which the run differed from what the runbook says.
+pub type Departure =
+  | ran(command: Text, status: Int)  // by the person
+  | changed_value(name: Name)
+  | precondition_failed(command: Text)
+  | command_failed(command: Text, status: Int)
+  | check_failed
+  | passed_untouched
+  | passed_by_hand
+  | lapsed
+  | overridden(reason: Text)
+  | retry_allowed
+
+pub type Progress {
+  standings: Map<Text, Standing> = Map(),
+  // The steps whose commands may have been typed, by the guide or by the person.
+  pub readonly started: Set<Text> = Set(),
+  pub readonly departures: Map<Text, List<Departure>> = Map(),
+  pub values: Map<Name, Text> = Map(),
+  pub folder: Text? = none,  // where the guide's last command left the shell
+  pub has_reached_end: Bool = false,
+}
+  // Nothing makes a run forget that a step was started.
+  claim every method {
+    every title in old @started { @started.has(title) }
+  }
+  // There are only two ways for a step to become done.
+  claim every method except [mark_passed, override] {
+    every title: Text {
+      if is_done_in(@standings, title) { is_done_in(old @standings, title) }
+    }
+  }
+
+pub Progress is Json { is_saved = true }
+
+spec fn is_done_in(standings: Map<Text, Standing>, title: Str) -> Bool {
+  standings.get(title) is some(:passed | :overridden(_))
+}
+
+pub fn Progress.new() -> Progress {
+  claim every title: Text { not result.is_done(title) }
+
+  Progress {}
+}
+
+pub fn Progress.standing(self, title: Str) -> Standing { @standings.get(title) else :pending }
+
+pub fn Progress.is_done(self, title: Str) -> Bool { @standing(title).is_done() }
+
+pub fn Progress.mark_passed(edit self, title: Str) {
+  claim every other: Text {
+    @is_done(other) == (other == title or (old self).is_done(other))
+  }
+
+  @standings[title] = :passed
+}
+
+pub fn Progress.override(edit self, title: Str, reason: Str) {
+  claim every other: Text {
+    @is_done(other) == (other == title or (old self).is_done(other))
+  }
+
+  @standings[title] = :overridden(reason)
+  @note(title, :overridden(reason))
+}
+
+pub fn Progress.mark_lapsed(edit self, title: Str) {
+  claim not @is_done(title)
+
+  @standings[title] = :lapsed
+  @note(title, :lapsed)
+}
+
+pub fn Progress.mark_started(edit self, title: Str) { @started.add(title) }
+
+pub fn Progress.note(edit self, title: Str, take departure: Departure) {
+  @departures.get_or_insert(title, []).push(departure)
+}
+
+// The position of the first step that isn't done.
+pub fn Progress.current(self, book: Runbook) -> Size? {
+  book.steps.find_where(step => not @is_done(step.title))
+}
+
+pub fn Progress.is_finished(self, book: Runbook) -> Bool {
+  @has_reached_end and @current(book) is none
+}
+
+// A started step that the runbook no longer has. Under a new title it would look untried.
+pub fn Progress.lost_step(self, book: Runbook) -> Text? {
+  claim (result is none) == every title in @started { book.steps.any(step => step.title == title) }
+
+  for title in @started {
+    if not book.steps.any(step => step.title == title) { return title }
+  }
+
+  none
+}
+
+// Where things stand, with a line for each step and each value.
+pub fn Progress.summary(self, book: Runbook) -> List<Text> {
+  var lines = List<Text>()
+  for index, step in book.steps {
+    standing: Text = match @standing(step.title) {
+      :pending => if @started.has(step.title) { "started" } else { "to do" }
+      :passed => "done"
+      :overridden(reason) => "done on your word: {reason}"
+      :lapsed => "needs repeating"
+    }
+
+    mark = if step.is_unrepeatable { " (unrepeatable)" } else { "" }
+    lines.push("{book.label(index)}{mark}: {standing}")
+  }
+
+  for name, value in @values { lines.push("{name}={value}") }
+  lines
+}
