@@ -1,0 +1,57 @@
+fn mark(body: Str) -> Text { "\u{1b}]7770;T;{body}\u{7}" }
+
+// Returns all that would be shown, and the reports.
+fn decode_in_chunks(bytes: [u8], chunk_size: Int) -> (List<u8>, List<Report>) {
+  var decoder = Decoder.new("T"), shown = List<u8>(), found = List<Report>()
+  for chunk in bytes.chunks(chunk_size) {
+    for piece in decoder.decode(chunk) {
+      match piece {
+        :output(output) => shown.extend(output)
+        :report(report) => found.push(report)
+        :prompt_begins => {}
+      }
+    }
+  }
+
+  (shown, found)
+}
+
+test "marks are found wherever the reads end" {
+  stream = mark("started;a%3Bb%0A100%25")
+    + "\u{1b}[1mout\u{1b}"
+    + mark("answer;3")
+    + mark("value;A;é")
+    + mark("value;B;")
+    + mark("request;done;ok")
+    + mark("finished;1;0;/srv")
+    + "$ "
+    + mark("prompt")
+    + mark("prompt")
+    + mark("incomplete")
+    + mark("handed_back")
+  (shown, found) = decode_in_chunks(stream, each(1..40))
+  expect shown == "\u{1b}[1mout\u{1b}$ ".bytes
+  expect found == [
+    :started("a;b\n100%"),
+    :answer(3),
+    :value("A", "é"),
+    :value("B", none),
+    :request(["done", "ok"]),
+    :prompt(Prompt { status: 1, folder: "/srv" }),
+    :incomplete,
+    :handed_back,
+  ]
+}
+
+test "other output passes unchanged, even another session's mark" (noise: List<u8>) {
+  stream = concat([noise, "\u{1b}]7770;U;answer;0\u{7}", noise, "\n"])
+  (shown, found) = decode_in_chunks(stream, 3)
+  expect shown == stream and found.is_empty()
+}
+
+test "a mark that was cut short doesn't swallow what follows" {
+  (shown, found) = decode_in_chunks("\u{1b}]7770;T;answer;0\nmore" + mark("incomplete"), 5)
+  expect shown == "\nmore".bytes and found == [:incomplete]
+}
+
+expect decode_in_chunks(mark("value;A;%FF"), 99).1 == [:value("A", none)]
