@@ -1,0 +1,24 @@
+// All that the guide knows of bash's syntax and its line editor.
+import ./runbook { Capture, Name, Runbook }
+
+const hooks: [u8] = embed "hooks.bash"
+
+// The script that starts a session, with each captured variable as the run last had it.
+pub fn startup_script(token: Str, book: Runbook, values: Map<Name, Text>) -> List<u8> {
+  var script = "__guide_token={token}\n__guide_names=()\n"
+  for step in book.steps {
+    for capture in step.captures {
+      script += "__guide_names+=({capture.name})\nunset {capture.name}\n"
+      if values.get(capture.name) is some(value) { script += "{capture.name}={quote(value)}\n" }
+    }
+  }
+
+  concat([script, hooks])
+}
+
+// The keys that clear the line, paste `line` and press Enter. In a paste, a tab is just a tab.
+pub fn keys_for(line: Str) -> Text { "\u{1b}[7770~\u{1b}[200~{line}\u{1b}[201~\r" }
+
+fn quote(text: Str) -> Text { "'" + text.replace("'", `'\''`) + "'" }
+
+expect quote("it's $HOME") == `'it'\''s $HOME'`

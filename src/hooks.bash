@@ -1,0 +1,101 @@
+# The live shell reads this in place of ~/.bashrc. It makes the marks that reports.stet decodes.
+# bash.stet sets __guide_token and __guide_names, the captured variables, ahead of it.
+#
+# Even the locals have a prefix, since they would otherwise hide a runbook's variables. And all of
+# this has to go on working after `set -eu`.
+
+exec 3<&-
+unset HISTFILE TMOUT
+HISTSIZE=1000
+set +H  # A `!` in a command means what it would in a script.
+declare -A __guide_reported=()
+__guide_last_entry=
+
+__guide_report() {
+  local LC_ALL=C __field __mark=
+  for __field; do
+    __field=${__field//'%'/%25}
+    __field=${__field//';'/%3B}
+    __field=${__field//$'\a'/%07}
+    __field=${__field//$'\n'/%0A}
+    __mark+=";${__field//$'\e'/%1B}"
+  done
+  printf '\e]7770;%s%s\a' "$__guide_token" "$__mark" >/dev/tty
+}
+
+# The history has the line as it was after editing, and never what was typed into a program.
+__guide_before_line() {
+  local __entry __numbered='^ *[0-9]+[ *] (.*)$'
+  __entry=$(HISTTIMEFORMAT= history 1)
+  if [[ $__entry != "$__guide_last_entry" && $__entry =~ $__numbered ]]; then
+    __guide_report started "${BASH_REMATCH[1]}"
+  else
+    __guide_report started ''
+  fi
+}
+
+__guide_before_prompt() {
+  local __status=$? __name __typeahead=0
+  for __name in "${__guide_names[@]}"; do
+    if [[ ${!__name-} != "${__guide_reported[$__name]-}" ]]; then
+      __guide_report value "$__name" "${!__name-}"
+      __guide_reported[$__name]=${!__name-}
+    fi
+  done
+  __guide_last_entry=$(HISTTIMEFORMAT= history 1)
+  __guide_install
+  if read -t 0; then __typeahead=1; fi
+  __guide_report finished "$__status" "$__typeahead" "$PWD"
+}
+
+# This runs before each prompt, in case the person has sourced a file that changed these.
+__guide_install() {
+  local __mark='\e]7770;'$__guide_token __keymap
+  [[ ${PS0-} == *__guide_before_line* ]] || PS0+='$({ __guide_before_line; } 2>/dev/null)'
+  [[ ${PS1-} == *"$__mark"* ]] || PS1+="\[$__mark;prompt\a\]"
+  [[ ${PS2-} == *"$__mark"* ]] || PS2+="\[$__mark;incomplete\a\]"
+  export -n PS0 PS1 PS2 PROMPT_COMMAND  # A nested shell mustn't pass for this one.
+  unset HISTCONTROL HISTIGNORE
+  for __keymap in emacs vi-insert vi-command; do
+    bind -m "$__keymap" -x '"\C-g": __guide_hand_back'
+    bind -m "$__keymap" '"\e[7770~": kill-whole-line'
+    bind -m "$__keymap" '"\e[200~": bracketed-paste-begin'
+  done
+}
+
+__guide_hand_back() {
+  READLINE_LINE= READLINE_POINT=0
+  __guide_report handed_back
+}
+
+# Checks and captures run in a subshell, so they see the shell's state and can't change it.
+guide_check() {
+  local __status=0
+  (eval -- "$1") </dev/null || __status=$?
+  __guide_report answer "$__status"
+}
+
+guide_capture() {
+  local __value
+  if __value=$(eval -- "$2" </dev/null) && [[ -n $__value ]]; then
+    printf -v "$1" %s "$__value"
+    printf '%s=%s\n' "$1" "$__value"
+    __guide_report answer 0
+  else
+    __guide_report answer 1
+  fi
+}
+
+guide() {
+  # A background job could otherwise speak for the person long after it was started.
+  if ((BASHPID != $$)); then
+    echo 'guide: type this by itself at the prompt' >&2
+    return 1
+  fi
+  __guide_report request "$@"
+}
+
+PS0=
+PS1='runbook:\W\$ '
+PS2='> '
+readonly PROMPT_COMMAND='{ __guide_before_prompt; } 2>/dev/null'

@@ -1,0 +1,105 @@
+// One shell that two typists share. Every line that the guide types goes through this module.
+import ./keyboard { Keyboard, handoff_key }
+import ./reports { Prompt, Report }
+import ./runbook { Name }
+
+// The shell and the person's terminal. Its output reaches the screen without passing through here.
+pub port Shell {
+  next(wait: Bool) within forever -> keys(List<u8>) | report(Report) | quiet | ended
+  type_line(line: Str)  // for the guide
+  pass_on(keys: [u8])   // for the person
+  say(message: Str)     // shows a line to the person, which the shell doesn't see
+}
+
+// The shell has exited, the terminal is gone, or a signal has asked the guide to stop.
+pub data Ended {}
+
+pub type Event =
+  | quiet    // Nothing is waiting to be read.
+  | handled  // Something came that only matters to the keyboard.
+  | guide_finished(status: Int, answer: Int?)
+  | person_started(line: Text)
+  | person_finished(lines: List<Text>, status: Int)
+  | person_asked(words: List<Text>)
+  | value(name: Name, text: Text?, is_by_person: Bool)
+
+// Whose line the shell is working on. A paste of the person's may have several.
+type Running = nothing | guides(answer: Int?) | persons(lines: List<Text>)
+
+pub type Session {
+  pub readonly keyboard: Keyboard,
+  pub readonly folder: Text = "",  // the shell's, at its last prompt
+  running: Running = :nothing,
+}
+
+pub fn Session.new() -> Session { Session { keyboard: Keyboard.new() } }
+
+pub fn Session.hand_over(edit self) { @keyboard.hand_over() }
+
+// Deals with one thing that the person or the shell has done.
+pub fn Session.next(edit self, wait: Bool) -> Event {
+  match Shell.next(wait) {
+    :keys(keys) => {
+      @press(keys)
+      :handled
+    }
+    :report(report) => @follow(report)
+    :quiet => :quiet
+    :ended | :canceled | :timed_out | :malformed => fail Ended {}
+  }
+}
+
+fn Session.press(edit self, keys: [u8]) {
+  was_guides = @keyboard.holder is :guide
+  var passed = List<u8>()
+  for key in keys {
+    if @keyboard.press(key) { passed.push(key) }
+  }
+
+  if was_guides { Shell.say("You have the keyboard. Ctrl-G hands it back.") }
+  if @keyboard.holder is :person_handing_back and not @keyboard.is_at_prompt {
+    Shell.say("I'll take over when this shell is back at its prompt.")
+  }
+
+  Shell.pass_on(passed)
+}
+
+fn Session.follow(edit self, report: Report) -> Event {
+  match report {
+    :started(line) => {
+      @keyboard.leave_prompt()
+      match edit @running {
+        :guides(_) => return :handled
+        :persons(lines) => lines.push(line)
+        :nothing => @running = :persons([line])
+      }
+
+      return :person_started(line)
+    }
+    :incomplete => {
+      @keyboard.leave_prompt()
+      if @keyboard.holder is :guide {
+        @keyboard.hand_over()
+        Shell.say("That command is incomplete. Finish it or press Ctrl-C, and then press Ctrl-G.")
+      }
+    }
+    :answer(status) => if @running is :guides(_) { @running = :guides(status) }
+    :value(name, text) => return :value(name, text, is_by_person: @running is :persons(_))
+    // A runbook's own lines can't override a step or allow a retry.
+    :request(words) => if @running is :persons(_) { return :person_asked(words) }
+    :prompt(prompt) => return @reach_prompt(prompt)
+    :handed_back => @keyboard.confirm_hand_back()
+  }
+
+  :handled
+}
+
+fn Session.reach_prompt(edit self, prompt: Prompt) -> Event {
+  @folder = prompt.folder
+  if @keyboard.reach_prompt(prompt.has_typeahead) { Shell.pass_on([handoff_key]) }
+  match replace(edit @running, :nothing) {
+    :nothing => :handled
+    :guides(answer) => :guide_finished(prompt.status, answer)
+    :persons(lines) => :person_finished(lines, prompt.status)
+  }
+}

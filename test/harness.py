@@ -1,0 +1,114 @@
+"""Plays the person at a real pseudo-terminal, for the scripts beside this file."""
+import fcntl
+import os
+import pty
+import select
+import signal
+import struct
+import subprocess
+import tempfile
+import termios
+import time
+from pathlib import Path
+
+PROGRAM = os.environ["PROGRAM"]
+CTRL_C, CTRL_G = "\x03", "\x07"
+PATIENCE_SECONDS = 60
+
+
+class Terminal:
+    """The guide, running book.md from the current folder."""
+
+    def __init__(self, book="book.md"):
+        self.output = bytearray()
+        self.seen = 0
+        self.code = None
+        self.pid, self.fd = pty.fork()
+        if self.pid == 0:
+            settings = {"TERM": "xterm", "NO_COLOR": "1", "HOME": os.getcwd()}
+            os.execve(PROGRAM, [PROGRAM, "run", book], {**os.environ, **settings})
+
+    def __enter__(self):
+        return self
+
+    def __exit__(self, failure, *_):
+        if failure:
+            print(repr(bytes(self.output[-3000:])).replace("\\r\\n", "\n"))
+        if self.code is None:
+            self.stop(signal.SIGKILL)
+        os.close(self.fd)
+
+    def type(self, keys):
+        os.write(self.fd, keys.encode())
+
+    def resize(self, rows, columns):
+        fcntl.ioctl(self.fd, termios.TIOCSWINSZ, struct.pack("HHHH", rows, columns, 0, 0))
+
+    def until(self, condition, what="the condition"):
+        deadline = time.monotonic() + PATIENCE_SECONDS
+        while not condition():
+            assert time.monotonic() < deadline, f"gave up waiting for {what}"
+            if select.select([self.fd], [], [], 0.02)[0]:
+                try:
+                    self.output += os.read(self.fd, 1 << 16)
+                except OSError:  # The guide has closed its terminal.
+                    time.sleep(0.02)
+
+    def expect(self, text):
+        """Waits for the text, and returns what came between the last match and it."""
+        wanted, start = text.encode(), self.seen
+
+        def found():
+            at = self.output.find(wanted, self.seen)
+            self.seen = at if at >= 0 else max(self.seen, len(self.output) - len(wanted))
+            return at >= 0
+
+        self.until(found, repr(text))
+        between = self.output[start:self.seen].decode(errors="replace")
+        self.seen += len(wanted)
+        return between
+
+    def enter(self, line):
+        """Runs a line at the prompt, and returns what it printed."""
+        self.type(line + "\r")
+        self.expect(line)
+        self.expect("\n")
+        return self.expect("runbook:")
+
+    def exit_code(self):
+        def has_exited():
+            pid, status = os.waitpid(self.pid, os.WNOHANG)
+            if pid:
+                self.code = os.waitstatus_to_exitcode(status)
+            return pid
+
+        self.until(has_exited, "the guide to exit")
+        return self.code
+
+    def stop(self, number):
+        os.kill(self.pid, number)
+        return self.exit_code()
+
+
+def write_book(**steps):
+    """Takes each step's title and the lines of its block."""
+    sections = ["\n".join([f"## {title}", "```step", *lines, "```", ""]) for title, lines in steps.items()]
+    Path("book.md").write_text("\n".join(sections))
+
+
+def command(*words):
+    return subprocess.run([PROGRAM, *words], capture_output=True, text=True, stdin=subprocess.DEVNULL)
+
+
+def text_of(name):
+    return Path(name).read_text() if Path(name).exists() else None
+
+
+def case(function):
+    """Runs the function at once, in an empty folder."""
+    top = os.getcwd()
+    os.chdir(tempfile.mkdtemp(dir=top))
+    began = time.monotonic()
+    function()
+    print(f"ok {function.__name__} ({time.monotonic() - began:.1f}s)", flush=True)
+    os.chdir(top)
