@@ -21,8 +21,8 @@ pub fn Attempts.new() -> Attempts {
   Attempts {}
 }
 
-pub fn Attempts.is_open(self, step: Step) -> Bool {
-  @open is some(attempt) and attempt.title == step.title
+pub fn Attempts.is_under_way(self, step: Step) -> Bool {
+  @open is some(attempt) and attempt.title == step.title and attempt.typed_count > 0
 }
 
 // Returns the position of the first command to type, or none if the step may not be tried again.
@@ -55,7 +55,7 @@ pub fn Attempts.close(edit self) { @open = none }
 
 // Leave to retry a step doesn't outlast the need for it.
 pub fn Attempts.settle(edit self, step: Step) {
-  if @is_open(step) { @close() }
+  if @open is some(attempt) and attempt.title == step.title { @close() }
   _ = @allowed_retries.swap_remove(step.title)
 }
 

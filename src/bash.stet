@@ -19,6 +19,8 @@ pub fn startup_script(token: Str, book: Runbook, values: Map<Name, Text>) -> Lis
 // The keys that clear the line, paste `line` and press Enter. In a paste, a tab is just a tab.
 pub fn keys_for(line: Str) -> Text { "\u{1b}[7770~\u{1b}[200~{line}\u{1b}[201~\r" }
 
+pub fn check_line(condition: Str) -> Text { "guide_check {quote(condition)}" }
+
 fn quote(text: Str) -> Text { "'" + text.replace("'", `'\''`) + "'" }
 
 expect quote("it's $HOME") == `'it'\''s $HOME'`

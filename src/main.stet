@@ -4,11 +4,13 @@ import io
 import printf
 import system
 import ./bash
+import ./guide
 import ./journal { Journal }
 import ./live { Live }
 import ./parser
+import ./progress { Progress }
 import ./runbook { Runbook }
-import ./session { Session, Shell }
+import ./session { Shell }
 
 // Walks through a maintenance procedure in a live shell, and shares the keyboard with you.
 data Options {
@@ -49,30 +51,43 @@ fn Options.state_folder(self, file: cli.File) -> Path {
 
 fn run(file: cli.File, folder: Path) -> u8 {
   book = parse(file, io.read_text(file.path()))
-  progress = journal.load(folder)
-  token = live.new_token()
-  signal = live.with_shell(
-    token,
-    bash.startup_script(token, book, progress.values),
-    (edit shell) => {
-      with Shell = edit shell {
-        var session = Session.new()
-        session.hand_over()
-        loop {
-          _ = session.next(wait: true) catch _ { break }
-        }
-      }
-    },
-  )
+  record = Journal.open(folder)
+  var progress = journal.load(folder)
+  if progress.lost_step(book) is some(title) {
+    fail trouble(
+      "this run started \"{title}\", which the runbook no longer has. Put that title back, or reset"
+    )
+  }
 
-  if signal is some(kind) { kind.exit_code() } else { exit_unfinished }
+  if progress.is_finished(book) {
+    Console.print("This run is already finished. `runbook reset` makes way for another.")
+    return 0
+  }
+
+  token = live.new_token()
+  script = bash.startup_script(token, book, progress.values)
+  signal = live.with_shell(token, script, (edit shell) => {
+    with Shell = edit shell { progress = guide.conduct(book, record, progress) }
+  })
+
+  record.save(progress)
+  if signal is some(kind) { return kind.exit_code() }
+  print_summary(book, progress)
+  if not progress.is_finished(book) {
+    Console.print("Unfinished. Run it again to pick up from here.")
+    return exit_unfinished
+  }
+
+  Console.print("Finished.")
+  0
 }
 
 fn print_status(file: cli.File, folder: Path) {
-  book = parse(file, io.read_text(file.path()))
-  for line in journal.load(folder).summary(book) {
-    Console.print(printf.replace_control_chars(line))
-  }
+  print_summary(parse(file, io.read_text(file.path())), journal.load(folder))
+}
+
+fn print_summary(book: Runbook, progress: Progress) {
+  for line in progress.summary(book) { Console.print(printf.replace_control_chars(line)) }
 }
 
 fn reset(folder: Path) {

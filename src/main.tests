@@ -56,3 +56,12 @@ test "a runbook that can't be used is reported" with scenarios {
       == CommandResult { exit_code: 2, stderr: "runbook: \"x\": no such file or folder\n" }
   })
 }
+
+test "a started step can't be renamed into an untried one" with scenarios {
+  with_tool(() => {
+    write_file("book.md.run/progress.json", halfway)
+    write_file("book.md", book.replace("Migrate", "Migrate the data"))
+    result = run_command("run book.md")
+    expect result.exit_code == 2 and result.stderr.contains("this run started \"Migrate\"")
+  })
+}

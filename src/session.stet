@@ -14,10 +14,13 @@ pub port Shell {
 // The shell has exited, the terminal is gone, or a signal has asked the guide to stop.
 pub data Ended {}
 
+// Only a check or a capture that ran to its end has an answer.
+pub data Outcome { status: Int, answer: Int? }
+
 pub type Event =
   | quiet    // Nothing is waiting to be read.
   | handled  // Something came that only matters to the keyboard.
-  | guide_finished(status: Int, answer: Int?)
+  | guide_finished(Outcome)
   | person_started(line: Text)
   | person_finished(lines: List<Text>, status: Int)
   | person_asked(words: List<Text>)
@@ -33,6 +36,18 @@ pub type Session {
 }
 
 pub fn Session.new() -> Session { Session { keyboard: Keyboard.new() } }
+
+pub fn Session.is_guides_turn(self) -> Bool {
+  @keyboard.holder is :guide and @keyboard.is_at_prompt
+}
+
+pub fn Session.type_line(edit self, line: Str) {
+  proved require @keyboard.holder is :guide and @keyboard.is_at_prompt
+
+  Shell.type_line(line)
+  @keyboard.leave_prompt()
+  @running = :guides(none)
+}
 
 pub fn Session.hand_over(edit self) { @keyboard.hand_over() }
 
@@ -99,7 +114,7 @@ fn Session.reach_prompt(edit self, prompt: Prompt) -> Event {
   if @keyboard.reach_prompt(prompt.has_typeahead) { Shell.pass_on([handoff_key]) }
   match replace(edit @running, :nothing) {
     :nothing => :handled
-    :guides(answer) => :guide_finished(prompt.status, answer)
+    :guides(answer) => :guide_finished(Outcome { status: prompt.status, answer })
     :persons(lines) => :person_finished(lines, prompt.status)
   }
 }

@@ -68,6 +68,12 @@ class Terminal:
         self.seen += len(wanted)
         return between
 
+    def handover(self):
+        """Waits to be given the keyboard, and returns what led up to that."""
+        before = self.expect("Over to you")
+        self.expect("runbook:")
+        return before
+
     def enter(self, line):
         """Runs a line at the prompt, and returns what it printed."""
         self.type(line + "\r")

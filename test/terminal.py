@@ -9,7 +9,7 @@ from harness import CTRL_C, Terminal, case, write_book
 def persons_terminal():
     write_book(Look=[])
     terminal = Terminal()
-    terminal.expect("runbook:")
+    terminal.handover()
     return terminal
 
 

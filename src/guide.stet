@@ -1,0 +1,146 @@
+// Walks through the steps.
+//
+// Each time that the guide gets the keyboard, it begins a new turn, and works out what to do from
+// the checks. A turn ends by failing, with `Seized` or with a Handover, unless all is done.
+part listening
+
+import ./attempts { Attempts }
+import ./bash
+import ./handover { Handover }
+import ./journal { Journal }
+import ./progress { Progress }
+import ./runbook { Runbook, Step }
+import ./session { Ended, Event, Outcome, Session, Shell }
+
+data Seized {}
+data RunningCommand { title: Text, command: Text }
+
+type Guide {
+  book: read Runbook,
+  journal: read Journal,
+  progress: Progress,
+  last_saved: Progress,
+  session: Session,
+  attempts: Attempts,
+  running_command: RunningCommand? = none,
+}
+
+// Goes on until every step is done or the session ends, and returns how far it got.
+pub fn conduct(book: Runbook, journal: Journal, take progress: Progress) -> Progress {
+  var guide = Guide {
+    book,
+    journal,
+    progress,
+    last_saved: progress,
+    session: Session.new(),
+    attempts: Attempts.new(),
+  }
+
+  guide.progress.has_reached_end = false
+  for line in book.introduction { Shell.say(line) }
+  Shell.say("Any key takes the keyboard from me, and Ctrl-G hands it back.")
+  guide.take_turns() catch Ended {} {}
+  guide.progress
+}
+
+fn Guide.take_turns(edit self) {
+  while not @progress.has_reached_end {
+    while not @session.is_guides_turn() { _ = @listen(wait: true) }
+    @take_turn() catch stop {
+      match stop {
+        Seized(_) => {}
+        Ended(ended) => fail ended
+        Handover(reason) => {
+          @session.hand_over()
+          Shell.say(reason.message())
+          Shell.say("Over to you. Ctrl-G hands back, and `guide help` says more.")
+        }
+      }
+    }
+  }
+}
+
+fn Guide.take_turn(edit self) {
+  while @progress.current(@book) is some(index) {
+    Shell.say("== {@book.label(index)} ==")
+    @perform(@book.steps[index])
+  }
+
+  @catch_up()
+  @progress.has_reached_end = true
+}
+
+fn Guide.perform(edit self, step: Step) {
+  for line in step.advice { Shell.say(line) }
+
+  // If the person only answered a prompt, as for a password, the attempt just goes on.
+  if not @attempts.is_under_way(step) {
+    if @verify(step) {
+      return Shell.say("Done: its check passes, so there's nothing to type.")
+    }
+
+    @require_preconditions(step)
+  }
+
+  if not step.commands.is_empty() { @run_commands(step) }
+  if step.checks.is_empty() { fail Handover.no_check }
+  if step.commands.is_empty() { fail Handover.by_hand }
+  if not @verify(step) {
+    @attempts.close()
+    @progress.note(step.title, :check_failed)
+    fail Handover.check_failed
+  }
+
+  Shell.say("Done.")
+}
+
+// Marks the step as done if its checks pass.
+fn Guide.verify(edit self, step: Step) -> Bool {
+  if not @checks_pass(step) { return false }
+  @progress.mark_passed(step.title)
+  @attempts.settle(step)
+  true
+}
+
+fn Guide.checks_pass(edit self, step: Step) -> Bool {
+  for check in step.checks {
+    if not @holds(check) { return false }
+  }
+
+  not step.checks.is_empty()
+}
+
+fn Guide.require_preconditions(edit self, step: Step) {
+  for precondition in step.preconditions {
+    if not @holds(precondition) {
+      @progress.note(step.title, :precondition_failed(precondition))
+      fail Handover.precondition_failed(precondition)
+    }
+  }
+}
+
+fn Guide.holds(edit self, condition: Str) -> Bool {
+  @type_line(bash.check_line(condition))
+  @wait_for_outcome().answer == 0
+}
+
+fn Guide.run_commands(edit self, step: Step) {
+  first = @attempts.begin_or_resume(step, edit @progress) else fail Handover.already_tried
+
+  // The start is on the disk before anything is typed, so that no crash can hide it.
+  @journal.save(@progress) catch e { fail Handover.cannot_save("{e}") }
+  @last_saved = @progress
+
+  for position in first..step.commands.size {
+    @type_line(step.commands[position])
+    @attempts.count_typed(step, position + 1)
+    @running_command = RunningCommand { title: step.title, command: step.commands[position] }
+    status = @wait_for_outcome().status
+    if status != 0 { fail Handover.command_failed(status) }
+  }
+}
+
+fn Guide.type_line(edit self, line: Str) {
+  @catch_up()
+  @session.type_line(line)
+}

@@ -1,0 +1,92 @@
+import system { FakeDisk }
+import ./parser
+import ./pretend { PretendShell, Turn }
+
+with Shell = PretendShell.new(), Fs, Disk, FileInfo, FileControl = FakeDisk.new()
+
+// Each step is its block's lines with "; " between them. The titles are A, B and so on.
+fn book_of(steps: [Str]) -> Runbook {
+  var source = ""
+  for index, step in steps {
+    source += "## {"ABCDEF"[index..index + 1]}\n```step\n{step.replace("; ", "\n")}\n```\n"
+  }
+
+  parser.parse(source)
+}
+
+fn run_session(book: Runbook) -> Progress {
+  Shell.restart()
+  conduct(book, Journal.open("state"), journal.load("state"))
+}
+
+// Runs a session, and returns every line that was entered in it.
+fn play(book: Runbook, turns: [Turn]) -> Text {
+  Shell.turns = copy turns
+  Shell.entered = []
+  progress = run_session(book)
+  Journal.open("state").save(progress)
+  Shell.entered.join(", ")
+}
+
+fn turn(lines: Str, patience: Int? = none) -> Turn {
+  Turn {
+    lines: lines.split(',').filter(line => not line.is_empty()).map(line => copy line.trim()),
+    patience,
+  }
+}
+
+fn saved() -> Progress { journal.load("state") }
+
+const make_a = "run: make a; check: has a"
+const make_b = "run: make b; check: has b"
+
+test "routine steps are checked, typed and checked again" {
+  book = book_of([make_a, "needs: has a; " + make_b, "run: never; check: has b"])
+  expect play(book, []) == "has a, make a, has a, has b, has a, make b, has b, has b"
+  expect saved().is_finished(book)
+}
+
+test "a step isn't done just because its commands succeed" {
+  _ = play(book_of([each("run: make a", "run: make a; check: has a; check: has b")]), [turn("")])
+  expect not saved().is_done("A")
+}
+
+test "nothing is typed until the preconditions hold" {
+  expect play(book_of(["needs: has b; " + make_a]), [turn("make b")])
+    == "has a, has b, > make b, has a, has b, make a, has a"
+}
+
+test "a failed command stops the step, which starts over after a hand-back" {
+  expect play(book_of(["run: first; run: has b; " + make_a]), [turn("make b")])
+    == "has a, first, has b, > make b, has a, first, has b, make a, has a"
+}
+
+test "a step that the person did isn't typed" {
+  expect play(book_of([make_a]), [turn("make a", patience: 0)]) == "> make a, has a"
+}
+
+test "a step goes on where it was, whenever the person takes the keyboard and runs nothing" {
+  book = book_of(["run: first; run: make a; check: has a; unrepeatable"])
+  _ = play(book, [turn("", patience: each(0..20))])
+  expect Shell.entered.filter(line => line != "has a") == ["first", "make a"]
+  expect saved().is_finished(book)
+}
+
+test "an unrepeatable step isn't retried after a hand-back or a restart" {
+  book = book_of(["run: send; check: has a; unrepeatable"])
+  expect play(book, [turn("")]) == "has a, send, has a, has a"
+  expect play(book, [turn("make a")]) == "has a, > make a, has a"
+  expect saved().is_finished(book)
+}
+
+test "an unrepeatable step that the person may have tried isn't typed" {
+  book = book_of(["check: has a", "run: send mail; check: has b; unrepeatable"])
+  expect play(book, [turn("make a, send mail")]) == "has a, > make a, > send mail, has a, has b"
+}
+
+test "a step that can't be recorded isn't typed" {
+  for _ in 0..2 { Disk.write_at.answer_next(:failed(:full)) }
+  _ = run_session(book_of([make_a]))
+  expect Shell.entered == ["has a"]
+  expect Shell.said.any(line => line.contains("can't record"))
+}

@@ -1,0 +1,22 @@
+// The reasons for which the guide gives up the keyboard.
+
+pub type Handover =
+  | by_hand
+  | no_check
+  | precondition_failed(command: Text)
+  | command_failed(status: Int)
+  | check_failed
+  | already_tried
+  | cannot_save(reason: Text)
+
+pub fn Handover.message(self) -> Text {
+  match self {
+    :by_hand => "This step is yours to do. I'll check it when you hand back."
+    :no_check => "This step has no check, so it's your call. Say `guide done` if it's done."
+    :precondition_failed(command) => "A precondition doesn't hold: {command}"
+    :command_failed(status) => "That command failed with status {status}."
+    :check_failed => "The commands ran, but the check fails."
+    :already_tried => "This step is unrepeatable and may have been tried, so I won't type it. Say `guide retry` or `guide done`."
+    :cannot_save(reason) => "I won't type a step that I can't record: {reason}"
+  }
+}

@@ -1,0 +1,58 @@
+// Follows what happens in the shell, whoever has the keyboard.
+part of guide
+
+// Deals with all that's waiting to be read, so that the guide knows of every key before it types.
+fn Guide.catch_up(edit self) {
+  loop {
+    event = @listen(wait: false)
+    if not @session.is_guides_turn() { fail Seized {} }
+    if event is :quiet { return }
+  }
+}
+
+fn Guide.wait_for_outcome(edit self) -> Outcome {
+  loop {
+    event = @listen(wait: true)
+    if @session.keyboard.holder is not :guide { fail Seized {} }
+    if event is :guide_finished(outcome) { return outcome }
+  }
+}
+
+fn Guide.listen(edit self, wait: Bool) -> Event {
+  @save_changes()
+  event = @session.next(wait)
+  match event {
+    :quiet | :handled | :person_finished(_, _) | :person_asked(_) | :value(_, _, _) => {}
+    :guide_finished(outcome) => @finish_command(outcome.status)
+    :person_started(line) => @allow_for_improvising(line)
+  }
+
+  event
+}
+
+// A full disk may be what the person is here to mend, so it doesn't end their shell.
+fn Guide.save_changes(edit self) {
+  if @progress == @last_saved { return }
+  @last_saved = @progress
+  @journal.save(@progress) catch e { Shell.say("I couldn't save the progress: {e}") }
+}
+
+// A step's command may end after the person has taken the keyboard.
+fn Guide.finish_command(edit self, status: Int) {
+  running = @running_command.take() else return
+  if status != 0 {
+    @attempts.close()
+    @progress.note(running.title, :command_failed(running.command, status))
+  }
+}
+
+// The person's line may do anything, so what was decided before it no longer stands.
+fn Guide.allow_for_improvising(edit self, line: Str) {
+  @attempts = Attempts.new()
+  current = @progress.current(@book)
+  for index, step in @book.steps {
+    if attempts.may_have_tried(line, step, is_current: index == current) {
+      @progress.mark_started(step.title)
+    }
+  }
+}

@@ -1,0 +1,95 @@
+// A pretend shell, with a scripted person at it. Its world is a set of things, and its commands are
+// `make X`, `drop X`, `has X` and `lacks X`. Any other line succeeds and does nothing.
+import ./reports { Prompt, Report }
+import ./session { Shell }
+
+// The person enters these lines, and then hands back. They wait to be given the keyboard, or take
+// it after the guide has listened `patience` times.
+pub data Turn { lines: List<Text>, patience: Int? = none }
+
+type Input = keys(Text) | report(Report)
+
+pub shared type PretendShell {
+  pub turns: List<Turn> = [],  // After the last one, the person leaves.
+  pub things: Set<Text> = Set(),
+  pub entered: List<Text> = [],  // each line, with "> " before the person's
+  pub said: List<Text> = [],
+  pending: Deque<Input> = Deque(),
+  person_has_keyboard: Bool = false,
+}
+
+pub fn PretendShell.new() -> PretendShell { PretendShell {} }
+
+pub fn PretendShell.restart(edit self) {
+  @pending = Deque()
+  @person_has_keyboard = false
+  @show_prompt(0)
+}
+
+pub PretendShell is Shell {
+  fn next(edit self, wait: Bool) -> Shell.next {
+    if not @person_has_keyboard { @let_person_act(is_idle: wait and @pending.is_empty()) }
+    input = @pending.pop_front() else return if wait { :ended } else { :quiet }
+    match input {
+      :keys(keys) => :keys(copy keys.bytes)
+      :report(report) => {
+        if report is :handed_back { @person_has_keyboard = false }
+        :report(report)
+      }
+    }
+  }
+
+  fn type_line(edit self, line: Str) {
+    expect not @person_has_keyboard and @pending.is_empty()
+    @pending.push_back(:report(:started(line)))
+    condition = line.trim_prefix("guide_check ").replace("'", "")
+    @entered.push(condition)
+    status = @execute(condition)
+    if condition != line { @pending.push_back(:report(:answer(status))) }
+    @show_prompt(if condition == line { status } else { 0 })
+  }
+
+  fn pass_on(edit self, keys: [u8]) {
+    if keys.has(7) { @pending.push_back(:report(:handed_back)) }
+  }
+
+  fn say(edit self, message: Str) { @said.push(message) }
+}
+
+fn PretendShell.let_person_act(edit self, is_idle: Bool) {
+  edit turn = @turns.first() else return
+  if not is_idle {
+    patience = turn.patience else return
+    turn.patience = patience - 1
+    if patience > 0 { return }
+  }
+
+  @person_has_keyboard = true
+  @pending.push_front(:keys("x"))
+  for line in @turns.remove(0).lines {
+    @entered.push("> {line}")
+    @pending.push_back(:keys("{line}\r"))
+    @pending.push_back(:report(:started(line)))
+    @show_prompt(@execute(line))
+  }
+
+  @pending.push_back(:keys("\u{7}"))
+}
+
+fn PretendShell.execute(edit self, line: Str) -> Int {
+  words: List<Text> = line.words().map(word => copy word)
+  match words {
+    ["make", thing] => @things.add(thing)
+    ["drop", thing] => _ = @things.swap_remove(thing)
+    ["has", thing] => if not @things.has(thing) { return 1 }
+    ["lacks", thing] => if @things.has(thing) { return 1 }
+    ["guide", ..] => @pending.push_back(:report(:request(copy words[1..])))
+    else => {}
+  }
+
+  0
+}
+
+fn PretendShell.show_prompt(edit self, status: Int) {
+  @pending.push_back(:report(:prompt(Prompt { status, folder: "/" })))
+}
