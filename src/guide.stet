@@ -9,6 +9,7 @@ import ./bash
 import ./handover { Handover }
 import ./journal { Journal }
 import ./progress { Progress }
+import ./requests
 import ./runbook { Runbook, Step }
 import ./session { Ended, Event, Outcome, Session, Shell }
 
@@ -37,7 +38,7 @@ pub fn conduct(book: Runbook, journal: Journal, take progress: Progress) -> Prog
   }
 
   guide.progress.has_reached_end = false
-  for line in book.introduction { Shell.say(line) }
+  say_all(book.introduction)
   Shell.say("Any key takes the keyboard from me, and Ctrl-G hands it back.")
   guide.take_turns() catch Ended {} {}
   guide.progress
@@ -71,7 +72,7 @@ fn Guide.take_turn(edit self) {
 }
 
 fn Guide.perform(edit self, step: Step) {
-  for line in step.advice { Shell.say(line) }
+  say_all(step.advice)
 
   // If the person only answered a prompt, as for a password, the attempt just goes on.
   if not @attempts.is_under_way(step) {
@@ -143,4 +144,8 @@ fn Guide.run_commands(edit self, step: Step) {
 fn Guide.type_line(edit self, line: Str) {
   @catch_up()
   @session.type_line(line)
+}
+
+fn say_all(lines: [Text]) {
+  for line in lines { Shell.say(line) }
 }

@@ -90,3 +90,31 @@ test "a step that can't be recorded isn't typed" {
   expect Shell.entered == ["has a"]
   expect Shell.said.any(line => line.contains("can't record"))
 }
+
+test "the person can override a step, and take that back" {
+  book = book_of(["check: has never", make_a, make_b])
+  expect play(book, [turn("guide done 3 are up, guide 2 done, guide 3 done, guide 3 retry")])
+    .ends_with("> guide 3 retry, has b, make b, has b")
+  expect saved().summary(book) == [
+    "1. A: done on your word: 3 are up",
+    "2. B: done on your word: no reason given",
+    "3. C: done",
+  ]
+}
+
+test "a request that makes no sense changes nothing" {
+  _ = play(book_of([""]), [turn("guide 0 done, guide 2 done, guide -1 retry, guide don, guide")])
+  expect not saved().is_done("A") and saved().departures.is_empty()
+}
+
+test "a runbook can't override its own step" {
+  _ = play(book_of(["run: guide done; check: has a"]), [turn("", patience: each(0..12))])
+  expect not saved().is_done("A")
+}
+
+test "leave to retry is good for one try, and not after another command or a restart" {
+  book = book_of(["run: send; check: has a; unrepeatable"])
+  _ = play(book, [turn("guide retry, guide retry"), turn(""), turn("guide retry, ls")])
+  expect Shell.entered.count(line => line == "send") == 2
+  expect play(book, [turn("")]) == "has a, has a"
+}

@@ -22,9 +22,10 @@ fn Guide.listen(edit self, wait: Bool) -> Event {
   @save_changes()
   event = @session.next(wait)
   match event {
-    :quiet | :handled | :person_finished(_, _) | :person_asked(_) | :value(_, _, _) => {}
+    :quiet | :handled | :person_finished(_, _) | :value(_, _, _) => {}
     :guide_finished(outcome) => @finish_command(outcome.status)
-    :person_started(line) => @allow_for_improvising(line)
+    :person_started(line) => if not requests.is_only_request(line) { @allow_for_improvising(line) }
+    :person_asked(words) => @answer_request(words)
   }
 
   event
@@ -55,4 +56,29 @@ fn Guide.allow_for_improvising(edit self, line: Str) {
       @progress.mark_started(step.title)
     }
   }
+}
+
+fn Guide.answer_request(edit self, words: [Text]) {
+  request = requests.parse(words) else return say_all(requests.help)
+  match request.action {
+    :status => say_all(@progress.summary(@book))
+    :done(reason) => {
+      index = @find_step(request.step_number) else return Shell.say("There is no such step.")
+      @progress.override(@book.steps[index].title, reason)
+      @attempts.settle(@book.steps[index])
+      Shell.say("Done on your word: {@book.label(index)}")
+    }
+    :retry => {
+      index = @find_step(request.step_number) else return Shell.say("There is no such step.")
+      @progress.reopen(@book.steps[index].title)
+      @attempts.settle(@book.steps[index])
+      @attempts.allow_retry(@book.steps[index])
+      Shell.say("I'll try this once more, unless its check passes: {@book.label(index)}")
+    }
+  }
+}
+
+fn Guide.find_step(self, step_number: Int?) -> Int? {
+  number = step_number else return @progress.current(@book)
+  if 1 <= number <= @book.steps.size { number - 1 } else { none }
 }

@@ -92,6 +92,12 @@ pub fn Progress.mark_lapsed(edit self, title: Str) {
   @note(title, :lapsed)
 }
 
+// Takes back an override. A step that passed is left for its check to decide.
+pub fn Progress.reopen(edit self, title: Str) {
+  if @standing(title) is :overridden(_) { @standings[title] = :pending }
+  @note(title, :retry_allowed)
+}
+
 pub fn Progress.mark_started(edit self, title: Str) { @started.add(title) }
 
 pub fn Progress.note(edit self, title: Str, take departure: Departure) {

@@ -1,0 +1,44 @@
+// The `guide` command, by which the person tells the guide what they've decided.
+
+pub type Action = status | done(reason: Text) | retry
+
+// With no number, it's about the current step.
+pub data Request { step_number: Int?, action: Action }
+
+pub const help: List<Text> = [
+  "Ctrl-G                   hand the keyboard back (twice sends it to a running program)",
+  "guide status             show where each step stands",
+  "guide [N] done [REASON]  count the current step, or step N, as done without its check",
+  "guide [N] retry          let me type the step once more, or take back a `done`",
+  "exit                     stop here, and pick up later",
+]
+
+// The number comes first, so that a reason such as "3 replicas are up" can't choose a step.
+pub fn parse(words: [Text]) -> Request? {
+  claim if result is some(request) and request.action is :done(_) { words.has("done") }
+  claim if result is some(request) and request.action is :retry { words.has("retry") }
+
+  step_number = (try words.first()).to_int()
+  rest = if step_number is none { words } else { words[1..] }
+  action: Action = match rest {
+    ["status"] => :status
+    ["retry"] => :retry
+    ["done"] => :done("no reason given")
+    ["done", ..] => :done(rest[1..].join(" "))
+    else => return none
+  }
+
+  Request { step_number, action }
+}
+
+const joiners = ascii_set(";&|`(<>\n")
+
+// Whether a line only speaks to the guide, and so can't have changed anything.
+pub fn is_only_request(line: Str) -> Bool {
+  line.words().first() == "guide" and line.find_in(joiners) is none
+}
+
+expect parse(["2", "retry"]) == Request { step_number: 2, action: :retry }
+expect parse(["done", "3", "are", "up"]) == Request { step_number: none, action: :done("3 are up") }
+expect parse([]) is none and parse(["2"]) is none and parse(["retry", "2"]) is none
+expect is_only_request(" guide done it works") and not is_only_request("guide retry; migrate")
