@@ -24,6 +24,7 @@ type Guide {
   session: Session,
   attempts: Attempts,
   running_command: RunningCommand? = none,
+  announced_lapses: Set<Int> = Set(),
 }
 
 // Goes on until every step is done or the session ends, and returns how far it got.
@@ -62,27 +63,62 @@ fn Guide.take_turns(edit self) {
 }
 
 fn Guide.take_turn(edit self) {
+  var fresh = Set<Int>()  // the steps that have been checked in this turn
   while @progress.current(@book) is some(index) {
+    step = @book.steps[index]
     Shell.say("== {@book.label(index)} ==")
-    @perform(@book.steps[index])
+    fresh.add(index)
+
+    // If the person only answered a prompt, as for a password, the attempt just goes on.
+    if not @attempts.is_under_way(step) and @verify(step) {
+      Shell.say("Done: its check passes, so there's nothing to type.")
+      continue
+    }
+
+    @recheck(edit fresh)
+    @perform(step)
+    fresh.retain(other => other <= index)  // Repeating a step may undo the ones after it.
   }
 
+  @recheck(edit fresh)
   @catch_up()
   @progress.has_reached_end = true
 }
 
-fn Guide.perform(edit self, step: Step) {
-  say_all(step.advice)
-
-  // If the person only answered a prompt, as for a password, the attempt just goes on.
-  if not @attempts.is_under_way(step) {
-    if @verify(step) {
-      return Shell.say("Done: its check passes, so there's nothing to type.")
+// Reruns the checks that passed before this turn, and stops if the guide would have to go back.
+fn Guide.recheck(edit self, edit fresh: Set<Int>) {
+  // Each lapse can make more steps relevant, so the search starts over.
+  while @next_to_recheck(fresh) is some(index) {
+    fresh.add(index)
+    Shell.say("Rechecking {@book.label(index)}")
+    if not @checks_pass(@book.steps[index]) {
+      @progress.mark_lapsed(@book.steps[index].title)
+      _ = @announced_lapses.swap_remove(index)
     }
-
-    @require_preconditions(step)
   }
 
+  var labels = List<Text>()
+  for index, step in @book.steps {
+    if @progress.standing(step.title) is :lapsed and not @announced_lapses.has(index) {
+      @announced_lapses.add(index)
+      labels.push(@book.label(index))
+    }
+  }
+
+  if not labels.is_empty() { fail Handover.lapsed(labels) }
+}
+
+fn Guide.next_to_recheck(self, fresh: Set<Int>) -> Int? {
+  for index in 0..@book.steps.size {
+    if not fresh.has(index) and @progress.should_still_pass(@book, index) { return index }
+  }
+
+  none
+}
+
+fn Guide.perform(edit self, step: Step) {
+  say_all(step.advice)
+  if not @attempts.is_under_way(step) { @require_preconditions(step) }
   if not step.commands.is_empty() { @run_commands(step) }
   if step.checks.is_empty() { fail Handover.no_check }
   if step.commands.is_empty() { fail Handover.by_hand }

@@ -118,3 +118,47 @@ test "leave to retry is good for one try, and not after another command or a res
   expect Shell.entered.count(line => line == "send") == 2
   expect play(book, [turn("")]) == "has a, has a"
 }
+
+const by_hand = "check: has c"
+
+test "a hand-back rechecks the steps that passed, but not those that were overridden" {
+  expect play(book_of([make_a, "check: has never", by_hand, make_b]), [turn("guide done, make c")])
+    .ends_with("> make c, has c, has b, has a, make b, has b")
+}
+
+test "a step that was undone is announced, and repeated after the next hand-back" {
+  book = book_of([make_a, make_b, by_hand])
+  expect play(book, [turn("drop a, make c")]).ends_with("> make c, has c, has a, has b")
+  expect saved().summary(book) == ["1. A: needs repeating", "2. B: done", "3. C: done"]
+
+  expect play(book, []) == "has a, has b, has c"
+  expect play(book, [turn("")]).ends_with("make a, has a, has b, has c")
+  expect saved().is_finished(book)
+}
+
+test "an unrepeatable step that was undone isn't repeated" {
+  _ = play(book_of([make_a + "; unrepeatable", by_hand]), [turn("drop a"), turn(""), turn("")])
+  expect Shell.entered.count(line => line == "make a") == 1 and not saved().is_done("A")
+}
+
+test "nor is one that had passed without being typed" {
+  Shell.things.add("a")
+  _ = play(book_of([make_a + "; unrepeatable", by_hand]), [turn("drop a"), turn(""), turn("")])
+  expect not Shell.entered.has("make a")
+}
+
+fn outage() -> Runbook {
+  book_of([make_a, by_hand, "undoes: A; run: drop a; check: lacks a", "check: has d"])
+}
+
+test "a step that a later one undoes is left alone, even if the person did that one" {
+  _ = play(outage(), [turn(each("make c", "make c, drop a")), turn("make d")])
+  expect Shell.entered.count(line => line == "make a") == 1 and saved().is_finished(outage())
+}
+
+test "it's needed again if a step in between has to be repeated" {
+  _ = play(outage(), [turn("make c"), turn("drop c"), turn(""), turn(""), turn("make c, make d")])
+  expect Shell.entered.filter(line => line == "make a" or line == "drop a")
+    == ["make a", "drop a", "make a", "drop a"]
+  expect saved().is_finished(outage())
+}

@@ -7,6 +7,7 @@ pub type Handover =
   | command_failed(status: Int)
   | check_failed
   | already_tried
+  | lapsed(labels: List<Text>)
   | cannot_save(reason: Text)
 
 pub fn Handover.message(self) -> Text {
@@ -17,6 +18,7 @@ pub fn Handover.message(self) -> Text {
     :command_failed(status) => "That command failed with status {status}."
     :check_failed => "The commands ran, but the check fails."
     :already_tried => "This step is unrepeatable and may have been tried, so I won't type it. Say `guide retry` or `guide done`."
+    :lapsed(labels) => "No longer done: {labels.join("; ")}. Hand back and I'll go back over that, or say `guide N done` to leave it."
     :cannot_save(reason) => "I won't type a step that I can't record: {reason}"
   }
 }

@@ -86,9 +86,10 @@ pub fn Progress.override(edit self, title: Str, reason: Str) {
 }
 
 pub fn Progress.mark_lapsed(edit self, title: Str) {
-  claim not @is_done(title)
+  claim not @is_done(title) and @started.has(title)
 
   @standings[title] = :lapsed
+  @started.add(title)  // Someone did it once, even if the guide didn't.
   @note(title, :lapsed)
 }
 
@@ -111,6 +112,19 @@ pub fn Progress.current(self, book: Runbook) -> Size? {
 
 pub fn Progress.is_finished(self, book: Runbook) -> Bool {
   @has_reached_end and @current(book) is none
+}
+
+// Whether a step has passed, and its check is still expected to. One that a later step undoes only
+// has to hold until the steps between them are done.
+pub fn Progress.should_still_pass(self, book: Runbook, index: Int) -> Bool {
+  title = book.steps[index].title
+  if @standing(title) is not :passed { return false }
+  for later in book.steps[index + 1..] {
+    if later.undoes.has(title) { return false }
+    if not @is_done(later.title) { break }
+  }
+
+  true
 }
 
 // A started step that the runbook no longer has. Under a new title it would look untried.
