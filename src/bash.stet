@@ -21,6 +21,24 @@ pub fn keys_for(line: Str) -> Text { "\u{1b}[7770~\u{1b}[200~{line}\u{1b}[201~\r
 
 pub fn check_line(condition: Str) -> Text { "guide_check {quote(condition)}" }
 
+pub fn capture_line(capture: Capture) -> Text {
+  "guide_capture {capture.name} {quote(capture.command)}"
+}
+
+// The variables that a command expands, as $NAME or ${NAME}. Quotes aren't looked at, so there may
+// be too many.
+pub fn expanded_names(command: Str) -> List<Text> {
+  var names = List<Text>()
+  for part in command.split('$').list()[1..] {
+    rest = part.trim_prefix("\{")
+    names.push(rest[..rest.skip(0, runbook.name_bytes)])
+  }
+
+  names
+}
+
+expect expanded_names(`rm -r $A/x "${B_2%/}"`) == ["A", "B_2"] and expanded_names("").is_empty()
+
 fn quote(text: Str) -> Text { "'" + text.replace("'", `'\''`) + "'" }
 
 expect quote("it's $HOME") == `'it'\''s $HOME'`

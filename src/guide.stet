@@ -10,7 +10,7 @@ import ./handover { Handover }
 import ./journal { Journal }
 import ./progress { Progress }
 import ./requests
-import ./runbook { Runbook, Step }
+import ./runbook { Name, Runbook, Step }
 import ./session { Ended, Event, Outcome, Session, Shell }
 
 data Seized {}
@@ -133,9 +133,22 @@ fn Guide.perform(edit self, step: Step) {
 
 // Marks the step as done if its checks pass.
 fn Guide.verify(edit self, step: Step) -> Bool {
-  if not @checks_pass(step) { return false }
+  // Later steps have used a lapsed step's values, so those are kept if they're good after all.
+  may_keep_values = @progress.standing(step.title) is :lapsed and not step.captures.is_empty()
+  passes = (may_keep_values and @checks_pass(step)) or (@capture_all(step) and @checks_pass(step))
+  if not passes { return false }
   @progress.mark_passed(step.title)
   @attempts.settle(step)
+  true
+}
+
+fn Guide.capture_all(edit self, step: Step) -> Bool {
+  for capture in step.captures {
+    @require_values(capture.command, apart_from: capture.name)
+    @type_line(bash.capture_line(capture))
+    if @wait_for_outcome().answer != 0 { return false }
+  }
+
   true
 }
 
@@ -157,6 +170,7 @@ fn Guide.require_preconditions(edit self, step: Step) {
 }
 
 fn Guide.holds(edit self, condition: Str) -> Bool {
+  @require_values(condition)
   @type_line(bash.check_line(condition))
   @wait_for_outcome().answer == 0
 }
@@ -169,11 +183,21 @@ fn Guide.run_commands(edit self, step: Step) {
   @last_saved = @progress
 
   for position in first..step.commands.size {
+    @require_values(step.commands[position])
     @type_line(step.commands[position])
     @attempts.count_typed(step, position + 1)
     @running_command = RunningCommand { title: step.title, command: step.commands[position] }
     status = @wait_for_outcome().status
     if status != 0 { fail Handover.command_failed(status) }
+  }
+}
+
+// With its step overridden, a value may never have been captured, and `rm -r $OLD/` mustn't run.
+fn Guide.require_values(self, command: Str, apart_from: Str = "") {
+  for name in bash.expanded_names(command) {
+    if name != apart_from and not @progress.values.has(name) and @book.captures_name(name) {
+      fail Handover.missing_value(name)
+    }
   }
 }
 

@@ -8,6 +8,7 @@ pub type Handover =
   | check_failed
   | already_tried
   | lapsed(labels: List<Text>)
+  | missing_value(name: Text)
   | cannot_save(reason: Text)
 
 pub fn Handover.message(self) -> Text {
@@ -16,9 +17,11 @@ pub fn Handover.message(self) -> Text {
     :no_check => "This step has no check, so it's your call. Say `guide done` if it's done."
     :precondition_failed(command) => "A precondition doesn't hold: {command}"
     :command_failed(status) => "That command failed with status {status}."
-    :check_failed => "The commands ran, but the check fails."
+    :check_failed => "The commands ran, but a capture or a check fails."
     :already_tried => "This step is unrepeatable and may have been tried, so I won't type it. Say `guide retry` or `guide done`."
     :lapsed(labels) => "No longer done: {labels.join("; ")}. Hand back and I'll go back over that, or say `guide N done` to leave it."
+    :missing_value(name) =>
+      "{name} has no value, so I won't type a line that uses it. Set it with {name}=VALUE."
     :cannot_save(reason) => "I won't type a step that I can't record: {reason}"
   }
 }

@@ -22,9 +22,10 @@ fn Guide.listen(edit self, wait: Bool) -> Event {
   @save_changes()
   event = @session.next(wait)
   match event {
-    :quiet | :handled | :person_finished(_, _) | :value(_, _, _) => {}
+    :quiet | :handled | :person_finished(_, _) => {}
     :guide_finished(outcome) => @finish_command(outcome.status)
     :person_started(line) => if not requests.is_only_request(line) { @allow_for_improvising(line) }
+    :value(name, text, _) => @keep_value(name, text)
     :person_asked(words) => @answer_request(words)
   }
 
@@ -44,6 +45,14 @@ fn Guide.finish_command(edit self, status: Int) {
   if status != 0 {
     @attempts.close()
     @progress.note(running.title, :command_failed(running.command, status))
+  }
+}
+
+fn Guide.keep_value(edit self, name: Name, text: Text?) {
+  if text is some(value) {
+    @progress.values[name] = value
+  } else {
+    _ = @progress.values.swap_remove(name)
   }
 }
 
@@ -67,6 +76,7 @@ fn Guide.answer_request(edit self, words: [Text]) {
       @progress.override(@book.steps[index].title, reason)
       @attempts.settle(@book.steps[index])
       Shell.say("Done on your word: {@book.label(index)}")
+      @warn_of_unchecked_values(@book.steps[index])
     }
     :retry => {
       index = @find_step(request.step_number) else return Shell.say("There is no such step.")
@@ -74,6 +84,14 @@ fn Guide.answer_request(edit self, words: [Text]) {
       @attempts.settle(@book.steps[index])
       @attempts.allow_retry(@book.steps[index])
       Shell.say("I'll try this once more, unless its check passes: {@book.label(index)}")
+    }
+  }
+}
+
+fn Guide.warn_of_unchecked_values(self, step: Step) {
+  for capture in step.captures {
+    if @progress.values.get(capture.name) is some(value) {
+      Shell.say("Later steps will use {capture.name}={value}, so set it now if that's wrong.")
     }
   }
 }

@@ -22,7 +22,7 @@ pub data Capture { name: Name, command: Text }
 // The name of a shell variable, which is safe to put in a command without quotes.
 pub type Name = Text where is_name(it)
 
-const name_bytes = ascii_set_where(c => c is 'a'..='z' | 'A'..='Z' | '0'..='9' | '_')
+pub const name_bytes = ascii_set_where(c => c is 'a'..='z' | 'A'..='Z' | '0'..='9' | '_')
 
 pub fn is_name(text: Str) -> Bool {
   text.size > 0 and not text[0].is_digit() and text.skip(0, name_bytes) == text.size

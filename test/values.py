@@ -1,0 +1,60 @@
+#!/usr/bin/env python3
+"""What one step leaves in the shell is there for the next, whatever happens in between."""
+import signal
+from pathlib import Path
+
+from harness import CTRL_G, Terminal, case, text_of, write_book
+
+READ = ["capture: VALUE = cat source", 'check: test -n "$VALUE"']
+USE = ['run: printf %s "$VALUE" > used', "check: test -e used"]
+
+
+@case
+def any_value_survives_a_crash_and_is_not_captured_again():
+    value = "it's \"$(touch hacked)\" `x` 100%; \\ é !!\n\x07\x1b[0m\t\r" + "long " * 40_000
+    Path("source").write_bytes(value.encode())
+    write_book(Read=READ, Look=[], Use=USE)
+    with Terminal() as t:
+        t.handover()
+        t.enter("true")
+        t.stop(signal.SIGKILL)
+    Path("source").write_text("changed")
+    with Terminal() as t:
+        t.handover()
+        t.type("guide done\r" + CTRL_G)
+        assert t.exit_code() == 0
+    assert Path("used").read_bytes() == value.encode() and text_of("hacked") is None
+
+
+@case
+def a_line_with_a_missing_value_waits_for_the_person_to_set_it():
+    write_book(Read=READ, Use=USE)
+    with Terminal() as t:
+        t.handover()
+        t.type("guide done\r" + CTRL_G)
+        assert "VALUE has no value" in t.handover() and text_of("used") is None
+        t.type("VALUE=mine\r" + CTRL_G)
+        assert t.exit_code() == 0
+    assert text_of("used") == "mine"
+
+
+@case
+def a_value_is_kept_through_a_lapse_that_mends_itself():
+    Path("source").write_text("first")
+    write_book(Read=[*READ, "check: test ! -e down"], Look=[], Use=USE)
+    with Terminal() as t:
+        t.handover()
+        t.type("touch down; echo second > source\rguide done\r" + CTRL_G)
+        assert "No longer done: 1. Read" in t.handover()
+        t.type("rm down\r" + CTRL_G)
+        assert t.exit_code() == 0
+    assert text_of("used") == "first"
+
+
+@case
+def the_output_of_an_unrepeatable_command_can_be_captured():
+    create = ["run: VALUE=$(echo id | tee -a log)", 'capture: VALUE = echo "$VALUE"']
+    write_book(Create=[*create, "check: grep $VALUE log", "unrepeatable"], Use=USE)
+    with Terminal() as t:
+        assert t.exit_code() == 0
+    assert (text_of("log"), text_of("used")) == ("id\n", "id")
