@@ -25,6 +25,22 @@ pub fn capture_line(capture: Capture) -> Text {
   "guide_capture {capture.name} {quote(capture.command)}"
 }
 
+// A folder's name may have control characters, which the terminal would take for keys.
+pub fn change_folder_line(folder: Str) -> Text {
+  var line = "cd -- "
+  for c in quote(folder).chars {
+    if Int(c) < 0x20 or Int(c) == 0x7f {
+      line += "'$'\\x{Int(c).hex(2)}''"
+    } else {
+      line.push_char(c)
+    }
+  }
+
+  line
+}
+
+expect change_folder_line("/a\rb") == `cd -- '/a'$'\x0d''b'`
+
 // The variables that a command expands, as $NAME or ${NAME}. Quotes aren't looked at, so there may
 // be too many.
 pub fn expanded_names(command: Str) -> List<Text> {

@@ -63,6 +63,7 @@ fn Guide.take_turns(edit self) {
 }
 
 fn Guide.take_turn(edit self) {
+  @return_to_folder()
   var fresh = Set<Int>()  // the steps that have been checked in this turn
   while @progress.current(@book) is some(index) {
     step = @book.steps[index]
@@ -83,6 +84,17 @@ fn Guide.take_turn(edit self) {
   @recheck(edit fresh)
   @catch_up()
   @progress.has_reached_end = true
+}
+
+// The person may have wandered off, and `rm -r build` means something else there.
+fn Guide.return_to_folder(edit self) {
+  if @progress.folder is some(folder) and folder != @session.folder {
+    Shell.say("Going back to where I was working. `guide here` would have me stay.")
+    @type_line(bash.change_folder_line(folder))
+    if @wait_for_outcome().status != 0 { fail Handover.folder_is_gone }
+  }
+
+  @progress.folder = @session.folder
 }
 
 // Reruns the checks that passed before this turn, and stops if the guide would have to go back.

@@ -9,6 +9,7 @@ pub type Handover =
   | already_tried
   | lapsed(labels: List<Text>)
   | missing_value(name: Text)
+  | folder_is_gone
   | cannot_save(reason: Text)
 
 pub fn Handover.message(self) -> Text {
@@ -22,6 +23,8 @@ pub fn Handover.message(self) -> Text {
     :lapsed(labels) => "No longer done: {labels.join("; ")}. Hand back and I'll go back over that, or say `guide N done` to leave it."
     :missing_value(name) =>
       "{name} has no value, so I won't type a line that uses it. Set it with {name}=VALUE."
+    :folder_is_gone =>
+      "I can't get back to that folder. Restore it, or go to another and say `guide here`."
     :cannot_save(reason) => "I won't type a step that I can't record: {reason}"
   }
 }

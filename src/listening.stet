@@ -42,6 +42,7 @@ fn Guide.save_changes(edit self) {
 // A step's command may end after the person has taken the keyboard.
 fn Guide.finish_command(edit self, status: Int) {
   running = @running_command.take() else return
+  @progress.folder = @session.folder
   if status != 0 {
     @attempts.close()
     @progress.note(running.title, :command_failed(running.command, status))
@@ -71,6 +72,10 @@ fn Guide.answer_request(edit self, words: [Text]) {
   request = requests.parse(words) else return say_all(requests.help)
   match request.action {
     :status => say_all(@progress.summary(@book))
+    :here => {
+      @progress.folder = none
+      Shell.say("I'll work in the folder that you hand back in.")
+    }
     :done(reason) => {
       index = @find_step(request.step_number) else return Shell.say("There is no such step.")
       @progress.override(@book.steps[index].title, reason)

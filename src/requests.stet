@@ -1,6 +1,6 @@
 // The `guide` command, by which the person tells the guide what they've decided.
 
-pub type Action = status | done(reason: Text) | retry
+pub type Action = status | here | done(reason: Text) | retry
 
 // With no number, it's about the current step.
 pub data Request { step_number: Int?, action: Action }
@@ -10,6 +10,7 @@ pub const help: List<Text> = [
   "guide status             show where each step stands",
   "guide [N] done [REASON]  count the current step, or step N, as done without its check",
   "guide [N] retry          let me type the step once more, or take back a `done`",
+  "guide here               have me work in this folder from now on",
   "exit                     stop here, and pick up later",
 ]
 
@@ -22,6 +23,7 @@ pub fn parse(words: [Text]) -> Request? {
   rest = if step_number is none { words } else { words[1..] }
   action: Action = match rest {
     ["status"] => :status
+    ["here"] => :here
     ["retry"] => :retry
     ["done"] => :done("no reason given")
     ["done", ..] => :done(rest[1..].join(" "))

@@ -58,3 +58,32 @@ def the_output_of_an_unrepeatable_command_can_be_captured():
     with Terminal() as t:
         assert t.exit_code() == 0
     assert (text_of("log"), text_of("used")) == ("id\n", "id")
+
+
+ENTER = ["run: mkdir -p work && cd work", "check: test ${PWD##*/} = work"]
+TOUCH = ["run: touch made", "check: test -e made"]
+
+
+@case
+def the_guide_goes_back_to_its_folder_after_a_restart_and_a_hand_back():
+    write_book(Enter=ENTER, Look=[], Touch=TOUCH)
+    with Terminal() as t:
+        t.handover()
+        t.stop(signal.SIGKILL)
+    with Terminal() as t:
+        assert "No longer done" not in t.handover()
+        t.type("cd ..\rguide done\r" + CTRL_G)
+        assert t.exit_code() == 0
+    assert (text_of("work/made"), text_of("made")) == ("", None)
+
+
+@case
+def the_person_chooses_another_folder_if_that_one_is_gone():
+    write_book(Enter=ENTER, Look=["undoes: Enter"], Touch=TOUCH)
+    with Terminal() as t:
+        t.handover()
+        t.type("cd ..; rmdir work; mkdir other\rguide done\r" + CTRL_G)
+        assert "can't get back" in t.handover() and text_of("made") is None
+        t.type("cd other; guide here\r" + CTRL_G)
+        assert t.exit_code() == 0
+    assert (text_of("other/made"), text_of("made")) == ("", None)
