@@ -8,7 +8,7 @@ import ./attempts { Attempts }
 import ./bash
 import ./handover { Handover }
 import ./journal { Journal }
-import ./progress { Progress }
+import ./progress { Departure, Progress }
 import ./requests
 import ./runbook { Name, Runbook, Step }
 import ./session { Ended, Event, Outcome, Session, Shell }
@@ -72,6 +72,10 @@ fn Guide.take_turn(edit self) {
 
     // If the person only answered a prompt, as for a password, the attempt just goes on.
     if not @attempts.is_under_way(step) and @verify(step) {
+      if not step.commands.is_empty() and not @progress.started.has(step.title) {
+        @progress.note(step.title, :passed_untyped)
+      }
+
       Shell.say("Done: its check passes, so there's nothing to type.")
       continue
     }

@@ -22,10 +22,14 @@ fn Guide.listen(edit self, wait: Bool) -> Event {
   @save_changes()
   event = @session.next(wait)
   match event {
-    :quiet | :handled | :person_finished(_, _) => {}
+    :quiet | :handled => {}
     :guide_finished(outcome) => @finish_command(outcome.status)
     :person_started(line) => if not requests.is_only_request(line) { @allow_for_improvising(line) }
-    :value(name, text, _) => @keep_value(name, text)
+    :person_finished(lines, status) => @record_commands(lines, status)
+    :value(name, text, is_by_person) => {
+      @keep_value(name, text)
+      if is_by_person { @record(:changed_value(name)) }
+    }
     :person_asked(words) => @answer_request(words)
   }
 
@@ -55,6 +59,20 @@ fn Guide.keep_value(edit self, name: Name, text: Text?) {
   } else {
     _ = @progress.values.swap_remove(name)
   }
+}
+
+// As in a shell's history, a line that begins with a space is kept out of the record.
+fn Guide.record_commands(edit self, lines: [Text], status: Int) {
+  kept = lines.filter(
+    line => not (line.is_empty() or line.starts_with(" ") or requests.is_only_request(line))
+  )
+  if not kept.is_empty() { @record(:ran(kept.join("\n"), status)) }
+}
+
+// Once every step is done, a departure belongs to the last one.
+fn Guide.record(edit self, take departure: Departure) {
+  index = @progress.current(@book) else (@book.steps.size - 1)
+  @progress.note(@book.steps[index].title, departure)
 }
 
 // The person's line may do anything, so what was decided before it no longer stands.

@@ -4,6 +4,7 @@ import io
 import printf
 import system
 import ./bash
+import ./edits
 import ./guide
 import ./journal { Journal }
 import ./live { Live }
@@ -21,6 +22,7 @@ data Options {
 type Command =
   | run(file: cli.File)     // start the procedure, or pick it up where it stopped
   | status(file: cli.File)  // show where each step stands
+  | edits(file: cli.File)   // print this run's suggested edits, as a patch
   | reset(file: cli.File)   // put this run aside, so that the next starts afresh
 
 Options is cli.Cli { state as "--state FOLDER", command as "COMMAND" }
@@ -39,6 +41,7 @@ fn carry_out(options: Options) -> u8 {
   match options.command {
     :run(file) => return run(file, options.state_folder(file))
     :status(file) => print_status(file, options.state_folder(file))
+    :edits(file) => print_edits(file, options.state_folder(file))
     :reset(file) => reset(options.state_folder(file))
   }
 
@@ -73,6 +76,10 @@ fn run(file: cli.File, folder: Path) -> u8 {
   record.save(progress)
   if signal is some(kind) { return kind.exit_code() }
   print_summary(book, progress)
+  if not progress.departures.is_empty() {
+    Console.print("`runbook edits` has suggestions from this run.")
+  }
+
   if not progress.is_finished(book) {
     Console.print("Unfinished. Run it again to pick up from here.")
     return exit_unfinished
@@ -84,6 +91,11 @@ fn run(file: cli.File, folder: Path) -> u8 {
 
 fn print_status(file: cli.File, folder: Path) {
   print_summary(parse(file, io.read_text(file.path())), journal.load(folder))
+}
+
+fn print_edits(file: cli.File, folder: Path) {
+  source = io.read_text(file.path())
+  io.write_stdout(edits.patch(file.text(), source, parse(file, source), journal.load(folder)))
 }
 
 fn print_summary(book: Runbook, progress: Progress) {

@@ -47,15 +47,15 @@ fn Parser.read_line(edit self, line: Str, line_number: Int) {
     if not fence.is_step_block {
       @add_prose(line, line_number)
     } else if is_closing {
-      @close_block(line_number)
-    } else if not text.is_empty() and not text.starts_with("#") {
-      @add_instruction(text)
+      @close_block()
+    } else if not text.is_empty() {
+      @add_instruction(text, line_number)
     }
 
     if is_closing { @fence = none }
   } else if not marker.is_empty() {
     is_step_block = text.trim_prefix(marker).trim() == "step"
-    if is_step_block { @open_block() } else { @add_prose(line, line_number) }
+    if is_step_block { @open_block(line_number) } else { @add_prose(line, line_number) }
     @fence = Fence { marker, line_number, is_step_block }
   } else if line.starts_with("## ") or line == "##" {
     @add_step(text.trim_prefix("##").trim(), line_number)
@@ -75,33 +75,34 @@ fn fence_marker(text: Str) -> Str {
 fn Parser.add_step(edit self, title: Str, line_number: Int) {
   if title.is_empty() { fail Problem.empty_title }
   if @book.steps.any(step => step.title == title) { fail Problem.repeated_title }
-  @book.steps.push(Step { title, end_line: line_number })
+  @book.steps.push(Step { title, insertion_line: line_number })
 }
 
 fn Parser.add_prose(edit self, line: Str, line_number: Int) {
   if line.is_blank() { return }
   edit step = @book.steps.last() else return @book.introduction.push(line)
   step.advice.push(line)
-  if not step.has_block { step.end_line = line_number }
+  if not step.has_block { step.insertion_line = line_number }
 }
 
-fn Parser.open_block(edit self) {
+fn Parser.open_block(edit self, line_number: Int) {
   edit step = @book.steps.last() else fail Problem.block_outside_step
   if step.has_block { fail Problem.second_block }
   step.has_block = true
+  step.insertion_line = line_number
 }
 
-fn Parser.close_block(edit self, line_number: Int) {
-  edit step = @book.steps.last() else panic("a block only opens inside a step")
+fn Parser.close_block(self) {
+  step = @book.steps.last() else panic("a block only opens inside a step")
   if step.is_unrepeatable and step.commands.is_empty() { fail Problem.nothing_to_repeat }
-  step.end_line = line_number - 1
 }
 
-fn Parser.add_instruction(edit self, text: Str) {
+fn Parser.add_instruction(edit self, text: Str, line_number: Int) {
   var step = @book.steps.pop() else panic("a block only opens inside a step")
   (keyword, rest) = text.cut(':')
   argument = (rest else "").trim()
   match keyword {
+    _ if text.starts_with("#") => step.comments.push(text)
     "unrepeatable" if rest is none => step.is_unrepeatable = true
     "needs" => {
       if step.commands.size + step.captures.size + step.checks.size > 0 {
@@ -131,6 +132,7 @@ fn Parser.add_instruction(edit self, text: Str) {
     else => fail Problem.unknown_instruction
   }
 
+  if step.captures.is_empty() and step.checks.is_empty() { step.insertion_line = line_number }
   @book.steps.push(step)
 }
 

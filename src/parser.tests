@@ -38,15 +38,16 @@ test "reads advice and every kind of instruction" {
       captures: [Capture { name: "PID", command: "cat pid | sed s/a=//" }],
       checks: ["! alive"],
       is_unrepeatable: true,
+      comments: ["# A comment."],
       has_block: true,
-      end_line: 12,
+      insertion_line: 9,
     },
     Step {
       title: "Look around",
       advice: ["````sh", "## not a heading", "```step", "````"],
-      end_line: 20,
+      insertion_line: 20,
     },
-    Step { title: "Start", undoes: ["Stop"], has_block: true, end_line: 24 },
+    Step { title: "Start", undoes: ["Stop"], has_block: true, insertion_line: 24 },
   ]
 }
 

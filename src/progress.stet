@@ -26,8 +26,7 @@ pub type Departure =
   | precondition_failed(command: Text)
   | command_failed(command: Text, status: Int)
   | check_failed
-  | passed_untouched
-  | passed_by_hand
+  | passed_untyped
   | lapsed
   | overridden(reason: Text)
   | retry_allowed

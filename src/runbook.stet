@@ -12,9 +12,10 @@ pub data Step {
   checks: List<Text> = [],
   undoes: List<Text> = [],  // the titles of earlier steps
   is_unrepeatable: Bool = false,
+  comments: List<Text> = [],
   has_block: Bool = false,
-  // How many lines of the file come before its block's closing fence, or else the end of its prose.
-  end_line: Int = 0,
+  // How many lines of the file come before the place for another `run:`, or for a missing block.
+  insertion_line: Int = 0,
 }
 
 pub data Capture { name: Name, command: Text }
