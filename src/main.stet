@@ -49,7 +49,10 @@ fn carry_out(options: Options) -> u8 {
 }
 
 fn Options.state_folder(self, file: cli.File) -> Path {
-  if @state is some(folder) { folder.path() } else { "{file.path()}.run" }
+  if @state is some(folder) { return folder.path() }
+
+  // A link to a runbook has to find the same run, or its unrepeatable steps would look untried.
+  system.any_path(io.real_path(file.path()) + ".run")
 }
 
 fn run(file: cli.File, folder: Path) -> u8 {

@@ -6,7 +6,6 @@ import select
 import signal
 import struct
 import subprocess
-import tempfile
 import termios
 import time
 from pathlib import Path
@@ -113,7 +112,8 @@ def text_of(name):
 def case(function):
     """Runs the function at once, in an empty folder."""
     top = os.getcwd()
-    os.chdir(tempfile.mkdtemp(dir=top))
+    os.makedirs(f"{function.__name__}/case")
+    os.chdir(f"{function.__name__}/case")
     began = time.monotonic()
     function()
     print(f"ok {function.__name__} ({time.monotonic() - began:.1f}s)", flush=True)

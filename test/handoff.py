@@ -1,0 +1,154 @@
+#!/usr/bin/env python3
+"""The guide and a person share a real bash."""
+import json
+import signal
+import subprocess
+from pathlib import Path
+
+from harness import CTRL_C, CTRL_G, Terminal, case, command, text_of, write_book
+
+TOUCH = ["run: touch made", "check: test -e made"]
+ASK = 'read -rs -p "Pass""word:" word'
+
+
+@case
+def the_person_interrupts_a_step_and_does_it_another_way():
+    write_book(Slow=["run: sh -c 'echo $((6 * 7)); exec sleep 50'", "check: test -e quick"], Touch=TOUCH)
+    with Terminal() as t:
+        t.expect("42")
+        t.type(CTRL_C)
+        t.expect("You have the keyboard")
+        t.expect("runbook:")
+        t.enter("touch quick")
+        assert text_of("made") is None
+        t.type("touch half-typed " + CTRL_G)
+        assert t.exit_code() == 0
+    assert (text_of("made"), text_of("half-typed")) == ("", None)
+
+    subprocess.run(["patch", "book.md"], input=command("edits", "book.md").stdout, text=True, check=True)
+    assert "# run: touch quick\ncheck:" in text_of("book.md")
+    assert "already finished" in command("run", "book.md").stdout
+
+
+@case
+def the_guide_types_nothing_into_the_persons_programs():
+    for program, leave in [("cat > heard", "\x04"), ("bash --norc -i", "exit\r")]:
+        write_book(Look=[], Touch=TOUCH)
+        with Terminal() as t:
+            t.handover()
+            t.enter("guide done")
+            t.type(f"echo $((6 * 7)); {program}\r")
+            t.expect("42\r\n")
+            t.type(CTRL_G)
+            t.expect("when this shell is back at its prompt")
+            assert text_of("made") is None
+            t.type(leave)
+            t.expect("runbook:")
+            t.type(CTRL_G)
+            assert t.exit_code() == 0
+        assert text_of("heard") == ""
+        Path("made").unlink()
+        command("reset", "book.md")
+
+
+@case
+def a_hand_back_waits_for_all_that_was_typed_ahead():
+    write_book(Look=[], Last=["run: echo guide >> log", "check: grep -q guide log"])
+    with Terminal() as t:
+        t.handover()
+        t.type("guide done\rsleep 0.2; echo one >> log\rsleep 0.2; echo two >> log\r" + CTRL_G)
+        assert t.exit_code() == 0
+    assert text_of("log") == "one\ntwo\nguide\n"
+
+
+@case
+def a_password_is_neither_recorded_nor_a_reason_to_start_over():
+    write_book(Log_in=[f"run: {ASK}", 'run: echo "$word" >> log', "check: test -e log", "unrepeatable"], Look=[])
+    with Terminal() as t:
+        t.expect("Password:")
+        t.type("hunter2\r" + CTRL_G)
+        t.handover()
+        t.type(" echo hunter2\rguide done\r" + CTRL_G)
+        assert t.exit_code() == 0
+    assert text_of("log") == "hunter2\n" and "hunter2" not in text_of("book.md.run/progress.json")
+
+
+@case
+def an_unrepeatable_step_is_not_retried_after_a_crash():
+    crash = "test -e crashed || { touch crashed; kill -9 $PPID; exit; }"
+    write_book(Send=[f"run: echo sent >> log; {crash}", *TOUCH, "unrepeatable"])
+    with Terminal() as t:
+        assert t.exit_code() == -signal.SIGKILL
+    with Terminal() as t:
+        assert "may have been tried" in t.handover()
+        assert "another guide" in command("run", "book.md").stderr
+        assert "another guide" in command("reset", "book.md").stderr
+        t.type(CTRL_G)
+        assert "may have been tried" in t.handover() and text_of("log") == "sent\n"
+        t.type("guide retry\r" + CTRL_G)
+        assert t.exit_code() == 0
+    assert text_of("log") == "sent\nsent\n"
+
+
+@case
+def a_link_to_the_runbook_shares_its_progress():
+    write_book(Send=["run: echo sent >> log", "check: false", "unrepeatable"])
+    Path("link.md").symlink_to("book.md")
+    for name in ["book.md", "link.md"]:
+        with Terminal(name) as t:
+            t.handover()
+    assert text_of("log") == "sent\n"
+
+
+@case
+def a_check_that_the_person_interrupts_does_not_count():
+    write_book(Wait=["check: sh -c 'trap \"exit 0\" INT; echo $((6 * 7)); while :; do sleep 0.1; done'"])
+    with Terminal() as t:
+        t.expect("42\r\n")
+        t.type(CTRL_C)
+        t.expect("runbook:")
+        t.type("exit\r")
+        assert t.exit_code() == 1
+    assert command("status", "book.md").stdout == "1. Wait: to do\n"
+
+
+@case
+def an_incomplete_command_goes_to_the_person():
+    write_book(Quote=["run: echo 'open", *TOUCH])
+    with Terminal() as t:
+        t.expect("That command is incomplete")
+        t.type("closed' > log\r" + CTRL_G)
+        assert t.exit_code() == 0
+    assert text_of("log") == "open\nclosed\n"
+
+
+@case
+def the_terminals_own_reply_does_not_take_the_keyboard():
+    write_book(Ask=["run: read -rs -d R -p $'\\e[6n' position", *TOUCH])
+    with Terminal() as t:
+        t.expect("\x1b[6n")
+        t.type("\x1b[3;1R")
+        assert t.exit_code() == 0
+
+
+@case
+def the_guide_survives_changes_to_the_shell():
+    changes = ["set -eux", "set -o vi", "PS1='$ ' PS0= PS2=", "PROMPT_COMMAND=:", "exec > log", "set +o history", "IFS=0; set -a"]
+    for number, change in enumerate(changes):
+        write_book(Look=[], Touch=[f"run: echo 'é\t'\"!x\" > {number}", f"check: test -e {number} || exit 1 # note"])
+        with Terminal() as t:
+            t.handover()
+            t.type(f"{change}\rguide done\r" + CTRL_G)
+            assert t.exit_code() == 0, change
+        assert text_of(str(number)) == "é\t!x\n", change
+        command("reset", "book.md")
+
+
+@case
+def a_long_runbook_with_a_long_line():
+    steps = {f"Step{n}": [f"run: touch {n}", f"check: test -e {n}"] for n in range(200)}
+    write_book(**steps, Long=[f"run: echo {'x' * 100_000} > long", "check: test -e long"])
+    with Terminal() as t:
+        assert t.exit_code() == 0
+    assert text_of("long") == "x" * 100_000 + "\n"
+    assert len(json.loads(text_of("book.md.run/progress.json"))["standings"]) == 201
