@@ -149,8 +149,10 @@ fn Guide.perform(edit self, step: Step) {
 
 // Marks the step as done if its checks pass.
 fn Guide.verify(edit self, step: Step) -> Bool {
-  // Later steps have used a lapsed step's values, so those are kept if they're good after all.
-  may_keep_values = @progress.standing(step.title) is :lapsed and not step.captures.is_empty()
+  // Later steps have used a lapsed step's values, so those are kept if it passes without a repeat.
+  may_keep_values = @progress.standing(step.title) is :lapsed
+    and not step.captures.is_empty()
+    and not @attempts.is_under_way(step)
   passes = (may_keep_values and @checks_pass(step)) or (@capture_all(step) and @checks_pass(step))
   if not passes { return false }
   @progress.mark_passed(step.title)
@@ -188,7 +190,9 @@ fn Guide.require_preconditions(edit self, step: Step) {
 fn Guide.holds(edit self, condition: Str) -> Bool {
   @require_values(condition)
   @type_line(bash.check_line(condition))
-  @wait_for_outcome().answer == 0
+  passes = @wait_for_outcome().answer == 0
+  Shell.say(if passes { "  yes" } else { "  no" })
+  passes
 }
 
 fn Guide.run_commands(edit self, step: Step) {

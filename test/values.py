@@ -52,6 +52,19 @@ def a_value_is_kept_through_a_lapse_that_mends_itself():
 
 
 @case
+def a_step_that_is_repeated_captures_its_values_again():
+    Path("next").write_text("first")
+    write_book(Read=["run: cp next source", *READ, "check: test -e source"], Look=[], Use=USE)
+    with Terminal() as t:
+        t.handover()
+        t.type("rm source; echo second > next\rguide done\r" + CTRL_G)
+        t.handover()
+        t.type(CTRL_G)
+        assert t.exit_code() == 0
+    assert text_of("used") == "second"
+
+
+@case
 def the_output_of_an_unrepeatable_command_can_be_captured():
     create = ["run: VALUE=$(echo id | tee -a log)", 'capture: VALUE = echo "$VALUE"']
     write_book(Create=[*create, "check: grep $VALUE log", "unrepeatable"], Use=USE)
