@@ -29,6 +29,21 @@ type Guide {
 
 // Goes on until every step is done or the session ends, and returns how far it got.
 pub fn conduct(book: Runbook, journal: Journal, take progress: Progress) -> Progress {
+  // Each thing that a rule is about can be done in only one place, whose claims state the rule.
+  claim never uses Shell.type_line except [Session.type_line]
+  claim never uses Session.type_line except [Guide.type_line]
+  claim never uses Guide.type_line except [
+    Guide.run_commands,
+    Guide.holds,
+    Guide.capture_all,
+    Guide.return_to_folder,
+  ]
+  claim never uses Progress.mark_passed except [Guide.verify]
+  claim never uses Progress.override except [Guide.answer_request]
+  claim never uses Attempts.begin_or_resume except [Guide.run_commands]
+  claim never uses Attempts.count_typed except [Guide.run_commands]
+  claim never uses Attempts.allow_retry except [Guide.answer_request]
+
   var guide = Guide {
     book,
     journal,
@@ -63,6 +78,8 @@ fn Guide.take_turns(edit self) {
 }
 
 fn Guide.take_turn(edit self) {
+  claim before Guide.perform(_, _) { last Guide.recheck returned _ }
+
   @return_to_folder()
   var fresh = Set<Int>()  // the steps that have been checked in this turn
   while @progress.current(@book) is some(index) {
@@ -149,6 +166,10 @@ fn Guide.perform(edit self, step: Step) {
 
 // Marks the step as done if its checks pass.
 fn Guide.verify(edit self, step: Step) -> Bool {
+  claim before Progress.mark_passed(_, title) {
+    title == step.title and last Guide.checks_pass(_, step) returned true
+  }
+
   // Later steps have used a lapsed step's values, so those are kept if it passes without a repeat.
   may_keep_values = @progress.standing(step.title) is :lapsed
     and not step.captures.is_empty()
@@ -171,6 +192,10 @@ fn Guide.capture_all(edit self, step: Step) -> Bool {
 }
 
 fn Guide.checks_pass(edit self, step: Step) -> Bool {
+  claim if succeeds and result {
+    step.checks.size > 0 and every check in step.checks { Guide.holds(_, check) returned true }
+  }
+
   for check in step.checks {
     if not @holds(check) { return false }
   }
@@ -188,6 +213,10 @@ fn Guide.require_preconditions(edit self, step: Step) {
 }
 
 fn Guide.holds(edit self, condition: Str) -> Bool {
+  claim if succeeds {
+    last Guide.wait_for_outcome returned outcome and result == (outcome.answer == 0)
+  }
+
   @require_values(condition)
   @type_line(bash.check_line(condition))
   passes = @wait_for_outcome().answer == 0
@@ -196,6 +225,17 @@ fn Guide.holds(edit self, condition: Str) -> Bool {
 }
 
 fn Guide.run_commands(edit self, step: Step) {
+  claim before Guide.type_line(_, _) {
+    any Journal.save(_, saved) returned _ { saved.started.has(step.title) }
+  }
+
+  claim before Guide.type_line(_, _) {
+    not step.is_unrepeatable
+      or not (old @progress.started).has(step.title)
+      or (old @attempts.allowed_retries).has(step.title)
+      or (old @attempts.open is some(attempt) and attempt.title == step.title)
+  }
+
   first = @attempts.begin_or_resume(step, edit @progress) else fail Handover.already_tried
 
   // The start is on the disk before anything is typed, so that no crash can hide it.
@@ -222,6 +262,9 @@ fn Guide.require_values(self, command: Str, apart_from: Str = "") {
 }
 
 fn Guide.type_line(edit self, line: Str) {
+  // No key is waiting to be read.
+  claim before Session.type_line(_, _) { last Shell.next returned :quiet }
+
   @catch_up()
   @session.type_line(line)
 }

@@ -3,6 +3,10 @@ part of guide
 
 // Deals with all that's waiting to be read, so that the guide knows of every key before it types.
 fn Guide.catch_up(edit self) {
+  claim if succeeds {
+    @session.is_guides_turn() and last Shell.next returned :quiet
+  }
+
   loop {
     event = @listen(wait: false)
     if not @session.is_guides_turn() { fail Seized {} }
@@ -19,6 +23,9 @@ fn Guide.wait_for_outcome(edit self) -> Outcome {
 }
 
 fn Guide.listen(edit self, wait: Bool) -> Event {
+  claim if succeeds and result is :quiet { last Shell.next returned :quiet }
+  claim before Guide.answer_request(_, _) { last Session.next returned :person_asked(_) }
+
   @save_changes()
   event = @session.next(wait)
   match event {

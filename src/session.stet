@@ -53,6 +53,15 @@ pub fn Session.hand_over(edit self) { @keyboard.hand_over() }
 
 // Deals with one thing that the person or the shell has done.
 pub fn Session.next(edit self, wait: Bool) -> Event {
+  claim if last Shell.next returned :keys(keys) and keys.size > 0 { @keyboard.holder is not :guide }
+  claim if @keyboard.holder is :guide and old @keyboard.holder is not :guide {
+    old @keyboard.holder is :person_handing_back
+      and @keyboard.is_at_prompt
+      and last Shell.next returned :report(:handed_back)
+  }
+
+  claim if succeeds and result is :quiet { last Shell.next returned :quiet }
+
   match Shell.next(wait) {
     :keys(keys) => {
       @press(keys)
@@ -65,6 +74,8 @@ pub fn Session.next(edit self, wait: Bool) -> Event {
 }
 
 fn Session.press(edit self, keys: [u8]) {
+  claim if @keyboard.holder is :guide { keys.size == 0 and old @keyboard.holder is :guide }
+
   was_guides = @keyboard.holder is :guide
   var passed = List<u8>()
   for key in keys {
