@@ -1,3 +1,4 @@
+import sim
 import system { FakeDisk }
 import ./parser
 import ./pretend { PretendShell, Turn }
@@ -161,4 +162,58 @@ test "it's needed again if a step in between has to be repeated" {
   expect Shell.entered.filter(line => line == "make a" or line == "drop a")
     == ["make a", "drop a", "make a", "drop a"]
   expect saved().is_finished(outage())
+}
+
+test "whatever fails, no command of an unrepeatable step is typed twice" {
+  book = book_of(["run: send; run: make a; check: has a; unrepeatable"])
+  Shell.turns = [turn("")]
+  simulate(() => sim.with_crashes(() => {
+    _ = run_session(book) catch _ { return }
+  }))
+
+  Disk.restart(Sim.below(9))
+  Shell.things = Set()  // Even its check no longer shows that it was done.
+  Shell.turns = [turn(""), turn("")]
+  _ = run_session(book)
+  for command in book.steps[0].commands { expect Shell.entered.count(line => line == command) <= 1 }
+}
+
+table Move   | line: Str {
+  look       | "ls"
+  undo_a     | "drop a"
+  undo_b     | "drop b"
+  do_b       | "make b"
+  do_c       | "make c"
+  undo_c     | "drop c"
+  override_b | "guide 2 done"
+  override_c | "guide 3 done"
+  retry_b    | "guide 2 retry"
+}
+
+type Patience = Int where 0 <= it <= 30
+data Visit { moves: List<Move>, patience: Patience?, leaves_afterward: Bool }
+
+test "whatever the person does, the rules hold" (visits: List<Visit>) {
+  book = book_of([make_a, make_b + "; unrepeatable", by_hand])
+  var log = List<Text>(), turns = List<Turn>()
+  for index, visit in visits {
+    turns.push(Turn { lines: visit.moves.map(move => copy move.line), patience: visit.patience })
+    if not visit.leaves_afterward and index < visits.size - 1 { continue }
+
+    // The pretend shell fails the test if the guide types out of turn.
+    _ = play(book, replace(edit turns, []))
+    log.extend(Shell.entered)
+    for number, thing in ["a", "b", "c"] {
+      if saved().is_finished(book) {
+        expect Shell.things.has(thing) or log.has("> guide {number + 1} done")
+      }
+    }
+  }
+
+  var may_type_b = true
+  for line in log {
+    if line == "make b" { expect may_type_b }
+    if line.ends_with("make b") { may_type_b = false }
+    if line == "> guide 2 retry" { may_type_b = true }
+  }
 }
