@@ -62,7 +62,7 @@ fn Live.start(screen: terminal.Screen, token: Str, script: [u8]) -> Live {
   _ = take reader
   if Net.write(writer, script) is not :sent { fail error.other("bash didn't read its setup") }
   pty = Exec.stream(child, :input) else panic("the shell has a terminal")
-  display = Display.new(has_color: terminal.palette(:output) is not :plain)
+  display = Display.new(has_color: terminal.palette(:output) is not (:plain | :no_color))
   Live { child, pty, keys, decoder: Decoder.new(token), display }
 }
 

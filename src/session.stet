@@ -77,6 +77,7 @@ fn Session.press(edit self, keys: [u8]) {
   claim if @keyboard.holder is :guide { keys.size == 0 and old @keyboard.holder is :guide }
 
   was_guides = @keyboard.holder is :guide
+  was_handing_back = @keyboard.holder is :person_handing_back
   var passed = List<u8>()
   for key in keys {
     if @keyboard.press(key) { passed.push(key) }
@@ -84,7 +85,11 @@ fn Session.press(edit self, keys: [u8]) {
 
   if was_guides { Shell.say("You have the keyboard. Ctrl-G hands it back.") }
   if @keyboard.holder is :person_handing_back and not @keyboard.is_at_prompt {
-    Shell.say("I'll take over when this shell is back at its prompt.")
+    Shell.say("I'll take over at this shell's next prompt, unless you press another key first.")
+  }
+
+  if was_handing_back and @keyboard.holder is :person and @keyboard.is_at_prompt {
+    Shell.say("You still have the keyboard.")
   }
 
   Shell.pass_on(passed)

@@ -40,7 +40,7 @@ def the_guide_types_nothing_into_the_persons_programs():
             t.type(f"echo $((6 * 7)); {program}\r")
             t.expect("42\r\n")
             t.type(CTRL_G)
-            t.expect("when this shell is back at its prompt")
+            t.expect("at this shell's next prompt")
             assert text_of("made") is None
             t.type(leave)
             t.expect("runbook:")
@@ -59,6 +59,33 @@ def a_hand_back_waits_for_all_that_was_typed_ahead():
         t.type("guide done\rsleep 0.2; echo one >> log\rsleep 0.2; echo two >> log\r" + CTRL_G)
         assert t.exit_code() == 0
     assert text_of("log") == "one\ntwo\nguide\n"
+
+
+@case
+def leaving_a_history_search_with_ctrl_g_is_not_a_hand_back():
+    write_book(Look=[], Touch=TOUCH)
+    with Terminal() as t:
+        t.handover()
+        t.enter("guide done")
+        t.type("\x12")
+        t.expect("reverse-i-search")
+        t.type(CTRL_G)
+        t.expect("runbook:")
+        t.type(CTRL_G)
+        t.expect("You still have the keyboard")
+        assert text_of("made") is None
+        t.type(CTRL_G)
+        assert t.exit_code() == 0
+
+
+@case
+def an_unrepeatable_command_is_noticed_in_the_middle_of_a_paste():
+    write_book(Look=[], Send=["run: echo sent >> log", "check: false", "unrepeatable"])
+    with Terminal() as t:
+        t.handover()
+        t.type("\x1b[200~true\n  echo sent >> log\nguide done\x1b[201~\r" + CTRL_G)
+        assert "may have been tried" in t.handover()
+    assert text_of("log") == "sent\n"
 
 
 @case

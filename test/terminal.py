@@ -52,3 +52,9 @@ def a_signal_restores_the_terminal():
         assert not termios.tcgetattr(t.fd)[3] & termios.ECHO
         assert t.stop(signal.SIGTERM) == 143
         assert termios.tcgetattr(t.fd)[3] & termios.ECHO
+
+
+@case
+def no_color_is_honored():
+    with persons_terminal() as t:
+        assert b"\x1b[36m" not in t.output
