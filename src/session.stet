@@ -128,6 +128,11 @@ fn Session.follow(edit self, report: Report) -> Event {
 fn Session.reach_prompt(edit self, prompt: Prompt) -> Event {
   @folder = prompt.folder
   if @keyboard.reach_prompt(prompt.has_typeahead) { Shell.pass_on([handoff_key]) }
+  if prompt.has_typeahead and @keyboard.holder is :guide {
+    @keyboard.hand_over()
+    Shell.say("That command left some input unread. Press Ctrl-C to clear it, and then Ctrl-G.")
+  }
+
   match replace(edit @running, :nothing) {
     :nothing => :handled
     :guides(answer) => :guide_finished(Outcome { status: prompt.status, answer })

@@ -159,6 +159,19 @@ def the_terminals_own_reply_does_not_take_the_keyboard():
 
 
 @case
+def a_reply_that_nobody_read_does_not_leave_the_guide_stuck():
+    ask = "stty -icanon; printf '\\e[6n'; until read -t 0; do sleep 0.05; done; stty icanon"
+    write_book(Ask=[f"run: {ask}", *TOUCH])
+    with Terminal() as t:
+        t.expect("\x1b[6n")
+        t.type("\x1b[3;1R")
+        t.expect("left some input unread")
+        t.expect("runbook:")
+        t.type("\x15\r" + CTRL_G)
+        assert t.exit_code() == 0
+
+
+@case
 def the_guide_survives_changes_to_the_shell():
     changes = ["set -eux", "set -o vi", "PS1='$ ' PS0= PS2=", "PROMPT_COMMAND=:", "exec > log", "set +o history", "IFS=0; set -a"]
     for number, change in enumerate(changes):
