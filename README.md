@@ -72,5 +72,5 @@ fail until the work is done. To keep the output of a command that changes someth
   start is found again, that an interrupted attempt types no command twice, which steps are
   rechecked, and that only your own `guide` commands count, for the step that you meant.
 - With a real bash on a real pseudo-terminal: the relay, the shell's reports that the proofs rely
-  on, captured values, and recovery from `kill -9`.
+  on, matching each answer to its check, captured values, and recovery from `kill -9`.
 - That runbooks are read correctly, and that applying the suggestions changes no step's behavior.
