@@ -40,7 +40,8 @@
   step that sets some should check it.
 - If progress can't be saved, the shell stays open, but the guide types no `run:` line.
 - A run is refused if another guide has it, if its progress is damaged, or if a started step's title
-  is no longer in the runbook. Other edits take effect at the next start.
+  is no longer in the runbook. So is one that has lost a done step's title, while any unrepeatable
+  step is untried, since that may be the same step. Other edits take effect at the next start.
 - A symbolic link to a runbook shares its run. A copy or a renamed file has a new one.
 - Running a finished runbook does nothing, and exits with 0.
 - When the session ends, its jobs get SIGHUP, as when a window is closed. If a signal ends it, the

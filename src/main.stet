@@ -60,8 +60,9 @@ fn run(file: cli.File, folder: Path) -> u8 {
   record = Journal.open(folder)
   var progress = journal.load(folder)
   if progress.lost_step(book) is some(title) {
+    verb = if progress.started.has(title) { "started" } else { "completed" }
     fail trouble(
-      "this run started \"{title}\", which the runbook no longer has. Put that title back, or reset"
+      "this run {verb} \"{title}\", which the runbook no longer has. Put that title back, or reset"
     )
   }
 

@@ -2,7 +2,7 @@
 //
 // Steps are known by their titles, so that the runbook can be corrected in the middle of a run.
 import json { Json }
-import ./runbook { Name, Runbook }
+import ./runbook { Name, Runbook, Step }
 
 pub type Standing =
   | pending
@@ -126,15 +126,42 @@ pub fn Progress.should_still_pass(self, book: Runbook, index: Int) -> Bool {
   true
 }
 
-// A started step that the runbook no longer has. Under a new title it would look untried.
+// A step that the runbook no longer has, and that would look untried under a new title. One that's
+// done may never have been started here, as when the person did it on another machine.
 pub fn Progress.lost_step(self, book: Runbook) -> Text? {
-  claim (result is none) == every title in @started { book.steps.any(step => step.title == title) }
+  claim if result is none {
+    every title in @started { book.has_title(title) }
+  }
+
+  // An unrepeatable step that looks untried can't be a done one whose title has gone.
+  claim if result is none and book.steps.any(step => @awaits_only_try(step)) {
+    every title: Text {
+      if @is_done(title) { book.has_title(title) }
+    }
+  }
+
+  claim if result is some(title) {
+    not book.has_title(title) and (@started.has(title) or @is_done(title))
+  }
 
   for title in @started {
-    if not book.steps.any(step => step.title == title) { return title }
+    if not book.has_title(title) { return title }
+  }
+
+  if not book.steps.any(step => @awaits_only_try(step)) { return none }
+  for title, standing in @standings {
+    if standing.is_done() and not book.has_title(title) { return title }
   }
 
   none
+}
+
+fn Progress.awaits_only_try(self, step: Step) -> Bool {
+  claim result
+    == (step.is_unrepeatable
+      and not (@started.has(step.title) or is_done_in(@standings, step.title)))
+
+  step.is_unrepeatable and not @started.has(step.title) and not @is_done(step.title)
 }
 
 // Where things stand, with a line for each step and each value.

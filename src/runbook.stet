@@ -32,6 +32,12 @@ pub fn is_name(text: Str) -> Bool {
 // How the step at `index` is named to the person, who counts from 1.
 pub fn Runbook.label(self, index: Int) -> Text { "{index + 1}. {@steps[index].title}" }
 
+pub fn Runbook.has_title(self, title: Str) -> Bool {
+  claim result == any step in @steps { step.title == title }
+
+  @steps.any(step => step.title == title)
+}
+
 pub fn Runbook.captures_name(self, name: Str) -> Bool {
   @steps.any(step => step.captures_name(name))
 }

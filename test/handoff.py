@@ -128,6 +128,24 @@ def a_link_to_the_runbook_shares_its_progress():
 
 
 @case
+def a_step_that_was_done_elsewhere_is_not_typed_under_a_new_title():
+    send = ["run: echo sent >> log", "unrepeatable"]
+    write_book(Look=[], Sned=send)
+    with Terminal() as t:
+        t.handover()
+        t.type("guide 2 done sent from my laptop\rguide done\rexit\r")
+        assert t.exit_code() == 1
+    write_book(Look=[], Send=send)
+    with Terminal() as t:
+        t.expect('"Sned", which the runbook no longer has')
+        assert t.exit_code() == 2
+    write_book(Look=[], Sned=send)
+    with Terminal() as t:
+        assert t.exit_code() == 0
+    assert text_of("log") is None
+
+
+@case
 def a_check_that_the_person_interrupts_does_not_count():
     write_book(Wait=["check: sh -c 'trap \"exit 0\" INT; echo $((6 * 7)); while :; do sleep 0.1; done'"])
     with Terminal() as t:
