@@ -42,6 +42,8 @@
 - A run is refused if another guide has it, if its progress is damaged, or if a started step's title
   is no longer in the runbook. So is one that has lost a done step's title, while any unrepeatable
   step is untried, since that may be the same step. Other edits take effect at the next start.
+- progress.json has a checksum, so an edit by hand counts as damage. A file from the first version
+  has none, and is accepted if it has all its fields. Removing the file starts the run afresh.
 - A symbolic link to a runbook shares its run. A copy or a renamed file has a new one.
 - Running a finished runbook does nothing, and exits with 0.
 - When the session ends, its jobs get SIGHUP, as when a window is closed. If a signal ends it, the

@@ -1,4 +1,5 @@
 // Keeps a run's progress in a private folder, since captured values may be secrets.
+import crc
 import error
 import io
 import json
@@ -18,9 +19,13 @@ pub fn Journal.open(folder: Path) -> Journal {
 
 // Once this returns, the progress survives a power cut.
 pub fn Journal.save(self, progress: Progress) {
-  claim if succeeds { io.save_private returned _ }
+  claim if succeeds {
+    any io.save_private(file, contents) returned _ {
+      file == progress_file(@folder) and contents == encode(progress)
+    }
+  }
 
-  io.save_private(progress_file(@folder), json.encode(progress))
+  io.save_private(progress_file(@folder), encode(progress))
 }
 
 // Puts the run aside under a new name, so that the next one starts afresh. Returns that name, or
@@ -36,9 +41,43 @@ pub fn Journal.archive(self) -> Text? {
 
 // A damaged file is an error, since starting afresh would repeat unrepeatable steps.
 pub fn load(folder: Path) -> Progress {
+  claim if succeeds {
+    io.read failed io.Error { reason: :missing, .. } or any io.read(file, _) returned contents {
+      file == progress_file(folder) and identical(result, decode(contents))
+    }
+  }
+
   file = progress_file(folder)
-  saved = io.read(file) catch io.Error { reason: :missing, .. } { return Progress.new() }
-  json.decode_saved<Progress>(saved) catch e { fail error.other("{file} is damaged: {e}") }
+  contents = io.read(file) catch io.Error { reason: :missing, .. } { return Progress.new() }
+  decode(contents) catch e { fail error.other("{file} is damaged: {e}") }
+}
+
+fn encode(progress: Progress) -> List<u8> { with_checksum(json.encode(progress)) }
+
+fn decode(contents: [u8]) -> Progress {
+  if without_checksum(contents) is some(object) { return json.decode_saved<Progress>(object) }
+  if contents.starts_with(checksum_opening) { fail error.other("it doesn't match its checksum") }
+
+  // The first version saved no checksum, but it never left out one of these.
+  document = json.parse(contents)
+  for name in ["standings", "started", "departures", "values", "has_reached_end"] {
+    if not document.at(name).has_value() { fail error.other("it lacks the field {name}") }
+  }
+
+  json.decode_saved<Progress>(contents)
+}
+
+// Damage can leave valid JSON, so the object's first member is a checksum of the bytes after it.
+const checksum_opening = `{"checksum":"`
+const checksum_size = checksum_of("").size
+
+fn checksum_of(members: [u8]) -> Text { "{checksum_opening}{crc.crc32(0, members).hex(8)}\"," }
+
+fn with_checksum(object: [u8]) -> List<u8> { concat([checksum_of(object[1..]), object[1..]]) }
+
+fn without_checksum(contents: [u8]) -> List<u8>? {
+  members = try contents.slice(checksum_size, contents.size)
+  if contents.starts_with(checksum_of(members)) { concat(["\{", members]) } else { none }
 }
 
 fn progress_file(folder: Path) -> Path { "{folder}/progress.json" }

@@ -20,3 +20,42 @@ test "only one guide has a run at a time" {
   _ = take first
   _ = Journal.open("state")
 }
+
+// As the first version saved it, with no checksum.
+const unsummed = `{"standings":{"A":"passed"},"started":["B"],"departures":{},"values":{"N":"1"},"has_reached_end":false}`
+
+fn sample() -> Progress {
+  var progress = Progress.new()
+  progress.mark_passed("A")
+  progress.mark_started("B")
+  progress.values["N"] = "1"
+  progress
+}
+
+fn is_refused(contents: [u8]) -> Bool {
+  _ = decode(contents) catch _ { return true }
+  false
+}
+
+test "a run that the first version saved is picked up" { expect decode(unsummed) == sample() }
+
+test "progress is refused if it's cut short, or any bit or stretch of it is damaged" {
+  whole = encode(sample())
+  for at in 0..whole.size {
+    for bit in 0..8 {
+      expect is_refused(concat([whole[..at], [whole[at] ^ (1 << bit)], whole[at + 1..]]))
+    }
+
+    for end in at + 1..=whole.size {
+      rest = concat([whole[..at], whole[end..]])
+      expect is_refused(rest) == (rest != unsummed.bytes)
+    }
+  }
+}
+
+test "progress with no checksum is refused if it has lost a field" {
+  var tree = json.parse(unsummed).tree()
+  name = each("standings", "started", "departures", "values", "has_reached_end")
+  if each(true, false) { _ = tree.remove(name) } else { _ = tree.put(name, :null) }
+  expect is_refused(tree.json())
+}

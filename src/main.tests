@@ -7,8 +7,7 @@ fn with_tool(scene: fn()) {
   scenarios.run(main, autostart: false, files: [("book.md", book)], scene)
 }
 
-const halfway =
-  `{"standings":{"Prepare":{"overridden":"looked fine"}},"started":["Migrate"],"values":{"A":"1"}}`
+const halfway = `{"standings":{"Prepare":{"overridden":"looked fine"}},"started":["Migrate"],"departures":{},"values":{"A":"1"},"has_reached_end":false}`
 
 const fresh_status = "1. Prepare: to do\n2. Migrate (unrepeatable): to do\n"
 
@@ -38,8 +37,8 @@ test "reset keeps every earlier run" with scenarios {
 
 test "damaged progress isn't taken for a fresh run" with scenarios {
   with_tool(() => {
-    write_file("book.md.run/progress.json", halfway[..each(0, 30)])
-    result = run_command("status book.md")
+    write_file("book.md.run/progress.json", each("", halfway[..30], `{}`, `{"standings":{}}`))
+    result = run_command("{each("status", "run")} book.md")
     expect result.exit_code == 2 and result.stderr.contains("is damaged")
   })
 }

@@ -146,6 +146,21 @@ def a_step_that_was_done_elsewhere_is_not_typed_under_a_new_title():
 
 
 @case
+def damaged_progress_does_not_make_a_step_look_untried():
+    write_book(Send=["run: echo sent >> log", "check: false", "unrepeatable"])
+    with Terminal() as t:
+        t.handover()
+    file = Path("book.md.run/progress.json")
+    for damaged in [file.read_text().replace('["Send"]', "[]"), "{}"]:
+        file.write_text(damaged)
+        with Terminal() as t:
+            t.expect("is damaged")
+            assert t.exit_code() == 2
+        assert file.read_text() == damaged
+    assert text_of("log") == "sent\n"
+
+
+@case
 def a_check_that_the_person_interrupts_does_not_count():
     write_book(Wait=["check: sh -c 'trap \"exit 0\" INT; echo $((6 * 7)); while :; do sleep 0.1; done'"])
     with Terminal() as t:
