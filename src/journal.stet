@@ -67,13 +67,23 @@ fn decode(contents: [u8]) -> Progress {
   json.decode_saved<Progress>(contents)
 }
 
+// Nothing that was saved is lost, or taken for damage.
+pub proof fn reads_back(progress: Progress) {
+  claim (decode(encode(progress)) catch _ { none }) == progress
+}
+
 // Damage can leave valid JSON, so the object's first member is a checksum of the bytes after it.
 const checksum_opening = `{"checksum":"`
 const checksum_size = checksum_of("").size
 
 fn checksum_of(members: [u8]) -> Text { "{checksum_opening}{crc.crc32(0, members).hex(8)}\"," }
 
-fn with_checksum(object: [u8]) -> List<u8> { concat([checksum_of(object[1..]), object[1..]]) }
+fn with_checksum(object: [u8]) -> List<u8> {
+  require object.first() == '{'
+  claim without_checksum(result) == object
+
+  concat([checksum_of(object[1..]), object[1..]])
+}
 
 fn without_checksum(contents: [u8]) -> List<u8>? {
   members = try contents.slice(checksum_size, contents.size)
