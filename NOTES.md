@@ -23,6 +23,8 @@
 - The guide never types into a nested or remote shell, so write `run: ssh HOST COMMAND`.
 - Nothing has a time limit. The person can take the keyboard from a command that hangs.
 - A terminal's own replies, such as the cursor's position, aren't keys and don't take the keyboard.
+  But one that a key could have sent counts as that key, as a position in the top row does for
+  Shift-F3. One that arrives in pieces counts as keys too, so its closing bell is a Ctrl-G.
 - A hand-back discards a half-typed line. While a program runs, Ctrl-G twice sends it one Ctrl-G.
 - A `run:` line that fails stops its step. After a hand-back, a repeatable step starts from its top.
 - If the person only answers a command's question and runs nothing, the step goes on with its next

@@ -63,34 +63,3 @@ pub fn Keyboard.confirm_hand_back(edit self) {
 }
 
 pub fn Keyboard.hand_over(edit self) { @holder = :person }
-
-const parameter_bytes = ascii_set("0123456789;?>$")
-
-// Whether input is only the terminal's answers to a program, such as the cursor's position or a
-// color. Nobody typed those, so they don't take the keyboard.
-pub fn is_terminal_reply(input: [u8]) -> Bool {
-  var at = 0
-  while at < input.size { at += reply_size(input[at..]) else return false }
-  at > 0
-}
-
-fn reply_size(input: [u8]) -> Int? {
-  if input.starts_with("\u{1b}[") {
-    end = input.skip(2, parameter_bytes)
-    return if end > 2 and input.get(end) is some('R' | 'c' | 'n' | 't' | 'y') {
-      end + 1
-    } else {
-      none
-    }
-  }
-
-  if not input.starts_with("\u{1b}]") { return none }
-  end = 2 + try input[2..].find_where(byte => byte < ' ')
-  if input[end] == 0x07 {
-    end + 1
-  } else if input[end..].starts_with("\u{1b}\\") {
-    end + 2
-  } else {
-    none
-  }
-}

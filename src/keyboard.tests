@@ -40,12 +40,3 @@ test "pressed twice, the handoff key goes to the running program" {
   var keyboard = at_prompt()
   expect keyboard.press_all("emacs\r^^") == "emacs\r^" and keyboard.holder is :person
 }
-
-test "a terminal's replies are told from keys" {
-  expect is_terminal_reply(
-    each("\u{1b}[?62;4c", "\u{1b}]10;x\u{7}", "\u{1b}]11;rgb:0/0/0\u{1b}\\\u{1b}[3;1R")
-  )
-  expect not is_terminal_reply(
-    each("", "R", "\u{1b}", "\u{1b}[A", "\u{1b}[3;1Rx", "\u{1b}]ls\r\u{7}")
-  )
-}

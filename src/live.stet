@@ -8,7 +8,6 @@ import terminal
 import unix
 import ./bash
 import ./display { Display }
-import ./keyboard
 import ./reports { Decoder, Piece }
 import ./session { Shell }
 
@@ -95,14 +94,8 @@ pub Live is Shell {
         return :ended
       }
 
-      if keyboard.is_terminal_reply(keys) {
-        @unsent.extend(keys)
-      } else if not keys.is_empty() {
-        return :keys(keys)
-      } else if not wait {
-        return :quiet
-      }
-
+      if not keys.is_empty() { return :keys(keys) }
+      if not wait { return :quiet }
       @wait_for_activity()
     }
   }

@@ -1,10 +1,12 @@
 // One shell that two typists share. Every line that the guide types goes through this module.
-import ./keyboard { Keyboard, handoff_key }
+import ./keyboard { Holder, Keyboard, handoff_key }
+import ./replies { has_key, reply_size }
 import ./reports { Prompt, Report }
 import ./runbook { Name }
 
 // The shell and the person's terminal. Its output reaches the screen without passing through here.
 pub port Shell {
+  // The keys are all that the terminal sent, including its own replies.
   next(wait: Bool) within forever -> keys(List<u8>) | report(Report) | quiet | ended
   type_line(line: Str)  // for the guide
   pass_on(keys: [u8])   // for the person
@@ -53,7 +55,7 @@ pub fn Session.hand_over(edit self) { @keyboard.hand_over() }
 
 // Deals with one thing that the person or the shell has done.
 pub fn Session.next(edit self, wait: Bool) -> Event {
-  claim if last Shell.next returned :keys(keys) and keys.size > 0 { @keyboard.holder is not :guide }
+  claim if last Shell.next returned :keys(keys) and has_key(keys) { @keyboard.holder is not :guide }
   claim if @keyboard.holder is :guide and old @keyboard.holder is not :guide {
     old @keyboard.holder is :person_handing_back
       and @keyboard.is_at_prompt
@@ -74,25 +76,38 @@ pub fn Session.next(edit self, wait: Bool) -> Event {
 }
 
 fn Session.press(edit self, keys: [u8]) {
-  claim if @keyboard.holder is :guide { keys.size == 0 and old @keyboard.holder is :guide }
+  claim if @keyboard.holder is :guide { not has_key(keys) and old @keyboard.holder is :guide }
 
-  was_guides = @keyboard.holder is :guide
-  was_handing_back = @keyboard.holder is :person_handing_back
-  var passed = List<u8>()
-  for key in keys {
-    if @keyboard.press(key) { passed.push(key) }
+  earlier_holder = @keyboard.holder
+  var passed = List<u8>(), at = 0, was_typed = false
+  while at < keys.size {
+    invariant if @keyboard.holder is :guide { has_key(keys[at..]) == has_key(keys) }
+
+    if reply_size(keys[at..]) is some(size) {
+      passed.extend(keys[at..at + size])
+      at += size
+    } else {
+      if @keyboard.press(keys[at]) { passed.push(keys[at]) }
+      at += 1
+      was_typed = true
+    }
   }
 
-  if was_guides { Shell.say("You have the keyboard. Ctrl-G hands it back.") }
+  if was_typed { @announce_holder(earlier_holder) }
+  Shell.pass_on(passed)
+}
+
+fn Session.announce_holder(self, earlier_holder: Holder) {
+  if earlier_holder is :guide { Shell.say("You have the keyboard. Ctrl-G hands it back.") }
   if @keyboard.holder is :person_handing_back and not @keyboard.is_at_prompt {
     Shell.say("I'll take over at this shell's next prompt, unless you press another key first.")
   }
 
-  if was_handing_back and @keyboard.holder is :person and @keyboard.is_at_prompt {
+  if earlier_holder is :person_handing_back
+      and @keyboard.holder is :person
+      and @keyboard.is_at_prompt {
     Shell.say("You still have the keyboard.")
   }
-
-  Shell.pass_on(passed)
 }
 
 fn Session.follow(edit self, report: Report) -> Event {

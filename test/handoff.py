@@ -192,6 +192,19 @@ def the_terminals_own_reply_does_not_take_the_keyboard():
 
 
 @case
+def shift_f3_takes_the_keyboard_though_it_looks_like_a_reply():
+    write_book(Wait=['run: read -rs -d R -p "Wait""ing" key', *TOUCH])
+    with Terminal() as t:
+        t.expect("Waiting")
+        t.type("\x1b[1;2R")
+        t.expect("You have the keyboard")
+        t.expect("runbook:")
+        t.type("exit\r")
+        assert t.exit_code() == 1
+    assert text_of("made") is None
+
+
+@case
 def a_reply_that_nobody_read_does_not_leave_the_guide_stuck():
     ask = "stty -icanon; printf '\\e[6n'; until read -t 0; do sleep 0.05; done; stty icanon"
     write_book(Ask=[f"run: {ask}", *TOUCH])

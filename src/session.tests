@@ -1,0 +1,57 @@
+// Gives the session one read of the person's terminal.
+fn Session.receive(edit self, input: Str) {
+  Shell.next.answer_next(:keys(copy input.bytes))
+  _ = @next(wait: true)
+}
+
+fn any_reply() -> Str {
+  each(
+    "\u{1b}[?62;4c",
+    "\u{1b}]10;x\u{7}",
+    "\u{1b}]11;rgb:0/0/0\u{1b}\\\u{1b}[3;1R",
+    "\u{1b}[1;1R\u{1b}[11;2R\u{1b}[?1;2R",
+    "\u{1b}[>41;390;0c\u{1b}[0n\u{1b}[8;24;80t\u{1b}[?2026;2$y",
+  )
+}
+
+test "a terminal's reply reaches the shell, and doesn't take the keyboard" {
+  var session = Session.new()
+  reply = any_reply()
+  session.receive(reply)
+  expect session.keyboard.holder is :guide and Shell.say never called
+  expect Shell.pass_on.calls.map(call => call.args.keys) == [reply.bytes]
+}
+
+test "a key takes the keyboard, however much it looks like a reply" {
+  shift_f3 = "\u{1b}[1;2R"
+  for key in [
+    "R",
+    "\u{1b}",
+    "\u{1b}[A",
+    "\u{1b}[3;1Rx",
+    "\u{1b}]ls\r\u{7}",
+    "\u{1b}]\u{7}",
+    "\u{1b}[c",
+    "\u{1b}[3$y",
+    shift_f3,
+    "\u{1b}[1;5R",
+    "\u{1b}[1;16R",
+    "\u{1b}[2R",
+    "\u{1b}[>1;2R",
+    "\u{1b}OR",
+  ] {
+    for input in ["{key}", "\u{1b}[0n{key}", "{key}\u{1b}[0n"] {
+      var session = Session.new()
+      session.receive(input)
+      expect session.keyboard.holder is not :guide
+    }
+  }
+}
+
+test "the bell that ends a reply isn't the person's Ctrl-G, even if it comes with a key" {
+  var session = Session.new()
+  input = "x" + any_reply()
+  session.receive(input)
+  expect session.keyboard.holder is :person
+  expect Shell.pass_on.calls.map(call => call.args.keys) == [input.bytes]
+}
