@@ -30,7 +30,6 @@ type Guide {
 // Goes on until every step is done or the session ends, and returns how far it got.
 pub fn conduct(book: Runbook, journal: Journal, take progress: Progress) -> Progress {
   // Each thing that a rule is about can be done in only one place, whose claims state the rule.
-  claim never uses Shell.type_line except [Session.type_line]
   claim never uses Session.type_line except [Guide.type_line]
   claim never uses Guide.type_line except [
     Guide.run_commands,

@@ -11,7 +11,7 @@ import ./live { Live }
 import ./parser
 import ./progress { Progress }
 import ./runbook { Runbook }
-import ./session { Shell }
+import ./session { Session, Shell }
 
 // Walks through a maintenance procedure in a live shell, and shares the keyboard with you.
 data Options {
@@ -26,6 +26,12 @@ type Command =
   | reset(file: cli.File)   // put this run aside, so that the next starts afresh
 
 Options is cli.Cli { state as "--state FOLDER", command as "COMMAND" }
+
+// These are the only ways into the shell and from the keyboard, and each has claims of its own.
+claim never uses Shell.type_line except [Session.type_line]
+claim never uses Shell.pass_on except [Session.next]
+claim never uses Shell.next except [Session.next]
+claim never uses Shell except [guide.conduct]
 
 const exit_unfinished: u8 = 1
 const exit_trouble: u8 = 2

@@ -16,22 +16,28 @@ pub shared type PretendShell {
   pub said: List<Text> = [],
   pending: Deque<Input> = Deque(),
   person_has_keyboard: Bool = false,
+  unrelayed: List<u8> = [],  // the keys that the guide has read and not passed on
 }
 
 pub fn PretendShell.new() -> PretendShell { PretendShell {} }
 
 pub fn PretendShell.restart(edit self) {
   @pending = Deque()
+  @unrelayed = []
   @person_has_keyboard = false
   @show_prompt(0)
 }
 
 pub PretendShell is Shell {
   fn next(edit self, wait: Bool) -> Shell.next {
+    expect @unrelayed is [] | [7]  // Only a Ctrl-G may be held back.
     if not @person_has_keyboard { @let_person_act(is_idle: wait and @pending.is_empty()) }
     input = @pending.pop_front() else return if wait { :ended } else { :quiet }
     match input {
-      :keys(keys) => :keys(copy keys.bytes)
+      :keys(keys) => {
+        @unrelayed = copy keys.bytes
+        :keys(copy keys.bytes)
+      }
       :report(report) => {
         if report is :handed_back { @person_has_keyboard = false }
         :report(report)
@@ -50,6 +56,9 @@ pub PretendShell is Shell {
   }
 
   fn pass_on(edit self, keys: [u8]) {
+    if keys.is_empty() { return }
+    expect keys == @unrelayed
+    @unrelayed = []
     if keys.has(7) { @pending.push_back(:report(:handed_back)) }
   }
 

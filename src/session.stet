@@ -64,6 +64,23 @@ pub fn Session.next(edit self, wait: Bool) -> Event {
 
   claim if succeeds and result is :quiet { last Shell.next returned :quiet }
 
+  // Only the person's Ctrl-G begins a hand-back, and any other key cancels one.
+  claim if @keyboard.holder is :person_handing_back {
+    (last Shell.next returned :keys(keys) and keys.has(0x07))
+      or (old @keyboard.holder is :person_handing_back
+        and not (last Shell.next returned :keys(later) and has_key(later)))
+  }
+
+  // The shell gets what the terminal sent, once, or else a Ctrl-G that was kept for this prompt.
+  claim Shell.next.calls.size == 1 and Shell.pass_on.calls.size <= 1
+  claim after Shell.next returned :keys(_) { Shell.pass_on called }
+  claim before Shell.pass_on(passed) {
+    (last Shell.next returned :keys(keys) and is_relay_of(passed, keys))
+      or (passed == [0x07]
+        and old @keyboard.holder is :person_handing_back
+        and last Shell.next returned :report(:prompt(_)))
+  }
+
   match Shell.next(wait) {
     :keys(keys) => {
       @press(keys)
@@ -75,13 +92,27 @@ pub fn Session.next(edit self, wait: Bool) -> Event {
   }
 }
 
+// The same bytes in the same order, except that a Ctrl-G may be held back.
+spec fn is_relay_of(passed: [u8], keys: [u8]) -> Bool {
+  passed.size <= keys.size and passed.filter(key => key != 0x07) == keys.filter(key => key != 0x07)
+}
+
 fn Session.press(edit self, keys: [u8]) {
   claim if @keyboard.holder is :guide { not has_key(keys) and old @keyboard.holder is :guide }
+  claim if @keyboard.holder is :person_handing_back and not keys.has(0x07) {
+    not has_key(keys) and old @keyboard.holder is :person_handing_back
+  }
+
+  claim before Shell.pass_on(sent) { is_relay_of(sent, keys) }
 
   earlier_holder = @keyboard.holder
   var passed = List<u8>(), at = 0, was_typed = false
   while at < keys.size {
-    invariant if @keyboard.holder is :guide { has_key(keys[at..]) == has_key(keys) }
+    invariant is_relay_of(passed, keys[..at])
+    invariant if @keyboard.holder is :guide
+        or (@keyboard.holder is :person_handing_back and not keys.has(0x07)) {
+      @keyboard.holder == earlier_holder and has_key(keys[at..]) == has_key(keys)
+    }
 
     if reply_size(keys[at..]) is some(size) {
       passed.extend(keys[at..at + size])
