@@ -74,6 +74,18 @@ fn follow_window_size(screen: terminal.Screen, pty: net.ConnId) {
 
 pub Live is Shell {
   fn next(edit self, wait: Bool) -> Shell.next {
+    // Whatever is read from the keyboard is reported, and it's only quiet if there was nothing.
+    claim every Live.read_keys(_) returned typed {
+      if typed is some(keys) and keys.size > 0 { result == :keys(keys) }
+    }
+
+    claim if result is :keys(keys) { last Live.read_keys returned typed and typed == keys }
+    claim if result is :quiet { last Live.read_keys returned some(keys) and keys.is_empty() }
+
+    // It adds nothing to what the shell is sent.
+    claim (old @unsent).ends_with(@unsent)
+    claim before Live.send(live) { (old @unsent).ends_with(live.unsent) }
+
     loop {
       if @show_until_report() is some(report) { return :report(report) }
       if not tasks.yield_now() { return :ended }
@@ -89,11 +101,7 @@ pub Live is Shell {
       if has_exited { return :ended }
       _ = Stdout.flush()
 
-      var keys = List<u8>()
-      if not @is_sending_line and Net.read_some(@keys, edit keys, max_read_bytes) is not :ok(_) {
-        return :ended
-      }
-
+      keys = @read_keys() else return :ended
       if not keys.is_empty() { return :keys(keys) }
       if not wait { return :quiet }
       @wait_for_activity()
@@ -101,17 +109,31 @@ pub Live is Shell {
   }
 
   fn type_line(edit self, line: Str) {
+    claim before Live.send(live) { live.unsent == old @unsent + bash.keys_for(line).bytes }
+
     @unsent.extend(bash.keys_for(line))
     @is_sending_line = true
     @send()
   }
 
   fn pass_on(edit self, keys: [u8]) {
+    claim before Live.send(live) { live.unsent == old @unsent + keys }
+
     @unsent.extend(keys)
     @send()
   }
 
   fn say(edit self, message: Str) { @display.say(message) }
+}
+
+// Returns none if the terminal is gone.
+fn Live.read_keys(self) -> List<u8>? {
+  var keys = List<u8>()
+  if not @is_sending_line and Net.read_some(@keys, edit keys, max_read_bytes) is not :ok(_) {
+    return none
+  }
+
+  keys
 }
 
 fn Live.send(edit self) {

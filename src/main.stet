@@ -32,6 +32,8 @@ claim never uses Shell.type_line except [Session.type_line]
 claim never uses Shell.pass_on except [Session.next]
 claim never uses Shell.next except [Session.next]
 claim never uses Shell except [guide.conduct]
+claim never uses Net.write except [Live.start, Live.send]
+claim never uses Live.send except [Shell.next, Shell.type_line, Shell.pass_on]
 
 const exit_unfinished: u8 = 1
 const exit_trouble: u8 = 2
