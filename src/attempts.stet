@@ -7,13 +7,15 @@ import ./runbook { Step }
 
 pub data Attempt { title: Text, typed_count: Size }
 
-pub type Attempts {
+// It's unique so that nobody can keep a copy, and go back to it once a command has been typed.
+pub unique type Attempts {
   pub readonly open: Attempt? = none,
   pub readonly allowed_retries: Set<Text> = Set(),
 }
   claim every method except [allow_retry] {
     every title in @allowed_retries { (old @allowed_retries).has(title) }
   }
+  claim every method except [begin_or_resume, count_typed] { @open is none or @open == old @open }
 
 pub fn Attempts.new() -> Attempts {
   claim result.open is none and result.allowed_retries.is_empty()
@@ -23,6 +25,11 @@ pub fn Attempts.new() -> Attempts {
 
 pub fn Attempts.is_under_way(self, step: Step) -> Bool {
   @open is some(attempt) and attempt.title == step.title and attempt.typed_count > 0
+}
+
+// How many of the step's commands have been typed in the attempt that's open.
+pub spec fn Attempts.typed_count(self, step: Step) -> Int {
+  if @open is some(attempt) and attempt.title == step.title { attempt.typed_count } else { 0 }
 }
 
 // Returns the position of the first command to type, or none if the step may not be tried again.

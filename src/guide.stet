@@ -108,6 +108,8 @@ fn Guide.take_turn(edit self) {
 
 // The person may have wandered off, and `rm -r build` means something else there.
 fn Guide.return_to_folder(edit self) {
+  claim before Guide.type_line(_, line) { last bash.change_folder_line returned line }
+
   if @progress.folder is some(folder) and folder != @session.folder {
     Shell.say("Going back to where I was working. `guide here` would have me stay.")
     @type_line(bash.change_folder_line(folder))
@@ -181,6 +183,8 @@ fn Guide.verify(edit self, step: Step) -> Bool {
 }
 
 fn Guide.capture_all(edit self, step: Step) -> Bool {
+  claim before Guide.type_line(_, line) { last bash.capture_line returned line }
+
   for capture in step.captures {
     @require_values(capture.command, apart_from: capture.name)
     @type_line(bash.capture_line(capture))
@@ -216,6 +220,8 @@ fn Guide.holds(edit self, condition: Str) -> Bool {
     last Guide.wait_for_outcome returned outcome and result == (outcome.answer == 0)
   }
 
+  claim before Guide.type_line(_, line) { last bash.check_line(condition) returned line }
+
   @require_values(condition)
   @type_line(bash.check_line(condition))
   passes = @wait_for_outcome().answer == 0
@@ -235,6 +241,20 @@ fn Guide.run_commands(edit self, step: Step) {
       or (old @attempts.open is some(attempt) and attempt.title == step.title)
   }
 
+  // An attempt types the commands in order, and goes on with the first that it hasn't typed.
+  claim before Shell.type_line(line) {
+    step.commands.get((old @attempts).typed_count(step) + Shell.type_line.calls.size) == line
+  }
+
+  // However this ends, an attempt that can be resumed has counted every line that was typed.
+  claim if @attempts.open is some(attempt) and attempt.title == step.title {
+    attempt.typed_count == (old @attempts).typed_count(step) + Shell.type_line.calls.size
+  }
+
+  claim if succeeds {
+    (old @attempts).typed_count(step) + Shell.type_line.calls.size >= step.commands.size
+  }
+
   first = @attempts.begin_or_resume(step, edit @progress) else fail Handover.already_tried
 
   // The start is on the disk before anything is typed, so that no crash can hide it.
@@ -242,6 +262,9 @@ fn Guide.run_commands(edit self, step: Step) {
   @last_saved = @progress
 
   for position in first..step.commands.size {
+    invariant position == first + Shell.type_line.calls.size
+    invariant if @attempts.open is some(attempt) { attempt.typed_count == position }
+
     @require_values(step.commands[position])
     @type_line(step.commands[position])
     @attempts.count_typed(step, position + 1)
@@ -263,6 +286,8 @@ fn Guide.require_values(self, command: Str, apart_from: Str = "") {
 fn Guide.type_line(edit self, line: Str) {
   // No key is waiting to be read.
   claim before Session.type_line(_, _) { last Shell.next returned :quiet }
+  claim before Shell.type_line(typed) { typed == line }
+  claim Shell.type_line.calls.size == if succeeds { 1 } else { 0 }
 
   @catch_up()
   @session.type_line(line)

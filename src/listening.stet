@@ -3,6 +3,7 @@ part of guide
 
 // Deals with all that's waiting to be read, so that the guide knows of every key before it types.
 fn Guide.catch_up(edit self) {
+  claim @attempts.open is none or @attempts.open == old @attempts.open
   claim if succeeds {
     @session.is_guides_turn() and last Shell.next returned :quiet
   }
@@ -15,6 +16,8 @@ fn Guide.catch_up(edit self) {
 }
 
 fn Guide.wait_for_outcome(edit self) -> Outcome {
+  claim @attempts.open is none or @attempts.open == old @attempts.open
+
   loop {
     event = @listen(wait: true)
     if @session.keyboard.holder is not :guide { fail Seized {} }
@@ -23,6 +26,7 @@ fn Guide.wait_for_outcome(edit self) -> Outcome {
 }
 
 fn Guide.listen(edit self, wait: Bool) -> Event {
+  claim @attempts.open is none or @attempts.open == old @attempts.open
   claim if succeeds and result is :quiet { last Shell.next returned :quiet }
   claim before Guide.answer_request(_, _) { last Session.next returned :person_asked(_) }
 
