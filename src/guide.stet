@@ -26,6 +26,7 @@ type Guide {
   running_command: RunningCommand? = none,
   announced_lapses: Set<Int> = Set(),
 }
+  claim every method { @progress.keeps_starts_of(old @progress) }
 
 // Goes on until every step is done or the session ends, and returns how far it got.
 pub fn conduct(book: Runbook, journal: Journal, take progress: Progress) -> Progress {
@@ -42,6 +43,10 @@ pub fn conduct(book: Runbook, journal: Journal, take progress: Progress) -> Prog
   claim never uses Attempts.begin_or_resume except [Guide.run_commands]
   claim never uses Attempts.count_typed except [Guide.run_commands]
   claim never uses Attempts.allow_retry except [Guide.answer_request]
+  claim never uses files except [Journal.save]
+  claim never uses Journal.save except [Guide.save]
+
+  claim result.keeps_starts_of(old progress)
 
   var guide = Guide {
     book,
@@ -258,7 +263,7 @@ fn Guide.run_commands(edit self, step: Step) {
   first = @attempts.begin_or_resume(step, edit @progress) else fail Handover.already_tried
 
   // The start is on the disk before anything is typed, so that no crash can hide it.
-  @journal.save(@progress) catch e { fail Handover.cannot_save("{e}") }
+  @save() catch e { fail Handover.cannot_save("{e}") }
   @last_saved = @progress
 
   for position in first..step.commands.size {

@@ -51,7 +51,13 @@ fn Guide.listen(edit self, wait: Bool) -> Event {
 fn Guide.save_changes(edit self) {
   if @progress == @last_saved { return }
   @last_saved = @progress
-  @journal.save(@progress) catch e { Shell.say("I couldn't save the progress: {e}") }
+  @save() catch e { Shell.say("I couldn't save the progress: {e}") }
+}
+
+fn Guide.save(self) {
+  claim before Journal.save(_, saved) { identical(saved, @progress) }
+
+  @journal.save(@progress)
 }
 
 // A step's command may end after the person has taken the keyboard.

@@ -64,6 +64,14 @@ fn Options.state_folder(self, file: cli.File) -> Path {
 }
 
 fn run(file: cli.File, folder: Path) -> u8 {
+  // The guide starts from what was saved, which is read under the lock, and forgets none of it.
+  claim before journal.load(from) { from == folder and Journal.open(folder) returned _ }
+  claim before guide.conduct(book, _, progress) {
+    any journal.load(_) returned loaded {
+      progress.keeps_starts_of(loaded) and Progress.lost_step(loaded, book) returned none
+    }
+  }
+
   book = parse(file, io.read_text(file.path()))
   record = Journal.open(folder)
   var progress = journal.load(folder)

@@ -57,6 +57,10 @@ spec fn is_done_in(standings: Map<Text, Standing>, title: Str) -> Bool {
   standings.get(title) is some(:passed | :overridden(_))
 }
 
+pub spec fn Progress.keeps_starts_of(self, earlier: Progress) -> Bool {
+  every title in earlier.started { @started.has(title) }
+}
+
 pub fn Progress.new() -> Progress {
   claim every title: Text { not result.is_done(title) }
 
