@@ -16,8 +16,10 @@ fn book_of(steps: [Str]) -> Runbook {
 }
 
 fn run_session(book: Runbook) -> Progress {
-  Shell.restart()
-  conduct(book, Journal.open("state"), journal.load("state"))
+  record = Journal.open("state")
+  progress = journal.load("state")
+  Shell.restart(progress.values)
+  conduct(book, record, progress)
 }
 
 // Runs a session, and returns every line that was entered in it.
@@ -60,6 +62,11 @@ test "nothing is typed until the preconditions hold" {
 test "a failed command stops the step, which starts over after a hand-back" {
   expect play(book_of(["run: first; run: has b; " + make_a]), [turn("make b")])
     == "has a, first, has b, > make b, has a, first, has b, make a, has a"
+}
+
+test "an incomplete line gives the person the keyboard" {
+  expect play(book_of(["run: ls |; " + make_a]), []) == "has a"
+  expect Shell.said.any(line => line.contains("incomplete"))
 }
 
 test "a step that the person did isn't typed" {
@@ -146,6 +153,25 @@ test "nor is one that had passed without being typed" {
   Shell.things.add("a")
   _ = play(book_of([make_a + "; unrepeatable", by_hand]), [turn("drop a"), turn(""), turn("")])
   expect not Shell.entered.has("make a")
+}
+
+const capture_a = "run: make a; capture: A = has a; check: has a"
+
+test "a recheck keeps a captured value, and repeating its step replaces it" {
+  book = book_of([capture_a, by_hand])
+  _ = play(book, [turn("ls")])
+  expect saved().values.get("A") == "1"
+  _ = play(book, [turn("drop a"), turn("make a")])
+  expect saved().values.get("A") == "1"
+  _ = play(book, [turn("drop a"), turn("")])
+  expect saved().values.get("A") == "2"
+}
+
+test "no kind of line is typed with a value that was never captured" {
+  user = each("needs: use $A", "run: use $A", "capture: B = use $A", "check: use $A")
+  _ = play(book_of([capture_a, user]), [turn("guide done", patience: 0)])
+  expect not Shell.entered.has("use $A")
+  expect Shell.said.any(line => line.starts_with("A has no value"))
 }
 
 fn outage() -> Runbook {

@@ -1,11 +1,21 @@
 // A pretend shell, with a scripted person at it. Its world is a set of things, and its commands are
-// `make X`, `drop X`, `has X` and `lacks X`. Any other line succeeds and does nothing.
+// `make X`, `drop X`, `has X` and `lacks X`, which ignore any more words. Any other line succeeds
+// and does nothing. A capture whose command succeeds gets a new value each time.
 import ./reports { Prompt, Report }
+import ./runbook { Name }
 import ./session { Shell }
 
 // The person enters these lines, and then hands back. They wait to be given the keyboard, or take
 // it after the guide has listened `patience` times.
 pub data Turn { lines: List<Text>, patience: Int? = none }
+
+// What someone who watched the terminal would have seen.
+pub type Sight =
+  | restarted
+  | seized
+  | person_ran(line: Text)
+  | guide_ran(line: Text, succeeded: Bool)
+  | guide_asked(line: Text, succeeded: Bool)  // a precondition, capture or check, left to finish
 
 type Input = keys(Text) | report(Report)
 
@@ -14,6 +24,9 @@ pub shared type PretendShell {
   pub things: Set<Text> = Set(),
   pub entered: List<Text> = [],  // each line, with "> " before the person's
   pub said: List<Text> = [],
+  pub seen: List<Sight> = [],
+  pub variables: Map<Name, Text> = Map(),
+  capture_count: Int = 0,
   pending: Deque<Input> = Deque(),
   person_has_keyboard: Bool = false,
   unrelayed: List<u8> = [],  // the keys that the guide has read and not passed on
@@ -21,7 +34,9 @@ pub shared type PretendShell {
 
 pub fn PretendShell.new() -> PretendShell { PretendShell {} }
 
-pub fn PretendShell.restart(edit self) {
+pub fn PretendShell.restart(edit self, variables: Map<Name, Text>) {
+  @seen.push(:restarted)
+  @variables = variables
   @pending = Deque()
   @unrelayed = []
   @person_has_keyboard = false
@@ -47,12 +62,25 @@ pub PretendShell is Shell {
 
   fn type_line(edit self, line: Str) {
     expect not @person_has_keyboard and @pending.is_empty()
+    if line.ends_with("|") { return @pending.push_back(:report(:incomplete)) }
     @pending.push_back(:report(:started(line)))
-    condition = line.trim_prefix("guide_check ").replace("'", "")
-    @entered.push(condition)
-    status = @execute(condition)
-    if condition != line { @pending.push_back(:report(:answer(status))) }
-    @show_prompt(if condition == line { status } else { 0 })
+    for word in line.words() {
+      if word.strip_prefix("$") is some(name) { expect @variables.has(name.trim_suffix("'")) }
+    }
+
+    (wrapper, quoted) = line.cut('\'')
+    command = quoted?.trim_suffix("'") else line
+    @entered.push(command)
+    status = @execute(command)
+    if quoted is none {
+      @seen.push(:guide_ran(command, status == 0))
+      return @show_prompt(status)
+    }
+
+    @seen.push(:guide_asked(command, status == 0))
+    @pending.push_back(:report(:answer(status)))
+    if status == 0 and wrapper.strip_prefix("guide_capture") is some(name) { @capture(name.trim()) }
+    @show_prompt(0)
   }
 
   fn pass_on(edit self, keys: [u8]) {
@@ -73,10 +101,13 @@ fn PretendShell.let_person_act(edit self, is_idle: Bool) {
     if patience > 0 { return }
   }
 
+  if not @pending.is_empty() and @seen.last() is some(:guide_asked(_, _)) { _ = @seen.pop() }
+  @seen.push(:seized)
   @person_has_keyboard = true
   @pending.push_front(:keys("x"))
   for line in @turns.remove(0).lines {
     @entered.push("> {line}")
+    @seen.push(:person_ran(line))
     @pending.push_back(:keys("{line}\r"))
     @pending.push_back(:report(:started(line)))
     @show_prompt(@execute(line))
@@ -88,15 +119,22 @@ fn PretendShell.let_person_act(edit self, is_idle: Bool) {
 fn PretendShell.execute(edit self, line: Str) -> Int {
   words: List<Text> = line.words().map(word => copy word)
   match words {
-    ["make", thing] => @things.add(thing)
-    ["drop", thing] => _ = @things.swap_remove(thing)
-    ["has", thing] => if not @things.has(thing) { return 1 }
-    ["lacks", thing] => if @things.has(thing) { return 1 }
+    ["make", thing, ..] => @things.add(thing)
+    ["drop", thing, ..] => _ = @things.swap_remove(thing)
+    ["has", thing, ..] => if not @things.has(thing) { return 1 }
+    ["lacks", thing, ..] => if @things.has(thing) { return 1 }
     ["guide", ..] => @pending.push_back(:report(:request(copy words[1..])))
     else => {}
   }
 
   0
+}
+
+fn PretendShell.capture(edit self, variable: Str) {
+  name = Name.of(copy variable) else panic("the guide only captures into a name")
+  @capture_count += 1
+  @variables[name] = "{@capture_count}"
+  @pending.push_back(:report(:value(name, "{@capture_count}")))
 }
 
 fn PretendShell.show_prompt(edit self, status: Int) {
