@@ -1,0 +1,104 @@
+// Generated people meet generated runbooks, which have every kind of line.
+import random { Rng }
+import system { FakeDisk }
+import ./guide
+import ./journal { Journal }
+import ./parser
+import ./pretend { PretendShell, Turn }
+import ./progress { Progress }
+import ./runbook { Runbook }
+import ./session { Shell }
+import ./witness { Witness }
+
+with Shell = PretendShell.new(), Fs, Disk, FileInfo, FileControl = FakeDisk.new()
+
+// Step N makes the thing workN. Its preconditions fail if there's a blockN, one of its commands may
+// fail if there's a faultN, and one of its checks may if there's a flawN.
+fn generate_step(edit rng: Rng, n: Int, book_so_far: Str, is_routine: Bool) -> Text {
+  earlier = if n > 1 { 1 + rng.below(n - 1) } else { 0 }
+  value = if book_so_far.contains("capture: V{earlier}") { "$V{earlier}" } else { "" }
+  has_commands = is_routine or rng.below(5) > 0
+  has_checks = is_routine or rng.below(8) > 0
+  is_undoing = earlier > 0 and rng.below(3) == 0
+
+  var lines: List<Text> = ["## S{n}", "```step"]
+  if is_undoing { lines.push("undoes: S{earlier}") }
+  for count in 0..rng.below(3) { lines.push("needs: lacks block{n} {count}") }
+  if has_commands {
+    if rng.below(2) == 0 { lines.push("unrepeatable") }
+    if rng.below(2) == 0 { lines.push("run: prepare {n} {value}") }
+    if rng.below(2) == 0 { lines.push("run: lacks fault{n}") }
+    if is_undoing { lines.push("run: drop work{earlier} for {n}") }
+    lines.push("run: make work{n}")
+  }
+
+  if rng.below(2) == 0 { lines.push("capture: V{n} = has work{n} id") }
+  if has_checks {
+    lines.push("check: has work{n}")
+    if rng.below(2) == 0 { lines.push("check: lacks flaw{n}") }
+  }
+
+  lines.join("\n") + "\n```\n"
+}
+
+fn generate_book(edit rng: Rng, is_routine: Bool) -> Runbook {
+  var source = ""
+  for n in 1..=2 + rng.below(4) { source += generate_step(edit rng, n, source, is_routine) }
+  parser.parse(source)
+}
+
+fn generate_line(edit rng: Rng, book: Runbook) -> Text {
+  n = 1 + rng.below(book.steps.size)
+  trouble = ["block", "fault", "flaw"][rng.below(3)]
+  match rng.below(12) {
+    0 => "ls"
+    1 => "guide {n} done"
+    2 | 3 => "guide {n} retry"
+    4 | 5 => "make work{n}"
+    6 | 7 => "drop work{n}"
+    8 | 9 => "make {trouble}{n}"
+    else => "drop {trouble}{n}"
+  }
+}
+
+fn generate_turn(edit rng: Rng, book: Runbook) -> Turn {
+  var lines = List<Text>()
+  for _ in 0..rng.below(3) { lines.push(generate_line(edit rng, book)) }
+  Turn { lines, patience: rng.below(40) }
+}
+
+fn run_session(book: Runbook, turns: [Turn]) -> Progress {
+  record = Journal.open("state")
+  saved = journal.load("state")
+  Shell.turns = copy turns
+  Shell.restart(saved.values)
+  progress = guide.conduct(book, record, saved)
+  record.save(progress)
+  progress
+}
+
+test "whatever the runbook and whatever the person does, the rules hold" (seed: u64) {
+  var rng = random.new(seed)
+  book = generate_book(edit rng, is_routine: false)
+  for _ in 0..4 {
+    progress = run_session(book, List.filled_by(rng.below(10), _ => generate_turn(edit rng, book)))
+    witness = Witness(book, Shell.seen)
+    for index, step in book.steps {
+      expect progress.is_done(step.title) == witness.is_done(index)
+    }
+
+    if progress.is_finished(book) { witness.expect_up_to_date() }
+    expect progress.values == Shell.variables
+  }
+}
+
+test "if the person only interrupts, every command is typed once and in order" (seed: u64) {
+  var rng = random.new(seed)
+  book = generate_book(edit rng, is_routine: true)
+  turns = List.filled_by(rng.below(10), _ => Turn { lines: [], patience: rng.below(40) })
+  expect run_session(book, turns).is_finished(book)
+  Witness(book, Shell.seen).expect_up_to_date()
+
+  commands = book.steps.flat_map(step => step.commands)
+  expect Shell.entered.filter(line => commands.has(line)) == commands
+}

@@ -1,0 +1,125 @@
+// Judges rules 3 to 5 from what was seen at the terminal. It shares no logic with the guide.
+// No two lines of the runbook may be alike, and each `guide` command has to have a step number.
+import ./pretend { Sight }
+import ./runbook { Runbook }
+
+data Knowledge {
+  has_passed: Bool = false,
+  is_overridden: Bool = false,
+  may_be_undone: Bool = false,  // An earlier step has been repeated since its checks passed.
+  was_tried: Bool = false,
+  may_retry: Bool = false,
+}
+
+pub type Witness {
+  book: Runbook,
+  steps: List<Knowledge>,
+  answers: Map<Text, Bool> = Map(),  // since the guide last got the keyboard
+  next_command: Text? = none,        // of an attempt that may go on
+}
+
+// Fails the test at the first thing that breaks a rule.
+pub fn Witness.new(book: Runbook, seen: [Sight]) -> Witness {
+  var witness = Witness { book, steps: List.filled(book.steps.size, Knowledge {}) }
+  for sight in seen {
+    match sight {
+      :restarted => {
+        witness.answers = Map()
+        witness.end_permissions()
+      }
+      :seized => witness.answers = Map()
+      :person_ran(line) => witness.see_person_run(line)
+      :guide_asked(line, succeeded) => witness.see_answer(line, succeeded)
+      :guide_ran(line, succeeded) => witness.see_guide_run(line, succeeded)
+    }
+  }
+
+  witness
+}
+
+pub fn Witness.is_done(self, index: Int) -> Bool {
+  @steps[index].has_passed or @steps[index].is_overridden
+}
+
+// Every step that has passed has been checked in this turn, unless its time to be undone has come.
+pub fn Witness.expect_up_to_date(self) {
+  for index, step in @book.steps {
+    is_excused = any later in index + 1..@steps.size {
+      @book.steps[later].undoes.has(step.title)
+        and every between in index..later { @is_done(between) }
+    }
+
+    if @steps[index].has_passed and not is_excused {
+      expect step.checks.all(check => @answers.get(check) == true)
+      expect @next_command is not none or not @steps[index].may_be_undone
+    }
+  }
+}
+
+fn Witness.current(self) -> Int? {
+  @steps.find_where(known => not known.has_passed and not known.is_overridden)
+}
+
+fn Witness.end_permissions(edit self) {
+  @next_command = none
+  for edit known in @steps { known.may_retry = false }
+}
+
+fn Witness.see_person_run(edit self, line: Str) {
+  if line.words().list() is ["guide", number, action] {
+    index = (number.to_int() else panic("a request has a step number")) - 1
+    @steps[index].is_overridden = action == "done"
+    @steps[index].may_retry = action == "retry"
+    if action == "done" { @steps[index].has_passed = false }
+    return
+  }
+
+  @end_permissions()
+  for index, step in @book.steps {
+    if index == @current() or step.commands.has(line) { @steps[index].was_tried = true }
+  }
+}
+
+fn Witness.see_answer(edit self, line: Str, succeeded: Bool) {
+  @answers[line] = succeeded
+  index = @book.steps.find_where(step => step.checks.has(line)) else return
+  checks = @book.steps[index].checks
+  edit known = @steps[index]
+  expect not known.is_overridden
+  if not succeeded {
+    if known.has_passed { known.was_tried = true }
+    known.has_passed = false
+  } else if line == checks.last() and checks.all(check => @answers.get(check) == true) {
+    known.has_passed = true
+    known.may_be_undone = false
+  }
+}
+
+fn Witness.see_guide_run(edit self, line: Str, succeeded: Bool) {
+  index = @current() else panic("the guide ran a command when every step was done")
+  step = @book.steps[index]
+  position = step.commands.find(line) else panic("the command isn't the current step's")
+  if line != @next_command {
+    expect position == 0
+    @see_attempt_begin(index)
+  }
+
+  @expect_up_to_date()
+  @next_command = if succeeded { step.commands.get(position + 1) } else { none }
+  for edit later in @steps[index + 1..] { later.may_be_undone = true }
+}
+
+fn Witness.see_attempt_begin(edit self, index: Int) {
+  step = @book.steps[index]
+  expect step.preconditions.all(precondition => @answers.get(precondition) == true)
+
+  // The guide has seen that nobody did the step in the meantime.
+  questions = step.captures.map(capture => copy capture.command) + step.checks
+  expect step.checks.is_empty() or questions.any(question => @answers.get(question) == false)
+
+  edit known = @steps[index]
+  if step.is_unrepeatable and known.was_tried { expect known.may_retry }
+  known.was_tried = true
+  known.may_retry = false
+  @next_command = none
+}
