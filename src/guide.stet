@@ -26,7 +26,9 @@ type Guide {
   running_command: RunningCommand? = none,
   announced_lapses: Set<Int> = Set(),
 }
-  claim every method { @progress.keeps_starts_of(old @progress) }
+  claim every method {
+    @progress.keeps_starts_of(old @progress) and identical(@book, old @book)
+  }
 
 // Goes on until every step is done or the session ends, and returns how far it got.
 pub fn conduct(book: Runbook, journal: Journal, take progress: Progress) -> Progress {
@@ -38,6 +40,8 @@ pub fn conduct(book: Runbook, journal: Journal, take progress: Progress) -> Prog
     Guide.capture_all,
     Guide.return_to_folder,
   ]
+  claim never uses Guide.run_commands except [Guide.perform]
+  claim never uses Guide.perform except [Guide.take_turn]
   claim never uses Progress.mark_passed except [Guide.verify]
   claim never uses Progress.override except [Guide.answer_request]
   claim never uses Attempts.begin_or_resume except [Guide.run_commands]
@@ -81,15 +85,61 @@ fn Guide.take_turns(edit self) {
   }
 }
 
+// These are about the calls made by the function whose claim uses them. So in take_turn, a step was
+// confirmed if its checks have passed in this turn.
+spec fn was_confirmed(step: Step) -> Bool { Guide.checks_pass(_, step) returned true }
+
+spec fn is_up_to_date(book: Runbook, progress: Progress) -> Bool {
+  every index, step in book.steps {
+    if progress.is_relied_on(book, index) { was_confirmed(step) }
+  }
+}
+
+spec fn has_kept_keyboard() -> Bool {
+  every Session.next(session, _) returned _ { session.keyboard.holder is :guide }
+}
+
+// Nothing has happened that the guide would have to look into.
+spec fn Guide.is_undisturbed(self, earlier: Guide) -> Bool {
+  has_kept_keyboard()
+    and @progress.keeps_standings_of(earlier.progress)
+    and (@attempts.open is none or @attempts.open == earlier.attempts.open)
+}
+
 fn Guide.take_turn(edit self) {
+  // A turn ends if the person gets the keyboard, so all of its checks follow the last hand-back.
+  claim before Shell.type_line(_) { has_kept_keyboard() }
+  claim before Guide.checks_pass(_, _) { Guide.return_to_folder returned _ }
+
+  // It performs the first step that isn't done, once those that it relies on have passed again.
   claim before Guide.perform(_, _) { last Guide.recheck returned _ }
+  claim before Guide.perform(guide, step) {
+    Guide.return_to_folder returned _
+      and is_up_to_date(guide.book, guide.progress)
+      and guide.progress.current(guide.book) is some(index)
+      and guide.book.steps[index] == step
+  }
+
+  // The person may have done the step, so it isn't begun without a look.
+  claim before Guide.perform(_, step) {
+    (old @attempts).is_under_way(step) or last Guide.verify(_, step) returned false
+  }
+
+  claim if succeeds {
+    has_kept_keyboard() and is_up_to_date(@book, @progress) and @progress.current(@book) is none
+  }
 
   @return_to_folder()
-  var fresh = Set<Int>()  // the steps that have been checked in this turn
+  var fresh = Set<Int>()  // the steps whose checks have passed in this turn
   while @progress.current(@book) is some(index) {
+    invariant @attempts.open is none or @attempts.open == old @attempts.open
+    invariant has_kept_keyboard() and identical(@book, old @book)
+    invariant every other in fresh {
+      0 <= other < @book.steps.size and was_confirmed(@book.steps[other])
+    }
+
     step = @book.steps[index]
     Shell.say("== {@book.label(index)} ==")
-    fresh.add(index)
 
     // If the person only answered a prompt, as for a password, the attempt just goes on.
     if not @attempts.is_under_way(step) and @verify(step) {
@@ -98,11 +148,13 @@ fn Guide.take_turn(edit self) {
       }
 
       Shell.say("Done: its check passes, so there's nothing to type.")
+      fresh.add(index)
       continue
     }
 
     @recheck(edit fresh)
     @perform(step)
+    fresh.add(index)
     fresh.retain(other => other <= index)  // Repeating a step may undo the ones after it.
   }
 
@@ -113,6 +165,7 @@ fn Guide.take_turn(edit self) {
 
 // The person may have wandered off, and `rm -r build` means something else there.
 fn Guide.return_to_folder(edit self) {
+  claim if succeeds { @is_undisturbed(old self) }
   claim before Guide.type_line(_, line) { last bash.change_folder_line returned line }
 
   if @progress.folder is some(folder) and folder != @session.folder {
@@ -126,11 +179,25 @@ fn Guide.return_to_folder(edit self) {
 
 // Reruns the checks that passed before this turn, and stops if the guide would have to go back.
 fn Guide.recheck(edit self, edit fresh: Set<Int>) {
+  claim if succeeds {
+    @is_undisturbed(old self) and every index in 0..@book.steps.size {
+      if @progress.is_relied_on(@book, index) { fresh.has(index) }
+    }
+  }
+
+  claim every index in fresh {
+    (old fresh).has(index) or (0 <= index < @book.steps.size and was_confirmed(@book.steps[index]))
+  }
+
   // Each lapse can make more steps relevant, so the search starts over.
   while @next_to_recheck(fresh) is some(index) {
-    fresh.add(index)
+    invariant has_kept_keyboard() and identical(@book, old @book)
+    invariant @progress.keeps_standings_of(old @progress) or @has_unannounced_lapse(from: 0)
+
     Shell.say("Rechecking {@book.label(index)}")
-    if not @checks_pass(@book.steps[index]) {
+    if @checks_pass(@book.steps[index]) {
+      fresh.add(index)
+    } else {
       @progress.mark_lapsed(@book.steps[index].title)
       _ = @announced_lapses.swap_remove(index)
     }
@@ -138,6 +205,10 @@ fn Guide.recheck(edit self, edit fresh: Set<Int>) {
 
   var labels = List<Text>()
   for index, step in @book.steps {
+    invariant if labels.is_empty() {
+      @progress.keeps_standings_of(old @progress) or @has_unannounced_lapse(from: index)
+    }
+
     if @progress.standing(step.title) is :lapsed and not @announced_lapses.has(index) {
       @announced_lapses.add(index)
       labels.push(@book.label(index))
@@ -147,7 +218,19 @@ fn Guide.recheck(edit self, edit fresh: Set<Int>) {
   if not labels.is_empty() { fail Handover.lapsed(labels) }
 }
 
+spec fn Guide.has_unannounced_lapse(self, from: Int) -> Bool {
+  any index, step in @book.steps {
+    index >= from and @progress.standing(step.title) is :lapsed and not @announced_lapses.has(index)
+  }
+}
+
 fn Guide.next_to_recheck(self, fresh: Set<Int>) -> Int? {
+  claim if result is none {
+    every index in 0..@book.steps.size {
+      fresh.has(index) or not @progress.is_relied_on(@book, index)
+    }
+  }
+
   for index in 0..@book.steps.size {
     if not fresh.has(index) and @progress.should_still_pass(@book, index) { return index }
   }
@@ -156,6 +239,16 @@ fn Guide.next_to_recheck(self, fresh: Set<Int>) -> Int? {
 }
 
 fn Guide.perform(edit self, step: Step) {
+  claim before Guide.run_commands(_, performed) {
+    performed == step
+      and ((old @attempts).is_under_way(step)
+        or every precondition in step.preconditions { Guide.holds(_, precondition) returned true })
+  }
+
+  claim if succeeds {
+    was_confirmed(step) and has_kept_keyboard() and @attempts.open is none
+  }
+
   say_all(step.advice)
   if not @attempts.is_under_way(step) { @require_preconditions(step) }
   if not step.commands.is_empty() { @run_commands(step) }
@@ -188,6 +281,8 @@ fn Guide.verify(edit self, step: Step) -> Bool {
 }
 
 fn Guide.capture_all(edit self, step: Step) -> Bool {
+  claim before Shell.type_line(_) { has_kept_keyboard() }
+  claim if succeeds { @is_undisturbed(old self) }
   claim before Guide.type_line(_, line) { last bash.capture_line returned line }
 
   for capture in step.captures {
@@ -200,6 +295,8 @@ fn Guide.capture_all(edit self, step: Step) -> Bool {
 }
 
 fn Guide.checks_pass(edit self, step: Step) -> Bool {
+  claim before Shell.type_line(_) { has_kept_keyboard() }
+  claim if succeeds { @is_undisturbed(old self) }
   claim if succeeds and result {
     step.checks.size > 0 and every check in step.checks { Guide.holds(_, check) returned true }
   }
@@ -212,6 +309,8 @@ fn Guide.checks_pass(edit self, step: Step) -> Bool {
 }
 
 fn Guide.require_preconditions(edit self, step: Step) {
+  claim if succeeds { @is_undisturbed(old self) }
+
   for precondition in step.preconditions {
     if not @holds(precondition) {
       @progress.note(step.title, :precondition_failed(precondition))
@@ -221,6 +320,8 @@ fn Guide.require_preconditions(edit self, step: Step) {
 }
 
 fn Guide.holds(edit self, condition: Str) -> Bool {
+  claim before Shell.type_line(_) { has_kept_keyboard() }
+  claim if succeeds { @is_undisturbed(old self) }
   claim if succeeds {
     last Guide.wait_for_outcome returned outcome and result == (outcome.answer == 0)
   }
@@ -235,6 +336,8 @@ fn Guide.holds(edit self, condition: Str) -> Bool {
 }
 
 fn Guide.run_commands(edit self, step: Step) {
+  claim before Shell.type_line(_) { has_kept_keyboard() }
+  claim if succeeds { has_kept_keyboard() }
   claim before Guide.type_line(_, _) {
     any Journal.save(_, saved) returned _ { saved.started.has(step.title) }
   }
@@ -258,6 +361,7 @@ fn Guide.run_commands(edit self, step: Step) {
 
   claim if succeeds {
     (old @attempts).typed_count(step) + Shell.type_line.calls.size >= step.commands.size
+      and (@attempts.open is none or @attempts.open?.title == step.title)
   }
 
   first = @attempts.begin_or_resume(step, edit @progress) else fail Handover.already_tried
@@ -289,6 +393,9 @@ fn Guide.require_values(self, command: Str, apart_from: Str = "") {
 }
 
 fn Guide.type_line(edit self, line: Str) {
+  claim before Shell.type_line(_) { has_kept_keyboard() }
+  claim if succeeds { @is_undisturbed(old self) }
+
   // No key is waiting to be read.
   claim before Session.type_line(_, _) { last Shell.next returned :quiet }
   claim before Shell.type_line(typed) { typed == line }

@@ -3,6 +3,7 @@ part of guide
 
 // Deals with all that's waiting to be read, so that the guide knows of every key before it types.
 fn Guide.catch_up(edit self) {
+  claim if succeeds { @is_undisturbed(old self) }
   claim @attempts.open is none or @attempts.open == old @attempts.open
   claim if succeeds {
     @session.is_guides_turn() and last Shell.next returned :quiet
@@ -16,6 +17,7 @@ fn Guide.catch_up(edit self) {
 }
 
 fn Guide.wait_for_outcome(edit self) -> Outcome {
+  claim if succeeds { @is_undisturbed(old self) }
   claim @attempts.open is none or @attempts.open == old @attempts.open
 
   loop {
@@ -26,6 +28,7 @@ fn Guide.wait_for_outcome(edit self) -> Outcome {
 }
 
 fn Guide.listen(edit self, wait: Bool) -> Event {
+  claim if succeeds and @session.keyboard.holder is :guide { @is_undisturbed(old self) }
   claim @attempts.open is none or @attempts.open == old @attempts.open
   claim if succeeds and result is :quiet { last Shell.next returned :quiet }
   claim before Guide.answer_request(_, _) { last Session.next returned :person_asked(_) }

@@ -61,6 +61,10 @@ pub spec fn Progress.keeps_starts_of(self, earlier: Progress) -> Bool {
   every title in earlier.started { @started.has(title) }
 }
 
+pub spec fn Progress.keeps_standings_of(self, earlier: Progress) -> Bool {
+  identical(@standings, earlier.standings)
+}
+
 pub fn Progress.new() -> Progress {
   claim every title: Text { not result.is_done(title) }
 
@@ -110,6 +114,14 @@ pub fn Progress.note(edit self, title: Str, take departure: Departure) {
 
 // The position of the first step that isn't done.
 pub fn Progress.current(self, book: Runbook) -> Size? {
+  claim every index in 0..(result else book.steps.size) {
+    is_done_in(@standings, book.steps[index].title)
+  }
+
+  claim if result is some(index) {
+    index < book.steps.size and not is_done_in(@standings, book.steps[index].title)
+  }
+
   book.steps.find_where(step => not @is_done(step.title))
 }
 
@@ -120,6 +132,8 @@ pub fn Progress.is_finished(self, book: Runbook) -> Bool {
 // Whether a step has passed, and its check is still expected to. One that a later step undoes only
 // has to hold until the steps between them are done.
 pub fn Progress.should_still_pass(self, book: Runbook, index: Int) -> Bool {
+  claim result == @is_relied_on(book, index)
+
   title = book.steps[index].title
   if @standing(title) is not :passed { return false }
   for later in book.steps[index + 1..] {
@@ -128,6 +142,16 @@ pub fn Progress.should_still_pass(self, book: Runbook, index: Int) -> Bool {
   }
 
   true
+}
+
+pub spec fn Progress.is_relied_on(self, book: Runbook, index: Int) -> Bool {
+  0 <= index < book.steps.size
+    and @standings.get(book.steps[index].title) is some(:passed)
+    and every later in index + 1..book.steps.size {
+      if book.steps[later].undoes.has(book.steps[index].title) {
+        any between in index + 1..later { not is_done_in(@standings, book.steps[between].title) }
+      }
+    }
 }
 
 // A step that the runbook no longer has, and that would look untried under a new title. One that's

@@ -63,6 +63,9 @@ pub fn Session.next(edit self, wait: Bool) -> Event {
   }
 
   claim if succeeds and result is :quiet { last Shell.next returned :quiet }
+  claim if succeeds and result is :person_asked(words) {
+    @keyboard.holder is not :guide and last Shell.next returned :report(:request(words))
+  }
 
   // Only the person's Ctrl-G begins a hand-back, and any other key cancels one.
   claim if @keyboard.holder is :person_handing_back {
@@ -163,7 +166,9 @@ fn Session.follow(edit self, report: Report) -> Event {
     :answer(status) => if @running is :guides(_) { @running = :guides(status) }
     :value(name, text) => return :value(name, text, is_by_person: @running is :persons(_))
     // A runbook's own lines can't override a step or allow a retry.
-    :request(words) => if @running is :persons(_) { return :person_asked(words) }
+    :request(words) => if @running is :persons(_) and @keyboard.holder is not :guide {
+      return :person_asked(words)
+    }
     :prompt(prompt) => return @reach_prompt(prompt)
     :handed_back => @keyboard.confirm_hand_back()
   }

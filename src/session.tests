@@ -55,3 +55,13 @@ test "the bell that ends a reply isn't the person's Ctrl-G, even if it comes wit
   expect session.keyboard.holder is :person
   expect Shell.pass_on.calls.map(call => call.args.keys) == [input.bytes]
 }
+
+test "a request only counts while the person has the keyboard" {
+  var session = Session.new()
+  has_keyboard = each(true, false)
+  if has_keyboard { session.receive("guide done\r") }
+  Shell.next.answer_next(:report(:started("guide done")))
+  _ = session.next(wait: true)
+  Shell.next.answer_next(:report(:request(["done"])))
+  expect session.next(wait: true) == if has_keyboard { :person_asked(["done"]) } else { :handled }
+}
