@@ -31,7 +31,7 @@ fn Guide.listen(edit self, wait: Bool) -> Event {
   claim if succeeds and @session.keyboard.holder is :guide { @is_undisturbed(old self) }
   claim @attempts.open is none or @attempts.open == old @attempts.open
   claim if succeeds and result is :quiet { last Shell.next returned :quiet }
-  claim before Guide.answer_request(_, _) { last Session.next returned :person_asked(_) }
+  claim before Guide.answer_request(_, words) { last Session.next returned :person_asked(words) }
 
   @save_changes()
   event = @session.next(wait)
@@ -106,7 +106,25 @@ fn Guide.allow_for_improvising(edit self, line: Str) {
   }
 }
 
+// A request is about the step whose number it begins with, or else the current one.
+spec fn Guide.is_meant(self, words: [Text], title: Str) -> Bool {
+  any index, step in @book.steps {
+    step.title == title and match words[0].to_int() {
+      some(number) => number == index + 1
+      none => @progress.current(@book) == index
+    }
+  }
+}
+
 fn Guide.answer_request(edit self, words: [Text]) {
+  claim before Progress.override(_, title, _) {
+    words.has("done") and (old self).is_meant(words, title)
+  }
+
+  claim before Attempts.allow_retry(_, step) {
+    words.has("retry") and (old self).is_meant(words, step.title)
+  }
+
   request = requests.parse(words) else return say_all(requests.help)
   match request.action {
     :status => say_all(@progress.summary(@book))

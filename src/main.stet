@@ -1,5 +1,6 @@
 import cli
 import error
+import exec
 import io
 import printf
 import system
@@ -34,6 +35,9 @@ claim never uses Shell.next except [Session.next]
 claim never uses Shell except [guide.conduct]
 claim never uses Net.write except [Live.start, Live.send]
 claim never uses Live.send except [Shell.next, Shell.type_line, Shell.pass_on]
+
+// Apart from the shell, only the journal writes files, so no suggestion is applied by itself.
+claim never uses files except [files.read, Journal.open, Journal.save, Journal.archive, exec.start]
 
 const exit_unfinished: u8 = 1
 const exit_trouble: u8 = 2
