@@ -45,6 +45,7 @@ pub fn Session.is_guides_turn(self) -> Bool {
 
 pub fn Session.type_line(edit self, line: Str) {
   proved require @keyboard.holder is :guide and @keyboard.is_at_prompt
+  claim @running is :guides(none) and not @keyboard.is_at_prompt
 
   Shell.type_line(line)
   @keyboard.leave_prompt()
@@ -65,6 +66,17 @@ pub fn Session.next(edit self, wait: Bool) -> Event {
   claim if succeeds and result is :quiet { last Shell.next returned :quiet }
   claim if succeeds and result is :person_asked(words) {
     @keyboard.holder is not :guide and last Shell.next returned :report(:request(words))
+  }
+
+  // A line's answer is one that the shell has reported since that line was typed.
+  claim if @running is :guides(answer) and @running != old @running {
+    old @running is :guides(_)
+      and last Shell.next returned :report(:answer(status))
+      and answer == status
+  }
+
+  claim if succeeds and result is :guide_finished(outcome) {
+    old @running == :guides(outcome.answer) and last Shell.next returned :report(:prompt(_))
   }
 
   // Only the person's Ctrl-G begins a hand-back, and any other key cancels one.
