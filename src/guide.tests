@@ -64,6 +64,17 @@ test "a failed command stops the step, which starts over after a hand-back" {
     == "has a, first, has b, > make b, has a, first, has b, make a, has a"
 }
 
+test "a hand-back with nothing run doesn't go on past a command that failed" {
+  book = book_of(["run: first; run: has b; " + make_a + "; unrepeatable"])
+  _ = play(book, [turn("", patience: each(0..20)), turn("")])
+  expect Shell.entered.filter(line => line != "has a") == ["first", "has b"]
+}
+
+test "a repeatable step whose check failed starts over after a hand-back" {
+  expect play(book_of(["run: first; check: has a"]), [turn("")])
+    == "has a, first, has a, has a, first, has a"
+}
+
 test "an incomplete line gives the person the keyboard" {
   expect play(book_of(["run: ls |; " + make_a]), []) == "has a"
   expect Shell.said.any(line => line.contains("incomplete"))
@@ -144,6 +155,12 @@ test "a step that was undone is announced, and repeated after the next hand-back
   expect saved().is_finished(book)
 }
 
+test "every step that was undone is announced before anything more is typed" {
+  book = book_of([make_a, make_b, by_hand, "run: make d; check: has d"])
+  expect play(book, [turn("drop a, drop b, make c")]).ends_with("has c, has d, has a, has b")
+  expect Shell.said.any(line => line.starts_with("No longer done: 1. A; 2. B."))
+}
+
 test "an unrepeatable step that was undone isn't repeated" {
   _ = play(book_of([make_a + "; unrepeatable", by_hand]), [turn("drop a"), turn(""), turn("")])
   expect Shell.entered.count(line => line == "make a") == 1 and not saved().is_done("A")
@@ -165,6 +182,11 @@ test "a recheck keeps a captured value, and repeating its step replaces it" {
   expect saved().values.get("A") == "1"
   _ = play(book, [turn("drop a"), turn("")])
   expect saved().values.get("A") == "2"
+}
+
+test "a step isn't done if a capture fails, though its check would pass" {
+  _ = play(book_of(["run: make a; capture: B = has b; check: has a"]), [turn("")])
+  expect not saved().is_done("A")
 }
 
 test "no kind of line is typed with a value that was never captured" {
