@@ -132,6 +132,8 @@ fn Guide.take_turn(edit self) {
   @return_to_folder()
   var fresh = Set<Int>()  // the steps whose checks have passed in this turn
   while @progress.current(@book) is some(index) {
+    // The prover can find the first by itself, but only by a long search that may fail.
+    invariant @progress.keeps_starts_of(old @progress)
     invariant @attempts.open is none or @attempts.open == old @attempts.open
     invariant has_kept_keyboard() and identical(@book, old @book)
     invariant every other in fresh {
@@ -179,6 +181,7 @@ fn Guide.return_to_folder(edit self) {
 
 // Reruns the checks that passed before this turn, and stops if the guide would have to go back.
 fn Guide.recheck(edit self, edit fresh: Set<Int>) {
+  claim before Shell.type_line(_) { has_kept_keyboard() }
   claim if succeeds {
     @is_undisturbed(old self) and every index in 0..@book.steps.size {
       if @progress.is_relied_on(@book, index) { fresh.has(index) }
@@ -239,6 +242,7 @@ fn Guide.next_to_recheck(self, fresh: Set<Int>) -> Int? {
 }
 
 fn Guide.perform(edit self, step: Step) {
+  claim before Shell.type_line(_) { has_kept_keyboard() }
   claim before Guide.run_commands(_, performed) {
     performed == step
       and ((old @attempts).is_under_way(step)
@@ -268,6 +272,13 @@ fn Guide.verify(edit self, step: Step) -> Bool {
   claim before Progress.mark_passed(_, title) {
     title == step.title and last Guide.checks_pass(_, step) returned true
   }
+
+  claim before Shell.type_line(_) { has_kept_keyboard() }
+  claim if succeeds {
+    has_kept_keyboard() and (@attempts.open is none or @attempts.open == old @attempts.open)
+  }
+
+  claim if succeeds and result { was_confirmed(step) and @attempts.open?.title != step.title }
 
   // Later steps have used a lapsed step's values, so those are kept if it passes without a repeat.
   may_keep_values = @progress.standing(step.title) is :lapsed
