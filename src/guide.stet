@@ -155,6 +155,9 @@ fn Guide.take_turn(edit self) {
     }
 
     @recheck(edit fresh)
+
+    // A recheck that returns has found no lapse, so this is still the step to do.
+    prove @progress.current(@book) == index
     @perform(step)
     fresh.add(index)
     fresh.retain(other => other <= index)  // Repeating a step may undo the ones after it.
@@ -278,6 +281,7 @@ fn Guide.verify(edit self, step: Step) -> Bool {
     has_kept_keyboard() and (@attempts.open is none or @attempts.open == old @attempts.open)
   }
 
+  claim if succeeds and not result { @is_undisturbed(old self) }
   claim if succeeds and result { was_confirmed(step) and @attempts.open?.title != step.title }
 
   // Later steps have used a lapsed step's values, so those are kept if it passes without a repeat.

@@ -17,6 +17,10 @@ fn Guide.catch_up(edit self) {
 }
 
 fn Guide.wait_for_outcome(edit self) -> Outcome {
+  claim if succeeds {
+    last Session.next returned :guide_finished(outcome) and result == outcome
+  }
+
   claim if succeeds { @is_undisturbed(old self) }
   claim @attempts.open is none or @attempts.open == old @attempts.open
 

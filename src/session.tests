@@ -65,3 +65,9 @@ test "a request only counts while the person has the keyboard" {
   Shell.next.answer_next(:report(:request(["done"])))
   expect session.next(wait: true) == if has_keyboard { :person_asked(["done"]) } else { :handled }
 }
+
+test "a key after Ctrl-G cancels the hand-back, even in the same read" {
+  var session = Session.new()
+  session.receive("x\u{7}y")
+  expect session.keyboard.holder is :person
+}
