@@ -8,6 +8,9 @@
 - **Is it a retry if the person tried an unrepeatable step first?** Taken to be one. The guide can't
   know what an improvised command did. So the step counts as started once the person runs any
   command while it's the current step, or runs a line that contains one of its commands at any time.
+- **Is a terminal's reply a key, if a key could have sent it?** Taken to be one, since rule 1 comes
+  first. Shift-F3 and a cursor's position in the top row are the same bytes, so a command that asks
+  for the position there gives the person the keyboard.
 
 ## Rules that must always hold
 1. The guide never types while I hold the keyboard, and any key that I press takes it.
@@ -23,8 +26,7 @@
 - The guide never types into a nested or remote shell, so write `run: ssh HOST COMMAND`.
 - Nothing has a time limit. The person can take the keyboard from a command that hangs.
 - A terminal's own replies, such as the cursor's position, aren't keys and don't take the keyboard.
-  But one that a key could have sent counts as that key, as a position in the top row does for
-  Shift-F3. One that arrives in pieces counts as keys too, so its closing bell is a Ctrl-G.
+  But one that's split between two reads counts as keys, and a bell at its end as a Ctrl-G.
 - A hand-back discards a half-typed line. While a program runs, Ctrl-G twice sends it one Ctrl-G.
 - A `run:` line that fails stops its step. After a hand-back, a repeatable step starts from its top.
 - If the person only answers a command's question and runs nothing, the step goes on with its next

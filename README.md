@@ -59,18 +59,52 @@ fail until the work is done. To keep the output of a command that changes someth
 `run: ID=$(create-snapshot)` and `capture: ID = echo "$ID"`.
 
 ## What's proved
-- The guide types only when it holds the keyboard, the shell has reported its prompt, and no key is
-  waiting. Any key takes the keyboard. It returns only after your Ctrl-G, with no key since, and the
-  shell's confirmation.
-- A step is marked as passed only if it has checks and the shell answered success for each. The only
-  other way to become done is through the `guide` command.
-- A step's start is saved before any of its commands is typed. An unrepeatable step that's recorded
-  as started gets no new attempt without leave from the `guide` command, which that attempt uses up.
+The proofs say what the guide never does. That it gets through a runbook is only tested. They also
+take the shell at its word: the bash hooks that report a prompt, an answer or a `guide` command, and
+the decoding of those reports, are only tested. The numbers are those of the rules in NOTES.md.
 
-## What's only tested
-- With a pretend shell, generated people, crashes, power cuts and a failing disk: that the saved
-  start is found again, that an interrupted attempt types no command twice, which steps are
-  rechecked, and that only your own `guide` commands count, for the step that you meant.
-- With a real bash on a real pseudo-terminal: the relay, the shell's reports that the proofs rely
-  on, matching each answer to its check, captured values, and recovery from `kill -9`.
-- That runbooks are read correctly, and that applying the suggestions changes no step's behavior.
+1. **The guide types only when it holds the keyboard,** the shell has reported its prompt, and its
+   last look at the keyboard found no key. All else that the shell's terminal is sent came from
+   yours, in order and unchanged, except that a Ctrl-G may be held back.
+
+   **A key takes the keyboard,** even if it comes among the terminal's own replies. The keys are
+   listed by `has_key` in src/replies.stet: characters, and control, Alt, arrow and function keys,
+   including F3 with Shift, Alt or Ctrl. The proof runs from the bytes that were read to those that
+   are queued for the shell. The reading and writing themselves are only tested.
+2. **The keyboard returns only after a Ctrl-G,** with no key in a later read, and the shell's
+   confirmation at its prompt. That a key in the same read cancels it too, and that the bell at the
+   end of a reply isn't taken for a Ctrl-G, is only tested.
+3. **A step is marked as passed only if it has checks,** and the shell answered success after each
+   was typed. The only other way to become done is `guide done` for that step, while you have the
+   keyboard. That a runbook's own line can't say it for you then is only tested.
+4. **A step's start is saved before any of its commands is typed.** An unrepeatable step that's
+   recorded as started gets no new attempt without `guide retry` for that step, which that attempt
+   uses up. An attempt types each command at most once and in order, however often it's interrupted.
+
+   The guide starts from the saved progress, which reads back as it was written, and forgets no
+   start during a session. It doesn't start if a started step's title is gone, or if a done step's
+   is gone while an unrepeatable one looks untried. Surviving a crash, the last save on exit,
+   refusing a damaged file, noticing that you tried a step yourself and ending an attempt when a
+   command fails are only tested.
+5. **Before it types a step's commands, the guide has looked again since your last hand-back.** All
+   earlier steps are done. Every step that counts as passed has passed its checks since then, unless
+   a later step `undoes:` it and those between are done. That also holds when it finishes. Unless
+   it's resuming an attempt, it has also tried to verify the step itself, and seen its preconditions
+   hold. That it skips a step which passes, rechecks later steps after repeating an earlier one and
+   goes back to its folder is only tested.
+6. **The guide's copy of the runbook never changes during a session,** and only the code that keeps
+   the progress writes files. That applying the suggestions changes no step's behavior is only
+   tested.
+
+## What's checked at run time
+Each start takes the run's lock, and checks the saved progress against its checksum. A file from the
+first version has none, so it's only checked for its fields, until it's next saved. Nothing notices
+a progress.json that was removed, or replaced by an older copy.
+
+## How it's tested
+- With a pretend shell: crashes, power cuts and a failing disk, and generated people on generated
+  runbooks that have every kind of line. A witness that only sees the terminal judges rules 3 to 5.
+- With a real bash on a real pseudo-terminal: the relay, the shell's reports, quoting, captured
+  values, and recovery from `kill -9`.
+- By themselves: reading runbooks, the suggestions, and a saved file with each bit flipped or each
+  stretch removed.
