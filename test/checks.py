@@ -1,6 +1,9 @@
 #!/usr/bin/env python3
 """A check passes just when its command succeeds."""
-from harness import Terminal, case, text_of, write_book
+import itertools
+import subprocess
+
+from harness import Terminal, case, command, text_of, write_book
 
 
 @case
@@ -9,3 +12,34 @@ def a_check_that_stops_at_its_first_error_does_not_pass():
     with Terminal() as t:
         assert t.exit_code() == 0
     assert text_of("made") == ""
+
+
+@case
+def every_kind_of_question_gets_the_answer_that_bash_itself_gives():
+    settings = ["", "set -e;", "set -o pipefail;", "trap 'exit 1' ERR;"]
+    bodies = ["true", "false", "false; true", "false | true", "! true", "false || true", "exit 3"]
+    shapes = ["echo out; %s", "f() { echo out; %s; }; f"]
+    for setting, body, shape in itertools.product(settings, bodies, shapes):
+        question = shape % f"{setting} {body}"
+        succeeds = subprocess.run(["bash", "-c", question], capture_output=True).returncode == 0
+        for kind, lines in {
+            "check": [f"check: {question}"],
+            "capture": [f"capture: OUT = {question}", "check: true"],
+            "needs": [f"needs: {question}", "run: ran=yes", 'check: test "$ran"'],
+        }.items():
+            write_book(Ask=lines, Look=[])
+            with Terminal() as t:
+                assert ("2. Look" in t.handover()) == succeeds, f"{kind}: {question}"
+                t.type("exit\r")
+                t.exit_code()
+            command("reset", "book.md")
+
+
+@case
+def a_question_that_fails_is_not_an_error_in_the_shell():
+    strict = ["run: set -eE; trap 'touch trapped' ERR", "check: [[ -o errtrace ]]"]
+    touch = ["run: touch made", "capture: FILE = ls made", "check: true"]
+    write_book(Strict=strict, Touch=touch, Show=["run: echo $- > options", "check: test -e options"])
+    with Terminal() as t:
+        assert t.exit_code() == 0
+    assert text_of("trapped") is None and {"e", "E"} <= set(text_of("options"))
