@@ -68,16 +68,34 @@ __guide_hand_back() {
   __guide_report handed_back
 }
 
-# Checks and captures run in a subshell, so they see the shell's state and can't change it.
+# Checks and captures run in a subshell, so they see the shell's state and can't change it. This
+# sets the caller's __status, and its __value if that's asked for. It mustn't be called by an `if`
+# or before `||`, where bash would ignore the command's own `set -e`.
+__guide_ask() {
+  local - __flags=${-//[^eE]}
+  set +eE  # A "no" mustn't end the shell, or set off its ERR trap.
+  __guide_ask_in_subshell "$@"
+}
+
+__guide_ask_in_subshell() {
+  if [[ $1 == value ]]; then
+    __value=$([[ -z $__flags ]] || set "-$__flags"; eval -- "$2" </dev/null)
+  else
+    ([[ -z $__flags ]] || set "-$__flags"; eval -- "$2") </dev/null
+  fi
+  __status=$?
+}
+
 guide_check() {
-  local __status=0
-  (eval -- "$1") </dev/null || __status=$?
+  local __status
+  __guide_ask status "$1"
   __guide_report answer "$__status"
 }
 
 guide_capture() {
-  local __value
-  if __value=$(eval -- "$2" </dev/null) && [[ -n $__value ]]; then
+  local __status __value
+  __guide_ask value "$2"
+  if [[ $__status == 0 && -n $__value ]]; then
     printf -v "$1" %s "$__value"
     printf '%s=%s\n' "$1" "$__value"
     __guide_report answer 0

@@ -37,7 +37,7 @@ def every_kind_of_question_gets_the_answer_that_bash_itself_gives():
 
 @case
 def a_question_that_fails_is_not_an_error_in_the_shell():
-    strict = ["run: set -eE; trap 'touch trapped' ERR", "check: [[ -o errtrace ]]"]
+    strict = ["run: set -eE; trap 'touch trapped' ERR", "check: [[ -o errexit && -o errtrace ]]"]
     touch = ["run: touch made", "capture: FILE = ls made", "check: true"]
     write_book(Strict=strict, Touch=touch, Show=["run: echo $- > options", "check: test -e options"])
     with Terminal() as t:
