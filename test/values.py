@@ -3,7 +3,7 @@
 import signal
 from pathlib import Path
 
-from harness import CTRL_G, Terminal, case, text_of, write_book
+from harness import CTRL_G, Terminal, case, command, text_of, write_book
 
 READ = ["capture: VALUE = cat source", 'check: test -n "$VALUE"']
 USE = ['run: printf %s "$VALUE" > used', "check: test -e used"]
@@ -100,3 +100,10 @@ def the_person_chooses_another_folder_if_that_one_is_gone():
         t.type("cd other; guide here\r" + CTRL_G)
         assert t.exit_code() == 0
     assert (text_of("other/made"), text_of("made")) == ("", None)
+
+
+@case
+def a_value_is_not_captured_into_a_variable_that_bash_overwrites():
+    write_book(Count=["capture: LINES = echo 4242", "check: true"])
+    refusal = command("status", "book.md")
+    assert refusal.returncode == 2 and "book.md:3: the shell uses this name" in refusal.stderr
