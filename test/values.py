@@ -1,5 +1,6 @@
 #!/usr/bin/env python3
 """What one step leaves in the shell is there for the next, whatever happens in between."""
+import os
 import signal
 from pathlib import Path
 
@@ -107,3 +108,36 @@ def a_value_is_not_captured_into_a_variable_that_bash_overwrites():
     write_book(Count=["capture: LINES = echo 4242", "check: true"])
     refusal = command("status", "book.md")
     assert refusal.returncode == 2 and "book.md:3: the shell uses this name" in refusal.stderr
+
+
+@case
+def any_name_that_the_shell_knows_keeps_its_value_or_is_refused():
+    write_book(List=["capture: NAMES = compgen -v | tee names", "check: true"])
+    with Terminal() as t:
+        assert t.exit_code() == 0
+    often_unset = "HISTCONTROL HISTFILE HISTIGNORE HISTTIMEFORMAT OLDPWD READLINE_LINE REPLY TMOUT"
+    names = set(text_of("names").split()) - set(os.environ) | {"HOME", "PATH", "PWD", "_", *often_unset.split()}
+    wrong = []
+    for name in sorted(names):
+        command("reset", "book.md")
+        Path("used").unlink(missing_ok=True)
+        use = ["run: cd . && env true", f'run: echo "${name}" > used', "check: test -e used"]
+        write_book(Read=[f"capture: {name} = echo 4242", "check: true"], Look=[], Use=use)
+        if "the shell uses this name" in command("status", "book.md").stderr:
+            continue
+        with Terminal() as t:
+            t.expect("Over to you")
+            t.type("guide done\r" + CTRL_G)
+            t.until(lambda: b"Finished" in t.output or t.output.count(b"Over to you") > 1)
+        if text_of("used") != "4242\n":
+            wrong.append(name)
+    assert not wrong, wrong
+
+
+@case
+def a_capture_fails_if_its_variable_cannot_be_set():
+    write_book(Fix=["run: readonly VALUE=old", 'check: test "$(declare -p VALUE)"'], Read=READ, Use=USE)
+    Path("source").write_text("new")
+    with Terminal() as t:
+        t.handover()
+    assert text_of("used") is None
