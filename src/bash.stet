@@ -16,6 +16,17 @@ pub fn startup_script(token: Str, book: Runbook, values: Map<Name, Text>) -> Lis
   concat([script, hooks])
 }
 
+const own_prefixes: List<Text> = ["__", "BASH", "READLINE_"]
+const own_names = """
+  _ COLUMNS EUID HISTCONTROL HISTIGNORE LINES OLDPWD PATH PIPESTATUS PPID PROMPT_COMMAND
+  PS0 PS1 PS2 PWD SHELLOPTS UID
+  """
+
+// Whether bash or the hooks would overwrite this variable, refuse to set it, or break without it.
+pub fn uses_name(name: Str) -> Bool {
+  own_names.words().has(name) or own_prefixes.any(prefix => name.starts_with(prefix))
+}
+
 // The keys that clear the line, paste `line` and press Enter. In a paste, a tab is just a tab.
 pub fn keys_for(line: Str) -> Text { "\u{1b}[7770~\u{1b}[200~{line}\u{1b}[201~\r" }
 

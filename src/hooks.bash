@@ -95,8 +95,7 @@ guide_check() {
 guide_capture() {
   local __status __value
   __guide_ask value "$2"
-  if [[ $__status == 0 && -n $__value ]]; then
-    printf -v "$1" %s "$__value"
+  if [[ $__status == 0 && -n $__value ]] && printf -v "$1" %s "$__value"; then
     printf '%s=%s\n' "$1" "$__value"
     __guide_report answer 0
   else

@@ -1,4 +1,5 @@
 // Reads a runbook. It's strict, since a misspelled `unrepeatable` mustn't pass for advice.
+import ./bash
 import ./runbook { Capture, Name, Runbook, Step }
 
 pub data Mistake { line_number: Int, problem: Problem }
@@ -16,6 +17,7 @@ pub table Problem     | message: Str {
   no_command          | "expected a command"
   control_character   | "a command can't contain a control character"
   bad_capture         | "expected `capture: NAME = command`"
+  shells_own_name     | "the shell uses this name itself, so capture into another"
   repeated_capture    | "this name is already captured"
   unknown_step        | "no earlier step has this title"
   nothing_to_repeat   | "`unrepeatable` is about a step's run: lines, and this step has none"
@@ -139,6 +141,7 @@ fn Parser.add_instruction(edit self, text: Str, line_number: Int) {
 fn parse_capture(text: Str) -> Capture {
   (left, some(right)) = text.cut('=') else fail Problem.bad_capture
   name = Name.of(copy left.trim()) else fail Problem.bad_capture
+  if bash.uses_name(name) { fail Problem.shells_own_name }
   Capture { name, command: parse_command(right.trim()) }
 }
 
