@@ -196,6 +196,12 @@ test "no kind of line is typed with a value that was never captured" {
   expect Shell.said.any(line => line.starts_with("A has no value"))
 }
 
+test "a value that was never captured isn't taken for zero in a sum" {
+  line = "keep $((A + 1)) rows"
+  _ = play(book_of([capture_a, "run: {line}"]), [turn("guide done", patience: 0)])
+  expect not Shell.entered.has(line)
+}
+
 fn outage() -> Runbook {
   book_of([make_a, by_hand, "undoes: A; run: drop a; check: lacks a", "check: has d"])
 }
