@@ -141,3 +141,16 @@ def a_capture_fails_if_its_variable_cannot_be_set():
     with Terminal() as t:
         t.handover()
     assert text_of("used") is None
+
+
+@case
+def no_way_of_expanding_a_missing_value_is_typed():
+    inner = ["VALUE", "$VALUE", "${VALUE}", "${#VALUE}", "(1) + VALUE", "${x[0]:-1} + VALUE"]
+    outer = ["$((%s))", "$[%s]", "${x[%s]}", "${x:%s}", "; ((%s))"]
+    for expansion in ["${#VALUE}", "${!VALUE}"] + [around % it for around in outer for it in inner]:
+        write_book(Read=READ, Use=[f"run: : {expansion}"])
+        with Terminal() as t:
+            t.handover()
+            t.type("guide done\r" + CTRL_G)
+            assert "VALUE has no value" in t.handover(), expansion
+        command("reset", "book.md")
