@@ -52,19 +52,29 @@ pub fn change_folder_line(folder: Str) -> Text {
 
 expect change_folder_line("/a\rb") == `cd -- '/a'$'\x0d''b'`
 
-// The variables that a command expands, as $NAME or ${NAME}. Quotes aren't looked at, so there may
-// be too many.
+// The variables that a command expands, as $NAME or anywhere inside ${...}, $[...] or ((...)).
+// Quotes aren't looked at, so there may be too many.
 pub fn expanded_names(command: Str) -> List<Text> {
-  var names = List<Text>()
-  for part in command.split('$').list()[1..] {
-    rest = part.trim_prefix("\{")
-    names.push(rest[..rest.skip(0, runbook.name_bytes)])
+  var names = List<Text>(), depth = 0, at = 0
+  while at < command.size {
+    previous = command.get(at - 1)
+    end = command.bytes.skip(at, runbook.name_bytes)
+    if end > at and (depth > 0 or previous == '$') { names.push(command[at..end]) }
+    match command[at] {
+      '{' | '[' if depth > 0 or previous == '$' => depth += 1
+      '(' if depth > 0 or previous == '(' => depth += 1
+      '}' | ']' | ')' if depth > 0 => depth -= 1
+      else => {}
+    }
+
+    at = max(end, at + 1)
   }
 
   names
 }
 
 expect expanded_names(`rm -r $A/x "${B_2%/}"`) == ["A", "B_2"] and expanded_names("").is_empty()
+expect expanded_names(`é $(((A) * B)) C=$(D) ${é}`) == ["A", "B"]
 
 fn quote(text: Str) -> Text { "'" + text.replace("'", `'\''`) + "'" }
 
