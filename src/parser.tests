@@ -99,3 +99,13 @@ test "a damaged runbook is read or refused" (position: u16, new_byte: u8?) {
   book = parse(source.utf8_lossy()) catch _ { return }
   expect not book.steps.is_empty()
 }
+
+test "a step that's commented out isn't a step" {
+  book = parse("<!--\n## Wipe\n```step\nrun: wipe\n```\n-->\n## Look\n")
+  expect book.steps.map(step => step.title) == ["Look"]
+}
+
+test "a heading with a space before it begins a step" {
+  book = parse("## Get approval\n ## Wipe\n```step\nrun: wipe\n```\n")
+  expect book.steps.size == 2 and book.steps[0].commands.is_empty()
+}
