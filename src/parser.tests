@@ -109,3 +109,26 @@ test "a heading with a space before it begins a step" {
   book = parse("## Get approval\n ## Wipe\n```step\nrun: wipe\n```\n")
   expect book.steps.size == 2 and book.steps[0].commands.is_empty()
 }
+
+table Section    | before: Str           | after: Str | is_step: Bool {
+  plain          | "## "                 | ""         | true
+  indented       | "   ## "              | ""         | true
+  with_tab       | "##\t"                | ""         | true
+  after_comment  | "<!-- x -->\n## "     | ""         | true
+  after_example  | "~~~\n<!--\n~~~\n## " | ""         | true
+  commented      | "<!--\n\n## "         | "\n-->"    | false
+  commented_snug | " <!-- ## "           | " -->"     | false
+  example        | "````md\n## "         | "\n````"   | false
+}
+
+test "each heading that a reader sees is a step, with its own commands" (sections: List<Section>) {
+  var source = "", titles = List<Text>()
+  for index, section in sections + [Section.plain] {
+    source += "{section.before}S{index}\n```step\nrun: S{index}\n```{section.after}\n"
+    if section.is_step { titles.push("S{index}") }
+  }
+
+  steps = parse(source).steps
+  expect steps.map(step => step.title) == titles
+  expect steps.all(step => step.commands == [step.title])
+}
