@@ -11,6 +11,7 @@ pub table Problem     | message: Str {
   block_outside_step  | "a step block needs a `## ` heading above it"
   second_block        | "a step can have only one step block"
   unclosed_fence      | "this fence is never closed"
+  unclosed_comment    | "this comment is never closed"
   stray_mark          | "`unrepeatable` only counts inside the step block"
   unknown_instruction | "expected needs:, run:, capture:, check:, undoes: or unrepeatable"
   out_of_order        | "write needs:, run:, capture: and check: in that order"
@@ -24,7 +25,12 @@ pub table Problem     | message: Str {
 }
 
 data Fence { marker: Text, line_number: Int, is_step_block: Bool }
-data Parser { book: Runbook = Runbook {}, fence: Fence? = none }
+
+data Parser {
+  book: Runbook = Runbook {},
+  fence: Fence? = none,
+  comment_line: Int? = none,  // where the `<!--` is, until its `-->`
+}
 
 pub fn parse(source: Str) -> Runbook {
   var parser = Parser {}
@@ -35,6 +41,10 @@ pub fn parse(source: Str) -> Runbook {
 
   if parser.fence is some(fence) {
     fail Mistake { line_number: fence.line_number, problem: :unclosed_fence }
+  }
+
+  if parser.comment_line is some(line_number) {
+    fail Mistake { line_number, problem: :unclosed_comment }
   }
 
   if parser.book.steps.is_empty() { fail Mistake { line_number: 1, problem: :no_steps } }
@@ -55,17 +65,26 @@ fn Parser.read_line(edit self, line: Str, line_number: Int) {
     }
 
     if is_closing { @fence = none }
+  } else if @comment_line is not none or text.starts_with("<!--") {
+    @comment_line = if text.contains("-->") { none } else { @comment_line else line_number }
+    @add_prose(line, line_number)
   } else if not marker.is_empty() {
     is_step_block = text.trim_prefix(marker).trim() == "step"
     if is_step_block { @open_block(line_number) } else { @add_prose(line, line_number) }
     @fence = Fence { marker, line_number, is_step_block }
-  } else if line.starts_with("## ") or line == "##" {
+  } else if is_step_heading(line) {
     @add_step(text.trim_prefix("##").trim(), line_number)
   } else if text.equals_no_case_ascii("unrepeatable") {
     fail Problem.stray_mark
   } else {
     @add_prose(line, line_number)
   }
+}
+
+// With more than three spaces before it, it's code in Markdown.
+fn is_step_heading(line: Str) -> Bool {
+  indent = line.skip(0, " ")
+  line.words().first() == "##" and indent <= 3 and line[indent] == '#'
 }
 
 // The backticks or tildes that make this line a fence, or "" if it isn't one.

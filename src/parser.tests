@@ -61,6 +61,7 @@ test "a mistake in the layout is reported with its line" {
   expect parse("## A\n## A") fails Mistake { line_number: 2, problem: :repeated_title }
   expect parse("```step\n```") fails Mistake { line_number: 1, problem: :block_outside_step }
   expect parse("## A\n```sh\n## B") fails Mistake { line_number: 2, problem: :unclosed_fence }
+  expect parse("## A\n<!--\n## B") fails Mistake { line_number: 2, problem: :unclosed_comment }
   expect parse("## A\nUnrepeatable") fails Mistake { line_number: 2, problem: :stray_mark }
   expect block("```\n```step") fails Mistake { line_number: 4, problem: :second_block }
 }
