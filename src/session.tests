@@ -56,6 +56,14 @@ test "the bell that ends a reply isn't the person's Ctrl-G, even if it comes wit
   expect Shell.pass_on.calls.map(call => call.args.keys) == [input.bytes]
 }
 
+test "the bell that ends a reply isn't the person's Ctrl-G, even if it comes in a later read" {
+  var session = Session.new()
+  session.hand_over()
+  session.receive("\u{1b}]11;rgb:00")
+  session.receive("00/0/0\u{7}")
+  expect session.keyboard.holder is :person
+}
+
 test "a request only counts while the person has the keyboard" {
   var session = Session.new()
   has_keyboard = each(true, false)
