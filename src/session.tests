@@ -64,6 +64,24 @@ test "the bell that ends a reply isn't the person's Ctrl-G, even if it comes in 
   expect session.keyboard.holder is :person
 }
 
+test "however replies are split, they reach the shell, and only a Ctrl-G after them hands back" {
+  var session = Session.new()
+  session.hand_over()
+  input = each("", "x", "\u{1b}") + any_reply() + any_reply()
+  for size in 1..=input.size {
+    earlier_calls = Shell.pass_on.calls.size
+    for at in 0..input.size by size {
+      session.receive(input[at..min(at + size, input.size)])
+      expect session.keyboard.holder is :person
+    }
+
+    expect Shell.pass_on.calls[earlier_calls..].flat_map(call => call.args.keys) == input.bytes
+    session.receive("\u{7}")
+    expect session.keyboard.holder is :person_handing_back
+    session.hand_over()
+  }
+}
+
 test "a request only counts while the person has the keyboard" {
   var session = Session.new()
   has_keyboard = each(true, false)
