@@ -26,7 +26,7 @@
 - The guide never types into a nested or remote shell, so write `run: ssh HOST COMMAND`.
 - Nothing has a time limit. The person can take the keyboard from a command that hangs.
 - A terminal's own replies, such as the cursor's position, aren't keys and don't take the keyboard.
-  But one that's split between two reads counts as keys, and a bell at its end as a Ctrl-G.
+  But one that's split between two reads does take it. A bell at its end is never a Ctrl-G.
 - A hand-back discards a half-typed line. While a program runs, Ctrl-G twice sends it one Ctrl-G.
 - A `run:` line that fails stops its step. After a hand-back, a repeatable step starts from its top.
 - If the person only answers a command's question and runs nothing, the step goes on with its next

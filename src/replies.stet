@@ -42,6 +42,22 @@ fn text_reply_size(input: [u8]) -> Size? {
   if input[end] == escape and input.get(end + 1) == '\\' { end + 2 } else { none }
 }
 
+// How far into a text reply the bytes that were taken for keys would be. One that's split between
+// reads can't be told from keys, but the bell that ends it mustn't count as a Ctrl-G.
+pub type SplitReply = outside | after_escape | after_bracket | in_text
+
+pub fn SplitReply.followed_by(self, byte: u8) -> SplitReply {
+  match self {
+    _ if byte == escape => :after_escape
+    :after_escape if byte == ']' => :after_bracket
+    :after_bracket if byte.is_digit() => :in_text
+    :in_text if byte >= ' ' => :in_text
+    else => :outside
+  }
+}
+
+pub fn SplitReply.is_closing_bell(self, byte: u8) -> Bool { self is :in_text and byte == bell }
+
 // Whether there's a key anywhere in the input, even behind replies. This and the two below go by
 // what keyboards send, and not by what the code above accepts.
 pub spec fn has_key(input: [u8]) -> Bool {

@@ -1,6 +1,6 @@
 // One shell that two typists share. Every line that the guide types goes through this module.
 import ./keyboard { Holder, Keyboard, handoff_key }
-import ./replies { has_key, reply_size }
+import ./replies { SplitReply, has_key, reply_size }
 import ./reports { Prompt, Report }
 import ./runbook { Name }
 
@@ -35,6 +35,7 @@ pub type Session {
   pub readonly keyboard: Keyboard,
   pub readonly folder: Text = "",  // the shell's, at its last prompt
   running: Running = :nothing,
+  split_reply: SplitReply = :outside,
 }
 
 pub fn Session.new() -> Session { Session { keyboard: Keyboard.new() } }
@@ -133,7 +134,7 @@ fn Session.press(edit self, keys: [u8]) {
       passed.extend(keys[at..at + size])
       at += size
     } else {
-      if @keyboard.press(keys[at]) { passed.push(keys[at]) }
+      if @press_key(keys[at]) { passed.push(keys[at]) }
       at += 1
       was_typed = true
     }
@@ -141,6 +142,15 @@ fn Session.press(edit self, keys: [u8]) {
 
   if was_typed { @announce_holder(earlier_holder) }
   Shell.pass_on(passed)
+}
+
+// Returns whether to pass the key to the shell now.
+fn Session.press_key(edit self, key: u8) -> Bool {
+  is_closing_bell = @split_reply.is_closing_bell(key)
+  @split_reply = @split_reply.followed_by(key)
+  if not is_closing_bell { return @keyboard.press(key) }
+  @keyboard.hand_over()
+  true
 }
 
 fn Session.announce_holder(self, earlier_holder: Holder) {
