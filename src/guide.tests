@@ -172,6 +172,12 @@ test "nor is one that had passed without being typed" {
   expect not Shell.entered.has("make a")
 }
 
+test "leave to retry ends when the step's check passes" {
+  book = book_of([make_a + "; unrepeatable", "", "run: drop a"])
+  _ = play(book, [turn("guide 1 retry, guide done"), turn("guide done"), turn("")])
+  expect Shell.entered.count(line => line == "make a") == 1
+}
+
 const capture_a = "run: make a; capture: A = has a; check: has a"
 
 test "a recheck keeps a captured value, and repeating its step replaces it" {
