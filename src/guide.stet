@@ -195,6 +195,11 @@ fn Guide.recheck(edit self, edit fresh: Set<Int>) {
     (old fresh).has(index) or (0 <= index < @book.steps.size and was_confirmed(@book.steps[index]))
   }
 
+  // A step that's found to be done has no leave to retry left over.
+  claim every index in fresh {
+    (old fresh).has(index) or not @attempts.allowed_retries.has(@book.steps[index].title)
+  }
+
   // Each lapse can make more steps relevant, so the search starts over.
   while @next_to_recheck(fresh) is some(index) {
     invariant has_kept_keyboard() and identical(@book, old @book)
@@ -283,6 +288,7 @@ fn Guide.verify(edit self, step: Step) -> Bool {
 
   claim if succeeds and not result { @is_undisturbed(old self) }
   claim if succeeds and result { was_confirmed(step) and @attempts.open?.title != step.title }
+  claim if succeeds and result { not @attempts.allowed_retries.has(step.title) }
 
   // Later steps have used a lapsed step's values, so those are kept if it passes without a repeat.
   may_keep_values = @progress.standing(step.title) is :lapsed

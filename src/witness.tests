@@ -92,6 +92,7 @@ fn Witness.see_answer(edit self, line: Str, succeeded: Bool) {
   } else if line == checks.last() and checks.all(check => @answers.get(check) == true) {
     known.has_passed = true
     known.may_be_undone = false
+    known.may_retry = false
   }
 }
 
