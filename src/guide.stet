@@ -104,6 +104,7 @@ spec fn Guide.is_undisturbed(self, earlier: Guide) -> Bool {
   has_kept_keyboard()
     and @progress.keeps_standings_of(earlier.progress)
     and (@attempts.open is none or @attempts.open == earlier.attempts.open)
+    and every title in @attempts.allowed_retries { earlier.attempts.allowed_retries.has(title) }
 }
 
 fn Guide.take_turn(edit self) {
@@ -196,8 +197,10 @@ fn Guide.recheck(edit self, edit fresh: Set<Int>) {
   }
 
   // A step that's found to be done has no leave to retry left over.
-  claim every index in fresh {
-    (old fresh).has(index) or not @attempts.allowed_retries.has(@book.steps[index].title)
+  claim if succeeds {
+    every index in fresh {
+      (old fresh).has(index) or not @attempts.allowed_retries.has(@book.steps[index].title)
+    }
   }
 
   // Each lapse can make more steps relevant, so the search starts over.
@@ -208,6 +211,7 @@ fn Guide.recheck(edit self, edit fresh: Set<Int>) {
     Shell.say("Rechecking {@book.label(index)}")
     if @checks_pass(@book.steps[index]) {
       fresh.add(index)
+      @attempts.settle(@book.steps[index])
     } else {
       @progress.mark_lapsed(@book.steps[index].title)
       _ = @announced_lapses.swap_remove(index)
