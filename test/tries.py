@@ -1,6 +1,9 @@
 #!/usr/bin/env python3
 """The guide doesn't type an unrepeatable step that the person may have tried."""
-from harness import CTRL_G, Terminal, case, text_of, write_book
+import itertools
+from pathlib import Path
+
+from harness import CTRL_G, Terminal, case, command, text_of, write_book
 
 SEND = "echo sent >> log"
 STEP = [f"run: {SEND}", "check: false", "unrepeatable"]
@@ -14,3 +17,24 @@ def the_persons_own_retry_uses_up_the_leave_on_the_same_line():
         t.type(f"guide retry && {SEND}\r" + CTRL_G)
         t.handover()
     assert text_of("log") == "sent\n" * 2
+
+
+def sends_after(keys):
+    """Starts afresh, gives the person's keys at the step before, and counts the sends."""
+    write_book(Look=[], Send=STEP)
+    command("reset", "book.md")
+    Path("log").write_text("")
+    with Terminal() as t:
+        t.handover()
+        t.type(keys + "guide 1 done\r" + CTRL_G)
+        t.handover()
+    return text_of("log").count("sent")
+
+
+@case
+def joining_commands_on_one_line_never_lets_the_guide_send_more():
+    for parts in itertools.permutations(["guide 1 done", "guide 2 retry", "true", SEND], 3):
+        apart = sends_after("\r".join(parts) + "\r")
+        for shape in ["%s; %s; %s\r", "if %s && %s; then %s; fi\r"]:
+            assert sends_after(shape % parts) <= apart, shape % parts
+    assert sends_after(f"{SEND}; guide 1 done; guide 2 retry\r") == 2
