@@ -48,7 +48,12 @@ fn Guide.listen(edit self, wait: Bool) -> Event {
       @keep_value(name, text)
       if is_by_person { @record(:changed_value(name)) }
     }
-    :person_asked(words) => @answer_request(words)
+    :person_asked(words) => {
+      @answer_request(words)
+      if @session.persons_line() is some(line) and requests.has_command_after_request(line) {
+        @allow_for_improvising(line)
+      }
+    }
   }
 
   event

@@ -40,6 +40,13 @@ pub fn is_only_request(line: Str) -> Bool {
   line.words().first() == "guide" and line.find_in(joiners) is none
 }
 
+// Whether a line may go on to run something else once it has spoken to the guide.
+pub fn has_command_after_request(line: Str) -> Bool {
+  parts = line.split_in(joiners).list()
+  first = parts.find_where(part => part.words().has("guide")) else return false
+  parts[first + 1..].any(part => not part.is_blank() and not is_only_request(part))
+}
+
 expect parse(["2", "retry"]) == Request { step_number: 2, action: :retry }
 expect parse(["done", "3", "are", "up"]) == Request { step_number: none, action: :done("3 are up") }
 expect parse([]) is none and parse(["2"]) is none and parse(["retry", "2"]) is none

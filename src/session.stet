@@ -44,6 +44,11 @@ pub fn Session.is_guides_turn(self) -> Bool {
   @keyboard.holder is :guide and @keyboard.is_at_prompt
 }
 
+// The person's line that the shell is running.
+pub fn Session.persons_line(self) -> Text? {
+  if @running is :persons(lines) { copy lines.last() } else { none }
+}
+
 pub fn Session.type_line(edit self, line: Str) {
   proved require @keyboard.holder is :guide and @keyboard.is_at_prompt
   claim @running is :guides(none) and not @keyboard.is_at_prompt
