@@ -1,12 +1,14 @@
 #!/usr/bin/env python3
 """The guide doesn't type an unrepeatable step that the person may have tried."""
 import itertools
+import os
 from pathlib import Path
 
 from harness import CTRL_G, Terminal, case, command, text_of, write_book
 
 SEND = "echo sent >> log"
 STEP = [f"run: {SEND}", "check: false", "unrepeatable"]
+os.environ["VISUAL"] = "true"  # an editor that changes nothing
 
 
 @case
@@ -38,3 +40,15 @@ def joining_commands_on_one_line_never_lets_the_guide_send_more():
         for shape in ["%s; %s; %s\r", "if %s && %s; then %s; fi\r"]:
             assert sends_after(shape % parts) <= apart, shape % parts
     assert sends_after(f"{SEND}; guide 1 done; guide 2 retry\r") == 2
+
+
+@case
+def a_line_that_was_written_in_the_editor_is_noticed():
+    assert sends_after(f"{SEND}\x18\x05\r") == 1
+    assert f"# run: {SEND}" in command("edits", "book.md").stdout
+
+
+@case
+def a_line_that_is_kept_out_of_the_history_is_noticed_but_not_recorded():
+    assert sends_after(f"set +o history\r{SEND}\r") == 1
+    assert f"# run: {SEND}" not in command("edits", "book.md").stdout
