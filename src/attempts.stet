@@ -68,9 +68,10 @@ pub fn Attempts.settle(edit self, step: Step) {
 
 pub fn Attempts.allow_retry(edit self, step: Step) { @allowed_retries.add(step.title) }
 
-// Whether a line that the person ran has to count as a try at an unrepeatable step.
+// Whether a line that the person ran has to count as a try at an unrepeatable step. It's empty if
+// the shell couldn't say what it was, and then it may have been anything.
 pub fn may_have_tried(line: Str, step: Step, is_current: Bool) -> Bool {
-  claim if step.is_unrepeatable and is_current { result }
+  claim if step.is_unrepeatable and (is_current or line.is_empty()) { result }
 
   step.is_unrepeatable
     and (is_current or step.commands.any(command => squeezed(line).contains(squeezed(command))))

@@ -52,3 +52,13 @@ def a_line_that_was_written_in_the_editor_is_noticed():
 def a_line_that_is_kept_out_of_the_history_is_noticed_but_not_recorded():
     assert sends_after(f"set +o history\r{SEND}\r") == 1
     assert f"# run: {SEND}" not in command("edits", "book.md").stdout
+
+
+@case
+def a_try_is_noticed_however_the_shell_is_set_and_the_line_is_entered():
+    ways = {"emacs": ["\r", "\n", "\x0f", "\x18\x05\r"], "vi": ["\r", "\x1b0\r", "\x1bv\r"]}
+    for mode, enters in ways.items():
+        settings = ["true", "set +o history", "HISTSIZE=0", "HISTIGNORE='*'", "set -euC"]
+        for setting, indent, enter in itertools.product(settings, ["", " "], enters):
+            keys = f"set -o {mode}\r{setting}\r{indent}{SEND}{enter}"
+            assert sends_after(keys) == 1, repr(keys)
