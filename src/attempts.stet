@@ -74,7 +74,9 @@ pub fn may_have_tried(line: Str, step: Step, is_current: Bool) -> Bool {
   claim if step.is_unrepeatable and (is_current or line.is_empty()) { result }
 
   step.is_unrepeatable
-    and (is_current or step.commands.any(command => squeezed(line).contains(squeezed(command))))
+    and (is_current
+      or line.is_empty()
+      or step.commands.any(command => squeezed(line).contains(squeezed(command))))
 }
 
 fn squeezed(line: Str) -> Text { line.words().list().join(" ") }

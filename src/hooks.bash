@@ -60,7 +60,9 @@ __guide_install() {
     bind -m "$__keymap" -x '"\C-g": __guide_hand_back'
     bind -m "$__keymap" '"\e[7770~": kill-whole-line'
     bind -m "$__keymap" '"\e[200~": bracketed-paste-begin'
+    bind -m "$__keymap" -u edit-and-execute-command  # It runs a line without PS0, so unreported.
   done
+  bind -m vi-command -r v  # This does the same.
 }
 
 __guide_hand_back() {
