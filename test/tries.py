@@ -2,6 +2,7 @@
 """The guide doesn't type an unrepeatable step that the person may have tried."""
 import itertools
 import os
+import signal
 from pathlib import Path
 
 from harness import CTRL_G, Terminal, case, command, text_of, write_book
@@ -62,3 +63,18 @@ def a_try_is_noticed_however_the_shell_is_set_and_the_line_is_entered():
         for setting, indent, enter in itertools.product(settings, ["", " "], enters):
             keys = f"set -o {mode}\r{setting}\r{indent}{SEND}{enter}"
             assert sends_after(keys) == 1, repr(keys)
+
+
+@case
+def a_try_is_remembered_if_it_crashes_the_guide():
+    write_book(Send=["needs: test -e log", *STEP])
+    for _ in range(10):  # It's a race.
+        command("reset", "book.md")
+        Path("log").unlink(missing_ok=True)
+        with Terminal() as t:
+            t.handover()
+            t.type(f"{SEND}; kill -9 $PPID\r")
+            assert t.exit_code() == -signal.SIGKILL
+        with Terminal() as t:
+            assert "may have been tried" in t.handover()
+        assert text_of("log") == "sent\n"
