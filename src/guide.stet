@@ -34,6 +34,7 @@ type Guide {
 pub fn conduct(book: Runbook, journal: Journal, take progress: Progress) -> Progress {
   // Each thing that a rule is about can be done in only one place, whose claims state the rule.
   claim never uses Session.type_line except [Guide.type_line]
+  claim never uses Session.next except [Guide.listen]
   claim never uses Guide.type_line except [
     Guide.run_commands,
     Guide.holds,

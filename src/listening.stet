@@ -37,6 +37,9 @@ fn Guide.listen(edit self, wait: Bool) -> Event {
   claim if succeeds and result is :quiet { last Shell.next returned :quiet }
   claim before Guide.answer_request(_, words) { last Session.next returned :person_asked(words) }
 
+  // The shell holds a line that it has reported until this call, so what it may try is saved first.
+  claim before Session.next(_, _) { Guide.save_changes returned _ }
+
   @save_changes()
   event = @session.next(wait)
   match event {

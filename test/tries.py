@@ -3,6 +3,7 @@
 import itertools
 import os
 import signal
+import time
 from pathlib import Path
 
 from harness import CTRL_G, Terminal, case, command, text_of, write_book
@@ -78,3 +79,25 @@ def a_try_is_remembered_if_it_crashes_the_guide():
         with Terminal() as t:
             assert "may have been tried" in t.handover()
         assert text_of("log") == "sent\n"
+
+
+@case
+def no_line_runs_until_the_guide_has_saved_what_it_may_try():
+    write_book(Look=[], Send=STEP)
+    for fate in [signal.SIGKILL, signal.SIGHUP, signal.SIGTERM, signal.SIGCONT]:
+        command("reset", "book.md")
+        Path("log").write_text("")
+        with Terminal() as t:
+            t.handover()
+            t.type(f"kill -STOP $PPID\r$PROGRAM status book.md > saved; {SEND}; exit\r")
+            t.until(lambda: ") T " in text_of(f"/proc/{t.pid}/stat"))
+            time.sleep(0.3)
+            assert text_of("log") == ""
+            os.kill(t.pid, fate)
+            t.stop(signal.SIGCONT)
+        with Terminal() as t:
+            t.handover()
+            t.type("guide done\r" + CTRL_G)
+            t.handover()
+        assert text_of("log") in ["", "sent\n"], fate
+    assert "Send (unrepeatable): started" in text_of("saved")
