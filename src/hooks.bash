@@ -23,15 +23,22 @@ __guide_report() {
   printf '\e]7770;%s%s\a' "$__guide_token" "$__mark" >/dev/tty
 }
 
-# The history has the line as it was after editing, and never what was typed into a program.
+# Reports a line, and holds it until the guide has saved that and sent SIGURG. It's in a subshell.
 __guide_before_line() {
-  local __entry __numbered='^ *[0-9]+[ *] (.*)$'
+  local __entry __numbered='^ *[0-9]+[ *] (.*)$' __round
+  trap 'exit 0' URG
+
+  # The history has the line as it was after editing, and never what was typed into a program.
   __entry=$(HISTTIMEFORMAT= history 1)
   if [[ $__entry != "$__guide_last_entry" && $__entry =~ $__numbered ]]; then
     __guide_report started "${BASH_REMATCH[1]}"
   else
     __guide_report started ''
   fi
+
+  # Nothing writes to this pipe, so each read only waits. It gives up after ten seconds, in case the
+  # mark was lost among a background job's output.
+  for ((__round = 0; __round < 2000; __round++)); do read -t 0.005 || :; done </dev/fd/1
 }
 
 __guide_before_prompt() {

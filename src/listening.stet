@@ -64,6 +64,8 @@ fn Guide.listen(edit self, wait: Bool) -> Event {
 
 // A full disk may be what the person is here to mend, so it doesn't end their shell.
 fn Guide.save_changes(edit self) {
+  claim old @progress == old @last_saved or Journal.save called
+
   if @progress == @last_saved { return }
   @last_saved = @progress
   @save() catch e { Shell.say("I couldn't save the progress: {e}") }

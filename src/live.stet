@@ -23,6 +23,7 @@ pub type Live {
   unsent: List<u8> = [],
   // Keys stay unread until all of the guide's line is sent, so a seizure never splits one.
   is_sending_line: Bool = false,
+  is_holding_line: Bool = false,  // The shell waits for a signal to run the line that it reported.
 }
 
 pub fn new_token() -> Text { codec.hex(Random.bytes(8)) }
@@ -85,6 +86,9 @@ pub Live is Shell {
     // It adds nothing to what the shell is sent.
     claim (old @unsent).ends_with(@unsent)
     claim before Live.send(live) { (old @unsent).ends_with(live.unsent) }
+
+    // If the shell has gone, the loop finds that out.
+    if replace(edit @is_holding_line, false) { _ = Exec.signal(@child, :urg, group: true) }
 
     loop {
       if @show_until_report() is some(report) { return :report(report) }
@@ -152,6 +156,7 @@ fn Live.show_until_report(edit self) -> reports.Report? {
       :prompt_begins => @display.begin_prompt()
       :report(report) => {
         if report is :prompt(_) { @display.end_prompt() }
+        @is_holding_line = report is :started(_)
         return report
       }
     }

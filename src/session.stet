@@ -6,7 +6,8 @@ import ./runbook { Name }
 
 // The shell and the person's terminal. Its output reaches the screen without passing through here.
 pub port Shell {
-  // The keys are all that the terminal sent, including its own replies.
+  // The keys are all that the terminal sent, including its own replies. A line that's reported as
+  // started doesn't run until the next call.
   next(wait: Bool) within forever -> keys(List<u8>) | report(Report) | quiet | ended
   type_line(line: Str)  // for the guide
   pass_on(keys: [u8])   // for the person
