@@ -1,0 +1,29 @@
+#!/usr/bin/env python3
+"""Each line is typed in the folder that it was meant for."""
+import os
+
+from harness import CTRL_G, Terminal, case, write_book
+
+
+@case
+def a_step_that_starts_over_does_so_where_it_began():
+    os.makedirs("app/build")
+    write_book(Build=["run: rm -rf build", "run: cd app", "run: cp ready made", "check: test -e made"])
+    with Terminal() as t:
+        t.handover()
+        t.type("touch ready\r" + CTRL_G)
+        t.expect("cd app")
+        assert os.path.exists("app/build")
+        assert t.exit_code() == 0
+
+
+@case
+def a_step_is_rechecked_where_it_passed():
+    os.makedirs("app/build")
+    clean = ["run: rm -rf build", "check: test ! -e build"]
+    write_book(Clean=clean, Enter=["run: cd app", "check: test ${PWD##*/} = app"], Look=[])
+    with Terminal() as t:
+        t.handover()
+        t.type(CTRL_G)
+        assert "No longer done" not in t.handover()
+        assert "/app\r" in t.enter("pwd")
