@@ -27,6 +27,7 @@ fn generate_step(edit rng: Rng, n: Int, book_so_far: Str, is_routine: Bool) -> T
   if has_commands {
     if rng.below(2) == 0 { lines.push("unrepeatable") }
     if rng.below(2) == 0 { lines.push("run: prepare {n} {value}") }
+    if rng.below(3) == 0 { lines.push("run: cd place{n}") }
     if rng.below(2) == 0 { lines.push("run: lacks fault{n}") }
     if is_undoing { lines.push("run: drop work{earlier} for {n}") }
     lines.push("run: make work{n}")
@@ -51,7 +52,7 @@ fn generate_line(edit rng: Rng, book: Runbook) -> Text {
   n = 1 + rng.below(book.steps.size)
   trouble = ["block", "fault", "flaw"][rng.below(3)]
   match rng.below(12) {
-    0 => "ls"
+    0 => "cd elsewhere"
     1 => "guide {n} done"
     2 | 3 => "guide {n} retry"
     4 | 5 => "make work{n}"
@@ -101,4 +102,25 @@ test "if the person only interrupts, every command is typed once and in order" (
 
   commands = book.steps.flat_map(step => step.commands)
   expect Shell.entered.filter(line => commands.has(line)) == commands
+}
+
+test "whatever goes wrong, each line is typed where a smooth run types it" (seed: u64) {
+  var rng = random.new(seed)
+  book = generate_book(edit rng, is_routine: true)
+  expect run_session(book, []).is_finished(book)
+  intended = copy Shell.places
+  _ = Journal.open("state").archive()
+  Shell.things = Set()
+
+  for _ in 0..4 {
+    var turns = List.filled_by(rng.below(10), _ => generate_turn(edit rng, book))
+
+    // If the person does a step or overrides it, its `cd` is skipped with the rest of it.
+    for edit turn in turns {
+      turn.lines.retain(line => not line.starts_with("make work") and not line.ends_with("done"))
+    }
+
+    _ = run_session(book, turns)
+    expect Shell.places.difference(intended).keys() == []
+  }
 }

@@ -1,6 +1,6 @@
 // A pretend shell, with a scripted person at it. Its world is a set of things, and its commands are
-// `make X`, `drop X`, `has X` and `lacks X`, which ignore any more words. Any other line succeeds
-// and does nothing. A capture whose command succeeds gets a new value each time.
+// `make X`, `drop X`, `has X` and `lacks X`, which ignore any more words, and `cd X`. Any other
+// line succeeds and does nothing. A capture whose command succeeds gets a new value each time.
 import ./reports { Prompt, Report }
 import ./runbook { Name }
 import ./session { Shell }
@@ -26,6 +26,8 @@ pub shared type PretendShell {
   pub said: List<Text> = [],
   pub seen: List<Sight> = [],
   pub variables: Map<Name, Text> = Map(),
+  pub places: Set<(Text, Text)> = Set(),  // each of the runbook's lines, and where it was typed
+  folder: Text = "/",
   capture_count: Int = 0,
   pending: Deque<Input> = Deque(),
   person_has_keyboard: Bool = false,
@@ -37,6 +39,7 @@ pub fn PretendShell.new() -> PretendShell { PretendShell {} }
 pub fn PretendShell.restart(edit self, variables: Map<Name, Text>) {
   @seen.push(:restarted)
   @variables = variables
+  @folder = "/"
   @pending = Deque()
   @unrelayed = []
   @person_has_keyboard = false
@@ -70,7 +73,13 @@ pub PretendShell is Shell {
 
     (wrapper, quoted) = line.cut('\'')
     command = quoted?.trim_suffix("'") else line
+    if wrapper == "cd -- " {
+      @folder = command
+      return @show_prompt(0)
+    }
+
     @entered.push(command)
+    @places.add((command, @folder))
     status = @execute(command)
     if quoted is none {
       @seen.push(:guide_ran(command, status == 0))
@@ -123,6 +132,7 @@ fn PretendShell.execute(edit self, line: Str) -> Int {
     ["drop", thing, ..] => _ = @things.swap_remove(thing)
     ["has", thing, ..] => if not @things.has(thing) { return 1 }
     ["lacks", thing, ..] => if @things.has(thing) { return 1 }
+    ["cd", name] => @folder += "{name}/"
     ["guide", ..] => @pending.push_back(:report(:request(copy words[1..])))
     else => {}
   }
@@ -138,5 +148,5 @@ fn PretendShell.capture(edit self, variable: Str) {
 }
 
 fn PretendShell.show_prompt(edit self, status: Int) {
-  @pending.push_back(:report(:prompt(Prompt { status, folder: "/" })))
+  @pending.push_back(:report(:prompt(Prompt { status, folder: @folder })))
 }
