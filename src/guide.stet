@@ -14,7 +14,7 @@ import ./runbook { Name, Runbook, Step }
 import ./session { Ended, Event, Outcome, Session, Shell }
 
 data Seized {}
-data RunningCommand { title: Text, command: Text }
+data RunningCommand { title: Text, command: Text, folder: Text }
 
 type Guide {
   book: read Runbook,
@@ -24,6 +24,7 @@ type Guide {
   session: Session,
   attempts: Attempts,
   running_command: RunningCommand? = none,
+  attempt_folder: Text? = none,  // where the last command left the shell
   announced_lapses: Set<Int> = Set(),
 }
   claim every method {
@@ -111,13 +112,11 @@ spec fn Guide.is_undisturbed(self, earlier: Guide) -> Bool {
 fn Guide.take_turn(edit self) {
   // A turn ends if the person gets the keyboard, so all of its checks follow the last hand-back.
   claim before Shell.type_line(_) { has_kept_keyboard() }
-  claim before Guide.checks_pass(_, _) { Guide.return_to_folder returned _ }
 
   // It performs the first step that isn't done, once those that it relies on have passed again.
   claim before Guide.perform(_, _) { last Guide.recheck returned _ }
   claim before Guide.perform(guide, step) {
-    Guide.return_to_folder returned _
-      and is_up_to_date(guide.book, guide.progress)
+    is_up_to_date(guide.book, guide.progress)
       and guide.progress.current(guide.book) is some(index)
       and guide.book.steps[index] == step
   }
@@ -131,7 +130,7 @@ fn Guide.take_turn(edit self) {
     has_kept_keyboard() and is_up_to_date(@book, @progress) and @progress.current(@book) is none
   }
 
-  @return_to_folder()
+  if @progress.folder is none { @progress.folder = @session.folder }
   var fresh = Set<Int>()  // the steps whose checks have passed in this turn
   while @progress.current(@book) is some(index) {
     // The prover can find the first by itself, but only by a long search that may fail.
@@ -170,18 +169,17 @@ fn Guide.take_turn(edit self) {
   @progress.has_reached_end = true
 }
 
-// The person may have wandered off, and `rm -r build` means something else there.
-fn Guide.return_to_folder(edit self) {
+// The person or a later step may have moved on, and `rm -r build` means something else there.
+fn Guide.return_to_folder(edit self, wanted: Text?) {
+  claim before Shell.type_line(_) { has_kept_keyboard() }
   claim if succeeds { @is_undisturbed(old self) }
   claim before Guide.type_line(_, line) { last bash.change_folder_line returned line }
 
-  if @progress.folder is some(folder) and folder != @session.folder {
-    Shell.say("Going back to where I was working. `guide here` would have me stay.")
+  if wanted is some(folder) and folder != @session.folder {
+    Shell.say("Going to this step's folder. `guide here` would have me work in yours.")
     @type_line(bash.change_folder_line(folder))
     if @wait_for_outcome().status != 0 { fail Handover.folder_is_gone }
   }
-
-  @progress.folder = @session.folder
 }
 
 // Reruns the checks that passed before this turn, and stops if the guide would have to go back.
@@ -258,6 +256,7 @@ fn Guide.perform(edit self, step: Step) {
   claim before Shell.type_line(_) { has_kept_keyboard() }
   claim before Guide.run_commands(_, performed) {
     performed == step
+      and Guide.return_to_folder returned _
       and ((old @attempts).is_under_way(step)
         or every precondition in step.preconditions { Guide.holds(_, precondition) returned true })
   }
@@ -267,7 +266,13 @@ fn Guide.perform(edit self, step: Step) {
   }
 
   say_all(step.advice)
-  if not @attempts.is_under_way(step) { @require_preconditions(step) }
+  if @attempts.is_under_way(step) {
+    @return_to_folder(@attempt_folder)
+  } else {
+    @return_to_folder(@progress.folder_before(@book, step.title))
+    @require_preconditions(step)
+  }
+
   if not step.commands.is_empty() { @run_commands(step) }
   if step.checks.is_empty() { fail Handover.no_check }
   if step.commands.is_empty() { fail Handover.by_hand }
@@ -294,6 +299,9 @@ fn Guide.verify(edit self, step: Step) -> Bool {
   claim if succeeds and not result { @is_undisturbed(old self) }
   claim if succeeds and result { was_confirmed(step) and @attempts.open?.title != step.title }
   claim if succeeds and result { not @attempts.allowed_retries.has(step.title) }
+  claim before Guide.capture_all(_, _) { Guide.return_to_folder returned _ }
+
+  @return_to_folder(@progress.folder_after(@book, step.title))
 
   // Later steps have used a lapsed step's values, so those are kept if it passes without a repeat.
   may_keep_values = @progress.standing(step.title) is :lapsed
@@ -327,6 +335,9 @@ fn Guide.checks_pass(edit self, step: Step) -> Bool {
     step.checks.size > 0 and every check in step.checks { Guide.holds(_, check) returned true }
   }
 
+  claim before Guide.holds(_, _) { Guide.return_to_folder returned _ }
+
+  @return_to_folder(@progress.folder_after(@book, step.title))
   for check in step.checks {
     if not @holds(check) { return false }
   }
@@ -403,7 +414,12 @@ fn Guide.run_commands(edit self, step: Step) {
     @require_values(step.commands[position])
     @type_line(step.commands[position])
     @attempts.count_typed(step, position + 1)
-    @running_command = RunningCommand { title: step.title, command: step.commands[position] }
+    @running_command = RunningCommand {
+      title: step.title,
+      command: step.commands[position],
+      folder: @session.folder,
+    }
+
     status = @wait_for_outcome().status
     if status != 0 { fail Handover.command_failed(status) }
   }

@@ -208,6 +208,12 @@ test "a value that was never captured isn't taken for zero in a sum" {
   expect not Shell.entered.has(line)
 }
 
+test "a repeat that stops short of a step's `cd` doesn't move the later steps" {
+  book = book_of(["run: lacks fault; run: cd app; " + make_a, by_hand, make_b])
+  _ = play(book, [turn("drop a, make fault, make c"), turn(""), turn("make a")])
+  expect saved().is_finished(book) and Shell.places.has(("make b", "/app/"))
+}
+
 fn outage() -> Runbook {
   book_of([make_a, by_hand, "undoes: A; run: drop a; check: lacks a", "check: has d"])
 }

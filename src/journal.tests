@@ -48,7 +48,7 @@ test "progress is refused if it's cut short, or any bit or stretch of it is dama
 
     for end in at + 1..=whole.size {
       rest = concat([whole[..at], whole[end..]])
-      expect is_refused(rest) == (rest != unsummed.bytes)
+      expect is_refused(rest) == (rest != json.encode(sample()))
     }
   }
 }

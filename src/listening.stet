@@ -80,7 +80,11 @@ fn Guide.save(self) {
 // A step's command may end after the person has taken the keyboard.
 fn Guide.finish_command(edit self, status: Int) {
   running = @running_command.take() else return
-  @progress.folder = @session.folder
+  @attempt_folder = @session.folder
+  if @session.folder != running.folder {
+    @progress.mark_moved(@book, running.title, @session.folder)
+  }
+
   if status != 0 {
     @attempts.close()
     @progress.note(running.title, :command_failed(running.command, status))
@@ -143,7 +147,7 @@ fn Guide.answer_request(edit self, words: [Text]) {
   match request.action {
     :status => say_all(@progress.summary(@book))
     :here => {
-      @progress.folder = none
+      @progress.forget_folders()
       Shell.say("I'll work in the folder that you hand back in.")
     }
     :done(reason) => {

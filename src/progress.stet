@@ -37,7 +37,8 @@ pub type Progress {
   pub readonly started: Set<Text> = Set(),
   pub readonly departures: Map<Text, List<Departure>> = Map(),
   pub values: Map<Name, Text> = Map(),
-  pub folder: Text? = none,  // where the guide's last command left the shell
+  pub folder: Text? = none,        // where the first step begins
+  moves: Map<Text, Text> = Map(),  // where a step's commands took the shell, if anywhere
   pub has_reached_end: Bool = false,
 }
   // Nothing makes a run forget that a step was started.
@@ -110,6 +111,33 @@ pub fn Progress.mark_started(edit self, title: Str) { @started.add(title) }
 
 pub fn Progress.note(edit self, title: Str, take departure: Departure) {
   @departures.get_or_insert(title, []).push(departure)
+}
+
+// A step begins where the steps before it left the shell, whatever later ones have done since.
+pub fn Progress.folder_before(self, book: Runbook, title: Str) -> Text? {
+  index = book.steps.find_where(step => step.title == title) else panic("the step is the book's")
+  for earlier in reverse book.steps[..index] {
+    if @moves.get(earlier.title) is some(folder) { return folder }
+  }
+
+  @folder
+}
+
+pub fn Progress.folder_after(self, book: Runbook, title: Str) -> Text? {
+  if @moves.get(title) is some(folder) { folder } else { @folder_before(book, title) }
+}
+
+pub fn Progress.mark_moved(edit self, book: Runbook, title: Str, folder: Str) {
+  if @folder_before(book, title) == folder {
+    _ = @moves.swap_remove(title)
+  } else {
+    @moves[title] = folder
+  }
+}
+
+pub fn Progress.forget_folders(edit self) {
+  @folder = none
+  @moves = Map()
 }
 
 // The position of the first step that isn't done.
