@@ -2,7 +2,7 @@
 """Each line is typed in the folder that it was meant for."""
 import os
 
-from harness import CTRL_G, Terminal, case, write_book
+from harness import CTRL_G, Terminal, case, text_of, write_book
 
 
 @case
@@ -27,3 +27,18 @@ def a_step_is_rechecked_where_it_passed():
         t.type(CTRL_G)
         assert "No longer done" not in t.handover()
         assert "/app\r" in t.enter("pwd")
+
+
+@case
+def the_folder_that_the_person_chose_survives_a_restart():
+    os.mkdir("chosen")
+    write_book(Look=[], Touch=["run: touch made", "check: test -e made"])
+    with Terminal() as t:
+        t.handover()
+        t.type("cd chosen; guide here\rexit\r")
+        assert t.exit_code() == 1
+    with Terminal() as t:
+        t.handover()
+        t.type("guide done\r" + CTRL_G)
+        assert t.exit_code() == 0
+    assert (text_of("chosen/made"), text_of("made")) == ("", None)
