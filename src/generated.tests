@@ -124,3 +124,20 @@ test "whatever goes wrong, each line is typed where a smooth run types it" (seed
     expect Shell.places.difference(intended).keys() == []
   }
 }
+
+test "however a session ends, the run still has a folder to go on in" (seed: u64) {
+  var rng = random.new(seed)
+  book = generate_book(edit rng, is_routine: false)
+  for _ in 0..4 {
+    var turns = List.filled_by(1 + rng.below(3), _ => generate_turn(edit rng, book))
+    for edit turn in turns {
+      if rng.below(2) == 0 {
+        turn.lines.insert(rng.below(turn.lines.size + 1), "guide here")
+      }
+
+      turn.hands_back = rng.below(2) == 0
+    }
+
+    expect run_session(book, turns).folder is not none
+  }
+}

@@ -7,7 +7,7 @@ import ./session { Shell }
 
 // The person enters these lines, and then hands back. They wait to be given the keyboard, or take
 // it after the guide has listened `patience` times.
-pub data Turn { lines: List<Text>, patience: Int? = none }
+pub data Turn { lines: List<Text>, patience: Int? = none, hands_back: Bool = true }
 
 // What someone who watched the terminal would have seen.
 pub type Sight =
@@ -114,7 +114,8 @@ fn PretendShell.let_person_act(edit self, is_idle: Bool) {
   @seen.push(:seized)
   @person_has_keyboard = true
   @pending.push_front(:keys("x"))
-  for line in @turns.remove(0).lines {
+  Turn { lines, hands_back, .. } = @turns.remove(0)
+  for line in lines {
     @entered.push("> {line}")
     @seen.push(:person_ran(line))
     @pending.push_back(:keys("{line}\r"))
@@ -122,7 +123,7 @@ fn PretendShell.let_person_act(edit self, is_idle: Bool) {
     @show_prompt(@execute(line))
   }
 
-  @pending.push_back(:keys("\u{7}"))
+  if hands_back { @pending.push_back(:keys("\u{7}")) }
 }
 
 fn PretendShell.execute(edit self, line: Str) -> Int {
