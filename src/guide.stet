@@ -130,7 +130,6 @@ fn Guide.take_turn(edit self) {
     has_kept_keyboard() and is_up_to_date(@book, @progress) and @progress.current(@book) is none
   }
 
-  if @progress.folder is none { @progress.folder = @session.folder }
   var fresh = Set<Int>()  // the steps whose checks have passed in this turn
   while @progress.current(@book) is some(index) {
     // The prover can find the first by itself, but only by a long search that may fail.

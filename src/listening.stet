@@ -42,6 +42,7 @@ fn Guide.listen(edit self, wait: Bool) -> Event {
 
   @save_changes()
   event = @session.next(wait)
+  if @progress.folder is none { @progress.folder = @session.known_folder() }
   match event {
     :quiet | :handled => {}
     :guide_finished(outcome) => @finish_command(outcome.status)
@@ -148,7 +149,7 @@ fn Guide.answer_request(edit self, words: [Text]) {
     :status => say_all(@progress.summary(@book))
     :here => {
       @progress.forget_folders()
-      Shell.say("I'll work in the folder that you hand back in.")
+      Shell.say("I'll work in this folder from now on.")
     }
     :done(reason) => {
       index = @find_step(request.step_number) else return Shell.say("There is no such step.")

@@ -45,6 +45,11 @@ pub fn Session.is_guides_turn(self) -> Bool {
   @keyboard.holder is :guide and @keyboard.is_at_prompt
 }
 
+// None before the first prompt, and while a line is running, since that may change it.
+pub fn Session.known_folder(self) -> Text? {
+  if @running is :nothing and not @folder.is_empty() { @folder } else { none }
+}
+
 // The person's line that the shell is running.
 pub fn Session.persons_line(self) -> Text? {
   if @running is :persons(lines) { copy lines.last() } else { none }
