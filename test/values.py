@@ -53,6 +53,34 @@ def a_value_is_kept_through_a_lapse_that_mends_itself():
 
 
 @case
+def a_value_is_kept_through_a_lapse_that_outlasts_a_hand_back():
+    Path("source").write_text("first")
+    write_book(Read=[*READ, "check: set -e; test ! -e 'down'; true # note"], Look=[], Use=USE)
+    with Terminal() as t:
+        t.handover()
+        t.type("touch down; echo second > source\rguide done\r" + CTRL_G)
+        t.handover()
+        t.type(CTRL_G)
+        t.handover()
+        t.type("rm down\r" + CTRL_G)
+        assert t.exit_code() == 0
+    assert text_of("used") == "first"
+
+
+@case
+def a_step_that_the_person_repeats_captures_its_values_again():
+    Path("source").write_text("first")
+    write_book(Read=[*READ, "check: grep -x \"$VALUE\" 'source' # note"], Look=[], Use=USE)
+    with Terminal() as t:
+        t.handover()
+        t.type("rm source\rguide done\r" + CTRL_G)
+        t.handover()
+        t.type("echo second > source\r" + CTRL_G)
+        assert t.exit_code() == 0
+    assert text_of("used") == "second"
+
+
+@case
 def a_step_that_is_repeated_captures_its_values_again():
     Path("next").write_text("first")
     write_book(Read=["run: cp next source", *READ, "check: test -e source"], Look=[], Use=USE)
