@@ -190,6 +190,20 @@ test "a recheck keeps a captured value, and repeating its step replaces it" {
   expect saved().values.get("A") == "2"
 }
 
+test "however often a lapsed step is looked at, it keeps its values unless it's repeated" (
+  sessions: List<List<Patience?>>,
+) {
+  step = each("", "run: send; unrepeatable; ") + "capture: A = id; check: lacks fault"
+  book = book_of([step, by_hand])
+  _ = play(book, [turn("make fault")])
+  for patiences in sessions {
+    _ = play(book, patiences.map(patience => turn("", patience)))
+  }
+
+  _ = play(book, [turn("drop fault")])
+  expect saved().is_done("A") and saved().values.get("A") == "1"
+}
+
 test "a step isn't done if a capture fails, though its check would pass" {
   _ = play(book_of(["run: make a; capture: B = has b; check: has a"]), [turn("")])
   expect not saved().is_done("A")
