@@ -1,5 +1,5 @@
 // All that the guide knows of bash's syntax and its line editor.
-import ./runbook { Capture, Name, Runbook }
+import ./runbook { Capture, Name, Runbook, Step }
 
 const hooks: [u8] = embed "hooks.bash"
 
@@ -34,6 +34,14 @@ pub fn check_line(condition: Str) -> Text { "guide_check {quote(condition)}" }
 
 pub fn capture_line(capture: Capture) -> Text {
   "guide_capture {capture.name} {quote(capture.command)}"
+}
+
+// A condition that holds if the step would pass with new values. It keeps none of them.
+pub fn trial_of(step: Step) -> Text {
+  var line = "set -e"
+  for capture in step.captures { line += "; {capture.name}=$(eval {quote(capture.command)})" }
+  for check in step.checks { line += "; (set +e; eval {quote(check)})" }
+  line
 }
 
 // A folder's name may have control characters, which the terminal would take for keys.

@@ -302,11 +302,16 @@ fn Guide.verify(edit self, step: Step) -> Bool {
 
   @return_to_folder(@progress.folder_after(@book, step.title))
 
-  // Later steps have used a lapsed step's values, so those are kept if it passes without a repeat.
+  // Later steps have used a lapsed step's values. So unless the guide has repeated it, those are
+  // only replaced if that's what it takes for it to pass.
   may_keep_values = @progress.standing(step.title) is :lapsed
-    and not step.captures.is_empty()
+    and step.captures.any(capture => @progress.values.has(capture.name))
     and not @attempts.is_under_way(step)
-  passes = (may_keep_values and @checks_pass(step)) or (@capture_all(step) and @checks_pass(step))
+  var passes = may_keep_values and @checks_pass(step)
+  if not passes and (not may_keep_values or @holds(bash.trial_of(step))) {
+    passes = @capture_all(step) and @checks_pass(step)
+  }
+
   if not passes { return false }
   @progress.mark_passed(step.title)
   @attempts.settle(step)

@@ -79,8 +79,12 @@ pub PretendShell is Shell {
     }
 
     @entered.push(command)
-    @places.add((command, @folder))
-    status = @execute(command)
+    var status = 0
+    for part in runbooks_lines_in(command) {
+      @places.add((part, @folder))
+      status = max(status, @execute(part))
+    }
+
     if quoted is none {
       @seen.push(:guide_ran(command, status == 0))
       return @show_prompt(status)
@@ -100,6 +104,16 @@ pub PretendShell is Shell {
   }
 
   fn say(edit self, message: Str) { @said.push(message) }
+}
+
+// A trial has several, each in quotes.
+fn runbooks_lines_in(command: Str) -> List<Text> {
+  parts = command.split_text(`'\''`).list()
+  if parts.size == 1 {
+    [command]
+  } else {
+    List.filled_by(parts.size / 2, n => copy parts[2 * n + 1])
+  }
 }
 
 fn PretendShell.let_person_act(edit self, is_idle: Bool) {
