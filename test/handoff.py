@@ -161,6 +161,22 @@ def damaged_progress_does_not_make_a_step_look_untried():
 
 
 @case
+def a_run_is_not_lost_if_a_step_cleans_its_folder_away():
+    send = ["run: echo sent >> log", "unrepeatable"]
+    write_book(Send=send, Clean=["run: rm -r book.md.run; touch clean", "check: test -e clean"], Touch=TOUCH)
+    with Terminal() as t:
+        t.handover()
+        t.type("guide done\r" + CTRL_G)
+        assert "can't record" in t.handover()
+        t.type("exit\r")
+        t.exit_code()
+    with Terminal() as t:
+        assert "1. Send" not in t.expect(" ==\r")
+        assert t.exit_code() == 0
+    assert text_of("log") == "sent\n"
+
+
+@case
 def a_check_that_the_person_interrupts_does_not_count():
     write_book(Wait=["check: sh -c 'trap \"exit 0\" INT; echo $((6 * 7)); while :; do sleep 0.1; done'"])
     with Terminal() as t:
