@@ -177,6 +177,20 @@ def a_run_is_not_lost_if_a_step_cleans_its_folder_away():
 
 
 @case
+def a_session_leaves_its_progress_whatever_was_done_to_the_saved_copy():
+    write_book(Send=["run: echo sent >> log", "unrepeatable"])
+    for harm in ["rm -r *.run", "rm *.run/*", "mv *.run moved", "echo {} > *.run/progress.json"]:
+        for ending in [signal.SIGHUP, signal.SIGTERM, None]:
+            with Terminal() as t:
+                t.handover()
+                t.type(f" {harm}; echo $((6 * 7))\r" + ("" if ending else " exit\r"))
+                t.expect("42\r\n")
+                t.stop(ending) if ending else t.exit_code()
+            assert command("status", "book.md").stdout == "1. Send (unrepeatable): started\n", harm
+            command("reset", "book.md")
+
+
+@case
 def a_check_that_the_person_interrupts_does_not_count():
     write_book(Wait=["check: sh -c 'trap \"exit 0\" INT; echo $((6 * 7)); while :; do sleep 0.1; done'"])
     with Terminal() as t:
