@@ -28,6 +28,16 @@ pub fn Journal.save(self, progress: Progress) {
   io.save_private(progress_file(@folder), encode(progress))
 }
 
+// Saves for the last time. A command such as `git clean` may have removed the folder, lock and all,
+// and the run mustn't be lost with it.
+pub fn Journal.close(take self, progress: Progress) {
+  claim if succeeds {
+    any Journal.save(_, saved) returned _ { identical(saved, progress) }
+  }
+
+  if io.exists(@folder) { @save(progress) } else { Journal.open(@folder).save(progress) }
+}
+
 // Puts the run aside under a new name, so that the next one starts afresh. Returns that name, or
 // none if there was no run.
 pub fn Journal.archive(self) -> Text? {

@@ -76,6 +76,10 @@ fn run(file: cli.File, folder: Path) -> u8 {
     }
   }
 
+  claim if succeeds {
+    after live.with_shell(_, _, _) returned _ { Journal.close returned _ }
+  }
+
   book = parse(file, io.read_text(file.path()))
   record = Journal.open(folder)
   var progress = journal.load(folder)
@@ -97,7 +101,7 @@ fn run(file: cli.File, folder: Path) -> u8 {
     with Shell = edit shell { progress = guide.conduct(book, record, progress) }
   })
 
-  record.save(progress)
+  record.close(progress)
   if signal is some(kind) { return kind.exit_code() }
   print_summary(book, progress)
   if not progress.departures.is_empty() {
