@@ -168,6 +168,9 @@ fn Session.announce_holder(self, earlier_holder: Holder) {
   if earlier_holder is :guide { Shell.say("You have the keyboard. Ctrl-G hands it back.") }
   if @keyboard.holder is :person_handing_back and not @keyboard.is_at_prompt {
     Shell.say("I'll take over at this shell's next prompt, unless you press another key first.")
+    if @running is :nothing {
+      Shell.say("If it's already at one, press Ctrl-C and then Ctrl-G.")
+    }
   }
 
   if earlier_holder is :person_handing_back

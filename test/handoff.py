@@ -248,6 +248,25 @@ def a_reply_that_nobody_read_does_not_leave_the_guide_stuck():
 
 
 @case
+def the_person_is_told_how_to_hand_back_at_a_prompt_that_began_with_unread_keys():
+    write_book(Look=[], Touch=TOUCH)
+    with Terminal() as t:
+        t.handover()
+        t.enter("guide done")
+        t.type("stty -icanon; echo $((6 * 7)); until read -t 0; do sleep 0.05; done; stty icanon\r")
+        t.expect("42\r\n")
+        t.type("q")
+        t.expect("runbook:")
+        t.expect("q")
+        t.type(CTRL_G)
+        t.expect("press Ctrl-C and then Ctrl-G")
+        t.type(CTRL_C)
+        t.expect("runbook:")
+        t.type(CTRL_G)
+        assert t.exit_code() == 0
+
+
+@case
 def the_guide_survives_changes_to_the_shell():
     changes = ["set -eux", "set -o vi", "PS1='$ ' PS0= PS2=", "PROMPT_COMMAND=:", "exec > log", "set +o history", "IFS=0; set -a"]
     for number, change in enumerate(changes):
