@@ -71,6 +71,9 @@ pub fn conduct(book: Runbook, journal: Journal, take progress: Progress) -> Prog
 }
 
 fn Guide.take_turns(edit self) {
+  // A new session begins with the guide at the keyboard, whoever had it.
+  claim never uses Session.new
+
   while not @progress.has_reached_end {
     while not @session.is_guides_turn() { _ = @listen(wait: true) }
     @take_turn() catch stop {

@@ -37,6 +37,10 @@ fn Guide.listen(edit self, wait: Bool) -> Event {
   claim if succeeds and result is :quiet { last Shell.next returned :quiet }
   claim before Guide.answer_request(_, words) { last Session.next returned :person_asked(words) }
 
+  claim if succeeds and result is :person_started(line) and not requests.is_only_request(line) {
+    @has_allowed_for(line)
+  }
+
   // The shell holds a line that it has reported until this call, so what it may try is saved first.
   claim before Session.next(_, _) { Guide.save_changes returned _ }
 
@@ -114,8 +118,21 @@ fn Guide.record(edit self, take departure: Departure) {
   @progress.note(@book.steps[index].title, departure)
 }
 
+// No attempt or leave to retry outlasts the person's line, and it counts as a try.
+spec fn Guide.has_allowed_for(self, line: Str) -> Bool {
+  @attempts.open is none
+    and @attempts.allowed_retries.is_empty()
+    and every index, step in @book.steps {
+      if step.is_unrepeatable and (@progress.current(@book) == index or line.is_empty()) {
+        @progress.started.has(step.title)
+      }
+    }
+}
+
 // The person's line may do anything, so what was decided before it no longer stands.
 fn Guide.allow_for_improvising(edit self, line: Str) {
+  claim @has_allowed_for(line)
+
   @attempts = Attempts.new()
   current = @progress.current(@book)
   for index, step in @book.steps {

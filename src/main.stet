@@ -39,6 +39,10 @@ claim never uses Live.send except [Shell.next, Shell.type_line, Shell.pass_on]
 // Apart from the shell, only the journal writes files, so no suggestion is applied by itself.
 claim never uses files except [files.read, Journal.open, Journal.save, Journal.archive, exec.start]
 
+// A run is only forgotten when the person asks for that.
+claim never uses Journal.archive except [reset]
+claim never uses Journal.save except [guide.conduct, Journal.close]
+
 const exit_unfinished: u8 = 1
 const exit_trouble: u8 = 2
 
@@ -74,6 +78,11 @@ fn run(file: cli.File, folder: Path) -> u8 {
     any journal.load(_) returned loaded {
       progress.keeps_starts_of(loaded) and Progress.lost_step(loaded, book) returned none
     }
+  }
+
+  claim before Journal.close(_, saved) {
+    any journal.load(_) returned loaded { saved.keeps_starts_of(loaded) }
+      and every guide.conduct(_, _, _) returned reached { saved.keeps_starts_of(reached) }
   }
 
   claim if succeeds {

@@ -38,6 +38,10 @@ pub type Session {
   running: Running = :nothing,
   split_reply: SplitReply = :outside,
 }
+  // The keyboard only returns to the guide by way of `next`, whose claims say when.
+  claim every method except [next, follow] {
+    if @keyboard.holder is :guide { old @keyboard.holder is :guide }
+  }
 
 pub fn Session.new() -> Session { Session { keyboard: Keyboard.new() } }
 
@@ -64,7 +68,11 @@ pub fn Session.type_line(edit self, line: Str) {
   @running = :guides(none)
 }
 
-pub fn Session.hand_over(edit self) { @keyboard.hand_over() }
+pub fn Session.hand_over(edit self) {
+  claim @keyboard.holder is :person
+
+  @keyboard.hand_over()
+}
 
 // Deals with one thing that the person or the shell has done.
 pub fn Session.next(edit self, wait: Bool) -> Event {
