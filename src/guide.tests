@@ -121,6 +121,12 @@ test "the person can override a step, and take that back" {
   ]
 }
 
+test "a quoted reason isn't taken for a command" {
+  book = book_of(["", make_a + "; unrepeatable"])
+  _ = play(book, [turn("guide done 'fine (I looked)'")])
+  expect saved().is_finished(book) and saved().departures.get("A") is some([:overridden(_)])
+}
+
 test "a request that makes no sense changes nothing" {
   _ = play(book_of([""]), [turn("guide 0 done, guide 2 done, guide -1 retry, guide don, guide")])
   expect not saved().is_done("A") and saved().departures.is_empty()
