@@ -34,15 +34,31 @@ pub fn parse(words: [Text]) -> Request? {
 }
 
 const joiners = ascii_set(";&|`(<>\n")
+const subtleties = ascii_set("\\#$`")
+
+// The line without what's in quotes, or all of it if those might not mean just what they seem to.
+fn outside_quotes(line: Str) -> Text {
+  if line.find_in(subtleties) is not none { return line }
+  var outside = "", quote: Char? = none
+  for c in line.chars {
+    match quote {
+      none => if c is '\'' | '"' { quote = c } else { outside.push_char(c) }
+      some(opening) => if c == opening { quote = none }
+    }
+  }
+
+  outside
+}
 
 // Whether a line only speaks to the guide, and so can't have changed anything.
 pub fn is_only_request(line: Str) -> Bool {
-  line.words().first() == "guide" and line.find_in(joiners) is none
+  line.words().first() == "guide" and outside_quotes(line).find_in(joiners) is none
 }
 
 // Whether a line may go on to run something else once it has spoken to the guide.
 pub fn has_command_after_request(line: Str) -> Bool {
-  parts = line.split_in(joiners).list()
+  outside = outside_quotes(line)
+  parts = outside.split_in(joiners).list()
   first = parts.find_where(part => part.words().has("guide")) else return false
   parts[first + 1..].any(part => not part.is_blank() and not is_only_request(part))
 }
