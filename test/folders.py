@@ -42,3 +42,16 @@ def the_folder_that_the_person_chose_survives_a_restart():
         t.type("guide done\r" + CTRL_G)
         assert t.exit_code() == 0
     assert (text_of("chosen/made"), text_of("made")) == ("", None)
+
+
+@case
+def the_guides_own_moves_do_not_change_where_cd_dash_goes():
+    os.makedirs("a/b")
+    enter = ["run: cd a", "run: cd b", "check: test ${PWD##*/} = b"]
+    back = ["run: cd -", "run: touch made", "check: test -e made"]
+    write_book(Start=["check: true"], Enter=enter, Look=[], Back=back)
+    with Terminal() as t:
+        t.handover()
+        t.type("guide done\r" + CTRL_G)
+        assert t.exit_code() == 0
+    assert text_of("a/made") == ""
