@@ -46,7 +46,7 @@ pub fn trial_of(step: Step) -> Text {
 
 // A folder's name may have control characters, which the terminal would take for keys.
 pub fn change_folder_line(folder: Str) -> Text {
-  var line = "cd -- "
+  var line = "guide_cd "
   for c in quote(folder).chars {
     if Int(c) < 0x20 or Int(c) == 0x7f {
       line += "'$'\\x{Int(c).hex(2)}''"
@@ -58,7 +58,7 @@ pub fn change_folder_line(folder: Str) -> Text {
   line
 }
 
-expect change_folder_line("/a\rb") == `cd -- '/a'$'\x0d''b'`
+expect change_folder_line("/a\rb") == `guide_cd '/a'$'\x0d''b'`
 
 // The variables that a command expands, as $NAME or anywhere inside ${...}, $[...] or ((...)).
 // Quotes aren't looked at, so there may be too many.

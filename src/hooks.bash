@@ -112,6 +112,12 @@ guide_capture() {
   fi
 }
 
+# A runbook's `cd -` mustn't go back to where the guide only went for a check.
+guide_cd() {
+  local OLDPWD
+  builtin cd -- "$1"
+}
+
 guide() {
   # A background job could otherwise speak for the person long after it was started.
   if ((BASHPID != $$)); then

@@ -73,7 +73,7 @@ pub PretendShell is Shell {
 
     (wrapper, quoted) = line.cut('\'')
     command = quoted?.trim_suffix("'") else line
-    if wrapper == "cd -- " {
+    if wrapper == "guide_cd " {
       @folder = command
       return @show_prompt(0)
     }
