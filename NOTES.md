@@ -8,9 +8,20 @@
 - **Is it a retry if the person tried an unrepeatable step first?** Taken to be one. The guide can't
   know what an improvised command did. So the step counts as started once the person runs any
   command while it's the current step, or runs a line that contains one of its commands at any time.
+  A try at some other step isn't noticed if it's worded differently, or made by a script or a nested
+  shell. Counting every line against every step would cost a `guide retry` after each `ls`.
 - **Is a terminal's reply a key, if a key could have sent it?** Taken to be one, since rule 1 comes
   first. Shift-F3 and a cursor's position in the top row are the same bytes, so a command that asks
-  for the position there gives the person the keyboard.
+  for the position there gives the person the keyboard. So does a reply that's split between two
+  reads. Waiting for the rest of it would delay the Escape key.
+- **Should repeating a step refresh the values that later steps captured?** Taken not to, since one
+  may be the version to roll back to. But a count of a backup's rows then stays as it was when the
+  backup is made again, even if it was taken just before the guide found that backup to be bad.
+- **Should a step's `cd` happen if the step is skipped or overridden?** It doesn't, so later steps
+  run in the earlier folder, unless the person says `guide here`. A `folder:` line would settle it.
+- **Should the guide notice progress that was removed, or replaced by an older copy?** It doesn't,
+  and then types an unrepeatable step again. That would take a second record, outside FILE.run,
+  which wouldn't be shared with colleagues or move with the runbook.
 
 ## Rules that must always hold
 1. The guide never types while I hold the keyboard, and any key that I press takes it.
@@ -24,25 +35,38 @@
 - The shell is bash without ~/.bashrc, a history file or `!` expansion, so a runbook means the same
   for everyone. It gets the guide's environment. `PROMPT_COMMAND` is read-only.
 - The guide never types into a nested or remote shell, so write `run: ssh HOST COMMAND`.
-- Nothing has a time limit. The person can take the keyboard from a command that hangs.
+- No command has a time limit. The person can take the keyboard from one that hangs.
 - A terminal's own replies, such as the cursor's position, aren't keys and don't take the keyboard.
   But one that's split between two reads does take it. A bell at its end is never a Ctrl-G.
+- If keys were waiting when a prompt appeared, Ctrl-G needs a new prompt, and the guide says so.
+- Ctrl-X Ctrl-E and vi's `v` do nothing, since bash would run the edited line unreported.
+- With the history off, a line isn't recorded, and counts as a try at every unrepeatable step.
+- A line waits until the guide has saved what it may try, but no more than about ten seconds.
+- What the person adds to an incomplete `run:` line counts as the guide's, and isn't recorded.
 - A hand-back discards a half-typed line. While a program runs, Ctrl-G twice sends it one Ctrl-G.
 - A `run:` line that fails stops its step. After a hand-back, a repeatable step starts from its top.
 - If the person only answers a command's question and runs nothing, the step goes on with its next
   command, even if it's unrepeatable.
 - A check during which the person took the keyboard is run again. So one that always asks for a
   password can only be overridden.
-- Preconditions, captures and checks run in a subshell with no input.
+- Preconditions, captures and checks run in a subshell with no input, and with the shell's options.
 - An overridden step is never rechecked.
-- Leave to retry ends if the person runs another command first, or the session ends.
+- Leave to retry ends if the step's check passes, if the person runs another command first, even on
+  the same line, or if the session ends.
 - A capture fails if its output is empty. Captured variables aren't exported, and the person can set
-  them. The guide won't type a line that expands one that is empty or isn't UTF-8.
-- A recheck doesn't capture again, but repeating a step does.
+  them. The guide won't type a line that expands one that is empty or isn't UTF-8. It doesn't see a
+  bare name after `let` or inside `[[ ]]`.
+- A runbook is refused if it captures into a name that the shell uses, such as `LINES` or `UID`.
+- A recheck doesn't capture again, but repeating a step does. So does finding that a lapsed step
+  would only pass with new values.
+- A step is repeated from the folder where it began, and rechecked in the one where it ended. If that
+  folder is gone, the guide hands over. `guide here` replaces the folders of all the steps.
 - Captured values are shown on the screen and by `status`, and are saved as plain text.
-- Captured values and the guide's folder survive a restart. Other state of the shell doesn't, so a
+- Captured values and the steps' folders survive a restart. Other state of the shell doesn't, so a
   step that sets some should check it.
-- If progress can't be saved, the shell stays open, but the guide types no `run:` line.
+- If progress can't be saved, the shell stays open, but the guide types no `run:` line. If its
+  folder was removed, the progress is put back when the session ends.
+- A `step` fence counts however far it's indented, so that it can be in a list.
 - A run is refused if another guide has it, if its progress is damaged, or if a started step's title
   is no longer in the runbook. So is one that has lost a done step's title, while any unrepeatable
   step is untried, since that may be the same step. Other edits take effect at the next start.

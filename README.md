@@ -26,14 +26,15 @@ that step after another Ctrl-G.
 | `guide status` | Show where each step stands |
 | `guide [N] done [REASON]` | Count the current step, or step N, as done without its check |
 | `guide [N] retry` | Allow one more try at an unrepeatable step, or take back a `done` |
-| `guide here` | Have the guide work in your folder. Otherwise it goes back to its own |
+| `guide here` | Have the guide work in your folder. Otherwise it goes back to each step's own |
 | `exit` | Stop, and pick up later |
 
 The lines that you run at the prompt are recorded, unless they begin with a space. What you type
 into a program never is. Suggestions are comments, such as `# run: rm stale.lock`, for you to adopt.
 
 ## Writing a runbook
-It's Markdown. Each `##` heading begins a step, and its prose is shown as advice.
+It's Markdown. Each `##` heading begins a step, unless it's inside `<!-- -->`, and its prose is
+shown as advice.
 
     ## Back up the host names
     Make sure that nobody is editing them.
@@ -76,22 +77,28 @@ the decoding of those reports, are only tested. The numbers are those of the rul
    end of a reply isn't taken for a Ctrl-G, is only tested.
 3. **A step is marked as passed only if it has checks,** and the shell answered success after each
    was typed. The only other way to become done is `guide done` for that step, while you have the
-   keyboard. That a runbook's own line can't say it for you then is only tested.
+   keyboard. That a plain `run: guide done` doesn't say it for you then is only tested. A runbook is
+   trusted, though: a trap that it sets runs as part of your next line, and can.
 4. **A step's start is saved before any of its commands is typed.** An unrepeatable step that's
    recorded as started gets no new attempt without `guide retry` for that step, which that attempt
    uses up. An attempt types each command at most once and in order, however often it's interrupted.
+   When the shell reports a command of yours, any attempt or leave to retry ends, and the current
+   step counts as started if it's unrepeatable.
 
    The guide starts from the saved progress, which reads back as it was written, and forgets no
-   start during a session. It doesn't start if a started step's title is gone, or if a done step's
-   is gone while an unrepeatable one looks untried. Surviving a crash, the last save on exit,
-   refusing a damaged file, noticing that you tried a step yourself and ending an attempt when a
-   command fails are only tested.
+   start during a session. Unless it exits with an error, it saves them all again at the end. It
+   doesn't start if a started step's title is gone, or if a done step's is gone while an
+   unrepeatable one looks untried.
+
+   These are only tested: surviving a crash, refusing a damaged file, telling your commands from
+   requests, noticing that you tried some other step, holding your line until that's saved, and
+   ending an attempt when a command fails.
 5. **Before it types a step's commands, the guide has looked again since your last hand-back.** All
    earlier steps are done. Every step that counts as passed has passed its checks since then, unless
    a later step `undoes:` it and those between are done. That also holds when it finishes. Unless
    it's resuming an attempt, it has also tried to verify the step itself, and seen its preconditions
    hold. That it skips a step which passes, rechecks later steps after repeating an earlier one and
-   goes back to its folder is only tested.
+   types each line in the right folder is only tested.
 6. **The guide's copy of the runbook never changes during a session,** and only the code that keeps
    the progress writes files. That applying the suggestions changes no step's behavior is only
    tested.
@@ -99,12 +106,13 @@ the decoding of those reports, are only tested. The numbers are those of the rul
 ## What's checked at run time
 Each start takes the run's lock, and checks the saved progress against its checksum. A file from the
 first version has none, so it's only checked for its fields, until it's next saved. Nothing notices
-a progress.json that was removed, or replaced by an older copy.
+a progress.json that was removed between sessions, or replaced by an older copy.
 
 ## How it's tested
 - With a pretend shell: crashes, power cuts and a failing disk, and generated people on generated
   runbooks that have every kind of line. A witness that only sees the terminal judges rules 3 to 5.
 - With a real bash on a real pseudo-terminal: the relay, the shell's reports, quoting, captured
-  values, and recovery from `kill -9`.
+  values, folders, the ways of entering a line, and recovery from `kill -9`. The answers of checks
+  are compared with bash's own.
 - By themselves: reading runbooks, the suggestions, and a saved file with each bit flipped or each
   stretch removed.
