@@ -1,8 +1,8 @@
 fn mark(body: Str) -> Text { "\u{1b}]7770;T;{body}\u{7}" }
 
 // Returns all that would be shown, and the reports.
-fn decode_in_chunks(bytes: [u8], chunk_size: Int) -> (List<u8>, List<Report>) {
-  var decoder = Decoder.new("T"), shown = List<u8>(), found = List<Report>()
+fn decode_in_chunks(bytes: [u8], chunk_size: Int, token: Str = "T") -> (List<u8>, List<Report>) {
+  var decoder = Decoder.new(token), shown = List<u8>(), found = List<Report>()
   for chunk in bytes.chunks(chunk_size) {
     for piece in decoder.decode(chunk) {
       match piece {
@@ -45,13 +45,21 @@ test "marks are found wherever the reads end" {
 
 test "other output passes unchanged, even another session's mark" (noise: List<u8>) {
   stream = concat([noise, "\u{1b}]7770;U;answer;0\u{7}", noise, "\n"])
-  (shown, found) = decode_in_chunks(stream, 3)
+  unguessed_token = "T".repeat(noise.size + 1)
+  (shown, found) = decode_in_chunks(stream, 3, unguessed_token)
   expect shown == stream and found.is_empty()
 }
 
 test "a mark that was cut short doesn't swallow what follows" {
   (shown, found) = decode_in_chunks("\u{1b}]7770;T;answer;0\nmore" + mark("incomplete"), 5)
   expect shown == "\nmore".bytes and found == [:incomplete]
+}
+
+test "nor does it swallow another session's mark" {
+  cut = "\u{1b}]7770;T;"
+  other = "\u{1b}]7770;U;answer;0\u{7}"
+  (shown, found) = decode_in_chunks("{cut}{other}{cut}\n", 3)
+  expect shown == "{other}\n".bytes and found.is_empty()
 }
 
 expect decode_in_chunks(mark("value;A;%FF"), 99).1 == [:value("A", none)]
