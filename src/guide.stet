@@ -209,6 +209,13 @@ fn Guide.recheck(edit self, edit fresh: Set<Int>) {
     invariant has_kept_keyboard() and identical(@book, old @book)
     invariant @progress.keeps_standings_of(old @progress) or @has_unannounced_lapse(from: 0)
 
+    // The prover can find this by itself, but only by a long search.
+    invariant every other in fresh {
+      (old fresh).has(other)
+        or (0 <= other < @book.steps.size
+          and not @attempts.allowed_retries.has(@book.steps[other].title))
+    }
+
     Shell.say("Rechecking {@book.label(index)}")
     if @checks_pass(@book.steps[index]) {
       fresh.add(index)
