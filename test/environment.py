@@ -1,5 +1,8 @@
 #!/usr/bin/env python3
 """Whatever its environment, the guide either runs as usual or says what's in the way."""
+import re
+import shutil
+import subprocess
 from pathlib import Path
 
 from harness import Terminal, case, command, text_of, write_book
@@ -20,3 +23,15 @@ def is_refused(name, value):
 @case
 def posixly_correct_is_refused():
     assert is_refused("POSIXLY_CORRECT", "1")
+
+
+@case
+def just_the_settings_that_put_bash_in_posix_mode_are_refused():
+    # Not all of the variables that bash reads are in its manual.
+    words = re.findall(rb"(?<=\0)[A-Z][A-Z_]{2,}(?=\0)", Path(shutil.which("bash")).read_bytes())
+    names = sorted({word.decode() for word in words} - {"PATH"})
+    options = subprocess.check_output(["bash", "-c", "compgen -A setopt"], text=True).split()
+    settings = [(name, "1") for name in names] + [("SHELLOPTS", f"hashall:{option}") for option in options]
+    for name, value in [("POSIXLY_CORRECT", ""), *settings]:
+        asked = subprocess.run(["env", f"{name}={value}", "bash", "-c", "echo $SHELLOPTS"], capture_output=True)
+        assert is_refused(name, value) == (b"posix" in asked.stdout), (name, value)
