@@ -33,7 +33,10 @@
 
 ## Other rules
 - The shell is bash without ~/.bashrc, a history file or `!` expansion, so a runbook means the same
-  for everyone. It gets the guide's environment. `PROMPT_COMMAND` is read-only.
+  for everyone. It gets the guide's environment. `PROMPT_COMMAND` is read-only, and
+  `FUNCNEST` and the options `keyword` and `onecmd` are dropped.
+- A run is refused if `POSIXLY_CORRECT`, `POSIX_PEDANTIC` or `SHELLOPTS` would start bash in POSIX
+  mode. The message names the variable.
 - The guide never types into a nested or remote shell, so write `run: ssh HOST COMMAND`.
 - No command has a time limit. The person can take the keyboard from one that hangs.
 - A terminal's own replies, such as the cursor's position, aren't keys and don't take the keyboard.

@@ -5,9 +5,10 @@
 # this has to go on working after `set -eu`.
 
 exec 3<&-
-unset HISTFILE TMOUT
+unset FUNCNEST HISTFILE TMOUT
 HISTSIZE=1000
 set +H  # A `!` in a command means what it would in a script.
+set +o keyword +o onecmd  # SHELLOPTS may have set these, and the hooks work with neither.
 declare -A __guide_reported=()
 __guide_last_entry=
 

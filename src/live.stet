@@ -30,6 +30,10 @@ pub fn new_token() -> Text { codec.hex(Random.bytes(8)) }
 
 // Runs `work` with a shell that has read `script`. Returns the signal that cut it short, if any.
 pub fn with_shell(token: Str, script: [u8], work: fn(edit Live)) -> unix.SignalKind? {
+  if posix_mode_variable() is some(name) {
+    fail error.other("{name} puts bash in POSIX mode, where the guide can't set it up. Unset it")
+  }
+
   if not Terminal.is_terminal(:input) { fail terminal.NoTerminal {} }
   (_, signal) = terminal.in_place(5s, screen => {
     var shell = Live.start(screen, token, script)
@@ -39,6 +43,17 @@ pub fn with_shell(token: Str, script: [u8], work: fn(edit Live)) -> unix.SignalK
   })
 
   signal
+}
+
+// In POSIX mode, bash ignores --rcfile, so it would never report a prompt.
+fn posix_mode_variable() -> Str? {
+  if Env.get("POSIXLY_CORRECT") is not none { return "POSIXLY_CORRECT" }
+  if Env.get("POSIX_PEDANTIC") is not none { return "POSIX_PEDANTIC" }
+  if Env.get("SHELLOPTS") is some(options) and options.split(':').has("posix") {
+    return "SHELLOPTS"
+  }
+
+  none
 }
 
 fn Live.start(screen: terminal.Screen, token: Str, script: [u8]) -> Live {
