@@ -101,3 +101,23 @@ def no_line_runs_until_the_guide_has_saved_what_it_may_try():
             t.handover()
         assert text_of("log") in ["", "sent\n"], fate
     assert "Send (unrepeatable): started" in text_of("saved")
+
+
+def standing_after(keys):
+    """Starts afresh, and leaves by these keys at an unrepeatable step that's untried."""
+    write_book(Migrate=["unrepeatable", "needs: test -e bak", "run: touch m", "check: test -e m"])
+    command("reset", "book.md")
+    with Terminal() as t:
+        t.handover()
+        t.type(keys)
+        assert t.exit_code() == 1
+    return command("status", "book.md").stdout.removeprefix("1. Migrate (unrepeatable): ").strip()
+
+
+@case
+def leaving_is_not_a_try():
+    assert standing_after("true; exit\r") == "started"
+    assert standing_after("exit\r") == "to do"
+    Path("bak").touch()
+    with Terminal() as t:
+        assert t.exit_code() == 0
