@@ -107,6 +107,7 @@ def standing_after(keys):
     """Starts afresh, and leaves by these keys at an unrepeatable step that's untried."""
     write_book(Migrate=["unrepeatable", "needs: test -e bak", "run: touch m", "check: test -e m"])
     command("reset", "book.md")
+    Path("m").unlink(missing_ok=True)
     with Terminal() as t:
         t.handover()
         t.type(keys)
@@ -121,3 +122,13 @@ def leaving_is_not_a_try():
     Path("bak").touch()
     with Terminal() as t:
         assert t.exit_code() == 0
+
+
+@case
+def leaving_is_a_try_just_if_its_line_has_anything_else():
+    assert standing_after("\x04") == "to do"
+    for indent, number, space in itertools.product(["", "  "], ["", " 0", "  -1", " +300", " " + "9" * 30], ["", " "]):
+        assert standing_after(f"{indent}exit{number}{space}\r") == "to do", (indent, number, space)
+    shapes = ["touch m;%s", "%s>m", "%s $(touch m)", "%s `touch m`", "%s|touch m; exit", "a=$(touch m) %s"]
+    for shape, leave in itertools.product(shapes, ["exit", "exit 3"]):
+        assert standing_after(shape % leave + "\r") == "started", shape % leave
