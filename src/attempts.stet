@@ -2,6 +2,7 @@
 //
 // None of this is saved. After a crash an attempt can't be resumed, and a retry has to be allowed
 // again, since nobody knows whether the last command was typed.
+import ./bash
 import ./progress { Progress }
 import ./runbook { Step }
 
@@ -71,9 +72,12 @@ pub fn Attempts.allow_retry(edit self, step: Step) { @allowed_retries.add(step.t
 // Whether a line that the person ran has to count as a try at an unrepeatable step. It's empty if
 // the shell couldn't say what it was, and then it may have been anything.
 pub fn may_have_tried(line: Str, step: Step, is_current: Bool) -> Bool {
-  claim if step.is_unrepeatable and (is_current or line.is_empty()) { result }
+  claim if step.is_unrepeatable and (is_current or line.is_empty()) {
+    result == not bash.is_only_exit(line)
+  }
 
   step.is_unrepeatable
+    and not bash.is_only_exit(line)
     and (is_current
       or line.is_empty()
       or step.commands.any(command => squeezed(line).contains(squeezed(command))))

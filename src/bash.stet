@@ -84,6 +84,22 @@ pub fn expanded_names(command: Str) -> List<Text> {
 expect expanded_names(`rm -r $A/x "${B_2%/}"`) == ["A", "B_2"] and expanded_names("").is_empty()
 expect expanded_names(`é $(((A) * B)) C=$(D) ${é}`) == ["A", "B"]
 
+// Whether a line is `exit` by itself, with or without a number.
+pub fn is_only_exit(line: Str) -> Bool {
+  claim if result { not line.is_empty() }
+
+  match line.words().list() {
+    ["exit"] => true
+    ["exit", number] => {
+      digits = number.strip_prefix("-") else number.trim_prefix("+")
+      not digits.is_empty() and digits.bytes.all(byte => byte.is_digit())
+    }
+    else => false
+  }
+}
+
+expect is_only_exit(" exit\t2") and not is_only_exit(each("", "exit2", "exit -", "exit 2 3"))
+
 fn quote(text: Str) -> Text { "'" + text.replace("'", `'\''`) + "'" }
 
 expect quote("it's $HOME") == `'it'\''s $HOME'`

@@ -118,13 +118,13 @@ fn Guide.record(edit self, take departure: Departure) {
   @progress.note(@book.steps[index].title, departure)
 }
 
-// No attempt or leave to retry outlasts the person's line, and it counts as a try.
+// No attempt or leave to retry outlasts the person's line, and any but `exit` counts as a try.
 spec fn Guide.has_allowed_for(self, line: Str) -> Bool {
   @attempts.open is none
     and @attempts.allowed_retries.is_empty()
     and every index, step in @book.steps {
       if step.is_unrepeatable and (@progress.current(@book) == index or line.is_empty()) {
-        @progress.started.has(step.title)
+        @progress.started.has(step.title) or bash.is_only_exit(line)
       }
     }
 }
