@@ -1,27 +1,11 @@
 # Notes
 
 ## Open questions
-- **Which checks are "relevant" after a hand-back?** Taken to be those of every step that has
-  passed, unless a later step `undoes:` it. An author can forget that line, and going back to "Stop
-  the service" is an outage. So the guide names the steps that need repeating, and waits for one
-  more Ctrl-G before it repeats them.
-- **Is it a retry if the person tried an unrepeatable step first?** Taken to be one. The guide can't
-  know what an improvised command did. So the step counts as started once the person runs any
-  command while it's the current step, or runs a line that contains one of its commands at any time.
-  A try at some other step isn't noticed if it's worded differently, or made by a script or a nested
-  shell. Counting every line against every step would cost a `guide retry` after each `ls`.
-- **Is a terminal's reply a key, if a key could have sent it?** Taken to be one, since rule 1 comes
-  first. Shift-F3 and a cursor's position in the top row are the same bytes, so a command that asks
-  for the position there gives the person the keyboard. So does a reply that's split between two
-  reads. Waiting for the rest of it would delay the Escape key.
 - **Should repeating a step refresh the values that later steps captured?** Taken not to, since one
   may be the version to roll back to. But a count of a backup's rows then stays as it was when the
   backup is made again, even if it was taken just before the guide found that backup to be bad.
 - **Should a step's `cd` happen if the step is skipped or overridden?** It doesn't, so later steps
   run in the earlier folder, unless the person says `guide here`. A `folder:` line would settle it.
-- **Should the guide notice progress that was removed, or replaced by an older copy?** It doesn't,
-  and then types an unrepeatable step again. That would take a second record, outside FILE.run,
-  which wouldn't be shared with colleagues or move with the runbook.
 
 ## Rules that must always hold
 1. The guide never types while I hold the keyboard, and any key that I press takes it.
@@ -40,9 +24,13 @@
 - The guide never types into a nested or remote shell, so write `run: ssh HOST COMMAND`.
 - No command has a time limit. The person can take the keyboard from one that hangs.
 - A terminal's own replies, such as the cursor's position, aren't keys and don't take the keyboard.
-  But one that's split between two reads does take it. A bell at its end is never a Ctrl-G.
+  But a reply that could be a key is a key: a position in the top row, which is also Shift-F3, or a
+  reply that's split between two reads. A bell at its end is never a Ctrl-G.
 - If keys were waiting when a prompt appeared, Ctrl-G needs a new prompt, and the guide says so.
 - Ctrl-X Ctrl-E and vi's `v` do nothing, since bash would run the edited line unreported.
+- A line of the person's counts as a try at an unrepeatable step if that's the current step, or if
+  the line contains one of its commands. A try at another step isn't noticed if it's reworded, or
+  made by a script or a nested shell. `guide` alone isn't a try, nor is `exit` or `exit NUMBER`.
 - With the history off, a line isn't recorded, and counts as a try at every unrepeatable step.
 - A line waits until the guide has saved what it may try, but no more than about ten seconds.
 - What the person adds to an incomplete `run:` line counts as the guide's, and isn't recorded.
@@ -53,6 +41,8 @@
 - A check during which the person took the keyboard is run again. So one that always asks for a
   password can only be overridden.
 - Preconditions, captures and checks run in a subshell with no input, and with the shell's options.
+- After a hand-back, every step that has passed is rechecked, unless a later step `undoes:` it. One
+  that has lapsed is named, and repeated only after one more Ctrl-G.
 - An overridden step is never rechecked.
 - Leave to retry ends if the step's check passes, if the person runs another command first, even on
   the same line, or if the session ends.
@@ -74,8 +64,12 @@
   is no longer in the runbook. So is one that has lost a done step's title, while any unrepeatable
   step is untried, since that may be the same step. Other edits take effect at the next start.
 - progress.json has a checksum, so an edit by hand counts as damage. A file from the first version
-  has none, and is accepted if it has all its fields. Removing the file starts the run afresh.
+  has none, and is accepted if it has all its fields.
+- Progress that's removed or replaced between runs of the program isn't noticed, so an unrepeatable
+  step may then be typed again.
 - A symbolic link to a runbook shares its run. A copy or a renamed file has a new one.
 - Running a finished runbook does nothing, and exits with 0.
 - When the session ends, its jobs get SIGHUP, as when a window is closed. If a signal ends it, the
   exit code is 128 plus the signal's number.
+- A runbook is trusted, traps included.
+- A one-row window narrower than the prompt isn't supported.
