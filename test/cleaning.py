@@ -1,6 +1,10 @@
 #!/usr/bin/env python3
 """A run outlives a line that cleans its progress away, unless another guide takes it first."""
+import itertools
+import os
+import shutil
 import signal
+from pathlib import Path
 
 from harness import CTRL_G, Terminal, case, command, text_of, write_book
 
@@ -27,3 +31,67 @@ def a_run_that_is_cleaned_away_goes_on_and_survives_a_crash():
     with Terminal() as t:
         assert "4. Look" in t.handover()
     assert text_of("log") == "sent\n"
+
+
+def each_way_to_run(line):
+    """Yields a guide that has sent once and is about to meet the line. Then it has n to make."""
+    for step, keys in [
+        ([f"run: {line}", *NEXT], ""),
+        ([f"needs: {line}", *NEXT], ""),
+        ([NEXT[0], f"capture: N = test -e n || {{ {line}; }}; ls n", NEXT[1]], ""),
+        ([NEXT[0], f"check: test -e n || {{ {line}; false; }}"], ""),
+        (NEXT, f"{line}\r"),
+        (NEXT, f" {line}\r"),  # This isn't recorded, so there's nothing new to save.
+    ]:
+        for entry in Path().iterdir():
+            shutil.rmtree(entry) if entry.is_dir() else entry.unlink()
+        write_book(Send=SEND, Clean=step, Look=[])
+        with Terminal() as t:
+            t.handover()
+            t.type("guide done\r" + keys + CTRL_G)
+            yield t
+
+
+@case
+def however_the_progress_is_removed_it_is_put_back_private_and_locked():
+    stash = "cp -a *.run stash; rm -r *.run; mv stash book.md.run"
+    for line in ["rm -r *.run", "rm *.run/*", "mv *.run moved", "rm -r *.run; mkdir -m 700 book.md.run", stash]:
+        for t in each_way_to_run(line):
+            assert "3. Look" in t.handover() and is_locked(), line
+            assert [os.stat(name).st_mode & 0o777 for name in ["book.md.run", SAVED]] == [0o700, 0o600]
+            t.enter(" rm -r *.run")
+            t.until(lambda: text_of(SAVED))
+            t.stop(signal.SIGKILL)
+            with Terminal() as restarted:
+                assert "3. Look" in restarted.handover()
+            assert text_of("log") == "sent\n", line
+
+
+@case
+def the_progress_is_back_before_the_next_line_of_a_paste_runs():
+    write_book(Send=SEND)
+    with Terminal() as t:
+        t.handover()
+        t.type("\x1b[200~rm -r *.run\nkill -9 $PPID\x1b[201~\r")
+        assert t.exit_code() == -signal.SIGKILL
+    assert command("status", "book.md").stdout == "1. Send (unrepeatable): started\n"
+
+
+@case
+def a_run_that_another_guide_has_taken_is_left_to_it_even_once_that_has_gone():
+    remove_once = "test -e gone || rm -r *.run; touch gone; until test -e go; do sleep 0.02; done"
+    for ending in [None, signal.SIGTERM, signal.SIGKILL]:
+        for t in each_way_to_run(remove_once):
+            t.until(lambda: os.path.exists("gone"))
+            with Terminal() as other:
+                other.handover()
+                if ending:
+                    other.stop(ending)
+                others = text_of(SAVED)
+                Path("go").touch()
+                assert "another guide" in t.handover()
+                t.type("guide retry\r" + CTRL_G)
+                assert "another guide" in t.handover()
+                t.type("exit\r")
+                assert t.exit_code() == 2
+                assert (text_of(SAVED), text_of("n")) == (others, None)
