@@ -11,7 +11,8 @@
 1. The guide never types while I hold the keyboard, and any key that I press takes it.
 2. The guide gets the keyboard back only when I hand it back, and only at the shell's own prompt.
 3. A step counts as done only when its check passes or I explicitly override it.
-4. An unrepeatable step is never tried again unless I say so, even after a crash.
+4. An unrepeatable step is never tried again unless I say so, even after a crash, and even if an
+   earlier command cleaned the progress away.
 5. When I hand back, the guide finds out where things stand before it types another command.
 6. My departures become suggestions. They never change what the runbook does by themselves.
 
@@ -57,8 +58,11 @@
 - Captured values are shown on the screen and by `status`, and are saved as plain text.
 - Captured values and the steps' folders survive a restart. Other state of the shell doesn't, so a
   step that sets some should check it.
-- If progress can't be saved, the shell stays open, but the guide types no `run:` line. If its
-  folder was removed, the progress is put back when the session ends.
+- If progress can't be saved, the shell stays open, but the guide types no `run:` line.
+- If a line removes FILE.run, or removes or changes its progress.json, the progress is put back at
+  the next prompt, private and locked. A crash while that same line is still running loses it.
+- If another guide has locked the new folder or saved there meanwhile, the run is that guide's, even
+  once it has gone. This one says so, saves nothing more, types no `run:` line and exits with 2.
 - A `step` fence counts however far it's indented, so that it can be in a list.
 - A run is refused if another guide has it, if its progress is damaged, or if a started step's title
   is no longer in the runbook. So is one that has lost a done step's title, while any unrepeatable

@@ -1,7 +1,7 @@
 // Generated people meet generated runbooks, which have every kind of line.
 import random { Rng }
 import system { FakeDisk }
-import ./guide
+import ./guide { Guide }
 import ./journal { Journal }
 import ./parser
 import ./pretend { PretendShell, Turn }
@@ -73,8 +73,9 @@ fn run_session(book: Runbook, turns: [Turn]) -> Progress {
   saved = journal.load("state")
   Shell.turns = copy turns
   Shell.restart(saved.values)
-  progress = guide.conduct(book, record, saved)
-  record.save(progress)
+  var guide = Guide.new(book, record, saved)
+  progress = guide.conduct()
+  guide.into_journal().close(progress)
   progress
 }
 

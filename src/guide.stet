@@ -16,10 +16,10 @@ import ./session { Ended, Event, Outcome, Session, Shell }
 data Seized {}
 data RunningCommand { title: Text, command: Text, folder: Text }
 
-type Guide {
-  book: read Runbook,
-  journal: read Journal,
-  progress: Progress,
+pub type Guide {
+  pub readonly book: read Runbook,
+  journal: Journal,
+  pub readonly progress: Progress,
   last_saved: Progress,
   session: Session,
   attempts: Attempts,
@@ -31,8 +31,21 @@ type Guide {
     @progress.keeps_starts_of(old @progress) and identical(@book, old @book)
   }
 
+pub fn Guide.new(book: Runbook, take journal: Journal, take progress: Progress) -> Guide {
+  Guide {
+    book,
+    journal,
+    progress,
+    last_saved: progress,
+    session: Session.new(),
+    attempts: Attempts.new(),
+  }
+}
+
+pub fn Guide.into_journal(take self) -> Journal { take @journal }
+
 // Goes on until every step is done or the session ends, and returns how far it got.
-pub fn conduct(book: Runbook, journal: Journal, take progress: Progress) -> Progress {
+pub fn Guide.conduct(edit self) -> Progress {
   // Each thing that a rule is about can be done in only one place, whose claims state the rule.
   claim never uses Session.type_line except [Guide.type_line]
   claim never uses Session.next except [Guide.listen]
@@ -49,25 +62,16 @@ pub fn conduct(book: Runbook, journal: Journal, take progress: Progress) -> Prog
   claim never uses Attempts.begin_or_resume except [Guide.run_commands]
   claim never uses Attempts.count_typed except [Guide.run_commands]
   claim never uses Attempts.allow_retry except [Guide.answer_request]
-  claim never uses files except [Journal.save]
+  claim never uses files except [Journal.save, Journal.is_in_place]
   claim never uses Journal.save except [Guide.save]
 
-  claim result.keeps_starts_of(old progress)
+  claim result.keeps_starts_of(old @progress)
 
-  var guide = Guide {
-    book,
-    journal,
-    progress,
-    last_saved: progress,
-    session: Session.new(),
-    attempts: Attempts.new(),
-  }
-
-  guide.progress.has_reached_end = false
-  say_all(book.introduction)
+  @progress.has_reached_end = false
+  say_all(@book.introduction)
   Shell.say("Any key takes the keyboard from me, and Ctrl-G hands it back.")
-  guide.take_turns() catch Ended {} {}
-  guide.progress
+  @take_turns() catch Ended {} {}
+  @progress
 }
 
 fn Guide.take_turns(edit self) {
@@ -418,13 +422,13 @@ fn Guide.run_commands(edit self, step: Step) {
   first = @attempts.begin_or_resume(step, edit @progress) else fail Handover.already_tried
 
   // The start is on the disk before anything is typed, so that no crash can hide it.
-  @save() catch e { fail Handover.cannot_save("{e}") }
-  @last_saved = @progress
+  @require_save()
 
   for position in first..step.commands.size {
     invariant position == first + Shell.type_line.calls.size
     invariant if @attempts.open is some(attempt) { attempt.typed_count == position }
 
+    if not @journal.is_in_place() { @require_save() }
     @require_values(step.commands[position])
     @type_line(step.commands[position])
     @attempts.count_typed(step, position + 1)
@@ -437,6 +441,11 @@ fn Guide.run_commands(edit self, step: Step) {
     status = @wait_for_outcome().status
     if status != 0 { fail Handover.command_failed(status) }
   }
+}
+
+fn Guide.require_save(edit self) {
+  @save() catch e { fail Handover.cannot_save("{e}") }
+  @last_saved = @progress
 }
 
 // With its step overridden, a value may never have been captured, and `rm -r $OLD/` mustn't run.

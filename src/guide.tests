@@ -19,7 +19,8 @@ fn run_session(book: Runbook) -> Progress {
   record = Journal.open("state")
   progress = journal.load("state")
   Shell.restart(progress.values)
-  conduct(book, record, progress)
+  var guide = Guide.new(book, record, progress)
+  guide.conduct()
 }
 
 // Runs a session, and returns every line that was entered in it.
@@ -27,7 +28,7 @@ fn play(book: Runbook, turns: [Turn]) -> Text {
   Shell.turns = copy turns
   Shell.entered = []
   progress = run_session(book)
-  Journal.open("state").save(progress)
+  Journal.open("state").close(progress)
   Shell.entered.join(", ")
 }
 
@@ -104,7 +105,7 @@ test "an unrepeatable step that the person may have tried isn't typed" {
 }
 
 test "a step that can't be recorded isn't typed" {
-  for _ in 0..2 { Disk.write_at.answer_next(:failed(:full)) }
+  for _ in 0..3 { Disk.write_at.answer_next(:failed(:full)) }
   _ = run_session(book_of([make_a]))
   expect Shell.entered == ["has a"]
   expect Shell.said.any(line => line.contains("can't record"))

@@ -6,36 +6,81 @@ import json
 import ./progress { Progress }
 
 // The right to save a run's progress, which only one process has at a time.
-pub type Journal { folder: Path, lock: io.Lock }
+pub type Journal {
+  folder: Path,
+  lock: io.Lock?,               // none once another guide has taken the run
+  saved_file: io.Stat? = none,  // as the last save left it
+}
 
 pub fn Journal.open(folder: Path) -> Journal {
-  io.make_private_folders(folder)
-  lock = io.lock("{folder}/", 0s) catch io.Error { reason: :busy, .. } {
-    fail error.other("another guide is using {folder}")
-  }
-
+  lock = lock_folder(folder) else fail error.other("another guide is using {folder}")
   Journal { folder, lock }
 }
 
+// Makes the folder if it's missing. Returns none if another guide has it.
+fn lock_folder(folder: Path) -> io.Lock? {
+  io.make_private_folders(folder)
+  io.lock("{folder}/", 0s) catch io.Error { reason: :busy, .. } { none }
+}
+
 // Once this returns, the progress survives a power cut.
-pub fn Journal.save(self, progress: Progress) {
+pub fn Journal.save(edit self, progress: Progress) {
   claim if succeeds {
     any io.save_private(file, contents) returned _ {
       file == progress_file(@folder) and contents == encode(progress)
     }
   }
 
+  // It only writes under the lock, and never again once the run has been taken.
+  claim before io.save_private(_, _) {
+    Journal.holds_lock returned true or lock_folder returned some(_)
+  }
+
+  claim if (old self).is_taken() { @is_taken() and io.save_private never called }
+
+  if not @is_taken() and not @holds_lock() { @lock = @lock_again(progress) }
+  if @is_taken() {
+    fail error.other("another guide has taken the run in {@folder}")
+  }
+
   io.save_private(progress_file(@folder), encode(progress))
+  @saved_file = io.stat(progress_file(@folder))
 }
 
-// Saves for the last time. A command such as `git clean` may have removed the folder, lock and all,
-// and the run mustn't be lost with it.
+pub fn Journal.is_taken(self) -> Bool { @lock is none }
+
+// Whether the last save is still there, and locked. A command such as `git clean` may remove it.
+pub fn Journal.is_in_place(self) -> Bool {
+  saved = @saved_file else return false
+
+  // If the folder can't be looked at, the save that follows says why.
+  (@holds_lock() and io.stat(progress_file(@folder)) == saved) catch _ { false }
+}
+
+// A lock stays with its folder, so it keeps nobody out once that has been removed or renamed.
+fn Journal.holds_lock(self) -> Bool {
+  lock = @lock else return false
+  match Disk.stat_file(lock.file) {
+    :ok(locked) => io.stat(@folder) is some(folder) and folder.is_same_file(locked)
+    :failed(reason) => fail io.error(@folder, reason)
+  }
+}
+
+// Returns none if another guide has the run, or has saved its own progress there and left.
+fn Journal.lock_again(self, progress: Progress) -> io.Lock? {
+  lock = try lock_folder(@folder)
+  is_anothers =
+    io.exists(progress_file(@folder)) and load(@folder).session_id != progress.session_id
+  if is_anothers { none } else { lock }
+}
+
+// Saves for the last time.
 pub fn Journal.close(take self, progress: Progress) {
   claim if succeeds {
     any Journal.save(_, saved) returned _ { identical(saved, progress) }
   }
 
-  if io.exists(@folder) { @save(progress) } else { Journal.open(@folder).save(progress) }
+  @save(progress)
 }
 
 // Puts the run aside under a new name, so that the next one starts afresh. Returns that name, or

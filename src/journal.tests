@@ -10,7 +10,7 @@ test "what is saved is what is loaded" (title: Text, text: Text, status: Int) {
   progress.note(title, :ran(text, status))
   progress.values["NAME"] = text
   progress.folder = text
-  Journal.open("state").save(progress)
+  Journal.open("state").close(progress)
   expect load("state") == progress
 }
 

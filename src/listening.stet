@@ -64,20 +64,26 @@ fn Guide.listen(edit self, wait: Bool) -> Event {
     }
   }
 
+  // Any line may have removed the progress, and there's no prompt between those of a paste.
+  is_between_lines = event is :guide_finished(_) | :person_started(_) | :person_finished(_, _)
+  if is_between_lines and not @journal.is_taken() and not @journal.is_in_place() { @try_to_save() }
   event
 }
 
-// A full disk may be what the person is here to mend, so it doesn't end their shell.
 fn Guide.save_changes(edit self) {
   claim old @progress == old @last_saved or Journal.save called
 
-  if @progress == @last_saved { return }
+  if @progress != @last_saved { @try_to_save() }
+}
+
+// A full disk may be what the person is here to mend, so it doesn't end their shell.
+fn Guide.try_to_save(edit self) {
   @last_saved = @progress
   @save() catch e { Shell.say("I couldn't save the progress: {e}") }
 }
 
-fn Guide.save(self) {
-  claim before Journal.save(_, saved) { identical(saved, @progress) }
+fn Guide.save(edit self) {
+  claim before Journal.save(_, saved) { identical(saved, old @progress) }
 
   @journal.save(@progress)
 }

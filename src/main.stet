@@ -6,7 +6,7 @@ import printf
 import system
 import ./bash
 import ./edits
-import ./guide
+import ./guide { Guide }
 import ./journal { Journal }
 import ./live { Live }
 import ./parser
@@ -32,7 +32,7 @@ Options is cli.Cli { state as "--state FOLDER", command as "COMMAND" }
 claim never uses Shell.type_line except [Session.type_line]
 claim never uses Shell.pass_on except [Session.next]
 claim never uses Shell.next except [Session.next]
-claim never uses Shell except [guide.conduct]
+claim never uses Shell except [Guide.conduct]
 claim never uses Net.write except [Live.start, Live.send]
 claim never uses Live.send except [Shell.next, Shell.type_line, Shell.pass_on]
 
@@ -41,7 +41,7 @@ claim never uses files except [files.read, Journal.open, Journal.save, Journal.a
 
 // A run is only forgotten when the person asks for that.
 claim never uses Journal.archive except [reset]
-claim never uses Journal.save except [guide.conduct, Journal.close]
+claim never uses Journal.save except [Guide.conduct, Journal.close]
 
 const exit_unfinished: u8 = 1
 const exit_trouble: u8 = 2
@@ -74,15 +74,16 @@ fn Options.state_folder(self, file: cli.File) -> Path {
 fn run(file: cli.File, folder: Path) -> u8 {
   // The guide starts from what was saved, which is read under the lock, and forgets none of it.
   claim before journal.load(from) { from == folder and Journal.open(folder) returned _ }
-  claim before guide.conduct(book, _, progress) {
+  claim before Guide.conduct(guide) {
     any journal.load(_) returned loaded {
-      progress.keeps_starts_of(loaded) and Progress.lost_step(loaded, book) returned none
+      guide.progress.keeps_starts_of(loaded)
+        and Progress.lost_step(loaded, guide.book) returned none
     }
   }
 
   claim before Journal.close(_, saved) {
     any journal.load(_) returned loaded { saved.keeps_starts_of(loaded) }
-      and every guide.conduct(_, _, _) returned reached { saved.keeps_starts_of(reached) }
+      and every Guide.conduct(_) returned reached { saved.keeps_starts_of(reached) }
   }
 
   claim if succeeds {
@@ -104,13 +105,15 @@ fn run(file: cli.File, folder: Path) -> u8 {
     return 0
   }
 
+  progress.session_id = live.new_token()
   token = live.new_token()
   script = bash.startup_script(token, book, progress.values)
+  var guide = Guide.new(book, record, progress)
   signal = live.with_shell(token, script, (edit shell) => {
-    with Shell = edit shell { progress = guide.conduct(book, record, progress) }
+    with Shell = edit shell { progress = guide.conduct() }
   })
 
-  record.close(progress)
+  guide.into_journal().close(progress)
   if signal is some(kind) { return kind.exit_code() }
   print_summary(book, progress)
   if not progress.departures.is_empty() {

@@ -40,6 +40,8 @@ pub type Progress {
   pub folder: Text? = none,        // where the first step begins
   moves: Map<Text, Text> = Map(),  // where a step's commands took the shell, if anywhere
   pub has_reached_end: Bool = false,
+  // By this, a guide knows its own file when that's brought back, as by `git stash pop`.
+  pub session_id: Text? = none,
 }
   // Nothing makes a run forget that a step was started.
   claim every method {

@@ -161,22 +161,6 @@ def damaged_progress_does_not_make_a_step_look_untried():
 
 
 @case
-def a_run_is_not_lost_if_a_step_cleans_its_folder_away():
-    send = ["run: echo sent >> log", "unrepeatable"]
-    write_book(Send=send, Clean=["run: rm -r book.md.run; touch clean", "check: test -e clean"], Touch=TOUCH)
-    with Terminal() as t:
-        t.handover()
-        t.type("guide done\r" + CTRL_G)
-        assert "can't record" in t.handover()
-        t.type("exit\r")
-        t.exit_code()
-    with Terminal() as t:
-        assert "1. Send" not in t.expect(" ==\r")
-        assert t.exit_code() == 0
-    assert text_of("log") == "sent\n"
-
-
-@case
 def a_session_leaves_its_progress_whatever_was_done_to_the_saved_copy():
     write_book(Send=["run: echo sent >> log", "unrepeatable"])
     for harm in ["rm -r *.run", "rm *.run/*", "mv *.run moved", "echo {} > *.run/progress.json"]:
