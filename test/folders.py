@@ -1,6 +1,7 @@
 #!/usr/bin/env python3
 """Each line is typed in the folder that it was meant for."""
 import os
+import signal
 
 from harness import CTRL_G, Terminal, case, text_of, write_book
 
@@ -55,3 +56,58 @@ def the_guides_own_moves_do_not_change_where_cd_dash_goes():
         t.type("guide done\r" + CTRL_G)
         assert t.exit_code() == 0
     assert text_of("a/made") == ""
+
+
+def write_fetch_book(*lines):
+    for name in ["build/mine", "app/build/old", "app/fetched"]:
+        os.makedirs(name)
+    write_book(
+        Mark=["run: touch marked", "check: test -e marked"],
+        Fetch=[*lines, f"check: test -e '{os.getcwd()}/app/fetched'"],
+        Clean=["run: rm -r build", "check: test ! -e build"],
+    )
+
+
+def builds():
+    return [name for name in ["build", "app/build"] if os.path.exists(name)]
+
+
+def expect_question(t):
+    shown = t.handover()
+    assert "cd app" in shown and "test ! -e build" not in shown and builds() == ["build", "app/build"]
+
+
+@case
+def a_skipped_cd_stops_the_guide_until_it_is_told_where_to_work():
+    write_fetch_book("run: cd app", "run: touch fetched")
+    with Terminal() as t:
+        expect_question(t)
+        t.type(CTRL_G)
+        expect_question(t)
+        t.stop(signal.SIGKILL)
+    with Terminal() as t:
+        expect_question(t)
+        t.type("cd app\rguide here\r" + CTRL_G)
+        assert t.exit_code() == 0
+    assert builds() == ["build"]
+
+
+@case
+def so_does_the_cd_of_an_overridden_step():
+    write_fetch_book("needs: false", "run: cd app", "run: touch fetched")
+    os.rmdir("app/fetched")
+    with Terminal() as t:
+        t.handover()
+        t.type("guide done\r" + CTRL_G)
+        expect_question(t)
+
+
+@case
+def a_cd_in_another_shell_does_not():
+    for number, line in enumerate(["(cd app && touch fetched)", "sh -c 'cd app; touch fetched'"]):
+        os.mkdir(f"../{number}")
+        os.chdir(f"../{number}")
+        write_fetch_book(f"run: {line}")
+        with Terminal() as t:
+            assert t.exit_code() == 0
+        assert builds() == ["app/build"]
