@@ -42,10 +42,14 @@ fn generate_step(edit rng: Rng, n: Int, book_so_far: Str, is_routine: Bool) -> T
   lines.join("\n") + "\n```\n"
 }
 
-fn generate_book(edit rng: Rng, is_routine: Bool) -> Runbook {
+fn generate_source(edit rng: Rng, is_routine: Bool) -> Text {
   var source = ""
   for n in 1..=2 + rng.below(4) { source += generate_step(edit rng, n, source, is_routine) }
-  parser.parse(source)
+  source
+}
+
+fn generate_book(edit rng: Rng, is_routine: Bool) -> Runbook {
+  parser.parse(generate_source(edit rng, is_routine))
 }
 
 fn generate_line(edit rng: Rng, book: Runbook) -> Text {
@@ -122,6 +126,38 @@ test "whatever goes wrong, each line is typed where a smooth run types it" (seed
     }
 
     _ = run_session(book, turns)
+    expect Shell.places.difference(intended).keys() == []
+  }
+}
+
+test "whichever steps are skipped, each line is typed where the `cd`s above it lead" (seed: u64) {
+  var rng = random.new(seed)
+  n = 1 + rng.below(3)  // This step may stop between two changes of folder.
+  source = generate_source(edit rng, is_routine: false)
+  book = parser.parse(source.replace("run: make work{n}", "run: cd inner\nrun: make work{n}"))
+
+  var intended = Set<(Text, Text)>(), responses = Map<Text, Turn>(), folder = "/"
+  for step in book.steps {
+    var visited: List<Text> = [folder]
+    for line in step.preconditions + step.commands {
+      intended.add((line, folder))
+      if line.strip_prefix("cd ") is some(name) { folder += "{name}/" }
+      visited.push(folder)
+    }
+
+    // These also run before their step, and after it has stopped partway.
+    for line in step.captures.map(capture => copy capture.command) + step.checks {
+      for place in visited { intended.add((line, place)) }
+    }
+
+    for line in step.commands.filter(command => command.starts_with("cd ")) {
+      responses[line] = Turn { lines: ["cd {folder}", "guide here"] }
+    }
+  }
+
+  for _ in 0..4 {
+    Shell.responses = if rng.below(3) > 0 { responses } else { Map() }
+    _ = run_session(book, List.filled_by(rng.below(20), _ => generate_turn(edit rng, book)))
     expect Shell.places.difference(intended).keys() == []
   }
 }

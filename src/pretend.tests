@@ -20,7 +20,8 @@ pub type Sight =
 type Input = keys(Text) | report(Report)
 
 pub shared type PretendShell {
-  pub turns: List<Turn> = [],  // After the last one, the person leaves.
+  pub turns: List<Turn> = [],              // After the last one, the person leaves.
+  pub responses: Map<Text, Turn> = Map(),  // their next turn, if a message ends with the key
   pub things: Set<Text> = Set(),
   pub entered: List<Text> = [],  // each line, with "> " before the person's
   pub said: List<Text> = [],
@@ -103,7 +104,12 @@ pub PretendShell is Shell {
     if keys.has(7) { @pending.push_back(:report(:handed_back)) }
   }
 
-  fn say(edit self, message: Str) { @said.push(message) }
+  fn say(edit self, message: Str) {
+    @said.push(message)
+    for ending, turn in @responses {
+      if message.ends_with(ending) { @turns.insert(0, turn) }
+    }
+  }
 }
 
 // A trial has several, each in quotes.
@@ -147,6 +153,7 @@ fn PretendShell.execute(edit self, line: Str) -> Int {
     ["drop", thing, ..] => _ = @things.swap_remove(thing)
     ["has", thing, ..] => if not @things.has(thing) { return 1 }
     ["lacks", thing, ..] => if @things.has(thing) { return 1 }
+    ["cd", path] if path.starts_with("/") => @folder = path
     ["cd", name] => @folder += "{name}/"
     ["guide", ..] => @pending.push_back(:report(:request(copy words[1..])))
     else => {}
