@@ -1,5 +1,6 @@
 // Reads a runbook. It's strict, since a misspelled `unrepeatable` mustn't pass for advice.
 import ./bash
+import ./folder_changes { changes_folder }
 import ./runbook { Capture, Name, Runbook, Step }
 
 pub data Mistake { line_number: Int, problem: Problem }
@@ -135,6 +136,7 @@ fn Parser.add_instruction(edit self, text: Str, line_number: Int) {
     "run" => {
       if step.captures.size + step.checks.size > 0 { fail Problem.out_of_order }
       step.commands.push(parse_command(argument))
+      if changes_folder(argument) { step.folder_changes.push(argument) }
     }
     "capture" => {
       if step.checks.size > 0 { fail Problem.out_of_order }

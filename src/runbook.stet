@@ -8,6 +8,7 @@ pub data Step {
   advice: List<Text> = [],
   preconditions: List<Text> = [],
   commands: List<Text> = [],
+  folder_changes: List<Text> = [],  // those of the commands that change folder
   captures: List<Capture> = [],
   checks: List<Text> = [],
   undoes: List<Text> = [],  // the titles of earlier steps

@@ -1,0 +1,92 @@
+// Finds the `run:` lines that may leave the shell in another folder.
+import ./runbook
+
+const changers = "cd popd pushd"
+const lead_ins = "! -- -p builtin command do elif else eval if then time until while"
+const separators = ascii_set(";&|)")  // A `)` that closes nothing ends a pattern of a `case`.
+const arrows = ascii_set("<>")
+
+// Whether the line has `cd`, `pushd` or `popd` as a command, outside quotes and parentheses.
+pub fn changes_folder(line: Str) -> Bool {
+  var text = top_level_of(line)
+  for redirection in [">&", "<&", "&>", ">|"] { text = text.replace(redirection, ">") }
+  for boundary in ["\{ ", " ]] "] { text = text.replace(boundary, ";") }
+  text.split_in(separators)
+    .any(part => command_name(part) is some(name) and changers.words().has(name))
+}
+
+// The first word that isn't a keyword, an assignment or a redirection.
+fn command_name(command: Str) -> Str? {
+  var is_target = false
+  for word in command.words() {
+    name = word[..word.find_in(arrows) else word.size]
+    is_redirection = name != word and name.bytes.all(byte => byte.is_digit())
+    is_assignment = name.cut('=') is (left, some(_)) and runbook.is_name(left.trim_suffix("+"))
+    if not (is_target or is_redirection or is_assignment or lead_ins.words().has(name)) {
+      return name
+    }
+
+    is_target = word.ends_with("<") or word.ends_with(">")
+  }
+
+  none
+}
+
+table Enclosure | closer: Char {
+  single_quotes | '\''
+  dollar_quotes | '\''
+  double_quotes | '"'
+  backticks     | '`'
+  braces        | '}'  // as in ${NAME}
+  substitution  | ')'  // as in $(date), which is a part of a word
+  parentheses   | ')'
+}
+
+// The line without its comment, and with a `%` for each thing that's enclosed or escaped.
+fn top_level_of(line: Str) -> Text {
+  var text = "", open = List<Enclosure>(), previous = ' '
+  for c in line.replace("\t", " ").chars {
+    inside: Enclosure? = open.last()
+    if previous == '\\' and inside != :single_quotes {
+      if inside is none {
+        text.push_char(if c is 'a'..='z' { c } else { '%' })
+      }
+
+      previous = '%'
+      continue
+    }
+
+    if inside?.closer == c {
+      _ = open.pop()
+      if open.is_empty() {
+        text += if inside == :parentheses { "%;" } else { "%" }
+      }
+    } else if opened_by(c, previous, inside) is some(enclosure) {
+      open.push(enclosure)
+    } else if inside is none and c != '\\' {
+      if c == '#' and previous is ' ' | ';' | '&' | '|' { break }
+      text.push_char(c)
+    }
+
+    previous = c
+  }
+
+  text
+}
+
+fn opened_by(c: Char, previous: Char, inside: Enclosure?) -> Enclosure? {
+  if inside is some(:single_quotes | :dollar_quotes | :backticks) { return none }
+  match (previous, c) {
+    (_, '`') => :backticks
+    ('$', '{') => :braces
+    ('$', '(') => :substitution
+    _ if inside == :double_quotes => none
+    ('$', '\'') => :dollar_quotes
+    (_, '\'') => :single_quotes
+    (_, '"') => :double_quotes
+    _ if inside == :braces => none
+    ('<' | '>', '(') => :substitution
+    (_, '(') => :parentheses
+    else => none
+  }
+}
