@@ -4,8 +4,8 @@
 - **Should repeating a step refresh the values that later steps captured?** Taken not to, since one
   may be the version to roll back to. But a count of a backup's rows then stays as it was when the
   backup is made again, even if it was taken just before the guide found that backup to be bad.
-- **Should a step's `cd` happen if the step is skipped or overridden?** It doesn't, so later steps
-  run in the earlier folder, unless the person says `guide here`. A `folder:` line would settle it.
+- **Should the `cd` before a `guide here` count as a try?** It does, since what counts as a try was to
+  stay. So if the step after a skipped `cd` is unrepeatable, it then needs a `guide retry`.
 
 ## Rules that must always hold
 1. The guide never types while I hold the keyboard, and any key that I press takes it.
@@ -15,6 +15,7 @@
    earlier command cleaned the progress away.
 5. When I hand back, the guide finds out where things stand before it types another command.
 6. My departures become suggestions. They never change what the runbook does by themselves.
+7. The guide never goes past a step's untyped change of folder until I've said where to work.
 
 ## Other rules
 - The shell is bash without ~/.bashrc, a history file or `!` expansion, so a runbook means the same
@@ -54,7 +55,14 @@
 - A recheck doesn't capture again, but repeating a step does. So does finding that a lapsed step
   would only pass with new values.
 - A step is repeated from the folder where it began, and rechecked in the one where it ended. If that
-  folder is gone, the guide hands over. `guide here` replaces the folders of all the steps.
+  folder is gone, the guide hands over. A repeat that stops short of its last `cd` keeps the old end.
+- A `run:` line changes folder if it has `cd`, `pushd` or `popd` as a command, outside quotes and
+  parentheses. If a done step has one that the guide never typed with success, the guide names it and
+  hands over before any later step, even one with only prose, after every hand-back and restart.
+- `guide here` then sets only where that step ends. So it does if that's what the guide would ask
+  next, or if it's said again to correct the answer. Otherwise it replaces all the steps' folders.
+- An older run only saved where each step ended. That vouches for a step's first change of folder, if
+  it ended somewhere new. The guide asks about any other.
 - Captured values are shown on the screen and by `status`, and are saved as plain text.
 - Captured values and the steps' folders survive a restart. Other state of the shell doesn't, so a
   step that sets some should check it.

@@ -14,7 +14,7 @@ import ./runbook { Name, Runbook, Step }
 import ./session { Ended, Event, Outcome, Session, Shell }
 
 data Seized {}
-data RunningCommand { title: Text, command: Text, folder: Text }
+data RunningCommand { step: Step, position: Size, folder: Text }
 
 pub type Guide {
   pub readonly book: read Runbook,
@@ -24,7 +24,9 @@ pub type Guide {
   session: Session,
   attempts: Attempts,
   running_command: RunningCommand? = none,
-  attempt_folder: Text? = none,  // where the last command left the shell
+  attempt_folder: Text? = none,    // where the last command left the shell
+  step_in_question: Size? = none,  // the one whose end `guide here` is about
+  step_ending_here: Size? = none,  // from that `guide here` until the next prompt gives the folder
   announced_lapses: Set<Int> = Set(),
 }
   claim every method {
@@ -80,6 +82,7 @@ fn Guide.take_turns(edit self) {
 
   while not @progress.has_reached_end {
     while not @session.is_guides_turn() { _ = @listen(wait: true) }
+    @step_in_question = none
     @take_turn() catch stop {
       match stop {
         Seized(_) => {}
@@ -176,10 +179,15 @@ fn Guide.take_turn(edit self) {
 }
 
 // The person or a later step may have moved on, and `rm -r build` means something else there.
-fn Guide.return_to_folder(edit self, wanted: Text?) {
+fn Guide.return_to_folder(edit self, step: Step, wanted: Text?) {
   claim before Shell.type_line(_) { has_kept_keyboard() }
   claim if succeeds { @is_undisturbed(old self) }
   claim before Guide.type_line(_, line) { last bash.change_folder_line returned line }
+
+  if @progress.untyped_change_before(@book, step.title) is some(change) {
+    @step_in_question = change.index
+    fail Handover.untyped_change(@book.label(change.index), change.line)
+  }
 
   if wanted is some(folder) and folder != @session.folder {
     Shell.say("Going to this step's folder. `guide here` would have me work in yours.")
@@ -269,7 +277,7 @@ fn Guide.perform(edit self, step: Step) {
   claim before Shell.type_line(_) { has_kept_keyboard() }
   claim before Guide.run_commands(_, performed) {
     performed == step
-      and Guide.return_to_folder returned _
+      and Guide.return_to_folder(_, step, _) returned _
       and ((old @attempts).is_under_way(step)
         or every precondition in step.preconditions { Guide.holds(_, precondition) returned true })
   }
@@ -280,9 +288,9 @@ fn Guide.perform(edit self, step: Step) {
 
   say_all(step.advice)
   if @attempts.is_under_way(step) {
-    @return_to_folder(@attempt_folder)
+    @return_to_folder(step, @attempt_folder)
   } else {
-    @return_to_folder(@progress.folder_before(@book, step.title))
+    @return_to_folder(step, @progress.folder_before(@book, step.title))
     @require_preconditions(step)
   }
 
@@ -312,9 +320,9 @@ fn Guide.verify(edit self, step: Step) -> Bool {
   claim if succeeds and not result { @is_undisturbed(old self) }
   claim if succeeds and result { was_confirmed(step) and @attempts.open?.title != step.title }
   claim if succeeds and result { not @attempts.allowed_retries.has(step.title) }
-  claim before Guide.capture_all(_, _) { Guide.return_to_folder returned _ }
+  claim before Guide.capture_all(_, _) { Guide.return_to_folder(_, step, _) returned _ }
 
-  @return_to_folder(@progress.folder_after(@book, step.title))
+  @return_to_folder(step, @progress.folder_after(@book, step.title))
 
   // Later steps have used a lapsed step's values. So unless the guide has repeated it, those are
   // only replaced if that's what it takes for it to pass.
@@ -353,9 +361,9 @@ fn Guide.checks_pass(edit self, step: Step) -> Bool {
     step.checks.size > 0 and every check in step.checks { Guide.holds(_, check) returned true }
   }
 
-  claim before Guide.holds(_, _) { Guide.return_to_folder returned _ }
+  claim before Guide.holds(_, _) { Guide.return_to_folder(_, step, _) returned _ }
 
-  @return_to_folder(@progress.folder_after(@book, step.title))
+  @return_to_folder(step, @progress.folder_after(@book, step.title))
   for check in step.checks {
     if not @holds(check) { return false }
   }
@@ -432,12 +440,7 @@ fn Guide.run_commands(edit self, step: Step) {
     @require_values(step.commands[position])
     @type_line(step.commands[position])
     @attempts.count_typed(step, position + 1)
-    @running_command = RunningCommand {
-      title: step.title,
-      command: step.commands[position],
-      folder: @session.folder,
-    }
-
+    @running_command = RunningCommand { step, position, folder: @session.folder }
     status = @wait_for_outcome().status
     if status != 0 { fail Handover.command_failed(status) }
   }

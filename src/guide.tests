@@ -235,6 +235,57 @@ test "a repeat that stops short of a step's `cd` doesn't move the later steps" {
   expect saved().is_finished(book) and Shell.places.has(("make b", "/app/"))
 }
 
+test "nor does one that stops between two of them" {
+  book = book_of(["run: cd app; run: lacks fault; run: cd /top/; " + make_a, by_hand, make_b])
+  _ = play(book, [turn("drop a, make fault, make c"), turn(""), turn(each("make a", "guide done"))])
+  expect saved().is_finished(book) and Shell.places.has(("make b", "/top/"))
+}
+
+// The lines that the guide has named, when it asked where a step ends.
+fn untyped_lines() -> List<Text> {
+  Shell.said.filter_map(message => copy message.cut_text("seen this succeed: ").1)
+}
+
+test "each skipped step's folder is asked for, and the answer can be corrected" {
+  Shell.things = Set.of(["a", "b"])
+  book = book_of(["run: cd x; " + make_a, "run: cd y; " + make_b, "run: make c; check: has c"])
+  _ = play(book, [turn("guide 2 done, guide here, cd x, guide here"), turn("cd y, guide here")])
+  expect untyped_lines() == ["cd x", "cd y"] and Shell.places.has(("make c", "/x/y/"))
+  expect saved().folder == "/" and saved().folder_after(book, "A") == "/x/"
+}
+
+test "a `cd` that a step has twice has to be typed twice" {
+  book = book_of(["run: cd up; run: has b; run: cd up; " + make_a, make_b])
+  _ = play(book, [turn(each("guide done", "make a"))])
+  expect untyped_lines() == ["cd up"] and not Shell.entered.has("make b")
+}
+
+test "`guide here` answers for a step only once that's done" {
+  book = book_of([make_a, "needs: has c; run: cd app", make_b])
+  _ = play(book, [turn("guide here, guide done")])
+  expect untyped_lines() == ["cd app"]
+}
+
+test "it can then be said before the guide asks" {
+  book = book_of([make_a, "needs: has c; run: cd app", make_b])
+  _ = play(book, [turn("cd app, guide done, guide here")])
+  expect untyped_lines() == [] and Shell.places.has(("make b", "/app/"))
+  expect not Shell.places.has(("has a", "/app/"))
+}
+
+test "at a later handover, it replaces every step's folder again" {
+  Shell.things.add("b")
+  book = book_of([make_a, "run: cd app; " + make_b, by_hand])
+  _ = play(book, [turn("cd app, guide here"), turn("cd /new/, guide here, make c")])
+  expect saved().is_finished(book) and Shell.places.has(("has a", "/new/"))
+}
+
+test "the last step's `cd` isn't asked about" {
+  Shell.things.add("a")
+  book = book_of(["run: cd app; " + make_a])
+  expect run_session(book).is_finished(book)
+}
+
 fn outage() -> Runbook {
   book_of([make_a, by_hand, "undoes: A; run: drop a; check: lacks a", "check: has d"])
 }

@@ -10,6 +10,7 @@ pub type Handover =
   | lapsed(labels: List<Text>)
   | missing_value(name: Text)
   | folder_is_gone
+  | untyped_change(label: Text, line: Text)
   | cannot_save(reason: Text)
 
 pub fn Handover.message(self) -> Text {
@@ -25,6 +26,7 @@ pub fn Handover.message(self) -> Text {
       "{name} has no value, so I won't type a line that uses it. Set it with {name}=VALUE."
     :folder_is_gone =>
       "I can't get back to that folder. Restore it, or go to another and say `guide here`."
+    :untyped_change(label, line) => "Go to the folder where {label} ends, and say `guide here`. It's done, but I haven't seen this succeed: {line}"
     :cannot_save(reason) => "I won't type a step that I can't record: {reason}"
   }
 }

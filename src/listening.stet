@@ -46,7 +46,7 @@ fn Guide.listen(edit self, wait: Bool) -> Event {
 
   @save_changes()
   event = @session.next(wait)
-  if @progress.folder is none { @progress.folder = @session.known_folder() }
+  if @session.known_folder() is some(folder) { @adopt_folder(folder) }
   match event {
     :quiet | :handled => {}
     :guide_finished(outcome) => @finish_command(outcome.status)
@@ -70,6 +70,14 @@ fn Guide.listen(edit self, wait: Bool) -> Event {
   event
 }
 
+// Takes the folder at a prompt, if the run is new or the person has said `guide here`.
+fn Guide.adopt_folder(edit self, folder: Str) {
+  if @progress.folder is none { @progress.folder = folder }
+  if @step_ending_here.take() is some(index) {
+    @progress.choose_end(@book, @book.steps[index], folder)
+  }
+}
+
 fn Guide.save_changes(edit self) {
   claim old @progress == old @last_saved or Journal.save called
 
@@ -90,15 +98,19 @@ fn Guide.save(edit self) {
 
 // A step's command may end after the person has taken the keyboard.
 fn Guide.finish_command(edit self, status: Int) {
-  running = @running_command.take() else return
+  RunningCommand { step, position, folder } = @running_command.take() else return
   @attempt_folder = @session.folder
-  if @session.folder != running.folder {
-    @progress.mark_moved(@book, running.title, @session.folder)
-  }
-
+  @progress.follow_command(
+    @book,
+    step,
+    position,
+    has_succeeded: status == 0,
+    from: folder,
+    to: @session.folder,
+  )
   if status != 0 {
     @attempts.close()
-    @progress.note(running.title, :command_failed(running.command, status))
+    @progress.note(step.title, :command_failed(step.commands[position], status))
   }
 }
 
@@ -170,14 +182,12 @@ fn Guide.answer_request(edit self, words: [Text]) {
   request = requests.parse(words) else return say_all(requests.help)
   match request.action {
     :status => say_all(@progress.summary(@book))
-    :here => {
-      @progress.forget_folders()
-      Shell.say("I'll work in this folder from now on.")
-    }
+    :here => @work_here()
     :done(reason) => {
       index = @find_step(request.step_number) else return Shell.say("There is no such step.")
       @progress.override(@book.steps[index].title, reason)
       @attempts.settle(@book.steps[index])
+      @step_in_question = none
       Shell.say("Done on your word: {@book.label(index)}")
       @warn_of_unchecked_values(@book.steps[index])
     }
@@ -185,9 +195,25 @@ fn Guide.answer_request(edit self, words: [Text]) {
       index = @find_step(request.step_number) else return Shell.say("There is no such step.")
       @progress.reopen(@book.steps[index].title)
       @attempts.settle(@book.steps[index])
+      @step_in_question = none
       @attempts.allow_retry(@book.steps[index])
       Shell.say("I'll try this once more, unless its check passes: {@book.label(index)}")
     }
+  }
+}
+
+fn Guide.work_here(edit self) {
+  // The person may answer what the guide would ask next, as after overriding a step.
+  if @step_in_question is none and @progress.current(@book) is some(current) {
+    @step_in_question = @progress.untyped_change_before(@book, @book.steps[current].title)?.index
+  }
+
+  if @step_in_question is some(index) {
+    @step_ending_here = index
+    Shell.say("I'll take it that {@book.label(index)} ends in this folder.")
+  } else {
+    @progress.forget_folders()
+    Shell.say("I'll work in this folder from now on.")
   }
 }
 

@@ -31,6 +31,9 @@ pub type Departure =
   | overridden(reason: Text)
   | retry_allowed
 
+// A done step's `cd` that the guide hasn't typed, so that it doesn't know where the step ends.
+pub data UntypedChange { index: Size, line: Text }
+
 pub type Progress {
   standings: Map<Text, Standing> = Map(),
   // The steps whose commands may have been typed, by the guide or by the person.
@@ -39,6 +42,8 @@ pub type Progress {
   pub values: Map<Name, Text> = Map(),
   pub folder: Text? = none,        // where the first step begins
   moves: Map<Text, Text> = Map(),  // where a step's commands took the shell, if anywhere
+  // Each step's changes of folder that were typed with success, or answered for by `guide here`.
+  settled_changes: Map<Text, List<Text>> = Map(),
   pub has_reached_end: Bool = false,
   // By this, a guide knows its own file when that's brought back, as by `git stash pop`.
   pub session_id: Text? = none,
@@ -129,7 +134,73 @@ pub fn Progress.folder_after(self, book: Runbook, title: Str) -> Text? {
   if @moves.get(title) is some(folder) { folder } else { @folder_before(book, title) }
 }
 
-pub fn Progress.mark_moved(edit self, book: Runbook, title: Str, folder: Str) {
+// Records that the step's command at `position` took the shell from one folder to another, or not.
+pub fn Progress.follow_command(
+  edit self,
+  book: Runbook,
+  step: Step,
+  position: Size,
+  has_succeeded: Bool,
+  from: Str,
+  to: Str,
+) {
+  // A repeat that stops between `cd app` and `cd ..` mustn't leave the later steps in app.
+  may_move_on =
+    not has_succeeded or step.commands[position + 1..].any(line => step.folder_changes.has(line))
+  is_end_known = not step.folder_changes.is_empty() and @unsettled_change(step) is none
+  if is_end_known and may_move_on { return }
+
+  command = step.commands[position]
+  is_change = has_succeeded and step.folder_changes.has(command)
+  if not is_change and to == from { return }
+  var settled = @settled_changes_of(step)
+  if is_change and not covers(settled, step.commands, position) { settled.push(command) }
+  @settled_changes[step.title] = settled
+  @mark_moved(book, step.title, to)
+}
+
+// The person has said where the step ends.
+pub fn Progress.choose_end(edit self, book: Runbook, step: Step, folder: Str) {
+  @settled_changes[step.title] = step.folder_changes
+  @mark_moved(book, step.title, folder)
+}
+
+// The first that leaves it unknown where the step with this title begins.
+pub fn Progress.untyped_change_before(self, book: Runbook, title: Str) -> UntypedChange? {
+  for index, step in book.steps {
+    if step.title == title { break }
+    if @unsettled_change(step) is some(line) and @is_done(step.title) {
+      return UntypedChange { index, line }
+    }
+  }
+
+  none
+}
+
+fn Progress.unsettled_change(self, step: Step) -> Text? {
+  for at, line in step.folder_changes {
+    if not covers(@settled_changes_of(step), step.folder_changes, at) { return line }
+  }
+
+  none
+}
+
+// Whether `settled` has the line at `at`. A step may have the same one twice, as with `cd ..`.
+fn covers(settled: [Text], lines: [Text], at: Size) -> Bool {
+  settled.count(line => line == lines[at]) > lines[..at].count(line => line == lines[at])
+}
+
+fn Progress.settled_changes_of(self, step: Step) -> List<Text> {
+  if @settled_changes.get(step.title) is some(lines) { return lines }
+
+  // An earlier version saved just the move, which vouches for the first change unless that failed.
+  first = step.folder_changes.first() else return []
+  has_failed = @departures.get(step.title) is some(departures)
+    and departures.any(departure => departure is :command_failed(line, _) and line == first)
+  if @moves.has(step.title) and not has_failed { [first] } else { [] }
+}
+
+fn Progress.mark_moved(edit self, book: Runbook, title: Str, folder: Str) {
   if @folder_before(book, title) == folder {
     _ = @moves.swap_remove(title)
   } else {

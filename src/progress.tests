@@ -21,3 +21,15 @@ test "a done step can be renamed if nothing unrepeatable is left to type" {
   progress.mark_started("Send")
   expect progress.lost_step(one_step("Send", is_unrepeatable: true)) is none
 }
+
+test "in a run that an earlier version saved, a step's move vouches for its first `cd` alone" {
+  moved = `"moves":{"A":"/x"}`
+  failed = `"departures":{"A":[{"command_failed":["cd x",1]}]}`
+  (fields, untyped) = each((moved, "cd y"), (`"moves":{}`, "cd x"), ("{moved},{failed}", "cd x"))
+  progress = json.decode_saved<Progress>(`{"standings":{"A":"passed"},` + fields + "}")
+  book = Runbook {
+    steps: [Step { title: "A", folder_changes: ["cd x", "cd y"] }, Step { title: "B" }],
+  }
+
+  expect progress.untyped_change_before(book, "B")?.line == untyped
+}
