@@ -83,18 +83,47 @@ fn run_session(book: Runbook, turns: [Turn]) -> Progress {
   progress
 }
 
+fn run_witnessed_session(book: Runbook, turns: [Turn]) {
+  for line in book.steps.flat_map(step => step.folder_changes) {
+    Shell.responses[line] = Turn { lines: ["guide here"] }
+  }
+
+  progress = run_session(book, turns)
+  witness = Witness(book, Shell.seen)
+  for index, step in book.steps {
+    expect progress.is_done(step.title) == witness.is_done(index)
+  }
+
+  if progress.is_finished(book) { witness.expect_up_to_date() }
+  expect progress.values == Shell.variables
+}
+
 test "whatever the runbook and whatever the person does, the rules hold" (seed: u64) {
   var rng = random.new(seed)
   book = generate_book(edit rng, is_routine: false)
   for _ in 0..4 {
-    progress = run_session(book, List.filled_by(rng.below(10), _ => generate_turn(edit rng, book)))
-    witness = Witness(book, Shell.seen)
-    for index, step in book.steps {
-      expect progress.is_done(step.title) == witness.is_done(index)
+    run_witnessed_session(book, List.filled_by(rng.below(10), _ => generate_turn(edit rng, book)))
+  }
+}
+
+test "they hold if the person keeps doing later steps and undoing earlier ones" (seed: u64) {
+  var rng = random.new(seed)
+  book = generate_book(edit rng, is_routine: true)
+  for _ in 0..4 {
+    var turns = List.filled_by(rng.below(10), _ => Turn { lines: [], patience: rng.below(60) })
+    for edit turn in turns {
+      later = 2 + rng.below(book.steps.size - 1)
+      match rng.below(8) {
+        0..=2 => {
+          turn.lines = List.filled_by(later, index => "make work{index + 1}")
+          turn.lines.push("drop work{1 + rng.below(later - 1)}")
+        }
+        3 => turn.lines = ["guide {later} done"]
+        else => {}
+      }
     }
 
-    if progress.is_finished(book) { witness.expect_up_to_date() }
-    expect progress.values == Shell.variables
+    run_witnessed_session(book, turns)
   }
 }
 

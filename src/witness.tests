@@ -1,9 +1,17 @@
-// Judges rules 3 to 5 from what was seen at the terminal. It shares no logic with the guide.
-// No two lines of the runbook may be alike, and each `guide` command has to have a step number.
+// Judges rules 3 to 5 and 8 from what was seen at the terminal. It shares no logic with the guide.
+// No two lines of the runbook may be alike, and each `done` or `retry` has to have a step number.
 import ./pretend { Sight }
-import ./runbook { Runbook }
+import ./runbook { Runbook, Step }
+
+// What has happened to a step's values since they were captured.
+type Values =
+  | sound
+  | awaiting_rechecks
+  | spoiled  // An earlier step failed its recheck.
+  | in_use   // A later step's command has been typed.
 
 data Knowledge {
+  values: Values = :sound,
   has_passed: Bool = false,
   is_overridden: Bool = false,
   may_be_undone: Bool = false,  // An earlier step has been repeated since its checks passed.
@@ -29,9 +37,14 @@ pub fn Witness.new(book: Runbook, seen: [Sight]) -> Witness {
       }
       :seized => witness.answers = Map()
       :person_ran(line) => witness.see_person_run(line)
-      :guide_asked(line, succeeded) => witness.see_answer(line, succeeded)
+      :guide_asked(line, succeeded) => {
+        witness.see_capture(line, succeeded)
+        witness.see_answer(line, succeeded)
+      }
       :guide_ran(line, succeeded) => witness.see_guide_run(line, succeeded)
     }
+
+    witness.see_if_rechecks_are_over()
   }
 
   witness
@@ -44,15 +57,35 @@ pub fn Witness.is_done(self, index: Int) -> Bool {
 // Every step that has passed has been checked in this turn, unless its time to be undone has come.
 pub fn Witness.expect_up_to_date(self) {
   for index, step in @book.steps {
-    is_excused = any later in index + 1..@steps.size {
-      @book.steps[later].undoes.has(step.title)
-        and every between in index..later { @is_done(between) }
-    }
-
-    if @steps[index].has_passed and not is_excused {
-      expect step.checks.all(check => @answers.get(check) == true)
+    if @must_still_pass(index) {
+      expect @has_passed_in_turn(step)
       expect @next_command is not none or not @steps[index].may_be_undone
     }
+  }
+
+  expect @steps[..@current() else @steps.size].all(known => known.values is not :spoiled)
+}
+
+fn Witness.must_still_pass(self, index: Int) -> Bool {
+  is_excused = any later in index + 1..@steps.size {
+    @book.steps[later].undoes.has(@book.steps[index].title)
+      and every between in index..later { @is_done(between) }
+  }
+
+  @steps[index].has_passed and not is_excused
+}
+
+fn Witness.has_passed_in_turn(self, step: Step) -> Bool {
+  step.checks.all(check => @answers.get(check) == true)
+}
+
+fn Witness.see_if_rechecks_are_over(edit self) {
+  for index, step in @book.steps {
+    if @must_still_pass(index) and not @has_passed_in_turn(step) { return }
+  }
+
+  for edit known in @steps {
+    if known.values is :awaiting_rechecks { known.values = :sound }
   }
 }
 
@@ -66,11 +99,13 @@ fn Witness.end_permissions(edit self) {
 }
 
 fn Witness.see_person_run(edit self, line: Str) {
+  if line == "guide here" { return }
   if line.words().list() is ["guide", number, action] {
     index = (number.to_int() else panic("a request has a step number")) - 1
     @steps[index].is_overridden = action == "done"
     @steps[index].may_retry = action == "retry"
     if action == "done" { @steps[index].has_passed = false }
+    if not @is_done(index) and @steps[index].values is :in_use { @steps[index].values = :sound }
     return
   }
 
@@ -80,16 +115,33 @@ fn Witness.see_person_run(edit self, line: Str) {
   }
 }
 
+fn Witness.see_capture(edit self, line: Str, succeeded: Bool) {
+  index = @book.steps.find_where(step => step.captures.any(capture => capture.command == line))
+    else return
+  expect @steps[index].values is not :in_use
+  if succeeded { @steps[index].values = :awaiting_rechecks } else { @see_failure(index) }
+}
+
+fn Witness.see_failure(edit self, index: Int) {
+  edit known = @steps[index]
+  if not known.has_passed { return }
+  known.has_passed = false
+  known.was_tried = true
+  if known.values is :in_use { known.values = :sound }
+  for edit later in @steps[index + 1..] {
+    if later.values is :awaiting_rechecks { later.values = :spoiled }
+  }
+}
+
 fn Witness.see_answer(edit self, line: Str, succeeded: Bool) {
   @answers[line] = succeeded
   index = @book.steps.find_where(step => step.checks.has(line)) else return
   checks = @book.steps[index].checks
-  edit known = @steps[index]
-  expect not known.is_overridden
+  expect not @steps[index].is_overridden
   if not succeeded {
-    if known.has_passed { known.was_tried = true }
-    known.has_passed = false
+    @see_failure(index)
   } else if line == checks.last() and checks.all(check => @answers.get(check) == true) {
+    edit known = @steps[index]
     known.has_passed = true
     known.may_be_undone = false
     known.may_retry = false
@@ -107,6 +159,7 @@ fn Witness.see_guide_run(edit self, line: Str, succeeded: Bool) {
 
   @expect_up_to_date()
   @next_command = if succeeded { step.commands.get(position + 1) } else { none }
+  for edit earlier in @steps[..index] { earlier.values = :in_use }
   for edit later in @steps[index + 1..] { later.may_be_undone = true }
 }
 
