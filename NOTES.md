@@ -1,9 +1,8 @@
 # Notes
 
 ## Open questions
-- **Should repeating a step refresh the values that later steps captured?** Taken not to, since one
-  may be the version to roll back to. But a count of a backup's rows then stays as it was when the
-  backup is made again, even if it was taken just before the guide found that backup to be bad.
+- **Should a value be doubted if no recheck ever sees the lapse?** It isn't. That happens if the
+  person interrupts the guide and mends the earlier step first, or if the next step `undoes:` it.
 - **Should the `cd` before a `guide here` count as a try?** It does, since what counts as a try was to
   stay. So if the step after a skipped `cd` is unrepeatable, it then needs a `guide retry`.
 
@@ -16,6 +15,8 @@
 5. When I hand back, the guide finds out where things stand before it types another command.
 6. My departures become suggestions. They never change what the runbook does by themselves.
 7. The guide never goes past a step's untyped change of folder until I've said where to work.
+8. A value captured just before a recheck finds an earlier step lapsed is captured again before a
+   later step's commands use it.
 
 ## Other rules
 - The shell is bash without ~/.bashrc, a history file or `!` expansion, so a runbook means the same
@@ -54,6 +55,11 @@
 - A runbook is refused if it captures into a name that the shell uses, such as `LINES` or `UID`.
 - A recheck doesn't capture again, but repeating a step does. So does finding that a lapsed step
   would only pass with new values.
+- What's captured without typing the step's commands is trusted once the rechecks are over. If they
+  find an earlier step lapsed, the captures and checks run again when that's done, even after a
+  restart. If they then fail, the step has lapsed, so an unrepeatable one gets no new try.
+- For an overridden step, only the captures run again, and the guide hands over if one fails. A value
+  that was already trusted stays, and so does one that the person has changed since.
 - A step is repeated from the folder where it began, and rechecked in the one where it ended. If that
   folder is gone, the guide hands over. A repeat that stops short of its last `cd` keeps the old end.
 - A `run:` line changes folder if it has `cd`, `pushd` or `popd` as a command, outside quotes and

@@ -8,7 +8,7 @@ import ./attempts { Attempts }
 import ./bash
 import ./handover { Handover }
 import ./journal { Journal }
-import ./progress { Departure, Progress }
+import ./progress { Departure, Progress, Trust }
 import ./requests
 import ./runbook { Name, Runbook, Step }
 import ./session { Ended, Event, Outcome, Session, Shell }
@@ -133,7 +133,7 @@ fn Guide.take_turn(edit self) {
 
   // The person may have done the step, so it isn't begun without a look.
   claim before Guide.perform(_, step) {
-    (old @attempts).is_under_way(step) or last Guide.verify(_, step) returned false
+    (old @attempts).is_under_way(step) or last Guide.verify(_, step, _) returned false
   }
 
   claim if succeeds {
@@ -141,7 +141,7 @@ fn Guide.take_turn(edit self) {
   }
 
   var fresh = Set<Int>()  // the steps whose checks have passed in this turn
-  while @progress.current(@book) is some(index) {
+  loop {
     // The prover can find the first by itself, but only by a long search that may fail.
     invariant @progress.keeps_starts_of(old @progress)
     invariant @attempts.open is none or @attempts.open == old @attempts.open
@@ -150,11 +150,15 @@ fn Guide.take_turn(edit self) {
       0 <= other < @book.steps.size and was_confirmed(@book.steps[other])
     }
 
+    @refresh_values(edit fresh)
+    index = @progress.current(@book) else break
     step = @book.steps[index]
     Shell.say("== {@book.label(index)} ==")
 
+    trust: Trust = if @next_to_recheck(fresh) is none { :trusted } else { :unconfirmed }
+
     // If the person only answered a prompt, as for a password, the attempt just goes on.
-    if not @attempts.is_under_way(step) and @verify(step) {
+    if not @attempts.is_under_way(step) and @verify(step, trust) {
       if not step.commands.is_empty() and not @progress.started.has(step.title) {
         @progress.note(step.title, :passed_untyped)
       }
@@ -176,6 +180,24 @@ fn Guide.take_turn(edit self) {
   @recheck(edit fresh)
   @catch_up()
   @progress.has_reached_end = true
+}
+
+// Captures the stale values again, once the steps before them are done.
+fn Guide.refresh_values(edit self, edit fresh: Set<Int>) {
+  while @progress.next_to_refresh(@book) is some(index) {
+    step = @book.steps[index]
+    Shell.say("Capturing again for {@book.label(index)}, since an earlier step had lapsed.")
+    if @progress.standing(step.title) is :overridden(_) {
+      @return_to_folder(step, @progress.folder_after(@book, step.title))
+      if not @capture_all(step, :unconfirmed) { fail Handover.cannot_refresh }
+    } else if @verify(step, :unconfirmed) {
+      fresh.add(index)
+    } else {
+      @note_lapse(index)
+    }
+
+    if @next_to_recheck(fresh) is none { @progress.confirm_values() }
+  }
 }
 
 // The person or a later step may have moved on, and `rm -r build` means something else there.
@@ -233,11 +255,11 @@ fn Guide.recheck(edit self, edit fresh: Set<Int>) {
       fresh.add(index)
       @attempts.settle(@book.steps[index])
     } else {
-      @progress.mark_lapsed(@book.steps[index].title)
-      _ = @announced_lapses.swap_remove(index)
+      @note_lapse(index)
     }
   }
 
+  @progress.confirm_values()
   var labels = List<Text>()
   for index, step in @book.steps {
     invariant if labels.is_empty() {
@@ -251,6 +273,12 @@ fn Guide.recheck(edit self, edit fresh: Set<Int>) {
   }
 
   if not labels.is_empty() { fail Handover.lapsed(labels) }
+}
+
+fn Guide.note_lapse(edit self, index: Int) {
+  @progress.mark_lapsed(@book.steps[index].title)
+  @progress.spoil_values_after(@book, index)
+  _ = @announced_lapses.swap_remove(index)
 }
 
 spec fn Guide.has_unannounced_lapse(self, from: Int) -> Bool {
@@ -297,7 +325,7 @@ fn Guide.perform(edit self, step: Step) {
   if not step.commands.is_empty() { @run_commands(step) }
   if step.checks.is_empty() { fail Handover.no_check }
   if step.commands.is_empty() { fail Handover.by_hand }
-  if not @verify(step) {
+  if not @verify(step, :trusted) {
     @attempts.close()
     @progress.note(step.title, :check_failed)
     fail Handover.check_failed
@@ -306,8 +334,8 @@ fn Guide.perform(edit self, step: Step) {
   Shell.say("Done.")
 }
 
-// Marks the step as done if its checks pass.
-fn Guide.verify(edit self, step: Step) -> Bool {
+// Marks the step as done if its checks pass. What it captures gets this much trust.
+fn Guide.verify(edit self, step: Step, trust: Trust) -> Bool {
   claim before Progress.mark_passed(_, title) {
     title == step.title and last Guide.checks_pass(_, step) returned true
   }
@@ -320,7 +348,7 @@ fn Guide.verify(edit self, step: Step) -> Bool {
   claim if succeeds and not result { @is_undisturbed(old self) }
   claim if succeeds and result { was_confirmed(step) and @attempts.open?.title != step.title }
   claim if succeeds and result { not @attempts.allowed_retries.has(step.title) }
-  claim before Guide.capture_all(_, _) { Guide.return_to_folder(_, step, _) returned _ }
+  claim before Guide.capture_all(_, _, _) { Guide.return_to_folder(_, step, _) returned _ }
 
   @return_to_folder(step, @progress.folder_after(@book, step.title))
 
@@ -328,10 +356,11 @@ fn Guide.verify(edit self, step: Step) -> Bool {
   // only replaced if that's what it takes for it to pass.
   may_keep_values = @progress.standing(step.title) is :lapsed
     and step.captures.any(capture => @progress.values.has(capture.name))
+    and not @progress.has_stale_value(step)
     and not @attempts.is_under_way(step)
   var passes = may_keep_values and @checks_pass(step)
   if not passes and (not may_keep_values or @holds(bash.trial_of(step))) {
-    passes = @capture_all(step) and @checks_pass(step)
+    passes = @capture_all(step, trust) and @checks_pass(step)
   }
 
   if not passes { return false }
@@ -340,15 +369,22 @@ fn Guide.verify(edit self, step: Step) -> Bool {
   true
 }
 
-fn Guide.capture_all(edit self, step: Step) -> Bool {
+fn Guide.capture_all(edit self, step: Step, trust: Trust) -> Bool {
   claim before Shell.type_line(_) { has_kept_keyboard() }
   claim if succeeds { @is_undisturbed(old self) }
   claim before Guide.type_line(_, line) { last bash.capture_line returned line }
 
   for capture in step.captures {
+    earlier_trust = @progress.trust(capture.name)
+    if @progress.is_done(step.title) and earlier_trust is not :stale { continue }
     @require_values(capture.command, apart_from: capture.name)
     @type_line(bash.capture_line(capture))
-    if @wait_for_outcome().answer != 0 { return false }
+
+    // The new value is kept even if this wait is cut short, so the doubt has to come first.
+    if earlier_trust is :trusted { @progress.set_trust(capture.name, trust) }
+    is_captured = @wait_for_outcome().answer == 0
+    @progress.set_trust(capture.name, if is_captured { trust } else { earlier_trust })
+    if not is_captured { return false }
   }
 
   true

@@ -211,6 +211,65 @@ test "however often a lapsed step is looked at, it keeps its values unless it's 
   expect saved().is_done("A") and saved().values.get("A") == "1"
 }
 
+// The person does B and C, and undoes A.
+const spoil = "drop a, make c, make b"
+
+fn count_book(count: Str) -> Runbook {
+  book_of([make_a, by_hand, count + "; check: has b", "run: make d $N; check: has d"])
+}
+
+// The lines from the repair of A until the next command.
+fn lines_after_repair(log: Str) -> Text {
+  after = log.split_text("make a, ").last() else panic("a split has a part")
+  after.cut_text(", make d").0
+}
+
+test "whenever the guide is interrupted or left, a stale value is captured before it's used" {
+  book = count_book("capture: N = count")
+  var pause = turn("", patience: each(0..40))
+  pause.hands_back = each(true, false)
+  var turns: List<Turn> = [turn(spoil), turn(""), turn("")]
+  turns.insert(each(1, 2), pause)
+  log = play(book, turns) + ", " + play(book, [turn("")])
+  expect saved().is_finished(book) and lines_after_repair(log).contains("count")
+}
+
+test "that comes before any look at a later step, however the lapsed step is done" {
+  mend = each("", "make a", "guide 1 done")
+  log = play(count_book("capture: N = count"), [turn(spoil), turn(mend)])
+  expect log.count("count, has b, has d") == 2 and saved().values.get("N") == "2"
+}
+
+test "a stale value isn't kept though its own step lapsed or was overridden" {
+  book = count_book("capture: N = count")
+  _ = play(book, [turn(spoil), turn(each("drop b", "guide 3 done")), turn("make b")])
+  expect saved().is_finished(book) and saved().values.get("N") == "2"
+}
+
+test "if an overridden step's stale value can't be captured, the guide hands over" {
+  _ = play(count_book("capture: N = has b id"), [
+    turn(spoil),
+    turn("guide 3 done, drop b"),
+    turn(""),
+  ])
+  expect not Shell.things.has("d") and Shell.said.count(line => line.contains("its old value")) == 2
+}
+
+test "a step that fails once its values are captured again has lapsed" {
+  mark = each("", "unrepeatable; ")
+  book = count_book(mark + "run: send; capture: N = " + each("lacks a", "count; check: lacks a"))
+  _ = play(book, [turn(spoil), turn("")])
+  expect saved().standing("C") is :lapsed and not Shell.entered.has("send")
+  _ = play(book, [turn("")])
+  expect Shell.entered.has("send") == mark.is_empty()
+}
+
+test "a value that needed no recheck is trusted at once" {
+  book = book_of([make_a, "capture: N = count; check: ok", "check: use $M", "capture: M = id"])
+  _ = play(book, [turn("drop a, guide done"), turn("")])
+  expect Shell.entered.count(line => line == "make a") == 2 and saved().values.get("N") == "1"
+}
+
 test "a step isn't done if a capture fails, though its check would pass" {
   _ = play(book_of(["run: make a; capture: B = has b; check: has a"]), [turn("")])
   expect not saved().is_done("A")

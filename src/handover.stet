@@ -9,6 +9,7 @@ pub type Handover =
   | already_tried
   | lapsed(labels: List<Text>)
   | missing_value(name: Text)
+  | cannot_refresh
   | folder_is_gone
   | untyped_change(label: Text, line: Text)
   | cannot_save(reason: Text)
@@ -24,6 +25,8 @@ pub fn Handover.message(self) -> Text {
     :lapsed(labels) => "No longer done: {labels.join("; ")}. Hand back and I'll go back over that, or say `guide N done` to leave it."
     :missing_value(name) =>
       "{name} has no value, so I won't type a line that uses it. Set it with {name}=VALUE."
+    :cannot_refresh =>
+      "That capture fails, and I won't use its old value. Mend it, set another value or unset it."
     :folder_is_gone =>
       "I can't get back to that folder. Restore it, or go to another and say `guide here`."
     :untyped_change(label, line) => "Go to the folder where {label} ends, and say `guide here`. It's done, but I haven't seen this succeed: {line}"

@@ -54,7 +54,10 @@ fn Guide.listen(edit self, wait: Bool) -> Event {
     :person_finished(lines, status) => @record_commands(lines, status)
     :value(name, text, is_by_person) => {
       @keep_value(name, text)
-      if is_by_person { @record(:changed_value(name)) }
+      if is_by_person {
+        @progress.set_trust(name, :trusted)
+        @record(:changed_value(name))
+      }
     }
     :person_asked(words) => {
       @answer_request(words)
@@ -219,7 +222,9 @@ fn Guide.work_here(edit self) {
 
 fn Guide.warn_of_unchecked_values(self, step: Step) {
   for capture in step.captures {
-    if @progress.values.get(capture.name) is some(value) {
+    if @progress.trust(capture.name) is :stale {
+      Shell.say("I'll still capture {capture.name} again, unless you give it another value.")
+    } else if @progress.values.get(capture.name) is some(value) {
       Shell.say("Later steps will use {capture.name}={value}, so set it now if that's wrong.")
     }
   }

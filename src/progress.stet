@@ -19,6 +19,12 @@ pub fn Standing.is_done(self) -> Bool {
   }
 }
 
+// How far a captured value can be relied on.
+pub type Trust =
+  | trusted
+  | unconfirmed  // The earlier steps haven't been rechecked since it was captured.
+  | stale        // They have, and one had lapsed.
+
 // A way in which the run differed from what the runbook says.
 pub type Departure =
   | ran(command: Text, status: Int)  // by the person
@@ -40,8 +46,9 @@ pub type Progress {
   pub readonly started: Set<Text> = Set(),
   pub readonly departures: Map<Text, List<Departure>> = Map(),
   pub values: Map<Name, Text> = Map(),
-  pub folder: Text? = none,        // where the first step begins
-  moves: Map<Text, Text> = Map(),  // where a step's commands took the shell, if anywhere
+  doubts: Map<Name, Trust> = Map(),  // about the values that aren't trusted
+  pub folder: Text? = none,          // where the first step begins
+  moves: Map<Text, Text> = Map(),    // where a step's commands took the shell, if anywhere
   // Each step's changes of folder that were typed with success, or answered for by `guide here`.
   settled_changes: Map<Text, List<Text>> = Map(),
   pub has_reached_end: Bool = false,
@@ -118,6 +125,35 @@ pub fn Progress.mark_started(edit self, title: Str) { @started.add(title) }
 
 pub fn Progress.note(edit self, title: Str, take departure: Departure) {
   @departures.get_or_insert(title, []).push(departure)
+}
+
+pub fn Progress.trust(self, name: Name) -> Trust { @doubts.get(name) else :trusted }
+
+pub fn Progress.set_trust(edit self, name: Name, trust: Trust) {
+  if trust is :trusted { _ = @doubts.swap_remove(name) } else { @doubts[name] = trust }
+}
+
+pub fn Progress.has_stale_value(self, step: Step) -> Bool {
+  step.captures.any(capture => @trust(capture.name) is :stale)
+}
+
+// The rechecks are over, so what isn't stale by now is trusted.
+pub fn Progress.confirm_values(edit self) { @doubts.retain((_, trust) => trust is :stale) }
+
+// The step at `index` has lapsed, and may have done so before these were captured.
+pub fn Progress.spoil_values_after(edit self, book: Runbook, index: Int) {
+  for later in book.steps[index + 1..] {
+    for capture in later.captures {
+      if @trust(capture.name) is :unconfirmed and @values.has(capture.name) {
+        @set_trust(capture.name, :stale)
+      }
+    }
+  }
+}
+
+// The first step before the current one that has a stale value.
+pub fn Progress.next_to_refresh(self, book: Runbook) -> Size? {
+  book.steps[..@current(book) else book.steps.size].find_where(step => @has_stale_value(step))
 }
 
 // A step begins where the steps before it left the shell, whatever later ones have done since.

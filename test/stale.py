@@ -47,3 +47,13 @@ def a_count_of_a_good_backup_stays():
         t.type(CTRL_G)
         assert t.exit_code() == 0
     assert (text_of("bak").count("\n"), text_of("out")) == (7, "5\n")
+
+
+@case
+def a_value_that_the_person_has_set_since_stays_too():
+    write_book(Back_up=BACK_UP, Look=[], Count=["capture: SIZE = wc -c < bak", *COUNT], Use=USE)
+    with spoil_backup("seq 2 > bak") as t:
+        t.type("ROWS=9\r" + CTRL_G)
+        t.expect("SIZE=20")
+        assert t.exit_code() == 0
+    assert text_of("out") == "9\n"
