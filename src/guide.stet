@@ -10,7 +10,7 @@ import ./handover { Handover }
 import ./journal { Journal }
 import ./progress { Departure, Progress, Trust }
 import ./requests
-import ./runbook { Name, Runbook, Step }
+import ./runbook { Capture, Name, Runbook, Step }
 import ./session { Ended, Event, Outcome, Session, Shell }
 
 data Seized {}
@@ -54,11 +54,15 @@ pub fn Guide.conduct(edit self) -> Progress {
   claim never uses Guide.type_line except [
     Guide.run_commands,
     Guide.holds,
-    Guide.capture_all,
+    Guide.capture_value,
     Guide.return_to_folder,
   ]
   claim never uses Guide.run_commands except [Guide.perform]
   claim never uses Guide.perform except [Guide.take_turn]
+  claim never uses Guide.holds except [Guide.verify, Guide.checks_pass, Guide.perform]
+  claim never uses Guide.capture_value except [Guide.capture_all]
+  claim never uses Guide.capture_all except [Guide.verify, Guide.refresh_values]
+  claim never uses Progress.mark_lapsed except [Guide.note_lapse]
   claim never uses Progress.mark_passed except [Guide.verify]
   claim never uses Progress.override except [Guide.answer_request]
   claim never uses Attempts.begin_or_resume except [Guide.run_commands]
@@ -107,6 +111,12 @@ spec fn is_up_to_date(book: Runbook, progress: Progress) -> Bool {
   }
 }
 
+spec fn Guide.has_refreshed_values(self) -> Bool {
+  every index in 0..(@progress.current(@book) else @book.steps.size) {
+    @progress.has_sound_values(@book.steps[index])
+  }
+}
+
 spec fn has_kept_keyboard() -> Bool {
   every Session.next(session, _) returned _ { session.keyboard.holder is :guide }
 }
@@ -115,6 +125,7 @@ spec fn has_kept_keyboard() -> Bool {
 spec fn Guide.is_undisturbed(self, earlier: Guide) -> Bool {
   has_kept_keyboard()
     and @progress.keeps_standings_of(earlier.progress)
+    and @progress.is_no_staler_than(earlier.progress)
     and (@attempts.open is none or @attempts.open == earlier.attempts.open)
     and every title in @attempts.allowed_retries { earlier.attempts.allowed_retries.has(title) }
 }
@@ -130,6 +141,10 @@ fn Guide.take_turn(edit self) {
       and guide.progress.current(guide.book) is some(index)
       and guide.book.steps[index] == step
   }
+
+  // No step before it has a stale value, and none has at the end.
+  claim before Guide.perform(guide, _) { guide.has_refreshed_values() }
+  claim if succeeds { @has_refreshed_values() }
 
   // The person may have done the step, so it isn't begun without a look.
   claim before Guide.perform(_, step) {
@@ -151,6 +166,11 @@ fn Guide.take_turn(edit self) {
     }
 
     @refresh_values(edit fresh)
+    prove @progress.keeps_starts_of(old @progress)
+    prove every other in fresh {
+      0 <= other < @book.steps.size and was_confirmed(@book.steps[other])
+    }
+
     index = @progress.current(@book) else break
     step = @book.steps[index]
     Shell.say("== {@book.label(index)} ==")
@@ -170,6 +190,11 @@ fn Guide.take_turn(edit self) {
 
     @recheck(edit fresh)
 
+    prove @progress.keeps_starts_of(old @progress)
+    prove every other in fresh {
+      0 <= other < @book.steps.size and was_confirmed(@book.steps[other])
+    }
+
     // A recheck that returns has found no lapse, so this is still the step to do.
     prove @progress.current(@book) == index
     @perform(step)
@@ -184,7 +209,26 @@ fn Guide.take_turn(edit self) {
 
 // Captures the stale values again, once the steps before them are done.
 fn Guide.refresh_values(edit self, edit fresh: Set<Int>) {
+  claim before Shell.type_line(_) { has_kept_keyboard() }
+  claim before Guide.capture_all(_, step, _) { Guide.return_to_folder(_, step, _) returned _ }
+  claim if succeeds {
+    has_kept_keyboard() and (@attempts.open is none or @attempts.open == old @attempts.open)
+  }
+
+  claim if succeeds { @has_refreshed_values() }
+  claim every index in fresh {
+    (old fresh).has(index) or (0 <= index < @book.steps.size and was_confirmed(@book.steps[index]))
+  }
+
   while @progress.next_to_refresh(@book) is some(index) {
+    invariant @progress.keeps_starts_of(old @progress)
+    invariant @attempts.open is none or @attempts.open == old @attempts.open
+    invariant has_kept_keyboard() and identical(@book, old @book)
+    invariant every other in fresh {
+      (old fresh).has(other)
+        or (0 <= other < @book.steps.size and was_confirmed(@book.steps[other]))
+    }
+
     step = @book.steps[index]
     Shell.say("Capturing again for {@book.label(index)}, since an earlier step had lapsed.")
     if @progress.standing(step.title) is :overridden(_) {
@@ -205,6 +249,11 @@ fn Guide.return_to_folder(edit self, step: Step, wanted: Text?) {
   claim before Shell.type_line(_) { has_kept_keyboard() }
   claim if succeeds { @is_undisturbed(old self) }
   claim before Guide.type_line(_, line) { last bash.change_folder_line returned line }
+
+  // This comes before each of the step's lines, so none is typed past an untyped `cd`.
+  claim if succeeds {
+    (old @progress).has_settled_changes_before(@book, step.title)
+  }
 
   if @progress.untyped_change_before(@book, step.title) is some(change) {
     @step_in_question = change.index
@@ -242,6 +291,7 @@ fn Guide.recheck(edit self, edit fresh: Set<Int>) {
   while @next_to_recheck(fresh) is some(index) {
     invariant has_kept_keyboard() and identical(@book, old @book)
     invariant @progress.keeps_standings_of(old @progress) or @has_unannounced_lapse(from: 0)
+    invariant @progress.is_no_staler_than(old @progress) or @has_unannounced_lapse(from: 0)
 
     // The prover can find this by itself, but only by a long search.
     invariant every other in fresh {
@@ -263,7 +313,8 @@ fn Guide.recheck(edit self, edit fresh: Set<Int>) {
   var labels = List<Text>()
   for index, step in @book.steps {
     invariant if labels.is_empty() {
-      @progress.keeps_standings_of(old @progress) or @has_unannounced_lapse(from: index)
+      (@progress.keeps_standings_of(old @progress) and @progress.is_no_staler_than(old @progress))
+        or @has_unannounced_lapse(from: index)
     }
 
     if @progress.standing(step.title) is :lapsed and not @announced_lapses.has(index) {
@@ -303,6 +354,7 @@ fn Guide.next_to_recheck(self, fresh: Set<Int>) -> Int? {
 
 fn Guide.perform(edit self, step: Step) {
   claim before Shell.type_line(_) { has_kept_keyboard() }
+  claim before Guide.holds(_, _) { Guide.return_to_folder(_, step, _) returned _ }
   claim before Guide.run_commands(_, performed) {
     performed == step
       and Guide.return_to_folder(_, step, _) returned _
@@ -348,7 +400,11 @@ fn Guide.verify(edit self, step: Step, trust: Trust) -> Bool {
   claim if succeeds and not result { @is_undisturbed(old self) }
   claim if succeeds and result { was_confirmed(step) and @attempts.open?.title != step.title }
   claim if succeeds and result { not @attempts.allowed_retries.has(step.title) }
-  claim before Guide.capture_all(_, _, _) { Guide.return_to_folder(_, step, _) returned _ }
+  claim before Guide.capture_all(_, captured, _) {
+    captured == step and Guide.return_to_folder(_, step, _) returned _
+  }
+
+  claim before Guide.holds(_, _) { Guide.return_to_folder(_, step, _) returned _ }
 
   @return_to_folder(step, @progress.folder_after(@book, step.title))
 
@@ -359,7 +415,9 @@ fn Guide.verify(edit self, step: Step, trust: Trust) -> Bool {
     and not @progress.has_stale_value(step)
     and not @attempts.is_under_way(step)
   var passes = may_keep_values and @checks_pass(step)
+  prove @is_undisturbed(old self) and @progress.keeps_starts_of(old @progress)
   if not passes and (not may_keep_values or @holds(bash.trial_of(step))) {
+    prove @is_undisturbed(old self) and @progress.keeps_starts_of(old @progress)
     passes = @capture_all(step, trust) and @checks_pass(step)
   }
 
@@ -369,25 +427,37 @@ fn Guide.verify(edit self, step: Step, trust: Trust) -> Bool {
   true
 }
 
+// Once a step is done, only its stale values are replaced.
 fn Guide.capture_all(edit self, step: Step, trust: Trust) -> Bool {
+  require trust is not :stale
+  claim before Shell.type_line(_) { has_kept_keyboard() }
+  claim if succeeds { @is_undisturbed(old self) }
+
+  for capture in step.captures {
+    invariant @is_undisturbed(old self)
+
+    if @progress.is_done(step.title) and @progress.trust(capture.name) is not :stale { continue }
+    if not @capture_value(capture, trust) { return false }
+  }
+
+  true
+}
+
+fn Guide.capture_value(edit self, capture: Capture, trust: Trust) -> Bool {
+  require trust is not :stale
   claim before Shell.type_line(_) { has_kept_keyboard() }
   claim if succeeds { @is_undisturbed(old self) }
   claim before Guide.type_line(_, line) { last bash.capture_line returned line }
 
-  for capture in step.captures {
-    earlier_trust = @progress.trust(capture.name)
-    if @progress.is_done(step.title) and earlier_trust is not :stale { continue }
-    @require_values(capture.command, apart_from: capture.name)
-    @type_line(bash.capture_line(capture))
+  earlier_trust = @progress.trust(capture.name)
+  @require_values(capture.command, apart_from: capture.name)
+  @type_line(bash.capture_line(capture))
 
-    // The new value is kept even if this wait is cut short, so the doubt has to come first.
-    if earlier_trust is :trusted { @progress.set_trust(capture.name, trust) }
-    is_captured = @wait_for_outcome().answer == 0
-    @progress.set_trust(capture.name, if is_captured { trust } else { earlier_trust })
-    if not is_captured { return false }
-  }
-
-  true
+  // The new value is kept even if this wait is cut short, so the doubt has to come first.
+  if earlier_trust is :trusted { @progress.set_trust(capture.name, trust) }
+  is_captured = @wait_for_outcome().answer == 0
+  @progress.set_trust(capture.name, if is_captured { trust } else { earlier_trust })
+  is_captured
 }
 
 fn Guide.checks_pass(edit self, step: Step) -> Bool {

@@ -69,9 +69,8 @@ fn Journal.holds_lock(self) -> Bool {
 // Returns none if another guide has the run, or has saved its own progress there and left.
 fn Journal.lock_again(self, progress: Progress) -> io.Lock? {
   lock = try lock_folder(@folder)
-  is_anothers =
-    io.exists(progress_file(@folder)) and load(@folder).session_id != progress.session_id
-  if is_anothers { none } else { lock }
+  contents = io.read(progress_file(@folder)) catch io.Error { reason: :missing, .. } { return lock }
+  if decode(contents).session_id == progress.session_id { lock } else { none }
 }
 
 // Saves for the last time.

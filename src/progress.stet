@@ -80,6 +80,18 @@ pub spec fn Progress.keeps_standings_of(self, earlier: Progress) -> Bool {
   identical(@standings, earlier.standings)
 }
 
+pub spec fn Progress.is_stale(self, name: Name) -> Bool { @doubts.get(name) is some(:stale) }
+
+pub spec fn Progress.is_no_staler_than(self, earlier: Progress) -> Bool {
+  every name: Name {
+    if @is_stale(name) { earlier.is_stale(name) }
+  }
+}
+
+pub spec fn Progress.has_sound_values(self, step: Step) -> Bool {
+  every capture in step.captures { not @is_stale(capture.name) }
+}
+
 pub fn Progress.new() -> Progress {
   claim every title: Text { not result.is_done(title) }
 
@@ -130,15 +142,25 @@ pub fn Progress.note(edit self, title: Str, take departure: Departure) {
 pub fn Progress.trust(self, name: Name) -> Trust { @doubts.get(name) else :trusted }
 
 pub fn Progress.set_trust(edit self, name: Name, trust: Trust) {
+  claim every other: Name {
+    @is_stale(other) == if other == name { trust is :stale } else { (old self).is_stale(other) }
+  }
+
   if trust is :trusted { _ = @doubts.swap_remove(name) } else { @doubts[name] = trust }
 }
 
 pub fn Progress.has_stale_value(self, step: Step) -> Bool {
+  claim result == not @has_sound_values(step)
+
   step.captures.any(capture => @trust(capture.name) is :stale)
 }
 
 // The rechecks are over, so what isn't stale by now is trusted.
-pub fn Progress.confirm_values(edit self) { @doubts.retain((_, trust) => trust is :stale) }
+pub fn Progress.confirm_values(edit self) {
+  claim every name: Name { @is_stale(name) == (old self).is_stale(name) }
+
+  @doubts.retain((_, trust) => trust is :stale)
+}
 
 // The step at `index` has lapsed, and may have done so before these were captured.
 pub fn Progress.spoil_values_after(edit self, book: Runbook, index: Int) {
@@ -153,6 +175,11 @@ pub fn Progress.spoil_values_after(edit self, book: Runbook, index: Int) {
 
 // The first step before the current one that has a stale value.
 pub fn Progress.next_to_refresh(self, book: Runbook) -> Size? {
+  claim if result is some(index) { index < book.steps.size }
+  claim if result is none {
+    every index in 0..(@current(book) else book.steps.size) { @has_sound_values(book.steps[index]) }
+  }
+
   book.steps[..@current(book) else book.steps.size].find_where(step => @has_stale_value(step))
 }
 
@@ -203,6 +230,8 @@ pub fn Progress.choose_end(edit self, book: Runbook, step: Step, folder: Str) {
 
 // The first that leaves it unknown where the step with this title begins.
 pub fn Progress.untyped_change_before(self, book: Runbook, title: Str) -> UntypedChange? {
+  claim if result is none { @has_settled_changes_before(book, title) }
+
   for index, step in book.steps {
     if step.title == title { break }
     if @unsettled_change(step) is some(line) and @is_done(step.title) {
@@ -213,7 +242,27 @@ pub fn Progress.untyped_change_before(self, book: Runbook, title: Str) -> Untype
   none
 }
 
+pub spec fn Progress.has_settled_changes_before(self, book: Runbook, title: Str) -> Bool {
+  every index, step in book.steps {
+    if is_done_in(@standings, step.title)
+        and every at in 0..=index { book.steps[at].title != title } {
+      @has_settled_changes(step)
+    }
+  }
+}
+
+spec fn Progress.has_settled_changes(self, step: Step) -> Bool {
+  every line in step.folder_changes {
+    match @settled_changes.get(step.title) {
+      some(settled) => settled.has(line)
+      none => @moves.has(step.title) and line == step.folder_changes[0]
+    }
+  }
+}
+
 fn Progress.unsettled_change(self, step: Step) -> Text? {
+  claim if result is none { @has_settled_changes(step) }
+
   for at, line in step.folder_changes {
     if not covers(@settled_changes_of(step), step.folder_changes, at) { return line }
   }
@@ -223,6 +272,8 @@ fn Progress.unsettled_change(self, step: Step) -> Text? {
 
 // Whether `settled` has the line at `at`. A step may have the same one twice, as with `cd ..`.
 fn covers(settled: [Text], lines: [Text], at: Size) -> Bool {
+  claim if result { settled.has(lines[at]) }
+
   settled.count(line => line == lines[at]) > lines[..at].count(line => line == lines[at])
 }
 
