@@ -11,7 +11,9 @@ bash (it's tested with 5.2).
     tmp/main reset examples/upgrade.md  # put this run aside, so that the next starts afresh
 
 Progress is kept in a private folder, FILE.run, or the one that `--state` names. `run` exits with 0
-when every step is done, 1 if it's left unfinished, and 2 on an error.
+when every step is done, 1 if it's left unfinished, and 2 on an error. If a line such as
+`git clean -fdx` removes the progress, the guide puts it back at the next prompt. If another guide
+has taken the run by then, this one leaves it alone and types no more commands.
 
 ## At the keyboard
 **Any key takes the keyboard**, and reaches the shell, so Ctrl-C interrupts as usual and you can
@@ -26,8 +28,8 @@ that step after another Ctrl-G.
 | `guide status` | Show where each step stands |
 | `guide [N] done [REASON]` | Count the current step, or step N, as done without its check |
 | `guide [N] retry` | Allow one more try at an unrepeatable step, or take back a `done` |
-| `guide here` | Have the guide work in your folder. Otherwise it goes back to each step's own |
-| `exit` | Stop, and pick up later |
+| `guide here` | Say where a step ends, if the guide asks. At other times, have every step work in your folder |
+| `exit` | Stop, and pick up later. By itself, it isn't a try at an unrepeatable step |
 
 The lines that you run at the prompt are recorded, unless they begin with a space. What you type
 into a program never is. Suggestions are comments, such as `# run: rm stale.lock`, for you to adopt.
@@ -59,6 +61,15 @@ run before a step, which is skipped if they pass.** So they should only look, an
 fail until the work is done. To keep the output of a command that changes something, write
 `run: ID=$(create-snapshot)` and `capture: ID = echo "$ID"`.
 
+If a step is skipped, and an earlier one then fails its recheck, the skipped step's captures and
+checks run again once that's mended. Values from before then stay as they were.
+
+**If a step is done without its `cd`,** because it was skipped, overridden or done by hand, the guide
+names that line and waits. Go to the folder where the step ends, and say `guide here`. Earlier steps
+keep their folders. The guide only sees `cd`, `pushd` or `popd` as a command in a `run:` line, outside
+quotes and parentheses. It misses one in a sourced file, an alias, a function that the line calls or
+`eval 'cd app'`, and if that's skipped, later steps stay in the earlier folder.
+
 ## What's proved
 The proofs say what the guide never does. That it gets through a runbook is only tested. They also
 take the shell at its word: the bash hooks that report a prompt, an answer or a `guide` command, and
@@ -83,16 +94,18 @@ the decoding of those reports, are only tested. The numbers are those of the rul
    recorded as started gets no new attempt without `guide retry` for that step, which that attempt
    uses up. An attempt types each command at most once and in order, however often it's interrupted.
    When the shell reports a command of yours, any attempt or leave to retry ends, and the current
-   step counts as started if it's unrepeatable.
+   step counts as started if it's unrepeatable, unless the line is just `exit`.
 
    The guide starts from the saved progress, which reads back as it was written, and forgets no
    start during a session. Unless it exits with an error, it saves them all again at the end. It
    doesn't start if a started step's title is gone, or if a done step's is gone while an
-   unrepeatable one looks untried.
+   unrepeatable one looks untried. Each save first checks or takes the lock, and nothing is saved
+   once the run has been found to be another guide's.
 
    These are only tested: surviving a crash, refusing a damaged file, telling your commands from
-   requests, noticing that you tried some other step, holding your line until that's saved, and
-   ending an attempt when a command fails.
+   requests and `exit`, noticing that you tried some other step, holding your line until that's
+   saved, ending an attempt when a command fails, putting back progress that was removed, and
+   noticing another guide.
 5. **Before it types a step's commands, the guide has looked again since your last hand-back.** All
    earlier steps are done. Every step that counts as passed has passed its checks since then, unless
    a later step `undoes:` it and those between are done. That also holds when it finishes. Unless
@@ -102,17 +115,26 @@ the decoding of those reports, are only tested. The numbers are those of the rul
 6. **The guide's copy of the runbook never changes during a session,** and only the code that keeps
    the progress writes files. That applying the suggestions changes no step's behavior is only
    tested.
+7. **Before it types a step's lines, the guide has found every change of folder settled** in the done
+   steps above it. Finding those lines, and recording one as settled only when it's typed with
+   success or you say `guide here`, is only tested.
+8. **It types no step's commands, and doesn't finish, while an earlier step's value is marked as
+   stale.** That just the right values are marked, and stay so until they're captured again or you
+   change them, is only tested.
 
 ## What's checked at run time
 Each start takes the run's lock, and checks the saved progress against its checksum. A file from the
 first version has none, so it's only checked for its fields, until it's next saved. Nothing notices
-a progress.json that was removed between sessions, or replaced by an older copy.
+a progress.json that was removed between sessions, or replaced by an older copy. Progress is also
+lost if the guide crashes during the very line that removes it.
 
 ## How it's tested
 - With a pretend shell: crashes, power cuts and a failing disk, and generated people on generated
-  runbooks that have every kind of line. A witness that only sees the terminal judges rules 3 to 5.
+  runbooks that have every kind of line. A witness that only sees the terminal judges rules 3 to 5
+  and 8.
 - With a real bash on a real pseudo-terminal: the relay, the shell's reports, quoting, captured
-  values, folders, the ways of entering a line, and recovery from `kill -9`. The answers of checks
-  are compared with bash's own.
+  values, folders, the ways of entering a line, recovery from `kill -9`, removed progress, two
+  guides at once, and each setting that bash reads from its environment. The answers of checks are
+  compared with bash's own.
 - By themselves: reading runbooks, the suggestions, and a saved file with each bit flipped or each
   stretch removed.
