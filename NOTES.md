@@ -1,6 +1,9 @@
 # Notes
 
 ## Open questions
+- **Should the progress be put back before the line that removed it has ended?** It isn't, so a crash
+  during the `make` of `git clean -fdx && make` loses the run. Putting it back sooner could make a
+  command that's still removing the folder fail. `--state` with a folder elsewhere avoids both.
 - **Should a value be doubted if no recheck ever sees the lapse?** It isn't. That happens if the
   person interrupts the guide and mends the earlier step first, or if the next step `undoes:` it.
 - **Should the `cd` before a `guide here` count as a try?** It does, since what counts as a try was to
