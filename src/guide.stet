@@ -105,6 +105,12 @@ fn Guide.take_turns(edit self) {
 // confirmed if its checks have passed in this turn.
 spec fn was_confirmed(step: Step) -> Bool { Guide.checks_pass(_, step) returned true }
 
+spec fn were_confirmed(book: Runbook, indexes: Set<Int>) -> Bool {
+  every index in indexes {
+    0 <= index < book.steps.size and was_confirmed(book.steps[index])
+  }
+}
+
 spec fn is_up_to_date(book: Runbook, progress: Progress) -> Bool {
   every index, step in book.steps {
     if progress.is_relied_on(book, index) { was_confirmed(step) }
@@ -161,15 +167,10 @@ fn Guide.take_turn(edit self) {
     invariant @progress.keeps_starts_of(old @progress)
     invariant @attempts.open is none or @attempts.open == old @attempts.open
     invariant has_kept_keyboard() and identical(@book, old @book)
-    invariant every other in fresh {
-      0 <= other < @book.steps.size and was_confirmed(@book.steps[other])
-    }
+    invariant were_confirmed(@book, fresh)
 
     @refresh_values(edit fresh)
-    prove @progress.keeps_starts_of(old @progress)
-    prove every other in fresh {
-      0 <= other < @book.steps.size and was_confirmed(@book.steps[other])
-    }
+    prove @progress.keeps_starts_of(old @progress) and were_confirmed(@book, fresh)
 
     index = @progress.current(@book) else break
     step = @book.steps[index]
@@ -189,11 +190,7 @@ fn Guide.take_turn(edit self) {
     }
 
     @recheck(edit fresh)
-
-    prove @progress.keeps_starts_of(old @progress)
-    prove every other in fresh {
-      0 <= other < @book.steps.size and was_confirmed(@book.steps[other])
-    }
+    prove @progress.keeps_starts_of(old @progress) and were_confirmed(@book, fresh)
 
     // A recheck that returns has found no lapse, so this is still the step to do.
     prove @progress.current(@book) == index
@@ -205,6 +202,9 @@ fn Guide.take_turn(edit self) {
   @recheck(edit fresh)
   @catch_up()
   @progress.has_reached_end = true
+
+  // The prover can find this by itself, but only by a long search.
+  prove every step in @book.steps { @progress.has_sound_values(step) }
 }
 
 // Captures the stale values again, once the steps before them are done.
@@ -222,12 +222,6 @@ fn Guide.refresh_values(edit self, edit fresh: Set<Int>) {
 
   while @progress.next_to_refresh(@book) is some(index) {
     invariant @progress.keeps_starts_of(old @progress)
-    invariant @attempts.open is none or @attempts.open == old @attempts.open
-    invariant has_kept_keyboard() and identical(@book, old @book)
-    invariant every other in fresh {
-      (old fresh).has(other)
-        or (0 <= other < @book.steps.size and was_confirmed(@book.steps[other]))
-    }
 
     step = @book.steps[index]
     Shell.say("Capturing again for {@book.label(index)}, since an earlier step had lapsed.")
@@ -434,8 +428,6 @@ fn Guide.capture_all(edit self, step: Step, trust: Trust) -> Bool {
   claim if succeeds { @is_undisturbed(old self) }
 
   for capture in step.captures {
-    invariant @is_undisturbed(old self)
-
     if @progress.is_done(step.title) and @progress.trust(capture.name) is not :stale { continue }
     if not @capture_value(capture, trust) { return false }
   }
