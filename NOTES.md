@@ -36,7 +36,8 @@
 - Ctrl-X Ctrl-E and vi's `v` do nothing, since bash would run the edited line unreported.
 - A line of the person's counts as a try at an unrepeatable step if that's the current step, or if
   the line contains one of its commands. A try at another step isn't noticed if it's reworded, or
-  made by a script or a nested shell. `guide` alone isn't a try, nor is `exit` or `exit NUMBER`.
+  made by a script or a nested shell. A line that is only a `guide` request, `exit` or `exit NUMBER`
+  is not a try.
 - With the history off, a line isn't recorded, and counts as a try at every unrepeatable step.
 - A line waits until the guide has saved what it may try, but no more than about ten seconds.
 - What the person adds to an incomplete `run:` line counts as the guide's, and isn't recorded.
