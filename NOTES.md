@@ -1,13 +1,10 @@
 # Notes
 
 ## Open questions
-- **Should the progress be put back before the line that removed it has ended?** It isn't, so a crash
-  during the `make` of `git clean -fdx && make` loses the run. Putting it back sooner could make a
-  command that's still removing the folder fail. `--state` with a folder elsewhere avoids both.
-- **Should a value be doubted if no recheck ever sees the lapse?** It isn't. That happens if the
-  person interrupts the guide and mends the earlier step first, or if the next step `undoes:` it.
-- **Should the `cd` before a `guide here` count as a try?** It does, since what counts as a try was to
-  stay. So if the step after a skipped `cd` is unrepeatable, it then needs a `guide retry`.
+- **Should `HOST=db2 deploy` stop, if HOST is an input?** The assignment fails, and bash says so. But
+  bash then runs `deploy` with the run's own HOST, and the line has the status of `deploy`.
+- **Should a secret's earlier value stay hidden once it's rotated?** It doesn't, since the guide would
+  have to save something of it. If the old token is typed in a later session, it's recorded.
 
 ## Rules that must always hold
 1. The guide never types while I hold the keyboard, and any key that I press takes it.
@@ -20,6 +17,10 @@
 7. The guide never goes past a step's untyped change of folder until I've said where to work.
 8. A value captured just before a recheck finds an earlier step lapsed is captured again before a
    later step's commands use it.
+9. Every line that the guide types in a run sees the same inputs, even after my improvising or a
+   crash.
+10. A secret never reaches the saved progress, `status` or the suggestions. That doesn't cover what
+    commands print, the echo of my typing, the runbook's own text, folder names or altered copies.
 
 ## Other rules
 - The shell is bash without ~/.bashrc, a history file or `!` expansion, so a runbook means the same
@@ -37,7 +38,7 @@
 - A line of the person's counts as a try at an unrepeatable step if that's the current step, or if
   the line contains one of its commands. A try at another step isn't noticed if it's reworded, or
   made by a script or a nested shell. A line that is only a `guide` request, `exit` or `exit NUMBER`
-  is not a try.
+  is not a try. The `cd` before a `guide here` is one.
 - With the history off, a line isn't recorded, and counts as a try at every unrepeatable step.
 - A line waits until the guide has saved what it may try, but no more than about ten seconds.
 - What the person adds to an incomplete `run:` line counts as the guide's, and isn't recorded.
@@ -62,6 +63,8 @@
 - What's captured without typing the step's commands is trusted once the rechecks are over. If they
   find an earlier step lapsed, the captures and checks run again when that's done, even after a
   restart. If they then fail, the step has lapsed, so an unrepeatable one gets no new try.
+- A value isn't doubted unless a recheck sees the lapse. None does if the person mends the earlier
+  step first, or if the next step `undoes:` it.
 - For an overridden step, only the captures run again, and the guide hands over if one fails. A value
   that was already trusted stays, and so does one that the person has changed since.
 - A step is repeated from the folder where it began, and rechecked in the one where it ended. If that
@@ -78,10 +81,10 @@
   step that sets some should check it.
 - If progress can't be saved, the shell stays open, but the guide types no `run:` line.
 - If a line removes FILE.run, or removes or changes its progress.json, the progress is put back at
-  the next prompt, private and locked. A crash while that same line is still running loses it.
+  the next prompt, private and locked. It isn't put back in mid-line, so a crash then loses it.
 - If another guide has locked the new folder or saved there meanwhile, the run is that guide's, even
   once it has gone. This one says so, saves nothing more, types no `run:` line and exits with 2.
-- A `step` fence counts however far it's indented, so that it can be in a list.
+- A `step` or `inputs` fence counts however far it's indented, so that it can be in a list.
 - A run is refused if another guide has it, if its progress is damaged, or if a started step's title
   is no longer in the runbook. So is one that has lost a done step's title, while any unrepeatable
   step is untried, since that may be the same step. Other edits take effect at the next start.
@@ -90,8 +93,25 @@
 - Progress that's removed or replaced between runs of the program isn't noticed, so an unrepeatable
   step may then be typed again.
 - A symbolic link to a runbook shares its run. A copy or a renamed file has a new one.
-- Running a finished runbook does nothing, and exits with 0.
+- Running a finished runbook does nothing, and exits with 0, unless its inputs are refused. It needs
+  no secret, and no value for an input that was added since.
 - When the session ends, its jobs get SIGHUP, as when a window is closed. If a signal ends it, the
   exit code is 128 plus the signal's number.
 - A runbook is trusted, traps included.
 - A one-row window narrower than the prompt isn't supported.
+- In the `inputs` fence, a comment has a line to itself. A default is all that follows the `=`, less
+  the spaces around it, so quotes and `#` are part of it.
+- An input or a secret can't have a name that a capture can't. Nor can it be `FUNCNEST`, `HISTFILE`,
+  `HISTSIZE`, `HISTTIMEFORMAT` or `TMOUT`, which the guide has to set or unset.
+- In a value, as in a command, line separators and marks that change the direction of text count as
+  control characters.
+- If the inputs can't be saved, the shell stays open, but the guide types nothing, not even a check.
+- An input or a secret that's unexported is exported again at the next prompt. One that `declare -a`
+  has made an array can't be, so the guide types nothing more until it's restarted.
+- `status` lists the saved inputs that the runbook declares, so none before a run has begun.
+- A secret whose variable holds no valid value is named with the values that are lacking.
+- If a line or a reason would still contain a secret with `$TOKEN` in its place, it's recorded as
+  `[...]`.
+- Each session hides its own secrets in what earlier ones saved. It drops a captured value that
+  contains one, or whose name is now declared. Runs that `reset` put aside aren't touched.
+- If a runbook has secrets, the options `verbose` and `xtrace` in `SHELLOPTS` are dropped.
