@@ -27,6 +27,13 @@ pub fn uses_name(name: Str) -> Bool {
   own_names.words().has(name) or own_prefixes.any(prefix => name.starts_with(prefix))
 }
 
+// The hooks set or unset these, which a capture can live with, but a read-only variable can't.
+const adjusted_names = "FUNCNEST HISTFILE HISTSIZE HISTTIMEFORMAT TMOUT"
+
+pub fn can_be_read_only(name: Str) -> Bool {
+  not uses_name(name) and not adjusted_names.words().has(name)
+}
+
 // The keys that clear the line, paste `line` and press Enter. In a paste, a tab is just a tab.
 pub fn keys_for(line: Str) -> Text { "\u{1b}[7770~\u{1b}[200~{line}\u{1b}[201~\r" }
 

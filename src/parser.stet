@@ -1,7 +1,7 @@
 // Reads a runbook. It's strict, since a misspelled `unrepeatable` mustn't pass for advice.
 import ./bash
 import ./folder_changes { changes_folder }
-import ./runbook { Capture, Name, Runbook, Step }
+import ./runbook { Capture, Input, Name, Runbook, Step, is_value }
 
 pub data Mistake { line_number: Int, problem: Problem }
 
@@ -23,14 +23,23 @@ pub table Problem     | message: Str {
   repeated_capture    | "this name is already captured"
   unknown_step        | "no earlier step has this title"
   nothing_to_repeat   | "`unrepeatable` is about a step's run: lines, and this step has none"
+  misplaced_inputs    | "the inputs block has to come before the first step"
+  second_inputs       | "a runbook can have only one inputs block"
+  bad_declaration     | "expected `input: NAME`, `input: NAME = DEFAULT`, `choice: NAME = WORDS` or `secret: NAME`"
+  bad_value           | "a default or a choice can't be empty, or contain a control character"
+  reserved_name       | "the shell uses this name itself, so declare another"
+  already_declared    | "this name is already declared in the inputs block"
 }
 
-data Fence { marker: Text, line_number: Int, is_step_block: Bool }
+type Contents = prose | instructions | declarations
+
+data Fence { marker: Text, line_number: Int, contents: Contents }
 
 data Parser {
   book: Runbook = Runbook {},
   fence: Fence? = none,
   comment_line: Int? = none,  // where the `<!--` is, until its `-->`
+  has_inputs_block: Bool = false,
 }
 
 pub fn parse(source: Str) -> Runbook {
@@ -57,12 +66,11 @@ fn Parser.read_line(edit self, line: Str, line_number: Int) {
   marker = fence_marker(text)
   if @fence is some(fence) {
     is_closing = marker == text and marker.starts_with(fence.marker)
-    if not fence.is_step_block {
-      @add_prose(line, line_number)
-    } else if is_closing {
-      @close_block()
-    } else if not text.is_empty() {
-      @add_instruction(text, line_number)
+    match fence.contents {
+      :prose => @add_prose(line, line_number)
+      :instructions if is_closing => @close_block()
+      :instructions => if not text.is_empty() { @add_instruction(text, line_number) }
+      :declarations => if not is_closing { @add_declaration(text) }
     }
 
     if is_closing { @fence = none }
@@ -70,9 +78,14 @@ fn Parser.read_line(edit self, line: Str, line_number: Int) {
     @comment_line = if text.contains("-->") { none } else { @comment_line else line_number }
     @add_prose(line, line_number)
   } else if not marker.is_empty() {
-    is_step_block = text.trim_prefix(marker).trim() == "step"
-    if is_step_block { @open_block(line_number) } else { @add_prose(line, line_number) }
-    @fence = Fence { marker, line_number, is_step_block }
+    contents = fence_contents(text.trim_prefix(marker).trim())
+    match contents {
+      :prose => @add_prose(line, line_number)
+      :instructions => @open_block(line_number)
+      :declarations => @open_inputs_block()
+    }
+
+    @fence = Fence { marker, line_number, contents }
   } else if is_step_heading(line) {
     @add_step(text.trim_prefix("##").trim(), line_number)
   } else if text.equals_no_case_ascii("unrepeatable") {
@@ -92,6 +105,44 @@ fn is_step_heading(line: Str) -> Bool {
 fn fence_marker(text: Str) -> Str {
   size = max(text.skip(0, "`"), text.skip(0, "~"))
   if size >= 3 and not text[size..].has('`') { text[..size] } else { "" }
+}
+
+table fence_contents(label: Str) -> Contents {
+  "step"   => :instructions
+  "inputs" => :declarations
+  else     => :prose
+}
+
+fn Parser.open_inputs_block(edit self) {
+  if @has_inputs_block { fail Problem.second_inputs }
+  if not @book.steps.is_empty() { fail Problem.misplaced_inputs }
+  @has_inputs_block = true
+}
+
+fn Parser.add_declaration(edit self, text: Str) {
+  if text.is_empty() or text.starts_with("#") { return }
+  (keyword, some(argument)) = text.cut(':') else fail Problem.bad_declaration
+  (left, right) = argument.cut('=')
+  name = Name.of(copy left.trim()) else fail Problem.bad_declaration
+  if not bash.can_be_read_only(name) { fail Problem.reserved_name }
+  if @book.declares(name) { fail Problem.already_declared }
+  match (keyword, right) {
+    ("input", none) => @book.inputs.push(Input { name })
+    ("input", some(default)) => @book.inputs.push(Input { name, default: parse_value(default) })
+    ("choice", some(words)) => @book.inputs.push(Input { name, choices: parse_choices(words) })
+    ("secret", none) => @book.secrets.push(name)
+    else => fail Problem.bad_declaration
+  }
+}
+
+fn parse_choices(text: Str) -> List<Text> {
+  if text.is_blank() { fail Problem.bad_value }
+  text.words().list().map(word => parse_value(word))
+}
+
+fn parse_value(text: Str) -> Text {
+  if not is_value(text.trim()) { fail Problem.bad_value }
+  text.trim()
 }
 
 fn Parser.add_step(edit self, title: Str, line_number: Int) {
@@ -145,6 +196,7 @@ fn Parser.add_instruction(edit self, text: Str, line_number: Int) {
         fail Problem.repeated_capture
       }
 
+      if @book.declares(capture.name) { fail Problem.already_declared }
       step.captures.push(capture)
     }
     "check" => step.checks.push(parse_command(argument))

@@ -133,3 +133,67 @@ test "each heading that a reader sees is a step, with its own commands" (section
   expect steps.map(step => step.title) == titles
   expect steps.all(step => step.commands == [step.title])
 }
+
+fn declaring(lines: Str, steps: Str = "## A\n") -> Runbook {
+  parse("```inputs\n{lines}\n```\n{steps}")
+}
+
+test "reads every kind of declaration" {
+  book = declaring(
+    "input: HOST\n\n # A comment.\ninput: URL = a b=c:d \nchoice:STAGE=x \ty\nsecret: TOKEN"
+  )
+  expect book.inputs == [
+    Input { name: "HOST" },
+    Input { name: "URL", default: "a b=c:d" },
+    Input { name: "STAGE", choices: ["x", "y"] },
+  ]
+
+  expect book.secrets == ["TOKEN"] and book.introduction.is_empty()
+}
+
+fn expect_refused(lines: [Str], problem: Problem) {
+  for line in lines {
+    mistake: Mistake? = {
+      _ = declaring("input: HOST\nsecret: TOKEN\n{line}")
+      none
+    } catch e {
+      e
+    }
+
+    expect mistake == Mistake { line_number: 4, problem }
+  }
+}
+
+test "a doubtful declaration is reported with its line" {
+  expect_refused(["HOST", "inputs: A", "run: A", "choice: A", "secret: A = b"], :bad_declaration)
+  expect_refused(["input:", "input: 1A", "input: A B"], :bad_declaration)
+  expect_refused(
+    ["input: A =", "input: A = a\tb", "choice: A = ", "choice: A = \u{85}"],
+    :bad_value,
+  )
+  expect_refused(["input: PATH", "secret: __A", "choice: TMOUT = 1"], :reserved_name)
+  expect_refused(["input: HOST", "input: TOKEN", "secret: HOST"], :already_declared)
+}
+
+test "a declared name can't be captured" {
+  steps = "## A\n```step\ncapture: HOST = echo x\n```\n"
+  expect declaring(each("input: HOST", "secret: HOST"), steps) fails Mistake {
+    line_number: 6,
+    problem: :already_declared,
+  }
+}
+
+test "there's one inputs block, and it comes before the steps" {
+  expect declaring("```\n```inputs") fails Mistake { line_number: 3, problem: :second_inputs }
+  expect parse("## Note\n```inputs\n```") fails Mistake {
+    line_number: 2,
+    problem: :misplaced_inputs,
+  }
+
+  expect parse("```inputs\ninput: A") fails Mistake { line_number: 1, problem: :unclosed_fence }
+}
+
+test "an inputs block in a comment or an example declares nothing" {
+  (before, after) = each(("<!--", "-->"), ("````md", "````"))
+  expect parse("{before}\n```inputs\ninput: A\n```\n{after}\n## A").inputs.is_empty()
+}

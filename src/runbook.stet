@@ -1,7 +1,22 @@
 // A runbook is a Markdown file. Each `##` heading begins a step, whose prose is advice for the
-// person, and whose fenced `step` block has the instructions for the guide.
+// person, and whose fenced `step` block has the instructions for the guide. A fenced `inputs`
+// block above the steps declares what a run has to be given.
 
-pub data Runbook { introduction: List<Text> = [], steps: List<Step> = [] }
+pub data Runbook {
+  introduction: List<Text> = [],
+  inputs: List<Input> = [],
+  secrets: List<Name> = [],
+  steps: List<Step> = [],
+}
+
+// With no choices, any value will do.
+pub data Input { name: Name, default: Text? = none, choices: List<Text> = [] }
+
+// Whether an input or a secret can have this value. Bytes that aren't UTF-8 come from the command
+// line and the environment as characters that are unsafe to print.
+pub fn is_value(text: Str) -> Bool {
+  not text.is_empty() and not text.chars.any(c => c.is_unsafe_to_print())
+}
 
 pub data Step {
   title: Text,
@@ -37,6 +52,12 @@ pub fn Runbook.has_title(self, title: Str) -> Bool {
   claim result == any step in @steps { step.title == title }
 
   @steps.any(step => step.title == title)
+}
+
+pub fn Runbook.has_input(self, name: Str) -> Bool { @inputs.any(input => input.name == name) }
+
+pub fn Runbook.declares(self, name: Str) -> Bool {
+  @has_input(name) or @secrets.any(secret => secret == name)
 }
 
 pub fn Runbook.captures_name(self, name: Str) -> Bool {
