@@ -75,6 +75,7 @@ pub fn Guide.conduct(edit self) -> Progress {
 
   @progress.has_reached_end = false
   say_all(@book.introduction)
+  say_all(@progress.input_lines(@book))
   Shell.say("Any key takes the keyboard from me, and Ctrl-G hands it back.")
   @take_turns() catch Ended {} {}
   @progress
@@ -84,10 +85,16 @@ fn Guide.take_turns(edit self) {
   // A new session begins with the guide at the keyboard, whoever had it.
   claim never uses Session.new
 
+  var has_saved_inputs = @progress.inputs.is_empty()
   while not @progress.has_reached_end {
     while not @session.is_guides_turn() { _ = @listen(wait: true) }
     @step_in_question = none
-    @take_turn() catch stop {
+    {
+      // Otherwise a restart could give the rest of the run other inputs.
+      if not has_saved_inputs { @require_save() }
+      has_saved_inputs = true
+      @take_turn()
+    } catch stop {
       match stop {
         Seized(_) => {}
         Ended(ended) => fail ended

@@ -414,3 +414,20 @@ test "whatever the person does, the rules hold" (visits: List<Visit>) {
     if line == "> guide 2 retry" { may_type_b = true }
   }
 }
+
+test "nothing is typed, not even a check, until the inputs are saved" {
+  book = parser.parse("```inputs\ninput: HOST\n```\n## A\n```step\nrun: make a\ncheck: has a\n```")
+  var progress = Progress.new()
+  progress.folder = "/"  // As in a restart that adds an input, there's nothing else to save.
+  progress.hold_inputs(Map.of_pairs([("HOST", "db1")]))
+  hands_back = each(true, false)
+  Shell.turns = if hands_back { [turn("")] } else { [] }
+  Shell.restart(Map())
+  Disk.write_at.answer_next(:failed(:full))
+  var guide = Guide.new(book, Journal.open("state"), progress)
+  _ = guide.conduct()
+  expect Shell.said[0] == "input HOST=db1"
+  expect Shell.said.any(line => line.contains("can't record"))
+  expect Shell.entered.join(", ") == if hands_back { "has a, make a, has a" } else { "" }
+  expect saved().inputs.has("HOST") == hands_back
+}

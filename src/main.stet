@@ -7,6 +7,7 @@ import system
 import ./bash
 import ./edits
 import ./guide { Guide }
+import ./inputs
 import ./journal { Journal }
 import ./live { Live }
 import ./parser
@@ -21,7 +22,8 @@ data Options {
 }
 
 type Command =
-  | run(file: cli.File)     // start the procedure, or pick it up where it stopped
+  // start or pick up the procedure, with each input as NAME=VALUE
+  | run(file: cli.File, inputs: List<Text>)
   | status(file: cli.File)  // show where each step stands
   | edits(file: cli.File)   // print this run's suggested edits, as a patch
   | reset(file: cli.File)   // put this run aside, so that the next starts afresh
@@ -55,7 +57,7 @@ fn main() -> u8 {
 
 fn carry_out(options: Options) -> u8 {
   match options.command {
-    :run(file) => return run(file, options.state_folder(file))
+    :run(file, arguments) => return run(file, arguments, options.state_folder(file))
     :status(file) => print_status(file, options.state_folder(file))
     :edits(file) => print_edits(file, options.state_folder(file))
     :reset(file) => reset(options.state_folder(file))
@@ -71,7 +73,7 @@ fn Options.state_folder(self, file: cli.File) -> Path {
   system.any_path(io.real_path(file.path()) + ".run")
 }
 
-fn run(file: cli.File, folder: Path) -> u8 {
+fn run(file: cli.File, arguments: [Text], folder: Path) -> u8 {
   // The guide starts from what was saved, which is read under the lock, and forgets none of it.
   claim before journal.load(from) { from == folder and Journal.open(folder) returned _ }
   claim before Guide.conduct(guide) {
@@ -100,6 +102,7 @@ fn run(file: cli.File, folder: Path) -> u8 {
     )
   }
 
+  progress.hold_inputs(settle_inputs(book, progress, arguments))
   if progress.is_finished(book) {
     Console.print("This run is already finished. `runbook reset` makes way for another.")
     return 0
@@ -127,6 +130,17 @@ fn run(file: cli.File, folder: Path) -> u8 {
 
   Console.print("Finished.")
   0
+}
+
+fn settle_inputs(book: Runbook, progress: Progress, arguments: [Text]) -> inputs.Values {
+  inputs.settle(
+    book,
+    progress.inputs,
+    inputs.parse(book, arguments),
+    progress.is_finished(book),
+  ) catch refusal {
+    fail trouble(refusal.message())
+  }
 }
 
 fn print_status(file: cli.File, folder: Path) {

@@ -64,3 +64,32 @@ test "a started step can't be renamed into an untried one" with scenarios {
     expect result.exit_code == 2 and result.stderr.contains("this run started \"Migrate\"")
   })
 }
+
+const with_inputs = "```inputs\ninput: HOST\ninput: PORT = 1\ninput: ZONE = a\n```\n" + book
+
+test "status lists the saved inputs in the runbook's order, between the steps and the values"
+    with scenarios {
+  with_tool(() => {
+    write_file("book.md", with_inputs)
+    expect run_command("status book.md") == CommandResult { stdout: fresh_status }
+    saved = halfway.replace(`"values"`, `"inputs":{"PORT":"2","HOST":"db1"},"values"`)
+    write_file("book.md.run/progress.json", saved)
+    expect run_command("status book.md").stdout.lines()[2..]
+      == ["input HOST=db1", "input PORT=2", "A=1"]
+  })
+}
+
+test "a run that finished before there were inputs can't be given one" with scenarios {
+  with_tool(() => {
+    write_file("book.md", with_inputs)
+    finished = `{"standings":{"Prepare":"passed","Migrate":"passed"},"started":[],"departures":{},"values":{},"has_reached_end":true}`
+    write_file("book.md.run/progress.json", finished)
+    expect run_command("run book.md").exit_code == 0
+    expect run_command("run book.md HOST=db1") == CommandResult {
+      exit_code: 2,
+      stderr: "runbook: this run finished without a value for HOST. Reset to start another\n",
+    }
+
+    expect read_file("book.md.run/progress.json") == finished
+  })
+}

@@ -45,6 +45,7 @@ pub type Progress {
   // The steps whose commands may have been typed, by the guide or by the person.
   pub readonly started: Set<Text> = Set(),
   pub readonly departures: Map<Text, List<Departure>> = Map(),
+  pub readonly inputs: Map<Name, Text> = Map(),
   pub values: Map<Name, Text> = Map(),
   doubts: Map<Name, Trust> = Map(),  // about the values that aren't trusted
   pub folder: Text? = none,          // where the first step begins
@@ -97,6 +98,8 @@ pub fn Progress.new() -> Progress {
 
   Progress {}
 }
+
+pub fn Progress.hold_inputs(edit self, take inputs: Map<Name, Text>) { @inputs = inputs }
 
 pub fn Progress.standing(self, title: Str) -> Standing { @standings.get(title) else :pending }
 
@@ -380,7 +383,7 @@ fn Progress.awaits_only_try(self, step: Step) -> Bool {
   step.is_unrepeatable and not @started.has(step.title) and not @is_done(step.title)
 }
 
-// Where things stand, with a line for each step and each value.
+// Where things stand, with a line for each step, each input and each value.
 pub fn Progress.summary(self, book: Runbook) -> List<Text> {
   var lines = List<Text>()
   for index, step in book.steps {
@@ -395,6 +398,11 @@ pub fn Progress.summary(self, book: Runbook) -> List<Text> {
     lines.push("{book.label(index)}{mark}: {standing}")
   }
 
+  lines.append(@input_lines(book))
   for name, value in @values { lines.push("{name}={value}") }
   lines
+}
+
+pub fn Progress.input_lines(self, book: Runbook) -> List<Text> {
+  book.inputs.filter_map(input => "input {input.name}={try @inputs.get(input.name)}")
 }

@@ -12,6 +12,8 @@ pub data Runbook {
 // With no choices, any value will do.
 pub data Input { name: Name, default: Text? = none, choices: List<Text> = [] }
 
+pub fn Input.allows(self, value: Text) -> Bool { @choices.is_empty() or @choices.has(value) }
+
 // Whether an input or a secret can have this value. Bytes that aren't UTF-8 come from the command
 // line and the environment as characters that are unsafe to print.
 pub fn is_value(text: Str) -> Bool {

@@ -1,0 +1,85 @@
+// Decides which inputs a session has, from the command line and from what the run has saved.
+import ./runbook { Name, Runbook, is_value }
+
+pub type Values = Map<Name, Text>
+
+pub type Refusal =
+  | not_an_assignment
+  | unknown(name: Name)
+  | repeated(name: Name)
+  | bad_value(name: Name)
+  | lacking(names: List<Name>)
+  | not_a_choice(name: Name, value: Text, choices: List<Text>)
+  | different(name: Name, saved: Text, given: Text)
+  | too_late(name: Name)
+  | no_longer_declared(name: Name)
+
+pub fn Refusal.message(self) -> Text {
+  match self {
+    :not_an_assignment => "give each input as NAME=VALUE"
+    :unknown(name) => "the runbook has no input named {name}"
+    :repeated(name) => "{name} is given more than once"
+    :bad_value(name) => "{name} needs a value that is nonempty UTF-8, with no control characters"
+    :lacking(names) => "there's no value for {names.join(", ")}. Give each input as NAME=VALUE"
+    :not_a_choice(name, value, choices) =>
+      "{name}={value} isn't among the runbook's choices: {choices.join(" ")}"
+    :different(name, saved, given) =>
+      "this run has {name}={saved}, so it can't have {name}={given}. Reset to start another"
+    :too_late(name) => "this run finished without a value for {name}. Reset to start another"
+    :no_longer_declared(name) =>
+      "this run has the input {name}, which the runbook no longer has. Put it back, or reset"
+  }
+}
+
+// Reads the NAME=VALUE arguments.
+pub fn parse(book: Runbook, arguments: [Text]) -> Values {
+  var given = Values()
+  for argument in arguments {
+    (left, some(value)) = argument.cut('=') else fail Refusal.not_an_assignment
+    name = Name.of(copy left) else fail Refusal.not_an_assignment
+    if not book.has_input(name) { fail Refusal.unknown(name) }
+    if given.has(name) { fail Refusal.repeated(name) }
+    if not is_value(value) { fail Refusal.bad_value(name) }
+    given[name] = value
+  }
+
+  given
+}
+
+// Returns all of the run's inputs. A finished run gets no new ones.
+pub fn settle(book: Runbook, saved: Values, given: Values, is_finished: Bool) -> Values {
+  for name, _ in saved {
+    if not book.has_input(name) { fail Refusal.no_longer_declared(name) }
+  }
+
+  values = if is_finished { copy saved } else { complete(book, saved, given) }
+  for name, value in given {
+    held = values.get(name) else fail Refusal.too_late(name)
+    if held != value { fail Refusal.different(name, held, value) }
+  }
+
+  for input in book.inputs {
+    if values.get(input.name) is some(value) and not input.allows(value) {
+      fail Refusal.not_a_choice(input.name, value, input.choices)
+    }
+  }
+
+  values
+}
+
+fn complete(book: Runbook, saved: Values, given: Values) -> Values {
+  var values = copy saved, lacking = List<Name>()
+  for input in book.inputs {
+    if values.has(input.name) { continue }
+    if given.get(input.name) is some(value) {
+      values[input.name] = value
+    } else if input.default is some(value) {
+      values[input.name] = value
+    } else {
+      lacking.push(input.name)
+    }
+  }
+
+  if not lacking.is_empty() { fail Refusal.lacking(lacking) }
+  values
+}
