@@ -102,7 +102,7 @@
 - In the `inputs` fence, a comment has a line to itself. A default is all that follows the `=`, less
   the spaces around it, so quotes and `#` are part of it.
 - An input or a secret can't have a name that a capture can't. Nor can it be `FUNCNEST`, `HISTFILE`,
-  `HISTSIZE`, `HISTTIMEFORMAT` or `TMOUT`, which the guide has to set or unset.
+  `HISTSIZE`, `HISTTIMEFORMAT`, `SHLVL` or `TMOUT`, which the shell has to change.
 - In a value, as in a command, line separators and marks that change the direction of text count as
   control characters.
 - If the inputs can't be saved, the shell stays open, but the guide types nothing, not even a check.

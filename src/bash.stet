@@ -3,9 +3,16 @@ import ./runbook { Capture, Name, Runbook, Step }
 
 const hooks: [u8] = embed "hooks.bash"
 
-// The script that starts a session, with each captured variable as the run last had it.
-pub fn startup_script(token: Str, book: Runbook, values: Map<Name, Text>) -> List<u8> {
-  var script = "__guide_token={token}\n__guide_names=()\n"
+// The script that starts a session, with its inputs, and each captured variable as the run last had
+// it. Unsetting a name first takes away any special meaning, such as RANDOM has.
+pub fn startup_script(
+  token: Str,
+  book: Runbook,
+  inputs: Map<Name, Text>,
+  values: Map<Name, Text>,
+) -> List<u8> {
+  var script = "__guide_token={token}\n__guide_names=()\n__guide_fixed=()\n"
+  for name, value in inputs { script += fixing_lines(name, value) }
   for step in book.steps {
     for capture in step.captures {
       script += "__guide_names+=({capture.name})\nunset {capture.name}\n"
@@ -14,6 +21,10 @@ pub fn startup_script(token: Str, book: Runbook, values: Map<Name, Text>) -> Lis
   }
 
   concat([script, hooks])
+}
+
+fn fixing_lines(name: Name, value: Str) -> Text {
+  "__guide_fixed+=({name})\nunset {name}\ndeclare -rx {name}={quote(value)}\n"
 }
 
 const own_prefixes: List<Text> = ["__", "BASH", "READLINE_"]
@@ -27,8 +38,8 @@ pub fn uses_name(name: Str) -> Bool {
   own_names.words().has(name) or own_prefixes.any(prefix => name.starts_with(prefix))
 }
 
-// The hooks set or unset these, which a capture can live with, but a read-only variable can't.
-const adjusted_names = "FUNCNEST HISTFILE HISTSIZE HISTTIMEFORMAT TMOUT"
+// Bash or the hooks change these, which a capture can live with, but a read-only variable can't.
+const adjusted_names = "FUNCNEST HISTFILE HISTSIZE HISTTIMEFORMAT SHLVL TMOUT"
 
 pub fn can_be_read_only(name: Str) -> Bool {
   not uses_name(name) and not adjusted_names.words().has(name)

@@ -28,6 +28,7 @@ pub type Guide {
   step_in_question: Size? = none,  // the one whose end `guide here` is about
   step_ending_here: Size? = none,  // from that `guide here` until the next prompt gives the folder
   announced_lapses: Set<Int> = Set(),
+  unexportable: Name? = none,  // an input or a secret that this shell's commands can no longer see
 }
   claim every method {
     @progress.keeps_starts_of(old @progress) and identical(@book, old @book)
@@ -575,6 +576,7 @@ fn Guide.type_line(edit self, line: Str) {
   claim Shell.type_line.calls.size == if succeeds { 1 } else { 0 }
 
   @catch_up()
+  if @unexportable is some(name) { fail Handover.unexportable(name) }
   @session.type_line(line)
 }
 

@@ -431,3 +431,9 @@ test "nothing is typed, not even a check, until the inputs are saved" {
   expect Shell.entered.join(", ") == if hands_back { "has a, make a, has a" } else { "" }
   expect saved().inputs.has("HOST") == hands_back
 }
+
+test "nothing more is typed in a shell whose commands can't see an input" {
+  book = book_of(["run: declare -a HOST; " + make_a])
+  expect play(book, [turn("")]) == "has a, declare -a HOST"
+  expect Shell.said.count(line => line.starts_with("HOST has become an array")) == 2
+}

@@ -9,6 +9,7 @@ pub type Handover =
   | already_tried
   | lapsed(labels: List<Text>)
   | missing_value(name: Text)
+  | unexportable(name: Text)
   | cannot_refresh
   | folder_is_gone
   | untyped_change(label: Text, line: Text)
@@ -25,6 +26,7 @@ pub fn Handover.message(self) -> Text {
     :lapsed(labels) => "No longer done: {labels.join("; ")}. Hand back and I'll go back over that, or say `guide N done` to leave it."
     :missing_value(name) =>
       "{name} has no value, so I won't type a line that uses it. Set it with {name}=VALUE."
+    :unexportable(name) => "{name} has become an array, which commands can't see, so I won't type in this shell. Say `exit`, and run me again."
     :cannot_refresh =>
       "That capture fails, and I won't use its old value. Mend it, set another value or unset it."
     :folder_is_gone =>

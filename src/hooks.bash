@@ -1,5 +1,6 @@
 # The live shell reads this in place of ~/.bashrc. It makes the marks that reports.stet decodes.
-# bash.stet sets __guide_token and __guide_names, the captured variables, ahead of it.
+# Ahead of it, bash.stet sets __guide_token, __guide_names, the captured variables, and
+# __guide_fixed, the read-only ones.
 #
 # Even the locals have a prefix, since they would otherwise hide a runbook's variables. And all of
 # this has to go on working after `set -eu`.
@@ -13,7 +14,8 @@ declare -A __guide_reported=()
 __guide_last_entry=
 
 __guide_report() {
-  local LC_ALL=C __field __mark=
+  local __field __mark=
+  local LC_ALL=C 2>/dev/null || :  # It's only for speed, and an input may have this name.
   for __field; do
     __field=${__field//'%'/%25}
     __field=${__field//';'/%3B}
@@ -49,6 +51,10 @@ __guide_before_prompt() {
       __guide_report value "$__name" "${!__name-}"
       __guide_reported[$__name]=${!__name-}
     fi
+  done
+  for __name in "${__guide_fixed[@]}"; do
+    export "$__name"  # Being read-only doesn't stop `export -n`, or `declare -a`.
+    if [[ ${!__name@a} == *[aA]* ]]; then __guide_report unexportable "$__name"; fi
   done
   __guide_last_entry=$(HISTTIMEFORMAT= history 1)
   __guide_install

@@ -59,6 +59,7 @@ fn Guide.listen(edit self, wait: Bool) -> Event {
         @record(:changed_value(name))
       }
     }
+    :unexportable(name) => @unexportable = name
     :person_asked(words) => {
       @answer_request(words)
       if @session.persons_line() is some(line) and requests.has_command_after_request(line) {

@@ -155,6 +155,8 @@ fn PretendShell.execute(edit self, line: Str) -> Int {
     ["lacks", thing, ..] => if @things.has(thing) { return 1 }
     ["cd", path] if path.starts_with("/") => @folder = path
     ["cd", name] => @folder += "{name}/"
+    ["declare", "-a", name] =>
+      @pending.push_back(:report(:unexportable(Name.of(name) else return 1)))
     ["guide", ..] => @pending.push_back(:report(:request(copy words[1..])))
     else => {}
   }

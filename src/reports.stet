@@ -7,10 +7,11 @@ import ./runbook { Name }
 
 pub type Report =
   | started(line: Text)
-  | incomplete                      // The shell wants more lines, as after an open quote.
-  | answer(status: Int)             // of a check or a capture
+  | incomplete  // The shell wants more lines, as after an open quote.
+  | answer(status: Int)  // of a check or a capture
   | value(name: Name, text: Text?)  // A captured variable was changed or unset.
-  | request(words: List<Text>)      // Someone ran the `guide` command.
+  | unexportable(name: Name)  // A read-only variable was made an array, which can't be undone.
+  | request(words: List<Text>)  // Someone ran the `guide` command.
   | prompt(Prompt)
   | handed_back  // The line editor has read the handoff key.
 
@@ -76,6 +77,7 @@ fn Decoder.read_mark(edit self, body: [u8]) -> Piece? {
       is_usable = not text.is_empty() and text.bytes == fields[2]
       :value(try Name.of(name), if is_usable { text } else { none })
     }
+    ["unexportable", name] => :unexportable(try Name.of(name))
     ["request", ..] => :request(copy words[1..])
     ["finished", status, typeahead, folder] => {
       @next_prompt = Prompt { status: try status.to_int(), folder, has_typeahead: typeahead == "1" }

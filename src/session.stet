@@ -28,6 +28,7 @@ pub type Event =
   | person_finished(lines: List<Text>, status: Int)
   | person_asked(words: List<Text>)
   | value(name: Name, text: Text?, is_by_person: Bool)
+  | unexportable(name: Name)
 
 // Whose line the shell is working on. A paste of the person's may have several.
 type Running = nothing | guides(answer: Int?) | persons(lines: List<Text>)
@@ -209,6 +210,7 @@ fn Session.follow(edit self, report: Report) -> Event {
     }
     :answer(status) => if @running is :guides(_) { @running = :guides(status) }
     :value(name, text) => return :value(name, text, is_by_person: @running is :persons(_))
+    :unexportable(name) => return :unexportable(name)
     // A runbook's own lines can't override a step or allow a retry.
     :request(words) => if @running is :persons(_) and @keyboard.holder is not :guide {
       return :person_asked(words)

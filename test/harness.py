@@ -16,16 +16,16 @@ PATIENCE_SECONDS = 60
 
 
 class Terminal:
-    """The guide, running book.md from the current folder, with any more variables that are given."""
+    """The guide, running book.md from the current folder, with any inputs and more variables that are given."""
 
-    def __init__(self, book="book.md", **variables):
+    def __init__(self, book="book.md", *inputs, **variables):
         self.output = bytearray()
         self.seen = 0
         self.code = None
         self.pid, self.fd = pty.fork()
         if self.pid == 0:
             settings = {"TERM": "xterm", "NO_COLOR": "1", "HOME": os.getcwd()}
-            os.execve(PROGRAM, [PROGRAM, "run", book], {**os.environ, **settings, **variables})
+            os.execve(PROGRAM, [PROGRAM, "run", book, *inputs], {**os.environ, **settings, **variables})
 
     def __enter__(self):
         return self
