@@ -1,17 +1,23 @@
 // All that the guide knows of bash's syntax and its line editor.
 import ./runbook { Capture, Name, Runbook, Step }
+import ./secrets { Secrets }
 
 const hooks: [u8] = embed "hooks.bash"
 
-// The script that starts a session, with its inputs, and each captured variable as the run last had
-// it. Unsetting a name first takes away any special meaning, such as RANDOM has.
+// The script that starts a session, with its secrets and inputs, and each captured variable as the
+// run last had it. Bash reads it from a pipe.
 pub fn startup_script(
   token: Str,
   book: Runbook,
+  secrets: Secrets,
   inputs: Map<Name, Text>,
   values: Map<Name, Text>,
 ) -> List<u8> {
   var script = "__guide_token={token}\n__guide_names=()\n__guide_fixed=()\n"
+
+  // SHELLOPTS may have set these, which would show the next lines.
+  if not secrets.values.is_empty() { script += "set +o verbose +o xtrace\n" }
+  for name, value in secrets.values { script += fixing_lines(name, value) }
   for name, value in inputs { script += fixing_lines(name, value) }
   for step in book.steps {
     for capture in step.captures {
@@ -23,6 +29,7 @@ pub fn startup_script(
   concat([script, hooks])
 }
 
+// Unsetting a name takes away any special meaning, such as RANDOM has.
 fn fixing_lines(name: Name, value: Str) -> Text {
   "__guide_fixed+=({name})\nunset {name}\ndeclare -rx {name}={quote(value)}\n"
 }

@@ -1,5 +1,6 @@
 // Decides which inputs a session has, from the command line and from what the run has saved.
 import ./runbook { Name, Runbook, is_value }
+import ./secrets { Secrets }
 
 pub type Values = Map<Name, Text>
 
@@ -8,7 +9,9 @@ pub type Refusal =
   | unknown(name: Name)
   | repeated(name: Name)
   | bad_value(name: Name)
-  | lacking(names: List<Name>)
+  | secret_as_argument(name: Name)
+  | contains_secret(name: Name, secret: Name)
+  | lacking(inputs: List<Name>, secrets: List<Name>)
   | not_a_choice(name: Name, value: Text, choices: List<Text>)
   | different(name: Name, saved: Text, given: Text)
   | too_late(name: Name)
@@ -20,7 +23,9 @@ pub fn Refusal.message(self) -> Text {
     :unknown(name) => "the runbook has no input named {name}"
     :repeated(name) => "{name} is given more than once"
     :bad_value(name) => "{name} needs a value that is nonempty UTF-8, with no control characters"
-    :lacking(names) => "there's no value for {names.join(", ")}. Give each input as NAME=VALUE"
+    :secret_as_argument(name) => "{name} has to come from the environment, and not the command line"
+    :contains_secret(name, secret) => "{name} contains the value of {secret}, which can't be saved"
+    :lacking(inputs, secrets) => lacking_message(inputs, secrets)
     :not_a_choice(name, value, choices) =>
       "{name}={value} isn't among the runbook's choices: {choices.join(" ")}"
     :different(name, saved, given) =>
@@ -31,13 +36,34 @@ pub fn Refusal.message(self) -> Text {
   }
 }
 
+fn lacking_message(inputs: [Name], secrets: [Name]) -> Text {
+  var parts = List<Text>()
+  if not inputs.is_empty() { parts.push("{inputs.join(", ")} as NAME=VALUE") }
+  if not secrets.is_empty() {
+    parts.push(
+      "{secrets.join(", ")} in the environment (six or more characters of UTF-8, with no control characters)"
+    )
+  }
+
+  "this run needs " + parts.join(", and ")
+}
+
 // Reads the NAME=VALUE arguments.
-pub fn parse(book: Runbook, arguments: [Text]) -> Values {
+pub fn parse(book: Runbook, secrets: Secrets, arguments: [Text]) -> Values {
   var given = Values()
   for argument in arguments {
     (left, some(value)) = argument.cut('=') else fail Refusal.not_an_assignment
     name = Name.of(copy left) else fail Refusal.not_an_assignment
-    if not book.has_input(name) { fail Refusal.unknown(name) }
+    if book.secrets.has(name) { fail Refusal.secret_as_argument(name) }
+    if not book.has_input(name) {
+      // The name may be the start of a secret that has an `=`, so it can't be shown then.
+      fail if secrets.found_in(argument) is some(secret) {
+        Refusal.secret_as_argument(secret)
+      } else {
+        Refusal.unknown(name)
+      }
+    }
+
     if given.has(name) { fail Refusal.repeated(name) }
     if not is_value(value) { fail Refusal.bad_value(name) }
     given[name] = value
@@ -46,13 +72,23 @@ pub fn parse(book: Runbook, arguments: [Text]) -> Values {
   given
 }
 
-// Returns all of the run's inputs. A finished run gets no new ones.
-pub fn settle(book: Runbook, saved: Values, given: Values, is_finished: Bool) -> Values {
+// Returns all of the run's inputs. A finished run gets no new ones, and needs no secrets.
+pub fn settle(
+  book: Runbook,
+  secrets: Secrets,
+  saved: Values,
+  given: Values,
+  is_finished: Bool,
+) -> Values {
   for name, _ in saved {
     if not book.has_input(name) { fail Refusal.no_longer_declared(name) }
   }
 
-  values = if is_finished { copy saved } else { complete(book, saved, given) }
+  values = if is_finished { copy saved } else { complete(book, secrets, saved, given) }
+
+  // These come first, since the refusals below show values.
+  refuse_secrets_in(given, secrets)
+  refuse_secrets_in(values, secrets)
   for name, value in given {
     held = values.get(name) else fail Refusal.too_late(name)
     if held != value { fail Refusal.different(name, held, value) }
@@ -67,7 +103,13 @@ pub fn settle(book: Runbook, saved: Values, given: Values, is_finished: Bool) ->
   values
 }
 
-fn complete(book: Runbook, saved: Values, given: Values) -> Values {
+fn refuse_secrets_in(values: Values, secrets: Secrets) {
+  for name, value in values {
+    if secrets.found_in(value) is some(secret) { fail Refusal.contains_secret(name, secret) }
+  }
+}
+
+fn complete(book: Runbook, secrets: Secrets, saved: Values, given: Values) -> Values {
   var values = copy saved, lacking = List<Name>()
   for input in book.inputs {
     if values.has(input.name) { continue }
@@ -80,6 +122,10 @@ fn complete(book: Runbook, saved: Values, given: Values) -> Values {
     }
   }
 
-  if not lacking.is_empty() { fail Refusal.lacking(lacking) }
+  lacking_secrets = book.secrets.filter(name => not secrets.values.has(name))
+  if not lacking.is_empty() or not lacking_secrets.is_empty() {
+    fail Refusal.lacking(lacking, lacking_secrets)
+  }
+
   values
 }

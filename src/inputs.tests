@@ -1,5 +1,6 @@
 import system
 import ./parser
+import ./secrets { Secret }
 
 const fence = "input: HOST\ninput: PORT = 5432\nchoice: STAGE = staging production"
 
@@ -10,9 +11,12 @@ fn start(
   saved: Values = Values(),
   declarations: Str = fence,
   is_finished: Bool = false,
+  token: Secret? = none,
 ) -> Values {
   book = book_of(declarations)
-  settle(book, saved, parse(book, arguments), is_finished)
+  var secrets = Secrets {}
+  if token is some(value) { secrets.values["TOKEN"] = value }
+  settle(book, secrets, saved, parse(book, secrets, arguments), is_finished)
 }
 
 fn begun() -> Values { start(["STAGE=staging", "HOST=db1"]) }
@@ -38,7 +42,47 @@ test "a doubtful argument is refused" {
   }
 }
 
-test "all that's lacking is named at once" { expect start([]) fails :lacking(["HOST", "STAGE"]) }
+const with_secret = fence + "\nsecret: TOKEN"
+
+test "all that's lacking is named at once" {
+  expect start([]) fails :lacking(["HOST", "STAGE"], [])
+  expect start([], declarations: with_secret) fails :lacking(["HOST", "STAGE"], ["TOKEN"])
+}
+
+test "a secret is needed at each start, unless the run is finished" {
+  expect start([], begun(), with_secret) fails :lacking([], ["TOKEN"])
+  expect start([], begun(), with_secret, token: "s3cret") == begun()
+  expect start([], begun(), with_secret, is_finished: true) == begun()
+}
+
+expect Secret.of(each("short", "ééééé", "s3cret\n")) is none and Secret.of("éééééé") is not none
+
+test "an input that contains a secret is refused, wherever it comes from" {
+  given: List<Text> = ["HOST=db1", "STAGE=staging"]
+  with_default = with_secret.replace("5432", "a s3cret")
+  expect start(given, Values(), with_default, token: "s3cret") fails :contains_secret(
+    "PORT",
+    "TOKEN",
+  )
+  expect start([], begun(), with_secret, token: "taging") fails :contains_secret("STAGE", "TOKEN")
+}
+
+test "no refusal shows a secret, wherever it's put in the arguments" {
+  token: Secret = each("s3cret", "s3cret==", "s3c=ret")
+  argument = each("", "x", "HOST=", "PORT=a:", "STAGE=", "TOKEN=", "HSOT=")
+    + token
+    + each("", "=", "=x", "\n")
+  others = ["HOST=db1", "STAGE=staging"].filter(other => not argument.starts_with(other[..4]))
+  (saved, is_finished) = each((Values(), false), (begun(), false), (begun(), true))
+  message: Text? = {
+    _ = start([argument] + others.map(other => copy other), saved, with_secret, is_finished, token)
+    none
+  } catch Refusal(refusal) {
+    refusal.message()
+  }
+
+  expect message is some(text) and not text.contains("s3c")
+}
 
 test "saved values hold, even if the run is finished" {
   is_finished = each(true, false)
@@ -50,7 +94,7 @@ test "saved values hold, even if the run is finished" {
 
 test "an input that's added gets its value at the next start, unless the run is finished" {
   added = fence + "\ninput: REGION\ninput: ZONE = a"
-  expect start([], begun(), added) fails :lacking(["REGION"])
+  expect start([], begun(), added) fails :lacking(["REGION"], [])
   expect start(["REGION=eu"], begun(), added).values() == begun().values() + ["eu", "a"]
   expect start([], begun(), added, is_finished: true) == begun()
   expect start([each("REGION=eu", "ZONE=a")], begun(), added, is_finished: true) fails :too_late(_)

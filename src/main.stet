@@ -13,6 +13,7 @@ import ./live { Live }
 import ./parser
 import ./progress { Progress }
 import ./runbook { Runbook }
+import ./secrets { Secret, Secrets }
 import ./session { Session, Shell }
 
 // Walks through a maintenance procedure in a live shell, and shares the keyboard with you.
@@ -102,7 +103,8 @@ fn run(file: cli.File, arguments: [Text], folder: Path) -> u8 {
     )
   }
 
-  progress.hold_inputs(settle_inputs(book, progress, arguments))
+  secrets = read_secrets(book)
+  progress.hold_inputs(settle_inputs(book, secrets, progress, arguments))
   if progress.is_finished(book) {
     Console.print("This run is already finished. `runbook reset` makes way for another.")
     return 0
@@ -110,7 +112,7 @@ fn run(file: cli.File, arguments: [Text], folder: Path) -> u8 {
 
   progress.session_id = live.new_token()
   token = live.new_token()
-  script = bash.startup_script(token, book, progress.inputs, progress.values)
+  script = bash.startup_script(token, book, secrets, progress.inputs, progress.values)
   var guide = Guide.new(book, record, progress)
   signal = live.with_shell(token, script, (edit shell) => {
     with Shell = edit shell { progress = guide.conduct() }
@@ -132,13 +134,27 @@ fn run(file: cli.File, arguments: [Text], folder: Path) -> u8 {
   0
 }
 
-fn settle_inputs(book: Runbook, progress: Progress, arguments: [Text]) -> inputs.Values {
-  inputs.settle(
-    book,
-    progress.inputs,
-    inputs.parse(book, arguments),
-    progress.is_finished(book),
-  ) catch refusal {
+// Leaves out any that has no valid value.
+fn read_secrets(book: Runbook) -> Secrets {
+  var found = Secrets {}
+  for name in book.secrets {
+    value = Env.get_any(name) else continue
+    if Secret.of("{value}") is some(secret) { found.values[name] = secret }
+  }
+
+  found
+}
+
+fn settle_inputs(
+  book: Runbook,
+  secrets: Secrets,
+  progress: Progress,
+  arguments: [Text],
+) -> inputs.Values {
+  {
+    given = inputs.parse(book, secrets, arguments)
+    inputs.settle(book, secrets, progress.inputs, given, progress.is_finished(book))
+  } catch refusal {
     fail trouble(refusal.message())
   }
 }

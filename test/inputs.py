@@ -7,7 +7,7 @@ import time
 from pathlib import Path
 
 from harness import CTRL_G, case, command, text_of
-from sample import BOOK, FENCE, GIVEN, begin, finish, leave, refusal, run, write
+from sample import BOOK, FENCE, GIVEN, begin, finish, leave, no_token, refusal, run, write
 
 LISTED = ["input HOST=db1", "input PORT=5432", "input STAGE=staging"]
 
@@ -51,6 +51,9 @@ def another_value_is_refused_until_a_reset():
     with run("HOST=db1") as t:
         finish(t)
     assert command("run", "b.md").returncode == 0
+    with no_token():
+        assert command("run", "b.md").returncode == 0
+        assert refusal("HOST=db2") == message
     assert refusal("HOST=db2") == message
     command("reset", "b.md")
     os.remove("one"), os.remove("two")
@@ -75,7 +78,7 @@ def a_value_is_taken_literally():
 def the_person_cannot_change_an_input_or_clean_it_away():
     with begin() as t:
         t.handover()
-        for line in ["HOST=db2", "unset PORT"]:
+        for line in ["HOST=db2", "unset PORT", "TOKEN=another"]:
             assert "readonly" in t.enter(line) and "status 1" in t.enter("echo status $?")
         t.enter("rm -rf b.md.run")
         time.sleep(1)

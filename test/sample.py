@@ -1,5 +1,6 @@
 """A runbook with inputs and a secret, for inputs.py and secret.py."""
 import os
+from contextlib import contextmanager
 from pathlib import Path
 
 from harness import CTRL_G, Terminal, text_of
@@ -28,6 +29,13 @@ check: test -s two
 """
 GIVEN = ["HOST=db1", "STAGE=staging"]
 SECRET = os.environ["TOKEN"] = "s3cret-tok"
+
+
+@contextmanager
+def no_token():
+    del os.environ["TOKEN"]
+    yield
+    os.environ["TOKEN"] = SECRET
 
 
 def write(source=BOOK):
