@@ -7,6 +7,7 @@ import ./parser
 import ./pretend { PretendShell, Turn }
 import ./progress { Progress }
 import ./runbook { Runbook }
+import ./secrets { Secrets }
 import ./session { Shell }
 import ./witness { Witness }
 
@@ -77,7 +78,7 @@ fn run_session(book: Runbook, turns: [Turn]) -> Progress {
   saved = journal.load("state")
   Shell.turns = copy turns
   Shell.restart(saved.values)
-  var guide = Guide.new(book, record, saved)
+  var guide = Guide.new(book, Secrets {}, record, saved)
   progress = guide.conduct()
   guide.into_journal().close(progress)
   progress

@@ -11,6 +11,7 @@ import ./journal { Journal }
 import ./progress { Departure, Progress, Trust }
 import ./requests
 import ./runbook { Capture, Name, Runbook, Step }
+import ./secrets { Secrets }
 import ./session { Ended, Event, Outcome, Session, Shell }
 
 data Seized {}
@@ -18,6 +19,7 @@ data RunningCommand { step: Step, position: Size, folder: Text }
 
 pub type Guide {
   pub readonly book: read Runbook,
+  secrets: Secrets,
   journal: Journal,
   pub readonly progress: Progress,
   last_saved: Progress,
@@ -34,9 +36,15 @@ pub type Guide {
     @progress.keeps_starts_of(old @progress) and identical(@book, old @book)
   }
 
-pub fn Guide.new(book: Runbook, take journal: Journal, take progress: Progress) -> Guide {
+pub fn Guide.new(
+  book: Runbook,
+  take secrets: Secrets,
+  take journal: Journal,
+  take progress: Progress,
+) -> Guide {
   Guide {
     book,
+    secrets,
     journal,
     progress,
     last_saved: progress,

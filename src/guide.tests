@@ -19,7 +19,8 @@ fn run_session(book: Runbook) -> Progress {
   record = Journal.open("state")
   progress = journal.load("state")
   Shell.restart(progress.values)
-  var guide = Guide.new(book, record, progress)
+  var guide =
+    Guide.new(book, Secrets { values: Map.of_pairs([("TOKEN", "s3cret")]) }, record, progress)
   guide.conduct()
 }
 
@@ -424,7 +425,7 @@ test "nothing is typed, not even a check, until the inputs are saved" {
   Shell.turns = if hands_back { [turn("")] } else { [] }
   Shell.restart(Map())
   Disk.write_at.answer_next(:failed(:full))
-  var guide = Guide.new(book, Journal.open("state"), progress)
+  var guide = Guide.new(book, Secrets {}, Journal.open("state"), progress)
   _ = guide.conduct()
   expect Shell.said[0] == "input HOST=db1"
   expect Shell.said.any(line => line.contains("can't record"))
@@ -436,4 +437,12 @@ test "nothing more is typed in a shell whose commands can't see an input" {
   book = book_of(["run: declare -a HOST; " + make_a])
   expect play(book, [turn("")]) == "has a, declare -a HOST"
   expect Shell.said.count(line => line.starts_with("HOST has become an array")) == 2
+}
+
+test "a stand-in is recorded in place of a secret, but the line as typed decides what was tried" {
+  book = book_of(["", "run: send s3cret; check: has sent; unrepeatable"])
+  expect play(book, [turn("send s3cret, guide 1 done used s3cret")])
+    == "> send s3cret, > guide 1 done used s3cret, has sent"
+  expect saved().departures["A"] == [:ran("send $TOKEN", 0), :overridden("used $TOKEN")]
+  expect saved().standing("A") == :overridden("used $TOKEN")
 }

@@ -131,7 +131,7 @@ fn Guide.record_commands(edit self, lines: [Text], status: Int) {
   kept = lines.filter(
     line => not (line.is_empty() or line.starts_with(" ") or requests.is_only_request(line))
   )
-  if not kept.is_empty() { @record(:ran(kept.join("\n"), status)) }
+  if not kept.is_empty() { @record(:ran(@secrets.hide(kept.join("\n")), status)) }
 }
 
 // Once every step is done, a departure belongs to the last one.
@@ -189,7 +189,7 @@ fn Guide.answer_request(edit self, words: [Text]) {
     :here => @work_here()
     :done(reason) => {
       index = @find_step(request.step_number) else return Shell.say("There is no such step.")
-      @progress.override(@book.steps[index].title, reason)
+      @progress.override(@book.steps[index].title, @secrets.hide(reason))
       @attempts.settle(@book.steps[index])
       @step_in_question = none
       Shell.say("Done on your word: {@book.label(index)}")

@@ -113,7 +113,7 @@ fn run(file: cli.File, arguments: [Text], folder: Path) -> u8 {
   progress.session_id = live.new_token()
   token = live.new_token()
   script = bash.startup_script(token, book, secrets, progress.inputs, progress.values)
-  var guide = Guide.new(book, record, progress)
+  var guide = Guide.new(book, secrets, record, progress)
   signal = live.with_shell(token, script, (edit shell) => {
     with Shell = edit shell { progress = guide.conduct() }
   })

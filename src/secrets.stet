@@ -15,3 +15,15 @@ pub fn Secrets.found_in(self, text: Str) -> Name? {
 
   none
 }
+
+// Puts $NAME in place of each secret.
+pub fn Secrets.hide(self, text: Str) -> Text {
+  // The longest go first, since one secret may be part of another.
+  var hidden = copy text
+  for entry in @values.entry_list().sorted_by(other => -other.value.size) {
+    hidden = hidden.replace(entry.value, "${entry.key}")
+  }
+
+  // A name may spell a secret, by itself or with what follows it. Nothing this short can.
+  if @found_in(hidden) is none { hidden } else { "[...]" }
+}

@@ -1,9 +1,15 @@
 #!/usr/bin/env python3
 """A secret reaches the shell's commands, and never the progress, `status` or the suggestions."""
 import re
+from pathlib import Path
 
-from harness import case, command, text_of
+from harness import CTRL_G, case, command, text_of
 from sample import FENCE, GIVEN, SECRET, begin, no_token, refusal, run, write
+
+
+def is_kept(secret=SECRET):
+    saved = [path.read_text() for path in Path("b.md.run").iterdir()]
+    return any(secret in text for text in [*saved, command("status", "b.md").stdout, command("edits", "b.md").stdout])
 
 
 @case
@@ -39,3 +45,38 @@ def a_secret_reaches_commands_exactly_and_is_not_shown_on_the_way():
         with begin(FENCE + "\n".join(["## Use", "```step", *block, "```"]), TOKEN=value, SHELLOPTS=options) as t:
             assert t.exit_code() == 0 and SECRET.encode() not in t.output
         assert (text_of(options), text_of("x")) == (value + "\n", None)
+
+
+@case
+def a_stand_in_is_recorded_and_the_secret_can_be_rotated():
+    with begin() as t:
+        t.handover()
+        t.type(f"true --token {SECRET}\rguide done used {SECRET}\rexit\r")
+        assert t.exit_code() == 1
+    assert not is_kept()
+    with no_token():
+        assert "+# run: true --token $TOKEN\n" in command("edits", "b.md").stdout
+        assert "2. Look: done on your word: used $TOKEN\n" in command("status", "b.md").stdout
+        assert "TOKEN" in refusal()
+    with run(TOKEN="rotated-tok") as t:
+        assert t.exit_code() == 0
+    assert text_of("two") == "db1:5432\n"
+
+
+@case
+def however_a_secret_is_entered_it_is_not_recorded():
+    value = "two words%3B"
+    for keys in [
+        f"guide done {value}",
+        "guide done $TOKEN",
+        f"false {value}; guide done '{value}'",
+        f"\x1b[200~true {value}\ntrue {value}{value}\x1b[201~",
+        f"cat <<END\r{value}\rEND",
+        f"true '\r{value}'",
+    ]:
+        command("reset", "b.md")
+        with begin(TOKEN=value) as t:
+            t.handover()
+            t.type(f"{keys}\rguide 2 done\r" + CTRL_G)
+            assert t.exit_code() == 0
+        assert "$TOKEN" in command("edits", "b.md").stdout and not is_kept(value), keys
