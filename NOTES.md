@@ -114,4 +114,5 @@
   `[...]`.
 - Each session hides its own secrets in what earlier ones saved. It drops a captured value that
   contains one, or whose name is now declared. Runs that `reset` put aside aren't touched.
-- If a runbook has secrets, the options `verbose` and `xtrace` in `SHELLOPTS` are dropped.
+- If a runbook has secrets, the options `verbose` and `xtrace` in `SHELLOPTS` are dropped, and
+  `set -x` doesn't trace captures.

@@ -14,6 +14,7 @@ pub fn startup_script(
   values: Map<Name, Text>,
 ) -> List<u8> {
   var script = "__guide_token={token}\n__guide_names=()\n__guide_fixed=()\n"
+  script += "__guide_secrets=({secrets.values.keys().join(" ")})\n"
 
   // SHELLOPTS may have set these, which would show the next lines.
   if not secrets.values.is_empty() { script += "set +o verbose +o xtrace\n" }

@@ -446,3 +446,11 @@ test "a stand-in is recorded in place of a secret, but the line as typed decides
   expect saved().departures["A"] == [:ran("send $TOKEN", 0), :overridden("used $TOKEN")]
   expect saved().standing("A") == :overridden("used $TOKEN")
 }
+
+test "a value that contains a secret counts as none, whoever sets it" {
+  book = book_of(["run: set URL s3cret; capture: URL = leak URL; check: true", "run: get $URL"])
+  _ = play(book, [turn("set URL clean, set URL xs3cretx, guide done")])
+  expect saved().values.is_empty() and not Shell.entered.has("get $URL")
+  expect Shell.said.has("URL would contain TOKEN, so that capture fails.")
+  expect Shell.said.all(line => not line.contains("s3cret"))
+}

@@ -1,6 +1,6 @@
 # The live shell reads this in place of ~/.bashrc. It makes the marks that reports.stet decodes.
-# Ahead of it, bash.stet sets __guide_token, __guide_names, the captured variables, and
-# __guide_fixed, the read-only ones.
+# Ahead of it, bash.stet sets __guide_token and three lists of variables: __guide_names has the
+# captured ones, __guide_fixed the read-only ones, and __guide_secrets the secrets among those.
 #
 # Even the locals have a prefix, since they would otherwise hide a runbook's variables. And all of
 # this has to go on working after `set -eu`.
@@ -109,8 +109,15 @@ guide_check() {
 }
 
 guide_capture() {
-  local __status __value
+  local - __status __value __secret
+  ((${#__guide_secrets[@]} == 0)) || set +x  # A trace would show them below.
   __guide_ask value "$2"
+  for __secret in "${__guide_secrets[@]}"; do
+    if [[ $__value == *"${!__secret}"* ]]; then
+      __guide_report withheld "$1" "$__secret"
+      __status=1
+    fi
+  done
   if [[ $__status == 0 && -n $__value ]] && printf -v "$1" %s "$__value"; then
     printf '%s=%s\n' "$1" "$__value"
     __guide_report answer 0

@@ -120,10 +120,15 @@ fn Guide.finish_command(edit self, status: Int) {
 
 fn Guide.keep_value(edit self, name: Name, text: Text?) {
   if text is some(value) {
-    @progress.values[name] = value
-  } else {
-    _ = @progress.values.swap_remove(name)
+    secret = @secrets.found_in(value) else {
+      @progress.values[name] = value
+      return
+    }
+
+    Shell.say("{name} contains {secret}, so it counts as having no value.")
   }
+
+  _ = @progress.values.swap_remove(name)
 }
 
 // As in a shell's history, a line that begins with a space is kept out of the record.

@@ -1,6 +1,8 @@
 // A pretend shell, with a scripted person at it. Its world is a set of things, and its commands are
 // `make X`, `drop X`, `has X` and `lacks X`, which ignore any more words, and `cd X`. Any other
 // line succeeds and does nothing. A capture whose command succeeds gets a new value each time.
+// `set NAME TEXT`, `declare -a NAME` and `leak NAME` only make the shell's reports about a
+// variable.
 import ./reports { Prompt, Report }
 import ./runbook { Name }
 import ./session { Shell }
@@ -157,6 +159,11 @@ fn PretendShell.execute(edit self, line: Str) -> Int {
     ["cd", name] => @folder += "{name}/"
     ["declare", "-a", name] =>
       @pending.push_back(:report(:unexportable(Name.of(name) else return 1)))
+    ["set", name, text] => @pending.push_back(:report(:value(Name.of(name) else return 1, text)))
+    ["leak", name] => {
+      @pending.push_back(:report(:withheld(Name.of(name) else return 1, "TOKEN")))
+      return 1
+    }
     ["guide", ..] => @pending.push_back(:report(:request(copy words[1..])))
     else => {}
   }

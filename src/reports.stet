@@ -11,6 +11,7 @@ pub type Report =
   | answer(status: Int)  // of a check or a capture
   | value(name: Name, text: Text?)  // A captured variable was changed or unset.
   | unexportable(name: Name)  // A read-only variable was made an array, which can't be undone.
+  | withheld(name: Name, secret: Name)  // A capture failed because its output has this secret.
   | request(words: List<Text>)  // Someone ran the `guide` command.
   | prompt(Prompt)
   | handed_back  // The line editor has read the handoff key.
@@ -78,6 +79,7 @@ fn Decoder.read_mark(edit self, body: [u8]) -> Piece? {
       :value(try Name.of(name), if is_usable { text } else { none })
     }
     ["unexportable", name] => :unexportable(try Name.of(name))
+    ["withheld", name, secret] => :withheld(try Name.of(name), try Name.of(secret))
     ["request", ..] => :request(copy words[1..])
     ["finished", status, typeahead, folder] => {
       @next_prompt = Prompt { status: try status.to_int(), folder, has_typeahead: typeahead == "1" }

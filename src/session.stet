@@ -211,6 +211,7 @@ fn Session.follow(edit self, report: Report) -> Event {
     :answer(status) => if @running is :guides(_) { @running = :guides(status) }
     :value(name, text) => return :value(name, text, is_by_person: @running is :persons(_))
     :unexportable(name) => return :unexportable(name)
+    :withheld(name, secret) => Shell.say("{name} would contain {secret}, so that capture fails.")
     // A runbook's own lines can't override a step or allow a retry.
     :request(words) => if @running is :persons(_) and @keyboard.holder is not :guide {
       return :person_asked(words)

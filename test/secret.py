@@ -4,7 +4,7 @@ import re
 from pathlib import Path
 
 from harness import CTRL_G, case, command, text_of
-from sample import FENCE, GIVEN, SECRET, begin, no_token, refusal, run, write
+from sample import BOOK, FENCE, GIVEN, SECRET, begin, no_token, refusal, run, write
 
 
 def is_kept(secret=SECRET):
@@ -80,3 +80,30 @@ def however_a_secret_is_entered_it_is_not_recorded():
             t.type(f"{keys}\rguide 2 done\r" + CTRL_G)
             assert t.exit_code() == 0
         assert "$TOKEN" in command("edits", "b.md").stdout and not is_kept(value), keys
+
+
+def capturing(*lines):
+    return BOOK.replace("check: test -s one", "\n".join([*lines, "check: test -s one"]))
+
+
+@case
+def a_capture_that_contains_a_secret_fails():
+    with begin(capturing('capture: URL = echo "db://me:$TOKEN@$HOST"')) as t:
+        assert "guide| URL would contain TOKEN" in t.handover() and text_of("one")
+        assert "URL contains TOKEN" in t.enter("URL=x$TOKEN") + t.enter("true")
+        status = command("status", "b.md").stdout
+        assert "1. Note: started" in status and "URL" not in status
+        assert SECRET.encode() not in t.output and not is_kept()
+
+
+@case
+def a_capture_fails_just_if_it_contains_a_secret_and_a_trace_never_shows_one():
+    value = "s3cret*[a]\\é"
+    for setting in ["true", "set -eux"]:
+        for output, is_captured in [(f"a\n{value}\nb", False), (f"\udcff{value}", False), ("s3cret-aé", True)]:
+            command("reset", "b.md")
+            Path("output").write_text(output, errors="surrogateescape")
+            with begin(capturing(f"run: {setting}", "capture: URL = cat output"), TOKEN=value, LANG="C.UTF-8") as t:
+                assert ("2. Look" in t.handover()) == is_captured
+                assert ("URL=" in command("status", "b.md").stdout) == is_captured
+                assert b"s3cret*" not in t.output and not is_kept("s3cret*")
