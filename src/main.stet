@@ -110,6 +110,7 @@ fn run(file: cli.File, arguments: [Text], folder: Path) -> u8 {
     return 0
   }
 
+  progress.hide_secrets(book, secrets)
   progress.session_id = live.new_token()
   token = live.new_token()
   script = bash.startup_script(token, book, secrets, progress.inputs, progress.values)

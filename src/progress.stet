@@ -3,6 +3,7 @@
 // Steps are known by their titles, so that the runbook can be corrected in the middle of a run.
 import json { Json }
 import ./runbook { Name, Runbook, Step }
+import ./secrets { Secrets }
 
 pub type Standing =
   | pending
@@ -100,6 +101,21 @@ pub fn Progress.new() -> Progress {
 }
 
 pub fn Progress.hold_inputs(edit self, take inputs: Map<Name, Text>) { @inputs = inputs }
+
+// An earlier session may have saved what's now a secret, as when it made the new token. It may also
+// have captured into a name that's now declared.
+pub fn Progress.hide_secrets(edit self, book: Runbook, secrets: Secrets) {
+  @values.retain((name, value) => not book.declares(name) and secrets.found_in(value) is none)
+  for _, edit standing in @standings {
+    if edit standing is :overridden(reason) { reason = secrets.hide(reason) }
+  }
+
+  for _, edit departures in @departures {
+    for edit departure in departures {
+      if edit departure is :ran(text, _) | :overridden(text) { text = secrets.hide(text) }
+    }
+  }
+}
 
 pub fn Progress.standing(self, title: Str) -> Standing { @standings.get(title) else :pending }
 

@@ -33,3 +33,21 @@ test "in a run that an earlier version saved, a step's move vouches for its firs
 
   expect progress.untyped_change_before(book, "B")?.line == untyped
 }
+
+fn having_recorded(word: Str) -> Progress {
+  var progress = Progress.new()
+  progress.override("A", "used {word}")
+  progress.note("A", :ran("login {word}", 1))
+  progress.note("A", :command_failed("the runbook's own s3cret", 1))
+  progress.values["KEPT"] = "1"
+  progress
+}
+
+test "what an earlier session saved loses a secret that it didn't know of, and nothing else" {
+  var progress = having_recorded("s3cret")
+  progress.values["NEW"] = "a s3cret"
+  progress.values["TOKEN"] = "captured before it was declared"
+  secrets = Secrets { values: Map.of_pairs([("TOKEN", "s3cret")]) }
+  progress.hide_secrets(Runbook { secrets: ["TOKEN"] }, secrets)
+  expect progress == having_recorded("$TOKEN")
+}

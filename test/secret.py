@@ -4,7 +4,7 @@ import re
 from pathlib import Path
 
 from harness import CTRL_G, case, command, text_of
-from sample import BOOK, FENCE, GIVEN, SECRET, begin, no_token, refusal, run, write
+from sample import BOOK, FENCE, GIVEN, SECRET, begin, leave, no_token, refusal, run, write
 
 
 def is_kept(secret=SECRET):
@@ -107,3 +107,15 @@ def a_capture_fails_just_if_it_contains_a_secret_and_a_trace_never_shows_one():
                 assert ("2. Look" in t.handover()) == is_captured
                 assert ("URL=" in command("status", "b.md").stdout) == is_captured
                 assert b"s3cret*" not in t.output and not is_kept("s3cret*")
+
+
+@case
+def a_new_token_that_the_run_made_is_hidden_once_it_is_the_secret():
+    Path("made").write_text("rotated-tok")
+    with begin(capturing("capture: NEW = cat made")) as t:
+        t.handover()
+        t.type("true rotated-tok\rguide 3 done used rotated-tok\rexit\r")
+        assert t.exit_code() == 1 and is_kept("rotated-tok")
+    with run(TOKEN="rotated-tok") as t:
+        leave(t)
+        assert b"rotated-tok" not in t.output and not is_kept("rotated-tok")
