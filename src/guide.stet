@@ -35,6 +35,7 @@ pub type Guide {
   claim every method {
     @progress.keeps_starts_of(old @progress) and identical(@book, old @book)
   }
+  claim every method { identical(@progress.inputs, old @progress.inputs) }
 
 pub fn Guide.new(
   book: Runbook,
@@ -81,6 +82,7 @@ pub fn Guide.conduct(edit self) -> Progress {
   claim never uses Journal.save except [Guide.save]
 
   claim result.keeps_starts_of(old @progress)
+  claim identical(result.inputs, old @progress.inputs)
 
   @progress.has_reached_end = false
   say_all(@book.introduction)
@@ -93,6 +95,13 @@ pub fn Guide.conduct(edit self) -> Progress {
 fn Guide.take_turns(edit self) {
   // A new session begins with the guide at the keyboard, whoever had it.
   claim never uses Session.new
+
+  // All of the guide's lines are typed in a turn.
+  claim never uses Shell.type_line except [Guide.take_turn]
+  claim before Guide.take_turn(guide) {
+    guide.progress.inputs.is_empty()
+      or any Journal.save(_, saved) returned _ { identical(saved.inputs, guide.progress.inputs) }
+  }
 
   var has_saved_inputs = @progress.inputs.is_empty()
   while not @progress.has_reached_end {

@@ -72,6 +72,10 @@ pub fn parse(book: Runbook, secrets: Secrets, arguments: [Text]) -> Values {
   given
 }
 
+pub spec fn keeps(values: Values, earlier: Values) -> Bool {
+  every name, value in earlier { values.get(name) == value }
+}
+
 // Returns all of the run's inputs. A finished run gets no new ones, and needs no secrets.
 pub fn settle(
   book: Runbook,
@@ -80,6 +84,37 @@ pub fn settle(
   given: Values,
   is_finished: Bool,
 ) -> Values {
+  // A saved value stands, and none that's given is passed over.
+  claim if succeeds { keeps(result, saved) and keeps(result, given) }
+
+  // Only a default can stand in for a value, and a finished run gains nothing.
+  claim if succeeds and is_finished { result == saved }
+  claim if succeeds {
+    every name, value in result {
+      saved.get(name) == value
+        or given.get(name) == value
+        or any input in book.inputs { input.name == name and input.default == value }
+    }
+  }
+
+  // No shell opens with a value missing.
+  claim if succeeds and not is_finished {
+    (every input in book.inputs { result.has(input.name) })
+      and every name in book.secrets { secrets.values.has(name) }
+  }
+
+  claim if succeeds {
+    every input in book.inputs {
+      if result.get(input.name) is some(value) {
+        input.choices.is_empty() or input.choices.has(value)
+      }
+    }
+  }
+
+  claim if succeeds {
+    every _, value in result { secrets.are_absent_from(value) }
+  }
+
   for name, _ in saved {
     if not book.has_input(name) { fail Refusal.no_longer_declared(name) }
   }

@@ -119,6 +119,8 @@ fn Guide.finish_command(edit self, status: Int) {
 }
 
 fn Guide.keep_value(edit self, name: Name, text: Text?) {
+  claim if @progress.values.get(name) is some(value) { @secrets.are_absent_from(value) }
+
   if text is some(value) {
     secret = @secrets.found_in(value) else {
       @progress.values[name] = value
@@ -133,6 +135,10 @@ fn Guide.keep_value(edit self, name: Name, text: Text?) {
 
 // As in a shell's history, a line that begins with a space is kept out of the record.
 fn Guide.record_commands(edit self, lines: [Text], status: Int) {
+  claim before Progress.note(_, _, departure) {
+    departure is :ran(text, _) and (old @secrets).are_absent_from(text)
+  }
+
   kept = lines.filter(
     line => not (line.is_empty() or line.starts_with(" ") or requests.is_only_request(line))
   )
@@ -184,6 +190,7 @@ fn Guide.answer_request(edit self, words: [Text]) {
     words.has("done") and (old self).is_meant(words, title)
   }
 
+  claim before Progress.override(_, _, reason) { (old @secrets).are_absent_from(reason) }
   claim before Attempts.allow_retry(_, step) {
     words.has("retry") and (old self).is_meant(words, step.title)
   }

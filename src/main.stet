@@ -89,6 +89,18 @@ fn run(file: cli.File, arguments: [Text], folder: Path) -> u8 {
       and every Guide.conduct(_) returned reached { saved.keeps_starts_of(reached) }
   }
 
+  // The shell and the guide get the same inputs, which include all that were saved.
+  claim before Guide.conduct(guide) {
+    (any journal.load(_) returned loaded { inputs.keeps(guide.progress.inputs, loaded.inputs) })
+      and any bash.startup_script(_, _, _, exported, _) returned _ {
+        identical(exported, guide.progress.inputs)
+      }
+  }
+
+  claim before Journal.close(_, saved) {
+    any journal.load(_) returned loaded { inputs.keeps(saved.inputs, loaded.inputs) }
+  }
+
   claim if succeeds {
     after live.with_shell(_, _, _) returned _ { Journal.close returned _ }
   }

@@ -61,6 +61,7 @@ pub type Progress {
   claim every method {
     every title in old @started { @started.has(title) }
   }
+  claim every method except [hold_inputs] { identical(@inputs, old @inputs) }
   // There are only two ways for a step to become done.
   claim every method except [mark_passed, override] {
     every title: Text {
