@@ -11,9 +11,9 @@ bash (it's tested with 5.2).
     tmp/main reset examples/upgrade.md  # put this run aside, so that the next starts afresh
 
 Progress is kept in a private folder, FILE.run, or the one that `--state` names. `run` exits with 0
-when every step is done, 1 if it's left unfinished, and 2 on an error. If a line such as
-`git clean -fdx` removes the progress, the guide puts it back at the next prompt. If another guide
-has taken the run by then, this one leaves it alone and types no more commands.
+when every step is done, 1 if it's left unfinished, and 2 on an error or a refusal. If a line such
+as `git clean -fdx` removes the progress, the guide puts it back at the next prompt. If another
+guide has taken the run by then, this one leaves it alone and types no more commands.
 
 ## At the keyboard
 **Any key takes the keyboard**, and reaches the shell, so Ctrl-C interrupts as usual and you can
@@ -70,6 +70,45 @@ keep their folders. The guide only sees `cd`, `pushd` or `popd` as a command in 
 quotes and parentheses. It misses one in a sourced file, an alias, a function that the line calls or
 `eval 'cd app'`, and if that's skipped, later steps stay in the earlier folder.
 
+## Inputs and secrets
+One `inputs` fence, before the first step, says what a run has to be given. It may have blank lines
+and `#` comments. Its names follow the rules for captures, and can't also be captured.
+
+    ```inputs
+    input: HOST
+    input: PORT = 5432
+    choice: STAGE = staging production
+    secret: TOKEN
+    ```
+
+PORT has a default, and STAGE has to be one of its words. With TOKEN in the environment, start with:
+
+    runbook run FILE HOST=db1 STAGE=staging
+
+A value is all that follows the first `=`, and has to be nonempty UTF-8 with no control characters.
+The environment never supplies an input. An unknown or repeated name, a bad value or a missing one
+is refused, which types nothing and changes no progress.
+
+**A run keeps its inputs, defaults included, until `reset`.** A restart needn't repeat them, and a
+different value is refused, even once the run is finished. So is a value that a finished run never
+had, and a runbook that no longer declares a saved input or allows its value. An input that's added
+in mid-run gets its value at the next start. `status`, `edits` and `reset` need no values or
+secrets.
+
+Inputs and secrets are exported and read-only, for the runbook's lines and for yours. The inputs are
+listed when the shell opens, and by `status`. To give one command another value, write
+`env HOST=db2 COMMAND`. Without the `env`, bash complains and runs it with the run's own.
+
+**A secret comes from the environment variable of its name,** whenever `run` opens a shell, and may
+differ each time. It has to be a valid value of six or more characters. The guide never prints,
+types or saves it:
+- In a recorded line or reason, `$TOKEN` stands in for it.
+- A capture whose output contains it fails. If you put it in a captured variable, that has no value.
+- An input that contains it is refused.
+
+**This doesn't cover** what commands print, the echo of your typing, the runbook's own text, folder
+names or altered copies, such as one in base64. A session only knows the secret's current value.
+
 ## What's proved
 The proofs say what the guide never does. That it gets through a runbook is only tested. They also
 take the shell at its word: the bash hooks that report a prompt, an answer or a `guide` command, and
@@ -115,12 +154,23 @@ the decoding of those reports, are only tested. The numbers are those of the rul
 6. **The guide's copy of the runbook never changes during a session,** and only the code that keeps
    the progress writes files. That applying the suggestions changes no step's behavior is only
    tested.
-7. **Before it types a step's lines, the guide has found every change of folder settled** in the done
-   steps above it. Finding those lines, and recording one as settled only when it's typed with
+7. **Before it types a step's lines, the guide has found every change of folder settled** in the
+   done steps above it. Finding those lines, and recording one as settled only when it's typed with
    success or you say `guide here`, is only tested.
 8. **It types no step's commands, and doesn't finish, while an earlier step's value is marked as
    stale.** That just the right values are marked, and stay so until they're captured again or you
    change them, is only tested.
+9. **No session changes or drops a saved input, and the guide types nothing until it has saved
+   them.** The shell's startup script is made from those same inputs. A start is only accepted if
+   each value is the saved one, a given one or the default, none that's given is passed over, and
+   each is among its choices. Unless the run is finished, it has every input and secret. A finished
+   run gains none. These are only tested: reading the fence and the arguments, accepting a good
+   start, that a refusal changes nothing, and that bash exports the values and keeps them read-only.
+10. **No secret of this session is in an accepted input,** or in a line, a reason or a captured
+    value as the guide records it. These are only tested: reading the secrets from the environment,
+    that `$TOKEN` stands in, that the capture fails, hiding a secret in what an earlier session
+    saved, and that none reaches a refusal, the screen, `status` or the suggestions by some other
+    way.
 
 ## What's checked at run time
 Each start takes the run's lock, and checks the saved progress against its checksum. A file from the
@@ -133,8 +183,8 @@ lost if the guide crashes during the very line that removes it.
   runbooks that have every kind of line. A witness that only sees the terminal judges rules 3 to 5
   and 8.
 - With a real bash on a real pseudo-terminal: the relay, the shell's reports, quoting, captured
-  values, folders, the ways of entering a line, recovery from `kill -9`, removed progress, two
-  guides at once, and each setting that bash reads from its environment. The answers of checks are
-  compared with bash's own.
-- By themselves: reading runbooks, the suggestions, and a saved file with each bit flipped or each
-  stretch removed.
+  values, inputs, secrets, folders, the ways of entering a line, recovery from `kill -9`, removed
+  progress, two guides at once, and each setting that bash reads from its environment. The answers
+  of checks are compared with bash's own.
+- By themselves: reading runbooks and arguments, hiding secrets, the suggestions, and a saved file
+  with each bit flipped or each stretch removed.
