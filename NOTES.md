@@ -1,10 +1,7 @@
 # Notes
 
 ## Open questions
-- **Should `HOST=db2 deploy` stop, if HOST is an input?** The assignment fails, and bash says so. But
-  bash then runs `deploy` with the run's own HOST, and the line has the status of `deploy`.
-- **Should a secret's earlier value stay hidden once it's rotated?** It doesn't, since the guide would
-  have to save something of it. If the old token is typed in a later session, it's recorded.
+None.
 
 ## Rules that must always hold
 1. The guide never types while I hold the keyboard, and any key that I press takes it.
@@ -21,6 +18,7 @@
    crash.
 10. A secret never reaches the saved progress, `status` or the suggestions. That doesn't cover what
     commands print, the echo of my typing, the runbook's own text, folder names or altered copies.
+11. A wait makes a step done only when all of its captures and checks pass in one round.
 
 ## Other rules
 - The shell is bash without ~/.bashrc, a history file or `!` expansion, so a runbook means the same
@@ -44,6 +42,15 @@
 - What the person adds to an incomplete `run:` line counts as the guide's, and isn't recorded.
 - A hand-back discards a half-typed line. While a program runs, Ctrl-G twice sends it one Ctrl-G.
 - A `run:` line that fails stops its step. After a hand-back, a repeatable step starts from its top.
+- A step with `wait:` is waiting from when its last command succeeds, even if the person has the
+  keyboard by then. With no commands, it's from when its preconditions hold. It stops waiting when
+  it's done, when its time runs out or when a new try begins, and that survives a restart.
+- Whatever cuts a wait short, the guide looks at the step and rechecks the others as usual, and then
+  waits the whole time again. It types neither the preconditions nor the commands, even if those were
+  edited or an earlier step was repeated meanwhile. Only `guide retry` has it start from the top.
+- Every round of a wait captures again, even for a lapsed step that has no commands.
+- A wait that runs out is a departure, like any failed check, unless the step has no commands.
+- A wait's SECONDS is only digits, so `+5` is refused.
 - If the person only answers a command's question and runs nothing, the step goes on with its next
   command, even if it's unrepeatable.
 - A check during which the person took the keyboard is run again. So one that always asks for a
@@ -103,6 +110,8 @@
   the spaces around it, so quotes and `#` are part of it.
 - An input or a secret can't have a name that a capture can't. Nor can it be `FUNCNEST`, `HISTFILE`,
   `HISTSIZE`, `HISTTIMEFORMAT`, `SHLVL` or `TMOUT`, which the shell has to change.
+- In `HOST=db2 deploy`, where HOST is an input, the assignment fails and bash says so. `deploy` then
+  runs with the run's own HOST, and the line has its status.
 - In a value, as in a command, line separators and marks that change the direction of text count as
   control characters.
 - If the inputs can't be saved, the shell stays open, but the guide types nothing, not even a check.
@@ -114,5 +123,6 @@
   `[...]`.
 - Each session hides its own secrets in what earlier ones saved. It drops a captured value that
   contains one, or whose name is now declared. Runs that `reset` put aside aren't touched.
+- Once a secret is rotated, its old value isn't hidden, since nothing of it is saved.
 - If a runbook has secrets, the options `verbose` and `xtrace` in `SHELLOPTS` are dropped, and
   `set -x` doesn't trace captures.
