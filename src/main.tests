@@ -56,6 +56,19 @@ test "a runbook that can't be used is reported" with scenarios {
   })
 }
 
+test "a mistake in a wait is refused, with its line" with scenarios {
+  with_tool(() => {
+    lines = each(
+      "check: test -e up\nwait: " + each("0", "3601", "1.5", "5s"),
+      "wait: 20\nwait: 20\ncheck: test -e up",
+      "run: true\nwait: 20",
+    )
+    write_file("b.md", "## Start\n```step\nrun: echo go >> log\n{lines}\n```\n")
+    result = run_command("run b.md")
+    expect result.exit_code == 2 and result.stderr.starts_with("runbook: b.md:5: ")
+  })
+}
+
 test "a started step can't be renamed into an untried one" with scenarios {
   with_tool(() => {
     write_file("book.md.run/progress.json", halfway)

@@ -1,7 +1,7 @@
 // Reads a runbook. It's strict, since a misspelled `unrepeatable` mustn't pass for advice.
 import ./bash
 import ./folder_changes { changes_folder }
-import ./runbook { Capture, Input, Name, Runbook, Step, is_value }
+import ./runbook { Capture, Input, Name, Runbook, Seconds, Step, is_value }
 
 pub data Mistake { line_number: Int, problem: Problem }
 
@@ -14,7 +14,7 @@ pub table Problem     | message: Str {
   unclosed_fence      | "this fence is never closed"
   unclosed_comment    | "this comment is never closed"
   stray_mark          | "`unrepeatable` only counts inside the step block"
-  unknown_instruction | "expected needs:, run:, capture:, check:, undoes: or unrepeatable"
+  unknown_instruction | "expected needs:, run:, capture:, check:, wait:, undoes: or unrepeatable"
   out_of_order        | "write needs:, run:, capture: and check: in that order"
   no_command          | "expected a command"
   control_character   | "a command can't contain a control character"
@@ -23,6 +23,9 @@ pub table Problem     | message: Str {
   repeated_capture    | "this name is already captured"
   unknown_step        | "no earlier step has this title"
   nothing_to_repeat   | "`unrepeatable` is about a step's run: lines, and this step has none"
+  bad_wait            | "expected `wait: SECONDS`, with a whole number from 1 to 3600"
+  second_wait         | "a step can have only one wait: line"
+  nothing_to_wait_for | "`wait:` is about a step's check: lines, and this step has none"
   misplaced_inputs    | "the inputs block has to come before the first step"
   second_inputs       | "a runbook can have only one inputs block"
   bad_declaration     | "expected `input: NAME`, `input: NAME = DEFAULT`, `choice: NAME = WORDS` or `secret: NAME`"
@@ -40,6 +43,7 @@ data Parser {
   fence: Fence? = none,
   comment_line: Int? = none,  // where the `<!--` is, until its `-->`
   has_inputs_block: Bool = false,
+  wait_line: Int? = none,  // where the step block's `wait:` is, until the block has been judged
 }
 
 pub fn parse(source: Str) -> Runbook {
@@ -47,6 +51,7 @@ pub fn parse(source: Str) -> Runbook {
   for index, line in source.trim_prefix("\u{feff}").lines() {
     line_number = index + 1
     parser.read_line(line, line_number) catch problem { fail Mistake { line_number, problem } }
+    if parser.fence is none { parser.require_check_for_wait() }
   }
 
   if parser.fence is some(fence) {
@@ -170,6 +175,13 @@ fn Parser.close_block(self) {
   if step.is_unrepeatable and step.commands.is_empty() { fail Problem.nothing_to_repeat }
 }
 
+// Only the end of the block shows this mistake, but it's the `wait:` line's.
+fn Parser.require_check_for_wait(edit self) {
+  line_number = @wait_line.take() else return
+  step = @book.steps.last() else panic("a block only opens inside a step")
+  if step.checks.is_empty() { fail Mistake { line_number, problem: :nothing_to_wait_for } }
+}
+
 fn Parser.add_instruction(edit self, text: Str, line_number: Int) {
   var step = @book.steps.pop() else panic("a block only opens inside a step")
   (keyword, rest) = text.cut(':')
@@ -200,6 +212,11 @@ fn Parser.add_instruction(edit self, text: Str, line_number: Int) {
       step.captures.push(capture)
     }
     "check" => step.checks.push(parse_command(argument))
+    "wait" => {
+      if step.wait is not none { fail Problem.second_wait }
+      step.wait = parse_seconds(argument)
+      @wait_line = line_number
+    }
     "undoes" => {
       if not @book.steps.any(earlier => earlier.title == argument) { fail Problem.unknown_step }
       step.undoes.push(argument)
@@ -216,6 +233,11 @@ fn parse_capture(text: Str) -> Capture {
   name = Name.of(copy left.trim()) else fail Problem.bad_capture
   if bash.uses_name(name) { fail Problem.shells_own_name }
   Capture { name, command: parse_command(right.trim()) }
+}
+
+fn parse_seconds(text: Str) -> Seconds {
+  number = text.parse_digits(10) else fail Problem.bad_wait
+  Seconds.of(number) else fail Problem.bad_wait
 }
 
 fn parse_command(text: Str) -> Text {

@@ -93,6 +93,34 @@ test "a doubtful instruction is refused" {
   expect block("unrepeatable") fails Mistake { problem: :nothing_to_repeat, .. }
 }
 
+test "a wait of 1 to 3600 seconds may be anywhere in its block" {
+  seconds = each(1, 20, 3600)
+  var lines: List<Text> = ["needs: a", "run: b", "capture: C = c", "check: d"]
+  lines.insert(each(0..=4), "wait: {seconds}")
+  expect block(lines.join("\n")).steps[0].wait == seconds
+}
+
+test "any other wait is reported with its line" {
+  value = each("0", "3601", "1.5", "5s", "", "-1", "+5", "1 2", "99999999999999999999")
+  expect block("check: a\nwait: {value}") fails Mistake { line_number: 4, problem: :bad_wait }
+}
+
+test "each step may have one wait, if it has a check" {
+  expect block("wait: 20\ncheck: a\nwait: 20") fails Mistake {
+    line_number: 5,
+    problem: :second_wait,
+  }
+
+  expect block("run: a\nwait: 20\ncapture: B = b") fails Mistake {
+    line_number: 4,
+    problem: :nothing_to_wait_for,
+  }
+
+  waiting = "```step\nwait: 5\ncheck: a\n```\n"
+  book = parse("## A\n{waiting}## B\n```step\nrun: b\n```\n## C\n{waiting}")
+  expect book.steps.map(step => step.wait) == [5, none, 5]
+}
+
 test "a damaged runbook is read or refused" (position: u16, new_byte: u8?) {
   var source = copy sample.bytes
   index = Int(position) % source.size

@@ -28,6 +28,7 @@ pub data Step {
   folder_changes: List<Text> = [],  // those of the commands that change folder
   captures: List<Capture> = [],
   checks: List<Text> = [],
+  wait: Seconds? = none,    // how long its captures and checks may take to pass
   undoes: List<Text> = [],  // the titles of earlier steps
   is_unrepeatable: Bool = false,
   comments: List<Text> = [],
@@ -35,6 +36,8 @@ pub data Step {
   // How many lines of the file come before the place for another `run:`, or for a missing block.
   insertion_line: Int = 0,
 }
+
+pub type Seconds = Int where 1 <= it <= 3600
 
 pub data Capture { name: Name, command: Text }
 
