@@ -10,9 +10,11 @@ import ./handover { Handover }
 import ./journal { Journal }
 import ./progress { Departure, Progress, Trust }
 import ./requests
-import ./runbook { Capture, Name, Runbook, Step }
+import ./runbook { Capture, Name, Runbook, Seconds, Step }
 import ./secrets { Secrets }
 import ./session { Ended, Event, Outcome, Session, Shell }
+
+const pause_between_rounds = 1s
 
 data Seized {}
 data RunningCommand { step: Step, position: Size, folder: Text }
@@ -395,14 +397,41 @@ fn Guide.perform(edit self, step: Step) {
 
   if not step.commands.is_empty() { @run_commands(step) }
   if step.checks.is_empty() { fail Handover.no_check }
-  if step.commands.is_empty() { fail Handover.by_hand }
-  if not @verify(step, :trusted) {
-    @attempts.close()
-    @progress.note(step.title, :check_failed)
+  if step.wait is some(limit) {
+    @wait_for_checks(step, limit)
+  } else if step.commands.is_empty() {
+    fail Handover.by_hand
+  } else if not @verify(step, :trusted) {
+    @note_failed_check(step)
     fail Handover.check_failed
   }
 
   Shell.say("Done.")
+}
+
+// Runs the step's captures and checks in rounds, until one passes or the time has run out.
+fn Guide.wait_for_checks(edit self, step: Step, limit: Seconds) {
+  began = Clock.monotonic()
+  var is_first_round = true
+  while not @verify(step, :trusted) {
+    seconds = (Clock.monotonic() - began).seconds()
+    if seconds >= limit {
+      if not step.commands.is_empty() { @note_failed_check(step) }
+      fail Handover.waited_in_vain(limit, seconds)
+    }
+
+    if is_first_round {
+      Shell.say("I'm waiting up to {limit.with_noun("second")} for it to pass.")
+    }
+
+    is_first_round = false
+    @pause(pause_between_rounds)
+  }
+}
+
+fn Guide.note_failed_check(edit self, step: Step) {
+  @attempts.close()
+  @progress.note(step.title, :check_failed)
 }
 
 // Marks the step as done if its checks pass. What it captures gets this much trust.

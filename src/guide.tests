@@ -454,3 +454,76 @@ test "a value that contains a secret counts as none, whoever sets it" {
   expect Shell.said.has("URL would contain TOKEN, so that capture fails.")
   expect Shell.said.all(line => not line.contains("s3cret"))
 }
+
+// Has another process run this line.
+fn after(delay: Duration, line: Str) { Shell.upcoming.push((Clock.monotonic() + delay, line)) }
+
+fn times_said(words: Str) -> Int { Shell.said.count(line => line.contains(words)) }
+
+const start = "run: go; check: has up; wait: 20"
+
+test "a step waits until its check passes, and that's no departure" {
+  after(2.5s, "make up")
+  book = book_of([start + each("", "; unrepeatable"), make_b])
+  expect play(book, []) == "has up, go, has up, has up, has up, has up, has b, make b, has b"
+  expect saved().is_finished(book) and saved().departures.is_empty()
+  expect times_said("waiting") == 1
+}
+
+test "the guide doesn't say that it's waiting if the first round passes" {
+  expect play(book_of([make_a + "; wait: 20"]), []) == "has a, make a, has a"
+  expect times_said("waiting") == 0
+}
+
+test "a step with no commands waits once its preconditions hold" {
+  after(1.5s, "make up")
+  book = book_of(["needs: has b; check: has up; wait: 20"])
+  expect play(book, [turn("make b")])
+    == "has up, has b, > make b, has up, has b, has up, has up, has up"
+  expect saved().is_finished(book)
+}
+
+test "a wait has a round each second until its time has run out" {
+  (limit, words) = each((1, "1 second,"), (2, "2 seconds,"), (60, "60 seconds,"))
+  began = Clock.monotonic()
+  _ = play(book_of(["run: go; check: has up; wait: {limit}"]), [])
+  expect (Clock.monotonic() - began).seconds() == limit and times_said("I waited {words}") == 1
+  expect Shell.entered == ["has up", "go"] + List<Text>.filled(limit + 1, "has up")
+  expect saved().departures["A"] == [:check_failed] and not saved().is_done("A")
+}
+
+test "with no commands, a wait that runs out is no departure, and a hand-back begins another" {
+  _ = play(book_of(["check: has up; wait: 2"]), [turn("")])
+  expect times_said("I waited") == 2 and saved().departures.is_empty()
+}
+
+test "after a wait has run out, a step is repeated unless it's unrepeatable" {
+  mark = each("", "; unrepeatable")
+  book = book_of([start + mark])
+  log = if each(true, false) { play(book, [turn("")]) } else { play(book, []) + play(book, []) }
+  tries = if mark.is_empty() { 2 } else { 1 }
+  expect log.count("go") == tries and times_said("I waited") == tries
+}
+
+test "each round begins with the first capture" {
+  after(0.5s, "make id")
+  after(1.5s, "make up")
+  book = book_of(["run: go; capture: A = any; capture: B = has id; check: has up; wait: 20"])
+  expect play(book, []).ends_with("go, any, has id, any, has id, has up, any, has id, has up")
+  expect saved().is_finished(book)
+}
+
+test "checks that pass in different rounds don't make a step done" {
+  (first, second) = each(("a", "b"), ("b", "a"))
+  Shell.things.add(first)
+  after(2s, "drop {first}")
+  after(5s, "make {second}")
+  _ = play(book_of(["run: go; check: has a; check: has b; wait: 8"]), [])
+  expect not saved().is_done("A") and times_said("I waited 8 seconds") == 1
+}
+
+test "nothing else waits" {
+  lines = each("needs: has b; " + start, "run: has b; " + start, make_a + "; wait: 20")
+  _ = play(book_of([lines, by_hand]), [turn("drop a, make c")])
+  expect not saved().is_done("A") and Shell.idle never called
+}

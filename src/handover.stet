@@ -6,6 +6,7 @@ pub type Handover =
   | precondition_failed(command: Text)
   | command_failed(status: Int)
   | check_failed
+  | waited_in_vain(limit: Int, seconds: Int)
   | already_tried
   | lapsed(labels: List<Text>)
   | missing_value(name: Text)
@@ -22,6 +23,10 @@ pub fn Handover.message(self) -> Text {
     :precondition_failed(command) => "A precondition doesn't hold: {command}"
     :command_failed(status) => "That command failed with status {status}."
     :check_failed => "The commands ran, but a capture or a check fails."
+    :waited_in_vain(limit, seconds) => {
+      overrun = if seconds > limit { " ({seconds} with the last round)" } else { "" }
+      "I waited {limit.with_noun("second")}{overrun}, but a capture or a check still fails."
+    }
     :already_tried => "This step is unrepeatable and may have been tried, so I won't type it. Say `guide retry` or `guide done`."
     :lapsed(labels) => "No longer done: {labels.join("; ")}. Hand back and I'll go back over that, or say `guide N done` to leave it."
     :missing_value(name) =>
@@ -35,3 +40,5 @@ pub fn Handover.message(self) -> Text {
     :cannot_save(reason) => "I won't type a step that I can't record: {reason}"
   }
 }
+
+expect Handover.waited_in_vain(2, 5).message().starts_with("I waited 2 seconds (5 with the last")

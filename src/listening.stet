@@ -16,6 +16,17 @@ fn Guide.catch_up(edit self) {
   }
 }
 
+// Meanwhile a key still takes the keyboard at once, and a background job's output is still shown.
+fn Guide.pause(edit self, time: Duration) {
+  end = Clock.monotonic() + time
+  loop {
+    @catch_up()
+    left = end - Clock.monotonic()
+    if left <= 0s { return }
+    _ = Shell.idle(left)  // If the session is ending, catch_up finds that out.
+  }
+}
+
 fn Guide.wait_for_outcome(edit self) -> Outcome {
   claim if succeeds {
     last Session.next returned :guide_finished(outcome) and result == outcome

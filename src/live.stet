@@ -127,6 +127,11 @@ pub Live is Shell {
     }
   }
 
+  fn idle(self, limit: Duration) -> Shell.idle {
+    tasks.limit_waits(limit, () => @wait_for_activity())
+    :ok
+  }
+
   fn type_line(edit self, line: Str) {
     claim before Live.send(live) { live.unsent == old @unsent + bash.keys_for(line).bytes }
 

@@ -3,6 +3,7 @@
 // line succeeds and does nothing. A capture whose command succeeds gets a new value each time.
 // `set NAME TEXT`, `declare -a NAME` and `leak NAME` only make the shell's reports about a
 // variable.
+import sim
 import ./reports { Prompt, Report }
 import ./runbook { Name }
 import ./session { Shell }
@@ -25,7 +26,8 @@ pub shared type PretendShell {
   pub turns: List<Turn> = [],              // After the last one, the person leaves.
   pub responses: Map<Text, Turn> = Map(),  // their next turn, if a message ends with the key
   pub things: Set<Text> = Set(),
-  pub entered: List<Text> = [],  // each line, with "> " before the person's
+  pub upcoming: List<(MonotonicTime, Text)> = [],  // lines that another process runs, in order
+  pub entered: List<Text> = [],                    // each line, with "> " before the person's
   pub said: List<Text> = [],
   pub seen: List<Sight> = [],
   pub variables: Map<Name, Text> = Map(),
@@ -52,6 +54,10 @@ pub fn PretendShell.restart(edit self, variables: Map<Name, Text>) {
 pub PretendShell is Shell {
   fn next(edit self, wait: Bool) -> Shell.next {
     expect @unrelayed is [] | [7]  // Only a Ctrl-G may be held back.
+    while @upcoming.first() is some((time, _)) and time <= Clock.monotonic() {
+      _ = @execute(@upcoming.remove(0).1)
+    }
+
     if not @person_has_keyboard { @let_person_act(is_idle: wait and @pending.is_empty()) }
     input = @pending.pop_front() else return if wait { :ended } else { :quiet }
     match input {
@@ -64,6 +70,11 @@ pub PretendShell is Shell {
         :report(report)
       }
     }
+  }
+
+  fn idle(self, limit: Duration) -> Shell.idle {
+    Sim.delay(limit.micros().ceil_div(1000))
+    :ok
   }
 
   fn type_line(edit self, line: Str) {

@@ -9,6 +9,9 @@ pub port Shell {
   // The keys are all that the terminal sent, including its own replies. A line that's reported as
   // started doesn't run until the next call.
   next(wait: Bool) within forever -> keys(List<u8>) | report(Report) | quiet | ended
+
+  // Lets up to this much time go by, but returns as soon as `next` may have something to read.
+  idle(limit: Duration) within forever
   type_line(line: Str)  // for the guide
   pass_on(keys: [u8])   // for the person
   say(message: Str)     // shows a line to the person, which the shell doesn't see

@@ -1,4 +1,5 @@
 """Plays the person at a real pseudo-terminal, for the scripts beside this file."""
+import contextlib
 import fcntl
 import os
 import pty
@@ -103,6 +104,17 @@ def write_book(**steps):
 
 def command(*words):
     return subprocess.run([PROGRAM, *words], capture_output=True, text=True, stdin=subprocess.DEVNULL)
+
+
+@contextlib.contextmanager
+def later(script):
+    """Has another process run a shell script meanwhile."""
+    process = subprocess.Popen(["sh", "-c", script], start_new_session=True)
+    try:
+        yield
+    finally:
+        os.killpg(process.pid, signal.SIGKILL)
+        process.wait()
 
 
 def text_of(name):

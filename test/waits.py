@@ -1,0 +1,125 @@
+#!/usr/bin/env python3
+"""A step with `wait:` keeps looking until its checks pass, or its time runs out."""
+import time
+from pathlib import Path
+
+from harness import CTRL_G, Terminal, case, command, later, text_of, write_book
+
+GO, UP = "run: echo go >> log", "check: test -e up"
+USE = ["run: touch used", "check: test -e used"]
+
+
+def goes_on_by_itself(*start):
+    write_book(Start=start, Use=USE)
+    with later("sleep 3; touch up"), Terminal() as t:
+        assert t.exit_code() == 0
+        assert time.time() - Path("up").stat().st_mtime < 3
+    assert t.output.count(b"waiting") == 1 and b"Over to you" not in t.output
+    assert text_of("used") == "" and command("edits", "book.md").stdout == ""
+
+
+@case
+def the_guide_goes_on_once_the_check_passes():
+    goes_on_by_itself(GO, UP, "wait: 20")
+    assert text_of("log") == "go\n"
+
+
+@case
+def so_it_does_if_the_step_is_unrepeatable():
+    goes_on_by_itself("wait: 20", GO, UP, "unrepeatable")
+    assert text_of("log") == "go\n"
+
+
+@case
+def so_it_does_if_the_step_has_no_commands():
+    goes_on_by_itself(UP, "wait: 20")
+
+
+@case
+def a_step_that_already_passes_is_skipped():
+    write_book(Start=[GO, UP, "wait: 20"], Use=USE)
+    Path("up").touch()
+    with Terminal() as t:
+        assert t.exit_code() == 0
+    assert text_of("log") is None
+
+
+def run_out(t):
+    assert "waited 2 seconds" in t.handover()
+    assert 2 <= time.time() - Path("log").stat().st_mtime <= 5
+    assert command("status", "book.md").stdout.splitlines()[0].endswith(": started")
+    assert text_of("used") is None
+
+
+@case
+def the_guide_hands_over_when_the_time_runs_out():
+    write_book(Start=[GO, UP, "wait: 2"], Use=USE)
+    with Terminal() as t:
+        run_out(t)
+        t.type("touch up\r" + CTRL_G)
+        assert t.exit_code() == 0
+    assert text_of("log") == "go\n"
+
+
+@case
+def a_hand_back_then_repeats_the_step():
+    write_book(Start=[GO, UP, "wait: 2"], Use=USE)
+    with Terminal() as t:
+        run_out(t)
+        t.type(CTRL_G)
+        run_out(t)
+    assert text_of("log") == "go\ngo\n"
+
+
+@case
+def unless_it_is_unrepeatable():
+    write_book(Start=[GO, UP, "wait: 2", "unrepeatable"], Use=USE)
+    with Terminal() as t:
+        run_out(t)
+        t.type(CTRL_G)
+        said = t.handover()
+    assert "`guide retry` or `guide done`" in said and "waiting" not in said
+    assert text_of("log") == "go\n"
+
+
+@case
+def a_failed_precondition_or_command_does_not_wait():
+    for line in ["needs: false", "run: false"]:
+        write_book(Start=[line, UP, "wait: 20"], Use=USE)
+        with Terminal() as t:
+            assert "waiting" not in t.handover()
+
+
+@case
+def each_round_captures_again():
+    write_book(Start=[GO, "capture: ID = cat id", UP, "wait: 20"], Use=["run: echo $ID > used", USE[1]])
+    with later("sleep 2; echo old > id; sleep 2; echo new > id; sleep 2; touch up"), Terminal() as t:
+        assert t.exit_code() == 0
+    assert text_of("used") == "new\n"
+
+
+@case
+def checks_that_pass_in_different_rounds_are_not_enough():
+    write_book(Start=[GO, "check: test -e a", "check: test -e b", "wait: 8"], Use=USE)
+    Path("a").touch()
+    with later("sleep 2; rm a; sleep 3; touch b"), Terminal() as t:
+        assert "waited 8 seconds" in t.handover()
+    assert command("status", "book.md").stdout.startswith("1. Start: started")
+
+
+@case
+def a_recheck_does_not_wait():
+    write_book(Start=[GO, UP, "wait: 20"], Look=[], Use=USE)
+    with later("sleep 2; touch up"), Terminal() as t:
+        assert "2. Look" in t.handover()
+        t.type("rm up\rguide done\r" + CTRL_G)
+        said = t.handover()
+    assert "No longer done: 1. Start" in said and "waiting" not in said
+    assert text_of("used") is None
+
+
+@case
+def a_running_check_is_not_cut_off():
+    write_book(Start=[GO, "check: test -e log && sleep 2", "wait: 1"], Use=USE)
+    with Terminal() as t:
+        assert t.exit_code() == 0
