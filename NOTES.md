@@ -48,7 +48,8 @@ None.
 - Whatever cuts a wait short, the guide looks at the step and rechecks the others as usual, and then
   waits the whole time again. It types neither the preconditions nor the commands, even if those were
   edited or an earlier step was repeated meanwhile. Only `guide retry` has it start from the top.
-- Every round of a wait captures again, even for a lapsed step that has no commands.
+- Every round of a wait captures again, even for a lapsed step that has no commands. A restart
+  doesn't stop to name a lapsed step that's already waiting.
 - A wait that runs out is a departure, like any failed check, unless the step has no commands.
 - A wait's SECONDS is only digits, so `+5` is refused.
 - If the person only answers a command's question and runs nothing, the step goes on with its next

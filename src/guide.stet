@@ -31,7 +31,7 @@ pub type Guide {
   attempt_folder: Text? = none,    // where the last command left the shell
   step_in_question: Size? = none,  // the one whose end `guide here` is about
   step_ending_here: Size? = none,  // from that `guide here` until the next prompt gives the folder
-  announced_lapses: Set<Int> = Set(),
+  announced_lapses: Set<Int>,
   unexportable: Name? = none,  // an input or a secret that this shell's commands can no longer see
 }
   claim every method {
@@ -45,6 +45,12 @@ pub fn Guide.new(
   take journal: Journal,
   take progress: Progress,
 ) -> Guide {
+  // If a waiting step had lapsed, the person heard of that before its wait began.
+  var announced_lapses = Set<Int>()
+  for index, step in book.steps {
+    if progress.is_waiting(step) { announced_lapses.add(index) }
+  }
+
   Guide {
     book,
     secrets,
@@ -53,6 +59,7 @@ pub fn Guide.new(
     last_saved: progress,
     session: Session.new(),
     attempts: Attempts.new(),
+    announced_lapses,
   }
 }
 
@@ -388,14 +395,19 @@ fn Guide.perform(edit self, step: Step) {
   }
 
   say_all(step.advice)
-  if @attempts.is_under_way(step) {
-    @return_to_folder(step, @attempt_folder)
-  } else {
-    @return_to_folder(step, @progress.folder_before(@book, step.title))
-    @require_preconditions(step)
+
+  // A wait that was cut short just begins afresh, unless the person has asked for another try.
+  if not @progress.is_waiting(step) or @attempts.allowed_retries.has(step.title) {
+    if @attempts.is_under_way(step) {
+      @return_to_folder(step, @attempt_folder)
+    } else {
+      @return_to_folder(step, @progress.folder_before(@book, step.title))
+      @require_preconditions(step)
+    }
+
+    if not step.commands.is_empty() { @run_commands(step) }
   }
 
-  if not step.commands.is_empty() { @run_commands(step) }
   if step.checks.is_empty() { fail Handover.no_check }
   if step.wait is some(limit) {
     @wait_for_checks(step, limit)
@@ -411,11 +423,13 @@ fn Guide.perform(edit self, step: Step) {
 
 // Runs the step's captures and checks in rounds, until one passes or the time has run out.
 fn Guide.wait_for_checks(edit self, step: Step, limit: Seconds) {
+  @progress.begin_wait(step.title)
   began = Clock.monotonic()
   var is_first_round = true
   while not @verify(step, :trusted) {
     seconds = (Clock.monotonic() - began).seconds()
     if seconds >= limit {
+      @progress.end_wait(step.title)
       if not step.commands.is_empty() { @note_failed_check(step) }
       fail Handover.waited_in_vain(limit, seconds)
     }
@@ -456,12 +470,13 @@ fn Guide.verify(edit self, step: Step, trust: Trust) -> Bool {
 
   @return_to_folder(step, @progress.folder_after(@book, step.title))
 
-  // Later steps have used a lapsed step's values. So unless the guide has repeated it, those are
-  // only replaced if that's what it takes for it to pass.
+  // Later steps have used a lapsed step's values. So unless the guide has repeated it or is waiting
+  // for it, those are only replaced if that's what it takes for it to pass.
   may_keep_values = @progress.standing(step.title) is :lapsed
     and step.captures.any(capture => @progress.values.has(capture.name))
     and not @progress.has_stale_value(step)
     and not @attempts.is_under_way(step)
+    and not @progress.is_waiting(step)
   var passes = may_keep_values and @checks_pass(step)
   prove @is_undisturbed(old self) and @progress.keeps_starts_of(old @progress)
   if not passes and (not may_keep_values or @holds(bash.trial_of(step))) {
@@ -580,6 +595,7 @@ fn Guide.run_commands(edit self, step: Step) {
   }
 
   first = @attempts.begin_or_resume(step, edit @progress) else fail Handover.already_tried
+  @progress.end_wait(step.title)
 
   // The start is on the disk before anything is typed, so that no crash can hide it.
   @require_save()

@@ -527,3 +527,81 @@ test "nothing else waits" {
   _ = play(book_of([lines, by_hand]), [turn("drop a, make c")])
   expect not saved().is_done("A") and Shell.idle never called
 }
+
+// Once the guide says that it's waiting, the person takes the keyboard.
+fn interrupt_wait(book: Runbook, lines: Str, hands_back: Bool = true, turns: [Turn] = []) -> Text {
+  Shell.responses["for it to pass."] = Turn { ..turn(lines, patience: 0), hands_back }
+  Shell.responds_once = true
+  play(book, turns)
+}
+
+test "a wait that's cut short begins afresh, without the preconditions or the commands" {
+  book =
+    book_of(["needs: lacks b; run: make b; check: has up; wait: 3" + each("", "; unrepeatable")])
+  is_restart = each(true, false)
+  var log = interrupt_wait(book, each("", "ls"), hands_back: not is_restart)
+  began = Clock.monotonic()
+  if is_restart {
+    log += play(book, [])
+    expect (Clock.monotonic() - began).seconds() == 3
+  }
+
+  expect log.count("lacks b") == 1 and log.count("make b") == 1
+  expect times_said("waiting") == 2 and times_said("I waited 3 seconds") == 1
+}
+
+test "the step is waiting even if its last command ends while the person has the keyboard" {
+  after(1.5s, "make up")
+  _ = play(book_of([start]), [turn("ls", patience: each(0..30))])
+  expect Shell.entered.count(line => line == "go") == 1 and saved().is_done("A")
+}
+
+test "it isn't waiting if a command is still to come" {
+  book = book_of(["run: first; run: has b; " + start])
+  _ = play(book, [turn("ls", patience: each(0..20)), turn("")])
+  expect times_said("waiting") == 0
+}
+
+test "earlier steps are rechecked, and repeated if need be, before a wait goes on" {
+  after(1.5s, "make up")
+  book = book_of([make_a, start])
+  expect interrupt_wait(book, "drop a").ends_with("go, has up, > drop a, has up, has a")
+  expect play(book, [turn("")]) == "has a, has a, make a, has a, has up, has up, has up, has up"
+  expect saved().is_finished(book)
+}
+
+test "`guide retry` starts a waiting step from the top, unless another command comes first" {
+  (lines, tries) =
+    each(("guide retry", 2), ("guide done, guide 1 retry", 2), ("guide retry, ls", 1))
+  expect interrupt_wait(book_of([start + each("", "; unrepeatable")]), lines).count("go") == tries
+}
+
+test "a retry whose command fails doesn't go back to the earlier wait" {
+  book = book_of(["run: lacks fault; " + start])
+  _ = interrupt_wait(book, "make fault, guide retry")
+  expect play(book, []) == "has up, lacks fault" and times_said("waiting") == 1
+}
+
+test "a step that has passed after a wait is repeated if it lapses" {
+  after(0.5s, "make up")
+  expect play(book_of([start, by_hand]), [turn("drop up"), turn("")]).count("go") == 2
+}
+
+test "a step that has lost its wait: line isn't waiting" {
+  _ = interrupt_wait(book_of([start]), "", hands_back: false)
+  expect play(book_of(["run: go; check: has up"]), []) == "has up, go, has up"
+}
+
+test "a lapsed step's wait captures in the round that passes, even after a restart" {
+  book = book_of([each("", "run: go; ") + "capture: A = id; check: has up; wait: 20", by_hand])
+  Shell.things.add("up")
+  after(1.5s, "make up")
+  is_restart = each(true, false)
+  var log = interrupt_wait(book, "", hands_back: not is_restart, turns: [turn("drop up"), turn("")])
+  if is_restart {
+    if each(true, false) { Shell.things.add("up") }
+    log = play(book, [])
+  }
+
+  expect log.ends_with("id, has up, has c") and times_said("No longer done") == 1
+}

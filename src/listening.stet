@@ -126,6 +126,8 @@ fn Guide.finish_command(edit self, status: Int) {
   if status != 0 {
     @attempts.close()
     @progress.note(step.title, :command_failed(step.commands[position], status))
+  } else if step.wait is not none and position == step.commands.size - 1 {
+    @progress.begin_wait(step.title)
   }
 }
 

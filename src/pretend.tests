@@ -25,6 +25,7 @@ type Input = keys(Text) | report(Report)
 pub shared type PretendShell {
   pub turns: List<Turn> = [],              // After the last one, the person leaves.
   pub responses: Map<Text, Turn> = Map(),  // their next turn, if a message ends with the key
+  pub responds_once: Bool = false,
   pub things: Set<Text> = Set(),
   pub upcoming: List<(MonotonicTime, Text)> = [],  // lines that another process runs, in order
   pub entered: List<Text> = [],                    // each line, with "> " before the person's
@@ -121,6 +122,10 @@ pub PretendShell is Shell {
     @said.push(message)
     for ending, turn in @responses {
       if message.ends_with(ending) { @turns.insert(0, turn) }
+    }
+
+    if @responds_once {
+      @responses.retain((ending, _) => not message.ends_with(ending))
     }
   }
 }

@@ -45,6 +45,7 @@ pub type Progress {
   standings: Map<Text, Standing> = Map(),
   // The steps whose commands may have been typed, by the guide or by the person.
   pub readonly started: Set<Text> = Set(),
+  waiting: Set<Text> = Set(),  // the steps whose waits have begun and not ended
   pub readonly departures: Map<Text, List<Departure>> = Map(),
   pub readonly inputs: Map<Name, Text> = Map(),
   pub values: Map<Name, Text> = Map(),
@@ -128,6 +129,7 @@ pub fn Progress.mark_passed(edit self, title: Str) {
   }
 
   @standings[title] = :passed
+  @end_wait(title)
 }
 
 pub fn Progress.override(edit self, title: Str, reason: Str) {
@@ -136,6 +138,7 @@ pub fn Progress.override(edit self, title: Str, reason: Str) {
   }
 
   @standings[title] = :overridden(reason)
+  @end_wait(title)
   @note(title, :overridden(reason))
 }
 
@@ -154,6 +157,15 @@ pub fn Progress.reopen(edit self, title: Str) {
 }
 
 pub fn Progress.mark_started(edit self, title: Str) { @started.add(title) }
+
+pub fn Progress.begin_wait(edit self, title: Str) { @waiting.add(title) }
+
+pub fn Progress.end_wait(edit self, title: Str) { _ = @waiting.swap_remove(title) }
+
+// The step may have lost its `wait:` line since an earlier session.
+pub fn Progress.is_waiting(self, step: Step) -> Bool {
+  step.wait is not none and @waiting.has(step.title)
+}
 
 pub fn Progress.note(edit self, title: Str, take departure: Departure) {
   @departures.get_or_insert(title, []).push(departure)
