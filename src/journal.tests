@@ -1,4 +1,5 @@
 import system { FakeDisk }
+import ./runbook { Step }
 
 with Fs, Disk, FileInfo, FileControl = FakeDisk.new()
 
@@ -7,6 +8,7 @@ test "what is saved is what is loaded" (title: Text, text: Text, status: Int) {
   progress.mark_started(title)
   progress.mark_passed(text)
   progress.override(title, text)
+  progress.begin_wait(title)
   progress.note(title, :ran(text, status))
   progress.values["NAME"] = text
   progress.folder = text
@@ -38,6 +40,13 @@ fn is_refused(contents: [u8]) -> Bool {
 }
 
 test "a run that the first version saved is picked up" { expect decode(unsummed) == sample() }
+
+test "a run that was saved before there were waits is picked up, and isn't waiting" {
+  progress = decode(
+    `{"checksum":"a3544f38","standings":{},"started":["A"],"departures":{"A":["check_failed"]},"inputs":{},"values":{},"doubts":{},"folder":"/","moves":{},"settled_changes":{},"has_reached_end":false,"session_id":"5b122e612d90b74f"}`
+  )
+  expect progress.started.has("A") and not progress.is_waiting(Step { title: "A", wait: 20 })
+}
 
 test "progress is refused if it's cut short, or any bit or stretch of it is damaged" {
   whole = encode(sample())
