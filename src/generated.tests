@@ -38,6 +38,7 @@ fn generate_step(edit rng: Rng, n: Int, book_so_far: Str, is_routine: Bool) -> T
   if has_checks {
     lines.push("check: has work{n}")
     if rng.below(2) == 0 { lines.push("check: lacks flaw{n}") }
+    if rng.below(3) == 0 { lines.push("wait: {1 + rng.below(4)}") }
   }
 
   lines.join("\n") + "\n```\n"
@@ -124,6 +125,29 @@ test "they hold if the person keeps doing later steps and undoing earlier ones" 
       }
     }
 
+    run_witnessed_session(book, turns)
+  }
+}
+
+test "they hold if steps wait, while another process makes and mends their flaws" (seed: u64) {
+  var rng = random.new(seed)
+  var book = generate_book(edit rng, is_routine: rng.below(2) == 0)
+  for index, edit step in book.steps {
+    if step.checks.is_empty() { continue }
+    step.wait = 1 + rng.below(6)
+    step.checks.push_unique("lacks flaw{index + 1}")
+    Shell.things.add("flaw{index + 1}")
+  }
+
+  for second in 1..40 {
+    verb = if rng.below(4) == 0 { "make" } else { "drop" }
+    line = "{verb} flaw{1 + rng.below(book.steps.size)}"
+    Shell.upcoming.push((Clock.monotonic() + 1s * second, line))
+  }
+
+  for _ in 0..4 {
+    var turns = List.filled_by(rng.below(10), _ => generate_turn(edit rng, book))
+    for edit turn in turns { turn.hands_back = rng.below(5) > 0 }
     run_witnessed_session(book, turns)
   }
 }

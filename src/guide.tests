@@ -605,3 +605,14 @@ test "a lapsed step's wait captures in the round that passes, even after a resta
 
   expect log.ends_with("id, has up, has c") and times_said("No longer done") == 1
 }
+
+test "whatever fails, an unrepeatable step that waits is neither typed twice nor taken for done" {
+  book = book_of(["run: send; check: has up; wait: 1; unrepeatable"])
+  simulate(() => sim.with_crashes(() => {
+    _ = run_session(book) catch _ { return }
+  }))
+
+  Disk.restart(Sim.below(9))
+  Shell.turns = [turn("")]
+  expect not run_session(book).is_done("A") and Shell.entered.count(line => line == "send") <= 1
+}

@@ -16,6 +16,7 @@ pub data Turn { lines: List<Text>, patience: Int? = none, hands_back: Bool = tru
 pub type Sight =
   | restarted
   | seized
+  | wait_ran_out
   | person_ran(line: Text)
   | guide_ran(line: Text, succeeded: Bool)
   | guide_asked(line: Text, succeeded: Bool)  // a precondition, capture or check, left to finish
@@ -120,6 +121,7 @@ pub PretendShell is Shell {
 
   fn say(edit self, message: Str) {
     @said.push(message)
+    if message.starts_with("I waited") { @seen.push(:wait_ran_out) }
     for ending, turn in @responses {
       if message.ends_with(ending) { @turns.insert(0, turn) }
     }

@@ -1,4 +1,4 @@
-// Judges rules 3 to 5 and 8 from what was seen at the terminal. It shares no logic with the guide.
+// Judges rules 3 to 5, 8 and 11 from what the terminal showed. It shares no logic with the guide.
 // No two lines of the runbook may be alike, and each `done` or `retry` has to have a step number.
 import ./pretend { Sight }
 import ./runbook { Runbook, Step }
@@ -17,25 +17,29 @@ data Knowledge {
   may_be_undone: Bool = false,  // An earlier step has been repeated since its checks passed.
   was_tried: Bool = false,
   may_retry: Bool = false,
+  is_waiting: Bool = false,  // Its commands have succeeded, and its time hasn't run out.
 }
 
 pub type Witness {
   book: Runbook,
   steps: List<Knowledge>,
   answers: Map<Text, Bool> = Map(),  // since the guide last got the keyboard
-  next_command: Text? = none,        // of an attempt that may go on
+  streak: List<Text> = [],  // the lines that have been answered with yes, with nothing in between
+  next_command: Text? = none,  // of an attempt that may go on
 }
 
 // Fails the test at the first thing that breaks a rule.
 pub fn Witness.new(book: Runbook, seen: [Sight]) -> Witness {
   var witness = Witness { book, steps: List.filled(book.steps.size, Knowledge {}) }
   for sight in seen {
+    if sight is :guide_asked(line, true) { witness.streak.push(line) } else { witness.streak = [] }
     match sight {
       :restarted => {
         witness.answers = Map()
         witness.end_permissions()
       }
       :seized => witness.answers = Map()
+      :wait_ran_out => witness.see_wait_run_out()
       :person_ran(line) => witness.see_person_run(line)
       :guide_asked(line, succeeded) => {
         witness.see_capture(line, succeeded)
@@ -104,7 +108,11 @@ fn Witness.see_person_run(edit self, line: Str) {
     index = (number.to_int() else panic("a request has a step number")) - 1
     @steps[index].is_overridden = action == "done"
     @steps[index].may_retry = action == "retry"
-    if action == "done" { @steps[index].has_passed = false }
+    if action == "done" {
+      @steps[index].has_passed = false
+      @steps[index].is_waiting = false
+    }
+
     if not @is_done(index) and @steps[index].values is :in_use { @steps[index].values = :sound }
     return
   }
@@ -142,10 +150,23 @@ fn Witness.see_answer(edit self, line: Str, succeeded: Bool) {
     @see_failure(index)
   } else if line == checks.last() and checks.all(check => @answers.get(check) == true) {
     edit known = @steps[index]
+    if known.is_waiting { expect @streak.ends_with(questions_of(@book.steps[index])) }
+    known.is_waiting = false
     known.has_passed = true
     known.may_be_undone = false
     known.may_retry = false
   }
+}
+
+fn questions_of(step: Step) -> List<Text> {
+  step.captures.map(capture => copy capture.command) + step.checks
+}
+
+fn Witness.see_wait_run_out(edit self) {
+  index = @current() else panic("the guide waited when every step was done")
+  step = @book.steps[index]
+  expect step.wait is not none and (step.commands.is_empty() or @steps[index].is_waiting)
+  @steps[index].is_waiting = false
 }
 
 fn Witness.see_guide_run(edit self, line: Str, succeeded: Bool) {
@@ -159,6 +180,7 @@ fn Witness.see_guide_run(edit self, line: Str, succeeded: Bool) {
 
   @expect_up_to_date()
   @next_command = if succeeded { step.commands.get(position + 1) } else { none }
+  @steps[index].is_waiting = step.wait is not none and succeeded and @next_command is none
   for edit earlier in @steps[..index] { earlier.values = :in_use }
   for edit later in @steps[index + 1..] { later.may_be_undone = true }
 }
@@ -168,11 +190,11 @@ fn Witness.see_attempt_begin(edit self, index: Int) {
   expect step.preconditions.all(precondition => @answers.get(precondition) == true)
 
   // The guide has seen that nobody did the step in the meantime.
-  questions = step.captures.map(capture => copy capture.command) + step.checks
+  questions = questions_of(step)
   expect step.checks.is_empty() or questions.any(question => @answers.get(question) == false)
 
   edit known = @steps[index]
-  if step.is_unrepeatable and known.was_tried { expect known.may_retry }
+  if known.is_waiting or (step.is_unrepeatable and known.was_tried) { expect known.may_retry }
   known.was_tried = true
   known.may_retry = false
   @next_command = none
