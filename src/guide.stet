@@ -78,6 +78,9 @@ pub fn Guide.conduct(edit self) -> Progress {
   ]
   claim never uses Guide.run_commands except [Guide.perform]
   claim never uses Guide.perform except [Guide.take_turn]
+  claim never uses Guide.wait_for_checks except [Guide.perform]
+  claim never uses Guide.pause except [Guide.wait_for_checks]
+  claim never uses Shell.idle except [Guide.pause]
   claim never uses Guide.holds except [Guide.verify, Guide.checks_pass, Guide.perform]
   claim never uses Guide.capture_value except [Guide.capture_all]
   claim never uses Guide.capture_all except [Guide.verify, Guide.refresh_values]
@@ -165,6 +168,7 @@ spec fn has_kept_keyboard() -> Bool {
 spec fn Guide.is_undisturbed(self, earlier: Guide) -> Bool {
   has_kept_keyboard()
     and @progress.keeps_standings_of(earlier.progress)
+    and @progress.keeps_waits_of(earlier.progress)
     and @progress.is_no_staler_than(earlier.progress)
     and (@attempts.open is none or @attempts.open == earlier.attempts.open)
     and every title in @attempts.allowed_retries { earlier.attempts.allowed_retries.has(title) }
@@ -234,7 +238,9 @@ fn Guide.take_turn(edit self) {
   }
 
   @recheck(edit fresh)
+  prove @progress.current(@book) is none
   @catch_up()
+  prove @progress.current(@book) is none
   @progress.has_reached_end = true
 
   // The prover can find this by itself, but only by a long search.
@@ -390,8 +396,28 @@ fn Guide.perform(edit self, step: Step) {
         or every precondition in step.preconditions { Guide.holds(_, precondition) returned true })
   }
 
+  // It waits once the step's commands or preconditions have succeeded, and doesn't type them again.
+  claim before Guide.wait_for_checks(_, awaited, limit) {
+    awaited == step
+      and step.wait == limit
+      and ((old @progress).is_waiting(step)
+        or Guide.run_commands(_, step) returned _
+        or (step.commands.is_empty()
+          and ((old @attempts).is_under_way(step)
+            or Guide.require_preconditions(_, step) returned _)))
+  }
+
+  claim if (old @progress).is_waiting(step)
+      and not (old @attempts.allowed_retries).has(step.title) {
+    Guide.run_commands never called
+  }
+
+  // A wait types no commands, so a later step's attempt can outlast it.
   claim if succeeds {
-    was_confirmed(step) and has_kept_keyboard() and @attempts.open is none
+    was_confirmed(step)
+      and has_kept_keyboard()
+      and (@attempts.open is none
+        or (step.wait is not none and @attempts.open == old @attempts.open))
   }
 
   say_all(step.advice)
@@ -423,6 +449,21 @@ fn Guide.perform(edit self, step: Step) {
 
 // Runs the step's captures and checks in rounds, until one passes or the time has run out.
 fn Guide.wait_for_checks(edit self, step: Step, limit: Seconds) {
+  proved require step.wait is not none
+  claim before Shell.type_line(_) { has_kept_keyboard() }
+
+  // For a waiting step, the claims of `verify` make each round a whole one.
+  claim before Guide.verify(guide, verified, _) {
+    verified == step and guide.progress.is_waiting(step)
+  }
+
+  claim if succeeds { last Guide.verify returned true and was_confirmed(step) }
+  claim if succeeds {
+    has_kept_keyboard()
+      and (@attempts.open is none or @attempts.open == old @attempts.open)
+      and @attempts.open?.title != step.title
+  }
+
   @progress.begin_wait(step.title)
   began = Clock.monotonic()
   var is_first_round = true
@@ -452,6 +493,17 @@ fn Guide.note_failed_check(edit self, step: Step) {
 fn Guide.verify(edit self, step: Step, trust: Trust) -> Bool {
   claim before Progress.mark_passed(_, title) {
     title == step.title and last Guide.checks_pass(_, step) returned true
+  }
+
+  // To become done, a waiting step has to pass all of its captures and then its checks, in one go.
+  claim if (old @progress).is_waiting(step) {
+    Guide.capture_all.calls.size <= 1 and Guide.checks_pass.calls.size <= 1
+  }
+
+  claim before Guide.checks_pass(_, _) {
+    if (old @progress).is_waiting(step) and not (old @progress).is_done(step.title) {
+      every capture in step.captures { Guide.capture_value(_, capture, _) returned true }
+    }
   }
 
   claim before Shell.type_line(_) { has_kept_keyboard() }
@@ -495,6 +547,9 @@ fn Guide.capture_all(edit self, step: Step, trust: Trust) -> Bool {
   require trust is not :stale
   claim before Shell.type_line(_) { has_kept_keyboard() }
   claim if succeeds { @is_undisturbed(old self) }
+  claim if succeeds and result and not (old @progress).is_done(step.title) {
+    every capture in step.captures { Guide.capture_value(_, capture, _) returned true }
+  }
 
   for capture in step.captures {
     if @progress.is_done(step.title) and @progress.trust(capture.name) is not :stale { continue }
@@ -509,6 +564,9 @@ fn Guide.capture_value(edit self, capture: Capture, trust: Trust) -> Bool {
   claim before Shell.type_line(_) { has_kept_keyboard() }
   claim if succeeds { @is_undisturbed(old self) }
   claim before Guide.type_line(_, line) { last bash.capture_line returned line }
+  claim if succeeds {
+    last Guide.wait_for_outcome returned outcome and result == (outcome.answer == 0)
+  }
 
   earlier_trust = @progress.trust(capture.name)
   @require_values(capture.command, apart_from: capture.name)

@@ -18,6 +18,8 @@ fn Guide.catch_up(edit self) {
 
 // Meanwhile a key still takes the keyboard at once, and a background job's output is still shown.
 fn Guide.pause(edit self, time: Duration) {
+  claim if succeeds { @is_undisturbed(old self) }
+
   end = Clock.monotonic() + time
   loop {
     @catch_up()

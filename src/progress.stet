@@ -84,6 +84,10 @@ pub spec fn Progress.keeps_standings_of(self, earlier: Progress) -> Bool {
   identical(@standings, earlier.standings)
 }
 
+pub spec fn Progress.keeps_waits_of(self, earlier: Progress) -> Bool {
+  every title in earlier.waiting { @waiting.has(title) }
+}
+
 pub spec fn Progress.is_stale(self, name: Name) -> Bool { @doubts.get(name) is some(:stale) }
 
 pub spec fn Progress.is_no_staler_than(self, earlier: Progress) -> Bool {
