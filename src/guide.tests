@@ -484,7 +484,8 @@ test "a step with no commands waits once its preconditions hold" {
 }
 
 test "a wait has a round each second until its time has run out" {
-  (limit, words) = each((1, "1 second,"), (2, "2 seconds,"), (60, "60 seconds,"))
+  sim.set_max_delay(0ms)  // Rounds that take time would be fewer.
+  (limit, words) = each((1, "1 second,"), (2, "2 seconds,"), (3600, "3,600 seconds,"))
   began = Clock.monotonic()
   _ = play(book_of(["run: go; check: has up; wait: {limit}"]), [])
   expect (Clock.monotonic() - began).seconds() == limit and times_said("I waited {words}") == 1
