@@ -50,16 +50,17 @@ shown as advice.
 | Line | Meaning |
 |-|-|
 | `needs: COMMAND` | Has to succeed before the step begins |
-| `run: COMMAND` | Is typed into the shell. A step with none is yours to do |
+| `run: COMMAND` | Is typed into the shell. A step with none is yours to do, unless it has a `wait:` |
 | `capture: NAME = COMMAND` | Keeps the output as `$NAME`, for the checks and later steps |
 | `check: COMMAND` | Succeeds if the step is done. A step with none waits for `guide done` |
+| `wait: SECONDS` | The captures and checks may take this long to pass, from 1 to 3600 |
 | `undoes: TITLE` | This step reverses that earlier one, whose check needn't go on passing |
 | `unrepeatable` | The `run:` lines are tried only once |
 
-Each may be left out or repeated, and the first four go in that order. **Captures and checks also
-run before a step, which is skipped if they pass.** So they should only look, and a check should
-fail until the work is done. To keep the output of a command that changes something, write
-`run: ID=$(create-snapshot)` and `capture: ID = echo "$ID"`.
+Each may be left out, all but `wait:` may be repeated, and the first four go in that order.
+**Captures and checks also run before a step, which is skipped if they pass.** So they should only
+look, and a check should fail until the work is done. To keep the output of a command that changes
+something, write `run: ID=$(create-snapshot)` and `capture: ID = echo "$ID"`.
 
 If a step is skipped, and an earlier one then fails its recheck, the skipped step's captures and
 checks run again once that's mended. Values from before then stay as they were.
@@ -69,6 +70,28 @@ names that line and waits. Go to the folder where the step ends, and say `guide 
 keep their folders. The guide only sees `cd`, `pushd` or `popd` as a command in a `run:` line, outside
 quotes and parentheses. It misses one in a sourced file, an alias, a function that the line calls or
 `eval 'cd app'`, and if that's skipped, later steps stay in the earlier folder.
+
+## Waiting for a step
+A step that has a check may have one `wait:` line, anywhere in its fence.
+
+    ## Start the service
+    ```step
+    run: systemctl start shop
+    check: curl -fs localhost:8080/health
+    wait: 30
+    ```
+
+Once its commands have succeeded, the guide runs its captures and checks. If one fails, it runs them
+all again from the first, with a second between rounds, and goes on when a whole round passes. A step
+with no commands waits once its preconditions hold. Nothing else waits: not the look before a step, a
+precondition, a failed command or a recheck.
+
+If a round fails after SECONDS have gone by, the guide hands over, as for any failed check. So a
+hand-back then types the commands again, unless the check passes or the step is unrepeatable. A
+running check is never cut off.
+
+**If a wait is cut short,** by a crash or because you took the keyboard, the guide waits afresh when
+it comes back to that step. It doesn't type the commands again, unless you say `guide retry`.
 
 ## Inputs and secrets
 One `inputs` fence, before the first step, says what a run has to be given. It may have blank lines
@@ -171,6 +194,11 @@ the decoding of those reports, are only tested. The numbers are those of the rul
     that `$TOKEN` stands in, that the capture fails, hiding a secret in what an earlier session
     saved, and that none reaches a refusal, the screen, `status` or the suggestions by some other
     way.
+11. **A wait makes a step done only in a round where each of its captures succeeded, and then each
+    of its checks.** The guide only pauses for a step that has a `wait:`, and doesn't type the
+    commands of one that's marked as waiting unless you've said `guide retry`. These are only
+    tested: reading the line, the timing, that a capture's value is the last round's, marking a step
+    as waiting just from its last command until its wait ends, and that the mark survives a crash.
 
 ## What's checked at run time
 Each start takes the run's lock, and checks the saved progress against its checksum. A file from the
@@ -180,11 +208,11 @@ lost if the guide crashes during the very line that removes it.
 
 ## How it's tested
 - With a pretend shell: crashes, power cuts and a failing disk, and generated people on generated
-  runbooks that have every kind of line. A witness that only sees the terminal judges rules 3 to 5
-  and 8.
+  runbooks that have every kind of line. A witness that only sees the terminal judges rules 3 to 5,
+  8 and 11.
 - With a real bash on a real pseudo-terminal: the relay, the shell's reports, quoting, captured
-  values, inputs, secrets, folders, the ways of entering a line, recovery from `kill -9`, removed
-  progress, two guides at once, and each setting that bash reads from its environment. The answers
-  of checks are compared with bash's own.
+  values, inputs, secrets, folders, waits, the ways of entering a line, recovery from `kill -9`,
+  removed progress, two guides at once, and each setting that bash reads from its environment. The
+  answers of checks are compared with bash's own.
 - By themselves: reading runbooks and arguments, hiding secrets, the suggestions, and a saved file
   with each bit flipped or each stretch removed.
