@@ -67,9 +67,10 @@ def the_person_can_look_around_meanwhile():
 
 @case
 def neither_a_noisy_job_nor_a_resize_cuts_it_short():
-    write_book(Start=["run: { sleep 0.5; seq 300000; touch up; } &", *START[1:]])
+    write_book(Start=["run: { until test -e begin; do sleep 0.1; done; seq 300000; touch up; } &", *START[1:]])
     with Terminal() as t:
         t.expect("waiting")
         t.resize(30, 100)
+        Path("begin").touch()
         assert t.exit_code() == 0
     assert t.output.count(b"waiting") == 1 and b"300000\r\n" in t.output
