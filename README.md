@@ -133,9 +133,14 @@ types or saves it:
 names or altered copies, such as one in base64. A session only knows the secret's current value.
 
 ## What's proved
-The proofs say what the guide never does. That it gets through a runbook is only tested. They also
-take the shell at its word: the bash hooks that report a prompt, an answer or a `guide` command, and
-the decoding of those reports, are only tested. The numbers are those of the rules in NOTES.md.
+The proofs say what the guide never does. That it gets through a runbook is only tested. So are three
+things that all of the proofs rely on, and REVIEWS.md has known bugs in each:
+- **Reading the runbook.** The proofs are about the steps and lines that the guide found in it.
+- **That bash runs a line as it was meant,** including the quoting of checks and captures.
+- **The shell's reports** of its prompt, its folder, a check's answer, a captured value and the lines
+  that you enter. The proofs take these at their word.
+
+The numbers are those of the rules in NOTES.md.
 
 1. **The guide types only when it holds the keyboard,** the shell has reported its prompt, and its
    last look at the keyboard found no key. All else that the shell's terminal is sent came from
@@ -145,9 +150,10 @@ the decoding of those reports, are only tested. The numbers are those of the rul
    listed by `has_key` in src/replies.stet: characters, and control, Alt, arrow and function keys,
    including F3 with Shift, Alt or Ctrl. The proof runs from the bytes that were read to those that
    are queued for the shell. The reading and writing themselves are only tested.
-2. **The keyboard returns only after a Ctrl-G,** with no key in a later read, and the shell's
-   confirmation at its prompt. That a key in the same read cancels it too, and that the bell at the
-   end of a reply isn't taken for a Ctrl-G, is only tested.
+2. **The keyboard returns only after a Ctrl-G** that the shell confirms at its prompt. A later key
+   cancels the hand-back, if it comes before that. These are only tested: that a key which arrives
+   together with the Ctrl-G cancels it too, and that the bell at the end of a terminal's reply isn't
+   taken for a Ctrl-G.
 3. **A step is marked as passed only if it has checks,** and the shell answered success after each
    was typed. The only other way to become done is `guide done` for that step, while you have the
    keyboard. That a plain `run: guide done` doesn't say it for you then is only tested. A runbook is
@@ -155,40 +161,43 @@ the decoding of those reports, are only tested. The numbers are those of the rul
 4. **A step's start is saved before any of its commands is typed.** An unrepeatable step that's
    recorded as started gets no new attempt without `guide retry` for that step, which that attempt
    uses up. An attempt types each command at most once and in order, however often it's interrupted.
-   When the shell reports a command of yours, any attempt or leave to retry ends, and the current
-   step counts as started if it's unrepeatable, unless the line is just `exit`.
+   A command of yours ends any attempt, and cancels any `guide retry`. Unless it's just `exit`, it
+   also counts as starting the current step, if that's unrepeatable.
 
-   The guide starts from the saved progress, which reads back as it was written, and forgets no
-   start during a session. Unless it exits with an error, it saves them all again at the end. It
-   doesn't start if a started step's title is gone, or if a done step's is gone while an
-   unrepeatable one looks untried. Each save first checks or takes the lock, and nothing is saved
-   once the run has been found to be another guide's.
+   The saved progress reads back as it was written, and a session never forgets that a step was
+   started. Unless the guide exits with an error, it saves those starts again at the end. It refuses
+   to run if a started step's title is gone, or if a done step's is gone while an unrepeatable one
+   looks untried. Each save first checks or takes the lock, and nothing is saved once the run has
+   been found to be another guide's.
 
-   These are only tested: surviving a crash, refusing a damaged file, telling your commands from
-   requests and `exit`, noticing that you tried some other step, holding your line until that's
-   saved, ending an attempt when a command fails, putting back progress that was removed, and
-   noticing another guide.
+   These are only tested: surviving a crash, restoring the done steps, values and folders at a
+   restart, refusing a damaged file, telling your commands from `guide` requests and `exit`,
+   noticing that you tried some other step, holding your line until that's saved, ending an attempt
+   when a command fails, putting back progress that was removed, and noticing another guide.
 5. **Before it types a step's commands, the guide has looked again since your last hand-back.** All
    earlier steps are done. Every step that counts as passed has passed its checks since then, unless
-   a later step `undoes:` it and those between are done. That also holds when it finishes. Unless
-   it's resuming an attempt, it has also tried to verify the step itself, and seen its preconditions
-   hold. That it skips a step which passes, rechecks later steps after repeating an earlier one and
-   types each line in the right folder is only tested.
+   a later step `undoes:` it and those between are done. That also holds when it finishes. It doesn't
+   mean that they still pass: a step that breaks afterwards, as during a long wait, can go unnoticed.
+
+   Unless it's resuming an attempt, the guide has also looked at whether the step itself is done, and
+   seen its preconditions hold. That it skips a step which passes, rechecks later steps after
+   repeating an earlier one and types each line in the right folder is only tested.
 6. **The guide's copy of the runbook never changes during a session,** and only the code that keeps
    the progress writes files. That applying the suggestions changes no step's behavior is only
    tested.
-7. **Before it types a step's lines, the guide has found every change of folder settled** in the
-   done steps above it. Finding those lines, and recording one as settled only when it's typed with
-   success or you say `guide here`, is only tested.
+7. **The guide types none of a step's lines while a done step above it has a `cd` that isn't
+   accounted for.** Finding those lines is only tested. So is accounting for one only when it's typed
+   with success or you say `guide here`.
 8. **It types no step's commands, and doesn't finish, while an earlier step's value is marked as
-   stale.** That just the right values are marked, and stay so until they're captured again or you
-   change them, is only tested.
+   stale.** A value is stale if it was captured just before an earlier step failed its recheck. That
+   just those are marked, and stay so until they're captured again or you change them, is only
+   tested.
 9. **No session changes or drops a saved input, and the guide types nothing until it has saved
    them.** The shell's startup script is made from those same inputs. A start is only accepted if
    each value is the saved one, a given one or the default, none that's given is passed over, and
    each is among its choices. Unless the run is finished, it has every input and secret. A finished
-   run gains none. These are only tested: reading the fence and the arguments, accepting a good
-   start, that a refusal changes nothing, and that bash exports the values and keeps them read-only.
+   run gains none. These are only tested: reading the arguments, accepting a good start, that a
+   refusal changes nothing, and that bash exports the values and keeps them read-only.
 10. **No secret of this session is in an accepted input,** or in a line, a reason or a captured
     value as the guide records it. These are only tested: reading the secrets from the environment,
     that `$TOKEN` stands in, that the capture fails, hiding a secret in what an earlier session
@@ -197,8 +206,8 @@ the decoding of those reports, are only tested. The numbers are those of the rul
 11. **A wait makes a step done only in a round where each of its captures succeeded, and then each
     of its checks.** The guide only pauses for a step that has a `wait:`, and doesn't type the
     commands of one that's marked as waiting unless you've said `guide retry`. These are only
-    tested: reading the line, the timing, that a capture's value is the last round's, marking a step
-    as waiting just from its last command until its wait ends, and that the mark survives a crash.
+    tested: the timing, that a capture's value is the last round's, when a step is marked as waiting
+    and when that's cleared, and that the mark survives a crash.
 
 ## What's checked at run time
 Each start takes the run's lock, and checks the saved progress against its checksum. A file from the
@@ -212,7 +221,7 @@ lost if the guide crashes during the very line that removes it.
   8 and 11.
 - With a real bash on a real pseudo-terminal: the relay, the shell's reports, quoting, captured
   values, inputs, secrets, folders, waits, the ways of entering a line, recovery from `kill -9`,
-  removed progress, two guides at once, and each setting that bash reads from its environment. The
-  answers of checks are compared with bash's own.
+  removed progress, two guides at once, and each setting that bash reads from its environment, one
+  at a time. The answers of checks are compared with bash's own.
 - By themselves: reading runbooks and arguments, hiding secrets, the suggestions, and a saved file
   with each bit flipped or each stretch removed.
