@@ -1,3 +1,5 @@
+import random { Rng }
+
 const sample = """
   # Upgrade
   Tell support first.
@@ -160,6 +162,98 @@ test "each heading that a reader sees is a step, with its own commands" (section
   steps = parse(source).steps
   expect steps.map(step => step.title) == titles
   expect steps.all(step => step.commands == [step.title])
+}
+
+// The lines of a fence, as Markdown has them after `lead`, which is an indent or a list's markers.
+fn fenced(lead: Str, marker: Str, label: Str, body: [Text]) -> List<Text> {
+  margin = " ".repeat(lead.replace("1.\t", "1.  ").size)
+  [copy "{lead}{marker}{label}"] + (body + [marker]).map(line => margin + line)
+}
+
+const leads: List<Text> = [
+  "", " ", "   ", "- ", "* ", "+   ", "1. ", "10) ", "1.\t", " - ", "- 1. ", "    - ", "      ",
+]
+
+fn pick(edit rng: Rng, choices: [Text]) -> Text { choices[rng.below(choices.size)] }
+
+// A valid fence, which quotes either steps or lines that look like its own end.
+fn generate_advice(edit rng: Rng, quotes_steps: Bool) -> List<Text> {
+  marker = pick(edit rng, ["````", "~~~~"])
+  quoted: List<Text> = if quotes_steps {
+    ["text", "", "## Example", "```", "- ```step", "    ~~~", "<!--"]
+  } else {
+    ["text", "    {marker}", "- {marker}", "{marker}sh"]
+  }
+
+  body = List.filled_by(rng.below(4), _ => pick(edit rng, quoted))
+  fenced(pick(edit rng, leads), marker, pick(edit rng, ["", "sh"]), body)
+}
+
+// Each step has its title as its command, or else only prose.
+fn generate_step(edit rng: Rng, title: Str, has_block: Bool, advice: [Text]) -> Text {
+  var block = List<Text>()
+  if has_block {
+    block = fenced(pick(edit rng, leads), pick(edit rng, ["```", "~~~"]), "step", ["run: {title}"])
+  }
+
+  lines = if rng.below(2) == 0 { advice + block } else { block + advice }
+  "## {title}\n{lines.join("\n")}\n"
+}
+
+fn expect_steps(book: Runbook, have_blocks: [Bool]) {
+  expect book.steps.map(step => step.title) == List.filled_by(have_blocks.size, n => "S{n}")
+  for n, step in book.steps {
+    expect step.commands == if have_blocks[n] { [step.title] } else { [] }
+  }
+}
+
+test "wherever its fences begin, a tidy runbook has just the steps that were written" (seed: u64) {
+  var rng = random.new(seed)
+  for _ in 0..20 {
+    have_blocks = List.filled_by(4, _ => rng.below(3) > 0)
+    var source = fenced(pick(edit rng, leads), "```", "inputs", ["input: A"]).join("\n") + "\n"
+    quotes_steps = rng.below(2) == 0
+    for n, has_block in have_blocks {
+      advice = generate_advice(edit rng, quotes_steps)
+      source += generate_step(edit rng, "S{n}", has_block, advice)
+    }
+
+    book = parse(source)
+    expect_steps(book, have_blocks)
+    expect book.has_input("A")
+  }
+}
+
+test "however a fence is botched, every step is there or the runbook is refused" (seed: u64) {
+  var rng = random.new(seed)
+  for _ in 0..50 {
+    have_blocks = List.filled_by(4, _ => rng.below(2) > 0)
+    marker = pick(edit rng, ["```", "~~~"])
+    var source = "", has_lost_end = false
+    for n, has_block in have_blocks {
+      var advice = fenced(pick(edit rng, leads), marker, pick(edit rng, ["", "sh"]), ["text"])
+      match rng.below(8) {
+        0 => advice[2] = marker
+        1 => advice[2] = pick(edit rng, [" ", "    ", "\t", "- "]) + advice[2]
+        2 => advice.insert(2, "    " + advice[2])
+
+        // Two bare lines that have each lost their partner are just a fence, so it's only one.
+        3 if not has_lost_end => _ = advice.pop()
+        4 if not has_lost_end => advice[0] = pick(edit rng, ["Run ", "> "]) + advice[0]
+        else => {}
+      }
+
+      has_lost_end = has_lost_end or advice.size == 2 or advice[0][0] is 'R' | '>'
+      source += generate_step(edit rng, "S{n}", has_block, advice)
+    }
+
+    book = parse(source) catch mistake {
+      expect 1 <= mistake.line_number <= source.lines().size
+      continue
+    }
+
+    expect_steps(book, have_blocks)
+  }
 }
 
 fn declaring(lines: Str, steps: Str = "## A\n") -> Runbook {
