@@ -19,6 +19,7 @@ None.
 10. A secret never reaches the saved progress, `status` or the suggestions. That doesn't cover what
     commands print, the echo of my typing, the runbook's own text, folder names or altered copies.
 11. A wait makes a step done only when all of its captures and checks pass in one round.
+12. Every step that I wrote is in the run, or the runbook is refused.
 
 ## Other rules
 - The shell is bash without ~/.bashrc, a history file or `!` expansion, so a runbook means the same
@@ -92,7 +93,8 @@ None.
   the next prompt, private and locked. It isn't put back in mid-line, so a crash then loses it.
 - If another guide has locked the new folder or saved there meanwhile, the run is that guide's, even
   once it has gone. This one says so, saves nothing more, types no `run:` line and exits with 2.
-- A `step` or `inputs` fence counts however far it's indented, so that it can be in a list.
+- A `step` or `inputs` fence counts however far it's indented, so that it can be in a list. So does
+  its closing line. In any other fence, a marker that's four spaces right of the first is just text.
 - A run is refused if another guide has it, if its progress is damaged, or if a started step's title
   is no longer in the runbook. So is one that has lost a done step's title, while any unrepeatable
   step is untried, since that may be the same step. Other edits take effect at the next start.

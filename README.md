@@ -35,8 +35,8 @@ The lines that you run at the prompt are recorded, unless they begin with a spac
 into a program never is. Suggestions are comments, such as `# run: rm stale.lock`, for you to adopt.
 
 ## Writing a runbook
-It's Markdown. Each `##` heading begins a step, unless it's inside `<!-- -->`, and its prose is
-shown as advice.
+It's Markdown. Each `##` heading begins a step, unless it's inside a fence or `<!-- -->`, and its
+prose is shown as advice.
 
     ## Back up the host names
     Make sure that nobody is editing them.
@@ -61,6 +61,13 @@ Each may be left out, all but `wait:` may be repeated, and the first four go in 
 **Captures and checks also run before a step, which is skipped if they pass.** So they should only
 look, and a check should fail until the work is done. To keep the output of a command that changes
 something, write `run: ID=$(create-snapshot)` and `capture: ID = echo "$ID"`.
+
+**Any fence may be in a list,** even on an item's first line, but it needs its closing line. If a
+fence would hide a `##` heading or a `step` or `inputs` fence, and it's unclear where it begins or
+ends, that's a mistake with a line number. It's unclear if one of its lines is left of its marker,
+repeats that marker four or more spaces in, or would open another such fence. After that, so is every
+fence with no label. To quote a fence, give the outer one a longer marker. Two bare markers that line
+up are always a fence, even if each has lost its partner.
 
 If a step is skipped, and an earlier one then fails its recheck, the skipped step's captures and
 checks run again once that's mended. Values from before then stay as they were.

@@ -36,8 +36,11 @@ fn behavior(text: Str) -> List<Step> {
 test "suggestions never change what a runbook does, and aren't made twice" (
   departures: List<Departure>,
   has_crlf: Bool,
+  is_in_list: Bool,
 ) {
-  original = source.replace("\n", if has_crlf { "\r\n" } else { "\n" })
+  listed = "## A\n1. ```step\n   ## Go.\n   run: start\n   ```\n## B\n- ```sh\n  ls\n  ```"
+  original =
+    (if is_in_list { listed } else { source }).replace("\n", if has_crlf { "\r\n" } else { "\n" })
   var progress = Progress.new()
   for title in ["A", "B"] {
     progress.note(title, :ran("cat <<E\n```\n## C\rrun: x\n\nE", 0))

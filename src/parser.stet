@@ -1,5 +1,6 @@
 // Reads a runbook. It's strict, since a misspelled `unrepeatable` mustn't pass for advice.
 import ./bash
+import ./fences { Fence }
 import ./folder_changes { changes_folder }
 import ./runbook { Capture, Input, Name, Runbook, Seconds, Step, is_value }
 
@@ -12,6 +13,7 @@ pub table Problem     | message: Str {
   block_outside_step  | "a step block needs a `## ` heading above it"
   second_block        | "a step can have only one step block"
   unclosed_fence      | "this fence is never closed"
+  unclear_fence       | "it's unclear whether a fence ends here, which could hide a step. Line up each fence's lines, and give one that quotes another a longer marker"
   unclosed_comment    | "this comment is never closed"
   stray_mark          | "`unrepeatable` only counts inside the step block"
   unknown_instruction | "expected needs:, run:, capture:, check:, wait:, undoes: or unrepeatable"
@@ -36,12 +38,19 @@ pub table Problem     | message: Str {
 
 type Contents = prose | instructions | declarations
 
-data Fence { marker: Text, line_number: Int, contents: Contents }
+data OpenFence {
+  fence: Fence,
+  line_number: Int,
+  contents: Contents,
+  doubtful_line: Int?,            // the first that makes it unclear where this begins or ends
+  has_hidden_step: Bool = false,  // or a part of one
+}
 
 data Parser {
   book: Runbook = Runbook {},
-  fence: Fence? = none,
-  comment_line: Int? = none,  // where the `<!--` is, until its `-->`
+  open: OpenFence? = none,
+  doubtful_line: Int? = none,  // of the last fence that had one
+  comment_line: Int? = none,   // where the `<!--` is, until its `-->`
   has_inputs_block: Bool = false,
   wait_line: Int? = none,  // where the step block's `wait:` is, until the block has been judged
 }
@@ -50,12 +59,13 @@ pub fn parse(source: Str) -> Runbook {
   var parser = Parser {}
   for index, line in source.trim_prefix("\u{feff}").lines() {
     line_number = index + 1
+    parser.require_clear_fence(line, line_number)
     parser.read_line(line, line_number) catch problem { fail Mistake { line_number, problem } }
-    if parser.fence is none { parser.require_check_for_wait() }
+    if parser.open is none { parser.require_check_for_wait() }
   }
 
-  if parser.fence is some(fence) {
-    fail Mistake { line_number: fence.line_number, problem: :unclosed_fence }
+  if parser.open is some(open) {
+    fail Mistake { line_number: open.line_number, problem: :unclosed_fence }
   }
 
   if parser.comment_line is some(line_number) {
@@ -66,31 +76,54 @@ pub fn parse(source: Str) -> Runbook {
   parser.book
 }
 
+// A fence may only hide a step's heading or block if it's clear where that fence begins and ends.
+fn Parser.require_clear_fence(edit self, line: Str, line_number: Int) {
+  edit open = @open else return
+  is_doubtful = if open.contents is :prose {
+    open.fence.is_put_in_doubt_by(line)
+  } else {
+    is_step_heading(line) and open.fence.is_right_of(line)
+  }
+
+  if is_doubtful {
+    open.doubtful_line = open.doubtful_line else line_number
+    @doubtful_line = open.doubtful_line
+  }
+
+  opens_block = fences.opened_by(line) is some(inner) and fence_contents(inner.label) is not :prose
+  if is_step_heading(line) or opens_block { open.has_hidden_step = true }
+  if open.has_hidden_step and open.doubtful_line is some(doubtful) {
+    fail Mistake { line_number: doubtful, problem: :unclear_fence }
+  }
+}
+
 fn Parser.read_line(edit self, line: Str, line_number: Int) {
   text = line.trim()
-  marker = fence_marker(text)
-  if @fence is some(fence) {
-    is_closing = marker == text and marker.starts_with(fence.marker)
-    match fence.contents {
+  if @open is some(OpenFence { fence, contents, .. }) {
+    // Only prose can quote a marker.
+    is_closing = if contents is :prose { fence.is_closed_by(line) } else { fence.is_marker(line) }
+    match contents {
       :prose => @add_prose(line, line_number)
       :instructions if is_closing => @close_block()
       :instructions => if not text.is_empty() { @add_instruction(text, line_number) }
       :declarations => if not is_closing { @add_declaration(text) }
     }
 
-    if is_closing { @fence = none }
+    if is_closing { @open = none }
   } else if @comment_line is not none or text.starts_with("<!--") {
     @comment_line = if text.contains("-->") { none } else { @comment_line else line_number }
     @add_prose(line, line_number)
-  } else if not marker.is_empty() {
-    contents = fence_contents(text.trim_prefix(marker).trim())
+  } else if fences.opened_by(line) is some(fence) {
+    contents = fence_contents(fence.label)
     match contents {
       :prose => @add_prose(line, line_number)
       :instructions => @open_block(line_number)
       :declarations => @open_inputs_block()
     }
 
-    @fence = Fence { marker, line_number, contents }
+    // With no label, this line may have been meant to end an earlier fence.
+    doubtful_line = if fence.label.is_empty() { @doubtful_line } else { none }
+    @open = OpenFence { fence, line_number, contents, doubtful_line }
   } else if is_step_heading(line) {
     @add_step(text.trim_prefix("##").trim(), line_number)
   } else if text.equals_no_case_ascii("unrepeatable") {
@@ -104,12 +137,6 @@ fn Parser.read_line(edit self, line: Str, line_number: Int) {
 fn is_step_heading(line: Str) -> Bool {
   indent = line.skip(0, " ")
   line.words().first() == "##" and indent <= 3 and line[indent] == '#'
-}
-
-// The backticks or tildes that make this line a fence, or "" if it isn't one.
-fn fence_marker(text: Str) -> Str {
-  size = max(text.skip(0, "`"), text.skip(0, "~"))
-  if size >= 3 and not text[size..].has('`') { text[..size] } else { "" }
 }
 
 table fence_contents(label: Str) -> Contents {

@@ -68,6 +68,24 @@ test "a mistake in the layout is reported with its line" {
   expect block("```\n```step") fails Mistake { line_number: 4, problem: :second_block }
 }
 
+test "a fence that may hide a step is reported with the line that makes it unclear" {
+  (advice, line_number) = each(
+    ("```\n    ```\n## B\n```", 3),
+    ("```sh\n## B\n```sh\n```", 4),
+    ("```sh\n```step\nrun: a\n```", 3),
+    ("1. ```sh\n   ls\n## B\n   ```", 4),
+    ("- ```step\n  run: a\n## B\n  ```", 4),
+    ("    ~~~^^^\n\n## B\n    ~~~", 4),
+    (" ```\n    ```\n ```\n## B\n ```", 3),
+  )
+  expect parse("## A\n{advice}\n") fails Mistake { line_number, problem: :unclear_fence }
+}
+
+test "an untidy fence that hides no step is no mistake" {
+  advice = each("1. ```sh\nls\n```", "   ```\n     ```", "```\n```sh\n```", "```step\n    ```")
+  expect parse("## A\n{advice}\n## B\n```sh\n## comment\n```\n").steps.size == 2
+}
+
 test "a doubtful instruction is refused" {
   expect block(each("unrepeatible", "unrepeatable: no", "ls")) fails Mistake {
     problem: :unknown_instruction,
