@@ -65,9 +65,10 @@ something, write `run: ID=$(create-snapshot)` and `capture: ID = echo "$ID"`.
 **Any fence may be in a list,** even on an item's first line, but it needs its closing line. If a
 fence would hide a `##` heading or a `step` or `inputs` fence, and it's unclear where it begins or
 ends, that's a mistake with a line number. It's unclear if one of its lines is left of its marker,
-repeats that marker four or more spaces in, or would open another such fence. After that, so is every
-fence with no label. To quote a fence, give the outer one a longer marker. Two bare markers that line
-up are always a fence, even if each has lost its partner.
+repeats that marker four or more spaces in, or would open another such fence. A fence with no label is
+judged together with those above it, since their markers may be paired wrongly. To quote a fence,
+give the outer one a longer marker. Otherwise two markers that pair up are a fence, even if each has
+lost its own partner.
 
 If a step is skipped, and an earlier one then fails its recheck, the skipped step's captures and
 checks run again once that's mended. Values from before then stay as they were.

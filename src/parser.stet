@@ -38,19 +38,19 @@ pub table Problem     | message: Str {
 
 type Contents = prose | instructions | declarations
 
-data OpenFence {
-  fence: Fence,
-  line_number: Int,
-  contents: Contents,
-  doubtful_line: Int?,            // the first that makes it unclear where this begins or ends
+// Together, these are a mistake.
+data Suspicion {
+  doubtful_line: Int? = none,     // It makes it unclear where a fence begins or ends.
   has_hidden_step: Bool = false,  // or a part of one
 }
+
+data OpenFence { fence: Fence, line_number: Int, contents: Contents, suspicion: Suspicion }
 
 data Parser {
   book: Runbook = Runbook {},
   open: OpenFence? = none,
-  doubtful_line: Int? = none,  // of the last fence that had one
-  comment_line: Int? = none,   // where the `<!--` is, until its `-->`
+  earlier_fences: Suspicion = Suspicion {},
+  comment_line: Int? = none,  // where the `<!--` is, until its `-->`
   has_inputs_block: Bool = false,
   wait_line: Int? = none,  // where the step block's `wait:` is, until the block has been judged
 }
@@ -85,14 +85,19 @@ fn Parser.require_clear_fence(edit self, line: Str, line_number: Int) {
     is_step_heading(line) and open.fence.is_right_of(line)
   }
 
+  edit suspicion = open.suspicion
   if is_doubtful {
-    open.doubtful_line = open.doubtful_line else line_number
-    @doubtful_line = open.doubtful_line
+    suspicion.doubtful_line = suspicion.doubtful_line else line_number
+    @earlier_fences.doubtful_line = suspicion.doubtful_line
   }
 
   opens_block = fences.opened_by(line) is some(inner) and fence_contents(inner.label) is not :prose
-  if is_step_heading(line) or opens_block { open.has_hidden_step = true }
-  if open.has_hidden_step and open.doubtful_line is some(doubtful) {
+  if is_step_heading(line) or opens_block {
+    suspicion.has_hidden_step = true
+    @earlier_fences.has_hidden_step = true
+  }
+
+  if suspicion is Suspicion { doubtful_line: some(doubtful), has_hidden_step: true } {
     fail Mistake { line_number: doubtful, problem: :unclear_fence }
   }
 }
@@ -121,9 +126,9 @@ fn Parser.read_line(edit self, line: Str, line_number: Int) {
       :declarations => @open_inputs_block()
     }
 
-    // With no label, this line may have been meant to end an earlier fence.
-    doubtful_line = if fence.label.is_empty() { @doubtful_line } else { none }
-    @open = OpenFence { fence, line_number, contents, doubtful_line }
+    // With no label, this may be the end of a fence whose start was taken for an earlier one's end.
+    suspicion = if fence.label.is_empty() { @earlier_fences } else { Suspicion {} }
+    @open = OpenFence { fence, line_number, contents, suspicion }
   } else if is_step_heading(line) {
     @add_step(text.trim_prefix("##").trim(), line_number)
   } else if text.equals_no_case_ascii("unrepeatable") {

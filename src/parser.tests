@@ -77,6 +77,8 @@ test "a fence that may hide a step is reported with the line that makes it uncle
     ("- ```step\n  run: a\n## B\n  ```", 4),
     ("    ~~~^^^\n\n## B\n    ~~~", 4),
     (" ```\n    ```\n ```\n## B\n ```", 3),
+    ("> ~~~sh\ntext\n~~~\n## B\n ~~~\n text\n     ~~~\n ~~~", 9),
+    ("~~~sh\ntext\n## B\n   ~~~\n   text\n       ~~~\n   ~~~", 8),
   )
   expect parse("## A\n{advice}\n") fails Mistake { line_number, problem: :unclear_fence }
 }
