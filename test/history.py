@@ -1,6 +1,7 @@
 #!/usr/bin/env python3
 """A run leaves the person's history files alone."""
 import os
+import signal
 from pathlib import Path
 
 from harness import CTRL_G, Terminal, case, command, text_of, write_book
@@ -31,3 +32,54 @@ def no_history_file_is_cut():
             t.type("ls\rguide done\r" + CTRL_G)
             assert t.exit_code() == 0
         assert changed_files() == [], variables
+
+
+def changes_by(source, *inputs, keys="", ending=None, **variables):
+    """Runs a session that leaves at Look, and returns what it changed in the home folder."""
+    Path("book.md").write_text(source + "\n## Look\n")
+    begin_afresh()
+    if "the shell uses this name" in command("status", "book.md").stderr:
+        return []
+    with Terminal("book.md", *inputs, **variables) as t:
+        t.handover()
+        t.type(f"{keys}echo $((6 * 7)) $$\r")
+        t.expect("42 ")
+        shell = t.expect("\r")
+        if ending:
+            t.stop(ending)
+        else:
+            t.type("exit\r")
+            assert t.exit_code() == 1
+        t.until(lambda: has_ended(shell))
+    return changed_files() + sorted(set(os.listdir()) - {*FILES, "book.md", "book.md.run"})
+
+
+def has_ended(pid):
+    try:
+        return ") Z " in Path(f"/proc/{pid}/stat").read_text()
+    except (FileNotFoundError, ProcessLookupError):
+        return True
+
+
+@case
+def however_the_history_is_set_up_the_shell_writes_no_file():
+    settings = {"HISTFILE": os.path.abspath("mine"), "HISTFILESIZE": "10", "HISTSIZE": "10"}
+    wrong = []
+    for name, value in settings.items():
+        for ending in [None, signal.SIGTERM, signal.SIGKILL]:
+            ways = {
+                "environment": changes_by("", ending=ending, **{name: value}),
+                "input": changes_by(f"```inputs\ninput: {name}\n```", f"{name}={value}", ending=ending),
+                "capture": changes_by(f"## A\n```step\ncapture: {name} = echo {value}\ncheck: :\n```", ending=ending),
+                "run": changes_by(f"## A\n```step\nrun: {name}={value}\n```", ending=ending),
+                "prompt": changes_by("", keys=f"export {name}={value}\r", ending=ending),
+            }
+            wrong += [(name, way, ending, changed) for way, changed in ways.items() if changed]
+    assert not wrong, wrong
+
+
+@case
+def nor_does_it_hand_a_nested_shell_settings_that_would_cut_one():
+    nested = "bash --norc -ic : </dev/null\r"
+    for variables in [{"HISTSIZE": "9999"}, {"HISTSIZE": "-1"}, {"HISTFILE": "/dev/null", "HISTFILESIZE": "10"}]:
+        assert changes_by("", keys=nested, **variables) == [], variables
