@@ -20,11 +20,13 @@ None.
     commands print, the echo of my typing, the runbook's own text, folder names or altered copies.
 11. A wait makes a step done only when all of its captures and checks pass in one round.
 12. Every step that I wrote is in the run, or the runbook is refused.
+13. A run leaves all my history files alone.
 
 ## Other rules
 - The shell is bash without ~/.bashrc, a history file or `!` expansion, so a runbook means the same
   for everyone. It gets the guide's environment. `PROMPT_COMMAND` is read-only, and
-  `FUNCNEST` and the options `keyword` and `onecmd` are dropped.
+  `FUNCNEST` and the options `keyword` and `onecmd` are dropped. `HISTFILE` is emptied at every
+  prompt, so it can't be captured.
 - A run is refused if `POSIXLY_CORRECT`, `POSIX_PEDANTIC` or `SHELLOPTS` would start bash in POSIX
   mode. The message names the variable.
 - The guide never types into a nested or remote shell, so write `run: ssh HOST COMMAND`.
@@ -111,8 +113,8 @@ None.
 - A one-row window narrower than the prompt isn't supported.
 - In the `inputs` fence, a comment has a line to itself. A default is all that follows the `=`, less
   the spaces around it, so quotes and `#` are part of it.
-- An input or a secret can't have a name that a capture can't. Nor can it be `FUNCNEST`, `HISTFILE`,
-  `HISTSIZE`, `HISTTIMEFORMAT`, `SHLVL` or `TMOUT`, which the shell has to change.
+- An input or a secret can't have a name that a capture can't. Nor can it be `FUNCNEST`, `HISTSIZE`,
+  `HISTTIMEFORMAT`, `SHLVL` or `TMOUT`, which the shell has to change.
 - In `HOST=db2 deploy`, where HOST is an input, the assignment fails and bash says so. `deploy` then
   runs with the run's own HOST, and the line has its status.
 - In a value, as in a command, line separators and marks that change the direction of text count as

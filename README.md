@@ -229,7 +229,7 @@ lost if the guide crashes during the very line that removes it.
   8 and 11.
 - With a real bash on a real pseudo-terminal: the relay, the shell's reports, quoting, captured
   values, inputs, secrets, folders, waits, the ways of entering a line, recovery from `kill -9`,
-  removed progress, two guides at once, and each setting that bash reads from its environment, one
-  at a time. The answers of checks are compared with bash's own.
+  removed progress, two guides at once, history files, and each setting that bash reads from its
+  environment, one at a time. The answers of checks are compared with bash's own.
 - By themselves: reading runbooks and arguments, hiding secrets, the suggestions, and a saved file
   with each bit flipped or each stretch removed.

@@ -13,7 +13,8 @@ pub fn startup_script(
   inputs: Map<Name, Text>,
   values: Map<Name, Text>,
 ) -> List<u8> {
-  var script = "__guide_token={token}\n__guide_names=()\n__guide_fixed=()\n"
+  // With HISTFILE unset, bash would trim ~/.history. It trims as soon as HISTFILESIZE is set.
+  var script = "HISTFILE=\n__guide_token={token}\n__guide_names=()\n__guide_fixed=()\n"
   script += "__guide_secrets=({secrets.values.keys().join(" ")})\n"
 
   // SHELLOPTS may have set these, which would show the next lines.
@@ -37,8 +38,8 @@ fn fixing_lines(name: Name, value: Str) -> Text {
 
 const own_prefixes: List<Text> = ["__", "BASH", "READLINE_"]
 const own_names = """
-  _ COLUMNS EUID HISTCONTROL HISTIGNORE LINES OLDPWD PATH PIPESTATUS PPID PROMPT_COMMAND
-  PS0 PS1 PS2 PWD SHELLOPTS UID
+  _ COLUMNS EUID HISTCONTROL HISTFILE HISTIGNORE LINES OLDPWD PATH PIPESTATUS PPID
+  PROMPT_COMMAND PS0 PS1 PS2 PWD SHELLOPTS UID
   """
 
 // Whether bash or the hooks would overwrite this variable, refuse to set it, or break without it.
@@ -47,7 +48,7 @@ pub fn uses_name(name: Str) -> Bool {
 }
 
 // Bash or the hooks change these, which a capture can live with, but a read-only variable can't.
-const adjusted_names = "FUNCNEST HISTFILE HISTSIZE HISTTIMEFORMAT SHLVL TMOUT"
+const adjusted_names = "FUNCNEST HISTSIZE HISTTIMEFORMAT SHLVL TMOUT"
 
 pub fn can_be_read_only(name: Str) -> Bool {
   not uses_name(name) and not adjusted_names.words().has(name)

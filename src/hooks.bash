@@ -6,8 +6,9 @@
 # this has to go on working after `set -eu`.
 
 exec 3<&-
-unset FUNCNEST HISTFILE TMOUT
-HISTSIZE=1000
+unset FUNCNEST TMOUT
+# This may be exported, and if it were lowered, a nested shell would trim its own history file.
+[[ ${HISTSIZE-0} =~ ^(-[1-9][0-9]*|[1-9][0-9]{3,})?$ ]] || HISTSIZE=1000
 set +H  # A `!` in a command means what it would in a script.
 set +o keyword +o onecmd  # SHELLOPTS may have set these, and the hooks work with neither.
 declare -A __guide_reported=()
@@ -70,6 +71,7 @@ __guide_install() {
   [[ ${PS2-} == *"$__mark"* ]] || PS2+="\[$__mark;incomplete\a\]"
   export -n PS0 PS1 PS2 PROMPT_COMMAND  # A nested shell mustn't pass for this one.
   unset HISTCONTROL HISTIGNORE
+  declare -g HISTFILE= || :  # Bash would write over that file when it exits.
   for __keymap in emacs vi-insert vi-command; do
     bind -m "$__keymap" -x '"\C-g": __guide_hand_back'
     bind -m "$__keymap" '"\e[7770~": kill-whole-line'
