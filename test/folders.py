@@ -111,3 +111,23 @@ def a_cd_in_another_shell_does_not():
         with Terminal() as t:
             assert t.exit_code() == 0
         assert builds() == ["app/build"]
+
+
+@case
+def a_cd_that_is_edited_out_of_a_failed_step_no_longer_counts():
+    corrections = {"(cd app && touch built)": "app/build", "touch app/built": "app/build", "cd app && touch built": "build"}
+    for number, (line, left) in enumerate(corrections.items()):
+        os.mkdir(f"../{number}")
+        os.chdir(f"../{number}")
+        for name in ["build", "app/build"]:
+            os.makedirs(name)
+        check, clean = 'check: test -e "$TOP/app/built"', ["run: rm -r build", "check: test ! -e build"]
+        write_book(Build=["run: cd app && false", check], Clean=clean)
+        with Terminal(TOP=os.getcwd()) as t:
+            t.handover()
+            t.type("exit\r")
+            assert t.exit_code() == 1
+        write_book(Build=[f"run: {line}", check], Clean=clean)
+        with Terminal(TOP=os.getcwd()) as t:
+            assert t.exit_code() == 0
+        assert builds() == [left], line
