@@ -216,6 +216,68 @@ test "whichever steps are skipped, each line is typed where the `cd`s above it l
   }
 }
 
+// Build has these lines, each of which ends in a name that's its own. Use follows, with no `cd`.
+fn book_around(lines: [Text], has_wait: Bool) -> Runbook {
+  runs = lines.map(line => "run: {line}\n").join("")
+  wait = if has_wait { "wait: 5\n" } else { "" }
+  parser.parse(
+    "## Enter\n```step\nrun: cd top\nrun: make top\ncheck: has top\n```\n"
+      + "## Build\n```step\n{runs}run: lacks fault\nrun: make built\n"
+      + "check: has built\ncheck: lacks flaw\n{wait}```\n"
+      + "## Look\n## Use\n```step\nrun: make used\ncheck: has used\n```\n"
+  )
+}
+
+fn folder_named_by(line: Str) -> Text {
+  if line.words().list() is ["cd" | "enter", name, ..] { "{name}/" } else { "" }
+}
+
+// How Build comes to be unfinished. In the last case, that's only after the edit.
+type Setback = failed | left_waiting | lapsed | lapses_later
+
+test "a line that's gone from an unfinished step has no say in where any line is typed" (
+  seed: u64,
+  setback: Setback,
+  is_done_by_hand: Bool,
+) {
+  var rng = random.new(seed)
+  shapes = ["cd @", "enter @", "cd @ && lacks fault", "enter @ && lacks fault", "prepare @"]
+  lines = List.filled_by(1 + rng.below(4), n => shapes[rng.below(5)].replace("@", "place{n}"))
+  kept = lines.filter_map(line => if rng.below(2) == 0 { copy line } else { none })
+  has_wait = setback is :left_waiting
+  if setback is :failed { Shell.things.add("fault") }
+  if has_wait { Shell.things.add("flaw") }
+  Shell.responses["for it to pass."] = Turn { lines: [], patience: 0, hands_back: false }
+  undo = Turn { lines: ["drop built"] }
+  _ = run_session(
+    book_around(lines, has_wait),
+    if setback is :lapsed { [Turn { lines: ["drop built", "guide done"] }] } else { [] },
+  )
+
+  book = book_around(kept, has_wait)
+  end = "/top/" + kept.map(line => folder_named_by(line)).join("")
+  Shell.responses = Map()
+  if setback is :lapses_later { _ = run_session(book, [undo]) }
+  for line in book.steps[1].folder_changes {
+    Shell.responses[line] = Turn { lines: ["cd {end}", "guide here"] }
+  }
+
+  Shell.things.retain(thing => thing is not ("fault" | "flaw"))
+  if is_done_by_hand { Shell.things.add("built") }
+  Shell.places = Set()
+  progress = run_session(book, List.filled(3, Turn { lines: ["guide 3 done"] }))
+  expect progress.is_finished(book)
+
+  // The guide can't know of a `cd` that it neither sees nor types.
+  is_end_known = Shell.places.any(((line, _)) => line == "make built")
+    or kept == lines and setback is not :failed
+    or not kept.any(line => line.starts_with("enter"))
+  for (line, folder) in Shell.places {
+    expect end.starts_with(folder)
+    if line.ends_with("used") and is_end_known { expect folder == end }
+  }
+}
+
 test "however a session ends, the run still has a folder to go on in" (seed: u64) {
   var rng = random.new(seed)
   book = generate_book(edit rng, is_routine: false)

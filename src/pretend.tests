@@ -1,8 +1,8 @@
 // A pretend shell, with a scripted person at it. Its world is a set of things, and its commands are
-// `make X`, `drop X`, `has X` and `lacks X`, which ignore any more words, and `cd X`. Any other
-// line succeeds and does nothing. A capture whose command succeeds gets a new value each time.
-// `set NAME TEXT`, `declare -a NAME` and `leak NAME` only make the shell's reports about a
-// variable.
+// `make X`, `drop X`, `has X` and `lacks X`, which ignore any more words, and `cd X`. `enter X` is a
+// `cd` that the guide can't see, and `&&` joins commands. Any other line succeeds and does nothing.
+// A capture whose command succeeds gets a new value each time. `set NAME TEXT`, `declare -a NAME`
+// and `leak NAME` only make the shell's reports about a variable.
 import sim
 import ./reports { Prompt, Report }
 import ./runbook { Name }
@@ -167,6 +167,10 @@ fn PretendShell.let_person_act(edit self, is_idle: Bool) {
 }
 
 fn PretendShell.execute(edit self, line: Str) -> Int {
+  if line.cut_text(" && ") is (first, some(rest)) {
+    return if @execute(first) == 0 { @execute(rest) } else { 1 }
+  }
+
   words: List<Text> = line.words().map(word => copy word)
   match words {
     ["make", thing, ..] => @things.add(thing)
@@ -174,7 +178,7 @@ fn PretendShell.execute(edit self, line: Str) -> Int {
     ["has", thing, ..] => if not @things.has(thing) { return 1 }
     ["lacks", thing, ..] => if @things.has(thing) { return 1 }
     ["cd", path] if path.starts_with("/") => @folder = path
-    ["cd", name] => @folder += "{name}/"
+    ["cd" | "enter", name] => @folder += "{name}/"
     ["declare", "-a", name] =>
       @pending.push_back(:report(:unexportable(Name.of(name) else return 1)))
     ["set", name, text] => @pending.push_back(:report(:value(Name.of(name) else return 1, text)))
