@@ -21,6 +21,8 @@ None.
 11. A wait makes a step done only when all of its captures and checks pass in one round.
 12. Every step that I wrote is in the run, or the runbook is refused.
 13. A run leaves all my history files alone.
+14. Unless I say `guide here`, neither my looking around, a restart nor a line that's gone from an
+    unfinished step makes a command run in another folder.
 
 ## Other rules
 - The shell is bash without ~/.bashrc, a history file or `!` expansion, so a runbook means the same
@@ -85,6 +87,10 @@ None.
   hands over before any later step, even one with only prose, after every hand-back and restart.
 - `guide here` then sets only where that step ends. So it does if that's what the guide would ask
   next, or if it's said again to correct the answer. Otherwise it replaces all the steps' folders.
+- A line that's edited at all counts as gone. A step that lapses, or whose `done` is taken back, is
+  unfinished from then on, so it loses the moves of lines that were edited out while it was done.
+- When a move is taken back, so are those of the unfinished steps that began from it. A done step
+  below it is still rechecked where it was, but only passes a folder on if its own lines moved.
 - An older run only saved where each step ended. That vouches for a step's first change of folder, if
   it ended somewhere new. The guide asks about any other.
 - Captured values are shown on the screen and by `status`, and are saved as plain text.

@@ -79,6 +79,11 @@ keep their folders. The guide only sees `cd`, `pushd` or `popd` as a command in 
 quotes and parentheses. It misses one in a sourced file, an alias, a function that the line calls or
 `eval 'cd app'`, and if that's skipped, later steps stay in the earlier folder.
 
+**If you edit or remove a line that changed folder,** and its step is unfinished, that move is taken
+back, along with the step's later ones. Done steps keep their folders. A run that an older version
+saved doesn't say which line made a move. If that was a `cd` that the guide doesn't see, in a line
+that succeeded, the move lasts until the step's commands have all succeeded again.
+
 ## Waiting for a step
 A step that has a check may have one `wait:` line, anywhere in its fence.
 

@@ -346,6 +346,50 @@ test "the last step's `cd` isn't asked about" {
   expect run_session(book).is_finished(book)
 }
 
+// Where the guide has typed this line, since the last call.
+fn folders_of(line: Str) -> List<Text> {
+  replace(edit Shell.places, Set())
+    .filter_map(((typed, folder)) => if typed == line { copy folder } else { none })
+}
+
+const make_d = "run: make d; check: has d"
+
+test "a done step keeps its folder when its `cd` is edited out, until that's taken back" {
+  _ = play(book_of(["run: cd app", by_hand]), [turn("guide done")])
+  Shell.places = Set()
+  book = book_of([make_a, by_hand])
+  _ = play(book, [])
+  expect folders_of("has c") == ["/app/"]
+  _ = play(book, [turn("guide 1 retry")])
+  expect folders_of("make a") == ["/"] and saved().folder_after(book, "B") == "/"
+}
+
+test "a done step below an edited one is rechecked where it was, and repeated where it now begins" {
+  _ = play(book_of(["run: cd app; " + make_a, make_b, by_hand, make_d]), [turn("drop a")])
+  Shell.places = Set()
+  book = book_of([make_a, make_b, by_hand, make_d])
+  _ = play(book, [turn("")])
+  expect folders_of("has b") == ["/app/"]
+  _ = play(book, [turn("drop b, make c"), turn("")])
+  expect saved().is_finished(book) and Shell.places.has(("make d", "/"))
+  expect folders_of("make b") == ["/"]
+}
+
+test "an unfinished step below an edited one loses the move that it made from there" {
+  failing = "run: cd sub; run: has fix; " + make_b
+  _ = play(book_of(["run: cd app; " + make_a, failing]), [turn("drop a")])
+  Shell.places = Set()
+  _ = play(book_of([make_a, failing]), [turn("")])
+  expect folders_of("has b") == ["/"]
+}
+
+test "a waiting step keeps the folder of a `cd` that it still has" {
+  _ = interrupt_wait(book_of(["run: cd app; run: cd sub; " + start]), "", hands_back: false)
+  Shell.places = Set()
+  _ = play(book_of(["run: cd app; run: go on; check: has up; wait: 1"]), [])
+  expect folders_of("has up") == ["/app/"]
+}
+
 fn outage() -> Runbook {
   book_of([make_a, by_hand, "undoes: A; run: drop a; check: lacks a", "check: has d"])
 }

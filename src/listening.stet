@@ -225,6 +225,7 @@ fn Guide.answer_request(edit self, words: [Text]) {
     :retry => {
       index = @find_step(request.step_number) else return Shell.say("There is no such step.")
       @progress.reopen(@book.steps[index].title)
+      @progress.drop_gone_moves(@book)
       @attempts.settle(@book.steps[index])
       @step_in_question = none
       @attempts.allow_retry(@book.steps[index])

@@ -1,8 +1,8 @@
 // A pretend shell, with a scripted person at it. Its world is a set of things, and its commands are
-// `make X`, `drop X`, `has X` and `lacks X`, which ignore any more words, and `cd X`. `enter X` is a
-// `cd` that the guide can't see, and `&&` joins commands. Any other line succeeds and does nothing.
-// A capture whose command succeeds gets a new value each time. `set NAME TEXT`, `declare -a NAME`
-// and `leak NAME` only make the shell's reports about a variable.
+// `make X`, `drop X`, `has X` and `lacks X`, which ignore any more words, and `cd X`. `enter X` is
+// a `cd` that the guide can't see, and `&&` joins commands. Any other line succeeds and does
+// nothing. A capture whose command succeeds gets a new value each time. `set NAME TEXT`,
+// `declare -a NAME` and `leak NAME` only make the shell's reports about a variable.
 import sim
 import ./reports { Prompt, Report }
 import ./runbook { Name }

@@ -2,6 +2,7 @@
 //
 // Steps are known by their titles, so that the runbook can be corrected in the middle of a run.
 import json { Json }
+import ./folder_changes { changes_folder }
 import ./runbook { Name, Runbook, Step }
 import ./secrets { Secrets }
 
@@ -41,6 +42,9 @@ pub type Departure =
 // A done step's `cd` that the guide hasn't typed, so that it doesn't know where the step ends.
 pub data UntypedChange { index: Size, line: Text }
 
+// A command of a step's, and where it left the shell.
+pub data Stop { line: Text, folder: Text }
+
 pub type Progress {
   standings: Map<Text, Standing> = Map(),
   // The steps whose commands may have been typed, by the guide or by the person.
@@ -52,6 +56,10 @@ pub type Progress {
   doubts: Map<Name, Trust> = Map(),  // about the values that aren't trusted
   pub folder: Text? = none,          // where the first step begins
   moves: Map<Text, Text> = Map(),    // where a step's commands took the shell, if anywhere
+  // The commands that made each move, in order. An earlier version saved none.
+  trails: Map<Text, List<Stop>> = Map(),
+  // Where a done step is rechecked, if a `cd` above it has been edited out.
+  kept_folders: Map<Text, Text> = Map(),
   // Each step's changes of folder that were typed with success, or answered for by `guide here`.
   settled_changes: Map<Text, List<Text>> = Map(),
   pub has_reached_end: Bool = false,
@@ -230,6 +238,7 @@ pub fn Progress.folder_before(self, book: Runbook, title: Str) -> Text? {
 }
 
 pub fn Progress.folder_after(self, book: Runbook, title: Str) -> Text? {
+  if @kept_folders.get(title) is some(folder) { return folder }
   if @moves.get(title) is some(folder) { folder } else { @folder_before(book, title) }
 }
 
@@ -251,17 +260,92 @@ pub fn Progress.follow_command(
 
   command = step.commands[position]
   is_change = has_succeeded and step.folder_changes.has(command)
-  if not is_change and to == from { return }
+  var trail = surviving(@trails.get(step.title) else [], step.commands[..position])
+  if not is_change and to == from {
+    // A whole try shows where the step ends, even if it has lost a `cd` that the guide can't see.
+    is_whole = has_succeeded and position == step.commands.size - 1
+    if not is_whole or @folder_after(book, step.title) == to { return }
+    trail = []
+  }
+
   var settled = @settled_changes_of(step)
   if is_change and not covers(settled, step.commands, position) { settled.push(command) }
   @settled_changes[step.title] = settled
+  trail.push(Stop { line: command, folder: to })
+  @trails[step.title] = trail
   @mark_moved(book, step.title, to)
+}
+
+// The stops before the first whose line isn't among these commands, in the same order.
+fn surviving(trail: [Stop], commands: [Text]) -> List<Stop> {
+  var kept = List<Stop>()
+  for command in commands {
+    if trail.get(kept.size) is some(stop) and stop.line == command { kept.push(stop) }
+  }
+
+  kept
 }
 
 // The person has said where the step ends.
 pub fn Progress.choose_end(edit self, book: Runbook, step: Step, folder: Str) {
   @settled_changes[step.title] = step.folder_changes
+  _ = @trails.swap_remove(step.title)
   @mark_moved(book, step.title, folder)
+}
+
+// Takes back the moves of each line that's gone from an unfinished step. This has to follow an edit
+// of the runbook, and whatever makes a step unfinished again.
+pub fn Progress.drop_gone_moves(edit self, book: Runbook) {
+  for index, step in book.steps {
+    if @is_done(step.title) { continue }
+    _ = @kept_folders.swap_remove(step.title)
+    kept = @trail_after_edit(step) else continue
+
+    // These began where this step used to end.
+    rest = book.steps[index + 1..]
+    end = rest.find_where(later => @is_done(later.title) and @moves.has(later.title)) else rest.size
+    for later in reverse rest[..end] {
+      if not @is_done(later.title) {
+        @cut_trail(book, later.title, [])
+      } else if @folder_after(book, later.title) is some(folder) {
+        @kept_folders[later.title] = folder
+      }
+    }
+
+    @cut_trail(book, step.title, kept)
+  }
+}
+
+// Returns none if the step still has every line that moved it.
+fn Progress.trail_after_edit(self, step: Step) -> List<Stop>? {
+  trail = @trails.get(step.title) else []
+  traced: List<Text> = trail.map(stop => copy stop.line)
+  settled = @settled_changes.get(step.title) else []
+  for at in 0..settled.size {
+    if not covers(traced, settled, at) and not covers(step.commands, settled, at) { return [] }
+  }
+
+  // With no trail, the move may be that of a line that failed.
+  if trail.is_empty() and @moves.has(step.title) {
+    for departure in @departures.get(step.title) else [] {
+      :command_failed(line, _) = departure else continue
+      may_be_cause = settled.is_empty() or (changes_folder(line) and not @is_waiting(step))
+      if may_be_cause and not step.commands.has(line) { return [] }
+    }
+  }
+
+  kept = surviving(trail, step.commands)
+  if kept.size < trail.size { kept } else { none }
+}
+
+fn Progress.cut_trail(edit self, book: Runbook, title: Str, take kept: List<Stop>) {
+  settled = @settled_changes.swap_remove(title) else []
+  _ = @trails.swap_remove(title)
+  _ = @moves.swap_remove(title)
+  last = kept.last() else return
+  @mark_moved(book, title, last.folder)
+  @settled_changes[title] = kept.map(stop => copy stop.line).filter(line => settled.has(line))
+  @trails[title] = kept
 }
 
 // The first that leaves it unknown where the step with this title begins.
@@ -334,6 +418,8 @@ fn Progress.mark_moved(edit self, book: Runbook, title: Str, folder: Str) {
 pub fn Progress.forget_folders(edit self) {
   @folder = none
   @moves = Map()
+  @trails = Map()
+  @kept_folders = Map()
 }
 
 // The position of the first step that isn't done.

@@ -34,6 +34,37 @@ test "in a run that an earlier version saved, a step's move vouches for its firs
   expect progress.untyped_change_before(book, "B")?.line == untyped
 }
 
+test "in a run that an earlier version saved, a move goes with a line that may have made it" {
+  (settled, failed, lines, folder) = each(
+    ("", "cd x && false", "make", "/"),
+    ("", ". env && false", "make", "/"),
+    ("", "cd x && false", "cd x && false", "/x"),
+    ("", "false", ". env;false", "/x"),
+    (`"cd x"`, "false", "false", "/"),
+    (`"cd x"`, "false", "cd x", "/x"),
+    (`"cd x"`, "cd y && false", "cd x", "/"),
+    (`"cd x","cd x"`, "false", "cd x", "/"),
+  )
+  var progress = json.decode_saved<Progress>(
+    `{"folder":"/","moves":{"A":"/x"},"settled_changes":{"A":[`
+      + settled
+      + `]},`
+      + `"departures":{"A":[{"command_failed":["`
+      + failed
+      + `",1]}]}}`
+  )
+  book = Runbook { steps: [Step { title: "A", commands: lines.split(';').map(line => copy line) }] }
+  progress.drop_gone_moves(book)
+  expect progress.folder_after(book, "A") == folder
+}
+
+test "any other such move lasts only until the step's commands have all succeeded" {
+  var progress = json.decode_saved<Progress>(`{"folder":"/","moves":{"A":"/x"}}`)
+  book = Runbook { steps: [Step { title: "A", commands: ["make"] }] }
+  progress.follow_command(book, book.steps[0], 0, has_succeeded: true, from: "/", to: "/")
+  expect progress.folder_after(book, "A") == "/"
+}
+
 fn having_recorded(word: Str) -> Progress {
   var progress = Progress.new()
   progress.override("A", "used {word}")
