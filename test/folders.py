@@ -1,7 +1,9 @@
 #!/usr/bin/env python3
 """Each line is typed in the folder that it was meant for."""
+import itertools
 import os
 import signal
+import tempfile
 
 from harness import CTRL_G, Terminal, case, text_of, write_book
 
@@ -131,3 +133,55 @@ def a_cd_that_is_edited_out_of_a_failed_step_no_longer_counts():
         with Terminal(TOP=os.getcwd()) as t:
             assert t.exit_code() == 0
         assert builds() == [left], line
+
+
+BUILDS = ["build", "app/build", "other/build"]
+WAYS = [("cd app", "cd ../logs", "cd -"), ("pushd app", "pushd ../logs", "popd")]
+
+
+def begin_return_book(enter, back):
+    """Moves to a new folder with the three builds, whose runbook goes into app and comes back."""
+    os.chdir(tempfile.mkdtemp(dir=".."))
+    for name in [*BUILDS, "logs"]:
+        os.makedirs(name)
+    clean = [f"run: {back}", "run: rm -r build", "check: test ! -e build"]
+    write_book(Enter=[f"run: {enter}", "check: test ${PWD##*/} = app"], Look=[], Clean=clean)
+
+
+def removed():
+    return [name for name in BUILDS if not os.path.exists(name)]
+
+
+@case
+def looking_around_does_not_change_where_the_runbook_goes_back_to():
+    for enter, look, back in WAYS:
+        begin_return_book(enter, back)
+        with Terminal() as t:
+            t.handover()
+            t.type(f"{look}\rguide done\r" + CTRL_G)
+            assert t.exit_code() == 0
+        assert removed() == ["build"], back
+
+
+@case
+def nor_does_a_restart():
+    for (enter, _, back), is_crash in itertools.product(WAYS, [False, True]):
+        begin_return_book(enter, back)
+        with Terminal() as t:
+            t.handover()
+            t.enter("guide done")
+            t.until(lambda: "overridden" in text_of("book.md.run/progress.json"))
+            t.stop(signal.SIGKILL) if is_crash else t.type("exit\r")
+            assert is_crash or t.exit_code() == 1
+        with Terminal(OLDPWD=os.path.abspath("other")) as t:
+            assert t.exit_code() == 0 and b"Over to you" not in t.output
+        assert removed() == ["build"], back
+
+
+@case
+def a_new_run_has_nowhere_to_go_back_to():
+    begin_return_book("", "")
+    write_book(Clean=["run: cd -", "run: rm -r build", "check: test ! -e build"])
+    with Terminal(OLDPWD=os.path.abspath("other")) as t:
+        t.handover()
+    assert removed() == []
