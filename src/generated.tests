@@ -184,6 +184,43 @@ test "whatever goes wrong, each line is typed where a smooth run types it" (seed
   }
 }
 
+test "that goes for the lines after a `cd -` or a `popd` too" (seed: u64) {
+  var rng = random.new(seed)
+  var source = generate_source(edit rng, is_routine: true), depth = 0
+  for n in 1..=5 {
+    var lines: List<Text> = if n == 1 { ["cd first"] } else { [] }
+    for count in 0..rng.below(3) {
+      line =
+        ["cd - {n} {count}", "pushd in{n}{count}", "popd {n} {count}"][rng.below(min(2 + depth, 3))]
+      if line.starts_with("pushd") { depth += 1 }
+      if line.starts_with("popd") { depth -= 1 }
+      lines.push(line)
+    }
+
+    last = "run: make work{n}"
+    source = source.replace(last, lines.map(line => "run: {line}\n").join("") + last)
+  }
+
+  book = parser.parse(source)
+  commands = book.steps.flat_map(step => step.commands)
+  expect run_session(book, []).is_finished(book)
+  intended = copy Shell.places
+  _ = Journal.open("state").archive()
+  Shell.things = Set()
+
+  for _ in 0..4 {
+    var turns = List.filled_by(rng.below(10), _ => generate_turn(edit rng, book))
+    for edit turn in turns {
+      turn.lines.retain(line => not line.starts_with("make work") and not line.ends_with("done"))
+      if rng.below(3) > 0 { turn = Turn { lines: [], patience: rng.below(100) } }
+      turn.lines.push(copy ["pushd aside", "popd", "cd -", "guide status"][rng.below(4)])
+    }
+
+    _ = run_session(book, turns)
+    expect Shell.places.difference(intended).keys().filter(((line, _)) => commands.has(line)) == []
+  }
+}
+
 test "whichever steps are skipped, each line is typed where the `cd`s above it lead" (seed: u64) {
   var rng = random.new(seed)
   n = 1 + rng.below(3)  // This step may stop between two changes of folder.

@@ -1,8 +1,9 @@
 // A pretend shell, with a scripted person at it. Its world is a set of things, and its commands are
-// `make X`, `drop X`, `has X` and `lacks X`, which ignore any more words, and `cd X`. `enter X` is
-// a `cd` that the guide can't see, and `&&` joins commands. Any other line succeeds and does
-// nothing. A capture whose command succeeds gets a new value each time. `set NAME TEXT`,
-// `declare -a NAME` and `leak NAME` only make the shell's reports about a variable.
+// `make X`, `drop X`, `has X`, `lacks X`, `cd -` and `popd`, which ignore any more words, and `cd X`
+// and `pushd X`. `enter X` is a `cd` that the guide can't see, and `&&` joins commands. Any other
+// line succeeds and does nothing. A capture whose command succeeds gets a new value each time.
+// `set NAME TEXT`, `declare -a NAME` and `leak NAME` only make the shell's reports about a
+// variable.
 import sim
 import ./reports { Prompt, Report }
 import ./runbook { Name }
@@ -35,6 +36,8 @@ pub shared type PretendShell {
   pub variables: Map<Name, Text> = Map(),
   pub places: Set<(Text, Text)> = Set(),  // each of the runbook's lines, and where it was typed
   folder: Text = "/",
+  previous: Text = "/",
+  stack: List<Text> = [],
   capture_count: Int = 0,
   pending: Deque<Input> = Deque(),
   person_has_keyboard: Bool = false,
@@ -47,6 +50,8 @@ pub fn PretendShell.restart(edit self, variables: Map<Name, Text>) {
   @seen.push(:restarted)
   @variables = variables
   @folder = "/"
+  @previous = "/launched/"
+  @stack = []
   @pending = Deque()
   @unrelayed = []
   @person_has_keyboard = false
@@ -177,8 +182,14 @@ fn PretendShell.execute(edit self, line: Str) -> Int {
     ["drop", thing, ..] => _ = @things.swap_remove(thing)
     ["has", thing, ..] => if not @things.has(thing) { return 1 }
     ["lacks", thing, ..] => if @things.has(thing) { return 1 }
-    ["cd", path] if path.starts_with("/") => @folder = path
-    ["cd" | "enter", name] => @folder += "{name}/"
+    ["cd", "-", ..] => swap(edit @folder, edit @previous)
+    ["cd", path] if path.starts_with("/") => @previous = replace(edit @folder, path)
+    ["cd" | "enter", name] => @previous = replace(edit @folder, "{@folder}{name}/")
+    ["pushd", name] => {
+      @stack.insert(0, @folder)
+      return @execute("cd {name}")
+    }
+    ["popd", ..] => return if @stack.is_empty() { 1 } else { @execute("cd {@stack.remove(0)}") }
     ["declare", "-a", name] =>
       @pending.push_back(:report(:unexportable(Name.of(name) else return 1)))
     ["set", name, text] => @pending.push_back(:report(:value(Name.of(name) else return 1, text)))
