@@ -70,7 +70,8 @@ None.
 - A capture fails if its output is empty. Captured variables aren't exported, and the person can set
   them. The guide won't type a line that expands one that is empty or isn't UTF-8. It doesn't see a
   bare name after `let` or inside `[[ ]]`.
-- A runbook is refused if it captures into a name that the shell uses, such as `LINES` or `UID`.
+- A runbook is refused if it captures into a name that the shell uses, such as `LINES` or
+  `DIRSTACK`.
 - A recheck doesn't capture again, but repeating a step does. So does finding that a lapsed step
   would only pass with new values.
 - What's captured without typing the step's commands is trusted once the rechecks are over. If they
@@ -87,6 +88,8 @@ None.
   hands over before any later step, even one with only prose, after every hand-back and restart.
 - `guide here` then sets only where that step ends. So it does if that's what the guide would ask
   next, or if it's said again to correct the answer. Otherwise it replaces all the steps' folders.
+- Before a step's lines, the guide also restores `OLDPWD` and the stack of `pushd`, which discards the
+  person's own. A folder that it doesn't know is `/dev/null/unknown` there, as `OLDPWD` is at first.
 - A line that's edited at all counts as gone. A step that lapses, or whose `done` is taken back, is
   unfinished from then on, so it loses the moves of lines that were edited out while it was done.
 - When a move is taken back, so are those of the unfinished steps that began from it. A done step
@@ -94,8 +97,8 @@ None.
 - An older run only saved where each step ended. That vouches for a step's first change of folder, if
   it ended somewhere new. The guide asks about any other.
 - Captured values are shown on the screen and by `status`, and are saved as plain text.
-- Captured values and the steps' folders survive a restart. Other state of the shell doesn't, so a
-  step that sets some should check it.
+- Captured values, the steps' folders and the way back from them survive a restart. Other state of
+  the shell doesn't, so a step that sets some should check it.
 - If progress can't be saved, the shell stays open, but the guide types no `run:` line.
 - If a line removes FILE.run, or removes or changes its progress.json, the progress is put back at
   the next prompt, private and locked. It isn't put back in mid-line, so a crash then loses it.

@@ -79,6 +79,11 @@ keep their folders. The guide only sees `cd`, `pushd` or `popd` as a command in 
 quotes and parentheses. It misses one in a sourced file, an alias, a function that the line calls or
 `eval 'cd app'`, and if that's skipped, later steps stay in the earlier folder.
 
+**`cd -` and `popd` go where the runbook's own lines have led,** wherever you've been and however
+often the session has ended. A new run has nowhere to go back to. The guide doesn't know the way back
+past a `guide here`, or past a move that an older version saved. It then hands over in place of typing
+the `cd -` or `popd`, and the rest of that step is yours. One that it doesn't see is typed, and fails.
+
 **If you edit or remove a line that changed folder,** and its step is unfinished, that move is taken
 back, along with the step's later ones. Done steps keep their folders. A run that an older version
 saved doesn't say which line made a move. If that was a `cd` that the guide doesn't see, in a line

@@ -1,4 +1,5 @@
 // All that the guide knows of bash's syntax and its line editor.
+import ./places { WayBack }
 import ./runbook { Capture, Name, Runbook, Step }
 import ./secrets { Secrets }
 
@@ -15,6 +16,7 @@ pub fn startup_script(
 ) -> List<u8> {
   // With HISTFILE unset, bash would trim ~/.history. It trims as soon as HISTFILESIZE is set.
   var script = "HISTFILE=\n__guide_token={token}\n__guide_names=()\n__guide_fixed=()\n"
+  script += "OLDPWD={places.unknown}\n"
   script += "__guide_secrets=({secrets.values.keys().join(" ")})\n"
 
   // SHELLOPTS may have set these, which would show the next lines.
@@ -38,7 +40,7 @@ fn fixing_lines(name: Name, value: Str) -> Text {
 
 const own_prefixes: List<Text> = ["__", "BASH", "READLINE_"]
 const own_names = """
-  _ COLUMNS EUID HISTCONTROL HISTFILE HISTIGNORE LINES OLDPWD PATH PIPESTATUS PPID
+  _ COLUMNS DIRSTACK EUID HISTCONTROL HISTFILE HISTIGNORE LINES OLDPWD PATH PIPESTATUS PPID
   PROMPT_COMMAND PS0 PS1 PS2 PWD SHELLOPTS UID
   """
 
@@ -71,18 +73,25 @@ pub fn trial_of(step: Step) -> Text {
   line
 }
 
+pub fn change_folder_line(folder: Str) -> Text { "guide_cd {quote_folder(folder)}" }
+
+pub fn way_back_line(way_back: WayBack) -> Text {
+  folders = [way_back.previous] + way_back.stack
+  "guide_way_back " + folders.map(folder => quote_folder(folder)).join(" ")
+}
+
 // A folder's name may have control characters, which the terminal would take for keys.
-pub fn change_folder_line(folder: Str) -> Text {
-  var line = "guide_cd "
+fn quote_folder(folder: Str) -> Text {
+  var word = ""
   for c in quote(folder).chars {
     if Int(c) < 0x20 or Int(c) == 0x7f {
-      line += "'$'\\x{Int(c).hex(2)}''"
+      word += "'$'\\x{Int(c).hex(2)}''"
     } else {
-      line.push_char(c)
+      word.push_char(c)
     }
   }
 
-  line
+  word
 }
 
 expect change_folder_line("/a\rb") == `guide_cd '/a'$'\x0d''b'`

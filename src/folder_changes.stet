@@ -1,4 +1,5 @@
 // Finds the `run:` lines that may leave the shell in another folder.
+import ./places { WayBack, unknown }
 import ./runbook
 
 const changers = "cd popd pushd"
@@ -8,11 +9,38 @@ const arrows = ascii_set("<>")
 
 // Whether the line has `cd`, `pushd` or `popd` as a command, outside quotes and parentheses.
 pub fn changes_folder(line: Str) -> Bool {
+  commands_of(line).any(command => changers.words().has(command.name))
+}
+
+// Whether the line has a `cd -` or a `popd` that leads to a folder which the guide doesn't know.
+pub fn goes_back_blindly(line: Str, way_back: WayBack) -> Bool {
+  is_lost = way_back.stack.has(unknown)
+  var knows_previous = way_back.previous != unknown
+  var known_depth = way_back.stack.find(unknown) else 0
+  for index, command in commands_of(line) {
+    if not changers.words().has(command.name) { continue }
+
+    // In a run that hasn't moved yet, an earlier command may have a `cd` that the guide can't see.
+    if command.has_dash and not knows_previous and (is_lost or index == 0) { return true }
+    if command.name == "popd" and is_lost and known_depth == 0 { return true }
+    if command.name == "pushd" { known_depth += 1 }
+    if command.name == "popd" { known_depth -= 1 }
+    knows_previous = true
+  }
+
+  false
+}
+
+data Command { name: Text, has_dash: Bool }
+
+fn commands_of(line: Str) -> List<Command> {
   var text = top_level_of(line)
   for redirection in [">&", "<&", "&>", ">|"] { text = text.replace(redirection, ">") }
   for boundary in ["\{ ", " ]] "] { text = text.replace(boundary, ";") }
-  text.split_in(separators)
-    .any(part => command_name(part) is some(name) and changers.words().has(name))
+  text.split_in(separators).filter_map(part => Command {
+    name: try command_name(part),
+    has_dash: part.replace(">", " ").words().has("-"),
+  })
 }
 
 // The first word that isn't a keyword, an assignment or a redirection.

@@ -69,3 +69,17 @@ test "nothing in single quotes changes folder, or hides what does" (text: Text) 
   quoted = "echo '{text.replace("'", "")}'"
   expect not changes_folder(quoted) and changes_folder("{quoted}; cd")
 }
+
+test "a line goes back blindly just if it goes further than the guide knows the way" {
+  one_known = WayBack { previous: "/a", stack: ["/a", unknown] }
+  for line in ["cd -", "cd ->log; rm a", "ls; cd -P -", "pushd -", "popd", "pushd a; popd; popd"] {
+    expect goes_back_blindly(line, places.lost) and not goes_back_blindly(line, one_known)
+  }
+
+  for line in ["cd a && make && cd -", "pushd a; make; popd", "cat -", "echo popd"] {
+    expect not goes_back_blindly(line, places.lost)
+  }
+
+  expect goes_back_blindly("popd; popd", one_known) and goes_back_blindly("cd -", WayBack {})
+  expect not goes_back_blindly(each(". enter.sh; cd -", "popd || true"), WayBack {})
+}

@@ -6,8 +6,10 @@ part listening
 
 import ./attempts { Attempts }
 import ./bash
+import ./folder_changes
 import ./handover { Handover }
 import ./journal { Journal }
+import ./places { Place }
 import ./progress { Departure, Progress, Trust }
 import ./requests
 import ./runbook { Capture, Name, Runbook, Seconds, Step }
@@ -17,7 +19,7 @@ import ./session { Ended, Event, Outcome, Session, Shell }
 const pause_between_rounds = 1s
 
 data Seized {}
-data RunningCommand { step: Step, position: Size, folder: Text }
+data RunningCommand { step: Step, position: Size, place: Place }
 
 pub type Guide {
   pub readonly book: read Runbook,
@@ -28,7 +30,7 @@ pub type Guide {
   session: Session,
   attempts: Attempts,
   running_command: RunningCommand? = none,
-  attempt_folder: Text? = none,    // where the last command left the shell
+  attempt_place: Place? = none,    // where the last command left the shell
   step_in_question: Size? = none,  // the one whose end `guide here` is about
   step_ending_here: Size? = none,  // from that `guide here` until the next prompt gives the folder
   announced_lapses: Set<Int>,
@@ -267,7 +269,7 @@ fn Guide.refresh_values(edit self, edit fresh: Set<Int>) {
     step = @book.steps[index]
     Shell.say("Capturing again for {@book.label(index)}, since an earlier step had lapsed.")
     if @progress.standing(step.title) is :overridden(_) {
-      @return_to_folder(step, @progress.folder_after(@book, step.title))
+      @return_to_folder(step, @progress.place_after(@book, step.title))
       if not @capture_all(step, :unconfirmed) { fail Handover.cannot_refresh }
     } else if @verify(step, :unconfirmed) {
       fresh.add(index)
@@ -280,10 +282,12 @@ fn Guide.refresh_values(edit self, edit fresh: Set<Int>) {
 }
 
 // The person or a later step may have moved on, and `rm -r build` means something else there.
-fn Guide.return_to_folder(edit self, step: Step, wanted: Text?) {
+fn Guide.return_to_folder(edit self, step: Step, wanted: Place?) {
   claim before Shell.type_line(_) { has_kept_keyboard() }
   claim if succeeds { @is_undisturbed(old self) }
-  claim before Guide.type_line(_, line) { last bash.change_folder_line returned line }
+  claim before Guide.type_line(_, line) {
+    last bash.change_folder_line returned line or last bash.way_back_line returned line
+  }
 
   // This comes before each of the step's lines, so none is typed past an untyped `cd`.
   claim if succeeds {
@@ -295,9 +299,15 @@ fn Guide.return_to_folder(edit self, step: Step, wanted: Text?) {
     fail Handover.untyped_change(@book.label(change.index), change.line)
   }
 
-  if wanted is some(folder) and folder != @session.folder {
+  Place { folder, way_back } = wanted else return
+  if folder != @session.place.folder {
     Shell.say("Going to this step's folder. `guide here` would have me work in yours.")
     @type_line(bash.change_folder_line(folder))
+    if @wait_for_outcome().status != 0 { fail Handover.folder_is_gone }
+  }
+
+  if way_back != @session.place.way_back {
+    @type_line(bash.way_back_line(way_back))
     if @wait_for_outcome().status != 0 { fail Handover.folder_is_gone }
   }
 }
@@ -427,9 +437,9 @@ fn Guide.perform(edit self, step: Step) {
   // A wait that was cut short just begins afresh, unless the person has asked for another try.
   if not @progress.is_waiting(step) or @attempts.allowed_retries.has(step.title) {
     if @attempts.is_under_way(step) {
-      @return_to_folder(step, @attempt_folder)
+      @return_to_folder(step, @attempt_place)
     } else {
-      @return_to_folder(step, @progress.folder_before(@book, step.title))
+      @return_to_folder(step, @progress.place_before(@book, step.title))
       @require_preconditions(step)
     }
 
@@ -522,7 +532,7 @@ fn Guide.verify(edit self, step: Step, trust: Trust) -> Bool {
 
   claim before Guide.holds(_, _) { Guide.return_to_folder(_, step, _) returned _ }
 
-  @return_to_folder(step, @progress.folder_after(@book, step.title))
+  @return_to_folder(step, @progress.place_after(@book, step.title))
 
   // Later steps have used a lapsed step's values. So unless the guide has repeated it or is waiting
   // for it, those are only replaced if that's what it takes for it to pass.
@@ -590,7 +600,7 @@ fn Guide.checks_pass(edit self, step: Step) -> Bool {
 
   claim before Guide.holds(_, _) { Guide.return_to_folder(_, step, _) returned _ }
 
-  @return_to_folder(step, @progress.folder_after(@book, step.title))
+  @return_to_folder(step, @progress.place_after(@book, step.title))
   for check in step.checks {
     if not @holds(check) { return false }
   }
@@ -666,9 +676,10 @@ fn Guide.run_commands(edit self, step: Step) {
 
     if not @journal.is_in_place() { @require_save() }
     @require_values(step.commands[position])
+    @require_way_back(step.commands[position])
     @type_line(step.commands[position])
     @attempts.count_typed(step, position + 1)
-    @running_command = RunningCommand { step, position, folder: @session.folder }
+    @running_command = RunningCommand { step, position, place: @session.place }
     status = @wait_for_outcome().status
     if status != 0 { fail Handover.command_failed(status) }
   }
@@ -685,6 +696,13 @@ fn Guide.require_values(self, command: Str, apart_from: Str = "") {
     if name != apart_from and not @progress.values.has(name) and @book.captures_name(name) {
       fail Handover.missing_value(name)
     }
+  }
+}
+
+// In `cd -; rm -r build`, the rest would run in the wrong folder once the `cd` had failed.
+fn Guide.require_way_back(self, command: Str) {
+  if folder_changes.goes_back_blindly(command, @session.place.way_back) {
+    fail Handover.way_back_unknown(command)
   }
 }
 

@@ -13,6 +13,7 @@ pub type Handover =
   | unexportable(name: Text)
   | cannot_refresh
   | folder_is_gone
+  | way_back_unknown(line: Text)
   | untyped_change(label: Text, line: Text)
   | cannot_save(reason: Text)
 
@@ -36,6 +37,7 @@ pub fn Handover.message(self) -> Text {
       "That capture fails, and I won't use its old value. Mend it, set another value or unset it."
     :folder_is_gone =>
       "I can't get back to that folder. Restore it, or go to another and say `guide here`."
+    :way_back_unknown(line) => "I don't know which folder this would go back to, so the rest of the step is yours to do: {line}"
     :untyped_change(label, line) => "Go to the folder where {label} ends, and say `guide here`. It's done, but I haven't seen this succeed: {line}"
     :cannot_save(reason) => "I won't type a step that I can't record: {reason}"
   }

@@ -60,7 +60,7 @@ __guide_before_prompt() {
   __guide_last_entry=$(HISTTIMEFORMAT= history 1)
   __guide_install
   if read -t 0; then __typeahead=1; fi
-  __guide_report finished "$__status" "$__typeahead" "$PWD"
+  __guide_report finished "$__status" "$__typeahead" "$PWD" "${OLDPWD-}" "${DIRSTACK[@]:1}"
 }
 
 # This runs before each prompt, in case the person has sourced a file that changed these.
@@ -132,6 +132,14 @@ guide_capture() {
 guide_cd() {
   local OLDPWD
   builtin cd -- "$1"
+}
+
+# Sets where `cd -` goes, and then where each `popd` does.
+guide_way_back() {
+  local __at
+  OLDPWD=$1
+  builtin dirs -c
+  for ((__at = $#; __at > 1; __at--)); do builtin pushd -n -- "${!__at}" >/dev/null || return; done
 }
 
 guide() {

@@ -115,15 +115,15 @@ fn Guide.save(edit self) {
 
 // A step's command may end after the person has taken the keyboard.
 fn Guide.finish_command(edit self, status: Int) {
-  RunningCommand { step, position, folder } = @running_command.take() else return
-  @attempt_folder = @session.folder
+  RunningCommand { step, position, place } = @running_command.take() else return
+  @attempt_place = @session.place
   @progress.follow_command(
     @book,
     step,
     position,
     has_succeeded: status == 0,
-    from: folder,
-    to: @session.folder,
+    from: place,
+    to: @session.place,
   )
   if status != 0 {
     @attempts.close()

@@ -1,10 +1,11 @@
 // A pretend shell, with a scripted person at it. Its world is a set of things, and its commands are
-// `make X`, `drop X`, `has X`, `lacks X`, `cd -` and `popd`, which ignore any more words, and `cd X`
-// and `pushd X`. `enter X` is a `cd` that the guide can't see, and `&&` joins commands. Any other
-// line succeeds and does nothing. A capture whose command succeeds gets a new value each time.
-// `set NAME TEXT`, `declare -a NAME` and `leak NAME` only make the shell's reports about a
+// `make X`, `drop X`, `has X`, `lacks X`, `cd -` and `popd`, which ignore any more words, and
+// `cd X` and `pushd X`. `enter X` is a `cd` that the guide can't see, and `&&` joins commands. Any
+// other line succeeds and does nothing. A capture whose command succeeds gets a new value each
+// time. `set NAME TEXT`, `declare -a NAME` and `leak NAME` only make the shell's reports about a
 // variable.
 import sim
+import ./places { Place, WayBack }
 import ./reports { Prompt, Report }
 import ./runbook { Name }
 import ./session { Shell }
@@ -50,7 +51,7 @@ pub fn PretendShell.restart(edit self, variables: Map<Name, Text>) {
   @seen.push(:restarted)
   @variables = variables
   @folder = "/"
-  @previous = "/launched/"
+  @previous = places.unknown
   @stack = []
   @pending = Deque()
   @unrelayed = []
@@ -96,6 +97,12 @@ pub PretendShell is Shell {
     command = quoted?.trim_suffix("'") else line
     if wrapper == "guide_cd " {
       @folder = command
+      return @show_prompt(0)
+    }
+
+    if wrapper == "guide_way_back " {
+      @stack = command.split_text("' '").map(folder => copy folder)
+      @previous = @stack.remove(0)
       return @show_prompt(0)
     }
 
@@ -212,5 +219,6 @@ fn PretendShell.capture(edit self, variable: Str) {
 }
 
 fn PretendShell.show_prompt(edit self, status: Int) {
-  @pending.push_back(:report(:prompt(Prompt { status, folder: @folder })))
+  place = Place { folder: @folder, way_back: WayBack { previous: @previous, stack: @stack } }
+  @pending.push_back(:report(:prompt(Prompt { status, place })))
 }

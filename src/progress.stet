@@ -3,6 +3,7 @@
 // Steps are known by their titles, so that the runbook can be corrected in the middle of a run.
 import json { Json }
 import ./folder_changes { changes_folder }
+import ./places { Place, WayBack }
 import ./runbook { Name, Runbook, Step }
 import ./secrets { Secrets }
 
@@ -43,7 +44,7 @@ pub type Departure =
 pub data UntypedChange { index: Size, line: Text }
 
 // A command of a step's, and where it left the shell.
-pub data Stop { line: Text, folder: Text }
+pub data Stop { line: Text, place: Place }
 
 pub type Progress {
   standings: Map<Text, Standing> = Map(),
@@ -229,8 +230,7 @@ pub fn Progress.next_to_refresh(self, book: Runbook) -> Size? {
 
 // A step begins where the steps before it left the shell, whatever later ones have done since.
 pub fn Progress.folder_before(self, book: Runbook, title: Str) -> Text? {
-  index = book.steps.find_where(step => step.title == title) else panic("the step is the book's")
-  for earlier in reverse book.steps[..index] {
+  for earlier in reverse book.steps[..book.position_of(title)] {
     if @moves.get(earlier.title) is some(folder) { return folder }
   }
 
@@ -242,15 +242,36 @@ pub fn Progress.folder_after(self, book: Runbook, title: Str) -> Text? {
   if @moves.get(title) is some(folder) { folder } else { @folder_before(book, title) }
 }
 
-// Records that the step's command at `position` took the shell from one folder to another, or not.
+pub fn Progress.place_before(self, book: Runbook, title: Str) -> Place? {
+  earlier = book.steps[..book.position_of(title)]
+  Place { folder: try @folder_before(book, title), way_back: @way_back_after(earlier) }
+}
+
+pub fn Progress.place_after(self, book: Runbook, title: Str) -> Place? {
+  so_far = book.steps[..book.position_of(title) + 1]
+  Place { folder: try @folder_after(book, title), way_back: @way_back_after(so_far) }
+}
+
+fn Progress.way_back_after(self, steps: [Step]) -> WayBack {
+  for step in reverse steps {
+    if @trails.get(step.title)?.last() is some(stop) { return stop.place.way_back }
+
+    // It has moved with no trail, as after `guide here` or in an earlier version.
+    if @moves.has(step.title) or @settled_changes.has(step.title) { return places.lost }
+  }
+
+  WayBack {}
+}
+
+// Records that the step's command at `position` took the shell from one place to another, or not.
 pub fn Progress.follow_command(
   edit self,
   book: Runbook,
   step: Step,
   position: Size,
   has_succeeded: Bool,
-  from: Str,
-  to: Str,
+  from: Place,
+  to: Place,
 ) {
   // A repeat that stops between `cd app` and `cd ..` mustn't leave the later steps in app.
   may_move_on =
@@ -264,16 +285,16 @@ pub fn Progress.follow_command(
   if not is_change and to == from {
     // A whole try shows where the step ends, even if it has lost a `cd` that the guide can't see.
     is_whole = has_succeeded and position == step.commands.size - 1
-    if not is_whole or @folder_after(book, step.title) == to { return }
+    if not is_whole or @place_after(book, step.title) == to { return }
     trail = []
   }
 
   var settled = @settled_changes_of(step)
   if is_change and not covers(settled, step.commands, position) { settled.push(command) }
   @settled_changes[step.title] = settled
-  trail.push(Stop { line: command, folder: to })
+  trail.push(Stop { line: command, place: to })
   @trails[step.title] = trail
-  @mark_moved(book, step.title, to)
+  @mark_moved(book, step.title, to.folder)
 }
 
 // The stops before the first whose line isn't among these commands, in the same order.
@@ -343,7 +364,7 @@ fn Progress.cut_trail(edit self, book: Runbook, title: Str, take kept: List<Stop
   _ = @trails.swap_remove(title)
   _ = @moves.swap_remove(title)
   last = kept.last() else return
-  @mark_moved(book, title, last.folder)
+  @mark_moved(book, title, last.place.folder)
   @settled_changes[title] = kept.map(stop => copy stop.line).filter(line => settled.has(line))
   @trails[title] = kept
 }

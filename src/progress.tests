@@ -61,8 +61,9 @@ test "in a run that an earlier version saved, a move goes with a line that may h
 test "any other such move lasts only until the step's commands have all succeeded" {
   var progress = json.decode_saved<Progress>(`{"folder":"/","moves":{"A":"/x"}}`)
   book = Runbook { steps: [Step { title: "A", commands: ["make"] }] }
-  progress.follow_command(book, book.steps[0], 0, has_succeeded: true, from: "/", to: "/")
-  expect progress.folder_after(book, "A") == "/"
+  top = Place { folder: "/" }
+  progress.follow_command(book, book.steps[0], 0, has_succeeded: true, from: top, to: top)
+  expect progress.place_after(book, "A") == top
 }
 
 fn having_recorded(word: Str) -> Progress {

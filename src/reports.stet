@@ -3,6 +3,7 @@
 //
 // A mark is `ESC ] 7770 ; TOKEN ; kind ; field ... BEL`, with its fields percent-encoded. The token
 // is new in each session, so showing an old transcript can't fake one.
+import ./places { Place, WayBack }
 import ./runbook { Name }
 
 pub type Report =
@@ -17,7 +18,7 @@ pub type Report =
   | handed_back  // The line editor has read the handoff key.
 
 // The shell has finished a line, and is ready for the next.
-pub data Prompt { status: Int, folder: Text, has_typeahead: Bool = false }
+pub data Prompt { status: Int, place: Place, has_typeahead: Bool = false }
 
 pub type Piece = output(List<u8>) | prompt_begins | report(Report)
 
@@ -81,8 +82,18 @@ fn Decoder.read_mark(edit self, body: [u8]) -> Piece? {
     ["unexportable", name] => :unexportable(try Name.of(name))
     ["withheld", name, secret] => :withheld(try Name.of(name), try Name.of(secret))
     ["request", ..] => :request(copy words[1..])
-    ["finished", status, typeahead, folder] => {
-      @next_prompt = Prompt { status: try status.to_int(), folder, has_typeahead: typeahead == "1" }
+    ["finished", status, typeahead, folder, previous, ..] => {
+      way_back = WayBack {
+        previous: if previous.is_empty() { places.unknown } else { previous },
+        stack: words[5..],
+      }
+
+      @next_prompt = Prompt {
+        status: try status.to_int(),
+        place: Place { folder, way_back },
+        has_typeahead: typeahead == "1",
+      }
+
       return :prompt_begins
     }
     ["prompt"] => :prompt(try @next_prompt.take())

@@ -23,13 +23,14 @@ test "marks are found wherever the reads end" {
     + mark("value;A;é")
     + mark("value;B;")
     + mark("request;done;ok")
-    + mark("finished;1;0;/srv")
+    + mark("finished;1;0;/srv;/old;/b;/a")
     + "$ "
     + mark("prompt")
     + mark("prompt")
     + mark("incomplete")
     + mark("handed_back")
   (shown, found) = decode_in_chunks(stream, each(1..40))
+  way_back = WayBack { previous: "/old", stack: ["/b", "/a"] }
   expect shown == "\u{1b}[1mout\u{1b}$ ".bytes
   expect found == [
     :started("a;b\n100%"),
@@ -37,7 +38,7 @@ test "marks are found wherever the reads end" {
     :value("A", "é"),
     :value("B", none),
     :request(["done", "ok"]),
-    :prompt(Prompt { status: 1, folder: "/srv" }),
+    :prompt(Prompt { status: 1, place: Place { folder: "/srv", way_back } }),
     :incomplete,
     :handed_back,
   ]

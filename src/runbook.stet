@@ -53,6 +53,10 @@ pub fn is_name(text: Str) -> Bool {
 // How the step at `index` is named to the person, who counts from 1.
 pub fn Runbook.label(self, index: Int) -> Text { "{index + 1}. {@steps[index].title}" }
 
+pub fn Runbook.position_of(self, title: Str) -> Size {
+  @steps.find_where(step => step.title == title) else panic("the step is the book's")
+}
+
 pub fn Runbook.has_title(self, title: Str) -> Bool {
   claim result == any step in @steps { step.title == title }
 

@@ -1,5 +1,6 @@
 // One shell that two typists share. Every line that the guide types goes through this module.
 import ./keyboard { Holder, Keyboard, handoff_key }
+import ./places { Place }
 import ./replies { SplitReply, has_key, reply_size }
 import ./reports { Prompt, Report }
 import ./runbook { Name }
@@ -38,7 +39,7 @@ type Running = nothing | guides(answer: Int?) | persons(lines: List<Text>)
 
 pub type Session {
   pub readonly keyboard: Keyboard,
-  pub readonly folder: Text = "",  // the shell's, at its last prompt
+  pub readonly place: Place = Place { folder: "" },  // the shell's, at its last prompt
   running: Running = :nothing,
   split_reply: SplitReply = :outside,
 }
@@ -55,7 +56,7 @@ pub fn Session.is_guides_turn(self) -> Bool {
 
 // None before the first prompt, and while a line is running, since that may change it.
 pub fn Session.known_folder(self) -> Text? {
-  if @running is :nothing and not @folder.is_empty() { @folder } else { none }
+  if @running is :nothing and not @place.folder.is_empty() { @place.folder } else { none }
 }
 
 // The person's line that the shell is running.
@@ -227,7 +228,7 @@ fn Session.follow(edit self, report: Report) -> Event {
 }
 
 fn Session.reach_prompt(edit self, prompt: Prompt) -> Event {
-  @folder = prompt.folder
+  @place = prompt.place
   if @keyboard.reach_prompt(prompt.has_typeahead) { Shell.pass_on([handoff_key]) }
   if prompt.has_typeahead and @keyboard.holder is :guide {
     @keyboard.hand_over()

@@ -1,9 +1,11 @@
 #!/usr/bin/env python3
 """Each line is typed in the folder that it was meant for."""
 import itertools
+import json
 import os
 import signal
 import tempfile
+from pathlib import Path
 
 from harness import CTRL_G, Terminal, case, text_of, write_book
 
@@ -185,3 +187,36 @@ def a_new_run_has_nowhere_to_go_back_to():
     with Terminal(OLDPWD=os.path.abspath("other")) as t:
         t.handover()
     assert removed() == []
+
+
+def save_as_the_last_version_did(enter):
+    """Enter and Look are done."""
+    top = os.getcwd()
+    progress = {
+        "standings": {"Enter": "passed", "Look": {"overridden": "fine"}},
+        "started": ["Enter"],
+        "departures": {},
+        "values": {},
+        "folder": top,
+        "moves": {"Enter": f"{top}/app"},
+        "settled_changes": {"Enter": [enter]},
+        "has_reached_end": False,
+    }
+    os.mkdir("book.md.run", 0o700)
+    Path("book.md.run/progress.json").write_text(json.dumps(progress))
+
+
+@case
+def where_the_guide_cannot_know_the_way_back_it_hands_over():
+    ways = [("cd app", "cd -; rm -r build"), ("pushd app", "popd; rm -r build"), ("cd app", 'cd "$OLDPWD"')]
+    for (enter, back), is_older_run in itertools.product(ways, [False, True]):
+        begin_return_book(enter, back)
+        if is_older_run:
+            save_as_the_last_version_did(enter)
+        with Terminal(OLDPWD=os.path.abspath("other")) as t:
+            if not is_older_run:
+                t.handover()
+                t.type("pushd ../other\rpushd ../app\rguide here\rguide done\r" + CTRL_G)
+            assert "3. Clean" in t.handover() and removed() == [], back
+            t.type("cd ..; rm -r build; guide done\r" + CTRL_G)
+            assert t.exit_code() == 0
