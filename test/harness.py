@@ -25,7 +25,7 @@ class Terminal:
         self.code = None
         self.pid, self.fd = pty.fork()
         if self.pid == 0:
-            settings = {"TERM": "xterm", "NO_COLOR": "1", "HOME": os.getcwd()}
+            settings = {"TERM": "xterm", "NO_COLOR": "1"}
             os.execve(PROGRAM, [PROGRAM, "run", book, *inputs], {**os.environ, **settings, **variables})
 
     def __enter__(self):
@@ -122,9 +122,12 @@ def text_of(name):
 
 
 def case(function):
-    """Runs the function at once, in an empty folder."""
+    """Runs the function at once, in an empty folder that has an empty home folder beside it."""
     top = os.getcwd()
     os.makedirs(f"{function.__name__}/case")
+    os.mkdir(f"{function.__name__}/home")
+    os.environ["HOME"] = f"{top}/{function.__name__}/home"
+    os.environ.pop("XDG_STATE_HOME", None)
     os.chdir(f"{function.__name__}/case")
     began = time.monotonic()
     function()

@@ -11,6 +11,7 @@ LINES = "".join(f"echo {number}\n" for number in range(5000))
 
 
 def begin_afresh():
+    os.environ["HOME"] = os.getcwd()
     command("reset", "book.md")
     Path("a").unlink(missing_ok=True)
     for name in FILES:
