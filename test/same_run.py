@@ -1,8 +1,12 @@
 #!/usr/bin/env python3
 """After a crash, the same command never types an unrepeatable step again."""
+import itertools
 import os
+import re
 import shutil
 import signal
+import subprocess
+import tempfile
 from pathlib import Path
 
 from harness import CTRL_G, Terminal, case, command, text_of, write_book
@@ -61,3 +65,62 @@ def nor_if_the_crash_comes_during_a_line_that_removed_the_progress():
     with Terminal("c.md") as t:
         t.handover()
     assert text_of("log") == "go\ngo\n"
+
+
+# Each is the folder that it's said from, and the words after `run`.
+COMMANDS = [
+    (".", ["r1/book.md"]),
+    (".", ["./current//book.md"]),
+    (".", ["TOP/current/book.md"]),
+    (".", ["link.md"]),
+    (".", ["book.md", "--state", "current/book.md.run"]),
+    ("current", ["book.md"]),
+    ("r2", ["../current/book.md"]),
+]
+MISHAPS = [
+    "true",
+    "rm -r r1/*.run",
+    "rm r1/*.run/progress.json",
+    "cp early.json r1/book.md.run/progress.json",
+    "ln -sfn r2 current",
+    "cp -a r1/*.run r2; ln -sfn r2 current",
+    "mv r1 r0; mkdir r1; cp book.md r1",
+]
+
+
+@case
+def whatever_becomes_of_the_progress_the_run_is_picked_up_or_refused_until_it_is_reset():
+    for (folder, words), mishap, is_by_hand in itertools.product(COMMANDS, MISHAPS, [False, True]):
+        top = tempfile.mkdtemp(dir=os.path.abspath(".."))
+        os.chdir(top)
+        send = f"echo go >> {top}/log; kill -9 $PPID"
+        write_releases(Look=[], Send=["unrepeatable", f"run: {send}"])
+        os.symlink("current/book.md", "link.md")
+        words = [word.replace("TOP", top) for word in words]
+
+        def run():
+            os.chdir(f"{top}/{folder}")
+            return Terminal(*words, PWD=os.path.normpath(f"{top}/{folder}"))
+
+        with run() as t:
+            t.handover()
+            t.enter("guide done")
+            t.until(lambda: "overridden" in (text_of(f"{top}/r1/book.md.run/progress.json") or ""))
+            shutil.copy(f"{top}/r1/book.md.run/progress.json", f"{top}/early.json")
+            t.type(f"{send}\r" if is_by_hand else CTRL_G)
+            assert t.exit_code() == -signal.SIGKILL
+        subprocess.run(mishap, shell=True, check=True, cwd=top)
+
+        for _ in range(2):
+            with run() as t:
+                t.until(lambda: re.search(rb"Over to you|runbook: .*\n|kill", t.output))
+                if b"may have been tried" not in t.output:
+                    assert mishap != "true" and f"{top}/r1/book.md.run".encode() in t.output, (words, mishap)
+                    assert t.exit_code() == 2 and t.output.count(b"\n") == 1
+        assert text_of(f"{top}/log") == "go\n"
+
+        os.environ["PWD"] = os.path.normpath(f"{top}/{folder}")
+        assert command("reset", *words).returncode == 0
+        with run() as t:
+            assert "1. Look" in t.handover(), (words, mishap)
+        os.chdir(top)
