@@ -7,8 +7,8 @@ None.
 1. The guide never types while I hold the keyboard, and any key that I press takes it.
 2. The guide gets the keyboard back only when I hand it back, and only at the shell's own prompt.
 3. A step counts as done only when its check passes or I explicitly override it.
-4. An unrepeatable step is never tried again unless I say so, even after a crash, and even if an
-   earlier command cleaned the progress away.
+4. An unrepeatable step is never tried again unless I say so, even after a crash, and even if the
+   progress was cleaned away or a link to the runbook has moved.
 5. When I hand back, the guide finds out where things stand before it types another command.
 6. My departures become suggestions. They never change what the runbook does by themselves.
 7. The guide never goes past a step's untyped change of folder until I've said where to work.
@@ -111,8 +111,13 @@ None.
   step is untried, since that may be the same step. Other edits take effect at the next start.
 - progress.json has a checksum, so an edit by hand counts as damage. A file from the first version
   has none, and is accepted if it has all its fields.
-- Progress that's removed or replaced between runs of the program isn't noticed, so an unrepeatable
-  step may then be typed again.
+- A run's outside record goes when the run finishes or is reset. Only a started step makes one, not
+  an unrepeatable step that was skipped or overridden. `status` and `edits` don't read it.
+- The record covers each path that has picked the run up, and any that leads to the same state folder.
+  A relative path is taken from the working folder, both as it really is and as `$PWD` names it.
+- If a link has moved, `reset` by that path leaves the earlier progress alone, so that run can still
+  be picked up by its real path. If the progress has moved along with the link, it's picked up there.
+- A damaged record counts as one that can't be kept.
 - A symbolic link to a runbook shares its run. A copy or a renamed file has a new one.
 - Running a finished runbook does nothing, and exits with 0, unless its inputs are refused. It needs
   no secret, and no value for an input that was added since.

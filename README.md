@@ -15,6 +15,15 @@ when every step is done, 1 if it's left unfinished, and 2 on an error or a refus
 as `git clean -fdx` removes the progress, the guide puts it back at the next prompt. If another
 guide has taken the run by then, this one leaves it alone and types no more commands.
 
+**Once an unfinished run has started an unrepeatable step, the same `run` never begins afresh.** If
+the progress is gone, an older copy has lost that start, or a link on the way to it has moved, the
+command is refused and says where the progress was kept. `reset` with the same path makes way for a
+new run. For this the guide keeps a private record in ~/.local/state/runbook, or under
+`XDG_STATE_HOME`, with the state folder's path and the titles of those steps. If it can't, it says so
+and goes on. There's no record for another user, home folder or machine, or for a run that an older
+version saved last. Nor does it help if it's removed too, or if you rename the folder that you run
+from.
+
 ## At the keyboard
 **Any key takes the keyboard**, and reaches the shell, so Ctrl-C interrupts as usual and you can
 answer a password prompt. Ctrl-G takes it without sending anything.
@@ -188,7 +197,10 @@ The numbers are those of the rules in NOTES.md.
    looks untried. Each save first checks or takes the lock, and nothing is saved once the run has
    been found to be another guide's.
 
-   These are only tested: surviving a crash, restoring the done steps, values and folders at a
+   Before it types a command, the guide has also tried to record that start outside the project. No
+   shell opens until it has tried to read that record, or if the record shows that the run is lost.
+
+   These are only tested: what that record holds and when it shows that, surviving a crash, restoring the done steps, values and folders at a
    restart, refusing a damaged file, telling your commands from `guide` requests and `exit`,
    noticing that you tried some other step, holding your line until that's saved, ending an attempt
    when a command fails, putting back progress that was removed, and noticing another guide.
@@ -201,7 +213,7 @@ The numbers are those of the rules in NOTES.md.
    seen its preconditions hold. That it skips a step which passes, rechecks later steps after
    repeating an earlier one and types each line in the right folder is only tested.
 6. **The guide's copy of the runbook never changes during a session,** and only the code that keeps
-   the progress writes files. That applying the suggestions changes no step's behavior is only
+   the progress and its outside record writes files. That applying the suggestions changes no step's behavior is only
    tested.
 7. **The guide types none of a step's lines while a done step above it has a `cd` that isn't
    accounted for.** Finding those lines is only tested. So is accounting for one only when it's typed
@@ -227,11 +239,13 @@ The numbers are those of the rules in NOTES.md.
     tested: the timing, that a capture's value is the last round's, when a step is marked as waiting
     and when that's cleared, and that the mark survives a crash.
 
+Rules 12 to 14, about lost steps, history files and wrong folders, are only tested.
+
 ## What's checked at run time
 Each start takes the run's lock, and checks the saved progress against its checksum. A file from the
-first version has none, so it's only checked for its fields, until it's next saved. Nothing notices
-a progress.json that was removed between sessions, or replaced by an older copy. Progress is also
-lost if the guide crashes during the very line that removes it.
+first version has none, so it's only checked for its fields, until it's next saved. It's also compared
+with the outside record. That only knows of unrepeatable steps, so nothing notices any other progress
+that was removed between sessions, or replaced by an older copy.
 
 ## How it's tested
 - With a pretend shell: crashes, power cuts and a failing disk, and generated people on generated
@@ -239,7 +253,8 @@ lost if the guide crashes during the very line that removes it.
   8 and 11.
 - With a real bash on a real pseudo-terminal: the relay, the shell's reports, quoting, captured
   values, inputs, secrets, folders, waits, the ways of entering a line, recovery from `kill -9`,
-  removed progress, two guides at once, history files, and each setting that bash reads from its
-  environment, one at a time. The answers of checks are compared with bash's own.
-- By themselves: reading runbooks and arguments, hiding secrets, the suggestions, and a saved file
+  removed progress, moved links, two guides at once, history files, and each setting that bash reads from its
+  environment, one at a time. The answers of checks, and where generated runbooks' `cd -` and
+  `popd` go, are compared with bash's own.
+- By themselves: reading runbooks, with generated tidy and botched fences, reading arguments, hiding secrets, the suggestions, and a saved file
   with each bit flipped or each stretch removed.

@@ -1,6 +1,7 @@
 // Generated people meet generated runbooks, which have every kind of line.
 import random { Rng }
 import system { FakeDisk }
+import ./bookmarks { Bookmarks }
 import ./guide { Guide }
 import ./journal { Journal }
 import ./parser
@@ -79,7 +80,8 @@ fn run_session(book: Runbook, turns: [Turn]) -> Progress {
   saved = journal.load("state")
   Shell.turns = copy turns
   Shell.restart(saved.values)
-  var guide = Guide.new(book, Secrets {}, record, saved)
+  marks = Bookmarks("/state", "/state")
+  var guide = Guide.new(book, Secrets {}, record, marks, saved)
   progress = guide.conduct()
   guide.into_journal().close(progress)
   progress

@@ -6,6 +6,7 @@ part listening
 
 import ./attempts { Attempts }
 import ./bash
+import ./bookmarks { Bookmarks }
 import ./folder_changes
 import ./handover { Handover }
 import ./journal { Journal }
@@ -25,6 +26,8 @@ pub type Guide {
   pub readonly book: read Runbook,
   secrets: Secrets,
   journal: Journal,
+  bookmarks: read Bookmarks,
+  has_warned_of_bookmarks: Bool = false,
   pub readonly progress: Progress,
   last_saved: Progress,
   session: Session,
@@ -45,6 +48,7 @@ pub fn Guide.new(
   book: Runbook,
   take secrets: Secrets,
   take journal: Journal,
+  bookmarks: Bookmarks,
   take progress: Progress,
 ) -> Guide {
   // If a waiting step had lapsed, the person heard of that before its wait began.
@@ -57,6 +61,7 @@ pub fn Guide.new(
     book,
     secrets,
     journal,
+    bookmarks,
     progress,
     last_saved: progress,
     session: Session.new(),
@@ -92,7 +97,7 @@ pub fn Guide.conduct(edit self) -> Progress {
   claim never uses Attempts.begin_or_resume except [Guide.run_commands]
   claim never uses Attempts.count_typed except [Guide.run_commands]
   claim never uses Attempts.allow_retry except [Guide.answer_request]
-  claim never uses files except [Journal.save, Journal.is_in_place]
+  claim never uses files except [Journal.save, Journal.is_in_place, Bookmarks.keep]
   claim never uses Journal.save except [Guide.save]
 
   claim result.keeps_starts_of(old @progress)
@@ -103,6 +108,9 @@ pub fn Guide.conduct(edit self) -> Progress {
   say_all(@book.introduction)
   say_all(@progress.input_lines(@book))
   Shell.say("Any key takes the keyboard from me, and Ctrl-G hands it back.")
+
+  // This command may be a new name for the run.
+  if not @progress.tries_at_stake(@book).is_empty() { @try_to_save() }
   @take_turns() catch Ended {} {}
   @progress
 }
@@ -640,6 +648,11 @@ fn Guide.run_commands(edit self, step: Step) {
   claim if succeeds { has_kept_keyboard() }
   claim before Guide.type_line(_, _) {
     any Journal.save(_, saved) returned _ { saved.started.has(step.title) }
+  }
+
+  claim before Guide.type_line(_, _) {
+    (any Bookmarks.keep(_, _, kept) returned _ { kept.started.has(step.title) })
+      or Bookmarks.keep failed
   }
 
   claim before Guide.type_line(_, _) {

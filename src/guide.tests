@@ -19,8 +19,14 @@ fn run_session(book: Runbook) -> Progress {
   record = Journal.open("state")
   progress = journal.load("state")
   Shell.restart(progress.values)
-  var guide =
-    Guide.new(book, Secrets { values: Map.of_pairs([("TOKEN", "s3cret")]) }, record, progress)
+  marks = Bookmarks("/state", "/state")
+  var guide = Guide.new(
+    book,
+    Secrets { values: Map.of_pairs([("TOKEN", "s3cret")]) },
+    record,
+    marks,
+    progress,
+  )
   guide.conduct()
 }
 
@@ -469,7 +475,8 @@ test "nothing is typed, not even a check, until the inputs are saved" {
   Shell.turns = if hands_back { [turn("")] } else { [] }
   Shell.restart(Map())
   Disk.write_at.answer_next(:failed(:full))
-  var guide = Guide.new(book, Secrets {}, Journal.open("state"), progress)
+  marks = Bookmarks("/state", "/state")
+  var guide = Guide.new(book, Secrets {}, Journal.open("state"), marks, progress)
   _ = guide.conduct()
   expect Shell.said[0] == "input HOST=db1"
   expect Shell.said.any(line => line.contains("can't record"))

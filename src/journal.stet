@@ -93,6 +93,18 @@ pub fn Journal.archive(self) -> Text? {
   name
 }
 
+// Whether a run that this session saved last has been put aside in the folder.
+pub fn has_archived(folder: Path, session_id: Text?) -> Bool {
+  names = io.list_names(folder) catch _ { return false }
+  for name in names {
+    if not name.starts_with("earlier-") { continue }
+    earlier = decode(io.read("{folder}/{name}")) catch _ { continue }
+    if earlier.session_id == session_id { return true }
+  }
+
+  false
+}
+
 // A damaged file is an error, since starting afresh would repeat unrepeatable steps.
 pub fn load(folder: Path) -> Progress {
   claim if succeeds {

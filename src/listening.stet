@@ -111,6 +111,10 @@ fn Guide.save(edit self) {
   claim before Journal.save(_, saved) { identical(saved, old @progress) }
 
   @journal.save(@progress)
+  @bookmarks.keep(@book, @progress) catch e {
+    if not @has_warned_of_bookmarks { Shell.say(bookmarks.warning("{e}")) }
+    @has_warned_of_bookmarks = true
+  }
 }
 
 // A step's command may end after the person has taken the keyboard.

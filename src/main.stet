@@ -5,6 +5,7 @@ import io
 import printf
 import system
 import ./bash
+import ./bookmarks { Bookmarks }
 import ./edits
 import ./guide { Guide }
 import ./inputs
@@ -39,11 +40,22 @@ claim never uses Shell except [Guide.conduct]
 claim never uses Net.write except [Live.start, Live.send]
 claim never uses Live.send except [Shell.next, Shell.type_line, Shell.pass_on]
 
-// Apart from the shell, only the journal writes files, so no suggestion is applied by itself.
-claim never uses files except [files.read, Journal.open, Journal.save, Journal.archive, exec.start]
+// Apart from the shell, only the journal and the bookmarks write files, so no suggestion is applied
+// by itself.
+claim never uses files except [
+  files.read,
+  Journal.open,
+  Journal.save,
+  Journal.archive,
+  Bookmarks.lost_run,
+  Bookmarks.keep,
+  Bookmarks.forget,
+  exec.start,
+]
 
 // A run is only forgotten when the person asks for that.
 claim never uses Journal.archive except [reset]
+claim never uses Bookmarks.forget except [reset]
 claim never uses Journal.save except [Guide.conduct, Journal.close]
 
 const exit_unfinished: u8 = 1
@@ -58,10 +70,11 @@ fn main() -> u8 {
 
 fn carry_out(options: Options) -> u8 {
   match options.command {
-    :run(file, arguments) => return run(file, arguments, options.state_folder(file))
+    :run(file, arguments) =>
+      return run(file, arguments, options.state_folder(file), options.state_name(file))
     :status(file) => print_status(file, options.state_folder(file))
     :edits(file) => print_edits(file, options.state_folder(file))
-    :reset(file) => reset(options.state_folder(file))
+    :reset(file) => reset(options.state_folder(file), options.state_name(file))
   }
 
   0
@@ -74,7 +87,12 @@ fn Options.state_folder(self, file: cli.File) -> Path {
   system.any_path(io.real_path(file.path()) + ".run")
 }
 
-fn run(file: cli.File, arguments: [Text], folder: Path) -> u8 {
+// The state folder before its links are followed.
+fn Options.state_name(self, file: cli.File) -> Text {
+  if @state is some(folder) { folder.text() } else { "{file.text()}.run" }
+}
+
+fn run(file: cli.File, arguments: [Text], folder: Path, name: Str) -> u8 {
   // The guide starts from what was saved, which is read under the lock, and forgets none of it.
   claim before journal.load(from) { from == folder and Journal.open(folder) returned _ }
   claim before Guide.conduct(guide) {
@@ -82,6 +100,11 @@ fn run(file: cli.File, arguments: [Text], folder: Path) -> u8 {
       guide.progress.keeps_starts_of(loaded)
         and Progress.lost_step(loaded, guide.book) returned none
     }
+  }
+
+  // No shell opens for a command that has lost its run.
+  claim before live.with_shell(_, _, _) {
+    any journal.load(_) returned loaded { refuse_lost_run(_, loaded) returned _ }
   }
 
   claim before Journal.close(_, saved) {
@@ -108,6 +131,8 @@ fn run(file: cli.File, arguments: [Text], folder: Path) -> u8 {
   book = parse(file, io.read_text(file.path()))
   record = Journal.open(folder)
   var progress = journal.load(folder)
+  marks = Bookmarks(name, folder)
+  refuse_lost_run(marks, progress)
   if progress.lost_step(book) is some(title) {
     verb = if progress.started.has(title) { "started" } else { "completed" }
     fail trouble(
@@ -118,6 +143,7 @@ fn run(file: cli.File, arguments: [Text], folder: Path) -> u8 {
   secrets = read_secrets(book)
   progress.hold_inputs(settle_inputs(book, secrets, progress, arguments))
   if progress.is_finished(book) {
+    keep_or_warn(marks, book, progress)
     Console.print("This run is already finished. `runbook reset` makes way for another.")
     return 0
   }
@@ -126,12 +152,13 @@ fn run(file: cli.File, arguments: [Text], folder: Path) -> u8 {
   progress.session_id = live.new_token()
   token = live.new_token()
   script = bash.startup_script(token, book, secrets, progress.inputs, progress.values)
-  var guide = Guide.new(book, secrets, record, progress)
+  var guide = Guide.new(book, secrets, record, marks, progress)
   signal = live.with_shell(token, script, (edit shell) => {
     with Shell = edit shell { progress = guide.conduct() }
   })
 
   guide.into_journal().close(progress)
+  keep_or_warn(marks, book, progress)
   if signal is some(kind) { return kind.exit_code() }
   print_summary(book, progress)
   if not progress.departures.is_empty() {
@@ -145,6 +172,22 @@ fn run(file: cli.File, arguments: [Text], folder: Path) -> u8 {
 
   Console.print("Finished.")
   0
+}
+
+fn refuse_lost_run(marks: Bookmarks, progress: Progress) {
+  claim if succeeds {
+    Bookmarks.lost_run(_, progress) returned none or Bookmarks.lost_run(_, progress) failed _
+  }
+
+  lost = marks.lost_run(progress) catch e { return io.print_error(bookmarks.warning("{e}")) }
+  folder = lost else return
+  fail trouble(
+    "an unfinished run has started an unrepeatable step, but this command no longer finds its progress, which was kept in {folder}. Bring that back, run it from there, or reset"
+  )
+}
+
+fn keep_or_warn(marks: Bookmarks, book: Runbook, progress: Progress) {
+  marks.keep(book, progress) catch e { io.print_error(bookmarks.warning("{e}")) }
 }
 
 // Leaves out any that has no valid value.
@@ -185,9 +228,13 @@ fn print_summary(book: Runbook, progress: Progress) {
   for line in progress.summary(book) { Console.print(printf.replace_control_chars(line)) }
 }
 
-fn reset(folder: Path) {
-  if io.exists(folder) and Journal.open(folder).archive() is some(name) {
-    Console.print("The next run starts afresh. This one is kept as {name}.")
+fn reset(folder: Path, name: Str) {
+  archived = if io.exists(folder) { Journal.open(folder).archive() } else { none }
+  was_marked = Bookmarks(name, folder).forget()
+  if archived is some(file) {
+    Console.print("The next run starts afresh. This one is kept as {file}.")
+  } else if was_marked {
+    Console.print("The next run starts afresh.")
   } else {
     Console.print("There is no run to put aside.")
   }

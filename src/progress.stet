@@ -460,6 +460,15 @@ pub fn Progress.is_finished(self, book: Runbook) -> Bool {
   @has_reached_end and @current(book) is none
 }
 
+// The titles of the unrepeatable steps that would be typed again, if this run were forgotten before
+// its end.
+pub fn Progress.tries_at_stake(self, book: Runbook) -> List<Text> {
+  if @is_finished(book) { return [] }
+  book.steps
+    .filter(step => step.is_unrepeatable and @started.has(step.title))
+    .map(step => copy step.title)
+}
+
 // Whether a step has passed, and its check is still expected to. One that a later step undoes only
 // has to hold until the steps between them are done.
 pub fn Progress.should_still_pass(self, book: Runbook, index: Int) -> Bool {

@@ -46,6 +46,7 @@ def each_way_to_run(line):
         for entry in Path().iterdir():
             shutil.rmtree(entry) if entry.is_dir() else entry.unlink()
         write_book(Send=SEND, Clean=step, Look=[])
+        command("reset", "book.md")
         with Terminal() as t:
             t.handover()
             t.type("guide done\r" + keys + CTRL_G)
@@ -83,7 +84,9 @@ def a_run_that_another_guide_has_taken_is_left_to_it_even_once_that_has_gone():
     for ending in [None, signal.SIGTERM, signal.SIGKILL]:
         for t in each_way_to_run(remove_once):
             t.until(lambda: os.path.exists("gone"))
-            with Terminal() as other:
+            with Terminal() as refused:
+                assert refused.exit_code() == 2
+            with Terminal(HOME=os.path.abspath("another_users")) as other:
                 other.handover()
                 if ending:
                     other.stop(ending)

@@ -1,5 +1,6 @@
 #!/usr/bin/env python3
 """After a crash, the same command never types an unrepeatable step again."""
+import contextlib
 import itertools
 import os
 import re
@@ -9,7 +10,7 @@ import subprocess
 import tempfile
 from pathlib import Path
 
-from harness import CTRL_G, Terminal, case, command, text_of, write_book
+from harness import CTRL_G, PROGRAM, Terminal, case, command, text_of, write_book
 
 SEND = ["unrepeatable", "run: echo go >> log"]
 SWITCH = ["run: ln -sfn r2 current", "check: test $(readlink current) = r2"]
@@ -124,3 +125,121 @@ def whatever_becomes_of_the_progress_the_run_is_picked_up_or_refused_until_it_is
         with run() as t:
             assert "1. Look" in t.handover(), (words, mishap)
         os.chdir(top)
+
+
+def crash_at_handover(*words, **variables):
+    """Returns what was shown before the first handover."""
+    with Terminal(*words, **variables) as t:
+        return t.handover()
+
+
+def records():
+    return [path for path in Path.home().rglob("*") if path.is_file()]
+
+
+@case
+def other_runs_begin_as_before():
+    # The first hasn't started its unrepeatable step, and the second has none.
+    for steps in [{"Look": [], "Send": SEND}, {"Send": SEND[1:]}]:
+        write_book(**steps)
+        for _ in range(2):
+            crash_at_handover()
+            shutil.rmtree("book.md.run")
+    assert os.listdir(Path.home()) == []
+
+    write_book(Send=SEND)
+    Path("log").unlink()
+    with Terminal() as t:
+        t.handover()
+        t.type("guide done\r" + CTRL_G)
+        assert t.exit_code() == 0 and records() == []
+    shutil.rmtree("book.md.run")
+    crash_at_handover()
+    shutil.rmtree("book.md.run")
+    crash_at_handover("book.md", "--state", "elsewhere")
+    assert text_of("log") == "go\n" * 3
+
+    # This PWD is stale, so it doesn't name the folder that the command is said from.
+    top = os.getcwd()
+    shutil.copytree(".", "../copy")
+    os.chdir("../copy")
+    crash_at_handover(PWD=top)
+    assert text_of("log") == "go\n" * 4
+
+
+@case
+def a_name_counts_from_the_moment_that_it_picks_the_run_up():
+    write_releases(Send=SEND)
+    crash_at_handover("r1/book.md")
+    crash_at_handover("current/book.md")
+    subprocess.run(["ln", "-sfn", "r2", "current"], check=True)
+    expect_refusal("r1/book.md.run", "current/book.md")
+
+    # That only lets go of this name.
+    command("reset", "current/book.md")
+    shutil.rmtree("r1/book.md.run")
+    expect_refusal("r1/book.md.run", "r1/book.md")
+
+
+@case
+def a_run_whose_state_folder_moves_with_the_link_is_picked_up():
+    write_releases(Send=SEND, Switch=SWITCH, Look=[])
+    words = ["book.md", "--state", "current/state"]
+    with Terminal(*words) as t:
+        t.handover()
+        t.type("guide done\r" + CTRL_G)
+        t.handover()
+    for _ in range(2):
+        assert "3. Look" in crash_at_handover(*words)
+    shutil.rmtree("r2/state")
+    expect_refusal("r2/state", *words)
+
+
+@case
+def a_reset_counts_under_another_name_or_home_folder():
+    write_book(Send=SEND)
+    crash_at_handover("book.md", "--state", "a/b")
+    shutil.rmtree("a")
+    assert command("reset", "book.md", "--state", "../case/a/b/").stdout == "The next run starts afresh.\n"
+    crash_at_handover("book.md", "--state", "a/b")
+    subprocess.run(["env", "-u", "HOME", PROGRAM, "reset", "book.md", "--state", "a/b"], check=True, capture_output=True)
+    crash_at_handover("book.md", "--state", "a/b")
+    assert text_of("log") == "go\n" * 3
+
+
+@case
+def the_record_is_private_and_has_no_values():
+    source = "```inputs\ninput: HOST\nsecret: TOKEN\n```\n## Read\n```step\ncapture: N = echo captured\ncheck: :\n```\n"
+    write_book(Send=SEND)
+    Path("book.md").write_text(source + text_of("book.md"))
+    crash_at_handover("book.md", "HOST=given", TOKEN="s3cret", XDG_STATE_HOME=f"{Path.home()}/state")
+    [record] = records()
+    assert record.parent == Path.home() / "state/runbook"
+    assert [path.stat().st_mode & 0o777 for path in [record.parent, record]] == [0o700, 0o600]
+    assert not re.search("captured|given|s3cret", record.read_text())
+
+
+@case
+def if_no_record_can_be_kept_or_read_the_guide_says_so_and_goes_on():
+    write_book(Send=SEND)
+    for home in ["/dev/null", "/proc", ""]:
+        assert command("reset", "book.md").returncode == 0
+        assert crash_at_handover(HOME=home).count("can't keep a record") == 1, home
+        assert "may have been tried" in crash_at_handover(HOME=home)
+    crash_at_handover()
+    records()[0].write_text("damaged")
+    shown = crash_at_handover()
+    assert "can't keep a record" in shown and "may have been tried" in shown
+    assert "can't keep a record" not in crash_at_handover() and text_of("log") == "go\n" * 3
+
+
+@case
+def runs_that_go_on_at_once_each_keep_their_record():
+    write_book(Send=SEND)
+    names = [shutil.copy("book.md", f"{number}.md") for number in range(8)]
+    with contextlib.ExitStack() as stack:
+        for t in [stack.enter_context(Terminal(name)) for name in names]:
+            t.handover()
+    for name in names:
+        shutil.rmtree(f"{name}.run")
+        expect_refusal(f"{name}.run", name)
