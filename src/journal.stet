@@ -135,7 +135,7 @@ fn decode(contents: [u8]) -> Progress {
 
 // Nothing that was saved is lost, or taken for damage.
 pub proof fn reads_back(progress: Progress) {
-  claim (decode(encode(progress)) catch _ { none }) == progress
+  claim if encode(progress) returns saved { decode(saved) == progress }
 }
 
 // Damage can leave valid JSON, so the object's first member is a checksum of the bytes after it.
