@@ -1,7 +1,8 @@
 # Notes
 
 ## Open questions
-None.
+- A step lapses, and its `cd app` is edited out. Should a done step below it be done again in the new
+  folder? For now it isn't, since done steps keep their folders: it's still rechecked in app.
 
 ## Rules that must always hold
 1. The guide never types while I hold the keyboard, and any key that I press takes it.
@@ -88,8 +89,9 @@ None.
   hands over before any later step, even one with only prose, after every hand-back and restart.
 - `guide here` then sets only where that step ends. So it does if that's what the guide would ask
   next, or if it's said again to correct the answer. Otherwise it replaces all the steps' folders.
-- Before a step's lines, the guide also restores `OLDPWD` and the stack of `pushd`, which discards the
-  person's own. A folder that it doesn't know is `/dev/null/unknown` there, as `OLDPWD` is at first.
+- Before a step's lines, the guide also restores `OLDPWD` and the stack of `pushd`, which discards
+  the person's own. A folder that it doesn't know is `/dev/null/unknown` there, as `OLDPWD` is at
+  first.
 - A line that's edited at all counts as gone. A step that lapses, or whose `done` is taken back, is
   unfinished from then on, so it loses the moves of lines that were edited out while it was done.
 - When a move is taken back, so are those of the unfinished steps that began from it. A done step
@@ -113,8 +115,9 @@ None.
   has none, and is accepted if it has all its fields.
 - A run's outside record goes when the run finishes or is reset. Only a started step makes one, not
   an unrepeatable step that was skipped or overridden. `status` and `edits` don't read it.
-- The record covers each path that has picked the run up, and any that leads to the same state folder.
-  A relative path is taken from the working folder, both as it really is and as `$PWD` names it.
+- The record covers each path that has picked the run up, and any that leads to the same state
+  folder. A relative path is taken from the working folder, both as it really is and as `$PWD` names
+  it.
 - If a link has moved, `reset` by that path leaves the earlier progress alone, so that run can still
   be picked up by its real path. If the progress has moved along with the link, it's picked up there.
 - A damaged record counts as one that can't be kept.

@@ -161,7 +161,7 @@ names or altered copies, such as one in base64. A session only knows the secret'
 
 ## What's proved
 The proofs say what the guide never does. That it gets through a runbook is only tested. So are three
-things that all of the proofs rely on, and REVIEWS.md has known bugs in each:
+things that all of the proofs rely on, and REVIEWS.md has known bugs in the last two:
 - **Reading the runbook.** The proofs are about the steps and lines that the guide found in it.
 - **That bash runs a line as it was meant,** including the quoting of checks and captures.
 - **The shell's reports** of its prompt, its folder, a check's answer, a captured value and the lines
@@ -197,13 +197,14 @@ The numbers are those of the rules in NOTES.md.
    looks untried. Each save first checks or takes the lock, and nothing is saved once the run has
    been found to be another guide's.
 
-   Before it types a command, the guide has also tried to record that start outside the project. No
-   shell opens until it has tried to read that record, or if the record shows that the run is lost.
+   Before it types a command, the guide has also tried to record that start outside the project. It
+   tries to read that record before it opens a shell, and opens none if it finds the run lost.
 
-   These are only tested: what that record holds and when it shows that, surviving a crash, restoring the done steps, values and folders at a
-   restart, refusing a damaged file, telling your commands from `guide` requests and `exit`,
-   noticing that you tried some other step, holding your line until that's saved, ending an attempt
-   when a command fails, putting back progress that was removed, and noticing another guide.
+   These are only tested: what that record holds, telling from it that a run is lost, surviving a
+   crash, restoring the done steps, values and folders at a restart, refusing a damaged file,
+   telling your commands from `guide` requests and `exit`, noticing that you tried some other step,
+   holding your line until that's saved, ending an attempt when a command fails, putting back
+   progress that was removed, and noticing another guide.
 5. **Before it types a step's commands, the guide has looked again since your last hand-back.** All
    earlier steps are done. Every step that counts as passed has passed its checks since then, unless
    a later step `undoes:` it and those between are done. That also holds when it finishes. It doesn't
@@ -213,8 +214,8 @@ The numbers are those of the rules in NOTES.md.
    seen its preconditions hold. That it skips a step which passes, rechecks later steps after
    repeating an earlier one and types each line in the right folder is only tested.
 6. **The guide's copy of the runbook never changes during a session,** and only the code that keeps
-   the progress and its outside record writes files. That applying the suggestions changes no step's behavior is only
-   tested.
+   the progress and its outside record writes files. That applying the suggestions changes no step's
+   behavior is only tested.
 7. **The guide types none of a step's lines while a done step above it has a `cd` that isn't
    accounted for.** Finding those lines is only tested. So is accounting for one only when it's typed
    with success or you say `guide here`.
@@ -243,9 +244,9 @@ Rules 12 to 14, about lost steps, history files and wrong folders, are only test
 
 ## What's checked at run time
 Each start takes the run's lock, and checks the saved progress against its checksum. A file from the
-first version has none, so it's only checked for its fields, until it's next saved. It's also compared
-with the outside record. That only knows of unrepeatable steps, so nothing notices any other progress
-that was removed between sessions, or replaced by an older copy.
+first version has none, so it's only checked for its fields, until it's next saved. The progress is also
+compared with the outside record. That only knows of unrepeatable steps, so nothing notices any other
+progress that was removed between sessions, or replaced by an older copy.
 
 ## How it's tested
 - With a pretend shell: crashes, power cuts and a failing disk, and generated people on generated
@@ -253,8 +254,8 @@ that was removed between sessions, or replaced by an older copy.
   8 and 11.
 - With a real bash on a real pseudo-terminal: the relay, the shell's reports, quoting, captured
   values, inputs, secrets, folders, waits, the ways of entering a line, recovery from `kill -9`,
-  removed progress, moved links, two guides at once, history files, and each setting that bash reads from its
-  environment, one at a time. The answers of checks, and where generated runbooks' `cd -` and
-  `popd` go, are compared with bash's own.
-- By themselves: reading runbooks, with generated tidy and botched fences, reading arguments, hiding secrets, the suggestions, and a saved file
-  with each bit flipped or each stretch removed.
+  removed progress, moved links, two guides at once, history files, and each setting that bash reads
+  from its environment, one at a time. The answers of checks, and where generated runbooks' `cd -`
+  and `popd` go, are compared with bash's own.
+- By themselves: reading runbooks, with generated tidy and botched fences, reading arguments, hiding
+  secrets, the suggestions, and a saved file with each bit flipped or each stretch removed.

@@ -1,4 +1,6 @@
 # Reviews
+Each is as it was written. Since fixed: the first review's bug 1 (but for its `~~~^^^` line, which is
+still refused) and the removed progress in its gap 5, and the second's bugs 1 to 3 and gap 1.
 
 ## 2027-01-08, at 0f7c999
 I read the program, and ran its build with bash on a pseudo-terminal. I tried waits with Ctrl-C at
