@@ -244,9 +244,9 @@ Rules 12 to 14, about lost steps, history files and wrong folders, are only test
 
 ## What's checked at run time
 Each start takes the run's lock, and checks the saved progress against its checksum. A file from the
-first version has none, so it's only checked for its fields, until it's next saved. The progress is also
-compared with the outside record. That only knows of unrepeatable steps, so nothing notices any other
-progress that was removed between sessions, or replaced by an older copy.
+first version has none, so it's only checked for its fields, until it's next saved. The progress is
+also compared with the outside record. That only knows of unrepeatable steps, so nothing notices any
+other progress that was removed between sessions, or replaced by an older copy.
 
 ## How it's tested
 - With a pretend shell: crashes, power cuts and a failing disk, and generated people on generated
