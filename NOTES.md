@@ -1,9 +1,5 @@
 # Notes
 
-## Open questions
-- A step lapses, and its `cd app` is edited out. Should a done step below it be done again in the new
-  folder? For now it isn't, since done steps keep their folders: it's still rechecked in app.
-
 ## Rules that must always hold
 1. The guide never types while I hold the keyboard, and any key that I press takes it.
 2. The guide gets the keyboard back only when I hand it back, and only at the shell's own prompt.
@@ -95,7 +91,8 @@
 - A line that's edited at all counts as gone. A step that lapses, or whose `done` is taken back, is
   unfinished from then on, so it loses the moves of lines that were edited out while it was done.
 - When a move is taken back, so are those of the unfinished steps that began from it. A done step
-  below it is still rechecked where it was, but only passes a folder on if its own lines moved.
+  below it keeps its folder: it isn't done again, and is still rechecked there. It only passes a
+  folder on if its own lines moved.
 - An older run only saved where each step ended. That vouches for a step's first change of folder, if
   it ended somewhere new. The guide asks about any other.
 - Captured values are shown on the screen and by `status`, and are saved as plain text.
@@ -124,8 +121,8 @@
 - A symbolic link to a runbook shares its run. A copy or a renamed file has a new one.
 - Running a finished runbook does nothing, and exits with 0, unless its inputs are refused. It needs
   no secret, and no value for an input that was added since.
-- When the session ends, its jobs get SIGHUP, as when a window is closed. If a signal ends it, the
-  exit code is 128 plus the signal's number.
+- The shell's jobs get SIGHUP if the run finishes or a signal ends the guide, but they go on after
+  `exit` or Ctrl-D. After a signal, the exit code is 128 plus its number.
 - A runbook is trusted, traps included.
 - A one-row window narrower than the prompt isn't supported.
 - In the `inputs` fence, a comment has a line to itself. A default is all that follows the `=`, less
