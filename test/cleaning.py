@@ -1,12 +1,11 @@
 #!/usr/bin/env python3
 """A run outlives a line that cleans its progress away, unless another guide takes it first."""
-import itertools
 import os
 import shutil
 import signal
 from pathlib import Path
 
-from harness import CTRL_G, Terminal, case, command, text_of, write_book
+from harness import CTRL_G, Terminal, case, command, crash_at_handover, refusal, text_of, write_book
 
 SEND = ["unrepeatable", "run: echo sent >> log"]
 NEXT = ["run: touch n", "check: test -e n"]
@@ -63,8 +62,7 @@ def however_the_progress_is_removed_it_is_put_back_private_and_locked():
             t.enter(" rm -r *.run")
             t.until(lambda: text_of(SAVED))
             t.stop(signal.SIGKILL)
-            with Terminal() as restarted:
-                assert "3. Look" in restarted.handover()
+            assert "3. Look" in crash_at_handover()
             assert text_of("log") == "sent\n", line
 
 
@@ -84,8 +82,7 @@ def a_run_that_another_guide_has_taken_is_left_to_it_even_once_that_has_gone():
     for ending in [None, signal.SIGTERM, signal.SIGKILL]:
         for t in each_way_to_run(remove_once):
             t.until(lambda: os.path.exists("gone"))
-            with Terminal() as refused:
-                assert refused.exit_code() == 2
+            refusal()
             with Terminal(HOME=os.path.abspath("another_users")) as other:
                 other.handover()
                 if ending:

@@ -8,7 +8,7 @@ import subprocess
 import tempfile
 from pathlib import Path
 
-from harness import CTRL_G, Terminal, case, text_of, write_book
+from harness import CTRL_G, Terminal, case, command, text_of, write_book
 
 NAMES = ["a", "b c", "it's", "é;%", "new\nline"]
 RETURNS = ["cd -", "cd -", "popd", "popd", "pushd", "pushd +1", 'cd "$OLDPWD"', "dirs -c", "popd -n"]

@@ -5,7 +5,7 @@ import signal
 import subprocess
 from pathlib import Path
 
-from harness import CTRL_C, CTRL_G, Terminal, case, command, text_of, write_book
+from harness import CTRL_C, CTRL_G, Terminal, case, command, crash_at_handover, refusal, text_of, write_book
 
 TOUCH = ["run: touch made", "check: test -e made"]
 ASK = 'read -rs -p "Pass""word:" word'
@@ -122,8 +122,7 @@ def a_link_to_the_runbook_shares_its_progress():
     write_book(Send=["run: echo sent >> log", "check: false", "unrepeatable"])
     Path("link.md").symlink_to("book.md")
     for name in ["book.md", "link.md"]:
-        with Terminal(name) as t:
-            t.handover()
+        crash_at_handover(book=name)
     assert text_of("log") == "sent\n"
 
 
@@ -136,9 +135,7 @@ def a_step_that_was_done_elsewhere_is_not_typed_under_a_new_title():
         t.type("guide 2 done sent from my laptop\rguide done\rexit\r")
         assert t.exit_code() == 1
     write_book(Look=[], Send=send)
-    with Terminal() as t:
-        t.expect('"Sned", which the runbook no longer has')
-        assert t.exit_code() == 2
+    assert '"Sned", which the runbook no longer has' in refusal()
     write_book(Look=[], Sned=send)
     with Terminal() as t:
         assert t.exit_code() == 0
@@ -153,10 +150,7 @@ def damaged_progress_does_not_make_a_step_look_untried():
     file = Path("book.md.run/progress.json")
     for damaged in [file.read_text().replace('["Send"]', "[]"), "{}"]:
         file.write_text(damaged)
-        with Terminal() as t:
-            t.expect("is damaged")
-            assert t.exit_code() == 2
-        assert file.read_text() == damaged
+        assert "is damaged" in refusal()
     assert text_of("log") == "sent\n"
 
 

@@ -16,17 +16,22 @@ CTRL_C, CTRL_G = "\x03", "\x07"
 PATIENCE_SECONDS = 60
 
 
-class Terminal:
-    """The guide, running book.md from the current folder, with any inputs and more variables that are given."""
+def environment_with(variables):
+    """A variable that's None is unset."""
+    return {name: value for name, value in {**os.environ, **variables}.items() if value is not None}
 
-    def __init__(self, book="book.md", *inputs, **variables):
+
+class Terminal:
+    """The guide, running a runbook from the current folder, with any more arguments and variables that are given."""
+
+    def __init__(self, *arguments, book="book.md", **variables):
         self.output = bytearray()
         self.seen = 0
         self.code = None
         self.pid, self.fd = pty.fork()
         if self.pid == 0:
-            settings = {"TERM": "xterm", "NO_COLOR": "1"}
-            os.execve(PROGRAM, [PROGRAM, "run", book, *inputs], {**os.environ, **settings, **variables})
+            settings = {"TERM": "xterm", "NO_COLOR": "1", **variables}
+            os.execve(PROGRAM, [PROGRAM, "run", book, *arguments], environment_with(settings))
 
     def __enter__(self):
         return self
@@ -81,6 +86,20 @@ class Terminal:
         self.expect("\n")
         return self.expect("runbook:")
 
+    def hand_back(self, *lines):
+        """Types the lines and then Ctrl-G, without waiting for any of them."""
+        self.type("".join(line + "\r" for line in lines) + CTRL_G)
+
+    def finish(self, *lines):
+        """Hands back after the lines, and expects the guide to get to the end of the run."""
+        self.hand_back(*lines)
+        assert self.exit_code() == 0
+
+    def leave(self, *lines):
+        """Says `exit` after the lines, and expects the run to be left unfinished."""
+        self.type("".join(line + "\r" for line in [*lines, "exit"]))
+        assert self.exit_code() == 1
+
     def exit_code(self):
         def has_exited():
             pid, status = os.waitpid(self.pid, os.WNOHANG)
@@ -102,8 +121,27 @@ def write_book(**steps):
     Path("book.md").write_text("\n".join(sections))
 
 
-def command(*words):
-    return subprocess.run([PROGRAM, *words], capture_output=True, text=True, stdin=subprocess.DEVNULL)
+def command(*words, **variables):
+    """Runs the program with no terminal."""
+    environment = environment_with(variables)
+    return subprocess.run([PROGRAM, *words], env=environment, capture_output=True, text=True, stdin=subprocess.DEVNULL)
+
+
+def refusal(*arguments, book="book.md", **variables):
+    """Expects `run` to be refused, and returns the message. It has a terminal, so the lack of one isn't the reason."""
+    progress = text_of(f"{book}.run/progress.json")
+    with Terminal(*arguments, book=book, **variables) as t:
+        message = t.expect("\n")
+        assert t.exit_code() == 2 and message.startswith("runbook: "), message
+        assert t.output.decode() == message + "\n"
+    assert text_of(f"{book}.run/progress.json") == progress
+    return message
+
+
+def crash_at_handover(*arguments, **variables):
+    """Kills the guide at its first handover, and returns what was shown before that."""
+    with Terminal(*arguments, **variables) as t:
+        return t.handover()
 
 
 @contextlib.contextmanager

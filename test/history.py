@@ -41,7 +41,7 @@ def changes_by(source, *inputs, keys="", ending=None, **variables):
     begin_afresh()
     if "the shell uses this name" in command("status", "book.md").stderr:
         return []
-    with Terminal("book.md", *inputs, **variables) as t:
+    with Terminal(*inputs, **variables) as t:
         t.handover()
         t.type(f"{keys}echo $((6 * 7)) $$\r")
         t.expect("42 ")

@@ -10,7 +10,7 @@ import subprocess
 import tempfile
 from pathlib import Path
 
-from harness import CTRL_G, PROGRAM, Terminal, case, command, text_of, write_book
+from harness import CTRL_G, Terminal, case, command, crash_at_handover, refusal, text_of, write_book
 
 SEND = ["unrepeatable", "run: echo go >> log"]
 SWITCH = ["run: ln -sfn r2 current", "check: test $(readlink current) = r2"]
@@ -24,29 +24,22 @@ def write_releases(**steps):
     os.symlink("r1", "current")
 
 
-def expect_refusal(folder, *words, **variables):
-    with Terminal(*words, **variables) as t:
-        t.until(lambda: b"\n" in t.output)
-        assert os.path.abspath(folder) in t.output.decode() and t.exit_code() == 2
-    assert t.output.count(b"\n") == 1
-
-
 @case
 def not_once_a_link_to_the_runbook_has_moved():
     write_releases(Send=SEND, Switch=SWITCH, Look=[])
-    with Terminal("current/book.md") as t:
+    with Terminal(book="current/book.md") as t:
         t.handover()
         t.type("guide done\r" + CTRL_G)
         assert "3. Look" in t.handover()
         t.stop(signal.SIGKILL)
-    expect_refusal("r1/book.md.run", "current/book.md")
-    with Terminal("r1/book.md") as t:
+    assert os.path.abspath("r1/book.md.run") in refusal(book="current/book.md")
+    with Terminal(book="r1/book.md") as t:
         assert "3. Look" in t.handover()
         t.type("exit\r")
         assert t.exit_code() == 1
     assert text_of("log") == "go\n"
     assert command("reset", "current/book.md").returncode == 0
-    with Terminal("current/book.md") as t:
+    with Terminal(book="current/book.md") as t:
         t.handover()
     assert text_of("log") == "go\ngo\n"
 
@@ -55,15 +48,15 @@ def not_once_a_link_to_the_runbook_has_moved():
 def nor_if_the_crash_comes_during_a_line_that_removed_the_progress():
     write_book(Send=SEND, Build=["run: rm -rf b.md.run && sleep 2 && touch c", "check: test -e c"])
     os.rename("book.md", "b.md")
-    with Terminal("b.md") as t:
+    with Terminal(book="b.md") as t:
         t.handover()
         t.type("guide done\r" + CTRL_G)
         t.until(lambda: not os.path.exists("b.md.run"))
         t.stop(signal.SIGKILL)
-    expect_refusal("b.md.run", "b.md")
+    assert os.path.abspath("b.md.run") in refusal(book="b.md")
     assert text_of("log") == "go\n"
     shutil.copy("b.md", "c.md")
-    with Terminal("c.md") as t:
+    with Terminal(book="c.md") as t:
         t.handover()
     assert text_of("log") == "go\ngo\n"
 
@@ -101,7 +94,7 @@ def whatever_becomes_of_the_progress_the_run_is_picked_up_or_refused_until_it_is
 
         def run():
             os.chdir(f"{top}/{folder}")
-            return Terminal(*words, PWD=os.path.normpath(f"{top}/{folder}"))
+            return Terminal(*words[1:], book=words[0], PWD=os.path.normpath(f"{top}/{folder}"))
 
         with run() as t:
             t.handover()
@@ -127,12 +120,6 @@ def whatever_becomes_of_the_progress_the_run_is_picked_up_or_refused_until_it_is
         os.chdir(top)
 
 
-def crash_at_handover(*words, **variables):
-    """Returns what was shown before the first handover."""
-    with Terminal(*words, **variables) as t:
-        return t.handover()
-
-
 def records():
     return [path for path in Path.home().rglob("*") if path.is_file()]
 
@@ -156,7 +143,7 @@ def other_runs_begin_as_before():
     shutil.rmtree("book.md.run")
     crash_at_handover()
     shutil.rmtree("book.md.run")
-    crash_at_handover("book.md", "--state", "elsewhere")
+    crash_at_handover("--state", "elsewhere")
     assert text_of("log") == "go\n" * 3
 
     # This PWD is stale, so it doesn't name the folder that the command is said from.
@@ -170,21 +157,21 @@ def other_runs_begin_as_before():
 @case
 def a_name_counts_from_the_moment_that_it_picks_the_run_up():
     write_releases(Send=SEND)
-    crash_at_handover("r1/book.md")
-    crash_at_handover("current/book.md")
+    crash_at_handover(book="r1/book.md")
+    crash_at_handover(book="current/book.md")
     subprocess.run(["ln", "-sfn", "r2", "current"], check=True)
-    expect_refusal("r1/book.md.run", "current/book.md")
+    assert os.path.abspath("r1/book.md.run") in refusal(book="current/book.md")
 
     # That only lets go of this name.
     command("reset", "current/book.md")
     shutil.rmtree("r1/book.md.run")
-    expect_refusal("r1/book.md.run", "r1/book.md")
+    assert os.path.abspath("r1/book.md.run") in refusal(book="r1/book.md")
 
 
 @case
 def a_run_whose_state_folder_moves_with_the_link_is_picked_up():
     write_releases(Send=SEND, Switch=SWITCH, Look=[])
-    words = ["book.md", "--state", "current/state"]
+    words = ["--state", "current/state"]
     with Terminal(*words) as t:
         t.handover()
         t.type("guide done\r" + CTRL_G)
@@ -192,18 +179,18 @@ def a_run_whose_state_folder_moves_with_the_link_is_picked_up():
     for _ in range(2):
         assert "3. Look" in crash_at_handover(*words)
     shutil.rmtree("r2/state")
-    expect_refusal("r2/state", *words)
+    assert os.path.abspath("r2/state") in refusal(*words)
 
 
 @case
 def a_reset_counts_under_another_name_or_home_folder():
     write_book(Send=SEND)
-    crash_at_handover("book.md", "--state", "a/b")
+    crash_at_handover("--state", "a/b")
     shutil.rmtree("a")
     assert command("reset", "book.md", "--state", "../case/a/b/").stdout == "The next run starts afresh.\n"
-    crash_at_handover("book.md", "--state", "a/b")
-    subprocess.run(["env", "-u", "HOME", PROGRAM, "reset", "book.md", "--state", "a/b"], check=True, capture_output=True)
-    crash_at_handover("book.md", "--state", "a/b")
+    crash_at_handover("--state", "a/b")
+    assert command("reset", "book.md", "--state", "a/b", HOME=None).returncode == 0
+    crash_at_handover("--state", "a/b")
     assert text_of("log") == "go\n" * 3
 
 
@@ -212,7 +199,7 @@ def the_record_is_private_and_has_no_values():
     source = "```inputs\ninput: HOST\nsecret: TOKEN\n```\n## Read\n```step\ncapture: N = echo captured\ncheck: :\n```\n"
     write_book(Send=SEND)
     Path("book.md").write_text(source + text_of("book.md"))
-    crash_at_handover("book.md", "HOST=given", TOKEN="s3cret", XDG_STATE_HOME=f"{Path.home()}/state")
+    crash_at_handover("HOST=given", TOKEN="s3cret", XDG_STATE_HOME=f"{Path.home()}/state")
     [record] = records()
     assert record.parent == Path.home() / "state/runbook"
     assert [path.stat().st_mode & 0o777 for path in [record.parent, record]] == [0o700, 0o600]
@@ -238,8 +225,8 @@ def runs_that_go_on_at_once_each_keep_their_record():
     write_book(Send=SEND)
     names = [shutil.copy("book.md", f"{number}.md") for number in range(8)]
     with contextlib.ExitStack() as stack:
-        for t in [stack.enter_context(Terminal(name)) for name in names]:
+        for t in [stack.enter_context(Terminal(book=name)) for name in names]:
             t.handover()
     for name in names:
         shutil.rmtree(f"{name}.run")
-        expect_refusal(f"{name}.run", name)
+        assert os.path.abspath(f"{name}.run") in refusal(book=name)

@@ -1,9 +1,7 @@
 """A runbook with inputs and a secret, for inputs.py and secret.py."""
-import os
-from contextlib import contextmanager
 from pathlib import Path
 
-from harness import CTRL_G, Terminal, text_of
+from harness import Terminal
 
 FENCE = """\
 ```inputs
@@ -28,47 +26,14 @@ check: test -s two
 ```
 """
 GIVEN = ["HOST=db1", "STAGE=staging"]
-SECRET = os.environ["TOKEN"] = "s3cret-tok"
-
-
-@contextmanager
-def no_token():
-    del os.environ["TOKEN"]
-    yield
-    os.environ["TOKEN"] = SECRET
+SECRET = "s3cret-tok"
 
 
 def write(source=BOOK):
-    Path("b.md").write_text(source)
-
-
-def run(*inputs, **variables):
-    return Terminal("b.md", *inputs, **variables)
+    Path("book.md").write_text(source)
 
 
 def begin(source=BOOK, **variables):
+    """TOKEN comes from the script's own environment, unless it's among the variables."""
     write(source)
-    return run(*GIVEN, **variables)
-
-
-def leave(t):
-    t.handover()
-    t.type("exit\r")
-    assert t.exit_code() == 1
-
-
-def finish(t):
-    t.handover()
-    t.type("guide done\r" + CTRL_G)
-    assert t.exit_code() == 0
-
-
-def refusal(*inputs, **variables):
-    """Returns the message. It has a terminal, so that the lack of one can't be the reason."""
-    progress = text_of("b.md.run/progress.json")
-    with run(*inputs, **variables) as t:
-        message = t.expect("\n")
-        assert t.exit_code() == 2 and message.startswith("runbook: "), message
-        assert t.output.decode() == message + "\n"
-    assert text_of("b.md.run/progress.json") == progress
-    return message
+    return Terminal(*GIVEN, **variables)

@@ -1,22 +1,25 @@
 #!/usr/bin/env python3
 """A secret reaches the shell's commands, and never the progress, `status` or the suggestions."""
+import os
 import re
 from pathlib import Path
 
-from harness import CTRL_G, case, command, text_of
-from sample import BOOK, FENCE, GIVEN, SECRET, begin, leave, no_token, refusal, run, write
+from harness import CTRL_G, Terminal, case, command, refusal, text_of
+from sample import BOOK, FENCE, GIVEN, SECRET, begin, write
+
+os.environ["TOKEN"] = SECRET
 
 
 def is_kept(secret=SECRET):
-    saved = [path.read_text() for path in Path("b.md.run").iterdir()]
-    return any(secret in text for text in [*saved, command("status", "b.md").stdout, command("edits", "b.md").stdout])
+    saved = [path.read_text() for path in Path("book.md.run").iterdir()]
+    return any(secret in text for text in [*saved, command("status", "book.md").stdout, command("edits", "book.md").stdout])
 
 
 @case
 def a_doubtful_start_is_refused_without_showing_the_secret():
     write()
-    with no_token():
-        assert {"HOST", "PORT", "STAGE", "TOKEN"} & set(re.findall(r"\w+", refusal(HOST="db1"))) == {"HOST", "STAGE", "TOKEN"}
+    named = set(re.findall(r"\w+", refusal(HOST="db1", TOKEN=None)))
+    assert {"HOST", "PORT", "STAGE", "TOKEN"} & named == {"HOST", "STAGE", "TOKEN"}
     for inputs, name in [
         (["HOST=db1", "STAGE=prod"], "STAGE"),
         (["HOST=", "STAGE=staging"], "HOST"),
@@ -31,7 +34,7 @@ def a_doubtful_start_is_refused_without_showing_the_secret():
         message = refusal(*GIVEN, TOKEN=value)
         assert "TOKEN" in message and SECRET not in message and "short" not in message
     assert text_of("one") is None
-    with run("HOST=db2", "STAGE=production") as t:
+    with Terminal("HOST=db2", "STAGE=production") as t:
         t.handover()
     assert text_of("one") == "db2:5432 production\n"
 
@@ -40,7 +43,7 @@ def a_doubtful_start_is_refused_without_showing_the_secret():
 def a_secret_reaches_commands_exactly_and_is_not_shown_on_the_way():
     value = SECRET + " '\"$(touch x)\\*é"
     for options in ["hashall", "verbose", "xtrace"]:
-        command("reset", "b.md")
+        command("reset", "book.md")
         block = ["run: export -n TOKEN", f"run: printenv TOKEN > {options}", f"check: test -s {options}"]
         with begin(FENCE + "\n".join(["## Use", "```step", *block, "```"]), TOKEN=value, SHELLOPTS=options) as t:
             assert t.exit_code() == 0 and SECRET.encode() not in t.output
@@ -54,11 +57,10 @@ def a_stand_in_is_recorded_and_the_secret_can_be_rotated():
         t.type(f"true --token {SECRET}\rguide done used {SECRET}\rexit\r")
         assert t.exit_code() == 1
     assert not is_kept()
-    with no_token():
-        assert "+# run: true --token $TOKEN\n" in command("edits", "b.md").stdout
-        assert "2. Look: done on your word: used $TOKEN\n" in command("status", "b.md").stdout
-        assert "TOKEN" in refusal()
-    with run(TOKEN="rotated-tok") as t:
+    assert "+# run: true --token $TOKEN\n" in command("edits", "book.md", TOKEN=None).stdout
+    assert "2. Look: done on your word: used $TOKEN\n" in command("status", "book.md", TOKEN=None).stdout
+    assert "TOKEN" in refusal(TOKEN=None)
+    with Terminal(TOKEN="rotated-tok") as t:
         assert t.exit_code() == 0
     assert text_of("two") == "db1:5432\n"
 
@@ -74,12 +76,12 @@ def however_a_secret_is_entered_it_is_not_recorded():
         f"cat <<END\r{value}\rEND",
         f"true '\r{value}'",
     ]:
-        command("reset", "b.md")
+        command("reset", "book.md")
         with begin(TOKEN=value) as t:
             t.handover()
             t.type(f"{keys}\rguide 2 done\r" + CTRL_G)
             assert t.exit_code() == 0
-        assert "$TOKEN" in command("edits", "b.md").stdout and not is_kept(value), keys
+        assert "$TOKEN" in command("edits", "book.md").stdout and not is_kept(value), keys
 
 
 def capturing(*lines):
@@ -91,7 +93,7 @@ def a_capture_that_contains_a_secret_fails():
     with begin(capturing('capture: URL = echo "db://me:$TOKEN@$HOST"')) as t:
         assert "guide| URL would contain TOKEN" in t.handover() and text_of("one")
         assert "URL contains TOKEN" in t.enter("URL=x$TOKEN") + t.enter("true")
-        status = command("status", "b.md").stdout
+        status = command("status", "book.md").stdout
         assert "1. Note: started" in status and "URL" not in status
         assert SECRET.encode() not in t.output and not is_kept()
 
@@ -101,11 +103,11 @@ def a_capture_fails_just_if_it_contains_a_secret_and_a_trace_never_shows_one():
     value = "s3cret*[a]\\é"
     for setting in ["true", "set -eux"]:
         for output, is_captured in [(f"a\n{value}\nb", False), (f"\udcff{value}", False), ("s3cret-aé", True)]:
-            command("reset", "b.md")
+            command("reset", "book.md")
             Path("output").write_text(output, errors="surrogateescape")
             with begin(capturing(f"run: {setting}", "capture: URL = cat output"), TOKEN=value, LANG="C.UTF-8") as t:
                 assert ("2. Look" in t.handover()) == is_captured
-                assert ("URL=" in command("status", "b.md").stdout) == is_captured
+                assert ("URL=" in command("status", "book.md").stdout) == is_captured
                 assert b"s3cret*" not in t.output and not is_kept("s3cret*")
 
 
@@ -116,6 +118,7 @@ def a_new_token_that_the_run_made_is_hidden_once_it_is_the_secret():
         t.handover()
         t.type("true rotated-tok\rguide 3 done used rotated-tok\rexit\r")
         assert t.exit_code() == 1 and is_kept("rotated-tok")
-    with run(TOKEN="rotated-tok") as t:
-        leave(t)
+    with Terminal(TOKEN="rotated-tok") as t:
+        t.handover()
+        t.leave()
         assert b"rotated-tok" not in t.output and not is_kept("rotated-tok")

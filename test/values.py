@@ -134,8 +134,8 @@ def the_person_chooses_another_folder_if_that_one_is_gone():
 @case
 def a_value_is_not_captured_into_a_variable_that_bash_overwrites():
     write_book(Count=["capture: LINES = echo 4242", "check: true"])
-    refusal = command("status", "book.md")
-    assert refusal.returncode == 2 and "book.md:3: the shell uses this name" in refusal.stderr
+    status = command("status", "book.md")
+    assert status.returncode == 2 and "book.md:3: the shell uses this name" in status.stderr
 
 
 @case
