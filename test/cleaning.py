@@ -22,7 +22,7 @@ def a_run_that_is_cleaned_away_goes_on_and_survives_a_crash():
     write_book(Send=SEND, Clean=["run: rm -rf book.md.run; touch c", "check: test -e c"], Next=NEXT, Look=[])
     with Terminal() as t:
         t.handover()
-        t.type("guide done\r" + CTRL_G)
+        t.hand_back("guide done")
         assert "4. Look" in t.handover() and text_of("n") == "" and is_locked()
         t.enter(f"rm {SAVED}")
         t.until(lambda: text_of(SAVED))
@@ -90,7 +90,7 @@ def a_run_that_another_guide_has_taken_is_left_to_it_even_once_that_has_gone():
                 others = text_of(SAVED)
                 Path("go").touch()
                 assert "another guide" in t.handover()
-                t.type("guide retry\r" + CTRL_G)
+                t.hand_back("guide retry")
                 assert "another guide" in t.handover()
                 t.type("exit\r")
                 assert t.exit_code() == 2

@@ -58,7 +58,7 @@ def the_person_can_look_around_meanwhile():
         time.sleep(1.5)
         t.type("echo $((6 * 7))\r")
         assert "guide_check" not in t.expect("42")
-        t.type(CTRL_G)
+        t.hand_back()
         t.expect("waiting")
         Path("up").touch()
         assert t.exit_code() == 0

@@ -7,7 +7,7 @@ import signal
 import tempfile
 from pathlib import Path
 
-from harness import CTRL_G, Terminal, case, text_of, write_book
+from harness import Terminal, case, crash_at_handover, text_of, write_book
 
 
 @case
@@ -16,7 +16,7 @@ def a_step_that_starts_over_does_so_where_it_began():
     write_book(Build=["run: rm -rf build", "run: cd app", "run: cp ready made", "check: test -e made"])
     with Terminal() as t:
         t.handover()
-        t.type("touch ready\r" + CTRL_G)
+        t.hand_back("touch ready")
         t.expect("cd app")
         assert os.path.exists("app/build")
         assert t.exit_code() == 0
@@ -29,7 +29,7 @@ def a_step_is_rechecked_where_it_passed():
     write_book(Clean=clean, Enter=["run: cd app", "check: test ${PWD##*/} = app"], Look=[])
     with Terminal() as t:
         t.handover()
-        t.type(CTRL_G)
+        t.hand_back()
         assert "No longer done" not in t.handover()
         assert "/app\r" in t.enter("pwd")
 
@@ -40,12 +40,10 @@ def the_folder_that_the_person_chose_survives_a_restart():
     write_book(Look=[], Touch=["run: touch made", "check: test -e made"])
     with Terminal() as t:
         t.handover()
-        t.type("cd chosen; guide here\rexit\r")
-        assert t.exit_code() == 1
+        t.leave("cd chosen; guide here")
     with Terminal() as t:
         t.handover()
-        t.type("guide done\r" + CTRL_G)
-        assert t.exit_code() == 0
+        t.finish("guide done")
     assert (text_of("chosen/made"), text_of("made")) == ("", None)
 
 
@@ -57,8 +55,7 @@ def the_guides_own_moves_do_not_change_where_cd_dash_goes():
     write_book(Start=["check: true"], Enter=enter, Look=[], Back=back)
     with Terminal() as t:
         t.handover()
-        t.type("guide done\r" + CTRL_G)
-        assert t.exit_code() == 0
+        t.finish("guide done")
     assert text_of("a/made") == ""
 
 
@@ -86,13 +83,12 @@ def a_skipped_cd_stops_the_guide_until_it_is_told_where_to_work():
     write_fetch_book("run: cd app", "run: touch fetched")
     with Terminal() as t:
         expect_question(t)
-        t.type(CTRL_G)
+        t.hand_back()
         expect_question(t)
         t.stop(signal.SIGKILL)
     with Terminal() as t:
         expect_question(t)
-        t.type("cd app\rguide here\r" + CTRL_G)
-        assert t.exit_code() == 0
+        t.finish("cd app", "guide here")
     assert builds() == ["build"]
 
 
@@ -102,7 +98,7 @@ def so_does_the_cd_of_an_overridden_step():
     os.rmdir("app/fetched")
     with Terminal() as t:
         t.handover()
-        t.type("guide done\r" + CTRL_G)
+        t.hand_back("guide done")
         expect_question(t)
 
 
@@ -129,8 +125,7 @@ def a_cd_that_is_edited_out_of_a_failed_step_no_longer_counts():
         write_book(Build=["run: cd app && false", check], Clean=clean)
         with Terminal(TOP=os.getcwd()) as t:
             t.handover()
-            t.type("exit\r")
-            assert t.exit_code() == 1
+            t.leave()
         write_book(Build=[f"run: {line}", check], Clean=clean)
         with Terminal(TOP=os.getcwd()) as t:
             assert t.exit_code() == 0
@@ -160,8 +155,7 @@ def looking_around_does_not_change_where_the_runbook_goes_back_to():
         begin_return_book(enter, back)
         with Terminal() as t:
             t.handover()
-            t.type(f"{look}\rguide done\r" + CTRL_G)
-            assert t.exit_code() == 0
+            t.finish(look, "guide done")
         assert removed() == ["build"], back
 
 
@@ -173,8 +167,7 @@ def nor_does_a_restart():
             t.handover()
             t.enter("guide done")
             t.until(lambda: "overridden" in text_of("book.md.run/progress.json"))
-            t.stop(signal.SIGKILL) if is_crash else t.type("exit\r")
-            assert is_crash or t.exit_code() == 1
+            t.stop(signal.SIGKILL) if is_crash else t.leave()
         with Terminal(OLDPWD=os.path.abspath("other")) as t:
             assert t.exit_code() == 0 and b"Over to you" not in t.output
         assert removed() == ["build"], back
@@ -184,8 +177,7 @@ def nor_does_a_restart():
 def a_new_run_has_nowhere_to_go_back_to():
     begin_return_book("", "")
     write_book(Clean=["run: cd -", "run: rm -r build", "check: test ! -e build"])
-    with Terminal(OLDPWD=os.path.abspath("other")) as t:
-        t.handover()
+    crash_at_handover(OLDPWD=os.path.abspath("other"))
     assert removed() == []
 
 
@@ -216,7 +208,6 @@ def where_the_guide_cannot_know_the_way_back_it_hands_over():
         with Terminal(OLDPWD=os.path.abspath("other")) as t:
             if not is_older_run:
                 t.handover()
-                t.type("pushd ../other\rpushd ../app\rguide here\rguide done\r" + CTRL_G)
+                t.hand_back("pushd ../other", "pushd ../app", "guide here", "guide done")
             assert "3. Clean" in t.handover() and removed() == [], back
-            t.type("cd ..; rm -r build; guide done\r" + CTRL_G)
-            assert t.exit_code() == 0
+            t.finish("cd ..; rm -r build; guide done")

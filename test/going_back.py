@@ -8,7 +8,7 @@ import subprocess
 import tempfile
 from pathlib import Path
 
-from harness import CTRL_G, Terminal, case, command, text_of, write_book
+from harness import Terminal, case, command, text_of, write_book
 
 NAMES = ["a", "b c", "it's", "é;%", "new\nline"]
 RETURNS = ["cd -", "cd -", "popd", "popd", "pushd", "pushd +1", 'cd "$OLDPWD"', "dirs -c", "popd -n"]
@@ -68,6 +68,6 @@ def each_line_runs_where_it_would_if_nobody_had_moved_and_the_session_had_not_en
                     t.type(f"{moves}guide done\recho $((6 * 7))\r")
                     t.expect("42\r\n")
                     ending = rng.choice([None, None, signal.SIGTERM, signal.SIGKILL])
-                    t.stop(ending) if ending else t.type(CTRL_G)
+                    t.stop(ending) if ending else t.hand_back()
                 assert ending or t.exit_code() == 0, seed
         assert text_of("log") == expected, seed

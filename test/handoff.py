@@ -44,8 +44,7 @@ def the_guide_types_nothing_into_the_persons_programs():
             assert text_of("made") is None
             t.type(leave)
             t.expect("runbook:")
-            t.type(CTRL_G)
-            assert t.exit_code() == 0
+            t.finish()
         assert text_of("heard") == ""
         Path("made").unlink()
         command("reset", "book.md")
@@ -56,8 +55,7 @@ def a_hand_back_waits_for_all_that_was_typed_ahead():
     write_book(Look=[], Last=["run: echo guide >> log", "check: grep -q guide log"])
     with Terminal() as t:
         t.handover()
-        t.type("guide done\rsleep 0.2; echo one >> log\rsleep 0.2; echo two >> log\r" + CTRL_G)
-        assert t.exit_code() == 0
+        t.finish("guide done", "sleep 0.2; echo one >> log", "sleep 0.2; echo two >> log")
     assert text_of("log") == "one\ntwo\nguide\n"
 
 
@@ -74,8 +72,7 @@ def leaving_a_history_search_with_ctrl_g_is_not_a_hand_back():
         t.type(CTRL_G)
         t.expect("You still have the keyboard")
         assert text_of("made") is None
-        t.type(CTRL_G)
-        assert t.exit_code() == 0
+        t.finish()
 
 
 @case
@@ -83,7 +80,7 @@ def an_unrepeatable_command_is_noticed_in_the_middle_of_a_paste():
     write_book(Look=[], Send=["run: echo sent >> log", "check: false", "unrepeatable"])
     with Terminal() as t:
         t.handover()
-        t.type("\x1b[200~true\n  echo sent >> log\nguide done\x1b[201~\r" + CTRL_G)
+        t.hand_back("\x1b[200~true\n  echo sent >> log\nguide done\x1b[201~")
         assert "may have been tried" in t.handover()
     assert text_of("log") == "sent\n"
 
@@ -93,10 +90,9 @@ def a_password_is_neither_recorded_nor_a_reason_to_start_over():
     write_book(Log_in=[f"run: {ASK}", 'run: echo "$word" >> log', "check: test -e log", "unrepeatable"], Look=[])
     with Terminal() as t:
         t.expect("Password:")
-        t.type("hunter2\r" + CTRL_G)
+        t.hand_back("hunter2")
         t.handover()
-        t.type(" echo hunter2\rguide done\r" + CTRL_G)
-        assert t.exit_code() == 0
+        t.finish(" echo hunter2", "guide done")
     assert text_of("log") == "hunter2\n" and "hunter2" not in text_of("book.md.run/progress.json")
 
 
@@ -110,10 +106,9 @@ def an_unrepeatable_step_is_not_retried_after_a_crash():
         assert "may have been tried" in t.handover()
         assert "another guide" in command("run", "book.md").stderr
         assert "another guide" in command("reset", "book.md").stderr
-        t.type(CTRL_G)
+        t.hand_back()
         assert "may have been tried" in t.handover() and text_of("log") == "sent\n"
-        t.type("guide retry\r" + CTRL_G)
-        assert t.exit_code() == 0
+        t.finish("guide retry")
     assert text_of("log") == "sent\nsent\n"
 
 
@@ -132,8 +127,7 @@ def a_step_that_was_done_elsewhere_is_not_typed_under_a_new_title():
     write_book(Look=[], Sned=send)
     with Terminal() as t:
         t.handover()
-        t.type("guide 2 done sent from my laptop\rguide done\rexit\r")
-        assert t.exit_code() == 1
+        t.leave("guide 2 done sent from my laptop", "guide done")
     write_book(Look=[], Send=send)
     assert '"Sned", which the runbook no longer has' in refusal()
     write_book(Look=[], Sned=send)
@@ -145,8 +139,7 @@ def a_step_that_was_done_elsewhere_is_not_typed_under_a_new_title():
 @case
 def damaged_progress_does_not_make_a_step_look_untried():
     write_book(Send=["run: echo sent >> log", "check: false", "unrepeatable"])
-    with Terminal() as t:
-        t.handover()
+    crash_at_handover()
     file = Path("book.md.run/progress.json")
     for damaged in [file.read_text().replace('["Send"]', "[]"), "{}"]:
         file.write_text(damaged)
@@ -175,8 +168,7 @@ def a_check_that_the_person_interrupts_does_not_count():
         t.expect("42\r\n")
         t.type(CTRL_C)
         t.expect("runbook:")
-        t.type("exit\r")
-        assert t.exit_code() == 1
+        t.leave()
     assert command("status", "book.md").stdout == "1. Wait: to do\n"
 
 
@@ -185,8 +177,7 @@ def an_incomplete_command_goes_to_the_person():
     write_book(Quote=["run: echo 'open", *TOUCH])
     with Terminal() as t:
         t.expect("That command is incomplete")
-        t.type("closed' > log\r" + CTRL_G)
-        assert t.exit_code() == 0
+        t.finish("closed' > log")
     assert text_of("log") == "open\nclosed\n"
 
 
@@ -207,8 +198,7 @@ def shift_f3_takes_the_keyboard_though_it_looks_like_a_reply():
         t.type("\x1b[1;2R")
         t.expect("You have the keyboard")
         t.expect("runbook:")
-        t.type("exit\r")
-        assert t.exit_code() == 1
+        t.leave()
     assert text_of("made") is None
 
 
@@ -221,8 +211,7 @@ def a_reply_that_nobody_read_does_not_leave_the_guide_stuck():
         t.type("\x1b[3;1R")
         t.expect("left some input unread")
         t.expect("runbook:")
-        t.type("\x15\r" + CTRL_G)
-        assert t.exit_code() == 0
+        t.finish("\x15")
 
 
 @case
@@ -240,8 +229,7 @@ def the_person_is_told_how_to_hand_back_at_a_prompt_that_began_with_unread_keys(
         t.expect("press Ctrl-C and then Ctrl-G")
         t.type(CTRL_C)
         t.expect("runbook:")
-        t.type(CTRL_G)
-        assert t.exit_code() == 0
+        t.finish()
 
 
 @case
@@ -251,7 +239,7 @@ def the_guide_survives_changes_to_the_shell():
         write_book(Look=[], Touch=[f"run: echo 'é\t'\"!x\" > {number}", f"check: test -e {number} || exit 1 # note"])
         with Terminal() as t:
             t.handover()
-            t.type(f"{change}\rguide done\r" + CTRL_G)
+            t.hand_back(change, "guide done")
             assert t.exit_code() == 0, change
         assert text_of(str(number)) == "é\t!x\n", change
         command("reset", "book.md")

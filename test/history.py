@@ -4,7 +4,7 @@ import os
 import signal
 from pathlib import Path
 
-from harness import CTRL_G, Terminal, case, command, text_of, write_book
+from harness import Terminal, case, command, text_of, write_book
 
 FILES = [".history", ".bash_history", "mine"]
 LINES = "".join(f"echo {number}\n" for number in range(5000))
@@ -30,8 +30,7 @@ def no_history_file_is_cut():
         begin_afresh()
         with Terminal(**variables) as t:
             t.handover()
-            t.type("ls\rguide done\r" + CTRL_G)
-            assert t.exit_code() == 0
+            t.finish("ls", "guide done")
         assert changed_files() == [], variables
 
 
@@ -49,8 +48,7 @@ def changes_by(source, *inputs, keys="", ending=None, **variables):
         if ending:
             t.stop(ending)
         else:
-            t.type("exit\r")
-            assert t.exit_code() == 1
+            t.leave()
         t.until(lambda: has_ended(shell))
     return changed_files() + sorted(set(os.listdir()) - {*FILES, "book.md", "book.md.run"})
 

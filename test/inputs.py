@@ -6,7 +6,7 @@ import subprocess
 import time
 from pathlib import Path
 
-from harness import CTRL_G, Terminal, case, command, refusal, text_of
+from harness import Terminal, case, command, crash_at_handover, refusal, text_of
 from sample import BOOK, FENCE, GIVEN, SECRET, begin, write
 
 LISTED = ["input HOST=db1", "input PORT=5432", "input STAGE=staging"]
@@ -60,8 +60,7 @@ def another_value_is_refused_until_a_reset():
     assert refusal("HOST=db2") == message
     command("reset", "book.md")
     os.remove("one"), os.remove("two")
-    with Terminal("HOST=db2", "STAGE=staging") as t:
-        t.handover()
+    crash_at_handover("HOST=db2", "STAGE=staging")
     assert text_of("one") == "db2:5432 staging\n"
 
 
@@ -111,8 +110,7 @@ def every_kind_of_line_sees_the_inputs_whatever_came_before_it():
         Path("two").unlink(missing_ok=True)
         with begin(FENCE + "\n".join(["## Look", "## See", "```step", *block, f"check: {see}; test -e two", "```"])) as t:
             t.handover()
-            t.type(f"{line}\rguide done\r" + CTRL_G)
-            assert t.exit_code() == 0
+            t.finish(line, "guide done")
         assert text_of("seen") == "db1\n" * 6, line
 
 
@@ -124,7 +122,7 @@ def nothing_is_typed_once_an_input_is_an_array():
             t.handover()
             t.type(f"{line}\rguide done\r")
             for _ in range(2):
-                t.type(CTRL_G)
+                t.hand_back()
                 assert "HOST has become an array" in t.expect("Over to you") and text_of("two") is None
     with Terminal() as t:
         assert t.exit_code() == 0
@@ -144,7 +142,7 @@ def any_name_that_the_shell_knows_holds_its_value_or_is_refused():
             continue
         with Terminal(f"{name}=4242") as t:
             t.handover()
-            t.type("set -eu\recho 'a;é'\rguide done\r" + CTRL_G)
+            t.hand_back("set -eu", "echo 'a;é'", "guide done")
             assert t.exit_code() == 0 and b"readonly" not in t.output, name
         assert text_of("two") == "4242 4242\n", name
         assert "+# run: echo 'a;é'\n" in command("edits", "book.md").stdout, name

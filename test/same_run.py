@@ -29,18 +29,16 @@ def not_once_a_link_to_the_runbook_has_moved():
     write_releases(Send=SEND, Switch=SWITCH, Look=[])
     with Terminal(book="current/book.md") as t:
         t.handover()
-        t.type("guide done\r" + CTRL_G)
+        t.hand_back("guide done")
         assert "3. Look" in t.handover()
         t.stop(signal.SIGKILL)
     assert os.path.abspath("r1/book.md.run") in refusal(book="current/book.md")
     with Terminal(book="r1/book.md") as t:
         assert "3. Look" in t.handover()
-        t.type("exit\r")
-        assert t.exit_code() == 1
+        t.leave()
     assert text_of("log") == "go\n"
     assert command("reset", "current/book.md").returncode == 0
-    with Terminal(book="current/book.md") as t:
-        t.handover()
+    crash_at_handover(book="current/book.md")
     assert text_of("log") == "go\ngo\n"
 
 
@@ -50,14 +48,13 @@ def nor_if_the_crash_comes_during_a_line_that_removed_the_progress():
     os.rename("book.md", "b.md")
     with Terminal(book="b.md") as t:
         t.handover()
-        t.type("guide done\r" + CTRL_G)
+        t.hand_back("guide done")
         t.until(lambda: not os.path.exists("b.md.run"))
         t.stop(signal.SIGKILL)
     assert os.path.abspath("b.md.run") in refusal(book="b.md")
     assert text_of("log") == "go\n"
     shutil.copy("b.md", "c.md")
-    with Terminal(book="c.md") as t:
-        t.handover()
+    crash_at_handover(book="c.md")
     assert text_of("log") == "go\ngo\n"
 
 
@@ -138,8 +135,8 @@ def other_runs_begin_as_before():
     Path("log").unlink()
     with Terminal() as t:
         t.handover()
-        t.type("guide done\r" + CTRL_G)
-        assert t.exit_code() == 0 and records() == []
+        t.finish("guide done")
+        assert records() == []
     shutil.rmtree("book.md.run")
     crash_at_handover()
     shutil.rmtree("book.md.run")
@@ -174,7 +171,7 @@ def a_run_whose_state_folder_moves_with_the_link_is_picked_up():
     words = ["--state", "current/state"]
     with Terminal(*words) as t:
         t.handover()
-        t.type("guide done\r" + CTRL_G)
+        t.hand_back("guide done")
         t.handover()
     for _ in range(2):
         assert "3. Look" in crash_at_handover(*words)

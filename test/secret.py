@@ -4,7 +4,7 @@ import os
 import re
 from pathlib import Path
 
-from harness import CTRL_G, Terminal, case, command, refusal, text_of
+from harness import Terminal, case, command, crash_at_handover, refusal, text_of
 from sample import BOOK, FENCE, GIVEN, SECRET, begin, write
 
 os.environ["TOKEN"] = SECRET
@@ -34,8 +34,7 @@ def a_doubtful_start_is_refused_without_showing_the_secret():
         message = refusal(*GIVEN, TOKEN=value)
         assert "TOKEN" in message and SECRET not in message and "short" not in message
     assert text_of("one") is None
-    with Terminal("HOST=db2", "STAGE=production") as t:
-        t.handover()
+    crash_at_handover("HOST=db2", "STAGE=production")
     assert text_of("one") == "db2:5432 production\n"
 
 
@@ -54,8 +53,7 @@ def a_secret_reaches_commands_exactly_and_is_not_shown_on_the_way():
 def a_stand_in_is_recorded_and_the_secret_can_be_rotated():
     with begin() as t:
         t.handover()
-        t.type(f"true --token {SECRET}\rguide done used {SECRET}\rexit\r")
-        assert t.exit_code() == 1
+        t.leave(f"true --token {SECRET}", f"guide done used {SECRET}")
     assert not is_kept()
     assert "+# run: true --token $TOKEN\n" in command("edits", "book.md", TOKEN=None).stdout
     assert "2. Look: done on your word: used $TOKEN\n" in command("status", "book.md", TOKEN=None).stdout
@@ -79,8 +77,7 @@ def however_a_secret_is_entered_it_is_not_recorded():
         command("reset", "book.md")
         with begin(TOKEN=value) as t:
             t.handover()
-            t.type(f"{keys}\rguide 2 done\r" + CTRL_G)
-            assert t.exit_code() == 0
+            t.finish(keys, "guide 2 done")
         assert "$TOKEN" in command("edits", "book.md").stdout and not is_kept(value), keys
 
 
@@ -116,8 +113,8 @@ def a_new_token_that_the_run_made_is_hidden_once_it_is_the_secret():
     Path("made").write_text("rotated-tok")
     with begin(capturing("capture: NEW = cat made")) as t:
         t.handover()
-        t.type("true rotated-tok\rguide 3 done used rotated-tok\rexit\r")
-        assert t.exit_code() == 1 and is_kept("rotated-tok")
+        t.leave("true rotated-tok", "guide 3 done used rotated-tok")
+        assert is_kept("rotated-tok")
     with Terminal(TOKEN="rotated-tok") as t:
         t.handover()
         t.leave()

@@ -3,7 +3,7 @@
 import signal
 from pathlib import Path
 
-from harness import CTRL_G, Terminal, case, text_of, write_book
+from harness import Terminal, case, text_of, write_book
 
 BACK_UP = ["run: cp data bak", "check: cmp -s data bak"]
 COUNT = ["capture: ROWS = wc -l < bak", 'check: test -n "$ROWS"']
@@ -14,7 +14,7 @@ def spoil_backup(line):
     Path("data").write_text("row\n" * 5)
     t = Terminal()
     t.handover()
-    t.type(f"{line}\rguide done\r" + CTRL_G)
+    t.hand_back(line, "guide done")
     assert "No longer done: 1. Back_up" in t.handover()
     return t
 
@@ -23,8 +23,7 @@ def spoil_backup(line):
 def a_count_of_a_bad_backup_is_taken_again():
     write_book(Back_up=BACK_UP, Look=[], Count=COUNT, Use=USE)
     with spoil_backup("seq 2 > bak") as t:
-        t.type(CTRL_G)
-        assert t.exit_code() == 0
+        t.finish()
     assert text_of("out") == "5\n"
 
 
@@ -35,8 +34,7 @@ def it_is_taken_again_after_a_crash():
         t.stop(signal.SIGKILL)
     with Terminal() as t:
         t.handover()
-        t.type(CTRL_G)
-        assert t.exit_code() == 0
+        t.finish()
     assert text_of("out") == "5\n"
 
 
@@ -44,8 +42,7 @@ def it_is_taken_again_after_a_crash():
 def a_count_of_a_good_backup_stays():
     write_book(Back_up=BACK_UP, Count=COUNT, Look=[], Use=USE)
     with spoil_backup("seq 7 > data") as t:
-        t.type(CTRL_G)
-        assert t.exit_code() == 0
+        t.finish()
     assert (text_of("bak").count("\n"), text_of("out")) == (7, "5\n")
 
 
@@ -53,7 +50,7 @@ def a_count_of_a_good_backup_stays():
 def a_value_that_the_person_has_set_since_stays_too():
     write_book(Back_up=BACK_UP, Look=[], Count=["capture: SIZE = wc -c < bak", *COUNT], Use=USE)
     with spoil_backup("seq 2 > bak") as t:
-        t.type("ROWS=9\r" + CTRL_G)
+        t.hand_back("ROWS=9")
         t.expect("SIZE=20")
         assert t.exit_code() == 0
     assert text_of("out") == "9\n"

@@ -18,7 +18,7 @@ def the_persons_own_retry_uses_up_the_leave_on_the_same_line():
     write_book(Send=STEP)
     with Terminal() as t:
         t.handover()
-        t.type(f"guide retry && {SEND}\r" + CTRL_G)
+        t.hand_back(f"guide retry && {SEND}")
         t.handover()
     assert text_of("log") == "sent\n" * 2
 
@@ -97,7 +97,7 @@ def no_line_runs_until_the_guide_has_saved_what_it_may_try():
             t.stop(signal.SIGCONT)
         with Terminal() as t:
             t.handover()
-            t.type("guide done\r" + CTRL_G)
+            t.hand_back("guide done")
             t.handover()
         assert text_of("log") in ["", "sent\n"], fate
     assert "Send (unrepeatable): started" in text_of("saved")

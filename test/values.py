@@ -4,7 +4,7 @@ import os
 import signal
 from pathlib import Path
 
-from harness import CTRL_G, Terminal, case, command, text_of, write_book
+from harness import Terminal, case, command, crash_at_handover, text_of, write_book
 
 READ = ["capture: VALUE = cat source", 'check: test -n "$VALUE"']
 USE = ['run: printf %s "$VALUE" > used', "check: test -e used"]
@@ -22,8 +22,7 @@ def any_value_survives_a_crash_and_is_not_captured_again():
     Path("source").write_text("changed")
     with Terminal() as t:
         t.handover()
-        t.type("guide done\r" + CTRL_G)
-        assert t.exit_code() == 0
+        t.finish("guide done")
     assert Path("used").read_bytes() == value.encode() and text_of("hacked") is None
 
 
@@ -32,10 +31,9 @@ def a_line_with_a_missing_value_waits_for_the_person_to_set_it():
     write_book(Read=READ, Use=USE)
     with Terminal() as t:
         t.handover()
-        t.type("guide done\r" + CTRL_G)
+        t.hand_back("guide done")
         assert "VALUE has no value" in t.handover() and text_of("used") is None
-        t.type("VALUE=mine\r" + CTRL_G)
-        assert t.exit_code() == 0
+        t.finish("VALUE=mine")
     assert text_of("used") == "mine"
 
 
@@ -45,10 +43,9 @@ def a_value_is_kept_through_a_lapse_that_mends_itself():
     write_book(Read=[*READ, "check: test ! -e down"], Look=[], Use=USE)
     with Terminal() as t:
         t.handover()
-        t.type("touch down; echo second > source\rguide done\r" + CTRL_G)
+        t.hand_back("touch down; echo second > source", "guide done")
         assert "No longer done: 1. Read" in t.handover()
-        t.type("rm down\r" + CTRL_G)
-        assert t.exit_code() == 0
+        t.finish("rm down")
     assert text_of("used") == "first"
 
 
@@ -58,12 +55,11 @@ def a_value_is_kept_through_a_lapse_that_outlasts_a_hand_back():
     write_book(Read=[*READ, "check: set -e; test ! -e 'down'; true # note"], Look=[], Use=USE)
     with Terminal() as t:
         t.handover()
-        t.type("touch down; echo second > source\rguide done\r" + CTRL_G)
+        t.hand_back("touch down; echo second > source", "guide done")
         t.handover()
-        t.type(CTRL_G)
+        t.hand_back()
         t.handover()
-        t.type("rm down\r" + CTRL_G)
-        assert t.exit_code() == 0
+        t.finish("rm down")
     assert text_of("used") == "first"
 
 
@@ -73,10 +69,9 @@ def a_step_that_the_person_repeats_captures_its_values_again():
     write_book(Read=[*READ, "check: grep -x \"$VALUE\" 'source' # note"], Look=[], Use=USE)
     with Terminal() as t:
         t.handover()
-        t.type("rm source\rguide done\r" + CTRL_G)
+        t.hand_back("rm source", "guide done")
         t.handover()
-        t.type("echo second > source\r" + CTRL_G)
-        assert t.exit_code() == 0
+        t.finish("echo second > source")
     assert text_of("used") == "second"
 
 
@@ -86,10 +81,9 @@ def a_step_that_is_repeated_captures_its_values_again():
     write_book(Read=["run: cp next source", *READ, "check: test -e source"], Look=[], Use=USE)
     with Terminal() as t:
         t.handover()
-        t.type("rm source; echo second > next\rguide done\r" + CTRL_G)
+        t.hand_back("rm source; echo second > next", "guide done")
         t.handover()
-        t.type(CTRL_G)
-        assert t.exit_code() == 0
+        t.finish()
     assert text_of("used") == "second"
 
 
@@ -109,13 +103,10 @@ TOUCH = ["run: touch made", "check: test -e made"]
 @case
 def the_guide_goes_back_to_its_folder_after_a_restart_and_a_hand_back():
     write_book(Enter=ENTER, Look=[], Touch=TOUCH)
-    with Terminal() as t:
-        t.handover()
-        t.stop(signal.SIGKILL)
+    crash_at_handover()
     with Terminal() as t:
         assert "No longer done" not in t.handover()
-        t.type("cd ..\rguide done\r" + CTRL_G)
-        assert t.exit_code() == 0
+        t.finish("cd ..", "guide done")
     assert (text_of("work/made"), text_of("made")) == ("", None)
 
 
@@ -124,10 +115,9 @@ def the_person_chooses_another_folder_if_that_one_is_gone():
     write_book(Enter=ENTER, Look=["undoes: Enter"], Touch=TOUCH)
     with Terminal() as t:
         t.handover()
-        t.type("cd ..; rmdir work; mkdir other\rguide done\r" + CTRL_G)
+        t.hand_back("cd ..; rmdir work; mkdir other", "guide done")
         assert "can't get back" in t.handover() and text_of("made") is None
-        t.type("cd other; guide here\r" + CTRL_G)
-        assert t.exit_code() == 0
+        t.finish("cd other; guide here")
     assert (text_of("other/made"), text_of("made")) == ("", None)
 
 
@@ -155,7 +145,7 @@ def any_name_that_the_shell_knows_keeps_its_value_or_is_refused():
             continue
         with Terminal() as t:
             t.expect("Over to you")
-            t.type("guide done\r" + CTRL_G)
+            t.hand_back("guide done")
             t.until(lambda: b"Finished" in t.output or t.output.count(b"Over to you") > 1)
         if text_of("used") != "4242\n":
             wrong.append(name)
@@ -166,8 +156,7 @@ def any_name_that_the_shell_knows_keeps_its_value_or_is_refused():
 def a_capture_fails_if_its_variable_cannot_be_set():
     write_book(Fix=["run: readonly VALUE=old", 'check: test "$(declare -p VALUE)"'], Read=READ, Use=USE)
     Path("source").write_text("new")
-    with Terminal() as t:
-        t.handover()
+    crash_at_handover()
     assert text_of("used") is None
 
 
@@ -179,6 +168,6 @@ def no_way_of_expanding_a_missing_value_is_typed():
         write_book(Read=READ, Use=[f"run: : {expansion}"])
         with Terminal() as t:
             t.handover()
-            t.type("guide done\r" + CTRL_G)
+            t.hand_back("guide done")
             assert "VALUE has no value" in t.handover(), expansion
         command("reset", "book.md")

@@ -3,7 +3,7 @@
 import time
 from pathlib import Path
 
-from harness import CTRL_G, Terminal, case, command, later, text_of, write_book
+from harness import Terminal, case, command, later, text_of, write_book
 
 GO, UP = "run: echo go >> log", "check: test -e up"
 USE = ["run: touch used", "check: test -e used"]
@@ -56,8 +56,7 @@ def the_guide_hands_over_when_the_time_runs_out():
     write_book(Start=[GO, UP, "wait: 2"], Use=USE)
     with Terminal() as t:
         run_out(t)
-        t.type("touch up\r" + CTRL_G)
-        assert t.exit_code() == 0
+        t.finish("touch up")
     assert text_of("log") == "go\n"
 
 
@@ -66,7 +65,7 @@ def a_hand_back_then_repeats_the_step():
     write_book(Start=[GO, UP, "wait: 2"], Use=USE)
     with Terminal() as t:
         run_out(t)
-        t.type(CTRL_G)
+        t.hand_back()
         run_out(t)
     assert text_of("log") == "go\ngo\n"
 
@@ -76,7 +75,7 @@ def unless_it_is_unrepeatable():
     write_book(Start=[GO, UP, "wait: 2", "unrepeatable"], Use=USE)
     with Terminal() as t:
         run_out(t)
-        t.type(CTRL_G)
+        t.hand_back()
         said = t.handover()
     assert "`guide retry` or `guide done`" in said and "waiting" not in said
     assert text_of("log") == "go\n"
@@ -112,7 +111,7 @@ def a_recheck_does_not_wait():
     write_book(Start=[GO, UP, "wait: 20"], Look=[], Use=USE)
     with later("sleep 2; touch up"), Terminal() as t:
         assert "2. Look" in t.handover()
-        t.type("rm up\rguide done\r" + CTRL_G)
+        t.hand_back("rm up", "guide done")
         said = t.handover()
     assert "No longer done: 1. Start" in said and "waiting" not in said
     assert text_of("used") is None
