@@ -4,6 +4,7 @@ import itertools
 import subprocess
 
 from harness import Terminal, case, command, text_of, write_book
+from steps import touch
 
 
 @case

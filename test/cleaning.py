@@ -6,9 +6,8 @@ import signal
 from pathlib import Path
 
 from harness import CTRL_G, Terminal, case, command, crash_at_handover, refusal, text_of, write_book
+from steps import SEND, touch
 
-SEND = ["unrepeatable", "run: echo sent >> log"]
-NEXT = ["run: touch n", "check: test -e n"]
 SAVED = "book.md.run/progress.json"
 
 
@@ -19,7 +18,7 @@ def is_locked():
 
 @case
 def a_run_that_is_cleaned_away_goes_on_and_survives_a_crash():
-    write_book(Send=SEND, Clean=["run: rm -rf book.md.run; touch c", "check: test -e c"], Next=NEXT, Look=[])
+    write_book(Send=SEND, Clean=["run: rm -rf book.md.run; touch c", "check: test -e c"], Next=touch("n"), Look=[])
     with Terminal() as t:
         t.handover()
         t.hand_back("guide done")
@@ -35,12 +34,12 @@ def a_run_that_is_cleaned_away_goes_on_and_survives_a_crash():
 def each_way_to_run(line):
     """Yields a guide that has sent once and is about to meet the line. Then it has n to make."""
     for step, keys in [
-        ([f"run: {line}", *NEXT], ""),
-        ([f"needs: {line}", *NEXT], ""),
-        ([NEXT[0], f"capture: N = test -e n || {{ {line}; }}; ls n", NEXT[1]], ""),
-        ([NEXT[0], f"check: test -e n || {{ {line}; false; }}"], ""),
-        (NEXT, f"{line}\r"),
-        (NEXT, f" {line}\r"),  # This isn't recorded, so there's nothing new to save.
+        ([f"run: {line}", *touch("n")], ""),
+        ([f"needs: {line}", *touch("n")], ""),
+        (["run: touch n", f"capture: N = test -e n || {{ {line}; }}; ls n", "check: test -e n"], ""),
+        (["run: touch n", f"check: test -e n || {{ {line}; false; }}"], ""),
+        (touch("n"), f"{line}\r"),
+        (touch("n"), f" {line}\r"),  # This isn't recorded, so there's nothing new to save.
     ]:
         for entry in Path().iterdir():
             shutil.rmtree(entry) if entry.is_dir() else entry.unlink()

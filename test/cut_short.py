@@ -5,13 +5,11 @@ import time
 from pathlib import Path
 
 from harness import CTRL_G, Terminal, case, later, text_of, write_book
-
-START = ["run: echo go >> log", "check: test -e up", "wait: 20"]
-USE = ["run: touch used", "check: test -e used"]
+from steps import START, touch
 
 
 def goes_on_after(number, *start):
-    write_book(Start=start, Use=USE)
+    write_book(Start=start, Use=touch("used"))
     with Terminal() as t:
         t.expect("waiting")
         time.sleep(2)
@@ -49,7 +47,7 @@ def it_goes_on_in_the_folder_where_the_commands_ended():
 
 @case
 def the_person_can_look_around_meanwhile():
-    write_book(Start=[*START, "unrepeatable"], Use=USE)
+    write_book(Start=[*START, "unrepeatable"], Use=touch("used"))
     with Terminal() as t:
         t.expect("waiting")
         t.type(CTRL_G)

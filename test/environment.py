@@ -6,10 +6,11 @@ import subprocess
 from pathlib import Path
 
 from harness import Terminal, case, command, text_of, write_book
+from steps import touch
 
 
 def is_refused(name, value):
-    write_book(Touch=["run: touch a", "check: test -e a"])
+    write_book(Touch=touch("a"))
     command("reset", "book.md")
     Path("a").unlink(missing_ok=True)
     with Terminal(**{name: value}) as t:

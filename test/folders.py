@@ -8,6 +8,7 @@ import tempfile
 from pathlib import Path
 
 from harness import Terminal, case, crash_at_handover, text_of, write_book
+from steps import CLEAN, enter, touch
 
 
 @case
@@ -26,7 +27,7 @@ def a_step_that_starts_over_does_so_where_it_began():
 def a_step_is_rechecked_where_it_passed():
     os.makedirs("app/build")
     clean = ["run: rm -rf build", "check: test ! -e build"]
-    write_book(Clean=clean, Enter=["run: cd app", "check: test ${PWD##*/} = app"], Look=[])
+    write_book(Clean=clean, Enter=enter("app"), Look=[])
     with Terminal() as t:
         t.handover()
         t.hand_back()
@@ -37,7 +38,7 @@ def a_step_is_rechecked_where_it_passed():
 @case
 def the_folder_that_the_person_chose_survives_a_restart():
     os.mkdir("chosen")
-    write_book(Look=[], Touch=["run: touch made", "check: test -e made"])
+    write_book(Look=[], Touch=touch("made"))
     with Terminal() as t:
         t.handover()
         t.leave("cd chosen; guide here")
@@ -50,9 +51,7 @@ def the_folder_that_the_person_chose_survives_a_restart():
 @case
 def the_guides_own_moves_do_not_change_where_cd_dash_goes():
     os.makedirs("a/b")
-    enter = ["run: cd a", "run: cd b", "check: test ${PWD##*/} = b"]
-    back = ["run: cd -", "run: touch made", "check: test -e made"]
-    write_book(Start=["check: true"], Enter=enter, Look=[], Back=back)
+    write_book(Start=["check: true"], Enter=["run: cd a", *enter("b")], Look=[], Back=["run: cd -", *touch("made")])
     with Terminal() as t:
         t.handover()
         t.finish("guide done")
@@ -63,9 +62,9 @@ def write_fetch_book(*lines):
     for name in ["build/mine", "app/build/old", "app/fetched"]:
         os.makedirs(name)
     write_book(
-        Mark=["run: touch marked", "check: test -e marked"],
+        Mark=touch("marked"),
         Fetch=[*lines, f"check: test -e '{os.getcwd()}/app/fetched'"],
-        Clean=["run: rm -r build", "check: test ! -e build"],
+        Clean=CLEAN,
     )
 
 
@@ -121,28 +120,27 @@ def a_cd_that_is_edited_out_of_a_failed_step_no_longer_counts():
         os.chdir(f"../{number}")
         for name in ["build", "app/build"]:
             os.makedirs(name)
-        check, clean = 'check: test -e "$TOP/app/built"', ["run: rm -r build", "check: test ! -e build"]
-        write_book(Build=["run: cd app && false", check], Clean=clean)
+        check = 'check: test -e "$TOP/app/built"'
+        write_book(Build=["run: cd app && false", check], Clean=CLEAN)
         with Terminal(TOP=os.getcwd()) as t:
             t.handover()
             t.leave()
-        write_book(Build=[f"run: {line}", check], Clean=clean)
+        write_book(Build=[f"run: {line}", check], Clean=CLEAN)
         with Terminal(TOP=os.getcwd()) as t:
             assert t.exit_code() == 0
         assert builds() == [left], line
 
 
 BUILDS = ["build", "app/build", "other/build"]
-WAYS = [("cd app", "cd ../logs", "cd -"), ("pushd app", "pushd ../logs", "popd")]
+WAYS = [("cd", "cd -"), ("pushd", "popd")]  # into a folder, and back
 
 
-def begin_return_book(enter, back):
+def begin_return_book(mover, back):
     """Moves to a new folder with the three builds, whose runbook goes into app and comes back."""
     os.chdir(tempfile.mkdtemp(dir=".."))
     for name in [*BUILDS, "logs"]:
         os.makedirs(name)
-    clean = [f"run: {back}", "run: rm -r build", "check: test ! -e build"]
-    write_book(Enter=[f"run: {enter}", "check: test ${PWD##*/} = app"], Look=[], Clean=clean)
+    write_book(Enter=enter("app", mover), Look=[], Clean=[f"run: {back}", *CLEAN])
 
 
 def removed():
@@ -151,18 +149,18 @@ def removed():
 
 @case
 def looking_around_does_not_change_where_the_runbook_goes_back_to():
-    for enter, look, back in WAYS:
-        begin_return_book(enter, back)
+    for mover, back in WAYS:
+        begin_return_book(mover, back)
         with Terminal() as t:
             t.handover()
-            t.finish(look, "guide done")
+            t.finish(f"{mover} ../logs", "guide done")
         assert removed() == ["build"], back
 
 
 @case
 def nor_does_a_restart():
-    for (enter, _, back), is_crash in itertools.product(WAYS, [False, True]):
-        begin_return_book(enter, back)
+    for (mover, back), is_crash in itertools.product(WAYS, [False, True]):
+        begin_return_book(mover, back)
         with Terminal() as t:
             t.handover()
             t.enter("guide done")
@@ -175,13 +173,13 @@ def nor_does_a_restart():
 
 @case
 def a_new_run_has_nowhere_to_go_back_to():
-    begin_return_book("", "")
-    write_book(Clean=["run: cd -", "run: rm -r build", "check: test ! -e build"])
+    begin_return_book("cd", "cd -")
+    write_book(Clean=["run: cd -", *CLEAN])
     crash_at_handover(OLDPWD=os.path.abspath("other"))
     assert removed() == []
 
 
-def save_as_the_last_version_did(enter):
+def save_as_the_last_version_did(mover):
     """Enter and Look are done."""
     top = os.getcwd()
     progress = {
@@ -191,7 +189,7 @@ def save_as_the_last_version_did(enter):
         "values": {},
         "folder": top,
         "moves": {"Enter": f"{top}/app"},
-        "settled_changes": {"Enter": [enter]},
+        "settled_changes": {"Enter": [f"{mover} app"]},
         "has_reached_end": False,
     }
     os.mkdir("book.md.run", 0o700)
@@ -200,11 +198,11 @@ def save_as_the_last_version_did(enter):
 
 @case
 def where_the_guide_cannot_know_the_way_back_it_hands_over():
-    ways = [("cd app", "cd -; rm -r build"), ("pushd app", "popd; rm -r build"), ("cd app", 'cd "$OLDPWD"')]
-    for (enter, back), is_older_run in itertools.product(ways, [False, True]):
-        begin_return_book(enter, back)
+    ways = [("cd", "cd -; rm -r build"), ("pushd", "popd; rm -r build"), ("cd", 'cd "$OLDPWD"')]
+    for (mover, back), is_older_run in itertools.product(ways, [False, True]):
+        begin_return_book(mover, back)
         if is_older_run:
-            save_as_the_last_version_did(enter)
+            save_as_the_last_version_did(mover)
         with Terminal(OLDPWD=os.path.abspath("other")) as t:
             if not is_older_run:
                 t.handover()

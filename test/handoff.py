@@ -6,14 +6,14 @@ import subprocess
 from pathlib import Path
 
 from harness import CTRL_C, CTRL_G, Terminal, case, command, crash_at_handover, refusal, text_of, write_book
+from steps import FAILING_SEND, SEND, touch
 
-TOUCH = ["run: touch made", "check: test -e made"]
 ASK = 'read -rs -p "Pass""word:" word'
 
 
 @case
 def the_person_interrupts_a_step_and_does_it_another_way():
-    write_book(Slow=["run: sh -c 'echo $((6 * 7)); exec sleep 50'", "check: test -e quick"], Touch=TOUCH)
+    write_book(Slow=["run: sh -c 'echo $((6 * 7)); exec sleep 50'", "check: test -e quick"], Touch=touch("made"))
     with Terminal() as t:
         t.expect("42")
         t.type(CTRL_C)
@@ -33,7 +33,7 @@ def the_person_interrupts_a_step_and_does_it_another_way():
 @case
 def the_guide_types_nothing_into_the_persons_programs():
     for program, leave in [("cat > heard", "\x04"), ("bash --norc -i", "exit\r")]:
-        write_book(Look=[], Touch=TOUCH)
+        write_book(Look=[], Touch=touch("made"))
         with Terminal() as t:
             t.handover()
             t.enter("guide done")
@@ -61,7 +61,7 @@ def a_hand_back_waits_for_all_that_was_typed_ahead():
 
 @case
 def leaving_a_history_search_with_ctrl_g_is_not_a_hand_back():
-    write_book(Look=[], Touch=TOUCH)
+    write_book(Look=[], Touch=touch("made"))
     with Terminal() as t:
         t.handover()
         t.enter("guide done")
@@ -77,7 +77,7 @@ def leaving_a_history_search_with_ctrl_g_is_not_a_hand_back():
 
 @case
 def an_unrepeatable_command_is_noticed_in_the_middle_of_a_paste():
-    write_book(Look=[], Send=["run: echo sent >> log", "check: false", "unrepeatable"])
+    write_book(Look=[], Send=FAILING_SEND)
     with Terminal() as t:
         t.handover()
         t.hand_back("\x1b[200~true\n  echo sent >> log\nguide done\x1b[201~")
@@ -99,7 +99,7 @@ def a_password_is_neither_recorded_nor_a_reason_to_start_over():
 @case
 def an_unrepeatable_step_is_not_retried_after_a_crash():
     crash = "test -e crashed || { touch crashed; kill -9 $PPID; exit; }"
-    write_book(Send=[f"run: echo sent >> log; {crash}", *TOUCH, "unrepeatable"])
+    write_book(Send=[f"run: echo sent >> log; {crash}", *touch("made"), "unrepeatable"])
     with Terminal() as t:
         assert t.exit_code() == -signal.SIGKILL
     with Terminal() as t:
@@ -114,7 +114,7 @@ def an_unrepeatable_step_is_not_retried_after_a_crash():
 
 @case
 def a_link_to_the_runbook_shares_its_progress():
-    write_book(Send=["run: echo sent >> log", "check: false", "unrepeatable"])
+    write_book(Send=FAILING_SEND)
     Path("link.md").symlink_to("book.md")
     for name in ["book.md", "link.md"]:
         crash_at_handover(book=name)
@@ -123,14 +123,13 @@ def a_link_to_the_runbook_shares_its_progress():
 
 @case
 def a_step_that_was_done_elsewhere_is_not_typed_under_a_new_title():
-    send = ["run: echo sent >> log", "unrepeatable"]
-    write_book(Look=[], Sned=send)
+    write_book(Look=[], Sned=SEND)
     with Terminal() as t:
         t.handover()
         t.leave("guide 2 done sent from my laptop", "guide done")
-    write_book(Look=[], Send=send)
+    write_book(Look=[], Send=SEND)
     assert '"Sned", which the runbook no longer has' in refusal()
-    write_book(Look=[], Sned=send)
+    write_book(Look=[], Sned=SEND)
     with Terminal() as t:
         assert t.exit_code() == 0
     assert text_of("log") is None
@@ -138,7 +137,7 @@ def a_step_that_was_done_elsewhere_is_not_typed_under_a_new_title():
 
 @case
 def damaged_progress_does_not_make_a_step_look_untried():
-    write_book(Send=["run: echo sent >> log", "check: false", "unrepeatable"])
+    write_book(Send=FAILING_SEND)
     crash_at_handover()
     file = Path("book.md.run/progress.json")
     for damaged in [file.read_text().replace('["Send"]', "[]"), "{}"]:
@@ -149,7 +148,7 @@ def damaged_progress_does_not_make_a_step_look_untried():
 
 @case
 def a_session_leaves_its_progress_whatever_was_done_to_the_saved_copy():
-    write_book(Send=["run: echo sent >> log", "unrepeatable"])
+    write_book(Send=SEND)
     for harm in ["rm -r *.run", "rm *.run/*", "mv *.run moved", "echo {} > *.run/progress.json"]:
         for ending in [signal.SIGHUP, signal.SIGTERM, None]:
             with Terminal() as t:
@@ -174,7 +173,7 @@ def a_check_that_the_person_interrupts_does_not_count():
 
 @case
 def an_incomplete_command_goes_to_the_person():
-    write_book(Quote=["run: echo 'open", *TOUCH])
+    write_book(Quote=["run: echo 'open", *touch("made")])
     with Terminal() as t:
         t.expect("That command is incomplete")
         t.finish("closed' > log")
@@ -183,7 +182,7 @@ def an_incomplete_command_goes_to_the_person():
 
 @case
 def the_terminals_own_reply_does_not_take_the_keyboard():
-    write_book(Ask=["run: read -rs -d R -p $'\\e[6n' position", *TOUCH])
+    write_book(Ask=["run: read -rs -d R -p $'\\e[6n' position", *touch("made")])
     with Terminal() as t:
         t.expect("\x1b[6n")
         t.type("\x1b[3;1R")
@@ -192,7 +191,7 @@ def the_terminals_own_reply_does_not_take_the_keyboard():
 
 @case
 def shift_f3_takes_the_keyboard_though_it_looks_like_a_reply():
-    write_book(Wait=['run: read -rs -d R -p "Wait""ing" key', *TOUCH])
+    write_book(Wait=['run: read -rs -d R -p "Wait""ing" key', *touch("made")])
     with Terminal() as t:
         t.expect("Waiting")
         t.type("\x1b[1;2R")
@@ -205,7 +204,7 @@ def shift_f3_takes_the_keyboard_though_it_looks_like_a_reply():
 @case
 def a_reply_that_nobody_read_does_not_leave_the_guide_stuck():
     ask = "stty -icanon; printf '\\e[6n'; until read -t 0; do sleep 0.05; done; stty icanon"
-    write_book(Ask=[f"run: {ask}", *TOUCH])
+    write_book(Ask=[f"run: {ask}", *touch("made")])
     with Terminal() as t:
         t.expect("\x1b[6n")
         t.type("\x1b[3;1R")
@@ -216,7 +215,7 @@ def a_reply_that_nobody_read_does_not_leave_the_guide_stuck():
 
 @case
 def the_person_is_told_how_to_hand_back_at_a_prompt_that_began_with_unread_keys():
-    write_book(Look=[], Touch=TOUCH)
+    write_book(Look=[], Touch=touch("made"))
     with Terminal() as t:
         t.handover()
         t.enter("guide done")
@@ -247,7 +246,7 @@ def the_guide_survives_changes_to_the_shell():
 
 @case
 def a_long_runbook_with_a_long_line():
-    steps = {f"Step{n}": [f"run: touch {n}", f"check: test -e {n}"] for n in range(200)}
+    steps = {f"Step{n}": touch(n) for n in range(200)}
     write_book(**steps, Long=[f"run: echo {'x' * 100_000} > long", "check: test -e long"])
     with Terminal() as t:
         assert t.exit_code() == 0

@@ -5,6 +5,7 @@ import signal
 from pathlib import Path
 
 from harness import Terminal, case, command, text_of, write_book
+from steps import touch
 
 FILES = [".history", ".bash_history", "mine"]
 LINES = "".join(f"echo {number}\n" for number in range(5000))
@@ -24,7 +25,7 @@ def changed_files():
 
 @case
 def no_history_file_is_cut():
-    write_book(Touch=["run: touch a", "check: test -e a"], Look=[])
+    write_book(Touch=touch("a"), Look=[])
     mine = {"HISTFILE": os.path.abspath("mine")}
     for variables in [{}, mine, {**mine, "HISTFILESIZE": "10"}]:
         begin_afresh()

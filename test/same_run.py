@@ -11,8 +11,8 @@ import tempfile
 from pathlib import Path
 
 from harness import CTRL_G, Terminal, case, command, crash_at_handover, refusal, text_of, write_book
+from steps import SEND, SEND_LINE
 
-SEND = ["unrepeatable", "run: echo go >> log"]
 SWITCH = ["run: ln -sfn r2 current", "check: test $(readlink current) = r2"]
 
 
@@ -36,10 +36,10 @@ def not_once_a_link_to_the_runbook_has_moved():
     with Terminal(book="r1/book.md") as t:
         assert "3. Look" in t.handover()
         t.leave()
-    assert text_of("log") == "go\n"
+    assert text_of("log") == "sent\n"
     assert command("reset", "current/book.md").returncode == 0
     crash_at_handover(book="current/book.md")
-    assert text_of("log") == "go\ngo\n"
+    assert text_of("log") == "sent\nsent\n"
 
 
 @case
@@ -52,10 +52,10 @@ def nor_if_the_crash_comes_during_a_line_that_removed_the_progress():
         t.until(lambda: not os.path.exists("b.md.run"))
         t.stop(signal.SIGKILL)
     assert os.path.abspath("b.md.run") in refusal(book="b.md")
-    assert text_of("log") == "go\n"
+    assert text_of("log") == "sent\n"
     shutil.copy("b.md", "c.md")
     crash_at_handover(book="c.md")
-    assert text_of("log") == "go\ngo\n"
+    assert text_of("log") == "sent\nsent\n"
 
 
 # Each is the folder that it's said from, and the words after `run`.
@@ -84,7 +84,7 @@ def whatever_becomes_of_the_progress_the_run_is_picked_up_or_refused_until_it_is
     for (folder, words), mishap, is_by_hand in itertools.product(COMMANDS, MISHAPS, [False, True]):
         top = tempfile.mkdtemp(dir=os.path.abspath(".."))
         os.chdir(top)
-        send = f"echo go >> {top}/log; kill -9 $PPID"
+        send = f"echo sent >> {top}/log; kill -9 $PPID"
         write_releases(Look=[], Send=["unrepeatable", f"run: {send}"])
         os.symlink("current/book.md", "link.md")
         words = [word.replace("TOP", top) for word in words]
@@ -108,7 +108,7 @@ def whatever_becomes_of_the_progress_the_run_is_picked_up_or_refused_until_it_is
                 if b"may have been tried" not in t.output:
                     assert mishap != "true" and f"{top}/r1/book.md.run".encode() in t.output, (words, mishap)
                     assert t.exit_code() == 2 and t.output.count(b"\n") == 1
-        assert text_of(f"{top}/log") == "go\n"
+        assert text_of(f"{top}/log") == "sent\n"
 
         os.environ["PWD"] = os.path.normpath(f"{top}/{folder}")
         assert command("reset", *words).returncode == 0
@@ -124,7 +124,7 @@ def records():
 @case
 def other_runs_begin_as_before():
     # The first hasn't started its unrepeatable step, and the second has none.
-    for steps in [{"Look": [], "Send": SEND}, {"Send": SEND[1:]}]:
+    for steps in [{"Look": [], "Send": SEND}, {"Send": [f"run: {SEND_LINE}"]}]:
         write_book(**steps)
         for _ in range(2):
             crash_at_handover()
@@ -141,14 +141,14 @@ def other_runs_begin_as_before():
     crash_at_handover()
     shutil.rmtree("book.md.run")
     crash_at_handover("--state", "elsewhere")
-    assert text_of("log") == "go\n" * 3
+    assert text_of("log") == "sent\n" * 3
 
     # This PWD is stale, so it doesn't name the folder that the command is said from.
     top = os.getcwd()
     shutil.copytree(".", "../copy")
     os.chdir("../copy")
     crash_at_handover(PWD=top)
-    assert text_of("log") == "go\n" * 4
+    assert text_of("log") == "sent\n" * 4
 
 
 @case
@@ -188,7 +188,7 @@ def a_reset_counts_under_another_name_or_home_folder():
     crash_at_handover("--state", "a/b")
     assert command("reset", "book.md", "--state", "a/b", HOME=None).returncode == 0
     crash_at_handover("--state", "a/b")
-    assert text_of("log") == "go\n" * 3
+    assert text_of("log") == "sent\n" * 3
 
 
 @case
@@ -214,7 +214,7 @@ def if_no_record_can_be_kept_or_read_the_guide_says_so_and_goes_on():
     records()[0].write_text("damaged")
     shown = crash_at_handover()
     assert "can't keep a record" in shown and "may have been tried" in shown
-    assert "can't keep a record" not in crash_at_handover() and text_of("log") == "go\n" * 3
+    assert "can't keep a record" not in crash_at_handover() and text_of("log") == "sent\n" * 3
 
 
 @case

@@ -7,25 +7,24 @@ import time
 from pathlib import Path
 
 from harness import CTRL_G, Terminal, case, command, text_of, write_book
+from steps import FAILING_SEND, SEND_LINE, enter, touch
 
-SEND = "echo sent >> log"
-STEP = [f"run: {SEND}", "check: false", "unrepeatable"]
 os.environ["VISUAL"] = "true"  # an editor that changes nothing
 
 
 @case
 def the_persons_own_retry_uses_up_the_leave_on_the_same_line():
-    write_book(Send=STEP)
+    write_book(Send=FAILING_SEND)
     with Terminal() as t:
         t.handover()
-        t.hand_back(f"guide retry && {SEND}")
+        t.hand_back(f"guide retry && {SEND_LINE}")
         t.handover()
     assert text_of("log") == "sent\n" * 2
 
 
 def sends_after(keys):
     """Starts afresh, gives the person's keys at the step before, and counts the sends."""
-    write_book(Look=[], Send=STEP)
+    write_book(Look=[], Send=FAILING_SEND)
     command("reset", "book.md")
     Path("log").write_text("")
     with Terminal() as t:
@@ -37,23 +36,23 @@ def sends_after(keys):
 
 @case
 def joining_commands_on_one_line_never_lets_the_guide_send_more():
-    for parts in itertools.permutations(["guide 1 done", "guide 2 retry", "true", SEND], 3):
+    for parts in itertools.permutations(["guide 1 done", "guide 2 retry", "true", SEND_LINE], 3):
         apart = sends_after("\r".join(parts) + "\r")
         for shape in ["%s; %s; %s\r", "if %s && %s; then %s; fi\r"]:
             assert sends_after(shape % parts) <= apart, shape % parts
-    assert sends_after(f"{SEND}; guide 1 done; guide 2 retry\r") == 2
+    assert sends_after(f"{SEND_LINE}; guide 1 done; guide 2 retry\r") == 2
 
 
 @case
 def a_line_that_was_written_in_the_editor_is_noticed():
-    assert sends_after(f"{SEND}\x18\x05\r") == 1
-    assert f"# run: {SEND}" in command("edits", "book.md").stdout
+    assert sends_after(f"{SEND_LINE}\x18\x05\r") == 1
+    assert f"# run: {SEND_LINE}" in command("edits", "book.md").stdout
 
 
 @case
 def a_line_that_is_kept_out_of_the_history_is_noticed_but_not_recorded():
-    assert sends_after(f"set +o history\r{SEND}\r") == 1
-    assert f"# run: {SEND}" not in command("edits", "book.md").stdout
+    assert sends_after(f"set +o history\r{SEND_LINE}\r") == 1
+    assert f"# run: {SEND_LINE}" not in command("edits", "book.md").stdout
 
 
 @case
@@ -62,19 +61,19 @@ def a_try_is_noticed_however_the_shell_is_set_and_the_line_is_entered():
     for mode, enters in ways.items():
         settings = ["true", "set +o history", "HISTSIZE=0", "HISTIGNORE='*'", "set -euC"]
         for setting, indent, enter in itertools.product(settings, ["", " "], enters):
-            keys = f"set -o {mode}\r{setting}\r{indent}{SEND}{enter}"
+            keys = f"set -o {mode}\r{setting}\r{indent}{SEND_LINE}{enter}"
             assert sends_after(keys) == 1, repr(keys)
 
 
 @case
 def a_try_is_remembered_if_it_crashes_the_guide():
-    write_book(Send=["needs: test -e log", *STEP])
+    write_book(Send=["needs: test -e log", *FAILING_SEND])
     for _ in range(10):  # It's a race.
         command("reset", "book.md")
         Path("log").unlink(missing_ok=True)
         with Terminal() as t:
             t.handover()
-            t.type(f"{SEND}; kill -9 $PPID\r")
+            t.type(f"{SEND_LINE}; kill -9 $PPID\r")
             assert t.exit_code() == -signal.SIGKILL
         with Terminal() as t:
             assert "may have been tried" in t.handover()
@@ -83,13 +82,13 @@ def a_try_is_remembered_if_it_crashes_the_guide():
 
 @case
 def no_line_runs_until_the_guide_has_saved_what_it_may_try():
-    write_book(Look=[], Send=STEP)
+    write_book(Look=[], Send=FAILING_SEND)
     for fate in [signal.SIGKILL, signal.SIGHUP, signal.SIGTERM, signal.SIGCONT]:
         command("reset", "book.md")
         Path("log").write_text("")
         with Terminal() as t:
             t.handover()
-            t.type(f"kill -STOP $PPID\r$PROGRAM status book.md > saved; {SEND}; exit\r")
+            t.type(f"kill -STOP $PPID\r$PROGRAM status book.md > saved; {SEND_LINE}; exit\r")
             t.until(lambda: ") T " in text_of(f"/proc/{t.pid}/stat"))
             time.sleep(0.3)
             assert text_of("log") == ""
@@ -105,7 +104,7 @@ def no_line_runs_until_the_guide_has_saved_what_it_may_try():
 
 def standing_after(keys):
     """Starts afresh, and leaves by these keys at an unrepeatable step that's untried."""
-    write_book(Migrate=["unrepeatable", "needs: test -e bak", "run: touch m", "check: test -e m"])
+    write_book(Migrate=["unrepeatable", "needs: test -e bak", *touch("m")])
     command("reset", "book.md")
     Path("m").unlink(missing_ok=True)
     with Terminal() as t:

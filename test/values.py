@@ -5,6 +5,7 @@ import signal
 from pathlib import Path
 
 from harness import Terminal, case, command, crash_at_handover, text_of, write_book
+from steps import touch
 
 READ = ["capture: VALUE = cat source", 'check: test -n "$VALUE"']
 USE = ['run: printf %s "$VALUE" > used', "check: test -e used"]
@@ -97,12 +98,11 @@ def the_output_of_an_unrepeatable_command_can_be_captured():
 
 
 ENTER = ["run: mkdir -p work && cd work", "check: test ${PWD##*/} = work"]
-TOUCH = ["run: touch made", "check: test -e made"]
 
 
 @case
 def the_guide_goes_back_to_its_folder_after_a_restart_and_a_hand_back():
-    write_book(Enter=ENTER, Look=[], Touch=TOUCH)
+    write_book(Enter=ENTER, Look=[], Touch=touch("made"))
     crash_at_handover()
     with Terminal() as t:
         assert "No longer done" not in t.handover()
@@ -112,7 +112,7 @@ def the_guide_goes_back_to_its_folder_after_a_restart_and_a_hand_back():
 
 @case
 def the_person_chooses_another_folder_if_that_one_is_gone():
-    write_book(Enter=ENTER, Look=["undoes: Enter"], Touch=TOUCH)
+    write_book(Enter=ENTER, Look=["undoes: Enter"], Touch=touch("made"))
     with Terminal() as t:
         t.handover()
         t.hand_back("cd ..; rmdir work; mkdir other", "guide done")

@@ -4,13 +4,11 @@ import time
 from pathlib import Path
 
 from harness import Terminal, case, command, later, text_of, write_book
-
-GO, UP = "run: echo go >> log", "check: test -e up"
-USE = ["run: touch used", "check: test -e used"]
+from steps import GO, IS_UP, START, touch
 
 
 def goes_on_by_itself(*start):
-    write_book(Start=start, Use=USE)
+    write_book(Start=start, Use=touch("used"))
     with later("sleep 3; touch up"), Terminal() as t:
         assert t.exit_code() == 0
         assert time.time() - Path("up").stat().st_mtime < 3
@@ -20,24 +18,24 @@ def goes_on_by_itself(*start):
 
 @case
 def the_guide_goes_on_once_the_check_passes():
-    goes_on_by_itself(GO, UP, "wait: 20")
+    goes_on_by_itself(*START)
     assert text_of("log") == "go\n"
 
 
 @case
 def so_it_does_if_the_step_is_unrepeatable():
-    goes_on_by_itself("wait: 20", GO, UP, "unrepeatable")
+    goes_on_by_itself("wait: 20", GO, IS_UP, "unrepeatable")
     assert text_of("log") == "go\n"
 
 
 @case
 def so_it_does_if_the_step_has_no_commands():
-    goes_on_by_itself(UP, "wait: 20")
+    goes_on_by_itself(IS_UP, "wait: 20")
 
 
 @case
 def a_step_that_already_passes_is_skipped():
-    write_book(Start=[GO, UP, "wait: 20"], Use=USE)
+    write_book(Start=START, Use=touch("used"))
     Path("up").touch()
     with Terminal() as t:
         assert t.exit_code() == 0
@@ -53,7 +51,7 @@ def run_out(t):
 
 @case
 def the_guide_hands_over_when_the_time_runs_out():
-    write_book(Start=[GO, UP, "wait: 2"], Use=USE)
+    write_book(Start=[GO, IS_UP, "wait: 2"], Use=touch("used"))
     with Terminal() as t:
         run_out(t)
         t.finish("touch up")
@@ -62,7 +60,7 @@ def the_guide_hands_over_when_the_time_runs_out():
 
 @case
 def a_hand_back_then_repeats_the_step():
-    write_book(Start=[GO, UP, "wait: 2"], Use=USE)
+    write_book(Start=[GO, IS_UP, "wait: 2"], Use=touch("used"))
     with Terminal() as t:
         run_out(t)
         t.hand_back()
@@ -72,7 +70,7 @@ def a_hand_back_then_repeats_the_step():
 
 @case
 def unless_it_is_unrepeatable():
-    write_book(Start=[GO, UP, "wait: 2", "unrepeatable"], Use=USE)
+    write_book(Start=[GO, IS_UP, "wait: 2", "unrepeatable"], Use=touch("used"))
     with Terminal() as t:
         run_out(t)
         t.hand_back()
@@ -84,14 +82,14 @@ def unless_it_is_unrepeatable():
 @case
 def a_failed_precondition_or_command_does_not_wait():
     for line in ["needs: false", "run: false"]:
-        write_book(Start=[line, UP, "wait: 20"], Use=USE)
+        write_book(Start=[line, IS_UP, "wait: 20"], Use=touch("used"))
         with Terminal() as t:
             assert "waiting" not in t.handover()
 
 
 @case
 def each_round_captures_again():
-    write_book(Start=[GO, "capture: ID = cat id", UP, "wait: 20"], Use=["run: echo $ID > used", USE[1]])
+    write_book(Start=[GO, "capture: ID = cat id", IS_UP, "wait: 20"], Use=["run: echo $ID > used", "check: test -e used"])
     with later("sleep 2; echo old > id; sleep 2; echo new > id; sleep 2; touch up"), Terminal() as t:
         assert t.exit_code() == 0
     assert text_of("used") == "new\n"
@@ -99,7 +97,7 @@ def each_round_captures_again():
 
 @case
 def checks_that_pass_in_different_rounds_are_not_enough():
-    write_book(Start=[GO, "check: test -e a", "check: test -e b", "wait: 8"], Use=USE)
+    write_book(Start=[GO, "check: test -e a", "check: test -e b", "wait: 8"], Use=touch("used"))
     Path("a").touch()
     with later("sleep 2; rm a; sleep 3; touch b"), Terminal() as t:
         assert "waited 8 seconds" in t.handover()
@@ -108,7 +106,7 @@ def checks_that_pass_in_different_rounds_are_not_enough():
 
 @case
 def a_recheck_does_not_wait():
-    write_book(Start=[GO, UP, "wait: 20"], Look=[], Use=USE)
+    write_book(Start=START, Look=[], Use=touch("used"))
     with later("sleep 2; touch up"), Terminal() as t:
         assert "2. Look" in t.handover()
         t.hand_back("rm up", "guide done")
@@ -119,6 +117,6 @@ def a_recheck_does_not_wait():
 
 @case
 def a_running_check_is_not_cut_off():
-    write_book(Start=[GO, "check: test -e log && sleep 2", "wait: 1"], Use=USE)
+    write_book(Start=[GO, "check: test -e log && sleep 2", "wait: 1"], Use=touch("used"))
     with Terminal() as t:
         assert t.exit_code() == 0
