@@ -3,7 +3,7 @@
 import itertools
 import subprocess
 
-from harness import Terminal, case, command, text_of, write_book
+from harness import Terminal, case, fresh_folder, text_of, write_book
 from steps import touch
 
 
@@ -28,12 +28,12 @@ def every_kind_of_question_gets_the_answer_that_bash_itself_gives():
             "capture": [f"capture: OUT = {question}", "check: true"],
             "needs": [f"needs: {question}", "run: ran=yes", 'check: test "$ran"'],
         }.items():
+            fresh_folder()
             write_book(Ask=lines, Look=[])
             with Terminal() as t:
                 assert ("2. Look" in t.handover()) == succeeds, f"{kind}: {question}"
                 t.type("exit\r")
                 t.exit_code()
-            command("reset", "book.md")
 
 
 @case

@@ -1,11 +1,10 @@
 #!/usr/bin/env python3
 """A run outlives a line that cleans its progress away, unless another guide takes it first."""
 import os
-import shutil
 import signal
 from pathlib import Path
 
-from harness import CTRL_G, Terminal, case, command, crash_at_handover, refusal, text_of, write_book
+from harness import CTRL_G, Terminal, case, command, crash_at_handover, fresh_folder, refusal, text_of, write_book
 from steps import SEND, touch
 
 SAVED = "book.md.run/progress.json"
@@ -41,10 +40,8 @@ def each_way_to_run(line):
         (touch("n"), f"{line}\r"),
         (touch("n"), f" {line}\r"),  # This isn't recorded, so there's nothing new to save.
     ]:
-        for entry in Path().iterdir():
-            shutil.rmtree(entry) if entry.is_dir() else entry.unlink()
+        fresh_folder()
         write_book(Send=SEND, Clean=step, Look=[])
-        command("reset", "book.md")
         with Terminal() as t:
             t.handover()
             t.type("guide done\r" + keys + CTRL_G)

@@ -5,14 +5,13 @@ import shutil
 import subprocess
 from pathlib import Path
 
-from harness import Terminal, case, command, text_of, write_book
+from harness import Terminal, case, fresh_folder, text_of, write_book
 from steps import touch
 
 
 def is_refused(name, value):
+    fresh_folder()
     write_book(Touch=touch("a"))
-    command("reset", "book.md")
-    Path("a").unlink(missing_ok=True)
     with Terminal(**{name: value}) as t:
         t.until(lambda: b"Finished" in t.output or b"runbook: " in t.output, f"an end with {name}={value}")
         if t.exit_code() != 0:

@@ -4,10 +4,9 @@ import itertools
 import json
 import os
 import signal
-import tempfile
 from pathlib import Path
 
-from harness import Terminal, case, crash_at_handover, text_of, write_book
+from harness import Terminal, case, crash_at_handover, fresh_folder, text_of, write_book
 from steps import CLEAN, enter, touch
 
 
@@ -103,9 +102,8 @@ def so_does_the_cd_of_an_overridden_step():
 
 @case
 def a_cd_in_another_shell_does_not():
-    for number, line in enumerate(["(cd app && touch fetched)", "sh -c 'cd app; touch fetched'"]):
-        os.mkdir(f"../{number}")
-        os.chdir(f"../{number}")
+    for line in ["(cd app && touch fetched)", "sh -c 'cd app; touch fetched'"]:
+        fresh_folder()
         write_fetch_book(f"run: {line}")
         with Terminal() as t:
             assert t.exit_code() == 0
@@ -115,9 +113,8 @@ def a_cd_in_another_shell_does_not():
 @case
 def a_cd_that_is_edited_out_of_a_failed_step_no_longer_counts():
     corrections = {"(cd app && touch built)": "app/build", "touch app/built": "app/build", "cd app && touch built": "build"}
-    for number, (line, left) in enumerate(corrections.items()):
-        os.mkdir(f"../{number}")
-        os.chdir(f"../{number}")
+    for line, left in corrections.items():
+        fresh_folder()
         for name in ["build", "app/build"]:
             os.makedirs(name)
         check = 'check: test -e "$TOP/app/built"'
@@ -137,7 +134,7 @@ WAYS = [("cd", "cd -"), ("pushd", "popd")]  # into a folder, and back
 
 def begin_return_book(mover, back):
     """Moves to a new folder with the three builds, whose runbook goes into app and comes back."""
-    os.chdir(tempfile.mkdtemp(dir=".."))
+    fresh_folder()
     for name in [*BUILDS, "logs"]:
         os.makedirs(name)
     write_book(Enter=enter("app", mover), Look=[], Clean=[f"run: {back}", *CLEAN])

@@ -5,10 +5,9 @@ import random
 import shlex
 import signal
 import subprocess
-import tempfile
 from pathlib import Path
 
-from harness import Terminal, case, command, text_of, write_book
+from harness import Terminal, case, command, fresh_folder, text_of, write_book
 
 NAMES = ["a", "b c", "it's", "é;%", "new\nline"]
 RETURNS = ["cd -", "cd -", "popd", "popd", "pushd", "pushd +1", 'cd "$OLDPWD"', "dirs -c", "popd -n"]
@@ -33,8 +32,7 @@ def run_plainly(lines, variables):
 
 def draw_run(rng):
     """Moves to a new folder with a runbook of four steps, each followed by a look."""
-    os.chdir(tempfile.mkdtemp(dir=".."))
-    top = os.getcwd()
+    top = fresh_folder()
     variables = {"TOP": top, **{f"F{n}": f"{top}/{name}" for n, name in enumerate(NAMES)}}
     for name in NAMES:
         os.mkdir(name)

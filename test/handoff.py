@@ -5,7 +5,7 @@ import signal
 import subprocess
 from pathlib import Path
 
-from harness import CTRL_C, CTRL_G, Terminal, case, command, crash_at_handover, refusal, text_of, write_book
+from harness import CTRL_C, CTRL_G, Terminal, case, command, crash_at_handover, fresh_folder, refusal, text_of, write_book
 from steps import FAILING_SEND, SEND, touch
 
 ASK = 'read -rs -p "Pass""word:" word'
@@ -32,7 +32,8 @@ def the_person_interrupts_a_step_and_does_it_another_way():
 
 @case
 def the_guide_types_nothing_into_the_persons_programs():
-    for program, leave in [("cat > heard", "\x04"), ("bash --norc -i", "exit\r")]:
+    for program, leave, heard in [("cat > heard", "\x04", ""), ("bash --norc -i", "exit\r", None)]:
+        fresh_folder()
         write_book(Look=[], Touch=touch("made"))
         with Terminal() as t:
             t.handover()
@@ -45,9 +46,7 @@ def the_guide_types_nothing_into_the_persons_programs():
             t.type(leave)
             t.expect("runbook:")
             t.finish()
-        assert text_of("heard") == ""
-        Path("made").unlink()
-        command("reset", "book.md")
+        assert text_of("heard") == heard
 
 
 @case
@@ -148,16 +147,16 @@ def damaged_progress_does_not_make_a_step_look_untried():
 
 @case
 def a_session_leaves_its_progress_whatever_was_done_to_the_saved_copy():
-    write_book(Send=SEND)
     for harm in ["rm -r *.run", "rm *.run/*", "mv *.run moved", "echo {} > *.run/progress.json"]:
         for ending in [signal.SIGHUP, signal.SIGTERM, None]:
+            fresh_folder()
+            write_book(Send=SEND)
             with Terminal() as t:
                 t.handover()
                 t.type(f" {harm}; echo $((6 * 7))\r" + ("" if ending else " exit\r"))
                 t.expect("42\r\n")
                 t.stop(ending) if ending else t.exit_code()
             assert command("status", "book.md").stdout == "1. Send (unrepeatable): started\n", harm
-            command("reset", "book.md")
 
 
 @case
@@ -234,14 +233,14 @@ def the_person_is_told_how_to_hand_back_at_a_prompt_that_began_with_unread_keys(
 @case
 def the_guide_survives_changes_to_the_shell():
     changes = ["set -eux", "set -o vi", "PS1='$ ' PS0= PS2=", "PROMPT_COMMAND=:", "exec > log", "set +o history", "IFS=0; set -a"]
-    for number, change in enumerate(changes):
-        write_book(Look=[], Touch=[f"run: echo 'é\t'\"!x\" > {number}", f"check: test -e {number} || exit 1 # note"])
+    for change in changes:
+        fresh_folder()
+        write_book(Look=[], Touch=["run: echo 'é\t'\"!x\" > made", "check: test -e made || exit 1 # note"])
         with Terminal() as t:
             t.handover()
             t.hand_back(change, "guide done")
             assert t.exit_code() == 0, change
-        assert text_of(str(number)) == "é\t!x\n", change
-        command("reset", "book.md")
+        assert text_of("made") == "é\t!x\n", change
 
 
 @case

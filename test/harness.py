@@ -1,6 +1,7 @@
 """Plays the person at a real pseudo-terminal, for the scripts beside this file."""
 import contextlib
 import fcntl
+import itertools
 import os
 import pty
 import select
@@ -14,6 +15,8 @@ from pathlib import Path
 PROGRAM = os.environ["PROGRAM"]
 CTRL_C, CTRL_G = "\x03", "\x07"
 PATIENCE_SECONDS = 60
+TOP = os.getcwd()
+folder_numbers = itertools.count()
 
 
 def environment_with(variables):
@@ -159,15 +162,20 @@ def text_of(name):
     return Path(name).read_text() if Path(name).exists() else None
 
 
+def fresh_folder():
+    """Moves to a new, empty folder, and returns its path. Each is named `case`, since the prompt shows that."""
+    folder = f"{TOP}/{next(folder_numbers)}/case"
+    os.makedirs(folder)
+    os.chdir(folder)
+    return folder
+
+
 def case(function):
-    """Runs the function at once, in an empty folder that has an empty home folder beside it."""
-    top = os.getcwd()
-    os.makedirs(f"{function.__name__}/case")
-    os.mkdir(f"{function.__name__}/home")
-    os.environ["HOME"] = f"{top}/{function.__name__}/home"
+    """Runs the function at once, in a fresh folder and with an empty home folder elsewhere."""
+    os.environ["HOME"] = f"{TOP}/{function.__name__}"
     os.environ.pop("XDG_STATE_HOME", None)
-    os.chdir(f"{function.__name__}/case")
+    os.mkdir(os.environ["HOME"])
+    fresh_folder()
     began = time.monotonic()
     function()
     print(f"ok {function.__name__} ({time.monotonic() - began:.1f}s)", flush=True)
-    os.chdir(top)

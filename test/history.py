@@ -4,31 +4,29 @@ import os
 import signal
 from pathlib import Path
 
-from harness import Terminal, case, command, text_of, write_book
+from harness import Terminal, case, command, fresh_folder, text_of, write_book
 from steps import touch
 
 FILES = [".history", ".bash_history", "mine"]
 LINES = "".join(f"echo {number}\n" for number in range(5000))
 
 
-def begin_afresh():
-    os.environ["HOME"] = os.getcwd()
-    command("reset", "book.md")
-    Path("a").unlink(missing_ok=True)
+def begin_with_long_histories():
+    fresh_folder()
     for name in FILES:
-        Path(name).write_text(LINES)
+        (Path.home() / name).write_text(LINES)
 
 
 def changed_files():
-    return [name for name in FILES if text_of(name) != LINES]
+    return [name for name in FILES if text_of(Path.home() / name) != LINES]
 
 
 @case
 def no_history_file_is_cut():
-    write_book(Touch=touch("a"), Look=[])
-    mine = {"HISTFILE": os.path.abspath("mine")}
+    mine = {"HISTFILE": f"{Path.home()}/mine"}
     for variables in [{}, mine, {**mine, "HISTFILESIZE": "10"}]:
-        begin_afresh()
+        begin_with_long_histories()
+        write_book(Touch=touch("a"), Look=[])
         with Terminal(**variables) as t:
             t.handover()
             t.finish("ls", "guide done")
@@ -36,9 +34,9 @@ def no_history_file_is_cut():
 
 
 def changes_by(source, *inputs, keys="", ending=None, **variables):
-    """Runs a session that leaves at Look, and returns what it changed in the home folder."""
+    """Runs a session that leaves at Look, and returns what it changed in its own folder or the home folder."""
+    begin_with_long_histories()
     Path("book.md").write_text(source + "\n## Look\n")
-    begin_afresh()
     if "the shell uses this name" in command("status", "book.md").stderr:
         return []
     with Terminal(*inputs, **variables) as t:
@@ -51,7 +49,7 @@ def changes_by(source, *inputs, keys="", ending=None, **variables):
         else:
             t.leave()
         t.until(lambda: has_ended(shell))
-    return changed_files() + sorted(set(os.listdir()) - {*FILES, "book.md", "book.md.run"})
+    return changed_files() + sorted({*os.listdir(), *os.listdir(Path.home())} - {*FILES, "book.md", "book.md.run"})
 
 
 def has_ended(pid):
@@ -63,7 +61,7 @@ def has_ended(pid):
 
 @case
 def however_the_history_is_set_up_the_shell_writes_no_file():
-    settings = {"HISTFILE": os.path.abspath("mine"), "HISTFILESIZE": "10", "HISTSIZE": "10"}
+    settings = {"HISTFILE": f"{Path.home()}/mine", "HISTFILESIZE": "10", "HISTSIZE": "10"}
     wrong = []
     for name, value in settings.items():
         for ending in [None, signal.SIGTERM, signal.SIGKILL]:

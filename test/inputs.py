@@ -4,9 +4,8 @@ import os
 import signal
 import subprocess
 import time
-from pathlib import Path
 
-from harness import Terminal, case, command, crash_at_handover, refusal, text_of
+from harness import Terminal, case, command, crash_at_handover, fresh_folder, refusal, text_of
 from sample import BOOK, FENCE, GIVEN, SECRET, begin, write
 
 LISTED = ["input HOST=db1", "input PORT=5432", "input STAGE=staging"]
@@ -59,7 +58,8 @@ def another_value_is_refused_until_a_reset():
     assert refusal("HOST=db2", TOKEN=None) == message
     assert refusal("HOST=db2") == message
     command("reset", "book.md")
-    os.remove("one"), os.remove("two")
+    os.remove("one")
+    os.remove("two")
     crash_at_handover("HOST=db2", "STAGE=staging")
     assert text_of("one") == "db2:5432 staging\n"
 
@@ -105,9 +105,7 @@ def every_kind_of_line_sees_the_inputs_whatever_came_before_it():
     see = "printenv HOST | tee -a seen"
     for line in ["export -n HOST", "declare +x HOST", "set -eu", "read HOST <<< db2; true", "declare -u HOST"]:
         block = [f"needs: {see}", f"run: {line}", f"run: {see}; touch two", f"capture: SEEN = {see}"]
-        command("reset", "book.md")
-        Path("seen").write_text("")
-        Path("two").unlink(missing_ok=True)
+        fresh_folder()
         with begin(FENCE + "\n".join(["## Look", "## See", "```step", *block, f"check: {see}; test -e two", "```"])) as t:
             t.handover()
             t.finish(line, "guide done")
@@ -117,7 +115,7 @@ def every_kind_of_line_sees_the_inputs_whatever_came_before_it():
 @case
 def nothing_is_typed_once_an_input_is_an_array():
     for line in ["declare -a HOST=(db2 db3)", "declare -A HOST"]:
-        command("reset", "book.md")
+        fresh_folder()
         with begin() as t:
             t.handover()
             t.type(f"{line}\rguide done\r")
@@ -134,8 +132,7 @@ def any_name_that_the_shell_knows_holds_its_value_or_is_refused():
     known = subprocess.check_output(["env", "-i", "bash", "--norc", "-ic", "compgen -v"], text=True, stderr=subprocess.DEVNULL)
     often_unset = "CDPATH FUNCNEST HISTTIMEFORMAT HOME LANG LC_ALL OPTARG POSIXLY_CORRECT REPLY TMOUT guide"
     for name in known.split() + often_unset.split():
-        command("reset", "book.md")
-        Path("two").unlink(missing_ok=True)
+        fresh_folder()
         use = f'run: cd . && echo "${name} $(printenv {name})" > two'
         write(f"```inputs\ninput: {name}\n```\n## Look\n## Use\n```step\n{use}\ncheck: test -e two\n```\n")
         if "the shell uses this name" in command("status", "book.md").stderr:

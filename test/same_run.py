@@ -7,10 +7,9 @@ import re
 import shutil
 import signal
 import subprocess
-import tempfile
 from pathlib import Path
 
-from harness import CTRL_G, Terminal, case, command, crash_at_handover, refusal, text_of, write_book
+from harness import CTRL_G, Terminal, case, command, crash_at_handover, fresh_folder, refusal, text_of, write_book
 from steps import SEND, SEND_LINE
 
 SWITCH = ["run: ln -sfn r2 current", "check: test $(readlink current) = r2"]
@@ -82,8 +81,7 @@ MISHAPS = [
 @case
 def whatever_becomes_of_the_progress_the_run_is_picked_up_or_refused_until_it_is_reset():
     for (folder, words), mishap, is_by_hand in itertools.product(COMMANDS, MISHAPS, [False, True]):
-        top = tempfile.mkdtemp(dir=os.path.abspath(".."))
-        os.chdir(top)
+        top = fresh_folder()
         send = f"echo sent >> {top}/log; kill -9 $PPID"
         write_releases(Look=[], Send=["unrepeatable", f"run: {send}"])
         os.symlink("current/book.md", "link.md")
@@ -114,7 +112,6 @@ def whatever_becomes_of_the_progress_the_run_is_picked_up_or_refused_until_it_is
         assert command("reset", *words).returncode == 0
         with run() as t:
             assert "1. Look" in t.handover(), (words, mishap)
-        os.chdir(top)
 
 
 def records():

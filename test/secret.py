@@ -4,7 +4,7 @@ import os
 import re
 from pathlib import Path
 
-from harness import Terminal, case, command, crash_at_handover, refusal, text_of
+from harness import Terminal, case, command, crash_at_handover, fresh_folder, refusal, text_of
 from sample import BOOK, FENCE, GIVEN, SECRET, begin, write
 
 os.environ["TOKEN"] = SECRET
@@ -42,7 +42,7 @@ def a_doubtful_start_is_refused_without_showing_the_secret():
 def a_secret_reaches_commands_exactly_and_is_not_shown_on_the_way():
     value = SECRET + " '\"$(touch x)\\*é"
     for options in ["hashall", "verbose", "xtrace"]:
-        command("reset", "book.md")
+        fresh_folder()
         block = ["run: export -n TOKEN", f"run: printenv TOKEN > {options}", f"check: test -s {options}"]
         with begin(FENCE + "\n".join(["## Use", "```step", *block, "```"]), TOKEN=value, SHELLOPTS=options) as t:
             assert t.exit_code() == 0 and SECRET.encode() not in t.output
@@ -74,7 +74,7 @@ def however_a_secret_is_entered_it_is_not_recorded():
         f"cat <<END\r{value}\rEND",
         f"true '\r{value}'",
     ]:
-        command("reset", "book.md")
+        fresh_folder()
         with begin(TOKEN=value) as t:
             t.handover()
             t.finish(keys, "guide 2 done")
@@ -100,7 +100,7 @@ def a_capture_fails_just_if_it_contains_a_secret_and_a_trace_never_shows_one():
     value = "s3cret*[a]\\é"
     for setting in ["true", "set -eux"]:
         for output, is_captured in [(f"a\n{value}\nb", False), (f"\udcff{value}", False), ("s3cret-aé", True)]:
-            command("reset", "book.md")
+            fresh_folder()
             Path("output").write_text(output, errors="surrogateescape")
             with begin(capturing(f"run: {setting}", "capture: URL = cat output"), TOKEN=value, LANG="C.UTF-8") as t:
                 assert ("2. Look" in t.handover()) == is_captured

@@ -6,7 +6,7 @@ import signal
 import time
 from pathlib import Path
 
-from harness import CTRL_G, Terminal, case, command, text_of, write_book
+from harness import CTRL_G, Terminal, case, command, fresh_folder, text_of, write_book
 from steps import FAILING_SEND, SEND_LINE, enter, touch
 
 os.environ["VISUAL"] = "true"  # an editor that changes nothing
@@ -24,8 +24,8 @@ def the_persons_own_retry_uses_up_the_leave_on_the_same_line():
 
 def sends_after(keys):
     """Starts afresh, gives the person's keys at the step before, and counts the sends."""
+    fresh_folder()
     write_book(Look=[], Send=FAILING_SEND)
-    command("reset", "book.md")
     Path("log").write_text("")
     with Terminal() as t:
         t.handover()
@@ -67,10 +67,9 @@ def a_try_is_noticed_however_the_shell_is_set_and_the_line_is_entered():
 
 @case
 def a_try_is_remembered_if_it_crashes_the_guide():
-    write_book(Send=["needs: test -e log", *FAILING_SEND])
     for _ in range(10):  # It's a race.
-        command("reset", "book.md")
-        Path("log").unlink(missing_ok=True)
+        fresh_folder()
+        write_book(Send=["needs: test -e log", *FAILING_SEND])
         with Terminal() as t:
             t.handover()
             t.type(f"{SEND_LINE}; kill -9 $PPID\r")
@@ -82,9 +81,9 @@ def a_try_is_remembered_if_it_crashes_the_guide():
 
 @case
 def no_line_runs_until_the_guide_has_saved_what_it_may_try():
-    write_book(Look=[], Send=FAILING_SEND)
     for fate in [signal.SIGKILL, signal.SIGHUP, signal.SIGTERM, signal.SIGCONT]:
-        command("reset", "book.md")
+        fresh_folder()
+        write_book(Look=[], Send=FAILING_SEND)
         Path("log").write_text("")
         with Terminal() as t:
             t.handover()
@@ -104,9 +103,8 @@ def no_line_runs_until_the_guide_has_saved_what_it_may_try():
 
 def standing_after(keys):
     """Starts afresh, and leaves by these keys at an unrepeatable step that's untried."""
+    fresh_folder()
     write_book(Migrate=["unrepeatable", "needs: test -e bak", *touch("m")])
-    command("reset", "book.md")
-    Path("m").unlink(missing_ok=True)
     with Terminal() as t:
         t.handover()
         t.type(keys)

@@ -4,7 +4,7 @@ import os
 import signal
 from pathlib import Path
 
-from harness import Terminal, case, command, crash_at_handover, text_of, write_book
+from harness import Terminal, case, command, crash_at_handover, fresh_folder, text_of, write_book
 from steps import touch
 
 READ = ["capture: VALUE = cat source", 'check: test -n "$VALUE"']
@@ -137,8 +137,7 @@ def any_name_that_the_shell_knows_keeps_its_value_or_is_refused():
     names = set(text_of("names").split()) - set(os.environ) | {"HOME", "PATH", "PWD", "_", *often_unset.split()}
     wrong = []
     for name in sorted(names):
-        command("reset", "book.md")
-        Path("used").unlink(missing_ok=True)
+        fresh_folder()
         use = ["run: cd . && env true", f'run: echo "${name}" > used', "check: test -e used"]
         write_book(Read=[f"capture: {name} = echo 4242", "check: true"], Look=[], Use=use)
         if "the shell uses this name" in command("status", "book.md").stderr:
@@ -165,9 +164,9 @@ def no_way_of_expanding_a_missing_value_is_typed():
     inner = ["VALUE", "$VALUE", "${VALUE}", "${#VALUE}", "(1) + VALUE", "${x[0]:-1} + VALUE"]
     outer = ["$((%s))", "$[%s]", "${x[%s]}", "${x:%s}", "; ((%s))"]
     for expansion in ["${#VALUE}", "${!VALUE}"] + [around % it for around in outer for it in inner]:
+        fresh_folder()
         write_book(Read=READ, Use=[f"run: : {expansion}"])
         with Terminal() as t:
             t.handover()
             t.hand_back("guide done")
             assert "VALUE has no value" in t.handover(), expansion
-        command("reset", "book.md")

@@ -3,7 +3,7 @@
 import time
 from pathlib import Path
 
-from harness import Terminal, case, command, later, text_of, write_book
+from harness import Terminal, case, command, fresh_folder, later, text_of, write_book
 from steps import GO, IS_UP, START, touch
 
 
@@ -82,6 +82,7 @@ def unless_it_is_unrepeatable():
 @case
 def a_failed_precondition_or_command_does_not_wait():
     for line in ["needs: false", "run: false"]:
+        fresh_folder()
         write_book(Start=[line, IS_UP, "wait: 20"], Use=touch("used"))
         with Terminal() as t:
             assert "waiting" not in t.handover()
