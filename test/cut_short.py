@@ -8,7 +8,7 @@ from harness import CTRL_G, Terminal, case, later, text_of, write_book
 from steps import START, touch
 
 
-def goes_on_after(number, *start):
+def expect_wait_to_survive(number, *start):
     write_book(Start=start, Use=touch("used"))
     with Terminal() as t:
         t.expect("waiting")
@@ -21,18 +21,18 @@ def goes_on_after(number, *start):
 
 @case
 def a_wait_survives_a_crash():
-    goes_on_after(signal.SIGKILL, *START)
+    expect_wait_to_survive(signal.SIGKILL, *START)
     assert text_of("log") == "go\n"
 
 
 @case
-def so_does_that_of_an_unrepeatable_step():
-    goes_on_after(signal.SIGKILL, *START, "unrepeatable")
+def an_unrepeatable_steps_wait_survives_a_crash():
+    expect_wait_to_survive(signal.SIGKILL, *START, "unrepeatable")
     assert text_of("log") == "go\n"
 
 
 @case
-def it_goes_on_in_the_folder_where_the_commands_ended():
+def a_wait_is_picked_up_in_the_folder_where_the_commands_ended():
     Path("app").mkdir()
     write_book(Start=["needs: test ! -e app/log", "run: cd app", *START])
     with Terminal() as t:
@@ -46,7 +46,7 @@ def it_goes_on_in_the_folder_where_the_commands_ended():
 
 
 @case
-def the_person_can_look_around_meanwhile():
+def the_person_can_look_around_during_a_wait():
     write_book(Start=[*START, "unrepeatable"], Use=touch("used"))
     with Terminal() as t:
         t.expect("waiting")
@@ -64,7 +64,7 @@ def the_person_can_look_around_meanwhile():
 
 
 @case
-def neither_a_noisy_job_nor_a_resize_cuts_it_short():
+def neither_a_noisy_job_nor_a_resize_cuts_a_wait_short():
     write_book(Start=["run: { until test -e begin; do sleep 0.1; done; seq 300000; touch up; } &", *START[1:]])
     with Terminal() as t:
         t.expect("waiting")

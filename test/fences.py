@@ -27,7 +27,7 @@ def advice_may_have_a_fence_on_a_list_items_first_line():
 
 
 @case
-def a_steps_own_fence_may_begin_there():
+def a_step_fence_may_begin_on_a_list_items_first_line():
     assert run("- " + fence("stopped").replace("\n", "\n  "))[:2] == (0, MADE)
     assert command("status", "book.md").stdout == "1. Stop: done\n2. Back up: done\n3. Wipe: done\n"
 
@@ -38,6 +38,6 @@ def backticks_that_are_indented_by_four_spaces_do_not_end_a_fence():
 
 
 @case
-def if_they_were_meant_to_that_is_a_mistake():
+def a_fence_that_only_indented_backticks_would_end_is_a_mistake():
     code, made, screen = run(fence("stopped") + "```\ntext\n    ```\n")
     assert (code, made) == (2, []) and screen.startswith("runbook: book.md:8: ")

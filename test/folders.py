@@ -9,6 +9,8 @@ from pathlib import Path
 from harness import Terminal, case, crash_at_handover, fresh_folder, text_of, write_book
 from steps import CLEAN, enter, touch
 
+MAKE_AND_ENTER = ["run: mkdir -p work && cd work", "check: test ${PWD##*/} = work"]
+
 
 @case
 def a_step_that_starts_over_does_so_where_it_began():
@@ -32,6 +34,27 @@ def a_step_is_rechecked_where_it_passed():
         t.hand_back()
         assert "No longer done" not in t.handover()
         assert "/app\r" in t.enter("pwd")
+
+
+@case
+def the_guide_goes_back_to_its_folder_after_a_restart_and_a_hand_back():
+    write_book(Enter=MAKE_AND_ENTER, Look=[], Touch=touch("made"))
+    crash_at_handover()
+    with Terminal() as t:
+        assert "No longer done" not in t.handover()
+        t.finish("cd ..", "guide done")
+    assert (text_of("work/made"), text_of("made")) == ("", None)
+
+
+@case
+def the_person_chooses_another_folder_if_a_steps_folder_is_gone():
+    write_book(Enter=MAKE_AND_ENTER, Look=["undoes: Enter"], Touch=touch("made"))
+    with Terminal() as t:
+        t.handover()
+        t.hand_back("cd ..; rmdir work; mkdir other", "guide done")
+        assert "can't get back" in t.handover() and text_of("made") is None
+        t.finish("cd other; guide here")
+    assert (text_of("other/made"), text_of("made")) == ("", None)
 
 
 @case
@@ -71,7 +94,7 @@ def builds():
     return [name for name in ["build", "app/build"] if os.path.exists(name)]
 
 
-def expect_question(t):
+def expect_question_about_cd(t):
     shown = t.handover()
     assert "cd app" in shown and "test ! -e build" not in shown and builds() == ["build", "app/build"]
 
@@ -80,28 +103,28 @@ def expect_question(t):
 def a_skipped_cd_stops_the_guide_until_it_is_told_where_to_work():
     write_fetch_book("run: cd app", "run: touch fetched")
     with Terminal() as t:
-        expect_question(t)
+        expect_question_about_cd(t)
         t.hand_back()
-        expect_question(t)
+        expect_question_about_cd(t)
         t.stop(signal.SIGKILL)
     with Terminal() as t:
-        expect_question(t)
+        expect_question_about_cd(t)
         t.finish("cd app", "guide here")
     assert builds() == ["build"]
 
 
 @case
-def so_does_the_cd_of_an_overridden_step():
+def an_overridden_steps_cd_stops_the_guide():
     write_fetch_book("needs: false", "run: cd app", "run: touch fetched")
     os.rmdir("app/fetched")
     with Terminal() as t:
         t.handover()
         t.hand_back("guide done")
-        expect_question(t)
+        expect_question_about_cd(t)
 
 
 @case
-def a_cd_in_another_shell_does_not():
+def a_skipped_cd_in_another_shell_does_not_stop_the_guide():
     for line in ["(cd app && touch fetched)", "sh -c 'cd app; touch fetched'"]:
         fresh_folder()
         write_fetch_book(f"run: {line}")
@@ -155,7 +178,7 @@ def looking_around_does_not_change_where_the_runbook_goes_back_to():
 
 
 @case
-def nor_does_a_restart():
+def a_restart_does_not_change_where_the_runbook_goes_back_to():
     for (mover, back), is_crash in itertools.product(WAYS, [False, True]):
         begin_return_book(mover, back)
         with Terminal() as t:
@@ -176,8 +199,8 @@ def a_new_run_has_nowhere_to_go_back_to():
     assert removed() == []
 
 
-def save_as_the_last_version_did(mover):
-    """Enter and Look are done."""
+def save_progress_without_a_way_back(mover):
+    """Writes what the versions that didn't keep the way back saved, once Enter and Look were done."""
     top = os.getcwd()
     progress = {
         "standings": {"Enter": "passed", "Look": {"overridden": "fine"}},
@@ -199,7 +222,7 @@ def where_the_guide_cannot_know_the_way_back_it_hands_over():
     for (mover, back), is_older_run in itertools.product(ways, [False, True]):
         begin_return_book(mover, back)
         if is_older_run:
-            save_as_the_last_version_did(mover)
+            save_progress_without_a_way_back(mover)
         with Terminal(OLDPWD=os.path.abspath("other")) as t:
             if not is_older_run:
                 t.handover()

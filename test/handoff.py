@@ -1,12 +1,10 @@
 #!/usr/bin/env python3
 """The guide and a person share a real bash."""
 import json
-import signal
 import subprocess
-from pathlib import Path
 
-from harness import CTRL_C, CTRL_G, Terminal, case, command, crash_at_handover, fresh_folder, refusal, text_of, write_book
-from steps import FAILING_SEND, SEND, touch
+from harness import CTRL_C, CTRL_G, Terminal, case, command, fresh_folder, text_of, write_book
+from steps import touch
 
 ASK = 'read -rs -p "Pass""word:" word'
 
@@ -75,16 +73,6 @@ def leaving_a_history_search_with_ctrl_g_is_not_a_hand_back():
 
 
 @case
-def an_unrepeatable_command_is_noticed_in_the_middle_of_a_paste():
-    write_book(Look=[], Send=FAILING_SEND)
-    with Terminal() as t:
-        t.handover()
-        t.hand_back("\x1b[200~true\n  echo sent >> log\nguide done\x1b[201~")
-        assert "may have been tried" in t.handover()
-    assert text_of("log") == "sent\n"
-
-
-@case
 def a_password_is_neither_recorded_nor_a_reason_to_start_over():
     write_book(Log_in=[f"run: {ASK}", 'run: echo "$word" >> log', "check: test -e log", "unrepeatable"], Look=[])
     with Terminal() as t:
@@ -93,70 +81,6 @@ def a_password_is_neither_recorded_nor_a_reason_to_start_over():
         t.handover()
         t.finish(" echo hunter2", "guide done")
     assert text_of("log") == "hunter2\n" and "hunter2" not in text_of("book.md.run/progress.json")
-
-
-@case
-def an_unrepeatable_step_is_not_retried_after_a_crash():
-    crash = "test -e crashed || { touch crashed; kill -9 $PPID; exit; }"
-    write_book(Send=[f"run: echo sent >> log; {crash}", *touch("made"), "unrepeatable"])
-    with Terminal() as t:
-        assert t.exit_code() == -signal.SIGKILL
-    with Terminal() as t:
-        assert "may have been tried" in t.handover()
-        assert "another guide" in command("run", "book.md").stderr
-        assert "another guide" in command("reset", "book.md").stderr
-        t.hand_back()
-        assert "may have been tried" in t.handover() and text_of("log") == "sent\n"
-        t.finish("guide retry")
-    assert text_of("log") == "sent\nsent\n"
-
-
-@case
-def a_link_to_the_runbook_shares_its_progress():
-    write_book(Send=FAILING_SEND)
-    Path("link.md").symlink_to("book.md")
-    for name in ["book.md", "link.md"]:
-        crash_at_handover(book=name)
-    assert text_of("log") == "sent\n"
-
-
-@case
-def a_step_that_was_done_elsewhere_is_not_typed_under_a_new_title():
-    write_book(Look=[], Sned=SEND)
-    with Terminal() as t:
-        t.handover()
-        t.leave("guide 2 done sent from my laptop", "guide done")
-    write_book(Look=[], Send=SEND)
-    assert '"Sned", which the runbook no longer has' in refusal()
-    write_book(Look=[], Sned=SEND)
-    with Terminal() as t:
-        assert t.exit_code() == 0
-    assert text_of("log") is None
-
-
-@case
-def damaged_progress_does_not_make_a_step_look_untried():
-    write_book(Send=FAILING_SEND)
-    crash_at_handover()
-    file = Path("book.md.run/progress.json")
-    for damaged in [file.read_text().replace('["Send"]', "[]"), "{}"]:
-        file.write_text(damaged)
-        assert "is damaged" in refusal()
-    assert text_of("log") == "sent\n"
-
-
-@case
-def a_session_leaves_its_progress_whatever_was_done_to_the_saved_copy():
-    for harm in ["rm -r *.run", "rm *.run/*", "mv *.run moved", "echo {} > *.run/progress.json"]:
-        for ending in [signal.SIGHUP, signal.SIGTERM, None]:
-            fresh_folder()
-            write_book(Send=SEND)
-            with Terminal() as t:
-                t.handover()
-                t.type(f" {harm}; echo $((6 * 7))\r" + ("" if ending else " exit\r"))
-                t.expect("42\r\n")
-                t.stop(ending) if ending else t.exit_code()
-            assert command("status", "book.md").stdout == "1. Send (unrepeatable): started\n", harm
 
 
 @case

@@ -77,7 +77,7 @@ def however_the_history_is_set_up_the_shell_writes_no_file():
 
 
 @case
-def nor_does_it_hand_a_nested_shell_settings_that_would_cut_one():
+def a_nested_shell_gets_no_settings_that_would_cut_a_history_file():
     nested = "bash --norc -ic : </dev/null\r"
     for variables in [{"HISTSIZE": "9999"}, {"HISTSIZE": "-1"}, {"HISTFILE": "/dev/null", "HISTFILESIZE": "10"}]:
         assert changes_by("", keys=nested, **variables) == [], variables

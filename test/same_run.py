@@ -10,7 +10,7 @@ import subprocess
 from pathlib import Path
 
 from harness import CTRL_G, Terminal, case, command, crash_at_handover, fresh_folder, refusal, text_of, write_book
-from steps import SEND, SEND_LINE
+from steps import FAILING_SEND, SEND, SEND_LINE, touch
 
 SWITCH = ["run: ln -sfn r2 current", "check: test $(readlink current) = r2"]
 
@@ -24,7 +24,7 @@ def write_releases(**steps):
 
 
 @case
-def not_once_a_link_to_the_runbook_has_moved():
+def a_run_is_refused_once_a_link_to_the_runbook_has_moved():
     write_releases(Send=SEND, Switch=SWITCH, Look=[])
     with Terminal(book="current/book.md") as t:
         t.handover()
@@ -42,7 +42,7 @@ def not_once_a_link_to_the_runbook_has_moved():
 
 
 @case
-def nor_if_the_crash_comes_during_a_line_that_removed_the_progress():
+def a_run_is_refused_after_a_crash_during_a_line_that_removed_the_progress():
     write_book(Send=SEND, Build=["run: rm -rf b.md.run && sleep 2 && touch c", "check: test -e c"])
     os.rename("book.md", "b.md")
     with Terminal(book="b.md") as t:
@@ -119,7 +119,7 @@ def records():
 
 
 @case
-def other_runs_begin_as_before():
+def a_run_with_no_try_at_stake_begins_afresh_once_its_progress_is_gone():
     # The first hasn't started its unrepeatable step, and the second has none.
     for steps in [{"Look": [], "Send": SEND}, {"Send": [f"run: {SEND_LINE}"]}]:
         write_book(**steps)
@@ -224,3 +224,28 @@ def runs_that_go_on_at_once_each_keep_their_record():
     for name in names:
         shutil.rmtree(f"{name}.run")
         assert os.path.abspath(f"{name}.run") in refusal(book=name)
+
+
+@case
+def an_unrepeatable_step_is_not_retried_after_a_crash():
+    crash = "test -e crashed || { touch crashed; kill -9 $PPID; exit; }"
+    write_book(Send=[f"run: echo sent >> log; {crash}", *touch("made"), "unrepeatable"])
+    with Terminal() as t:
+        assert t.exit_code() == -signal.SIGKILL
+    with Terminal() as t:
+        assert "may have been tried" in t.handover()
+        assert "another guide" in command("run", "book.md").stderr
+        assert "another guide" in command("reset", "book.md").stderr
+        t.hand_back()
+        assert "may have been tried" in t.handover() and text_of("log") == "sent\n"
+        t.finish("guide retry")
+    assert text_of("log") == "sent\nsent\n"
+
+
+@case
+def a_link_to_the_runbook_shares_its_progress():
+    write_book(Send=FAILING_SEND)
+    Path("link.md").symlink_to("book.md")
+    for name in ["book.md", "link.md"]:
+        crash_at_handover(book=name)
+    assert text_of("log") == "sent\n"

@@ -10,7 +10,7 @@ from sample import BOOK, FENCE, GIVEN, SECRET, begin, write
 os.environ["TOKEN"] = SECRET
 
 
-def is_kept(secret=SECRET):
+def is_leaked(secret=SECRET):
     saved = [path.read_text() for path in Path("book.md.run").iterdir()]
     return any(secret in text for text in [*saved, command("status", "book.md").stdout, command("edits", "book.md").stdout])
 
@@ -54,7 +54,7 @@ def a_stand_in_is_recorded_and_the_secret_can_be_rotated():
     with begin() as t:
         t.handover()
         t.leave(f"true --token {SECRET}", f"guide done used {SECRET}")
-    assert not is_kept()
+    assert not is_leaked()
     assert "+# run: true --token $TOKEN\n" in command("edits", "book.md", TOKEN=None).stdout
     assert "2. Look: done on your word: used $TOKEN\n" in command("status", "book.md", TOKEN=None).stdout
     assert "TOKEN" in refusal(TOKEN=None)
@@ -78,7 +78,7 @@ def however_a_secret_is_entered_it_is_not_recorded():
         with begin(TOKEN=value) as t:
             t.handover()
             t.finish(keys, "guide 2 done")
-        assert "$TOKEN" in command("edits", "book.md").stdout and not is_kept(value), keys
+        assert "$TOKEN" in command("edits", "book.md").stdout and not is_leaked(value), keys
 
 
 def capturing(*lines):
@@ -92,7 +92,7 @@ def a_capture_that_contains_a_secret_fails():
         assert "URL contains TOKEN" in t.enter("URL=x$TOKEN") + t.enter("true")
         status = command("status", "book.md").stdout
         assert "1. Note: started" in status and "URL" not in status
-        assert SECRET.encode() not in t.output and not is_kept()
+        assert SECRET.encode() not in t.output and not is_leaked()
 
 
 @case
@@ -105,7 +105,7 @@ def a_capture_fails_just_if_it_contains_a_secret_and_a_trace_never_shows_one():
             with begin(capturing(f"run: {setting}", "capture: URL = cat output"), TOKEN=value, LANG="C.UTF-8") as t:
                 assert ("2. Look" in t.handover()) == is_captured
                 assert ("URL=" in command("status", "book.md").stdout) == is_captured
-                assert b"s3cret*" not in t.output and not is_kept("s3cret*")
+                assert b"s3cret*" not in t.output and not is_leaked("s3cret*")
 
 
 @case
@@ -114,8 +114,8 @@ def a_new_token_that_the_run_made_is_hidden_once_it_is_the_secret():
     with begin(capturing("capture: NEW = cat made")) as t:
         t.handover()
         t.leave("true rotated-tok", "guide 3 done used rotated-tok")
-        assert is_kept("rotated-tok")
+        assert is_leaked("rotated-tok")
     with Terminal(TOKEN="rotated-tok") as t:
         t.handover()
         t.leave()
-        assert b"rotated-tok" not in t.output and not is_kept("rotated-tok")
+        assert b"rotated-tok" not in t.output and not is_leaked("rotated-tok")

@@ -28,7 +28,7 @@ def a_count_of_a_bad_backup_is_taken_again():
 
 
 @case
-def it_is_taken_again_after_a_crash():
+def a_count_of_a_bad_backup_is_taken_again_after_a_crash():
     write_book(Back_up=BACK_UP, Look=[], Count=COUNT, Use=USE)
     with spoil_backup("seq 2 > bak") as t:
         t.stop(signal.SIGKILL)
@@ -47,7 +47,7 @@ def a_count_of_a_good_backup_stays():
 
 
 @case
-def a_value_that_the_person_has_set_since_stays_too():
+def a_stale_value_that_the_person_has_set_since_stays():
     write_book(Back_up=BACK_UP, Look=[], Count=["capture: SIZE = wc -c < bak", *COUNT], Use=USE)
     with spoil_backup("seq 2 > bak") as t:
         t.hand_back("ROWS=9")

@@ -6,8 +6,8 @@ import signal
 import time
 from pathlib import Path
 
-from harness import CTRL_G, Terminal, case, command, fresh_folder, text_of, write_book
-from steps import FAILING_SEND, SEND_LINE, enter, touch
+from harness import CTRL_G, Terminal, case, command, fresh_folder, refusal, text_of, write_book
+from steps import FAILING_SEND, SEND, SEND_LINE, enter, touch
 
 os.environ["VISUAL"] = "true"  # an editor that changes nothing
 
@@ -129,3 +129,27 @@ def leaving_is_a_try_just_if_its_line_has_anything_else():
     shapes = ["touch m;%s", "%s>m", "%s $(touch m)", "%s `touch m`", "%s|touch m; exit", "a=$(touch m) %s"]
     for shape, leave in itertools.product(shapes, ["exit", "exit 3"]):
         assert standing_after(shape % leave + "\r") == "started", shape % leave
+
+
+@case
+def an_unrepeatable_command_is_noticed_in_the_middle_of_a_paste():
+    write_book(Look=[], Send=FAILING_SEND)
+    with Terminal() as t:
+        t.handover()
+        t.hand_back("\x1b[200~true\n  echo sent >> log\nguide done\x1b[201~")
+        assert "may have been tried" in t.handover()
+    assert text_of("log") == "sent\n"
+
+
+@case
+def a_step_that_was_done_elsewhere_is_not_typed_under_a_new_title():
+    write_book(Look=[], Sned=SEND)
+    with Terminal() as t:
+        t.handover()
+        t.leave("guide 2 done sent from my laptop", "guide done")
+    write_book(Look=[], Send=SEND)
+    assert '"Sned", which the runbook no longer has' in refusal()
+    write_book(Look=[], Sned=SEND)
+    with Terminal() as t:
+        assert t.exit_code() == 0
+    assert text_of("log") is None

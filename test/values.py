@@ -5,7 +5,6 @@ import signal
 from pathlib import Path
 
 from harness import Terminal, case, command, crash_at_handover, fresh_folder, text_of, write_book
-from steps import touch
 
 READ = ["capture: VALUE = cat source", 'check: test -n "$VALUE"']
 USE = ['run: printf %s "$VALUE" > used', "check: test -e used"]
@@ -95,30 +94,6 @@ def the_output_of_an_unrepeatable_command_can_be_captured():
     with Terminal() as t:
         assert t.exit_code() == 0
     assert (text_of("log"), text_of("used")) == ("id\n", "id")
-
-
-ENTER = ["run: mkdir -p work && cd work", "check: test ${PWD##*/} = work"]
-
-
-@case
-def the_guide_goes_back_to_its_folder_after_a_restart_and_a_hand_back():
-    write_book(Enter=ENTER, Look=[], Touch=touch("made"))
-    crash_at_handover()
-    with Terminal() as t:
-        assert "No longer done" not in t.handover()
-        t.finish("cd ..", "guide done")
-    assert (text_of("work/made"), text_of("made")) == ("", None)
-
-
-@case
-def the_person_chooses_another_folder_if_that_one_is_gone():
-    write_book(Enter=ENTER, Look=["undoes: Enter"], Touch=touch("made"))
-    with Terminal() as t:
-        t.handover()
-        t.hand_back("cd ..; rmdir work; mkdir other", "guide done")
-        assert "can't get back" in t.handover() and text_of("made") is None
-        t.finish("cd other; guide here")
-    assert (text_of("other/made"), text_of("made")) == ("", None)
 
 
 @case

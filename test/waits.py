@@ -7,7 +7,7 @@ from harness import Terminal, case, command, fresh_folder, later, text_of, write
 from steps import GO, IS_UP, START, touch
 
 
-def goes_on_by_itself(*start):
+def expect_wait_to_end_by_itself(*start):
     write_book(Start=start, Use=touch("used"))
     with later("sleep 3; touch up"), Terminal() as t:
         assert t.exit_code() == 0
@@ -18,19 +18,19 @@ def goes_on_by_itself(*start):
 
 @case
 def the_guide_goes_on_once_the_check_passes():
-    goes_on_by_itself(*START)
+    expect_wait_to_end_by_itself(*START)
     assert text_of("log") == "go\n"
 
 
 @case
-def so_it_does_if_the_step_is_unrepeatable():
-    goes_on_by_itself("wait: 20", GO, IS_UP, "unrepeatable")
+def the_guide_goes_on_once_an_unrepeatable_steps_check_passes():
+    expect_wait_to_end_by_itself("wait: 20", GO, IS_UP, "unrepeatable")
     assert text_of("log") == "go\n"
 
 
 @case
-def so_it_does_if_the_step_has_no_commands():
-    goes_on_by_itself(IS_UP, "wait: 20")
+def the_guide_goes_on_once_a_step_with_no_commands_passes():
+    expect_wait_to_end_by_itself(IS_UP, "wait: 20")
 
 
 @case
@@ -42,7 +42,7 @@ def a_step_that_already_passes_is_skipped():
     assert text_of("log") is None
 
 
-def run_out(t):
+def expect_time_to_run_out(t):
     assert "waited 2 seconds" in t.handover()
     assert 2 <= time.time() - Path("log").stat().st_mtime <= 5
     assert command("status", "book.md").stdout.splitlines()[0].endswith(": started")
@@ -53,26 +53,26 @@ def run_out(t):
 def the_guide_hands_over_when_the_time_runs_out():
     write_book(Start=[GO, IS_UP, "wait: 2"], Use=touch("used"))
     with Terminal() as t:
-        run_out(t)
+        expect_time_to_run_out(t)
         t.finish("touch up")
     assert text_of("log") == "go\n"
 
 
 @case
-def a_hand_back_then_repeats_the_step():
+def a_hand_back_repeats_a_step_whose_time_ran_out():
     write_book(Start=[GO, IS_UP, "wait: 2"], Use=touch("used"))
     with Terminal() as t:
-        run_out(t)
+        expect_time_to_run_out(t)
         t.hand_back()
-        run_out(t)
+        expect_time_to_run_out(t)
     assert text_of("log") == "go\ngo\n"
 
 
 @case
-def unless_it_is_unrepeatable():
+def a_hand_back_does_not_repeat_an_unrepeatable_step_whose_time_ran_out():
     write_book(Start=[GO, IS_UP, "wait: 2", "unrepeatable"], Use=touch("used"))
     with Terminal() as t:
-        run_out(t)
+        expect_time_to_run_out(t)
         t.hand_back()
         said = t.handover()
     assert "`guide retry` or `guide done`" in said and "waiting" not in said

@@ -1,11 +1,11 @@
 #!/usr/bin/env python3
-"""A run outlives a line that cleans its progress away, unless another guide takes it first."""
+"""Progress that's removed in a session is put back, unless another guide takes the run. Damage is refused."""
 import os
 import signal
 from pathlib import Path
 
 from harness import CTRL_G, Terminal, case, command, crash_at_handover, fresh_folder, refusal, text_of, write_book
-from steps import SEND, touch
+from steps import FAILING_SEND, SEND, touch
 
 SAVED = "book.md.run/progress.json"
 
@@ -91,3 +91,28 @@ def a_run_that_another_guide_has_taken_is_left_to_it_even_once_that_has_gone():
                 t.type("exit\r")
                 assert t.exit_code() == 2
                 assert (text_of(SAVED), text_of("n")) == (others, None)
+
+
+@case
+def a_session_leaves_its_progress_whatever_was_done_to_the_saved_copy():
+    for harm in ["rm -r *.run", "rm *.run/*", "mv *.run moved", "echo {} > *.run/progress.json"]:
+        for ending in [signal.SIGHUP, signal.SIGTERM, None]:
+            fresh_folder()
+            write_book(Send=SEND)
+            with Terminal() as t:
+                t.handover()
+                t.type(f" {harm}; echo $((6 * 7))\r" + ("" if ending else " exit\r"))
+                t.expect("42\r\n")
+                t.stop(ending) if ending else t.exit_code()
+            assert command("status", "book.md").stdout == "1. Send (unrepeatable): started\n", harm
+
+
+@case
+def damaged_progress_does_not_make_a_step_look_untried():
+    write_book(Send=FAILING_SEND)
+    crash_at_handover()
+    file = Path("book.md.run/progress.json")
+    for damaged in [file.read_text().replace('["Send"]', "[]"), "{}"]:
+        file.write_text(damaged)
+        assert "is damaged" in refusal()
+    assert text_of("log") == "sent\n"
