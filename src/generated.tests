@@ -1,14 +1,11 @@
 // Generated people meet generated runbooks, which have every kind of line.
 import random { Rng }
 import system { FakeDisk }
-import ./bookmarks { Bookmarks }
-import ./guide { Guide }
 import ./journal { Journal }
 import ./parser
 import ./pretend { PretendShell, Turn }
-import ./progress { Progress }
+import ./rehearsal { run_session }
 import ./runbook { Runbook }
-import ./secrets { Secrets }
 import ./session { Shell }
 import ./witness { Witness }
 
@@ -75,18 +72,6 @@ fn generate_turn(edit rng: Rng, book: Runbook) -> Turn {
   Turn { lines, patience: rng.below(40) }
 }
 
-fn run_session(book: Runbook, turns: [Turn]) -> Progress {
-  record = Journal.open("state")
-  saved = journal.load("state")
-  Shell.turns = copy turns
-  Shell.restart(saved.values)
-  marks = Bookmarks("/state", "/state")
-  var guide = Guide.new(book, Secrets {}, record, marks, saved)
-  progress = guide.conduct()
-  guide.into_journal().close(progress)
-  progress
-}
-
 fn run_witnessed_session(book: Runbook, turns: [Turn]) {
   for line in book.steps.flat_map(step => step.folder_changes) {
     Shell.responses[line] = Turn { lines: ["guide here"] }
@@ -110,7 +95,7 @@ test "whatever the runbook and whatever the person does, the rules hold" (seed: 
   }
 }
 
-test "they hold if the person keeps doing later steps and undoing earlier ones" (seed: u64) {
+test "the rules hold if the person keeps doing later steps and undoing earlier ones" (seed: u64) {
   var rng = random.new(seed)
   book = generate_book(edit rng, is_routine: true)
   for _ in 0..4 {
@@ -131,7 +116,7 @@ test "they hold if the person keeps doing later steps and undoing earlier ones" 
   }
 }
 
-test "they hold if steps wait, while another process makes and mends their flaws" (seed: u64) {
+test "the rules hold if steps wait, while another process makes and mends their flaws" (seed: u64) {
   var rng = random.new(seed)
   var book = generate_book(edit rng, is_routine: rng.below(2) == 0)
   for index, edit step in book.steps {
@@ -165,9 +150,13 @@ test "if the person only interrupts, every command is typed once and in order" (
   expect Shell.entered.filter(line => commands.has(line)) == commands
 }
 
-test "whatever goes wrong, each line is typed where a smooth run types it" (seed: u64) {
-  var rng = random.new(seed)
-  book = generate_book(edit rng, is_routine: true)
+// Runs the book with nobody at the keyboard, and then afresh in four sessions with a person whose
+// turns `adjust` may change. Returns each line that's only then typed in some folder, with that.
+fn lines_gone_astray(
+  edit rng: Rng,
+  book: Runbook,
+  adjust: fn(edit Rng, edit Turn),
+) -> List<(Text, Text)> {
   expect run_session(book, []).is_finished(book)
   intended = copy Shell.places
   _ = Journal.open("state").archive()
@@ -175,18 +164,31 @@ test "whatever goes wrong, each line is typed where a smooth run types it" (seed
 
   for _ in 0..4 {
     var turns = List.filled_by(rng.below(10), _ => generate_turn(edit rng, book))
-
-    // If the person does a step or overrides it, its `cd` is skipped with the rest of it.
     for edit turn in turns {
+      // If the person does a step or overrides it, its `cd` is skipped with the rest of it.
       turn.lines.retain(line => not line.starts_with("make work") and not line.ends_with("done"))
+      adjust(edit rng, edit turn)
     }
 
     _ = run_session(book, turns)
-    expect Shell.places.difference(intended).keys() == []
   }
+
+  Shell.places.difference(intended).keys()
 }
 
-test "that goes for the lines after a `cd -` or a `popd` too" (seed: u64) {
+test "whatever goes wrong, each line is typed where a smooth run types it" (seed: u64) {
+  var rng = random.new(seed)
+  book = generate_book(edit rng, is_routine: true)
+  expect lines_gone_astray(edit rng, book, (_, _) => {}) == []
+}
+
+// The person may take the keyboard later than usual, and may change where going back would lead.
+fn wander(edit rng: Rng, edit turn: Turn) {
+  if rng.below(3) > 0 { turn = Turn { lines: [], patience: rng.below(100) } }
+  turn.lines.push(copy ["pushd aside", "popd", "cd -", "guide status"][rng.below(4)])
+}
+
+test "a command after a `cd -` or a `popd` is typed where a smooth run types it" (seed: u64) {
   var rng = random.new(seed)
   var source = generate_source(edit rng, is_routine: true), depth = 0
   for n in 1..=5 {
@@ -205,22 +207,7 @@ test "that goes for the lines after a `cd -` or a `popd` too" (seed: u64) {
 
   book = parser.parse(source)
   commands = book.steps.flat_map(step => step.commands)
-  expect run_session(book, []).is_finished(book)
-  intended = copy Shell.places
-  _ = Journal.open("state").archive()
-  Shell.things = Set()
-
-  for _ in 0..4 {
-    var turns = List.filled_by(rng.below(10), _ => generate_turn(edit rng, book))
-    for edit turn in turns {
-      turn.lines.retain(line => not line.starts_with("make work") and not line.ends_with("done"))
-      if rng.below(3) > 0 { turn = Turn { lines: [], patience: rng.below(100) } }
-      turn.lines.push(copy ["pushd aside", "popd", "cd -", "guide status"][rng.below(4)])
-    }
-
-    _ = run_session(book, turns)
-    expect Shell.places.difference(intended).keys().filter(((line, _)) => commands.has(line)) == []
-  }
+  expect lines_gone_astray(edit rng, book, wander).filter(((line, _)) => commands.has(line)) == []
 }
 
 test "whichever steps are skipped, each line is typed where the `cd`s above it lead" (seed: u64) {

@@ -2,6 +2,7 @@ import sim
 import system { FakeDisk }
 import ./parser
 import ./pretend { PretendShell, Turn }
+import ./rehearsal { run_session, run_unclosed_session, saved }
 
 with Shell = PretendShell.new(), Fs, Disk, FileInfo, FileControl = FakeDisk.new()
 
@@ -15,27 +16,10 @@ fn book_of(steps: [Str]) -> Runbook {
   parser.parse(source)
 }
 
-fn run_session(book: Runbook) -> Progress {
-  record = Journal.open("state")
-  progress = journal.load("state")
-  Shell.restart(progress.values)
-  marks = Bookmarks("/state", "/state")
-  var guide = Guide.new(
-    book,
-    Secrets { values: Map.of_pairs([("TOKEN", "s3cret")]) },
-    record,
-    marks,
-    progress,
-  )
-  guide.conduct()
-}
-
 // Runs a session, and returns every line that was entered in it.
 fn play(book: Runbook, turns: [Turn]) -> Text {
-  Shell.turns = copy turns
   Shell.entered = []
-  progress = run_session(book)
-  Journal.open("state").close(progress)
+  _ = run_session(book, turns)
   Shell.entered.join(", ")
 }
 
@@ -45,8 +29,6 @@ fn turn(lines: Str, patience: Int? = none) -> Turn {
     patience,
   }
 }
-
-fn saved() -> Progress { journal.load("state") }
 
 const make_a = "run: make a; check: has a"
 const make_b = "run: make b; check: has b"
@@ -113,7 +95,7 @@ test "an unrepeatable step that the person may have tried isn't typed" {
 
 test "a step that can't be recorded isn't typed" {
   for _ in 0..3 { Disk.write_at.answer_next(:failed(:full)) }
-  _ = run_session(book_of([make_a]))
+  _ = run_unclosed_session(book_of([make_a]), saved())
   expect Shell.entered == ["has a"]
   expect Shell.said.any(line => line.contains("can't record"))
 }
@@ -349,7 +331,7 @@ test "at a later handover, it replaces every step's folder again" {
 test "the last step's `cd` isn't asked about" {
   Shell.things.add("a")
   book = book_of(["run: cd app; " + make_a])
-  expect run_session(book).is_finished(book)
+  expect run_session(book, []).is_finished(book)
 }
 
 // Where the guide has typed this line, since the last call.
@@ -416,13 +398,13 @@ test "whatever fails, no command of an unrepeatable step is typed twice" {
   book = book_of(["run: send; run: make a; check: has a; unrepeatable"])
   Shell.turns = [turn("")]
   simulate(() => sim.with_crashes(() => {
-    _ = run_session(book) catch _ { return }
+    _ = run_unclosed_session(book, saved()) catch _ { return }
   }))
 
   Disk.restart(Sim.below(9))
   Shell.things = Set()  // Even its check no longer shows that it was done.
   Shell.turns = [turn(""), turn("")]
-  _ = run_session(book)
+  _ = run_unclosed_session(book, saved())
   for command in book.steps[0].commands { expect Shell.entered.count(line => line == command) <= 1 }
 }
 
@@ -473,11 +455,8 @@ test "nothing is typed, not even a check, until the inputs are saved" {
   progress.hold_inputs(Map.of_pairs([("HOST", "db1")]))
   hands_back = each(true, false)
   Shell.turns = if hands_back { [turn("")] } else { [] }
-  Shell.restart(Map())
   Disk.write_at.answer_next(:failed(:full))
-  marks = Bookmarks("/state", "/state")
-  var guide = Guide.new(book, Secrets {}, Journal.open("state"), marks, progress)
-  _ = guide.conduct()
+  _ = run_unclosed_session(book, progress)
   expect Shell.said[0] == "input HOST=db1"
   expect Shell.said.any(line => line.contains("can't record"))
   expect Shell.entered.join(", ") == if hands_back { "has a, make a, has a" } else { "" }
@@ -661,10 +640,11 @@ test "a lapsed step's wait captures in the round that passes, even after a resta
 test "whatever fails, an unrepeatable step that waits is neither typed twice nor taken for done" {
   book = book_of(["run: send; check: has up; wait: 1; unrepeatable"])
   simulate(() => sim.with_crashes(() => {
-    _ = run_session(book) catch _ { return }
+    _ = run_unclosed_session(book, saved()) catch _ { return }
   }))
 
   Disk.restart(Sim.below(9))
   Shell.turns = [turn("")]
-  expect not run_session(book).is_done("A") and Shell.entered.count(line => line == "send") <= 1
+  expect not run_unclosed_session(book, saved()).is_done("A")
+    and Shell.entered.count(line => line == "send") <= 1
 }
