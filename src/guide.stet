@@ -103,8 +103,7 @@ pub fn Guide.conduct(edit self) -> Progress {
   claim result.keeps_starts_of(old @progress)
   claim identical(result.inputs, old @progress.inputs)
 
-  @progress.has_reached_end = false
-  @progress.drop_gone_moves(@book)
+  @progress.begin_session(@book)
   say_all(@book.introduction)
   say_all(@progress.input_lines(@book))
   Shell.say("Any key takes the keyboard from me, and Ctrl-G hands it back.")
@@ -380,8 +379,7 @@ fn Guide.recheck(edit self, edit fresh: Set<Int>) {
 }
 
 fn Guide.note_lapse(edit self, index: Int) {
-  @progress.mark_lapsed(@book.steps[index].title)
-  @progress.drop_gone_moves(@book)
+  @progress.mark_lapsed(@book, @book.steps[index].title)
   @progress.spoil_values_after(@book, index)
   _ = @announced_lapses.swap_remove(index)
 }

@@ -228,8 +228,7 @@ fn Guide.answer_request(edit self, words: [Text]) {
     }
     :retry => {
       index = @find_step(request.step_number) else return Shell.say("There is no such step.")
-      @progress.reopen(@book.steps[index].title)
-      @progress.drop_gone_moves(@book)
+      @progress.reopen(@book, @book.steps[index].title)
       @attempts.settle(@book.steps[index])
       @step_in_question = none
       @attempts.allow_retry(@book.steps[index])

@@ -54,7 +54,7 @@ test "in a run that an earlier version saved, a move goes with a line that may h
       + `",1]}]}}`
   )
   book = Runbook { steps: [Step { title: "A", commands: lines.split(';').map(line => copy line) }] }
-  progress.drop_gone_moves(book)
+  progress.begin_session(book)
   expect progress.folder_after(book, "A") == folder
 }
 
