@@ -1,16 +1,28 @@
-// Where each step begins and ends.
+// Where each step begins and ends. What has to be guessed about an older run is in older_runs.stet.
 part of progress
-
-// A done step's `cd` that the guide hasn't typed, so that it doesn't know where the step ends.
-pub data UntypedChange { index: Size, line: Text }
 
 // A command of a step's, and where it left the shell.
 pub data Stop { line: Text, place: Place }
 
+// Where a step has taken the shell. One that has never moved it has no route.
+pub data Route {
+  // It's none if the step ends where it begins, and so follows the steps above it.
+  end: Text? = none,
+  // The commands that led there, in order. It's empty if the guide didn't see them, as when the
+  // person has said `guide here`.
+  trail: List<Stop> = [],
+  // The step's changes of folder that were typed with success, or answered for by `guide here`.
+  // It's only none in an older run, so read it by `settled_changes`.
+  settled: List<Text>? = none,
+}
+
+// A done step's `cd` that the guide hasn't typed, so that it doesn't know where the step ends.
+pub data UntypedChange { index: Size, line: Text }
+
 // A step begins where the steps before it left the shell, whatever later ones have done since.
 pub fn Progress.folder_before(self, book: Runbook, title: Str) -> Text? {
   for earlier in reverse book.steps[..book.position_of(title)] {
-    if @moves.get(earlier.title) is some(folder) { return folder }
+    if @routes.get(earlier.title)?.end is some(folder) { return folder }
   }
 
   @folder
@@ -18,7 +30,7 @@ pub fn Progress.folder_before(self, book: Runbook, title: Str) -> Text? {
 
 pub fn Progress.folder_after(self, book: Runbook, title: Str) -> Text? {
   if @kept_folders.get(title) is some(folder) { return folder }
-  if @moves.get(title) is some(folder) { folder } else { @folder_before(book, title) }
+  if @routes.get(title)?.end is some(folder) { folder } else { @folder_before(book, title) }
 }
 
 pub fn Progress.place_before(self, book: Runbook, title: Str) -> Place? {
@@ -33,13 +45,24 @@ pub fn Progress.place_after(self, book: Runbook, title: Str) -> Place? {
 
 fn Progress.way_back_after(self, steps: [Step]) -> WayBack {
   for step in reverse steps {
-    if @trails.get(step.title)?.last() is some(stop) { return stop.place.way_back }
-
-    // It has moved with no trail, as after `guide here` or in an earlier version.
-    if @moves.has(step.title) or @settled_changes.has(step.title) { return places.lost }
+    route = @routes.get(step.title) else continue
+    return if route.trail.last() is some(stop) { stop.place.way_back } else { places.lost }
   }
 
   WayBack {}
+}
+
+// Replaces the step's route with one that leads to `folder`.
+fn Progress.set_route(
+  edit self,
+  book: Runbook,
+  title: Str,
+  folder: Str,
+  take trail: List<Stop>,
+  take settled: List<Text>,
+) {
+  end: Text? = if @folder_before(book, title) == folder { none } else { folder }
+  @routes[title] = Route { end, trail, settled }
 }
 
 // Records that the step's command at `position` took the shell from one place to another, or not.
@@ -58,22 +81,18 @@ pub fn Progress.follow_command(
   is_end_known = not step.folder_changes.is_empty() and @unsettled_change(step) is none
   if is_end_known and may_move_on { return }
 
-  command = step.commands[position]
-  is_change = has_succeeded and step.folder_changes.has(command)
-  var trail = surviving(@trails.get(step.title) else [], step.commands[..position])
-  if not is_change and to == from {
-    // A whole try shows where the step ends, even if it has lost a `cd` that the guide can't see.
-    is_whole = has_succeeded and position == step.commands.size - 1
-    if not is_whole or @place_after(book, step.title) == to { return }
-    trail = []
+  stop = Stop { line: step.commands[position], place: to }
+  is_change = has_succeeded and step.folder_changes.has(stop.line)
+  is_whole_try = has_succeeded and position == step.commands.size - 1
+  var settled = @settled_changes(step)
+  if is_change or to != from {
+    if is_change and not covers(settled, step.commands, position) { settled.push(stop.line) }
+    earlier = surviving(@routes.get(step.title)?.trail else [], step.commands[..position])
+    @set_route(book, step.title, to.folder, earlier + [stop], settled)
+  } else if is_whole_try and @place_after(book, step.title) != to {
+    // The route is out of date, as when a file that the step sources has lost its `cd`.
+    @set_route(book, step.title, to.folder, [stop], settled)
   }
-
-  var settled = @settled_changes_of(step)
-  if is_change and not covers(settled, step.commands, position) { settled.push(command) }
-  @settled_changes[step.title] = settled
-  trail.push(Stop { line: command, place: to })
-  @trails[step.title] = trail
-  @mark_moved(book, step.title, to.folder)
 }
 
 // The stops before the first whose line isn't among these commands, in the same order.
@@ -86,11 +105,20 @@ fn surviving(trail: [Stop], commands: [Text]) -> List<Stop> {
   kept
 }
 
+fn lines_of(trail: [Stop]) -> List<Text> { trail.map(stop => copy stop.line) }
+
 // The person has said where the step ends.
 pub fn Progress.choose_end(edit self, book: Runbook, step: Step, folder: Str) {
-  @settled_changes[step.title] = step.folder_changes
-  _ = @trails.swap_remove(step.title)
-  @mark_moved(book, step.title, folder)
+  @set_route(book, step.title, folder, trail: [], settled: step.folder_changes)
+}
+
+// The person wants every step to work in the folder of the next prompt. A route keeps its settled
+// changes, so that the guide doesn't ask about them again, and knows that its way back is lost.
+pub fn Progress.forget_folders(edit self) {
+  @folder = none
+  @kept_folders = Map()
+  @routes.retain((_, route) => route.settled is not none)
+  for _, edit route in @routes { route = Route { settled: route.settled } }
 }
 
 // Takes back the moves of each line that's gone from an unfinished step.
@@ -99,52 +127,52 @@ fn Progress.drop_gone_moves(edit self, book: Runbook) {
     if @is_done(step.title) { continue }
     _ = @kept_folders.swap_remove(step.title)
     kept = @trail_after_edit(step) else continue
-
-    // These began where this step used to end.
-    rest = book.steps[index + 1..]
-    end = rest.find_where(later => @is_done(later.title) and @moves.has(later.title)) else rest.size
-    for later in reverse rest[..end] {
-      if not @is_done(later.title) {
-        @cut_trail(book, later.title, [])
-      } else if @folder_after(book, later.title) is some(folder) {
-        @kept_folders[later.title] = folder
-      }
-    }
-
-    @cut_trail(book, step.title, kept)
+    @detach_steps_after(book, index)
+    @shorten_route(book, step.title, kept)
   }
 }
 
 // Returns none if the step still has every line that moved it.
 fn Progress.trail_after_edit(self, step: Step) -> List<Stop>? {
-  trail = @trails.get(step.title) else []
-  traced: List<Text> = trail.map(stop => copy stop.line)
-  settled = @settled_changes.get(step.title) else []
-  for at in 0..settled.size {
-    if not covers(traced, settled, at) and not covers(step.commands, settled, at) { return [] }
+  route = try @routes.get(step.title)
+  if route.has_lost_untraced_change(step) or @guess_if_move_has_lost_its_line(step, route) {
+    return []
   }
 
-  // With no trail, the move may be that of a line that failed.
-  if trail.is_empty() and @moves.has(step.title) {
-    for departure in @departures.get(step.title) else [] {
-      :command_failed(line, _) = departure else continue
-      may_be_cause = settled.is_empty() or (changes_folder(line) and not @is_waiting(step))
-      if may_be_cause and not step.commands.has(line) { return [] }
-    }
-  }
-
-  kept = surviving(trail, step.commands)
-  if kept.size < trail.size { kept } else { none }
+  kept = surviving(route.trail, step.commands)
+  if kept.size < route.trail.size { kept } else { none }
 }
 
-fn Progress.cut_trail(edit self, book: Runbook, title: Str, take kept: List<Stop>) {
-  settled = @settled_changes.swap_remove(title) else []
-  _ = @trails.swap_remove(title)
-  _ = @moves.swap_remove(title)
+// Whether the step no longer has a settled change that isn't on the trail. Then there's no telling
+// where its other lines would lead.
+fn Route.has_lost_untraced_change(self, step: Step) -> Bool {
+  settled = @settled else return false
+  traced = lines_of(@trail)
+  any at in 0..settled.size {
+    not covers(traced, settled, at) and not covers(step.commands, settled, at)
+  }
+}
+
+// The step at `index` is about to end elsewhere. Of the steps that began from its old end, a done
+// one keeps its folder, and an unfinished one loses its route.
+fn Progress.detach_steps_after(edit self, book: Runbook, index: Size) {
+  rest = book.steps[index + 1..]
+  count = rest.find_where(
+    later => @is_done(later.title) and @routes.get(later.title)?.end is not none
+  ) else rest.size
+  for later in reverse rest[..count] {
+    if not @is_done(later.title) {
+      _ = @routes.swap_remove(later.title)
+    } else if @folder_after(book, later.title) is some(folder) {
+      @kept_folders[later.title] = folder
+    }
+  }
+}
+
+fn Progress.shorten_route(edit self, book: Runbook, title: Str, kept: List<Stop>) {
+  settled = @routes.swap_remove(title)?.settled else []
   last = kept.last() else return
-  @mark_moved(book, title, last.place.folder)
-  @settled_changes[title] = kept.map(stop => copy stop.line).filter(line => settled.has(line))
-  @trails[title] = kept
+  @set_route(book, title, last.place.folder, kept, lines_of(kept).filter(line => settled.has(line)))
 }
 
 // The first that leaves it unknown where the step with this title begins.
@@ -172,9 +200,9 @@ pub spec fn Progress.has_settled_changes_before(self, book: Runbook, title: Str)
 
 spec fn Progress.has_settled_changes(self, step: Step) -> Bool {
   every line in step.folder_changes {
-    match @settled_changes.get(step.title) {
+    @routes.get(step.title) is some(route) and match route.settled {
       some(settled) => settled.has(line)
-      none => @moves.has(step.title) and line == step.folder_changes[0]
+      none => route.end is not none and line == step.folder_changes[0]
     }
   }
 }
@@ -183,10 +211,15 @@ fn Progress.unsettled_change(self, step: Step) -> Text? {
   claim if result is none { @has_settled_changes(step) }
 
   for at, line in step.folder_changes {
-    if not covers(@settled_changes_of(step), step.folder_changes, at) { return line }
+    if not covers(@settled_changes(step), step.folder_changes, at) { return line }
   }
 
   none
+}
+
+fn Progress.settled_changes(self, step: Step) -> List<Text> {
+  route = @routes.get(step.title) else return []
+  if route.settled is some(lines) { lines } else { @guess_settled_changes(step, route) }
 }
 
 // Whether `settled` has the line at `at`. A step may have the same one twice, as with `cd ..`.
@@ -194,29 +227,4 @@ fn covers(settled: [Text], lines: [Text], at: Size) -> Bool {
   claim if result { settled.has(lines[at]) }
 
   settled.count(line => line == lines[at]) > lines[..at].count(line => line == lines[at])
-}
-
-fn Progress.settled_changes_of(self, step: Step) -> List<Text> {
-  if @settled_changes.get(step.title) is some(lines) { return lines }
-
-  // An earlier version saved just the move, which vouches for the first change unless that failed.
-  first = step.folder_changes.first() else return []
-  has_failed = @departures.get(step.title) is some(departures)
-    and departures.any(departure => departure is :command_failed(line, _) and line == first)
-  if @moves.has(step.title) and not has_failed { [first] } else { [] }
-}
-
-fn Progress.mark_moved(edit self, book: Runbook, title: Str, folder: Str) {
-  if @folder_before(book, title) == folder {
-    _ = @moves.swap_remove(title)
-  } else {
-    @moves[title] = folder
-  }
-}
-
-pub fn Progress.forget_folders(edit self) {
-  @folder = none
-  @moves = Map()
-  @trails = Map()
-  @kept_folders = Map()
 }

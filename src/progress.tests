@@ -58,12 +58,31 @@ test "in a run that an earlier version saved, a move goes with a line that may h
   expect progress.folder_after(book, "A") == folder
 }
 
-test "any other such move lasts only until the step's commands have all succeeded" {
+test "a move with no trail lasts only until the step's commands have all succeeded" {
   var progress = json.decode_saved<Progress>(`{"folder":"/","moves":{"A":"/x"}}`)
   book = Runbook { steps: [Step { title: "A", commands: ["make"] }] }
   top = Place { folder: "/" }
   progress.follow_command(book, book.steps[0], 0, has_succeeded: true, from: top, to: top)
   expect progress.place_after(book, "A") == top
+}
+
+test "a run in the first layout loses nothing" {
+  stop = `{"line":"pushd x","place":{"folder":"/x","way_back":{"previous":"/","stack":["/"]}}}`
+  unchanged = `"standings":{"A":"passed"},"started":["A"],"waiting":["B"],"departures":{"B":["check_failed"]},"inputs":{"I":"1"},"values":{"V":"2"},"doubts":{"V":"stale"},"folder":"/","kept_folders":{"D":"/d"},"has_reached_end":true,"session_id":"s",`
+  first = json.decode_saved<Progress>(
+    "\{{unchanged}"
+      + `"moves":{"A":"/x","B":"/y"},"settled_changes":{"A":["pushd x"],"C":["cd ."]},`
+      + `"trails":{"A":[`
+      + stop
+      + "]}}"
+  )
+  second = json.decode_saved<Progress>(
+    "\{\"stet_version\":2,{unchanged}"
+      + `"routes":{"A":{"end":"/x","settled":["pushd x"],"trail":[`
+      + stop
+      + `]},"B":{"end":"/y"},"C":{"settled":["cd ."]}}}`
+  )
+  expect first == second and first.routes.size == 3
 }
 
 fn having_recorded(word: Str) -> Progress {
