@@ -2,7 +2,7 @@
 //
 // Each time that the guide gets the keyboard, it begins a new turn, and works out what to do from
 // the checks. A turn ends by failing, with `Seized` or with a Handover, unless all is done.
-part listening
+part listening, saving
 
 import ./attempts { Attempts }
 import ./bash
@@ -107,9 +107,7 @@ pub fn Guide.conduct(edit self) -> Progress {
   say_all(@book.introduction)
   say_all(@progress.input_lines(@book))
   Shell.say("Any key takes the keyboard from me, and Ctrl-G hands it back.")
-
-  // This command may be a new name for the run.
-  if not @progress.tries_at_stake(@book).is_empty() { @try_to_save() }
+  @try_to_save(:new_session)
   @take_turns() catch Ended {} {}
   @progress
 }
@@ -125,14 +123,13 @@ fn Guide.take_turns(edit self) {
       or any Journal.save(_, saved) returned _ { identical(saved.inputs, guide.progress.inputs) }
   }
 
-  var has_saved_inputs = @progress.inputs.is_empty()
+  var is_first_turn = true
   while not @progress.has_reached_end {
     while not @session.is_guides_turn() { _ = @listen(wait: true) }
     @step_in_question = none
     {
-      // Otherwise a restart could give the rest of the run other inputs.
-      if not has_saved_inputs { @require_save() }
-      has_saved_inputs = true
+      if is_first_turn { @require_save(:first_turn) }
+      is_first_turn = false
       @take_turn()
     } catch stop {
       match stop {
@@ -677,15 +674,13 @@ fn Guide.run_commands(edit self, step: Step) {
 
   first = @attempts.begin_or_resume(step, edit @progress) else fail Handover.already_tried
   @progress.end_wait(step.title)
-
-  // The start is on the disk before anything is typed, so that no crash can hide it.
-  @require_save()
+  @require_save(:step_start)
 
   for position in first..step.commands.size {
     invariant position == first + Shell.type_line.calls.size
     invariant if @attempts.open is some(attempt) { attempt.typed_count == position }
 
-    if not @journal.is_in_place() { @require_save() }
+    @require_save(:next_command)
     @require_values(step.commands[position])
     @require_way_back(step.commands[position])
     @type_line(step.commands[position])
@@ -694,11 +689,6 @@ fn Guide.run_commands(edit self, step: Step) {
     status = @wait_for_outcome().status
     if status != 0 { fail Handover.command_failed(status) }
   }
-}
-
-fn Guide.require_save(edit self) {
-  @save() catch e { fail Handover.cannot_save("{e}") }
-  @last_saved = @progress
 }
 
 // With its step overridden, a value may never have been captured, and `rm -r $OLD/` mustn't run.

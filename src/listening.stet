@@ -55,9 +55,9 @@ fn Guide.listen(edit self, wait: Bool) -> Event {
   }
 
   // The shell holds a line that it has reported until this call, so what it may try is saved first.
-  claim before Session.next(_, _) { Guide.save_changes returned _ }
+  claim before Session.next(_, _) { Guide.try_to_save(_, :next_event) returned _ }
 
-  @save_changes()
+  @try_to_save(:next_event)
   event = @session.next(wait)
   if @session.known_folder() is some(folder) { @adopt_folder(folder) }
   match event {
@@ -81,9 +81,10 @@ fn Guide.listen(edit self, wait: Bool) -> Event {
     }
   }
 
-  // Any line may have removed the progress, and there's no prompt between those of a paste.
-  is_between_lines = event is :guide_finished(_) | :person_started(_) | :person_finished(_, _)
-  if is_between_lines and not @journal.is_taken() and not @journal.is_in_place() { @try_to_save() }
+  if event is :guide_finished(_) | :person_started(_) | :person_finished(_, _) {
+    @try_to_save(:between_lines)
+  }
+
   event
 }
 
@@ -92,28 +93,6 @@ fn Guide.adopt_folder(edit self, folder: Str) {
   if @progress.folder is none { @progress.folder = folder }
   if @step_ending_here.take() is some(index) {
     @progress.choose_end(@book, @book.steps[index], folder)
-  }
-}
-
-fn Guide.save_changes(edit self) {
-  claim old @progress == old @last_saved or Journal.save called
-
-  if @progress != @last_saved { @try_to_save() }
-}
-
-// A full disk may be what the person is here to mend, so it doesn't end their shell.
-fn Guide.try_to_save(edit self) {
-  @last_saved = @progress
-  @save() catch e { Shell.say("I couldn't save the progress: {e}") }
-}
-
-fn Guide.save(edit self) {
-  claim before Journal.save(_, saved) { identical(saved, old @progress) }
-
-  @journal.save(@progress)
-  @bookmarks.keep(@book, @progress) catch e {
-    if not @has_warned_of_bookmarks { Shell.say(bookmarks.warning("{e}")) }
-    @has_warned_of_bookmarks = true
   }
 }
 

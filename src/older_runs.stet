@@ -72,10 +72,10 @@ fn Progress.guess_if_move_has_lost_its_line(self, step: Step, route: Route) -> B
 }
 
 fn Progress.failed_commands(self, step: Step) -> List<Text> {
-  departures = @departures.get(step.title) else return []
-  departures.filter_map(departure => if departure is :command_failed(line, _) {
-    copy line
-  } else {
-    none
-  })
+  var lines = List<Text>()
+  for departure in @departures.get(step.title) else [] {
+    if departure is :command_failed(line, _) { lines.push(line) }
+  }
+
+  lines
 }
