@@ -2,7 +2,7 @@
 //
 // Each time that the guide gets the keyboard, it begins a new turn, and works out what to do from
 // the checks. A turn ends by failing, with `Seized` or with a Handover, unless all is done.
-part listening, saving
+part listening, moving, saving
 
 import ./attempts { Attempts }
 import ./bash
@@ -81,7 +81,7 @@ pub fn Guide.conduct(edit self) -> Progress {
     Guide.run_commands,
     Guide.holds,
     Guide.capture_value,
-    Guide.return_to_folder,
+    Guide.go_to_place_or_ask,
   ]
   claim never uses Guide.run_commands except [Guide.perform]
   claim never uses Guide.perform except [Guide.take_turn]
@@ -257,7 +257,7 @@ fn Guide.take_turn(edit self) {
 // Captures the stale values again, once the steps before them are done.
 fn Guide.refresh_values(edit self, edit fresh: Set<Int>) {
   claim before Shell.type_line(_) { has_kept_keyboard() }
-  claim before Guide.capture_all(_, step, _) { Guide.return_to_folder(_, step, _) returned _ }
+  claim before Guide.capture_all(_, step, _) { Guide.go_to_place_or_ask(_, step, _) returned _ }
   claim if succeeds {
     has_kept_keyboard() and (@attempts.open is none or @attempts.open == old @attempts.open)
   }
@@ -273,7 +273,7 @@ fn Guide.refresh_values(edit self, edit fresh: Set<Int>) {
     step = @book.steps[index]
     Shell.say("Capturing again for {@book.label(index)}, since an earlier step had lapsed.")
     if @progress.standing(step.title) is :overridden(_) {
-      @return_to_folder(step, @progress.place_after(@book, step.title))
+      @go_to_place_or_ask(step, @progress.place_after(@book, step.title))
       if not @capture_all(step, :unconfirmed) { fail Handover.cannot_refresh }
     } else if @verify(step, :unconfirmed) {
       fresh.add(index)
@@ -282,37 +282,6 @@ fn Guide.refresh_values(edit self, edit fresh: Set<Int>) {
     }
 
     if @next_to_recheck(fresh) is none { @progress.confirm_values() }
-  }
-}
-
-// The person or a later step may have moved on, and `rm -r build` means something else there.
-fn Guide.return_to_folder(edit self, step: Step, wanted: Place?) {
-  claim before Shell.type_line(_) { has_kept_keyboard() }
-  claim if succeeds { @is_undisturbed(old self) }
-  claim before Guide.type_line(_, line) {
-    last bash.change_folder_line returned line or last bash.way_back_line returned line
-  }
-
-  // This comes before each of the step's lines, so none is typed past an untyped `cd`.
-  claim if succeeds {
-    (old @progress).has_settled_changes_before(@book, step.title)
-  }
-
-  if @progress.untyped_change_before(@book, step.title) is some(change) {
-    @step_in_question = change.index
-    fail Handover.untyped_change(@book.label(change.index), change.line)
-  }
-
-  Place { folder, way_back } = wanted else return
-  if folder != @session.place.folder {
-    Shell.say("Going to this step's folder. `guide here` would have me work in yours.")
-    @type_line(bash.change_folder_line(folder))
-    if @wait_for_outcome().status != 0 { fail Handover.folder_is_gone }
-  }
-
-  if way_back != @session.place.way_back {
-    @type_line(bash.way_back_line(way_back))
-    if @wait_for_outcome().status != 0 { fail Handover.folder_is_gone }
   }
 }
 
@@ -403,10 +372,10 @@ fn Guide.next_to_recheck(self, fresh: Set<Int>) -> Int? {
 
 fn Guide.perform(edit self, step: Step) {
   claim before Shell.type_line(_) { has_kept_keyboard() }
-  claim before Guide.holds(_, _) { Guide.return_to_folder(_, step, _) returned _ }
+  claim before Guide.holds(_, _) { Guide.go_to_place_or_ask(_, step, _) returned _ }
   claim before Guide.run_commands(_, performed) {
     performed == step
-      and Guide.return_to_folder(_, step, _) returned _
+      and Guide.go_to_place_or_ask(_, step, _) returned _
       and ((old @attempts).is_under_way(step)
         or every precondition in step.preconditions { Guide.holds(_, precondition) returned true })
   }
@@ -440,9 +409,9 @@ fn Guide.perform(edit self, step: Step) {
   // A wait that was cut short just begins afresh, unless the person has asked for another try.
   if not @progress.is_waiting(step) or @attempts.allowed_retries.has(step.title) {
     if @attempts.is_under_way(step) {
-      @return_to_folder(step, @attempt_place)
+      @go_to_place_or_ask(step, @attempt_place)
     } else {
-      @return_to_folder(step, @progress.place_before(@book, step.title))
+      @go_to_place_or_ask(step, @progress.place_before(@book, step.title))
       @require_preconditions(step)
     }
 
@@ -530,12 +499,12 @@ fn Guide.verify(edit self, step: Step, trust: Trust) -> Bool {
   claim if succeeds and result { was_confirmed(step) and @attempts.open?.title != step.title }
   claim if succeeds and result { not @attempts.allowed_retries.has(step.title) }
   claim before Guide.capture_all(_, captured, _) {
-    captured == step and Guide.return_to_folder(_, step, _) returned _
+    captured == step and Guide.go_to_place_or_ask(_, step, _) returned _
   }
 
-  claim before Guide.holds(_, _) { Guide.return_to_folder(_, step, _) returned _ }
+  claim before Guide.holds(_, _) { Guide.go_to_place_or_ask(_, step, _) returned _ }
 
-  @return_to_folder(step, @progress.place_after(@book, step.title))
+  @go_to_place_or_ask(step, @progress.place_after(@book, step.title))
 
   // Later steps have used a lapsed step's values. So unless the guide has repeated it or is waiting
   // for it, those are only replaced if that's what it takes for it to pass.
@@ -601,9 +570,9 @@ fn Guide.checks_pass(edit self, step: Step) -> Bool {
     step.checks.size > 0 and every check in step.checks { Guide.holds(_, check) returned true }
   }
 
-  claim before Guide.holds(_, _) { Guide.return_to_folder(_, step, _) returned _ }
+  claim before Guide.holds(_, _) { Guide.go_to_place_or_ask(_, step, _) returned _ }
 
-  @return_to_folder(step, @progress.place_after(@book, step.title))
+  @go_to_place_or_ask(step, @progress.place_after(@book, step.title))
   for check in step.checks {
     if not @holds(check) { return false }
   }
@@ -697,13 +666,6 @@ fn Guide.require_values(self, command: Str, apart_from: Str = "") {
     if name != apart_from and not @progress.values.has(name) and @book.captures_name(name) {
       fail Handover.missing_value(name)
     }
-  }
-}
-
-// In `cd -; rm -r build`, the rest would run in the wrong folder once the `cd` had failed.
-fn Guide.require_way_back(self, command: Str) {
-  if folder_changes.goes_back_blindly(command, @session.place.way_back) {
-    fail Handover.way_back_unknown(command)
   }
 }
 

@@ -88,14 +88,6 @@ fn Guide.listen(edit self, wait: Bool) -> Event {
   event
 }
 
-// Takes the folder at a prompt, if the run is new or the person has said `guide here`.
-fn Guide.adopt_folder(edit self, folder: Str) {
-  if @progress.folder is none { @progress.folder = folder }
-  if @step_ending_here.take() is some(index) {
-    @progress.choose_end(@book, @book.steps[index], folder)
-  }
-}
-
 // A step's command may end after the person has taken the keyboard.
 fn Guide.finish_command(edit self, status: Int) {
   RunningCommand { step, position, place } = @running_command.take() else return
@@ -213,21 +205,6 @@ fn Guide.answer_request(edit self, words: [Text]) {
       @attempts.allow_retry(@book.steps[index])
       Shell.say("I'll try this once more, unless its check passes: {@book.label(index)}")
     }
-  }
-}
-
-fn Guide.work_here(edit self) {
-  // The person may answer what the guide would ask next, as after overriding a step.
-  if @step_in_question is none and @progress.current(@book) is some(current) {
-    @step_in_question = @progress.untyped_change_before(@book, @book.steps[current].title)?.index
-  }
-
-  if @step_in_question is some(index) {
-    @step_ending_here = index
-    Shell.say("I'll take it that {@book.label(index)} ends in this folder.")
-  } else {
-    @progress.forget_folders()
-    Shell.say("I'll work in this folder from now on.")
   }
 }
 
