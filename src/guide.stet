@@ -6,7 +6,7 @@ part listening, moving, saving
 
 import ./attempts { Attempts }
 import ./bash
-import ./bookmarks { Bookmarks }
+import ./outside_record { OutsideRecord }
 import ./folder_changes
 import ./handover { Handover }
 import ./journal { Journal }
@@ -26,8 +26,8 @@ pub type Guide {
   pub readonly book: read Runbook,
   secrets: Secrets,
   journal: Journal,
-  bookmarks: read Bookmarks,
-  has_warned_of_bookmarks: Bool = false,
+  record: read OutsideRecord,
+  has_warned_of_record: Bool = false,
   pub readonly progress: Progress,
   last_saved: Progress,
   session: Session,
@@ -48,7 +48,7 @@ pub fn Guide.new(
   book: Runbook,
   take secrets: Secrets,
   take journal: Journal,
-  bookmarks: Bookmarks,
+  record: OutsideRecord,
   take progress: Progress,
 ) -> Guide {
   // If a waiting step had lapsed, the person heard of that before its wait began.
@@ -61,7 +61,7 @@ pub fn Guide.new(
     book,
     secrets,
     journal,
-    bookmarks,
+    record,
     progress,
     last_saved: progress,
     session: Session.new(),
@@ -97,7 +97,7 @@ pub fn Guide.conduct(edit self) -> Progress {
   claim never uses Attempts.begin_or_resume except [Guide.run_commands]
   claim never uses Attempts.count_typed except [Guide.run_commands]
   claim never uses Attempts.allow_retry except [Guide.answer_request]
-  claim never uses files except [Journal.save, Journal.is_in_place, Bookmarks.keep]
+  claim never uses files except [Journal.save, Journal.is_in_place, OutsideRecord.keep]
   claim never uses Journal.save except [Guide.save]
 
   claim result.keeps_starts_of(old @progress)
@@ -615,8 +615,8 @@ fn Guide.run_commands(edit self, step: Step) {
   }
 
   claim before Guide.type_line(_, _) {
-    (any Bookmarks.keep(_, _, kept) returned _ { kept.started.has(step.title) })
-      or Bookmarks.keep failed
+    (any OutsideRecord.keep(_, _, kept) returned _ { kept.started.has(step.title) })
+      or OutsideRecord.keep failed
   }
 
   claim before Guide.type_line(_, _) {

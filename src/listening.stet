@@ -69,7 +69,7 @@ fn Guide.listen(edit self, wait: Bool) -> Event {
       @keep_value(name, text)
       if is_by_person {
         @progress.set_trust(name, :trusted)
-        @record(:changed_value(name))
+        @note_departure(:changed_value(name))
       }
     }
     :unexportable(name) => @unexportable = name
@@ -132,11 +132,13 @@ fn Guide.record_commands(edit self, lines: [Text], status: Int) {
   kept = lines.filter(
     line => not (line.is_empty() or line.starts_with(" ") or requests.is_only_request(line))
   )
-  if not kept.is_empty() { @record(:ran(@secrets.hide(kept.join("\n")), status)) }
+  if not kept.is_empty() {
+    @note_departure(:ran(@secrets.hide(kept.join("\n")), status))
+  }
 }
 
 // Once every step is done, a departure belongs to the last one.
-fn Guide.record(edit self, take departure: Departure) {
+fn Guide.note_departure(edit self, take departure: Departure) {
   index = @progress.current(@book) else (@book.steps.size - 1)
   @progress.note(@book.steps[index].title, departure)
 }

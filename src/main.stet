@@ -5,7 +5,7 @@ import io
 import printf
 import system
 import ./bash
-import ./bookmarks { Bookmarks }
+import ./outside_record { OutsideRecord }
 import ./edits
 import ./guide { Guide }
 import ./inputs
@@ -16,6 +16,7 @@ import ./progress { Progress }
 import ./runbook { Runbook }
 import ./secrets { Secret, Secrets }
 import ./session { Session, Shell }
+import ./state_folder { StateFolder }
 
 // Walks through a maintenance procedure in a live shell, and shares the keyboard with you.
 data Options {
@@ -40,22 +41,22 @@ claim never uses Shell except [Guide.conduct]
 claim never uses Net.write except [Live.start, Live.send]
 claim never uses Live.send except [Shell.next, Shell.type_line, Shell.pass_on]
 
-// Apart from the shell, only the journal and the bookmarks write files, so no suggestion is applied
-// by itself.
+// Apart from the shell, only the journal and the outside record write files, so no suggestion is
+// applied by itself.
 claim never uses files except [
   files.read,
   Journal.open,
   Journal.save,
   Journal.archive,
-  Bookmarks.lost_run,
-  Bookmarks.keep,
-  Bookmarks.forget,
+  OutsideRecord.prune_and_find_lost_run,
+  OutsideRecord.keep,
+  OutsideRecord.forget,
   exec.start,
 ]
 
 // A run is only forgotten when the person asks for that.
 claim never uses Journal.archive except [reset]
-claim never uses Bookmarks.forget except [reset]
+claim never uses OutsideRecord.forget except [reset]
 claim never uses Journal.save except [Guide.conduct, Journal.close]
 
 const exit_unfinished: u8 = 1
@@ -70,31 +71,30 @@ fn main() -> u8 {
 
 fn carry_out(options: Options) -> u8 {
   match options.command {
-    :run(file, arguments) =>
-      return run(file, arguments, options.state_folder(file), options.state_name(file))
+    :run(file, arguments) => return run(file, arguments, options.state_folder(file))
     :status(file) => print_status(file, options.state_folder(file))
     :edits(file) => print_edits(file, options.state_folder(file))
-    :reset(file) => reset(options.state_folder(file), options.state_name(file))
+    :reset(file) => reset(options.state_folder(file))
   }
 
   0
 }
 
-fn Options.state_folder(self, file: cli.File) -> Path {
-  if @state is some(folder) { return folder.path() }
+fn Options.state_folder(self, file: cli.File) -> StateFolder {
+  if @state is some(folder) {
+    return StateFolder { path: folder.path(), given: folder.text() }
+  }
 
   // A link to a runbook has to find the same run, or its unrepeatable steps would look untried.
-  system.any_path(io.real_path(file.path()) + ".run")
+  StateFolder {
+    path: system.any_path(io.real_path(file.path()) + ".run"),
+    given: "{file.text()}.run",
+  }
 }
 
-// The state folder before its links are followed.
-fn Options.state_name(self, file: cli.File) -> Text {
-  if @state is some(folder) { folder.text() } else { "{file.text()}.run" }
-}
-
-fn run(file: cli.File, arguments: [Text], folder: Path, name: Str) -> u8 {
+fn run(file: cli.File, arguments: [Text], state: StateFolder) -> u8 {
   // The guide starts from what was saved, which is read under the lock, and forgets none of it.
-  claim before journal.load(from) { from == folder and Journal.open(folder) returned _ }
+  claim before journal.load(from) { from == state.path and Journal.open(state.path) returned _ }
   claim before Guide.conduct(guide) {
     any journal.load(_) returned loaded {
       guide.progress.keeps_starts_of(loaded)
@@ -129,10 +129,10 @@ fn run(file: cli.File, arguments: [Text], folder: Path, name: Str) -> u8 {
   }
 
   book = parse(file, io.read_text(file.path()))
-  record = Journal.open(folder)
-  var progress = journal.load(folder)
-  marks = Bookmarks(name, folder)
-  refuse_lost_run(marks, progress)
+  open_journal = Journal.open(state.path)
+  var progress = journal.load(state.path)
+  record = OutsideRecord(state)
+  refuse_lost_run(record, progress)
   if progress.lost_step(book) is some(title) {
     verb = if progress.started.has(title) { "started" } else { "completed" }
     fail trouble(
@@ -143,7 +143,7 @@ fn run(file: cli.File, arguments: [Text], folder: Path, name: Str) -> u8 {
   secrets = read_secrets(book)
   progress.hold_inputs(settle_inputs(book, secrets, progress, arguments))
   if progress.is_finished(book) {
-    keep_or_warn(marks, book, progress)
+    keep_or_warn(record, book, progress)
     Console.print("This run is already finished. `runbook reset` makes way for another.")
     return 0
   }
@@ -152,13 +152,13 @@ fn run(file: cli.File, arguments: [Text], folder: Path, name: Str) -> u8 {
   progress.session_id = live.new_token()
   token = live.new_token()
   script = bash.startup_script(token, book, secrets, progress.inputs, progress.values)
-  var guide = Guide.new(book, secrets, record, marks, progress)
+  var guide = Guide.new(book, secrets, open_journal, record, progress)
   signal = live.with_shell(token, script, (edit shell) => {
     with Shell = edit shell { progress = guide.conduct() }
   })
 
   guide.into_journal().close(progress)
-  keep_or_warn(marks, book, progress)
+  keep_or_warn(record, book, progress)
   if signal is some(kind) { return kind.exit_code() }
   print_summary(book, progress)
   if not progress.departures.is_empty() {
@@ -174,20 +174,24 @@ fn run(file: cli.File, arguments: [Text], folder: Path, name: Str) -> u8 {
   0
 }
 
-fn refuse_lost_run(marks: Bookmarks, progress: Progress) {
+fn refuse_lost_run(record: OutsideRecord, progress: Progress) {
   claim if succeeds {
-    Bookmarks.lost_run(_, progress) returned none or Bookmarks.lost_run(_, progress) failed _
+    OutsideRecord.prune_and_find_lost_run(_, progress) returned none
+      or OutsideRecord.prune_and_find_lost_run(_, progress) failed _
   }
 
-  lost = marks.lost_run(progress) catch e { return io.print_error(bookmarks.warning("{e}")) }
+  lost = record.prune_and_find_lost_run(progress) catch e {
+    return io.print_error(outside_record.warning("{e}"))
+  }
+
   folder = lost else return
   fail trouble(
     "an unfinished run has started an unrepeatable step, but this command no longer finds its progress, which was kept in {folder}. Bring that back, run it from there, or reset"
   )
 }
 
-fn keep_or_warn(marks: Bookmarks, book: Runbook, progress: Progress) {
-  marks.keep(book, progress) catch e { io.print_error(bookmarks.warning("{e}")) }
+fn keep_or_warn(record: OutsideRecord, book: Runbook, progress: Progress) {
+  record.keep(book, progress) catch e { io.print_error(outside_record.warning("{e}")) }
 }
 
 // Leaves out any that has no valid value.
@@ -215,25 +219,25 @@ fn settle_inputs(
   }
 }
 
-fn print_status(file: cli.File, folder: Path) {
-  print_summary(parse(file, io.read_text(file.path())), journal.load(folder))
+fn print_status(file: cli.File, state: StateFolder) {
+  print_summary(parse(file, io.read_text(file.path())), journal.load(state.path))
 }
 
-fn print_edits(file: cli.File, folder: Path) {
+fn print_edits(file: cli.File, state: StateFolder) {
   source = io.read_text(file.path())
-  io.write_stdout(edits.patch(file.text(), source, parse(file, source), journal.load(folder)))
+  io.write_stdout(edits.patch(file.text(), source, parse(file, source), journal.load(state.path)))
 }
 
 fn print_summary(book: Runbook, progress: Progress) {
   for line in progress.summary(book) { Console.print(printf.replace_control_chars(line)) }
 }
 
-fn reset(folder: Path, name: Str) {
-  archived = if io.exists(folder) { Journal.open(folder).archive() } else { none }
-  was_marked = Bookmarks(name, folder).forget()
+fn reset(state: StateFolder) {
+  archived = if io.exists(state.path) { Journal.open(state.path).archive() } else { none }
+  was_recorded = OutsideRecord(state).forget()
   if archived is some(file) {
     Console.print("The next run starts afresh. This one is kept as {file}.")
-  } else if was_marked {
+  } else if was_recorded {
     Console.print("The next run starts afresh.")
   } else {
     Console.print("There is no run to put aside.")

@@ -1,6 +1,6 @@
 // Runs the guide against the pretend shell, for the tests of what it types.
 import system { FakeDisk }
-import ./bookmarks { Bookmarks }
+import ./outside_record { OutsideRecord }
 import ./guide { Guide }
 import ./journal { Journal }
 import ./parser
@@ -9,6 +9,7 @@ import ./progress { Progress }
 import ./runbook { Runbook }
 import ./secrets { Secrets }
 import ./session { Shell }
+import ./state_folder { StateFolder }
 
 with Shell = PretendShell.new(), Fs, Disk, FileInfo, FileControl = FakeDisk.new()
 
@@ -44,8 +45,8 @@ pub fn saved() -> Progress { journal.load("state") }
 pub fn run_unclosed_session(book: Runbook, take progress: Progress) -> Progress {
   Shell.restart(progress.values)
   secrets = Secrets { values: Map.of_pairs([("TOKEN", "s3cret")]) }
-  marks = Bookmarks("/state", "/state")
-  var guide = Guide.new(book, secrets, Journal.open("state"), marks, progress)
+  record = OutsideRecord(StateFolder { path: "/state", given: "/state" })
+  var guide = Guide.new(book, secrets, Journal.open("state"), record, progress)
   guide.conduct()
 }
 

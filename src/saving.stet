@@ -44,8 +44,8 @@ fn Guide.save(edit self) {
   claim before Journal.save(_, saved) { identical(saved, old @progress) }
 
   @journal.save(@progress)
-  @bookmarks.keep(@book, @progress) catch e {
-    if not @has_warned_of_bookmarks { Shell.say(bookmarks.warning("{e}")) }
-    @has_warned_of_bookmarks = true
+  @record.keep(@book, @progress) catch e {
+    if not @has_warned_of_record { Shell.say(outside_record.warning("{e}")) }
+    @has_warned_of_record = true
   }
 }
