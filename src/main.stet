@@ -4,6 +4,7 @@ import exec
 import io
 import printf
 import system
+import unix
 import ./bash
 import ./outside_record { OutsideRecord }
 import ./edits
@@ -133,13 +134,7 @@ fn run(file: cli.File, arguments: [Text], state: StateFolder) -> u8 {
   var progress = journal.load(state.path)
   record = OutsideRecord(state)
   refuse_lost_run(record, progress)
-  if progress.lost_step(book) is some(title) {
-    verb = if progress.started.has(title) { "started" } else { "completed" }
-    fail trouble(
-      "this run {verb} \"{title}\", which the runbook no longer has. Put that title back, or reset"
-    )
-  }
-
+  refuse_lost_step(book, progress)
   secrets = read_secrets(book)
   progress.hold_inputs(settle_inputs(book, secrets, progress, arguments))
   if progress.is_finished(book) {
@@ -148,6 +143,21 @@ fn run(file: cli.File, arguments: [Text], state: StateFolder) -> u8 {
     return 0
   }
 
+  signal = hold_session(book, secrets, open_journal, record, edit progress)
+  if signal is some(kind) { return kind.exit_code() }
+  print_ending(book, progress)
+  if progress.is_finished(book) { 0 } else { exit_unfinished }
+}
+
+// Opens the shell, has the guide work in it, and saves how far that got. Returns the signal that
+// cut the session short, if any.
+fn hold_session(
+  book: Runbook,
+  secrets: Secrets,
+  take open_journal: Journal,
+  record: OutsideRecord,
+  edit progress: Progress,
+) -> unix.SignalKind? {
   progress.hide_secrets(book, secrets)
   progress.session_id = live.new_token()
   token = live.new_token()
@@ -159,19 +169,20 @@ fn run(file: cli.File, arguments: [Text], state: StateFolder) -> u8 {
 
   guide.into_journal().close(progress)
   keep_or_warn(record, book, progress)
-  if signal is some(kind) { return kind.exit_code() }
+  signal
+}
+
+fn print_ending(book: Runbook, progress: Progress) {
   print_summary(book, progress)
   if not progress.departures.is_empty() {
     Console.print("`runbook edits` has suggestions from this run.")
   }
 
-  if not progress.is_finished(book) {
+  if progress.is_finished(book) {
+    Console.print("Finished.")
+  } else {
     Console.print("Unfinished. Run it again to pick up from here.")
-    return exit_unfinished
   }
-
-  Console.print("Finished.")
-  0
 }
 
 fn refuse_lost_run(record: OutsideRecord, progress: Progress) {
@@ -187,6 +198,14 @@ fn refuse_lost_run(record: OutsideRecord, progress: Progress) {
   folder = lost else return
   fail trouble(
     "an unfinished run has started an unrepeatable step, but this command no longer finds its progress, which was kept in {folder}. Bring that back, run it from there, or reset"
+  )
+}
+
+fn refuse_lost_step(book: Runbook, progress: Progress) {
+  title = progress.lost_step(book) else return
+  verb = if progress.started.has(title) { "started" } else { "completed" }
+  fail trouble(
+    "this run {verb} \"{title}\", which the runbook no longer has. Put that title back, or reset"
   )
 }
 
