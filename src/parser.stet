@@ -1,6 +1,6 @@
 // Reads a runbook. It's strict, since a misspelled `unrepeatable` mustn't pass for advice.
 import ./bash
-import ./fences { Fence }
+import ./fences { Fence, Judge }
 import ./folder_changes { changes_folder }
 import ./runbook { Capture, Input, Name, Runbook, Seconds, Step, is_value }
 
@@ -36,32 +36,24 @@ pub table Problem     | message: Str {
   already_declared    | "this name is already declared in the inputs block"
 }
 
-type Contents = prose | instructions | declarations
-
-// Together, these are a mistake.
-data Suspicion {
-  doubtful_line: Int? = none,     // It makes it unclear where a fence begins or ends.
-  has_hidden_step: Bool = false,  // or a part of one
-}
-
-data OpenFence { fence: Fence, line_number: Int, contents: Contents, suspicion: Suspicion }
+data OpenFence { fence: Fence, line_number: Int }
 
 data Parser {
   book: Runbook = Runbook {},
   open: OpenFence? = none,
-  earlier_fences: Suspicion = Suspicion {},
+  judge: Judge = Judge.new(),
   comment_line: Int? = none,  // where the `<!--` is, until its `-->`
   has_inputs_block: Bool = false,
-  wait_line: Int? = none,  // where the step block's `wait:` is, until the block has been judged
+  wait_line: Int? = none,  // where the open block's `wait:` is
 }
 
 pub fn parse(source: Str) -> Runbook {
   var parser = Parser {}
   for index, line in source.trim_prefix("\u{feff}").lines() {
     line_number = index + 1
-    parser.require_clear_fence(line, line_number)
-    parser.read_line(line, line_number) catch problem { fail Mistake { line_number, problem } }
-    if parser.open is none { parser.require_check_for_wait() }
+    parser.read_line(line, line_number) catch Problem(problem) {
+      fail Mistake { line_number, problem }
+    }
   }
 
   if parser.open is some(open) {
@@ -76,59 +68,16 @@ pub fn parse(source: Str) -> Runbook {
   parser.book
 }
 
-// A fence may only hide a step's heading or block if it's clear where that fence begins and ends.
-fn Parser.require_clear_fence(edit self, line: Str, line_number: Int) {
-  edit open = @open else return
-  is_doubtful = if open.contents is :prose {
-    open.fence.is_put_in_doubt_by(line)
-  } else {
-    is_step_heading(line) and open.fence.is_right_of(line)
-  }
-
-  edit suspicion = open.suspicion
-  if is_doubtful {
-    suspicion.doubtful_line = suspicion.doubtful_line else line_number
-    @earlier_fences.doubtful_line = suspicion.doubtful_line
-  }
-
-  opens_block = fences.opened_by(line) is some(inner) and fence_contents(inner.label) is not :prose
-  if is_step_heading(line) or opens_block {
-    suspicion.has_hidden_step = true
-    @earlier_fences.has_hidden_step = true
-  }
-
-  if suspicion is Suspicion { doubtful_line: some(doubtful), has_hidden_step: true } {
-    fail Mistake { line_number: doubtful, problem: :unclear_fence }
-  }
-}
-
+// A Problem is this line's. One that belongs to an earlier line is a Mistake already.
 fn Parser.read_line(edit self, line: Str, line_number: Int) {
   text = line.trim()
-  if @open is some(OpenFence { fence, contents, .. }) {
-    // Only prose can quote a marker.
-    is_closing = if contents is :prose { fence.is_closed_by(line) } else { fence.is_marker(line) }
-    match contents {
-      :prose => @add_prose(line, line_number)
-      :instructions if is_closing => @close_block()
-      :instructions => if not text.is_empty() { @add_instruction(text, line_number) }
-      :declarations => if not is_closing { @add_declaration(text) }
-    }
-
-    if is_closing { @open = none }
+  if @open is not none {
+    @read_fenced_line(line, line_number)
   } else if @comment_line is not none or text.starts_with("<!--") {
     @comment_line = if text.contains("-->") { none } else { @comment_line else line_number }
     @add_prose(line, line_number)
   } else if fences.opened_by(line) is some(fence) {
-    contents = fence_contents(fence.label)
-    match contents {
-      :prose => @add_prose(line, line_number)
-      :instructions => @open_block(line_number)
-      :declarations => @open_inputs_block()
-    }
-
-    // With no label, this may be the end of a fence whose start was taken for an earlier one's end.
-    suspicion = if fence.label.is_empty() { @earlier_fences } else { Suspicion {} }
-    @open = OpenFence { fence, line_number, contents, suspicion }
+    @open_fence(fence, line, line_number)
   } else if is_step_heading(line) {
     @add_step(text.trim_prefix("##").trim(), line_number)
   } else if text.equals_no_case_ascii("unrepeatable") {
@@ -144,10 +93,34 @@ fn is_step_heading(line: Str) -> Bool {
   line.words().first() == "##" and indent <= 3 and line[indent] == '#'
 }
 
-table fence_contents(label: Str) -> Contents {
-  "step"   => :instructions
-  "inputs" => :declarations
-  else     => :prose
+fn Parser.open_fence(edit self, take fence: Fence, line: Str, line_number: Int) {
+  match fence.contents {
+    :prose => @add_prose(line, line_number)
+    :instructions => @open_block(line_number)
+    :declarations => @open_inputs_block()
+  }
+
+  @judge.begin_fence(fence)
+  @open = OpenFence { fence, line_number }
+}
+
+fn Parser.read_fenced_line(edit self, line: Str, line_number: Int) {
+  fence = @open?.fence else panic("a fence is open")
+  @judge.see_line(fence, line, line_number, is_heading: is_step_heading(line))
+  if @judge.unclear_line() is some(unclear) {
+    fail Mistake { line_number: unclear, problem: :unclear_fence }
+  }
+
+  text = line.trim()
+  is_closing = fence.is_closed_by(line)
+  match fence.contents {
+    :prose => @add_prose(line, line_number)
+    :instructions if is_closing => @close_block()
+    :instructions => if not text.is_empty() { @add_instruction(text, line_number) }
+    :declarations => if not is_closing { @add_declaration(text) }
+  }
+
+  if is_closing { @open = none }
 }
 
 fn Parser.open_inputs_block(edit self) {
@@ -202,16 +175,13 @@ fn Parser.open_block(edit self, line_number: Int) {
   step.insertion_line = line_number
 }
 
-fn Parser.close_block(self) {
+// Only the end of a block shows what it lacks.
+fn Parser.close_block(edit self) {
   step = @book.steps.last() else panic("a block only opens inside a step")
   if step.is_unrepeatable and step.commands.is_empty() { fail Problem.nothing_to_repeat }
-}
-
-// Only the end of the block shows this mistake, but it's the `wait:` line's.
-fn Parser.require_check_for_wait(edit self) {
-  line_number = @wait_line.take() else return
-  step = @book.steps.last() else panic("a block only opens inside a step")
-  if step.checks.is_empty() { fail Mistake { line_number, problem: :nothing_to_wait_for } }
+  if @wait_line.take() is some(line_number) and step.checks.is_empty() {
+    fail Mistake { line_number, problem: :nothing_to_wait_for }
+  }
 }
 
 fn Parser.add_instruction(edit self, text: Str, line_number: Int) {
