@@ -1,28 +1,13 @@
 // Where each step begins and ends. What has to be guessed about an older run is in older_runs.stet.
 part of progress
 
-// A command of a step's, and where it left the shell.
-pub data Stop { line: Text, place: Place }
-
-// Where a step has taken the shell. One that has never moved it has no route.
-pub data Route {
-  // It's none if the step ends where it begins, and so follows the steps above it.
-  end: Text? = none,
-  // The commands that led there, in order. It's empty if the guide didn't see them, as when the
-  // person has said `guide here`.
-  trail: List<Stop> = [],
-  // The step's changes of folder that were typed with success, or answered for by `guide here`.
-  // It's only none in an older run, so read it by `settled_changes`.
-  settled: List<Text>? = none,
-}
-
 // A done step's `cd` that the guide hasn't typed, so that it doesn't know where the step ends.
 pub data UntypedChange { index: Size, line: Text }
 
 // A step begins where the steps before it left the shell, whatever later ones have done since.
 pub fn Progress.folder_before(self, book: Runbook, title: Str) -> Text? {
   for earlier in reverse book.steps[..book.position_of(title)] {
-    if @routes.get(earlier.title)?.end is some(folder) { return folder }
+    if @route_end(earlier.title) is some(folder) { return folder }
   }
 
   @folder
@@ -30,7 +15,7 @@ pub fn Progress.folder_before(self, book: Runbook, title: Str) -> Text? {
 
 pub fn Progress.folder_after(self, book: Runbook, title: Str) -> Text? {
   if @kept_folders.get(title) is some(folder) { return folder }
-  if @routes.get(title)?.end is some(folder) { folder } else { @folder_before(book, title) }
+  if @route_end(title) is some(folder) { folder } else { @folder_before(book, title) }
 }
 
 pub fn Progress.place_before(self, book: Runbook, title: Str) -> Place? {
@@ -45,24 +30,11 @@ pub fn Progress.place_after(self, book: Runbook, title: Str) -> Place? {
 
 fn Progress.way_back_after(self, steps: [Step]) -> WayBack {
   for step in reverse steps {
-    route = @routes.get(step.title) else continue
+    route = @route(step.title) else continue
     return if route.trail.last() is some(stop) { stop.place.way_back } else { places.lost }
   }
 
   WayBack {}
-}
-
-// Replaces the step's route with one that leads to `folder`.
-fn Progress.set_route(
-  edit self,
-  book: Runbook,
-  title: Str,
-  folder: Str,
-  take trail: List<Stop>,
-  take settled: List<Text>,
-) {
-  end: Text? = if @folder_before(book, title) == folder { none } else { folder }
-  @routes[title] = Route { end, trail, settled }
 }
 
 // Records that the step's command at `position` took the shell from one place to another, or not.
@@ -84,10 +56,10 @@ pub fn Progress.follow_command(
   stop = Stop { line: step.commands[position], place: to }
   is_change = has_succeeded and step.folder_changes.has(stop.line)
   is_whole_try = has_succeeded and position == step.commands.size - 1
-  var settled = @settled_changes(step)
+  var settled = @settled_lines(step)
   if is_change or to != from {
     if is_change and not covers(settled, step.commands, position) { settled.push(stop.line) }
-    earlier = surviving(@routes.get(step.title)?.trail else [], step.commands[..position])
+    earlier = surviving(@route(step.title)?.trail else [], step.commands[..position])
     @set_route(book, step.title, to.folder, earlier + [stop], settled)
   } else if is_whole_try and @place_after(book, step.title) != to {
     // The route is out of date, as when a file that the step sources has lost its `cd`.
@@ -112,13 +84,11 @@ pub fn Progress.choose_end(edit self, book: Runbook, step: Step, folder: Str) {
   @set_route(book, step.title, folder, trail: [], settled: step.folder_changes)
 }
 
-// The person wants every step to work in the folder of the next prompt. A route keeps its settled
-// changes, so that the guide doesn't ask about them again, and knows that its way back is lost.
+// The person wants every step to work in the folder of the next prompt.
 pub fn Progress.forget_folders(edit self) {
   @folder = none
   @kept_folders = Map()
-  @routes.retain((_, route) => route.settled is not none)
-  for _, edit route in @routes { route = Route { settled: route.settled } }
+  @forget_route_ends()
 }
 
 // Takes back the moves of each line that's gone from an unfinished step.
@@ -134,7 +104,7 @@ fn Progress.drop_gone_moves(edit self, book: Runbook) {
 
 // Returns none if the step still has every line that moved it.
 fn Progress.trail_after_edit(self, step: Step) -> List<Stop>? {
-  route = try @routes.get(step.title)
+  route = try @route(step.title)
   if route.has_lost_untraced_change(step) or @guess_if_move_has_lost_its_line(step, route) {
     return []
   }
@@ -157,12 +127,11 @@ fn Route.has_lost_untraced_change(self, step: Step) -> Bool {
 // one keeps its folder, and an unfinished one loses its route.
 fn Progress.detach_steps_after(edit self, book: Runbook, index: Size) {
   rest = book.steps[index + 1..]
-  count = rest.find_where(
-    later => @is_done(later.title) and @routes.get(later.title)?.end is not none
-  ) else rest.size
+  count = rest.find_where(later => @is_done(later.title) and @route_end(later.title) is not none)
+    else rest.size
   for later in reverse rest[..count] {
     if not @is_done(later.title) {
-      _ = @routes.swap_remove(later.title)
+      @remove_route(later.title)
     } else if @folder_after(book, later.title) is some(folder) {
       @kept_folders[later.title] = folder
     }
@@ -170,8 +139,8 @@ fn Progress.detach_steps_after(edit self, book: Runbook, index: Size) {
 }
 
 fn Progress.shorten_route(edit self, book: Runbook, title: Str, kept: List<Stop>) {
-  settled = @routes.swap_remove(title)?.settled else []
-  last = kept.last() else return
+  last = kept.last() else return @remove_route(title)
+  settled = @route(title)?.settled else []
   @set_route(book, title, last.place.folder, kept, lines_of(kept).filter(line => settled.has(line)))
 }
 
@@ -198,11 +167,12 @@ pub spec fn Progress.has_settled_changes_before(self, book: Runbook, title: Str)
   }
 }
 
+// It reads the saved maps itself, so that it shares nothing with the code that it judges.
 spec fn Progress.has_settled_changes(self, step: Step) -> Bool {
   every line in step.folder_changes {
-    @routes.get(step.title) is some(route) and match route.settled {
+    match @settled_changes.get(step.title) {
       some(settled) => settled.has(line)
-      none => route.end is not none and line == step.folder_changes[0]
+      none => @moves.has(step.title) and line == step.folder_changes[0]
     }
   }
 }
@@ -211,14 +181,14 @@ fn Progress.unsettled_change(self, step: Step) -> Text? {
   claim if result is none { @has_settled_changes(step) }
 
   for at, line in step.folder_changes {
-    if not covers(@settled_changes(step), step.folder_changes, at) { return line }
+    if not covers(@settled_lines(step), step.folder_changes, at) { return line }
   }
 
   none
 }
 
-fn Progress.settled_changes(self, step: Step) -> List<Text> {
-  route = @routes.get(step.title) else return []
+fn Progress.settled_lines(self, step: Step) -> List<Text> {
+  route = @route(step.title) else return []
   if route.settled is some(lines) { lines } else { @guess_settled_changes(step, route) }
 }
 

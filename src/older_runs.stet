@@ -1,57 +1,6 @@
-// Reads the progress that older versions saved, and guesses at what they left out.
+// Guesses at what older versions didn't save. The earliest kept only the end of each route. Then
+// came its settled changes, and last its trail.
 part of progress
-
-// The first layout, which had each part of a route in a map of its own. The earliest runs only have
-// `moves`. Then came `settled_changes`, and last `trails`.
-type ProgressV1 {
-  standings: Map<Text, Standing> = Map(),
-  started: Set<Text> = Set(),
-  waiting: Set<Text> = Set(),
-  departures: Map<Text, List<Departure>> = Map(),
-  inputs: Map<Name, Text> = Map(),
-  values: Map<Name, Text> = Map(),
-  doubts: Map<Name, Trust> = Map(),
-  folder: Text? = none,
-  moves: Map<Text, Text> = Map(),
-  trails: Map<Text, List<Stop>> = Map(),
-  kept_folders: Map<Text, Text> = Map(),
-  settled_changes: Map<Text, List<Text>> = Map(),
-  has_reached_end: Bool = false,
-  session_id: Text? = none,
-}
-
-pub ProgressV1 is Json
-
-pub Progress is Json {
-  is_saved = true
-  version = 2
-
-  fn upgrade(take old: ProgressV1) -> Progress {
-    var routes = Map<Text, Route>()
-    for title, folder in old.moves { routes.get_or_insert(title, Route {}).end = folder }
-    for title, trail in old.trails { routes.get_or_insert(title, Route {}).trail = trail }
-    for title, lines in old.settled_changes {
-      routes.get_or_insert(title, Route {}).settled = lines
-    }
-
-    Progress {
-      standings: old.standings,
-      started: old.started,
-      waiting: old.waiting,
-      departures: old.departures,
-      inputs: old.inputs,
-      values: old.values,
-      doubts: old.doubts,
-      folder: old.folder,
-      routes,
-      kept_folders: old.kept_folders,
-      has_reached_end: old.has_reached_end,
-      session_id: old.session_id,
-    }
-  }
-}
-
-// The guesses depend on the runbook, so `upgrade` can't make them.
 
 // If only the step's end was saved, that vouches for its first change of folder, unless that
 // failed.

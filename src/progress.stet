@@ -1,7 +1,7 @@
 // What a run has found and done so far. This is all that survives a crash.
 //
 // Steps are known by their titles, so that the runbook can be corrected in the middle of a run.
-part folders, older_runs
+part folders, older_runs, routes
 
 import json { Json }
 import ./folder_changes { changes_folder }
@@ -42,7 +42,6 @@ pub type Departure =
   | overridden(reason: Text)
   | retry_allowed
 
-// It's saved as JSON, and older_runs.stet says how.
 pub type Progress {
   standings: Map<Text, Standing> = Map(),
   // The steps whose commands may have been typed, by the guide or by the person.
@@ -53,7 +52,10 @@ pub type Progress {
   pub values: Map<Name, Text> = Map(),
   doubts: Map<Name, Trust> = Map(),  // about the values that aren't trusted
   pub folder: Text? = none,          // where the first step begins
-  routes: Map<Text, Route> = Map(),
+  // These three hold each step's Route. Read and change them by way of routes.stet.
+  moves: Map<Text, Text> = Map(),
+  trails: Map<Text, List<Stop>> = Map(),
+  settled_changes: Map<Text, List<Text>> = Map(),
   // Where a done step is rechecked, if a `cd` above it has been edited out.
   kept_folders: Map<Text, Text> = Map(),
   pub has_reached_end: Bool = false,
@@ -71,6 +73,8 @@ pub type Progress {
       if is_done_in(@standings, title) { is_done_in(old @standings, title) }
     }
   }
+
+pub Progress is Json { is_saved = true }
 
 spec fn is_done_in(standings: Map<Text, Standing>, title: Str) -> Bool {
   standings.get(title) is some(:passed | :overridden(_))

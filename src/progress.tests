@@ -66,23 +66,14 @@ test "a move with no trail lasts only until the step's commands have all succeed
   expect progress.place_after(book, "A") == top
 }
 
-test "a run in the first layout loses nothing" {
-  stop = `{"line":"pushd x","place":{"folder":"/x","way_back":{"previous":"/","stack":["/"]}}}`
-  unchanged = `"standings":{"A":"passed"},"started":["A"],"waiting":["B"],"departures":{"B":["check_failed"]},"inputs":{"I":"1"},"values":{"V":"2"},"doubts":{"V":"stale"},"folder":"/","kept_folders":{"D":"/d"},"has_reached_end":true,"session_id":"s",`
-  first = json.decode_saved<Progress>(
-    "\{{unchanged}"
-      + `"moves":{"A":"/x","B":"/y"},"settled_changes":{"A":["pushd x"],"C":["cd ."]},`
-      + `"trails":{"A":[`
-      + stop
-      + "]}}"
+test "a run that was saved with trails keeps its folders and its way back" {
+  progress = json.decode_saved<Progress>(
+    `{"folder":"/","moves":{"A":"/x"},"trails":{"A":[{"line":"pushd x","place":{"folder":"/x","way_back":{"previous":"/","stack":["/"]}}}]},"kept_folders":{"B":"/y"},"settled_changes":{"A":["pushd x"]}}`
   )
-  second = json.decode_saved<Progress>(
-    "\{\"stet_version\":2,{unchanged}"
-      + `"routes":{"A":{"end":"/x","settled":["pushd x"],"trail":[`
-      + stop
-      + `]},"B":{"end":"/y"},"C":{"settled":["cd ."]}}}`
-  )
-  expect first == second and first.routes.size == 3
+  book = Runbook { steps: [Step { title: "A" }, Step { title: "B" }] }
+  way_back = WayBack { previous: "/", stack: ["/"] }
+  expect progress.place_before(book, "B") == Place { folder: "/x", way_back }
+  expect progress.place_after(book, "B") == Place { folder: "/y", way_back }
 }
 
 fn having_recorded(word: Str) -> Progress {
