@@ -1,5 +1,6 @@
-// Judges rules 3 to 5, 8 and 11 from what the terminal showed. It shares no logic with the guide.
-// No two lines of the runbook may be alike, and each `done` or `retry` has to have a step number.
+// Judges NOTES.md's rules 3 to 5, 8 and 11 from what the terminal showed. It shares no logic with
+// the guide. No two lines of the runbook may be alike, and each `done` or `retry` has to have a
+// step number.
 import ./pretend { Sight }
 import ./runbook { Runbook, Step }
 
